@@ -1,0 +1,14 @@
+# Notes
+
+## Open questions
+- The spec doesn't say what a reading is. Here it's any plain value with an order: a number, or a tuple or record such as (value, row).
+- It doesn't say what deleting a repeated or absent reading does. Here a deletion removes one copy, and does nothing if none is live at that moment.
+
+## Rules that must always hold
+1. A query gives me exactly the live readings in my range, each as often as it occurs, counting every insertion and deletion that I've made.
+2. Every remembered boundary has only smaller readings before it, and all the rest after it.
+3. If I repeat a query straight away, with no change in between, nothing moves.
+4. The boundary table never holds more than the cap that I set.
+5. A query partitions only the pieces that contain its two bounds.
+6. My insertions and deletions wait until a query's range includes them.
+7. Queries that creep steadily along don't each scan the rest of the array.

@@ -1,0 +1,16 @@
+// Places in the order of values, where smaller values can be divided from the rest.
+
+// The place just before a value, or just after it. With both, a range can include its upper bound,
+// and a value that occurs millions of times can be fenced off in a piece of its own.
+pub data Cut<T: Plain + Ordered> { value: T, is_after: Bool }
+
+Cut is Ordered
+
+pub fn before<T: Plain + Ordered>(value: T) -> Cut<T> { Cut { value, is_after: false } }
+
+pub fn after<T: Plain + Ordered>(value: T) -> Cut<T> { Cut { value, is_after: true } }
+
+// Whether the reading is one of the smaller values that this cut divides from the rest.
+pub fn Cut.is_above(self, reading: T) -> Bool {
+  if @is_after { reading <= @value } else { reading < @value }
+}

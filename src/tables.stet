@@ -1,0 +1,106 @@
+// A sorted table, which holds both the boundaries and the pending changes.
+//
+// sorted.SortedMap won't do here: its keys can't be floats, and it can't step from an entry to a
+// neighbor and edit that without another search.
+
+// A block of this size is split in two, so that an insertion only ever shifts a few entries.
+const max_block_size = 128
+
+pub data Entry<K: Plain + Ordered, V: Plain> { key: K, value: V }
+
+// Where an entry is, or the end of the table. It's stale once an entry is added or removed.
+pub type Place { block: Int, index: Int }
+
+Place is Ordered
+
+// No block is empty. `last_keys` has each block's last key, so that a search reads only one block.
+pub type Table<K: Plain + Ordered, V: Plain> {
+  blocks: List<List<Entry<K, V>>>,
+  last_keys: List<K>,
+  pub readonly size: Size,
+}
+
+pub fn Table.new() -> Table<K, V> { Table { blocks: [], last_keys: [], size: 0 } }
+
+pub fn Table.start(self) -> Place { Place { block: 0, index: 0 } }
+
+// The place after the last entry.
+pub fn Table.end(self) -> Place { Place { block: @blocks.size, index: 0 } }
+
+pub fn Table.next(self, at: Place) -> Place {
+  if at.index + 1 < @blocks[at.block].size { return Place { ..at, index: at.index + 1 } }
+  Place { block: at.block + 1, index: 0 }
+}
+
+pub fn Table.previous(self, at: Place) -> Place {
+  if at.index > 0 { return Place { ..at, index: at.index - 1 } }
+  Place { block: at.block - 1, index: @blocks[at.block - 1].size - 1 }
+}
+
+// Returns the place of the first key that's at least `key`, or else the end.
+pub fn Table.seek(self, key: K) -> Place {
+  block = @last_keys.partition_point(last => last < key)
+  if block == @blocks.size { return @end() }
+  Place { block, index: @blocks[block].partition_point(entry => entry.key < key) }
+}
+
+// Returns none at the end.
+pub fn Table.key(self, at: Place) -> K? {
+  if at == @end() { none } else { @blocks[at.block][at.index].key }
+}
+
+pub fn Table.value(self, at: Place) -> edit V { @blocks[at.block][at.index].value }
+
+// Adds a new key at the place that `seek` gave for it.
+pub fn Table.insert(edit self, at: Place, key: K, value: V) {
+  if at == @end() { return @push(Entry { key, value }) }
+  @blocks[at.block].insert(at.index, Entry { key, value })
+  @size += 1
+  @split_if_large(at.block)
+}
+
+fn Table.push(edit self, entry: Entry<K, V>) {
+  if @blocks.is_empty() {
+    @blocks.push([])
+    @last_keys.push(entry.key)
+  }
+
+  block = @blocks.size - 1
+  @blocks[block].push(entry)
+  @last_keys[block] = entry.key
+  @size += 1
+  @split_if_large(block)
+}
+
+fn Table.split_if_large(edit self, block: Int) {
+  if @blocks[block].size < max_block_size { return }
+  half = max_block_size / 2
+  upper_half = @blocks[block].split_off(half)
+  @blocks.insert(block + 1, upper_half)
+  @last_keys.insert(block, @blocks[block][half - 1].key)
+}
+
+// Removes the entries from `first` up to but not including `end`, and returns them in order.
+pub fn Table.remove_range(edit self, first: Place, end: Place) -> List<Entry<K, V>> {
+  require first <= end
+
+  var removed = List<Entry<K, V>>()
+  if first == end { return removed }
+  for block in first.block..=@previous(end).block {
+    edit entries = @blocks[block]
+    low = if block == first.block { first.index } else { 0 }
+    high = if block == end.block { end.index } else { entries.size }
+    removed.extend(entries[low..high])
+    entries.remove_range(low, high)
+    if entries.last() is some(last) { @last_keys[block] = last.key }
+  }
+
+  first_emptied = first.block + Int(first.index > 0)
+  if first_emptied < end.block {
+    @blocks.remove_range(first_emptied, end.block)
+    @last_keys.remove_range(first_emptied, end.block)
+  }
+
+  @size -= removed.size
+  removed
+}

@@ -1,0 +1,49 @@
+import random
+
+fn expect_holds(sorted: Table<Int, Int>, keys: [Int]) {
+  expect sorted.size == keys.size
+  var at = sorted.start()
+  for key in keys {
+    expect sorted.key(at) == key and sorted.value(at) == -key and sorted.seek(key) == at
+    expect sorted.previous(sorted.next(at)) == at
+    at = sorted.next(at)
+  }
+
+  expect at == sorted.end() and sorted.key(at) is none
+}
+
+test "a table of several blocks agrees with a sorted list" (seed: u32) {
+  var rng = random.new(seed), sorted = Table<Int, Int>.new(), keys = List<Int>()
+  for _ in 0..5 {
+    for _ in 0..rng.below(400) {
+      key = rng.below(2000)
+      at = sorted.seek(key)
+      if sorted.key(at) != key { sorted.insert(at, key, -key) }
+      keys.push(key)
+    }
+
+    keys.sort()
+    keys.dedup()
+    expect_holds(sorted, keys)
+
+    low = rng.between(-200, 2000)
+    high = low + rng.below(1 << rng.between(4, 12))
+    removed = sorted.remove_range(sorted.seek(low), sorted.seek(high))
+    expect removed.map(entry => entry.key) == keys.filter(key => low <= key < high)
+    keys.retain(key => key < low or key >= high)
+    expect_holds(sorted, keys)
+  }
+}
+
+test "a removal can start or end at the edge of a block" {
+  edges = [0, 1, 63, 64, 65, 128, 192, 299, 300]
+  for low in edges {
+    for high in edges.filter(edge => edge >= low) {
+      var sorted = Table<Int, Int>.new()
+      keys = List.filled_by(300, key => key)
+      for key in keys { sorted.insert(sorted.end(), key, -key) }
+      expect sorted.remove_range(sorted.seek(low), sorted.seek(high)).size == high - low
+      expect_holds(sorted, keys.filter(key => key < low or key >= high))
+    }
+  }
+}

@@ -1,6 +1,7 @@
 # Notes
 
 ## Open questions
+- The spec has a query "return" its slice. Stet could only return it as editable, which would let a caller break the boundaries. So a query lends the slice to a closure, read-only and uncopied, and returns the closure's result.
 - The spec doesn't say what a reading is. Here it's any plain value with an order: a number, or a tuple or record such as (value, row).
 - It doesn't say what deleting a repeated or absent reading does. Here a deletion removes one copy, and does nothing if none is live at that moment.
 

@@ -14,3 +14,9 @@ pub fn after<T: Plain + Ordered>(value: T) -> Cut<T> { Cut { value, is_after: tr
 pub fn Cut.is_above(self, reading: T) -> Bool {
   if @is_after { reading <= @value } else { reading < @value }
 }
+
+// The values between two cuts. A missing cut leaves that side open.
+pub data Range<T: Plain + Ordered> { low: Cut<T>?, high: Cut<T>? }
+
+// Whether the cuts meet or cross, so that no value can be between them.
+pub fn Range.is_empty(self) -> Bool { @low is some(low) and @high is some(high) and high <= low }

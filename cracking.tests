@@ -1,0 +1,144 @@
+import random
+
+const nan = 0.0 / 0.0
+
+// The numbers from 0 up to `size`, in a random order.
+fn shuffled(size: Size) -> List<Int> {
+  var readings = List.filled_by(size, at => at), rng = random.new(7)
+  rng.shuffle(edit readings)
+  readings
+}
+
+fn Cracker.range_list(edit self, low: T, high: T) -> List<T> {
+  @range(low, high, found => copy found)
+}
+
+fn Cracker.query_list(edit self, low: Bound<T>, high: Bound<T>) -> List<T> {
+  @query(low, high, found => copy found)
+}
+
+test "each kind of bound" {
+  var cracker = Cracker<Int>.new([3, 1, 2, 4, 2, 3])
+  expect cracker.range_list(2, 4).sorted() == [2, 2, 3, 3]
+  expect cracker.query_list(:excluding(2), :including(4)).sorted() == [3, 3, 4]
+  expect cracker.query_list(:including(2), :including(2)) == [2, 2]
+  expect cracker.query_list(:unbounded, :excluding(2)) == [1]
+  expect cracker.query_list(:excluding(3), :unbounded) == [4]
+  expect cracker.query_list(:unbounded, :unbounded).size == 6
+}
+
+test "an empty or reversed range has no readings, and costs nothing" {
+  var cracker = Cracker<Int>.new([3, 1, 2])
+  expect cracker.range_list(2, 2).is_empty()
+  expect cracker.range_list(3, 1).is_empty()
+  expect cracker.query_list(:excluding(2), :excluding(2)).is_empty()
+  expect cracker.stats().partitioned == 0
+}
+
+test "the least and greatest values of a type can be found" {
+  (least, greatest) = (Int.min_value(), Int.max_value())
+  var cracker = Cracker<Int>.new([greatest, 0, least])
+  expect cracker.query_list(:including(greatest), :including(greatest)) == [greatest]
+  expect cracker.range_list(least, greatest).sorted() == [least, 0]
+}
+
+test "floats are compared by value, with both zeros equal" {
+  infinity = F64.infinity()
+  var cracker = Cracker<F64>.new([infinity, 0.0, -infinity, -0.0, 1.5])
+  expect cracker.range_list(0.0, infinity).sorted() == [0.0, 0.0, 1.5]
+  expect cracker.query_list(:excluding(-0.0), :unbounded).sorted() == [1.5, infinity]
+  expect cracker.range_list(-infinity, -0.0) == [-infinity]
+}
+
+test "a tuple carries a row number along with its value" {
+  var cracker = Cracker<(F32, u32)>.new([(2.5, 0), (0.5, 1), (2.5, 2), (3.0, 3)])
+  expect cracker.range_list((1.0, 0), (3.0, 0)).map(reading => reading.1).sorted() == [0, 2]
+}
+
+test "a NaN is refused, and changes nothing" {
+  expect Cracker<F64>.new([1.0, nan]) fails Unordered {}
+  expect Cracker<(Int, F64)>.new([(1, nan)]) fails Unordered {}
+
+  var cracker = Cracker<F64>.new([2.0, 1.0])
+  before = copy cracker
+  expect cracker.range_list(nan, 1.5) fails Unordered {}
+  expect cracker.range_list(1.5, nan) fails Unordered {}
+  expect cracker == before
+}
+
+data TooMany {}
+
+test "a failure in the caller's closure passes through, and does no harm" {
+  var cracker = Cracker<Int>.new([3, 1, 2])
+  expect cracker.range(1, 3, found => if found.size > 1 { fail TooMany {} }) fails TooMany {}
+  expect cracker.range_list(1, 3).sorted() == [1, 2]
+}
+
+test "a query partitions only the pieces that contain its bounds" {
+  var cracker = Cracker.new(shuffled(1000))
+  for bound in [100, 300, 600, 650] { _ = cracker.query_list(:unbounded, :excluding(bound)) }
+  before = cracker.query_list(:unbounded, :unbounded)
+  partitioned = cracker.stats().partitioned
+
+  expect cracker.range_list(200, 620).size == 420
+  expect cracker.stats().partitioned == partitioned + 200 + 50
+  after = cracker.query_list(:unbounded, :unbounded)
+  expect after[..100] == before[..100] and after[650..] == before[650..]
+  expect after[300..600] == before[300..600]
+}
+
+// The plain version, which is a list that's scanned for each query.
+
+fn plain_query(live: [Int], low: Bound<Int>, high: Bound<Int>) -> List<Int> {
+  live.filter(reading => {
+    is_high_enough = match low {
+      :including(value) => reading >= value
+      :excluding(value) => reading > value
+      :unbounded => true
+    }
+
+    is_low_enough = match high {
+      :including(value) => reading <= value
+      :excluding(value) => reading < value
+      :unbounded => true
+    }
+
+    is_high_enough and is_low_enough
+  })
+}
+
+// Runs a query twice, and checks the rules that hold of every query.
+fn expect_query(edit cracker: Cracker<Int>, live: [Int], low: Bound<Int>, high: Bound<Int>) {
+  answer = cracker.query_list(low, high)
+  expect answer.sorted() == plain_query(live, low, high).sorted()
+  expect cracker.pieces.is_sound()
+
+  before = copy cracker
+  expect cracker.query_list(low, high) == answer
+  expect cracker == before
+}
+
+fn any_bound(edit rng: random.Rng, value: Int) -> Bound<Int> {
+  match rng.below(21) {
+    0 => :unbounded
+    1..=10 => :including(value)
+    else => :excluding(value)
+  }
+}
+
+// Takes random steps on both versions. Readings are from 0 to `highest`, and most ranges are
+// narrow.
+fn expect_same_as_plain(seed: Int, size: Size, highest: Int, steps: Int) {
+  var rng = random.new(seed)
+  live = List.filled_by(size, _ => rng.between(0, highest))
+  var cracker = Cracker.new(live)
+  for _ in 0..steps {
+    low = rng.between(-1, highest + 1)
+    high = low + rng.between(-1, 1 + (highest >> rng.below(8)))
+    expect_query(edit cracker, live, any_bound(edit rng, low), any_bound(edit rng, high))
+  }
+}
+
+test "a small array agrees with the plain version" (seed: u32, size: u8, highest: u8) {
+  expect_same_as_plain(seed, size, highest, steps: 60)
+}

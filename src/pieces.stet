@@ -1,0 +1,85 @@
+// The array, and the boundaries that divide it into pieces. The pieces are in order, but the
+// readings within one aren't.
+import ./cuts { Cut, Range }
+import ./partition { partition }
+import ./tables { Place, Table }
+
+// A piece's readings are in `slots[start..end]`.
+type Piece { start: Int, end: Int }
+
+// The pieces that make up a range, including both of these.
+pub type Span { first: Place, last: Place }
+
+// Each boundary is stored with the piece just below it, so a place in the table names a piece. The
+// table's end names `top`, the piece that's above every boundary.
+pub type Pieces<T: Plain + Ordered> {
+  slots: List<T>,
+  boundaries: Table<Cut<T>, Piece>,
+  top: Piece,
+  pub readonly partitioned: Int = 0,  // The total size of the pieces that have been split.
+}
+
+pub fn Pieces.new(take readings: List<T>) -> Pieces<T> {
+  top = Piece { start: 0, end: readings.size }
+  Pieces { slots: readings, boundaries: Table.new(), top }
+}
+
+pub fn Pieces.boundary_count(self) -> Size { @boundaries.size }
+
+pub fn Pieces.readings(self, span: Span) -> [T] {
+  @slots[@piece(span.first).start..@piece(span.last).end]
+}
+
+// Makes both of the range's cuts into boundaries, and returns the pieces between them.
+pub fn Pieces.crack(edit self, range: Range<T>) -> Span {
+  require not range.is_empty()
+
+  if @find(range) is some(span) { return span }
+  if range.low is some(cut) { @split(cut) }
+  if range.high is some(cut) { @split(cut) }
+  @find(range) else panic("both cuts have just been made boundaries")
+}
+
+// Returns none unless both of the range's cuts are boundaries already.
+fn Pieces.find(self, range: Range<T>) -> Span? {
+  var span = Span { first: @boundaries.start(), last: @boundaries.end() }
+  if range.low is some(cut) { span.first = @boundaries.next(try @find_boundary(cut)) }
+  if range.high is some(cut) { span.last = try @find_boundary(cut) }
+  span
+}
+
+fn Pieces.find_boundary(self, cut: Cut<T>) -> Place? {
+  at = @boundaries.seek(cut)
+  if @boundaries.key(at) == cut { at } else { none }
+}
+
+// Partitions the piece that contains the cut, unless the cut is a boundary already.
+fn Pieces.split(edit self, cut: Cut<T>) {
+  at = @boundaries.seek(cut)
+  if @boundaries.key(at) == cut { return }
+  Piece { start, end } = @piece(at)
+  middle = start + partition(edit @slots[start..end], cut)
+  @piece(at).start = middle
+  @boundaries.insert(at, cut, Piece { start, end: middle })
+  @partitioned += end - start
+}
+
+fn Pieces.piece(self, at: Place) -> edit Piece {
+  if at == @boundaries.end() { @top } else { @boundaries.value(at) }
+}
+
+// Whether the boundaries are in order, and each truly separates smaller readings from the rest.
+// This reads the whole array, and is for claims and tests.
+pub fn Pieces.is_sound(self) -> Bool {
+  var at = @boundaries.start(), below: Cut<T>? = none, previous_end = 0
+  loop {
+    Piece { start, end } = @piece(at)
+    if not (previous_end == start <= end <= @slots.size) { return false }
+    readings = @slots[start..end]
+    if below is some(cut) and readings.any(reading => cut.is_above(reading)) { return false }
+    above = @boundaries.key(at) else return end == @slots.size
+    if below is some(cut) and above <= cut { return false }
+    if not readings.all(reading => above.is_above(reading)) { return false }
+    (at, below, previous_end) = (@boundaries.next(at), above, end)
+  }
+}

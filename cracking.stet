@@ -28,12 +28,16 @@ Unordered is Shown {
 pub data Stats {
   boundaries: Size,  // How many are remembered now.
   partitioned: Int,  // The total size of all the pieces that have been partitioned.
+  random_splits: Int,
 }
 
 // Takes over the list, and leaves it in the order that it's in.
-pub fn Cracker.new(take readings: List<T>) -> Cracker<T> fails Unordered {
+//
+// The seed chooses the random splits. It affects the speed and the order within an answer, but not
+// which readings are found. Keep it secret if someone might design queries to be slow.
+pub fn Cracker.new(take readings: List<T>, seed: u64 = 0) -> Cracker<T> fails Unordered {
   for reading in readings { check_ordered(reading) }
-  Cracker { pieces: Pieces.new(readings) }
+  Cracker { pieces: Pieces.new(readings, seed) }
 }
 
 // A `query` for the readings that are at least `low` and less than `high`.
@@ -64,7 +68,11 @@ pub fn Cracker.query<T: Plain + Ordered, R: Owned, E>(
 }
 
 pub fn Cracker.stats(self) -> Stats {
-  Stats { boundaries: @pieces.boundary_count(), partitioned: @pieces.partitioned }
+  Stats {
+    boundaries: @pieces.boundary_count(),
+    partitioned: @pieces.partitioned,
+    random_splits: @pieces.random_splits,
+  }
 }
 
 fn range_between<T: Plain + Ordered>(low: Bound<T>, high: Bound<T>) -> Range<T> {

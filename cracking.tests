@@ -87,6 +87,51 @@ test "a query partitions only the pieces that contain its bounds" {
   expect after[300..600] == before[300..600]
 }
 
+// Without random splits, each of these would partition the array 250 times over.
+test "creeping queries cost about as much as one sort" {
+  size = 20_000
+  rising = List.filled_by(size, at => at)
+  var cracker = Cracker.new(each(shuffled(size), rising, rising.reversed()))
+  direction = each(Direction.all)
+  for step in 0..500 {
+    low = 40 * direction.position(step, 500)
+    expect cracker.range_list(low, low + 40).sorted() == rising[low..low + 40]
+  }
+
+  expect cracker.stats().partitioned < 25 * size
+}
+
+type Direction = up | down | inward | outward
+
+fn Direction.position(self, step: Int, steps: Int) -> Int {
+  match self {
+    :up => step
+    :down => steps - 1 - step
+    :inward => if step % 2 == 0 { step / 2 } else { steps - 1 - step / 2 }
+    :outward => if step % 2 == 0 { steps / 2 + step / 2 } else { steps / 2 - 1 - step / 2 }
+  }
+}
+
+test "queries that creep toward a very common value don't keep scanning its copies" {
+  var cracker = Cracker.new(List.filled(10_000, 0))
+  side = each(-1, 1)
+  for distance in reverse 1..200 {
+    expect cracker.range_list(side * distance * 2, side * distance * 2 + 1).is_empty()
+  }
+
+  expect cracker.stats().partitioned == 10_000
+}
+
+test "scattered queries need only occasional random splits" {
+  var cracker = Cracker.new(shuffled(100_000)), rng = random.new(1)
+  for _ in 0..100 {
+    low = rng.below(100_000)
+    _ = cracker.range_list(low, low + 10)
+  }
+
+  expect 0 < cracker.stats().random_splits < 40
+}
+
 // The plain version, which is a list that's scanned for each query.
 
 fn plain_query(live: [Int], low: Bound<Int>, high: Bound<Int>) -> List<Int> {
@@ -128,10 +173,10 @@ fn any_bound(edit rng: random.Rng, value: Int) -> Bound<Int> {
 
 // Takes random steps on both versions. Readings are from 0 to `highest`, and most ranges are
 // narrow.
-fn expect_same_as_plain(seed: Int, size: Size, highest: Int, steps: Int) {
+fn expect_same_as_plain(seed: u64, size: Size, highest: Int, steps: Int) {
   var rng = random.new(seed)
   live = List.filled_by(size, _ => rng.between(0, highest))
-  var cracker = Cracker.new(live)
+  var cracker = Cracker.new(live, seed: seed)
   for _ in 0..steps {
     low = rng.between(-1, highest + 1)
     high = low + rng.between(-1, 1 + (highest >> rng.below(8)))
@@ -141,4 +186,8 @@ fn expect_same_as_plain(seed: Int, size: Size, highest: Int, steps: Int) {
 
 test "a small array agrees with the plain version" (seed: u32, size: u8, highest: u8) {
   expect_same_as_plain(seed, size, highest, steps: 60)
+}
+
+test "an array large enough for random splits agrees too" (seed: u32, bits: u8) {
+  expect_same_as_plain(seed, size: 3000, highest: 1 << (bits % 14), steps: 8)
 }

@@ -1,8 +1,13 @@
 // The array, and the boundaries that divide it into pieces. The pieces are in order, but the
 // readings within one aren't.
+import random
 import ./cuts { Cut, Range }
 import ./partition { partition }
+import ./samples { Sample }
 import ./tables { Place, Table }
+
+// A piece of up to this size is partitioned too quickly for a random split to pay.
+const small_piece_size = 1024
 
 // A piece's readings are in `slots[start..end]`.
 type Piece { start: Int, end: Int }
@@ -16,12 +21,14 @@ pub type Pieces<T: Plain + Ordered> {
   slots: List<T>,
   boundaries: Table<Cut<T>, Piece>,
   top: Piece,
+  seed: u64,
   pub readonly partitioned: Int = 0,  // The total size of the pieces that have been split.
+  pub readonly random_splits: Int = 0,
 }
 
-pub fn Pieces.new(take readings: List<T>) -> Pieces<T> {
+pub fn Pieces.new(take readings: List<T>, seed: u64) -> Pieces<T> {
   top = Piece { start: 0, end: readings.size }
-  Pieces { slots: readings, boundaries: Table.new(), top }
+  Pieces { slots: readings, boundaries: Table.new(), top, seed }
 }
 
 pub fn Pieces.boundary_count(self) -> Size { @boundaries.size }
@@ -35,8 +42,20 @@ pub fn Pieces.crack(edit self, range: Range<T>) -> Span {
   require not range.is_empty()
 
   if @find(range) is some(span) { return span }
-  if range.low is some(cut) { @split(cut) }
-  if range.high is some(cut) { @split(cut) }
+
+  // Both cuts are sampled before either is made. Otherwise the second cut of every narrow range
+  // would be at the edge of a piece, and look like creeping.
+  var order = [range.low, range.high]
+  if range.high is some(cut) { _ = @split_at_random_toward(cut) }
+  if range.low is some(cut) and @split_at_random_toward(cut) is some(sample) {
+    // If the cuts share a piece, the second one should get its smaller part.
+    if sample.is_mostly_above(cut) { order.reverse() }
+  }
+
+  for bound in order {
+    if bound is some(cut) { @split(cut) }
+  }
+
   @find(range) else panic("both cuts have just been made boundaries")
 }
 
@@ -51,6 +70,20 @@ fn Pieces.find(self, range: Range<T>) -> Span? {
 fn Pieces.find_boundary(self, cut: Cut<T>) -> Place? {
   at = @boundaries.seek(cut)
   if @boundaries.key(at) == cut { at } else { none }
+}
+
+// Splits the cut's piece at random for as long as it's large and has the cut near its edge. Returns
+// a sample of what's left, unless that's small or the cut is a boundary.
+fn Pieces.split_at_random_toward(edit self, cut: Cut<T>) -> Sample<T>? {
+  loop {
+    at = @boundaries.seek(cut)
+    Piece { start, end } = @piece(at)
+    if @boundaries.key(at) == cut or end - start <= small_piece_size { return none }
+    var rng = random.stream(@seed, @partitioned)  // Each split leads to a new stream.
+    sample = samples.draw(@slots[start..end], edit rng)
+    @split(sample.random_split(cut) else return sample)
+    @random_splits += 1
+  }
 }
 
 // Partitions the piece that contains the cut, unless the cut is a boundary already.

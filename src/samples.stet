@@ -1,0 +1,38 @@
+// Random samples of a piece, which say whether a cut would divide it usefully.
+//
+// A query that creeps along has its bounds at the very edge of a large piece, so it would scan the
+// whole piece to shave off a sliver, and so would the next one. A sample sees that coming.
+import random { Rng }
+import ./cuts { Cut }
+
+// A bound that's chosen at random has all nine on one side of it one time in five.
+const sample_size = 9
+
+pub type Sample<T: Plain + Ordered> { least: T, median: T, greatest: T }
+  where least <= median <= greatest
+
+pub fn draw<T: Plain + Ordered>(readings: [T], edit rng: Rng) -> Sample<T> {
+  require not readings.is_empty()
+
+  var drawn = [readings[0]; sample_size]
+  for edit reading in drawn { reading = readings[rng.below(readings.size)] }
+  drawn.sort()
+  Sample { least: drawn[0], median: drawn[sample_size / 2], greatest: drawn[sample_size - 1] }
+}
+
+pub fn Sample.is_mostly_above(self, cut: Cut<T>) -> Bool { not cut.is_above(@median) }
+
+// If the whole sample is on one side of the cut, returns where to split the piece first.
+pub fn Sample.random_split(self, cut: Cut<T>) -> Cut<T>? {
+  claim (result is none) == (cut.is_above(@least) and not cut.is_above(@greatest))
+
+  // The split comes between the cut and every copy of the median. So the cut's piece shrinks,
+  // however many readings are equal.
+  claim if result is some(split) {
+    if split.is_above(@median) { split <= cut } else { cut <= split }
+  }
+
+  if not cut.is_above(@least) { return cuts.before(@median) }
+  if cut.is_above(@greatest) { return cuts.after(@median) }
+  none
+}

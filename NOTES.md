@@ -13,3 +13,8 @@
 5. A query partitions only the pieces that contain its two bounds.
 6. My insertions and deletions wait until a query's range includes them.
 7. Queries that creep steadily along don't each scan the rest of the array.
+
+## Other rules
+- A full table forgets about a quarter of its boundaries at once, before the query that needs room.
+- Random splits only use room that the query's own bounds don't need, so a cap of 2 allows none.
+- An empty or reversed range touches nothing.

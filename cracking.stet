@@ -10,8 +10,14 @@ pub module
 import ./src/cuts { Cut, Range }
 import ./src/pieces { Pieces }
 
+// This divides a hundred million readings into pieces of about a thousand, in about 10 MB.
+pub const default_max_boundaries = 131_072
+
 // A reading can be any plain value with an order: a number, or a tuple such as (value, row).
 pub type Cracker<T: Plain + Ordered> { pieces: Pieces<T> }
+
+// The most boundaries that a Cracker may remember, which has to be at least 2.
+pub type BoundaryCap = pieces.BoundaryCap
 
 // One end of a query's range.
 pub type Bound<T: Plain + Ordered> = including(T) | excluding(T) | unbounded
@@ -27,6 +33,7 @@ Unordered is Shown {
 
 pub data Stats {
   boundaries: Size,  // How many are remembered now.
+  forgotten: Int,    // How many have been dropped to stay under the cap.
   partitioned: Int,  // The total size of all the pieces that have been partitioned.
   random_splits: Int,
 }
@@ -35,9 +42,13 @@ pub data Stats {
 //
 // The seed chooses the random splits. It affects the speed and the order within an answer, but not
 // which readings are found. Keep it secret if someone might design queries to be slow.
-pub fn Cracker.new(take readings: List<T>, seed: u64 = 0) -> Cracker<T> fails Unordered {
+pub fn Cracker.new(
+  take readings: List<T>,
+  max_boundaries: BoundaryCap = default_max_boundaries,
+  seed: u64 = 0,
+) -> Cracker<T> fails Unordered {
   for reading in readings { check_ordered(reading) }
-  Cracker { pieces: Pieces.new(readings, seed) }
+  Cracker { pieces: Pieces.new(readings, max_boundaries, seed) }
 }
 
 // A `query` for the readings that are at least `low` and less than `high`.
@@ -70,6 +81,7 @@ pub fn Cracker.query<T: Plain + Ordered, R: Owned, E>(
 pub fn Cracker.stats(self) -> Stats {
   Stats {
     boundaries: @pieces.boundary_count(),
+    forgotten: @pieces.splits - @pieces.boundary_count(),
     partitioned: @pieces.partitioned,
     random_splits: @pieces.random_splits,
   }

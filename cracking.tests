@@ -91,7 +91,7 @@ test "a query partitions only the pieces that contain its bounds" {
 test "creeping queries cost about as much as one sort" {
   size = 20_000
   rising = List.filled_by(size, at => at)
-  var cracker = Cracker.new(each(shuffled(size), rising, rising.reversed()))
+  var cracker = Cracker.new(each(shuffled(size), rising, rising.reversed()), each(32, 1000))
   direction = each(Direction.all)
   for step in 0..500 {
     low = 40 * direction.position(step, 500)
@@ -130,6 +130,36 @@ test "scattered queries need only occasional random splits" {
   }
 
   expect 0 < cracker.stats().random_splits < 40
+}
+
+// How many readings a query has to partition.
+fn Cracker.cost_of(edit self, low: T, high: T) -> Int {
+  before = @stats().partitioned
+  @range(low, high, _ => {})
+  @stats().partitioned - before
+}
+
+test "a range that stays in use is remembered, and one that doesn't is forgotten" {
+  var cracker = Cracker.new(shuffled(10_000), max_boundaries: 32), rng = random.new(1)
+  _ = cracker.cost_of(2000, 2100)
+  _ = cracker.cost_of(7000, 7100)
+  for _ in 0..300 {
+    low = rng.below(10_000)
+    _ = cracker.cost_of(low, low + 7)
+    expect cracker.cost_of(7000, 7100) == 0
+    expect cracker.stats().boundaries <= 32
+  }
+
+  expect cracker.cost_of(2000, 2100) > 0
+  expect cracker.stats().boundaries >= 16 and cracker.stats().forgotten > 500
+}
+
+test "an old boundary between large pieces outlasts newer ones between tiny pieces" {
+  var cracker = Cracker.new(shuffled(10_000), max_boundaries: 32)
+  _ = cracker.cost_of(200, 5000)
+  for low in 0..199 { _ = cracker.cost_of(low, low + 1) }
+  expect cracker.stats().forgotten > 150
+  expect cracker.cost_of(200, 5000) == 0
 }
 
 // The plain version, which is a list that's scanned for each query.
@@ -176,11 +206,13 @@ fn any_bound(edit rng: random.Rng, value: Int) -> Bound<Int> {
 fn expect_same_as_plain(seed: u64, size: Size, highest: Int, steps: Int) {
   var rng = random.new(seed)
   live = List.filled_by(size, _ => rng.between(0, highest))
-  var cracker = Cracker.new(live, seed: seed)
+  cap = 2 + rng.below(1 << rng.below(9))
+  var cracker = Cracker.new(live, cap, seed)
   for _ in 0..steps {
     low = rng.between(-1, highest + 1)
     high = low + rng.between(-1, 1 + (highest >> rng.below(8)))
     expect_query(edit cracker, live, any_bound(edit rng, low), any_bound(edit rng, high))
+    expect cracker.stats().boundaries <= cap
   }
 }
 

@@ -1,5 +1,7 @@
 // The array, and the boundaries that divide it into pieces. The pieces are in order, but the
 // readings within one aren't.
+part forgetting
+
 import random
 import ./cuts { Cut, Range }
 import ./partition { partition }
@@ -9,8 +11,14 @@ import ./tables { Place, Table }
 // A piece of up to this size is partitioned too quickly for a random split to pay.
 const small_piece_size = 1024
 
-// A piece's readings are in `slots[start..end]`.
-type Piece { start: Int, end: Int }
+// A query's own two bounds have to fit, or repeating it would move readings again.
+pub type BoundaryCap = Int where it >= 2
+
+// A piece's readings are in `slots[start..end]`. `last_used` is when the boundary above it was made
+// or was last a query's bound. Time is counted in splits, since those are what fill the table.
+type Piece { start: Int, end: Int, last_used: Int = 0 }
+
+fn Piece.size(self) -> Int { @end - @start }
 
 // The pieces that make up a range, including both of these.
 pub type Span { first: Place, last: Place }
@@ -21,14 +29,16 @@ pub type Pieces<T: Plain + Ordered> {
   slots: List<T>,
   boundaries: Table<Cut<T>, Piece>,
   top: Piece,
+  max_boundaries: BoundaryCap,
   seed: u64,
+  pub readonly splits: Int = 0,
   pub readonly partitioned: Int = 0,  // The total size of the pieces that have been split.
   pub readonly random_splits: Int = 0,
 }
 
-pub fn Pieces.new(take readings: List<T>, seed: u64) -> Pieces<T> {
+pub fn Pieces.new(take readings: List<T>, max_boundaries: BoundaryCap, seed: u64) -> Pieces<T> {
   top = Piece { start: 0, end: readings.size }
-  Pieces { slots: readings, boundaries: Table.new(), top, seed }
+  Pieces { slots: readings, boundaries: Table.new(), top, max_boundaries, seed }
 }
 
 pub fn Pieces.boundary_count(self) -> Size { @boundaries.size }
@@ -42,6 +52,7 @@ pub fn Pieces.crack(edit self, range: Range<T>) -> Span {
   require not range.is_empty()
 
   if @find(range) is some(span) { return span }
+  @make_room_in_table()
 
   // Both cuts are sampled before either is made. Otherwise the second cut of every narrow range
   // would be at the edge of a piece, and look like creeping.
@@ -59,17 +70,20 @@ pub fn Pieces.crack(edit self, range: Range<T>) -> Span {
   @find(range) else panic("both cuts have just been made boundaries")
 }
 
-// Returns none unless both of the range's cuts are boundaries already.
-fn Pieces.find(self, range: Range<T>) -> Span? {
+// Returns none unless both of the range's cuts are boundaries already. Finding a boundary counts as
+// using it.
+fn Pieces.find(edit self, range: Range<T>) -> Span? {
   var span = Span { first: @boundaries.start(), last: @boundaries.end() }
   if range.low is some(cut) { span.first = @boundaries.next(try @find_boundary(cut)) }
   if range.high is some(cut) { span.last = try @find_boundary(cut) }
   span
 }
 
-fn Pieces.find_boundary(self, cut: Cut<T>) -> Place? {
+fn Pieces.find_boundary(edit self, cut: Cut<T>) -> Place? {
   at = @boundaries.seek(cut)
-  if @boundaries.key(at) == cut { at } else { none }
+  if @boundaries.key(at) != cut { return none }
+  @piece(at).last_used = @splits
+  at
 }
 
 // Splits the cut's piece at random for as long as it's large and has the cut near its edge. Returns
@@ -77,10 +91,11 @@ fn Pieces.find_boundary(self, cut: Cut<T>) -> Place? {
 fn Pieces.split_at_random_toward(edit self, cut: Cut<T>) -> Sample<T>? {
   loop {
     at = @boundaries.seek(cut)
-    Piece { start, end } = @piece(at)
+    Piece { start, end, .. } = @piece(at)
     if @boundaries.key(at) == cut or end - start <= small_piece_size { return none }
     var rng = random.stream(@seed, @partitioned)  // Each split leads to a new stream.
     sample = samples.draw(@slots[start..end], edit rng)
+    if @room_in_table() <= 2 { return sample }  // That's kept for the query's own bounds.
     @split(sample.random_split(cut) else return sample)
     @random_splits += 1
   }
@@ -90,10 +105,11 @@ fn Pieces.split_at_random_toward(edit self, cut: Cut<T>) -> Sample<T>? {
 fn Pieces.split(edit self, cut: Cut<T>) {
   at = @boundaries.seek(cut)
   if @boundaries.key(at) == cut { return }
-  Piece { start, end } = @piece(at)
+  Piece { start, end, .. } = @piece(at)
   middle = start + partition(edit @slots[start..end], cut)
   @piece(at).start = middle
-  @boundaries.insert(at, cut, Piece { start, end: middle })
+  @splits += 1
+  @boundaries.insert(at, cut, Piece { start, end: middle, last_used: @splits })
   @partitioned += end - start
 }
 
@@ -106,7 +122,7 @@ fn Pieces.piece(self, at: Place) -> edit Piece {
 pub fn Pieces.is_sound(self) -> Bool {
   var at = @boundaries.start(), below: Cut<T>? = none, previous_end = 0
   loop {
-    Piece { start, end } = @piece(at)
+    Piece { start, end, .. } = @piece(at)
     if not (previous_end == start <= end <= @slots.size) { return false }
     readings = @slots[start..end]
     if below is some(cut) and readings.any(reading => cut.is_above(reading)) { return false }

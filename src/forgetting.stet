@@ -1,0 +1,46 @@
+// Keeping the boundary table under its cap.
+part of pieces
+
+import sorted
+
+// A query needs room for its two bounds, and should have some for random splits.
+const room_for_a_query = 4
+
+// Forgetting rebuilds the table, so it takes about one boundary in this many at once.
+const forgotten_share = 4
+
+// This runs before a query splits anything, so a query never loses its own bounds.
+fn Pieces.make_room_in_table(edit self) {
+  while @room_in_table() < min(room_for_a_query, @max_boundaries) { @forget_least_useful() }
+}
+
+fn Pieces.room_in_table(self) -> Int { @max_boundaries - @boundaries.size }
+
+// Forgets at least one boundary, by joining the pieces on either side of it.
+fn Pieces.forget_least_useful(edit self) {
+  entries = @boundaries.remove_range(@boundaries.start(), @boundaries.end())
+  var pieces = entries.map(entry => entry.value)
+  pieces.push(@top)
+
+  var scores = List.filled_by(entries.size, at => usefulness(pieces[at], pieces[at + 1], @splits))
+  rank = scores.size / forgotten_share
+  sorted.select_nth(edit scores, rank, (a, b) => a < b)
+
+  // Each is scored again in its turn, as it's worth more once its neighbor has gone. Otherwise a
+  // run of small pieces could become one huge one.
+  for at, entry in entries {
+    if usefulness(pieces[at], pieces[at + 1], @splits) > scores[rank] {
+      @boundaries.insert(@boundaries.end(), entry.key, pieces[at])
+    } else {
+      pieces[at + 1].start = pieces[at].start
+    }
+  }
+
+  @top = pieces[entries.size]
+}
+
+// Estimates the work that the boundary between two pieces saves: what it would take to make it
+// again, divided by how long it has gone unused.
+fn usefulness(below: Piece, above: Piece, now: Int) -> F64 {
+  F64(below.size() + above.size()) / F64(now - below.last_used + 1)
+}

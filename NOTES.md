@@ -18,3 +18,4 @@
 - A full table forgets about a quarter of its boundaries at once, before the query that needs room.
 - Random splits only use room that the query's own bounds don't need, so a cap of 2 allows none.
 - An empty or reversed range touches nothing.
+- A query may shift pieces outside its range, to make room or to reclaim it, but never partitions them.

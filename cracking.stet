@@ -8,13 +8,14 @@
 pub module
 
 import ./src/cuts { Cut, Range }
+import ./src/pending { Change, Pending }
 import ./src/pieces { Pieces }
 
 // This divides a hundred million readings into pieces of about a thousand, in about 10 MB.
 pub const default_max_boundaries = 131_072
 
 // A reading can be any plain value with an order: a number, or a tuple such as (value, row).
-pub type Cracker<T: Plain + Ordered> { pieces: Pieces<T> }
+pub type Cracker<T: Plain + Ordered> { pieces: Pieces<T>, pending: Pending<T> }
 
 // The most boundaries that a Cracker may remember, which has to be at least 2.
 pub type BoundaryCap = pieces.BoundaryCap
@@ -36,6 +37,8 @@ pub data Stats {
   forgotten: Int,    // How many have been dropped to stay under the cap.
   partitioned: Int,  // The total size of all the pieces that have been partitioned.
   random_splits: Int,
+  pending: Size,  // How many different values have a change waiting.
+  slots: Size,    // The array's length, including the free slots between its pieces.
 }
 
 // Takes over the list, and leaves it in the order that it's in.
@@ -48,7 +51,7 @@ pub fn Cracker.new(
   seed: u64 = 0,
 ) -> Cracker<T> fails Unordered {
   for reading in readings { check_ordered(reading) }
-  Cracker { pieces: Pieces.new(readings, max_boundaries, seed) }
+  Cracker { pieces: Pieces.new(readings, max_boundaries, seed), pending: Pending.new() }
 }
 
 // A `query` for the readings that are at least `low` and less than `high`.
@@ -75,7 +78,15 @@ pub fn Cracker.query<T: Plain + Ordered, R: Owned, E>(
   range = range_between(low, high)
   if range.is_empty() { return use_answer([]) }
   span = @pieces.crack(range)
+  @pieces.merge(span, @pending.take_range(range))
   use_answer(@pieces.readings(span))
+}
+
+// Removes one copy of a reading, or does nothing if none is live. The array isn't searched until a
+// query's range includes the reading, so this can't say which.
+pub fn Cracker.delete(edit self, reading: T) fails Unordered {
+  check_ordered(reading)
+  @pending.record(reading, Change.delete)
 }
 
 pub fn Cracker.stats(self) -> Stats {
@@ -84,6 +95,8 @@ pub fn Cracker.stats(self) -> Stats {
     forgotten: @pieces.splits - @pieces.boundary_count(),
     partitioned: @pieces.partitioned,
     random_splits: @pieces.random_splits,
+    pending: @pending.size(),
+    slots: @pieces.slot_count(),
   }
 }
 

@@ -63,6 +63,7 @@ test "a NaN is refused, and changes nothing" {
   before = copy cracker
   expect cracker.range_list(nan, 1.5) fails Unordered {}
   expect cracker.range_list(1.5, nan) fails Unordered {}
+  expect cracker.delete(nan) fails Unordered {}
   expect cracker == before
 }
 
@@ -162,6 +163,21 @@ test "an old boundary between large pieces outlasts newer ones between tiny piec
   expect cracker.cost_of(200, 5000) == 0
 }
 
+test "a deletion removes one copy, and waits for a query that includes it" {
+  var cracker = Cracker<Int>.new([5, 1, 5, 9, 5])
+  for reading in [5, 7, 9, 9] { cracker.delete(reading) }
+  expect cracker.range_list(0, 5) == [1] and cracker.stats().pending == 3
+  expect cracker.query_list(:excluding(5), :excluding(9)) == [] and cracker.stats().pending == 2
+  expect cracker.range_list(0, 10).sorted() == [1, 5, 5] and cracker.stats().pending == 0
+}
+
+test "deleting most of the readings gives their slots back" {
+  var cracker = Cracker.new(shuffled(1000))
+  for reading in 0..900 { cracker.delete(reading) }
+  expect cracker.range_list(0, 950).size == 50
+  expect cracker.stats().slots == 100
+}
+
 // The plain version, which is a list that's scanned for each query.
 
 fn plain_query(live: [Int], low: Bound<Int>, high: Bound<Int>) -> List<Int> {
@@ -205,10 +221,16 @@ fn any_bound(edit rng: random.Rng, value: Int) -> Bound<Int> {
 // narrow.
 fn expect_same_as_plain(seed: u64, size: Size, highest: Int, steps: Int) {
   var rng = random.new(seed)
-  live = List.filled_by(size, _ => rng.between(0, highest))
+  var live = List.filled_by(size, _ => rng.between(0, highest))
   cap = 2 + rng.below(1 << rng.below(9))
   var cracker = Cracker.new(live, cap, seed)
   for _ in 0..steps {
+    for _ in 0..rng.below(1 << rng.below(6)) {
+      reading = rng.between(0, highest)
+      cracker.delete(reading)
+      if live.find(reading) is some(at) { live.swap_remove(at) }
+    }
+
     low = rng.between(-1, highest + 1)
     high = low + rng.between(-1, 1 + (highest >> rng.below(8)))
     expect_query(edit cracker, live, any_bound(edit rng, low), any_bound(edit rng, high))

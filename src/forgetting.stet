@@ -32,6 +32,7 @@ fn Pieces.forget_least_useful(edit self) {
     if usefulness(pieces[at], pieces[at + 1], @splits) > scores[rank] {
       @boundaries.insert(@boundaries.end(), entry.key, pieces[at])
     } else {
+      pieces[at + 1].slide(edit @slots, pieces[at].end)
       pieces[at + 1].start = pieces[at].start
     }
   }

@@ -1,12 +1,12 @@
 // The array, and the boundaries that divide it into pieces. The pieces are in order, but the
 // readings within one aren't.
-part forgetting
+part forgetting, gaps, merging
 
 import random
 import ./cuts { Cut, Range }
 import ./partition { partition }
 import ./samples { Sample }
-import ./tables { Place, Table }
+import ./tables { Entry, Place, Table }
 
 // A piece of up to this size is partitioned too quickly for a random split to pay.
 const small_piece_size = 1024
@@ -27,6 +27,7 @@ pub type Span { first: Place, last: Place }
 // table's end names `top`, the piece that's above every boundary.
 pub type Pieces<T: Plain + Ordered> {
   slots: List<T>,
+  stored: Size,  // How many slots hold a reading. The others are gaps between pieces.
   boundaries: Table<Cut<T>, Piece>,
   top: Piece,
   max_boundaries: BoundaryCap,
@@ -38,11 +39,21 @@ pub type Pieces<T: Plain + Ordered> {
 
 pub fn Pieces.new(take readings: List<T>, max_boundaries: BoundaryCap, seed: u64) -> Pieces<T> {
   top = Piece { start: 0, end: readings.size }
-  Pieces { slots: readings, boundaries: Table.new(), top, max_boundaries, seed }
+  Pieces {
+    stored: readings.size,
+    slots: readings,
+    boundaries: Table.new(),
+    top,
+    max_boundaries,
+    seed,
+  }
 }
 
 pub fn Pieces.boundary_count(self) -> Size { @boundaries.size }
 
+pub fn Pieces.slot_count(self) -> Size { @slots.size }
+
+// The span has to have been merged, so that it has no gaps.
 pub fn Pieces.readings(self, span: Span) -> [T] {
   @slots[@piece(span.first).start..@piece(span.last).end]
 }
@@ -73,7 +84,7 @@ pub fn Pieces.crack(edit self, range: Range<T>) -> Span {
 // Returns none unless both of the range's cuts are boundaries already. Finding a boundary counts as
 // using it.
 fn Pieces.find(edit self, range: Range<T>) -> Span? {
-  var span = Span { first: @boundaries.start(), last: @boundaries.end() }
+  var span = @whole()
   if range.low is some(cut) { span.first = @boundaries.next(try @find_boundary(cut)) }
   if range.high is some(cut) { span.last = try @find_boundary(cut) }
   span
@@ -113,6 +124,8 @@ fn Pieces.split(edit self, cut: Cut<T>) {
   @partitioned += end - start
 }
 
+fn Pieces.whole(self) -> Span { Span { first: @boundaries.start(), last: @boundaries.end() } }
+
 fn Pieces.piece(self, at: Place) -> edit Piece {
   if at == @boundaries.end() { @top } else { @boundaries.value(at) }
 }
@@ -120,13 +133,14 @@ fn Pieces.piece(self, at: Place) -> edit Piece {
 // Whether the boundaries are in order, and each truly separates smaller readings from the rest.
 // This reads the whole array, and is for claims and tests.
 pub fn Pieces.is_sound(self) -> Bool {
-  var at = @boundaries.start(), below: Cut<T>? = none, previous_end = 0
+  var at = @boundaries.start(), below: Cut<T>? = none, previous_end = 0, count = 0
   loop {
     Piece { start, end, .. } = @piece(at)
-    if not (previous_end == start <= end <= @slots.size) { return false }
+    if not (previous_end <= start <= end <= @slots.size) { return false }
     readings = @slots[start..end]
     if below is some(cut) and readings.any(reading => cut.is_above(reading)) { return false }
-    above = @boundaries.key(at) else return end == @slots.size
+    count += readings.size
+    above = @boundaries.key(at) else return count == @stored
     if below is some(cut) and above <= cut { return false }
     if not readings.all(reading => above.is_above(reading)) { return false }
     (at, below, previous_end) = (@boundaries.next(at), above, end)

@@ -19,3 +19,4 @@
 - Random splits only use room that the query's own bounds don't need, so a cap of 2 allows none.
 - An empty or reversed range touches nothing.
 - A query may shift pieces outside its range, to make room or to reclaim it, but never partitions them.
+- Readings that compare equal are interchangeable, so a pending change doesn't tell 0.0 from -0.0.

@@ -82,6 +82,12 @@ pub fn Cracker.query<T: Plain + Ordered, R: Owned, E>(
   use_answer(@pieces.readings(span))
 }
 
+// Adds a reading, which waits outside the array until a query's range includes it.
+pub fn Cracker.insert(edit self, reading: T) fails Unordered {
+  check_ordered(reading)
+  @pending.record(reading, Change.insert)
+}
+
 // Removes one copy of a reading, or does nothing if none is live. The array isn't searched until a
 // query's range includes the reading, so this can't say which.
 pub fn Cracker.delete(edit self, reading: T) fails Unordered {

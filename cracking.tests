@@ -63,6 +63,7 @@ test "a NaN is refused, and changes nothing" {
   before = copy cracker
   expect cracker.range_list(nan, 1.5) fails Unordered {}
   expect cracker.range_list(1.5, nan) fails Unordered {}
+  expect cracker.insert(nan) fails Unordered {}
   expect cracker.delete(nan) fails Unordered {}
   expect cracker == before
 }
@@ -171,6 +172,46 @@ test "a deletion removes one copy, and waits for a query that includes it" {
   expect cracker.range_list(0, 10).sorted() == [1, 5, 5] and cracker.stats().pending == 0
 }
 
+test "an insertion stays out of the array until a query includes it" {
+  var cracker = Cracker<Int>.new([9, 1])
+  for reading in [5, 5, 7] { cracker.insert(reading) }
+  expect cracker.range_list(0, 5) == [1] and cracker.stats().slots == 2
+  expect cracker.range_list(0, 6).sorted() == [1, 5, 5] and cracker.stats().pending == 1
+  expect cracker.range_list(6, 10).sorted() == [7, 9] and cracker.stats().pending == 0
+}
+
+test "changes count in the order they were made, whenever they're merged" {
+  for stored in 0..3 {
+    for plan in 0..3.pow(6) {
+      var cracker = Cracker.new(List.filled(stored, 5)), live = stored
+      for step in 0..6 {
+        match plan / 3.pow(step) % 3 {
+          0 => {
+            cracker.insert(5)
+            live += 1
+          }
+          1 => {
+            cracker.delete(5)
+            live -= Int(live > 0)
+          }
+          else => expect cracker.range_list(5, 6).size == live
+        }
+      }
+    }
+  }
+}
+
+test "a window that slides along reuses the slots that it leaves behind" {
+  var cracker = Cracker.new(shuffled(200), max_boundaries: 16)
+  for oldest in 0..3000 {
+    cracker.delete(oldest)
+    cracker.insert(oldest + 200)
+    expect cracker.range_list(oldest, oldest + 2) == [oldest + 1]
+    expect cracker.range_list(oldest + 200, oldest + 201) == [oldest + 200]
+    expect cracker.stats().slots <= 200 + 200 / 4 + 16
+  }
+}
+
 test "deleting most of the readings gives their slots back" {
   var cracker = Cracker.new(shuffled(1000))
   for reading in 0..900 { cracker.delete(reading) }
@@ -219,16 +260,21 @@ fn any_bound(edit rng: random.Rng, value: Int) -> Bound<Int> {
 
 // Takes random steps on both versions. Readings are from 0 to `highest`, and most ranges are
 // narrow.
-fn expect_same_as_plain(seed: u64, size: Size, highest: Int, steps: Int) {
+fn expect_same_as_plain(seed: u64, size: Size, highest: Int, cap: BoundaryCap, steps: Int) {
   var rng = random.new(seed)
   var live = List.filled_by(size, _ => rng.between(0, highest))
-  cap = 2 + rng.below(1 << rng.below(9))
+  share_of_inserts = rng.float()
   var cracker = Cracker.new(live, cap, seed)
   for _ in 0..steps {
     for _ in 0..rng.below(1 << rng.below(6)) {
       reading = rng.between(0, highest)
-      cracker.delete(reading)
-      if live.find(reading) is some(at) { live.swap_remove(at) }
+      if rng.chance(share_of_inserts) {
+        cracker.insert(reading)
+        live.push(reading)
+      } else {
+        cracker.delete(reading)
+        if live.find(reading) is some(at) { live.swap_remove(at) }
+      }
     }
 
     low = rng.between(-1, highest + 1)
@@ -238,10 +284,14 @@ fn expect_same_as_plain(seed: u64, size: Size, highest: Int, steps: Int) {
   }
 }
 
-test "a small array agrees with the plain version" (seed: u32, size: u8, highest: u8) {
-  expect_same_as_plain(seed, size, highest, steps: 60)
+test "a small array agrees with the plain version" (seed: u32, size: u8, highest: u8, room: u8) {
+  expect_same_as_plain(seed, size, highest, cap: 2 + Int(room), steps: 60)
 }
 
-test "an array large enough for random splits agrees too" (seed: u32, bits: u8) {
-  expect_same_as_plain(seed, size: 3000, highest: 1 << (bits % 14), steps: 8)
+test "an array large enough for random splits agrees too" (seed: u32, bits: u8, room: u8) {
+  expect_same_as_plain(seed, size: 3000, highest: 1 << (bits % 14), cap: 2 + Int(room), steps: 8)
+}
+
+test "a long run agrees too, with enough boundaries to fill several blocks of the table" {
+  expect_same_as_plain(seed: each(1, 2), size: 500, highest: 1000, cap: 400, steps: 800)
 }

@@ -32,6 +32,33 @@ fn Pieces.close_gaps(edit self, span: Span) {
   }
 }
 
+// Makes a piece's gap at least `needed` slots, by taking from the nearest gaps above it. If they
+// aren't enough the array grows, and `filler` is what its new slots hold.
+fn Pieces.widen_gap_above(edit self, at: Place, needed: Int, filler: T) {
+  var far = at, free = @gap_above(at)
+  while free < needed and far != @boundaries.end() {
+    far = @boundaries.next(far)
+    free += @gap_above(far)
+  }
+
+  if free < needed {
+    @slots.grow_by(needed - free, filler)
+    free = needed
+  }
+
+  var start = @piece(far).end + @gap_above(far) - (free - needed)
+  while far != at {
+    start -= @piece(far).size()
+    _ = @slide(far, start)
+    far = @boundaries.previous(far)
+  }
+}
+
+fn Pieces.gap_above(self, at: Place) -> Int {
+  limit = if at == @boundaries.end() { @slots.size } else { @piece(@boundaries.next(at)).start }
+  limit - @piece(at).end
+}
+
 // Returns the piece's new end.
 fn Pieces.slide(edit self, at: Place, new_start: Int) -> Int {
   var piece = @piece(at)

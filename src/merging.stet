@@ -7,6 +7,7 @@ import ./pending { Change }
 pub fn Pieces.merge(edit self, span: Span, changes: [Entry<T, Change>]) {
   @delete(changes.filter(change => change.value.deletes > 0))
   @close_gaps(span)
+  @insert(span, changes.filter(change => change.value.inserts > 0))
   @compact_if_sparse()
 }
 
@@ -22,6 +23,29 @@ fn Pieces.delete(edit self, deletions: [Entry<T, Change>]) {
     @stored -= removed
     rest = rest[count..]
   }
+}
+
+// Works down from the top of the span, sliding each piece up by the number of insertions below it.
+fn Pieces.insert(edit self, span: Span, insertions: [Entry<T, Change>]) {
+  if insertions.is_empty() { return }
+  var at = span.last, rest = insertions, shift = insertions.sum(change => Int(change.value.inserts))
+  @widen_gap_above(at, shift, filler: insertions[0].key)
+  loop {
+    lower = if at == span.first { 0 } else { @count_up_to_boundary(@boundaries.previous(at), rest) }
+    shift -= rest[lower..].sum(change => Int(change.value.inserts))
+    _ = @slide(at, @piece(at).start + shift)
+    for change in rest[lower..] { @append(at, change.key, change.value.inserts) }
+    if lower == 0 { return }
+    (at, rest) = (@boundaries.previous(at), rest[..lower])
+  }
+}
+
+// Adds copies of a reading to a piece, in the gap above it.
+fn Pieces.append(edit self, at: Place, reading: T, copies: Size) {
+  end = @piece(at).end
+  @slots[end..end + copies].fill(reading)
+  @piece(at).end += copies
+  @stored += copies
 }
 
 // How many of the changes belong in this piece or a lower one.

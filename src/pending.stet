@@ -2,10 +2,24 @@
 import ./cuts { Cut, Range }
 import ./tables { Entry, Place, Table }
 
-// The net effect of the waiting changes to one value: up to `deletes` of its stored copies go.
-pub data Change { deletes: Size = 0 }
+// The net effect of the waiting changes to one value. First up to `deletes` of its stored copies
+// go, and then `inserts` new ones come. So deleting an absent value can't cancel a later insertion.
+pub data Change { deletes: Size = 0, inserts: Size = 0 }
 
-pub fn Change.delete(edit self) { @deletes += 1 }
+// How many copies are live, if the array has `stored` of them.
+spec fn Change.live(self, stored: Int) -> Int { max(stored - @deletes, 0) + @inserts }
+
+pub fn Change.insert(edit self) {
+  claim every stored: Size { @live(stored) == (old self).live(stored) + 1 }
+
+  @inserts += 1
+}
+
+pub fn Change.delete(edit self) {
+  claim every stored: Size { @live(stored) == max((old self).live(stored) - 1, 0) }
+
+  if @inserts > 0 { @inserts -= 1 } else { @deletes += 1 }
+}
 
 pub type Pending<T: Plain + Ordered> { changes: Table<T, Change> }
 

@@ -37,6 +37,7 @@ pub data Stats {
   forgotten: Int,    // How many have been dropped to stay under the cap.
   partitioned: Int,  // The total size of all the pieces that have been partitioned.
   random_splits: Int,
+  shifts: Int,    // How many times a merge has slid a piece along, to make room or to reclaim it.
   pending: Size,  // How many different values have a change waiting.
   slots: Size,    // The array's length, including the free slots between its pieces.
 }
@@ -101,6 +102,7 @@ pub fn Cracker.stats(self) -> Stats {
     forgotten: @pieces.splits - @pieces.boundary_count(),
     partitioned: @pieces.partitioned,
     random_splits: @pieces.random_splits,
+    shifts: @pieces.shifts,
     pending: @pending.size(),
     slots: @pieces.slot_count(),
   }

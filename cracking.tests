@@ -201,6 +201,21 @@ test "changes count in the order they were made, whenever they're merged" {
   }
 }
 
+// Taking each slot from the top of the array would shift about 250,000 pieces or more.
+test "a stream of insertions doesn't keep shifting every piece above them" {
+  var cracker = Cracker.new(shuffled(10_000)), rng = random.new(1)
+  for low in 0..10_000 by 20 { _ = cracker.cost_of(low, low + 20) }
+  pieces_in_use = each(1, 500)
+  for _ in 0..1000 {
+    low = 20 * rng.below(pieces_in_use)
+    cracker.insert(low)
+    expect cracker.cost_of(low, low + 20) == 0
+  }
+
+  expect cracker.stats().shifts < 50_000
+  expect cracker.stats().slots <= 11_000 + 11_000 / 8
+}
+
 test "a window that slides along reuses the slots that it leaves behind" {
   var cracker = Cracker.new(shuffled(200), max_boundaries: 16)
   for oldest in 0..3000 {

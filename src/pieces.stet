@@ -28,6 +28,9 @@ pub type Span { first: Place, last: Place }
 pub type Pieces<T: Plain + Ordered> {
   slots: List<T>,
   stored: Size,  // How many slots hold a reading. The others are gaps between pieces.
+  // How many spare slots are worth having in the whole array. Each insertion argues for one more,
+  // and each gap that a query has to close for one fewer.
+  demand: Size = 0,
   boundaries: Table<Cut<T>, Piece>,
   top: Piece,
   max_boundaries: BoundaryCap,
@@ -35,6 +38,7 @@ pub type Pieces<T: Plain + Ordered> {
   pub readonly splits: Int = 0,
   pub readonly partitioned: Int = 0,  // The total size of the pieces that have been split.
   pub readonly random_splits: Int = 0,
+  pub readonly shifts: Int = 0,  // How many times a merge has slid a piece.
 }
 
 pub fn Pieces.new(take readings: List<T>, max_boundaries: BoundaryCap, seed: u64) -> Pieces<T> {

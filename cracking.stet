@@ -109,6 +109,13 @@ pub fn Cracker.stats(self) -> Stats {
 }
 
 fn range_between<T: Plain + Ordered>(low: Bound<T>, high: Bound<T>) -> Range<T> {
+  claim fails == (is_nan(low) or is_nan(high))
+  claim if succeeds {
+    every reading: T {
+      reading != reading or result.has(reading) == is_between(low, reading, high)
+    }
+  }
+
   for bound in [low, high] {
     if bound is :including(value) | :excluding(value) { check_ordered(value) }
   }
@@ -125,6 +132,17 @@ fn range_between<T: Plain + Ordered>(low: Bound<T>, high: Bound<T>) -> Range<T> 
       :unbounded => none
     },
   }
+}
+
+spec fn is_between<T: Plain + Ordered>(low: Bound<T>, reading: T, high: Bound<T>) -> Bool {
+  (if low is :including(value) { value <= reading })
+    and (if low is :excluding(value) { value < reading })
+    and (if high is :including(value) { reading <= value })
+    and (if high is :excluding(value) { reading < value })
+}
+
+spec fn is_nan<T: Plain + Ordered>(bound: Bound<T>) -> Bool {
+  bound is :including(value) | :excluding(value) and value != value
 }
 
 // Only a NaN differs from itself.

@@ -55,6 +55,21 @@ test "a tuple carries a row number along with its value" {
   expect cracker.range_list((1.0, 0), (3.0, 0)).map(reading => reading.1).sorted() == [0, 2]
 }
 
+test "thousands of (float, row) readings can be queried and changed" {
+  var rng = random.new(1)
+  var live = List.filled_by(3000, row => (F64(rng.between(-40, 40)) / 4.0, row))
+  var cracker = Cracker.new(live, max_boundaries: 16)
+  for row in 3000..3040 {
+    cracker.delete(live.swap_remove(rng.below(live.size)))
+    live.push((rng.normal(), row))
+    cracker.insert(live[live.size - 1])
+
+    low = 5.0 * rng.normal()
+    expected = live.filter(((value, _)) => low <= value < low + 2.0)
+    expect cracker.range_list((low, 0), (low + 2.0, 0)).sorted() == expected.sorted()
+  }
+}
+
 test "a NaN is refused, and changes nothing" {
   expect Cracker<F64>.new([1.0, nan]) fails Unordered {}
   expect Cracker<(Int, F64)>.new([(1, nan)]) fails Unordered {}

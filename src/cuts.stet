@@ -18,5 +18,16 @@ pub fn Cut.is_above(self, reading: T) -> Bool {
 // The values between two cuts. A missing cut leaves that side open.
 pub data Range<T: Plain + Ordered> { low: Cut<T>?, high: Cut<T>? }
 
+pub spec fn Range.has(self, value: T) -> Bool {
+  (if @low is some(cut) { not cut.is_above(value) })
+    and (if @high is some(cut) { cut.is_above(value) })
+}
+
 // Whether the cuts meet or cross, so that no value can be between them.
-pub fn Range.is_empty(self) -> Bool { @low is some(low) and @high is some(high) and high <= low }
+pub fn Range.is_empty(self) -> Bool {
+  claim if result {
+    every value: T { not @has(value) }
+  }
+
+  @low is some(low) and @high is some(high) and high <= low
+}

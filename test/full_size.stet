@@ -1,0 +1,37 @@
+// Checks queries and changes on the hundred million readings that the spec speaks of.
+import cracking { Cracker }
+
+const size = 100_000_000
+
+// This shares no factor with `size`, so its multiples are every number below that, scrambled.
+const stride = 61_803_399
+
+fn check(is_right: Bool) {
+  if not is_right { panic("the full-size array broke a rule") }
+}
+
+fn check_range(edit cracker: Cracker<Int>, low: Int, high: Int, expected: [Int]) {
+  check(cracker.range(low, high, found => found.sorted()) == expected)
+
+  before = cracker.stats()
+  check(cracker.range(low, high, found => found.size) == expected.size)
+  check(cracker.stats() == before)
+}
+
+fn main() {
+  var cracker = Cracker.new(List.filled_by(size, at => at * stride % size), max_boundaries: 256)
+  for low in 0..100_000 by 100 {
+    check_range(edit cracker, low, low + 100, List.filled_by(100, at => low + at))
+  }
+
+  // A thousand creeping queries have cost a few scans, and not a thousand.
+  check(cracker.stats().partitioned < 5 * size and cracker.stats().boundaries <= 256)
+
+  for low in [5, size / 2, size - 3] {
+    cracker.delete(low)
+    for _ in 0..2 { cracker.insert(low + 2) }
+    check_range(edit cracker, low, low + 3, [low + 1, low + 2, low + 2, low + 2])
+  }
+
+  check(cracker.query(:unbounded, :unbounded, found => found.size) == size + 3)
+}

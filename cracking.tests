@@ -71,6 +71,7 @@ test "thousands of (float, row) readings can be queried and changed" {
 }
 
 test "a NaN is refused, and changes nothing" {
+  expect "{Unordered {}}".contains("NaN")
   expect Cracker<F64>.new([1.0, nan]) fails Unordered {}
   expect Cracker<(Int, F64)>.new([(1, nan)]) fails Unordered {}
 

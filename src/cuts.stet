@@ -3,6 +3,7 @@
 // The place just before a value, or just after it. With both, a range can include its upper bound,
 // and a value that occurs millions of times can be fenced off in a piece of its own.
 pub data Cut<T: Plain + Ordered> { value: T, is_after: Bool }
+  where value == value  // A NaN has no place in the order.
 
 Cut is Ordered
 
@@ -12,6 +13,8 @@ pub fn after<T: Plain + Ordered>(value: T) -> Cut<T> { Cut { value, is_after: tr
 
 // Whether the reading is one of the smaller values that this cut divides from the rest.
 pub fn Cut.is_above(self, reading: T) -> Bool {
+  claim result == (reading < @value or (reading == @value and @is_after))
+
   if @is_after { reading <= @value } else { reading < @value }
 }
 

@@ -135,7 +135,7 @@ fn Pieces.piece(self, at: Place) -> edit Piece {
 }
 
 // Whether the boundaries are in order, and each truly separates smaller readings from the rest.
-// This reads the whole array, and is for claims and tests.
+// This reads the whole array, and is for tests.
 pub fn Pieces.is_sound(self) -> Bool {
   var at = @boundaries.start(), below: Cut<T>? = none, previous_end = 0, count = 0
   loop {

@@ -1,0 +1,15 @@
+// The package's tests rely on `is_sound`, so it has to notice each kind of damage.
+test "a broken boundary is noticed" {
+  var cracked = Pieces<Int>.new([9, 5, 1], 8, 0)
+  span = cracked.crack(Range { low: cuts.before(5), high: cuts.after(5) })
+  expect cracked.slots == [1, 5, 9] and cracked.is_sound()
+
+  match each(0..4) {
+    0 => cracked.slots[0] = 5
+    1 => cracked.slots[2] = 5
+    2 => cracked.piece(span.first).start = 0
+    else => cracked.piece(span.first).end = 1
+  }
+
+  expect not cracked.is_sound()
+}

@@ -1,77 +1,140 @@
 // The inner loop of every query: partitioning one piece in place.
-import masks
+//
+// As in BlockQuicksort, it works inward from both ends. Vector compares list the readings of a
+// block that are on the wrong side, and only those are swapped, so no branch depends on a single
+// reading.
+import arrays
+import hint
 import ./cuts { Cut }
+import ./rows { row_size }
 
-// A block has one reading for each bit of a mask.
-const block_size = 64
+// An offset within a block fits in a byte.
+const block_size = 256
 
-// How many readings ahead to ask for memory. It saves about a third of the time on a large piece.
-const prefetch_distance = 512
+// How many readings ahead to ask for memory.
+const prefetch_distance = 2 * block_size
 
 // Moves the readings that are below the cut to the front, and returns how many there are.
-pub simd fn partition<T: Plain + Ordered>(edit readings: [T], cut: Cut<T>) -> Int {
+pub fn partition<T: Plain + Ordered>(edit readings: [T], cut: Cut<T>) -> Int {
   tested claim every at, reading in readings { cut.is_above(reading) == (at < result) }
   tested claim readings.sorted() == (old readings).sorted()
 
-  value = cut.value
-  if cut.is_after {
-    by_blocks(edit readings, reading => reading <= value)
+  // The current blocks are `left..left_end` and from `right` on. What's between them is unread.
+  var left = 0, left_end = 0, right = readings.size
+  var large = Strays {}, small = Strays {}
+  while left_end < right {
+    if large.count == 0 {
+      unread = right - left_end
+      left = left_end
+      left_end += min(block_size, if small.count == 0 { unread / 16 * row_size } else { unread })
+      large.find(readings, left, left_end, cut, :left)
+    }
+
+    if small.count == 0 {
+      right_end = right
+      right = max(right - block_size, left_end)
+      small.find(readings, right, right_end, cut, :right)
+    }
+
+    swap_strays(edit readings[left..right], edit large, edit readings[right..], edit small)
+  }
+
+  // The blocks have met, and only one can have strays left. They go to its inner end.
+  for rank in 0..large.count {
+    readings.swap(left + large.offsets[large.first + large.count - 1 - rank], right - 1 - rank)
+  }
+
+  for rank in 0..small.count {
+    readings.swap(right + small.offsets[small.first + rank], right + rank)
+  }
+
+  right - large.count + small.count
+}
+
+type Side = left | right
+
+// The readings of a block that belong on the other side. Those that haven't been swapped yet are at
+// `offsets[first..first + count]`, which ascend.
+type Strays { offsets: [u8; block_size] = [0; block_size], first: Int = 0, count: Int = 0 }
+
+// Swaps pairs of strays until one block has none left. Each slice begins with its block.
+inline fn swap_strays<T: Plain>(
+  edit left: [T],
+  edit large: Strays,
+  edit right: [T],
+  edit small: Strays,
+) {
+  count = min(large.count, small.count)
+  on_left = large.offsets[large.first..][..count]
+  on_right = small.offsets[small.first..][..count]
+  if left.size >= block_size and right.size >= block_size {
+    // Here no offset can be out of range, so this copy of the loop has no guards.
+    for pair in 0..count { swap(edit left[on_left[pair]], edit right[on_right[pair]]) }
   } else {
-    by_blocks(edit readings, reading => reading < value)
+    for pair in 0..count { swap(edit left[on_left[pair]], edit right[on_right[pair]]) }
+  }
+
+  (large.first, large.count) = (large.first + count, large.count - count)
+  (small.first, small.count) = (small.first + count, small.count - count)
+}
+
+simd fn Strays.find<T: Plain + Ordered>(
+  edit self,
+  readings: [T],
+  start: Size,
+  end: Size,
+  cut: Cut<T>,
+  side: Side,
+) {
+  hint.no_inline()
+  value = cut.value
+  @first = 0
+  @count = if cut.is_after {
+    list_strays(readings, start, end, side, edit @offsets, reading => reading <= value)
+  } else {
+    list_strays(readings, start, end, side, edit @offsets, reading => reading < value)
   }
 }
 
-// Works inward from both ends. Vector compares mark the readings of a block that are on the wrong
-// side, and only those are swapped, so that no branch depends on a single reading.
-inline fn by_blocks<T: Plain>(edit readings: [T], is_small: fn(T) -> Bool) -> Int {
-  var left = 0, right = readings.size
-  var large_on_left: u64 = 0, small_on_right: u64 = 0
-  while right - left >= 2 * block_size {
-    right_block = right - block_size
-    if large_on_left == 0 {
-      prefetch_block(readings, left + prefetch_distance)
-      large_on_left = ~mask_of(readings[left..left + block_size], is_small)
-    }
-
-    if small_on_right == 0 {
-      prefetch_block(readings, right_block - prefetch_distance)
-      small_on_right = mask_of(readings[right_block..right], is_small)
-    }
-
-    while large_on_left != 0 and small_on_right != 0 {
-      large = left + large_on_left.trailing_zeros()
-      small = right_block + small_on_right.trailing_zeros()
-      readings.swap(large, small)
-      large_on_left = masks.clear_first_set_bit(large_on_left)
-      small_on_right = masks.clear_first_set_bit(small_on_right)
-    }
-
-    if large_on_left == 0 { left += block_size }
-    if small_on_right == 0 { right -= block_size }
+// For each mask, the positions of its set bits, packed a byte each from the low end.
+const set_bits: [u64; 256] = arrays.filled_by(mask => {
+  var packed: u64 = 0
+  for bit in reverse 0..row_size {
+    if (mask >> bit) & 1 == 1 { packed = (packed << 8) | u64(bit) }
   }
 
-  left + one_by_one(edit readings[left..right], is_small)
-}
+  packed
+})
 
-inline fn mask_of<T: Plain>(block: [T], is_small: fn(T) -> Bool) -> u64 {
-  require block.size == block_size
+const one_in_each_byte: u64 = 0x0101_0101_0101_0101
 
-  masks.bitmask_x64(lane => is_small(block[lane]))
-}
+inline fn list_strays<T: Plain>(
+  readings: [T],
+  start: Size,
+  end: Size,
+  side: Side,
+  edit offsets: [u8; block_size],
+  is_small: fn(T) -> Bool,
+) -> Int {
+  require end - start <= block_size
 
-inline fn prefetch_block<T: Plain>(readings: [T], start: Int) {
-  // A cache line holds eight 64-bit readings.
-  for offset in 0..block_size by 8 { readings.prefetch(start + offset) }
-}
+  block = readings[start..end]
+  ahead = start + if side is :left { prefetch_distance } else { -prefetch_distance }
+  flip: u8 = if side is :left { 0xff } else { 0 }
+  var count = 0
+  for row in 0..block.size / row_size {
+    invariant 0 <= count <= row * row_size
 
-// Lomuto's partition without a branch, for what's too short to make two blocks.
-inline fn one_by_one<T: Plain>(edit readings: [T], is_small: fn(T) -> Bool) -> Int {
-  var small_count = 0
-  for at in 0..readings.size {
-    step = Int(is_small(readings[at]))
-    readings.swap(at, small_count)
-    small_count += step
+    readings.prefetch(ahead + row * row_size)
+    strays = flip ^ rows.mask(rows.load(block, row * row_size), is_small)
+    offsets.store_le64(count, set_bits[strays] | (u64(row * row_size) * one_in_each_byte))
+    count += strays.count_ones()
   }
 
-  small_count
+  for at in block.size / row_size * row_size..block.size {
+    offsets[count] = u8(at)
+    count += Int(is_small(block[at]) == (side is :right))
+  }
+
+  count
 }

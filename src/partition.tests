@@ -13,14 +13,14 @@ fn expect_partitions(original: [Int], value: Int) {
 
 test "it agrees with two filters" (seed: u32, size: u16, highest: u8) {
   var rng = random.new(seed)
-  readings = List.filled_by(size % 700, _ => rng.between(0, highest))
+  readings = List.filled_by(size % 1400, _ => rng.between(0, highest))
   expect_partitions(readings, rng.between(-1, Int(highest) + 1))
 }
 
 test "sorted, reversed and equal readings, at sizes around a whole number of blocks" {
-  size = each(0, 1, 127, 128, 129, 191, 192, 256, 321)
+  size = each(0, 1, 7, 8, 17, 127, 128, 129, 191, 192, 256, 321, 511, 512, 513, 768, 1025)
   rising = List.filled_by(size, at => at)
-  for value in [-1, 0, 63, 64, size / 2, size - 1, size] {
+  for value in [-1, 0, 63, 64, 255, 256, size / 2, size - 1, size] {
     expect_partitions(rising, value)
     expect_partitions(rising.reversed(), value)
     expect_partitions(List.filled(size, 64), value)

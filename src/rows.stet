@@ -1,0 +1,31 @@
+// Comparing eight readings at once, whatever their type.
+import cpu/simd
+import cpu/simd512
+
+// A row has one reading for each bit of a byte.
+pub const row_size = 8
+
+// Loads the row that begins at `start`.
+pub inline fn load<T: Plain>(readings: [T], start: Size) -> [T; row_size] {
+  require start % row_size == 0, start + row_size <= readings.size
+
+  simd512.enable()
+  simd.enable_gathers()
+  window = readings[start..start + row_size]
+  var row = [window[0]; row_size]
+
+  // This index is just `lane`. Written this way, each field of a tuple is loaded by one gather,
+  // which is twice as fast as the lane-by-lane loads that a plain index gets.
+  for lane in 0..row_size { row[lane] = window[(start + lane) & (row_size - 1)] }
+  row
+}
+
+// Has a bit set for each reading that passes the test.
+pub inline fn mask<T: Plain>(row: [T; row_size], passes: fn(T) -> Bool) -> u8 {
+  var bits: u8 = 0
+  for lane in 0..row_size {
+    bits |= if passes(row[lane]) { u8(1) << lane } else { 0 }
+  }
+
+  bits
+}

@@ -7,6 +7,7 @@
 
 pub module
 
+import parallel
 import ./src/cuts { Cut, Range }
 import ./src/pending { Change, Pending }
 import ./src/pieces { Pieces }
@@ -51,7 +52,7 @@ pub fn Cracker.new(
   max_boundaries: BoundaryCap = default_max_boundaries,
   seed: u64 = 0,
 ) -> Cracker<T> fails Unordered {
-  for reading in readings { check_ordered(reading) }
+  if has_unordered(readings) { fail Unordered {} }
   Cracker { pieces: Pieces.new(readings, max_boundaries, seed), pending: Pending.new() }
 }
 
@@ -148,4 +149,16 @@ spec fn is_nan<T: Plain + Ordered>(bound: Bound<T>) -> Bool {
 // Only a NaN differs from itself.
 fn check_ordered<T: Plain + Ordered>(value: T) {
   if value != value { fail Unordered {} }
+}
+
+fn has_unordered<T: Plain + Ordered>(readings: [T]) -> Bool {
+  readings_per_job = 65_536
+  parallel.map(readings.chunks(readings_per_job).list(), count_unordered).any(count => count > 0)
+}
+
+// Counting can be vectorized, and takes no time at all for a type that has no floats.
+simd fn count_unordered<T: Plain + Ordered>(readings: [T]) -> Int {
+  var count = 0
+  for reading in readings { count += Int(reading != reading) }
+  count
 }

@@ -17,7 +17,7 @@ const prefetch_distance = 2 * block_size
 // Moves the readings that are below the cut to the front, and returns how many there are.
 pub fn partition<T: Plain + Ordered>(edit readings: [T], cut: Cut<T>) -> Int {
   tested claim every at, reading in readings { cut.is_above(reading) == (at < result) }
-  tested claim readings.sorted() == (old readings).sorted()
+  tested claim sorted_without_nans(readings) == sorted_without_nans(old readings)
 
   // The current blocks are `left..left_end` and from `right` on. What's between them is unread.
   var left = 0, left_end = 0, right = readings.size
@@ -49,6 +49,33 @@ pub fn partition<T: Plain + Ordered>(edit readings: [T], cut: Cut<T>) -> Int {
   }
 
   right - large.count + small.count
+}
+
+// A list that holds a NaN isn't even equal to itself.
+spec fn sorted_without_nans<T: Plain + Ordered>(readings: [T]) -> List<T> {
+  readings.filter(reading => reading == reading).sorted()
+}
+
+// Partitions two slices as if they were nearly one, so that the small readings end up mostly in
+// `left` and the others mostly in `right`. Each is exactly partitioned in itself, and this returns
+// how many small readings each has.
+pub fn partition_pair<T: Plain + Ordered>(
+  edit left: [T],
+  edit right: [T],
+  cut: Cut<T>,
+) -> (Int, Int) {
+  var settled = 0, unsettled = right.size
+  var large = Strays {}, small = Strays {}
+  while settled + block_size <= left.size and unsettled >= block_size {
+    right_block = unsettled - block_size
+    if large.count == 0 { large.find(left, settled, settled + block_size, cut, :left) }
+    if small.count == 0 { small.find(right, right_block, unsettled, cut, :right) }
+    swap_strays(edit left[settled..], edit large, edit right[right_block..], edit small)
+    if large.count == 0 { settled += block_size }
+    if small.count == 0 { unsettled = right_block }
+  }
+
+  (settled + partition(edit left[settled..], cut), partition(edit right[..unsettled], cut))
 }
 
 type Side = left | right

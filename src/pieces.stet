@@ -4,7 +4,7 @@ part forgetting, gaps, merging
 
 import random
 import ./cuts { Cut, Range }
-import ./partition { partition }
+import ./parallel_partition { partition }
 import ./samples { Sample }
 import ./tables { Entry, Place, Table }
 

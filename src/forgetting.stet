@@ -11,8 +11,10 @@ const forgotten_share = 4
 
 // This runs before a query splits anything, so a query never loses its own bounds.
 fn Pieces.make_room_in_table(edit self) {
-  while @room_in_table() < min(room_for_a_query, @max_boundaries) { @forget_least_useful() }
+  while @is_table_full() { @forget_least_useful() }
 }
+
+fn Pieces.is_table_full(self) -> Bool { @room_in_table() < min(room_for_a_query, @max_boundaries) }
 
 fn Pieces.room_in_table(self) -> Int { @max_boundaries - @boundaries.size }
 

@@ -66,59 +66,71 @@ pub fn Pieces.readings(self, span: Span) -> [T] {
 pub fn Pieces.crack(edit self, range: Range<T>) -> Span {
   require not range.is_empty()
 
-  if @find(range) is some(span) { return span }
-  @make_room_in_table()
+  var low = @locate(range.low), high = @locate(range.high)
+  if @span_between(low, high) is some(span) { return span }
+  if @is_table_full() {
+    @make_room_in_table()
+    (low, high) = (@locate(range.low), @locate(range.high))
+  }
 
   // Both cuts are sampled before either is made. Otherwise the second cut of every narrow range
   // would be at the edge of a piece, and look like creeping.
-  var order = [range.low, range.high]
-  if range.high is some(cut) { _ = @split_at_random_toward(cut) }
-  if range.low is some(cut) and @split_at_random_toward(cut) is some(sample) {
+  var is_high_first = false
+  if high is some(bound) { _ = @split_at_random_toward(bound) }
+  if low is some(bound) and @split_at_random_toward(bound) is some(sample) {
     // If the cuts share a piece, the second one should get its smaller part.
-    if sample.is_mostly_above(cut) { order.reverse() }
+    is_high_first = sample.is_mostly_above(bound.cut)
   }
 
-  for bound in order {
-    if bound is some(cut) { @split(cut) }
-  }
-
-  @find(range) else panic("both cuts have just been made boundaries")
+  if is_high_first and high is some(bound) { @split(@place_of(bound), bound.cut) }
+  if low is some(bound) { @split(@place_of(bound), bound.cut) }
+  if not is_high_first and high is some(bound) { @split(@place_of(bound), bound.cut) }
+  @span_between(low, high) else panic("both cuts have just been made boundaries")
 }
 
-// Returns none unless both of the range's cuts are boundaries already. Finding a boundary counts as
-// using it.
-fn Pieces.find(edit self, range: Range<T>) -> Span? {
+// One of a query's cuts, and where it was in the table before the query split anything.
+type Located<T: Plain + Ordered> { cut: Cut<T>, found_at: Place }
+
+inline fn Pieces.locate(self, bound: Cut<T>?) -> Located<T>? {
+  bound.map(cut => Located { cut, found_at: @boundaries.seek(cut) })
+}
+
+inline fn Pieces.place_of(self, bound: Located<T>) -> Place {
+  @boundaries.seek_again(bound.cut, bound.found_at)
+}
+
+// Returns none unless both cuts are boundaries already. Finding a boundary counts as using it.
+fn Pieces.span_between(edit self, low: Located<T>?, high: Located<T>?) -> Span? {
   var span = @whole()
-  if range.low is some(cut) { span.first = @boundaries.next(try @find_boundary(cut)) }
-  if range.high is some(cut) { span.last = try @find_boundary(cut) }
+  if low is some(bound) { span.first = @boundaries.next(try @find_boundary(bound)) }
+  if high is some(bound) { span.last = try @find_boundary(bound) }
   span
 }
 
-fn Pieces.find_boundary(edit self, cut: Cut<T>) -> Place? {
-  at = @boundaries.seek(cut)
-  if @boundaries.key(at) != cut { return none }
+fn Pieces.find_boundary(edit self, bound: Located<T>) -> Place? {
+  at = @place_of(bound)
+  if @boundaries.key(at) != bound.cut { return none }
   @piece(at).last_used = @splits
   at
 }
 
 // Splits the cut's piece at random for as long as it's large and has the cut near its edge. Returns
 // a sample of what's left, unless that's small or the cut is a boundary.
-fn Pieces.split_at_random_toward(edit self, cut: Cut<T>) -> Sample<T>? {
+fn Pieces.split_at_random_toward(edit self, bound: Located<T>) -> Sample<T>? {
   loop {
-    at = @boundaries.seek(cut)
+    at = @place_of(bound)
     Piece { start, end, .. } = @piece(at)
-    if @boundaries.key(at) == cut or end - start <= small_piece_size { return none }
+    if end - start <= small_piece_size or @boundaries.key(at) == bound.cut { return none }
     var rng = random.stream(@seed, @partitioned)  // Each split leads to a new stream.
     sample = samples.draw(@slots[start..end], edit rng)
     if @room_in_table() <= 2 { return sample }  // That's kept for the query's own bounds.
-    @split(sample.random_split(cut) else return sample)
+    @split(at, sample.random_split(bound.cut) else return sample)
     @random_splits += 1
   }
 }
 
 // Partitions the piece that contains the cut, unless the cut is a boundary already.
-fn Pieces.split(edit self, cut: Cut<T>) {
-  at = @boundaries.seek(cut)
+fn Pieces.split(edit self, at: Place, cut: Cut<T>) {
   if @boundaries.key(at) == cut { return }
   Piece { start, end, .. } = @piece(at)
   middle = start + partition(edit @slots[start..end], cut)

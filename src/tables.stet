@@ -2,9 +2,10 @@
 //
 // sorted.SortedMap won't do here: its keys can't be floats, and it can't step from an entry to a
 // neighbor and edit that without another search.
+import ./search
 
 // A block of this size is split in two, so that an insertion only ever shifts a few entries.
-const max_block_size = 128
+const max_block_size = 64
 
 pub data Entry<K: Plain + Ordered, V: Plain> { key: K, value: V }
 
@@ -39,9 +40,23 @@ pub fn Table.previous(self, at: Place) -> Place {
 
 // Returns the place of the first key that's at least `key`, or else the end.
 pub fn Table.seek(self, key: K) -> Place {
-  block = @last_keys.partition_point(last => last < key)
-  if block == @blocks.size { return @end() }
-  Place { block, index: @blocks[block].partition_point(entry => entry.key < key) }
+  block = search.count_below(@last_keys, last => last < key)
+  entries = @blocks.get(block) else return @end()
+
+  // A query's answer pushes the table out of the cache, so the misses had better overlap.
+  for index in 0..entries.size by 2 { entries.prefetch(index) }
+  Place { block, index: search.count_below(entries, entry => entry.key < key) }
+}
+
+// A quicker `seek`, given what it returned for this key before a few insertions. Those only move
+// entries to later places.
+pub fn Table.seek_again(self, key: K, stale: Place) -> Place {
+  var block = stale.block, index = stale.index
+  if block > 0 and key <= @last_keys[block - 1] { return @seek(key) }  // It was at the end.
+  while block < @blocks.size and @last_keys[block] < key { (block, index) = (block + 1, 0) }
+  entries = @blocks.get(block) else return @end()
+  while entries[index].key < key { index += 1 }
+  Place { block, index }
 }
 
 // Returns none at the end.

@@ -36,7 +36,7 @@ test "a table of several blocks agrees with a sorted list" (seed: u32) {
 }
 
 test "a removal can start or end at the edge of a block" {
-  edges = [0, 1, 63, 64, 65, 128, 192, 299, 300]
+  edges = [0, 1, 31, 32, 63, 64, 65, 128, 192, 299, 300]
   for low in edges {
     for high in edges.filter(edge => edge >= low) {
       var sorted = Table<Int, Int>.new()
@@ -45,5 +45,19 @@ test "a removal can start or end at the edge of a block" {
       expect sorted.remove_range(sorted.seek(low), sorted.seek(high)).size == high - low
       expect_holds(sorted, keys.filter(key => key < low or key >= high))
     }
+  }
+}
+
+test "a key is found again from where it was before any number of insertions" (seed: u32) {
+  var rng = random.new(seed), sorted = Table<Int, Int>.new()
+  for round in 1..6 {
+    places = List.filled_by(100 * round, key => sorted.seek(key))
+    for _ in 0..rng.below(200) {
+      key = rng.below(100 * round)
+      at = sorted.seek(key)
+      if sorted.key(at) != key { sorted.insert(at, key, -key) }
+    }
+
+    for key, stale in places { expect sorted.seek_again(key, stale) == sorted.seek(key) }
   }
 }

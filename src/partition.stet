@@ -19,6 +19,8 @@ pub fn partition<T: Plain + Ordered>(edit readings: [T], cut: Cut<T>) -> Int {
   tested claim every at, reading in readings { cut.is_above(reading) == (at < result) }
   tested claim sorted_without_nans(readings) == sorted_without_nans(old readings)
 
+  prefetch_ends(readings[..readings.size / 2], readings[readings.size / 2..])
+
   // The current blocks are `left..left_end` and from `right` on. What's between them is unread.
   var left = 0, left_end = 0, right = readings.size
   var large = Strays {}, small = Strays {}
@@ -64,6 +66,7 @@ pub fn partition_pair<T: Plain + Ordered>(
   edit right: [T],
   cut: Cut<T>,
 ) -> (Int, Int) {
+  prefetch_ends(left, right)
   var settled = 0, unsettled = right.size
   var large = Strays {}, small = Strays {}
   while settled + block_size <= left.size and unsettled >= block_size {
@@ -76,6 +79,14 @@ pub fn partition_pair<T: Plain + Ordered>(
   }
 
   (settled + partition(edit left[settled..], cut), partition(edit right[..unsettled], cut))
+}
+
+// Asks for the first blocks to be read. Each block then asks for a later one.
+inline fn prefetch_ends<T: Plain>(left: [T], right: [T]) {
+  for at in 0..min(left.size, prefetch_distance) by row_size { rows.prefetch(left, at) }
+  for at in 0..min(right.size, prefetch_distance) by row_size {
+    rows.prefetch(right, right.size - row_size - at)
+  }
 }
 
 type Side = left | right
@@ -146,13 +157,17 @@ inline fn list_strays<T: Plain>(
   require end - start <= block_size
 
   block = readings[start..end]
-  ahead = start + if side is :left { prefetch_distance } else { -prefetch_distance }
+  ahead = match side {
+    :left => min(start + prefetch_distance, readings.size - block.size)
+    :right => max(start - prefetch_distance, 0)
+  }
+
   flip: u8 = if side is :left { 0xff } else { 0 }
   var count = 0
   for row in 0..block.size / row_size {
     invariant 0 <= count <= row * row_size
 
-    readings.prefetch(ahead + row * row_size)
+    rows.prefetch(readings, ahead + row * row_size)
     strays = flip ^ rows.mask(rows.load(block, row * row_size), is_small)
     offsets.store_le64(count, set_bits[strays] | (u64(row * row_size) * one_in_each_byte))
     count += strays.count_ones()

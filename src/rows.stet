@@ -29,3 +29,9 @@ pub inline fn mask<T: Plain>(row: [T; row_size], passes: fn(T) -> Bool) -> u8 {
 
   bits
 }
+
+// Asks for a row's memory, which is two cache lines if its readings are pairs.
+pub inline fn prefetch<T: Plain>(readings: [T], start: Int) {
+  readings.prefetch(start)
+  readings.prefetch(start + row_size / 2)
+}

@@ -2,7 +2,7 @@
 part of pieces
 
 import ./pending { Change }
-import ./removal
+import ./removal { Deletions }
 
 // Applies the changes, which are in order and all belong in the span, and makes it one slice.
 pub fn Pieces.merge(edit self, span: Span, changes: [Entry<T, Change>]) {
@@ -19,10 +19,9 @@ fn Pieces.delete(edit self, deletions: [Entry<T, Change>]) {
     at = @boundaries.seek(cuts.after(first.key))
     count = @count_up_to_boundary(at, rest)
     Piece { start, end, .. } = @piece(at)
-    removed = removal.remove(
-      edit @slots[start..end],
-      rest[..count].map(change => (change.key, change.value.deletes)),
-    )
+    var wanted = Deletions<T>.new()
+    for change in rest[..count] { wanted.add(change.key, change.value.deletes) }
+    removed = end - start - wanted.remove_from(edit @slots[start..end])
     @piece(at).end -= removed
     @stored -= removed
     rest = rest[count..]

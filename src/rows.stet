@@ -5,8 +5,10 @@ import cpu/simd512
 // A row has one reading for each bit of a byte.
 pub const row_size = 8
 
+pub type Row<T: Plain> = [T; row_size]
+
 // Loads the row that begins at `start`.
-pub inline fn load<T: Plain>(readings: [T], start: Size) -> [T; row_size] {
+pub inline fn load<T: Plain>(readings: [T], start: Size) -> Row<T> {
   require start % row_size == 0, start + row_size <= readings.size
 
   simd512.enable()
@@ -21,7 +23,7 @@ pub inline fn load<T: Plain>(readings: [T], start: Size) -> [T; row_size] {
 }
 
 // Has a bit set for each reading that passes the test.
-pub inline fn mask<T: Plain>(row: [T; row_size], passes: fn(T) -> Bool) -> u8 {
+pub inline fn mask<T: Plain>(row: Row<T>, passes: fn(T) -> Bool) -> u8 {
   var bits: u8 = 0
   for lane in 0..row_size {
     bits |= if passes(row[lane]) { u8(1) << lane } else { 0 }

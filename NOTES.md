@@ -18,5 +18,5 @@
 - A full table forgets about a quarter of its boundaries at once, before the query that needs room.
 - Random splits only use room that the query's own bounds don't need, so a cap of 2 allows none.
 - An empty or reversed range touches nothing.
-- A query may shift pieces outside its range, to make room or to reclaim it, but never partitions them.
+- A query may shift pieces outside its range or set some of their readings aside, to make room or to reclaim it, but never partitions them. `stats()` counts a reading that's set aside as a slot, and not as a pending change.
 - Readings that compare equal are interchangeable, so a pending change doesn't tell 0.0 from -0.0.

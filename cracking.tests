@@ -232,6 +232,30 @@ test "a stream of insertions doesn't keep shifting every piece above them" {
   expect cracker.stats().slots <= 11_000 + 11_000 / 8
 }
 
+// Has a boundary at each whole number from 0 to 20, and its two zeros have been set aside.
+fn cracker_with_zeros_set_aside() -> Cracker<F64> {
+  var cracker = Cracker<F64>.new([-0.0, 5.5, -1.0, 0.0])
+  for bound in 0..=20 { _ = cracker.query_list(:unbounded, :excluding(F64(bound))) }
+  for reading in [-2.0, -3.0] { cracker.insert(reading) }
+  expect cracker.query_list(:unbounded, :excluding(0.0)).sorted() == [-3.0, -2.0, -1.0]
+  cracker
+}
+
+test "an insertion makes room from its neighbor, whose readings come back exactly as they were" {
+  var cracker = cracker_with_zeros_set_aside()
+  expect cracker.stats() is Stats { shifts: 1, pending: 0, slots: 6, .. }
+  reciprocals = cracker.range_list(0.0, 0.5).map(zero => 1.0 / zero)
+  expect reciprocals.sorted() == [-F64.infinity(), F64.infinity()]
+}
+
+test "a reading that was set aside can be deleted, but only once" {
+  var cracker = cracker_with_zeros_set_aside()
+  deletes = each(1, 2, 3)
+  for _ in 0..deletes { cracker.delete(0.0) }
+  cracker.insert(0.0)
+  expect cracker.range_list(0.0, 1.0).size == if deletes == 1 { 2 } else { 1 }
+}
+
 test "a window that slides along reuses the slots that it leaves behind" {
   var cracker = Cracker.new(shuffled(200), max_boundaries: 16)
   for oldest in 0..3000 {

@@ -34,3 +34,11 @@ pub fn Range.is_empty(self) -> Bool {
 
   @low is some(low) and @high is some(high) and high <= low
 }
+
+pub fn Range.starts_above(self, value: T) -> Bool { @low is some(cut) and cut.is_above(value) }
+
+pub fn Range.ends_above(self, value: T) -> Bool {
+  claim @has(value) == (result and not @starts_above(value))
+
+  if @high is some(cut) { cut.is_above(value) } else { true }
+}

@@ -34,8 +34,9 @@ fn Pieces.forget_least_useful(edit self) {
     if usefulness(pieces[at], pieces[at + 1], @splits) > scores[rank] {
       @boundaries.insert(@boundaries.end(), entry.key, pieces[at])
     } else {
-      pieces[at + 1].slide(edit @slots, pieces[at].end)
-      pieces[at + 1].start = pieces[at].start
+      (below, above) = (pieces[at], pieces[at + 1])
+      moving.slide(edit @slots, above.start, below.end, above.size())
+      pieces[at + 1] = Piece { ..above, start: below.start, end: below.end + above.size() }
     }
   }
 

@@ -28,9 +28,9 @@ pub type Span { first: Place, last: Place }
 pub type Pieces<T: Plain + Ordered> {
   slots: List<T>,
   stored: Size,  // How many slots hold a reading. The others are gaps between pieces.
-  // How many spare slots are worth having in the whole array. Each insertion argues for one more,
-  // and each gap that a query has to close for one fewer.
-  demand: Size = 0,
+  // Readings that gave up their slots to insertions, each under its own key.
+  set_aside: Table<T, ()>,
+  debt: Int = 0,  // The work spent on setting readings aside since they were last all put back.
   boundaries: Table<Cut<T>, Piece>,
   top: Piece,
   max_boundaries: BoundaryCap,
@@ -46,6 +46,7 @@ pub fn Pieces.new(take readings: List<T>, max_boundaries: BoundaryCap, seed: u64
   Pieces {
     stored: readings.size,
     slots: readings,
+    set_aside: Table.new(),
     boundaries: Table.new(),
     top,
     max_boundaries,
@@ -55,7 +56,7 @@ pub fn Pieces.new(take readings: List<T>, max_boundaries: BoundaryCap, seed: u64
 
 pub fn Pieces.boundary_count(self) -> Size { @boundaries.size }
 
-pub fn Pieces.slot_count(self) -> Size { @slots.size }
+pub fn Pieces.slot_count(self) -> Size { @slots.size + @set_aside.size }
 
 // The span has to have been merged, so that it has no gaps.
 pub fn Pieces.readings(self, span: Span) -> [T] {
@@ -141,6 +142,12 @@ fn Pieces.split(edit self, at: Place, cut: Cut<T>) {
 }
 
 fn Pieces.whole(self) -> Span { Span { first: @boundaries.start(), last: @boundaries.end() } }
+
+fn Pieces.range_of(self, span: Span) -> Range<T> {
+  is_lowest = span.first == @boundaries.start()
+  low = if is_lowest { none } else { @boundaries.key(@boundaries.previous(span.first)) }
+  Range { low, high: @boundaries.key(span.last) }
+}
 
 fn Pieces.piece(self, at: Place) -> edit Piece {
   if at == @boundaries.end() { @top } else { @boundaries.value(at) }

@@ -39,13 +39,16 @@ pub fn Table.previous(self, at: Place) -> Place {
 }
 
 // Returns the place of the first key that's at least `key`, or else the end.
-pub fn Table.seek(self, key: K) -> Place {
-  block = search.count_below(@last_keys, last => last < key)
+pub fn Table.seek(self, key: K) -> Place { @seek_past(other => other < key) }
+
+// The keys that are below come first, and this returns the place after them.
+pub inline fn Table.seek_past(self, is_below: fn(K) -> Bool) -> Place {
+  block = search.count_below(@last_keys, is_below)
   entries = @blocks.get(block) else return @end()
 
   // A query's answer pushes the table out of the cache, so the misses had better overlap.
   for index in 0..entries.size by 2 { entries.prefetch(index) }
-  Place { block, index: search.count_below(entries, entry => entry.key < key) }
+  Place { block, index: search.count_below(entries, entry => is_below(entry.key)) }
 }
 
 // A quicker `seek`, given what it returned for this key before a few insertions. Those only move
@@ -66,7 +69,7 @@ pub fn Table.key(self, at: Place) -> K? {
 
 pub fn Table.value(self, at: Place) -> edit V { @blocks[at.block][at.index].value }
 
-// Adds a new key at the place that `seek` gave for it.
+// Adds a key at the place that `seek` gave for it.
 pub fn Table.insert(edit self, at: Place, key: K, value: V) {
   if at == @end() { return @push(Entry { key, value }) }
   @blocks[at.block].insert(at.index, Entry { key, value })

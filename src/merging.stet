@@ -1,25 +1,58 @@
 // Applying a range's pending changes to the array.
 part of pieces
 
-import ./moving { Plan }
+import parallel
+import ./moving { Move, Plan }
 import ./pending { Change }
 import ./removal { Deletions }
+import ./search
+
+// A span is shared among the cores in up to this many parts.
+const max_parts = 32
 
 // Applies the changes, which are in order and all belong in the span, and makes it one slice.
 pub fn Pieces.merge(edit self, span: Span, changes: [Entry<T, Change>]) {
   returning = @recall(@range_of(span))
   if changes.is_empty() and returning.is_empty() and not @has_gap(span) { return }
-  plan = @plan(span, changes, returning)
+  plans = @plan(span, changes, returning)
   start = @piece(span.first).start
-  @clear_above(span.last, start + plan.size)
-  @carry_out(span, plan, start)
+  @clear_above(span.last, start + plans.sum(plan => plan.size))
+  @carry_out(span, plans, start)
   @compact_if_sparse()
 }
 
 // Makes the deletions, and works out what else has to move.
-fn Pieces.plan(edit self, span: Span, changes: [Entry<T, Change>], returning: [T]) -> Plan<T> {
-  var plan = Plan<T>.new(), deletions = Deletions<T>.new()
-  var at = span.first, next_change = 0, next_returning = 0
+fn Pieces.plan(
+  edit self,
+  span: Span,
+  changes: [Entry<T, Change>],
+  returning: [T],
+) -> List<Plan<T>> {
+  parts = @boundaries.divide(span, max_parts)
+  var bounds = parts.map(part => @piece(part.first).start)
+  bounds.push(@piece(span.last).end)
+  var slots = @slots.take()
+  plans = parallel.map_parts(edit slots, bounds, (number, edit own_slots) => {
+    @plan_part(parts[number], edit own_slots, changes, returning)
+  })
+
+  @slots = slots
+  plans
+}
+
+// `slots` begins with the part's first piece.
+fn Pieces.plan_part(
+  self,
+  part: Span,
+  edit slots: [T],
+  changes: [Entry<T, Change>],
+  returning: [T],
+) -> Plan<T> {
+  range = @range_of(part)
+  origin = @piece(part.first).start
+  var plan = Plan<T>.new(), deletions = Deletions<T>.new(), at = part.first
+  var next_change = search.count_below(changes, change => range.starts_above(change.key))
+  var next_returning = search.count_below(returning, reading => range.starts_above(reading))
   loop {
     Piece { start, end, .. } = @piece(at)
     boundary = @boundaries.key(at)
@@ -28,7 +61,7 @@ fn Pieces.plan(edit self, span: Span, changes: [Entry<T, Change>], returning: [T
 
     deletions.clear()
     for change in own_changes { deletions.add(change.key, change.value.deletes) }
-    kept = deletions.remove_from(edit @slots[start..end])
+    kept = deletions.remove_from(edit slots[start - origin..end - origin])
     plan.add_piece(start, end, kept, (edit arrivals) => {
       first = arrivals.size
       arrivals.extend(own_returning)
@@ -36,7 +69,7 @@ fn Pieces.plan(edit self, span: Span, changes: [Entry<T, Change>], returning: [T
       for change in own_changes { arrivals.grow_by(change.value.inserts, change.key) }
     })
 
-    if at == span.last { return plan }
+    if at == part.last { return plan }
     at = @boundaries.next(at)
   }
 }
@@ -57,17 +90,25 @@ inline fn take_below<Item: Plain, T: Plain + Ordered>(
 }
 
 // Packs the span's pieces together from `start` on, into slots that no other piece is using.
-fn Pieces.carry_out(edit self, span: Span, plan: Plan<T>, start: Int) {
-  if (plan.arrivals.first() else @slots.first()) is some(filler) {
-    @slots.grow_to(start + plan.size, filler)
+fn Pieces.carry_out(edit self, span: Span, plans: [Plan<T>], start: Int) {
+  var bounds: List<Int> = [start]
+  for number, plan in plans {
+    bounds.push(bounds[number] + plan.size)
+    @stored += plan.size - plan.old_size
   }
 
-  @shifts += plan.carry_out(edit @slots, start)
-  @stored += plan.size - plan.old_size
-  var at = span.first
-  for move in plan.moves {
-    edit piece = @piece(at)
-    (piece.start, piece.end) = (start + move.offset, start + move.offset + move.size)
-    if at != span.last { at = @boundaries.next(at) }
+  @shifts += moving.carry_out(edit @slots, plans, bounds)
+  @boundaries.edit_parts(@boundaries.divide(span, max_parts), (part, number, edit piece) => {
+    piece.place(bounds[part], plans[part].moves[number])
+  })
+
+  if span.last == @boundaries.end() {
+    moves = plans[plans.size - 1].moves[..]
+    @top.place(bounds[plans.size - 1], moves[moves.size - 1])
   }
+}
+
+fn Piece.place(edit self, part_start: Int, move: Move) {
+  @start = part_start + move.offset
+  @end = @start + move.size
 }

@@ -6,7 +6,7 @@ import random
 import ./cuts { Cut, Range }
 import ./parallel_partition { partition }
 import ./samples { Sample }
-import ./tables { Entry, Place, Table }
+import ./tables { Entry, Place, Span, Table }
 
 // A piece of up to this size is partitioned too quickly for a random split to pay.
 const small_piece_size = 1024
@@ -19,9 +19,6 @@ pub type BoundaryCap = Int where it >= 2
 type Piece { start: Int, end: Int, last_used: Int = 0 }
 
 fn Piece.size(self) -> Int { @end - @start }
-
-// The pieces that make up a range, including both of these.
-pub type Span { first: Place, last: Place }
 
 // Each boundary is stored with the piece just below it, so a place in the table names a piece. The
 // table's end names `top`, the piece that's above every boundary.

@@ -2,10 +2,14 @@
 //
 // sorted.SortedMap won't do here: its keys can't be floats, and it can't step from an entry to a
 // neighbor and edit that without another search.
+import parallel
 import ./search
 
 // A block of this size is split in two, so that an insertion only ever shifts a few entries.
 const max_block_size = 64
+
+// Fewer blocks than this aren't worth handing to another core.
+const min_blocks_per_part = 3
 
 pub data Entry<K: Plain + Ordered, V: Plain> { key: K, value: V }
 
@@ -13,6 +17,9 @@ pub data Entry<K: Plain + Ordered, V: Plain> { key: K, value: V }
 pub type Place { block: Int, index: Int }
 
 Place is Ordered
+
+// The places from `first` to `last`, including both. They may be the table's end.
+pub data Span { first: Place, last: Place }
 
 // No block is empty. `last_keys` has each block's last key, so that a search reads only one block.
 pub type Table<K: Plain + Ordered, V: Plain> {
@@ -121,4 +128,37 @@ pub fn Table.remove_range(edit self, first: Place, end: Place) -> List<Entry<K, 
 
   @size -= removed.size
   removed
+}
+
+// Divides a span into about equal parts, no two of which share a block.
+pub fn Table.divide(self, span: Span, max_parts: Int) -> List<Span> {
+  blocks = span.last.block - span.first.block
+  count = (blocks / min_blocks_per_part).clamp(1, max_parts)
+  var parts: List<Span> = [span]
+  for number in 1..count {
+    first = Place { block: span.first.block + blocks * number / count, index: 0 }
+    parts[number - 1].last = @previous(first)
+    parts.push(Span { first, last: span.last })
+  }
+
+  parts
+}
+
+// Edits the values in the parts that `divide` made, on all cores. `update` is given the number of
+// the part, and the entry's number within it.
+pub inline fn Table.edit_parts(edit self, parts: [Span], update: pure fn(Int, Int, edit V)) {
+  var bounds = parts.map(part => part.first.block)
+  bounds.push(min(parts[parts.size - 1].last.block + 1, @blocks.size))
+  parallel.parts(edit @blocks, bounds, (part, edit blocks) => {
+    Span { first, last } = parts[part]
+    var number = 0
+    for block, edit entries in blocks {
+      low = if block == 0 { first.index } else { 0 }
+      high = if first.block + block == last.block { last.index + 1 } else { entries.size }
+      for edit entry in entries[low..high] {
+        update(part, number, edit entry.value)
+        number += 1
+      }
+    }
+  })
 }

@@ -9,8 +9,9 @@ pub module
 
 import parallel
 import ./src/cuts { Cut, Range }
-import ./src/pending { Change, Pending }
+import ./src/pending { Pending }
 import ./src/pieces { Pieces }
+import ./src/tallies { Step }
 
 // This divides a hundred million readings into pieces of about a thousand, in about 10 MB.
 pub const default_max_boundaries = 131_072
@@ -80,23 +81,25 @@ pub fn Cracker.query<T: Plain + Ordered, R: Owned, E>(
   range = range_between(low, high)
   if range.is_empty() { return use_answer([]) }
   span = @pieces.crack(range)
-  @pieces.merge(span, @pending.take_range(range))
+  @pieces.merge(span, range, edit @pending)
   use_answer(@pieces.readings(span))
 }
 
 // Adds a reading, which waits outside the array until a query's range includes it.
 pub fn Cracker.insert(edit self, reading: T) fails Unordered {
   check_ordered(reading)
-  @pending.record(reading, Change.insert)
+  @pending.record(Step { value: reading, is_insert: true })
 }
 
 // Removes one copy of a reading, or does nothing if none is live. The array isn't searched until a
 // query's range includes the reading, so this can't say which.
 pub fn Cracker.delete(edit self, reading: T) fails Unordered {
   check_ordered(reading)
-  @pending.record(reading, Change.delete)
+  @pending.record(Step { value: reading, is_insert: false })
 }
 
+// To count the pending values, this sorts a copy of the changes made since the last query. That can
+// take a few milliseconds, so don't call it after each of many changes.
 pub fn Cracker.stats(self) -> Stats {
   Stats {
     boundaries: @pieces.boundary_count(),

@@ -21,6 +21,10 @@ pub fn Cut.is_above(self, reading: T) -> Bool {
 // The values between two cuts. A missing cut leaves that side open.
 pub data Range<T: Plain + Ordered> { low: Cut<T>?, high: Cut<T>? }
 
+pub fn only<T: Plain + Ordered>(value: T) -> Range<T> {
+  Range { low: before(value), high: after(value) }
+}
+
 pub spec fn Range.has(self, value: T) -> Bool {
   (if @low is some(cut) { not cut.is_above(value) })
     and (if @high is some(cut) { cut.is_above(value) })

@@ -37,7 +37,7 @@ fn Pieces.clear_above(edit self, below: Place, limit: Int) {
     if @debt + limit - start > @boundaries.size + @stored / cost_of_setting_aside {
       rest = Span { first: at, last: @boundaries.end() }
       returning = @recall(@range_of(rest))
-      @carry_out(rest, @plan(rest, [], returning), limit)
+      @carry_out(rest, @plan(rest, Pending.new(), returning), limit)
       @debt = 0
       return
     }
@@ -64,7 +64,7 @@ fn Pieces.recall(edit self, range: Range<T>) -> List<T> {
 // Compacting visits every boundary, so it also waits until there are as many slots to gain.
 fn Pieces.compact_if_sparse(edit self) {
   if @free_slots() <= @stored / readings_per_free_slot + @boundaries.size { return }
-  @carry_out(@whole(), @plan(@whole(), [], []), 0)
+  @carry_out(@whole(), @plan(@whole(), Pending.new(), []), 0)
   @slots.truncate(@stored)
   @slots.shrink_to_fit()
 }

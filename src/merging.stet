@@ -3,18 +3,20 @@ part of pieces
 
 import parallel
 import ./moving { Move, Plan }
-import ./pending { Change }
+import ./pending { Pending }
 import ./removal { Deletions }
 import ./search
 
 // A span is shared among the cores in up to this many parts.
 const max_parts = 32
 
-// Applies the changes, which are in order and all belong in the span, and makes it one slice.
-pub fn Pieces.merge(edit self, span: Span, changes: [Entry<T, Change>]) {
-  returning = @recall(@range_of(span))
-  if changes.is_empty() and returning.is_empty() and not @has_gap(span) { return }
-  plans = @plan(span, changes, returning)
+// Applies the changes that are waiting in a range, and makes the range's span into one slice.
+pub fn Pieces.merge(edit self, span: Span, range: Range<T>, edit waiting: Pending<T>) {
+  waiting.count_log()
+  returning = @recall(range)
+  if returning.is_empty() and not waiting.has_counted(range) and not @has_gap(span) { return }
+  plans = @plan(span, waiting, returning)
+  waiting.remove_range(range)
   start = @piece(span.first).start
   @clear_above(span.last, start + plans.sum(plan => plan.size))
   @carry_out(span, plans, start)
@@ -22,18 +24,13 @@ pub fn Pieces.merge(edit self, span: Span, changes: [Entry<T, Change>]) {
 }
 
 // Makes the deletions, and works out what else has to move.
-fn Pieces.plan(
-  edit self,
-  span: Span,
-  changes: [Entry<T, Change>],
-  returning: [T],
-) -> List<Plan<T>> {
+fn Pieces.plan(edit self, span: Span, waiting: Pending<T>, returning: [T]) -> List<Plan<T>> {
   parts = @boundaries.divide(span, max_parts)
   var bounds = parts.map(part => @piece(part.first).start)
   bounds.push(@piece(span.last).end)
   var slots = @slots.take()
   plans = parallel.map_parts(edit slots, bounds, (number, edit own_slots) => {
-    @plan_part(parts[number], edit own_slots, changes, returning)
+    @plan_part(parts[number], edit own_slots, waiting, returning)
   })
 
   @slots = slots
@@ -45,13 +42,14 @@ fn Pieces.plan_part(
   self,
   part: Span,
   edit slots: [T],
-  changes: [Entry<T, Change>],
+  waiting: Pending<T>,
   returning: [T],
 ) -> Plan<T> {
   range = @range_of(part)
   origin = @piece(part.first).start
   var plan = Plan<T>.new(), deletions = Deletions<T>.new(), at = part.first
-  var next_change = search.count_below(changes, change => range.starts_above(change.key))
+  changes = waiting.copy_range(range)
+  var next_change = 0
   var next_returning = search.count_below(returning, reading => range.starts_above(reading))
   loop {
     Piece { start, end, .. } = @piece(at)

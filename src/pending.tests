@@ -1,0 +1,58 @@
+import random
+
+// The plain version has a Change for each value, or none.
+fn record_in_both(edit pending: Pending<Int>, edit plain: [Change?], step: Step<Int>) {
+  pending.record(step)
+  var change = plain[step.value] else Change {}
+  if step.is_insert { change.insert() } else { change.delete() }
+  plain[step.value] = change
+}
+
+fn take_from_both(edit pending: Pending<Int>, edit plain: [Change?], low: Int, high: Int) {
+  expect pending.size() == plain.count(change => change is not none)
+  pending.count_log()
+  range = Range { low: cuts.before(low), high: cuts.before(high) }
+  expect pending.has_counted(range) == plain[low..high].any(change => change is not none)
+
+  changes = pending.copy_range(range)
+  expect changes.is_sorted_by(entry => entry.key)
+  var found = List<Change?>.filled(high - low, none)
+  for Entry { key, value } in changes {
+    Change { deletes, inserts } = (found[key - low] else Change {})
+    found[key - low] = Change { deletes: deletes + value.deletes, inserts: inserts + value.inserts }
+  }
+
+  expect found == plain[low..high]
+  pending.remove_range(range)
+  plain[low..high].fill(none)
+  expect pending.size() == plain.count(change => change is not none)
+}
+
+test "changes in several blocks agree with a plain list of counts" (seed: u32) {
+  var rng = random.new(seed), pending = Pending<Int>.new(), plain = List<Change?>.filled(2000, none)
+  for _ in 0..5 {
+    for _ in 0..rng.below(1 << rng.between(7, 11)) {
+      step = Step { value: rng.below(plain.size), is_insert: rng.chance(0.5) }
+      record_in_both(edit pending, edit plain, step)
+    }
+
+    low = rng.below(plain.size)
+    take_from_both(edit pending, edit plain, low, rng.between(low + 1, plain.size))
+  }
+}
+
+test "one value can have more changes than the log or a tally holds" {
+  var pending = Pending<Int>.new(), plain = List<Change?>.filled(3, none)
+  for (is_insert, count) in [(false, 70_000), (true, 140_000), (false, 5)] {
+    for value in 0..3 {
+      record_in_both(edit pending, edit plain, Step { value, is_insert })
+    }
+
+    for _ in 0..count {
+      record_in_both(edit pending, edit plain, Step { value: 1, is_insert })
+    }
+  }
+
+  take_from_both(edit pending, edit plain, 1, 2)
+  take_from_both(edit pending, edit plain, 0, 3)
+}

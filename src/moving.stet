@@ -153,7 +153,7 @@ inline fn append<T: Plain>(edit slots: [T], edit end: Int, readings: [T]) {
 }
 
 inline fn prefetch<T: Plain>(slots: [T], start: Int, count: Int) {
-  for at in 0..min(count, most_to_prefetch) by row_size { rows.prefetch(slots, start + at) }
+  rows.prefetch_all(slots, start, min(count, most_to_prefetch))
 }
 
 // Moves `size` readings to start at `to`, in any order, by moving only those at the trailing end.

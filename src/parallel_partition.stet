@@ -7,8 +7,8 @@ import parallel
 import ./cuts { Cut }
 import ./partition as serial
 
-// A smaller piece is done before other cores could help.
-const min_parallel_size = 12_288
+// A smaller piece is done before other cores have woken up.
+const min_parallel_size = 24_576
 
 // The jobs depend only on the piece's size, so a seed gives the same order on any machine.
 const min_jobs = 4

@@ -83,7 +83,7 @@ pub fn partition_pair<T: Plain + Ordered>(
 
 // Asks for the first blocks to be read. Each block then asks for a later one.
 inline fn prefetch_ends<T: Plain>(left: [T], right: [T]) {
-  for at in 0..min(left.size, prefetch_distance) by row_size { rows.prefetch(left, at) }
+  rows.prefetch_all(left, 0, min(left.size, prefetch_distance))
   for at in 0..min(right.size, prefetch_distance) by row_size {
     rows.prefetch(right, right.size - row_size - at)
   }

@@ -5,11 +5,15 @@ part forgetting, gaps, merging
 import random
 import ./cuts { Cut, Range }
 import ./parallel_partition { partition }
+import ./rows
 import ./samples { Sample }
 import ./tables { Entry, Place, Span, Table }
 
 // A piece of up to this size is partitioned too quickly for a random split to pay.
 const small_piece_size = 1024
+
+// In a busy region, most pieces are within this size.
+const most_to_prefetch = 128
 
 // A query's own two bounds have to fit, or repeating it would move readings again.
 pub type BoundaryCap = Int where it >= 2
@@ -64,11 +68,11 @@ pub fn Pieces.readings(self, span: Span) -> [T] {
 pub fn Pieces.crack(edit self, range: Range<T>) -> Span {
   require not range.is_empty()
 
-  var low = @locate(range.low), high = @locate(range.high)
+  var (low, high) = @locate(range)
   if @span_between(low, high) is some(span) { return span }
   if @is_table_full() {
     @make_room_in_table()
-    (low, high) = (@locate(range.low), @locate(range.high))
+    (low, high) = @locate(range)
   }
 
   // Both cuts are sampled before either is made. Otherwise the second cut of every narrow range
@@ -89,8 +93,25 @@ pub fn Pieces.crack(edit self, range: Range<T>) -> Span {
 // One of a query's cuts, and where it was in the table before the query split anything.
 type Located<T: Plain + Ordered> { cut: Cut<T>, found_at: Place }
 
-inline fn Pieces.locate(self, bound: Cut<T>?) -> Located<T>? {
-  bound.map(cut => Located { cut, found_at: @boundaries.seek(cut) })
+// Answers push the table out of the cache. So this goes in stages, each of which asks for the
+// memory that the next needs for both cuts.
+fn Pieces.locate(self, range: Range<T>) -> (Located<T>?, Located<T>?) {
+  low_block = range.low.map(cut => @boundaries.seek_block(key => key < cut)) else 0
+  high_block = range.high.map(cut => @boundaries.seek_block(key => key < cut)) else 0
+  (
+    range.low.map(cut => @locate_in(low_block, cut)),
+    range.high.map(cut => @locate_in(high_block, cut)),
+  )
+}
+
+inline fn Pieces.locate_in(self, block: Int, cut: Cut<T>) -> Located<T> {
+  found_at = @boundaries.seek_in_block(block, key => key < cut)
+  if @boundaries.key(found_at) != cut {
+    Piece { start, end, .. } = @piece(found_at)
+    rows.prefetch_all(@slots, start, min(end - start, most_to_prefetch))
+  }
+
+  Located { cut, found_at }
 }
 
 inline fn Pieces.place_of(self, bound: Located<T>) -> Place {

@@ -37,3 +37,7 @@ pub inline fn prefetch<T: Plain>(readings: [T], start: Int) {
   readings.prefetch(start)
   readings.prefetch(start + row_size / 2)
 }
+
+pub inline fn prefetch_all<T: Plain>(readings: [T], start: Int, count: Int) {
+  for at in start..start + count by row_size { prefetch(readings, at) }
+}

@@ -6,10 +6,10 @@ import parallel
 import ./search
 
 // A block of this size is split in two, so that an insertion only ever shifts a few entries.
-const max_block_size = 64
+const max_block_size = 32
 
 // Fewer blocks than this aren't worth handing to another core.
-const min_blocks_per_part = 3
+const min_blocks_per_part = 6
 
 pub data Entry<K: Plain + Ordered, V: Plain> { key: K, value: V }
 
@@ -50,11 +50,21 @@ pub fn Table.seek(self, key: K) -> Place { @seek_past(other => other < key) }
 
 // The keys that are below come first, and this returns the place after them.
 pub inline fn Table.seek_past(self, is_below: fn(K) -> Bool) -> Place {
-  block = search.count_below(@last_keys, is_below)
-  entries = @blocks.get(block) else return @end()
+  @seek_in_block(@seek_block(is_below), is_below)
+}
 
-  // A query's answer pushes the table out of the cache, so the misses had better overlap.
-  for index in 0..entries.size by 2 { entries.prefetch(index) }
+// The first half of `seek_past`, which asks for the memory that the second half reads.
+pub inline fn Table.seek_block(self, is_below: fn(K) -> Bool) -> Int {
+  block = search.count_below(@last_keys, is_below)
+  if @blocks.get(block) is some(entries) {
+    for index in 0..entries.size by 2 { entries.prefetch(index) }
+  }
+
+  block
+}
+
+pub inline fn Table.seek_in_block(self, block: Int, is_below: fn(K) -> Bool) -> Place {
+  entries = @blocks.get(block) else return @end()
   Place { block, index: search.count_below(entries, entry => is_below(entry.key)) }
 }
 

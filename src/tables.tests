@@ -36,7 +36,7 @@ test "a table of several blocks agrees with a sorted list" (seed: u32) {
 }
 
 test "a removal can start or end at the edge of a block" {
-  edges = [0, 1, 31, 32, 63, 64, 65, 128, 192, 299, 300]
+  edges = [0, 1, 15, 16, 31, 32, 63, 64, 65, 128, 192, 299, 300]
   for low in edges {
     for high in edges.filter(edge => edge >= low) {
       var sorted = Table<Int, Int>.new()

@@ -28,7 +28,7 @@ pub data Step<T: Plain> { value: T, is_insert: Bool }
 // A Change in a quarter of the space. One that doesn't fit is kept as several that add up to it.
 type Tally { deletes: u16, inserts: u16 }
 
-// A value is listed once for each of its tallies. Two lists need no padding, as one of pairs would.
+// A value is listed once for each of its tallies.
 pub type Tallies<T: Plain + Ordered> { pub readonly values: List<T>, tallies: List<Tally> }
 
 pub fn Tallies.new() -> Tallies<T> { Tallies { values: [], tallies: [] } }

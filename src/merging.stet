@@ -47,15 +47,20 @@ fn Pieces.plan_part(
 ) -> Plan<T> {
   range = @range_of(part)
   origin = @piece(part.first).start
-  var plan = Plan<T>.new(), deletions = Deletions<T>.new(), at = part.first
   changes = waiting.copy_range(range)
-  var next_change = 0
+  end_of_returning = search.count_below(returning, reading => range.ends_above(reading))
   var next_returning = search.count_below(returning, reading => range.starts_above(reading))
-  loop {
-    Piece { start, end, .. } = @piece(at)
-    boundary = @boundaries.key(at)
+  var plan = Plan<T>.new(), deletions = Deletions<T>.new(), next_change = 0, pieces = 1
+  @boundaries.each_block(part, entries => { pieces += entries.size })
+  inserts = changes.sum(change => Int(change.value.inserts))
+  plan.reserve(pieces, inserts + end_of_returning - next_returning)
+
+  @each_piece(part, (Piece { start, end, .. }, boundary) => {
     own_changes = take_below(changes, edit next_change, boundary, change => change.key)
     own_returning = take_below(returning, edit next_returning, boundary, reading => reading)
+    if own_changes.is_empty() and own_returning.is_empty() {
+      return plan.add_piece(start, end, end - start, (edit _) => {})
+    }
 
     deletions.clear()
     for change in own_changes { deletions.add(change.key, change.value.deletes) }
@@ -66,10 +71,18 @@ fn Pieces.plan_part(
       arrivals.truncate(first + deletions.remove_from(edit arrivals[first..]))
       for change in own_changes { arrivals.grow_by(change.value.inserts, change.key) }
     })
+  })
 
-    if at == part.last { return plan }
-    at = @boundaries.next(at)
-  }
+  plan
+}
+
+// Visits a span's pieces in order, each with the boundary above it.
+inline fn Pieces.each_piece(self, span: Span, visit: fn(Piece, Cut<T>?)) {
+  @boundaries.each_block(span, entries => {
+    for entry in entries { visit(entry.value, entry.key) }
+  })
+
+  if span.last == @boundaries.end() { visit(@top, none) }
 }
 
 // Advances `next` past the sorted items that are below a boundary, and returns them.

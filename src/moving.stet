@@ -25,6 +25,11 @@ pub type Plan<T: Plain> {
 
 pub fn Plan.new() -> Plan<T> { Plan { moves: [], arrivals: [] } }
 
+pub fn Plan.reserve(edit self, pieces: Int, arrivals: Int) {
+  @moves.reserve_exact(pieces)
+  @arrivals.reserve_exact(arrivals)
+}
+
 // Adds the next piece, which keeps its first `kept` readings and gains those that `arrive` pushes.
 pub inline fn Plan.add_piece(edit self, start: Int, end: Int, kept: Int, arrive: fn(edit List<T>)) {
   earlier = @arrivals.size
@@ -102,27 +107,32 @@ fn Plan.old_extent(self) -> (Int, Int) {
 fn Plan.pack(self, edit slots: [T], origin: Int, start: Int, spill: Spill<T>) -> Int {
   var slides = 0, unplaced = @arrivals.size
   for number, move in @moves {
+    slides += Int(start + move.offset != move.start)
+    if start + move.offset >= move.start { continue }
     if @moves.get(number + prefetch_distance) is some(later) {
       count = min(later.start - start - later.offset, later.kept)
       prefetch(slots, later.start - origin + later.kept - count, count)
     }
 
     (from, size) = move.overlap(origin, slots.size)
-    to = start - origin + move.offset
-    if to < from { slide(edit slots, from, to, size) }
-    slides += Int(start + move.offset != move.start)
+    slide(edit slots, from, start - origin + move.offset, size)
   }
 
   (old_start, old_end) = @old_extent()
   for number in reverse 0..@moves.size {
+    move = @moves[number]
+    is_rising = start + move.offset > move.start
+    if not is_rising and move.size == move.kept and move.start + move.kept <= origin + slots.size {
+      continue
+    }
+
     if @moves.get(number - prefetch_distance) is some(later) {
       prefetch(slots, later.start - origin, min(start + later.offset - later.start, later.kept))
     }
 
-    move = @moves[number]
     (from, size) = move.overlap(origin, slots.size)
     to = start - origin + move.offset
-    if to > from { slide(edit slots, from, to, size) }
+    if is_rising { slide(edit slots, from, to, size) }
     if size == move.size { continue }
 
     unplaced -= move.size - move.kept

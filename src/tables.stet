@@ -140,6 +140,19 @@ pub fn Table.remove_range(edit self, first: Place, end: Place) -> List<Entry<K, 
   removed
 }
 
+// Visits a span's entries in order, a block at a time.
+pub inline fn Table.each_block(self, span: Span, visit: fn([Entry<K, V>])) {
+  for block in span.first.block..min(span.last.block + 1, @blocks.size) {
+    (low, high) = span.indexes_in(block, @blocks[block].size)
+    visit(@blocks[block][low..high])
+  }
+}
+
+fn Span.indexes_in(self, block: Int, block_size: Size) -> (Int, Int) {
+  low = if block == @first.block { @first.index } else { 0 }
+  (low, if block == @last.block { @last.index + 1 } else { block_size })
+}
+
 // Divides a span into about equal parts, no two of which share a block.
 pub fn Table.divide(self, span: Span, max_parts: Int) -> List<Span> {
   blocks = span.last.block - span.first.block
@@ -160,11 +173,9 @@ pub inline fn Table.edit_parts(edit self, parts: [Span], update: pure fn(Int, In
   var bounds = parts.map(part => part.first.block)
   bounds.push(min(parts[parts.size - 1].last.block + 1, @blocks.size))
   parallel.parts(edit @blocks, bounds, (part, edit blocks) => {
-    Span { first, last } = parts[part]
     var number = 0
     for block, edit entries in blocks {
-      low = if block == 0 { first.index } else { 0 }
-      high = if first.block + block == last.block { last.index + 1 } else { entries.size }
+      (low, high) = parts[part].indexes_in(bounds[part] + block, entries.size)
       for edit entry in entries[low..high] {
         update(part, number, edit entry.value)
         number += 1

@@ -20,27 +20,31 @@ fn Pieces.room_in_table(self) -> Int { @max_boundaries - @boundaries.size }
 
 // Forgets at least one boundary, by joining the pieces on either side of it.
 fn Pieces.forget_least_useful(edit self) {
-  entries = @boundaries.remove_range(@boundaries.start(), @boundaries.end())
-  var pieces = entries.map(entry => entry.value)
-  pieces.push(@top)
+  var scores = List<F64>(), at = @boundaries.start()
+  scores.reserve_exact(@boundaries.size)
+  while at != @boundaries.end() {
+    below = @piece(at)
+    at = @boundaries.next(at)
+    scores.push(usefulness(below, @piece(at), @splits))
+  }
 
-  var scores = List.filled_by(entries.size, at => usefulness(pieces[at], pieces[at + 1], @splits))
   rank = scores.size / forgotten_share
   sorted.select_nth(edit scores, rank, (a, b) => a < b)
 
   // Each is scored again in its turn, as it's worth more once its neighbor has gone. Otherwise a
   // run of small pieces could become one huge one.
-  for at, entry in entries {
-    if usefulness(pieces[at], pieces[at + 1], @splits) > scores[rank] {
-      @boundaries.insert(@boundaries.end(), entry.key, pieces[at])
-    } else {
-      (below, above) = (pieces[at], pieces[at + 1])
-      moving.slide(edit @slots, above.start, below.end, above.size())
-      pieces[at + 1] = Piece { ..above, start: below.start, end: below.end + above.size() }
-    }
-  }
+  at = @boundaries.start()
+  is_kept = List.filled_by(scores.size, _ => {
+    below = @piece(at)
+    at = @boundaries.next(at)
+    above = @piece(at)
+    if usefulness(below, above, @splits) > scores[rank] { return true }
+    moving.slide(edit @slots, above.start, below.end, above.size())
+    @piece(at) = Piece { ..above, start: below.start, end: below.end + above.size() }
+    false
+  })
 
-  @top = pieces[entries.size]
+  @boundaries.keep_only(is_kept)
 }
 
 // Estimates the work that the boundary between two pieces saves: what it would take to make it

@@ -8,7 +8,7 @@ import ./removal { Deletions }
 import ./search
 
 // A span is shared among the cores in up to this many parts.
-const max_parts = 32
+const max_parts = 64
 
 // Applies the changes that are waiting in a range, and makes the range's span into one slice.
 pub fn Pieces.merge(edit self, span: Span, range: Range<T>, edit waiting: Pending<T>) {

@@ -9,7 +9,7 @@ import ./tables { Entry }
 import ./tallies { Change, Step, Tallies }
 
 // A log of this size still fits in the cache.
-const max_log_size = 65_536
+const max_log_size = 131_072
 
 // A block is rewritten whenever it changes, so a larger one is split.
 const max_block_size = 512
@@ -121,6 +121,7 @@ pub fn Pending.has_counted(self, range: Range<T>) -> Bool {
 pub fn Pending.copy_range(self, range: Range<T>) -> List<Entry<T, Change>> {
   (first, end) = @blocks_for(range)
   var changes = List<Entry<T, Change>>()
+  changes.reserve_exact(@blocks[first..end].sum(block => block.values.size))
   for block in @blocks[first..end] { block.copy_range(range, edit changes) }
   changes
 }

@@ -1,4 +1,4 @@
-// A sorted table, which holds both the boundaries and the pending changes.
+// A sorted table, which holds both the boundaries and the readings that are set aside.
 //
 // sorted.SortedMap won't do here: its keys can't be floats, and it can't step from an entry to a
 // neighbor and edit that without another search.
@@ -7,6 +7,9 @@ import ./search
 
 // A block of this size is split in two, so that an insertion only ever shifts a few entries.
 const max_block_size = 32
+
+// A table that's rebuilt leaves some room in each block.
+const rebuilt_block_size = 22
 
 // Fewer blocks than this aren't worth handing to another core.
 const min_blocks_per_part = 6
@@ -138,6 +141,29 @@ pub fn Table.remove_range(edit self, first: Place, end: Place) -> List<Entry<K, 
 
   @size -= removed.size
   removed
+}
+
+// Keeps the entries that are marked, in order. Each old block is freed as the new ones are filled.
+pub fn Table.keep_only(edit self, is_kept: [Bool]) {
+  require is_kept.size == @size
+
+  var number = 0
+  @size = 0
+  for entries in take @blocks.take() {
+    for entry in entries {
+      number += 1
+      if not is_kept[number - 1] { continue }
+      if @size % rebuilt_block_size == 0 {
+        @blocks.push([])
+        @blocks[@blocks.size - 1].reserve_exact(max_block_size)
+      }
+
+      @blocks[@blocks.size - 1].push(entry)
+      @size += 1
+    }
+  }
+
+  @last_keys = @blocks.map(entries => entries[entries.size - 1].key)
 }
 
 // Visits a span's entries in order, a block at a time.

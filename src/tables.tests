@@ -32,6 +32,10 @@ test "a table of several blocks agrees with a sorted list" (seed: u32) {
     expect removed.map(entry => entry.key) == keys.filter(key => low <= key < high)
     keys.retain(key => key < low or key >= high)
     expect_holds(sorted, keys)
+
+    sorted.keep_only(keys.map(key => key % 5 != low % 5))
+    keys.retain(key => key % 5 != low % 5)
+    expect_holds(sorted, keys)
   }
 }
 

@@ -1,0 +1,84 @@
+// Compares long runs with a plain list, on several types of reading. Unlike the tests, this runs
+// the vector code and uses all cores.
+import cracking { Cracker }
+import random { Rng }
+
+const size = 200_000
+
+data Stamped { value: F64, sensor: u8, row: u32 }
+
+Stamped is Ordered
+
+// Each reading is `make(rank)`, which rises with the rank. The plain version is a list of how many
+// copies of each are live.
+fn compare<T: Plain + Ordered>(ranks: Size, make: fn(Int) -> T) {
+  for cap in [2, 300, 5000] {
+    var rng = random.new(cap), copies = List.filled(ranks, 0)
+    readings = List.filled_by(size, _ => {
+      rank = rng.below(ranks)
+      copies[rank] += 1
+      make(rank)
+    })
+
+    var cracker = Cracker.new(readings, cap)
+    for round in 0..40 {
+      (first, end) = any_range(edit rng, ranks, rng.below(4))
+      share_of_inserts = [0.0, 0.5, 0.5, 1.0][rng.below(4)]
+      for _ in 0..(if round == 30 { size } else { rng.below(1 << rng.below(14)) }) {
+        rank = rng.between(first, end - 1)
+        if rng.chance(share_of_inserts) {
+          cracker.insert(make(rank))
+          copies[rank] += 1
+        } else {
+          cracker.delete(make(rank))
+          copies[rank] -= Int(copies[rank] > 0)
+        }
+      }
+
+      for query in reverse 0..=cap / 50 {
+        (low, high) = any_range(edit rng, ranks, if query == 0 { rng.below(3) } else { 10 })
+        var expected = List<T>()
+        for rank in low..high { expected.grow_by(copies[rank], make(rank)) }
+        check_query(edit cracker, make(low), make(high - 1), expected)
+      }
+
+      check(cracker.stats().boundaries <= cap)
+    }
+  }
+}
+
+// A range that isn't empty, and whose width has been halved this many times.
+fn any_range(edit rng: Rng, ranks: Size, halvings: Int) -> (Int, Int) {
+  width = max(ranks >> halvings, 1)
+  low = rng.between(0, ranks - width)
+  (low, low + width)
+}
+
+fn check_query<T: Plain + Ordered>(edit cracker: Cracker<T>, least: T, greatest: T, expected: [T]) {
+  answer = cracker.query(:including(least), :including(greatest), found => copy found)
+  check(answer.sorted() == expected)
+
+  before = cracker.stats()
+  check(cracker.query(:including(least), :including(greatest), found => found == answer))
+  check(cracker.stats() == before)
+}
+
+fn check(is_right: Bool) {
+  if not is_right { panic("the array differs from the plain version") }
+}
+
+fn main() {
+  compare(size, rank => rank - 1000)
+  compare(500, rank => rank)
+  compare(256, rank => u8(rank))
+  compare(size, rank => F64(rank - 1000) / 8.0)
+  compare(size, rank => F32(rank - 1000))
+  compare(size, rank => (F64(rank / 7), rank % 7 - 3))
+  compare(size, rank => (F32(rank / 7), u32(rank % 7)))
+  compare(size, rank => [rank / 100, rank % 100])
+  compare(size, rank => Stamped {
+    value: F64(rank / 15),
+    sensor: u8(rank / 5 % 3),
+    row: u32(rank % 5),
+  })
+}

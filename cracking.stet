@@ -156,6 +156,7 @@ fn check_ordered<T: Plain + Ordered>(value: T) {
 
 fn has_unordered<T: Plain + Ordered>(readings: [T]) -> Bool {
   readings_per_job = 65_536
+  if readings.size <= readings_per_job { return count_unordered(readings) > 0 }
   parallel.map(readings.chunks(readings_per_job).list(), count_unordered).any(count => count > 0)
 }
 

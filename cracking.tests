@@ -84,6 +84,12 @@ test "a NaN is refused, and changes nothing" {
   expect cracker == before
 }
 
+test "a NaN is found anywhere in a long list" {
+  var readings = List.filled(140_000, 1.5)
+  readings[each(0, 65_535, 65_536, 139_999)] = nan
+  expect Cracker.new(readings) fails Unordered {}
+}
+
 data TooMany {}
 
 test "a failure in the caller's closure passes through, and does no harm" {

@@ -26,12 +26,16 @@ pub fn Pieces.merge(edit self, span: Span, range: Range<T>, edit waiting: Pendin
 // Makes the deletions, and works out what else has to move.
 fn Pieces.plan(edit self, span: Span, waiting: Pending<T>, returning: [T]) -> List<Plan<T>> {
   parts = @boundaries.divide(span, max_parts)
-  var bounds = parts.map(part => @piece(part.first).start)
-  bounds.push(@piece(span.last).end)
   var slots = @slots.take()
-  plans = parallel.map_parts(edit slots, bounds, (number, edit own_slots) => {
-    @plan_part(parts[number], edit own_slots, waiting, returning)
-  })
+  plans: List<Plan<T>> = if parts.size == 1 {
+    [@plan_part(span, edit slots[@piece(span.first).start..], waiting, returning)]
+  } else {
+    var bounds = parts.map(part => @piece(part.first).start)
+    bounds.push(@piece(span.last).end)
+    parallel.map_parts(edit slots, bounds, (number, edit own_slots) => {
+      @plan_part(parts[number], edit own_slots, waiting, returning)
+    })
+  }
 
   @slots = slots
   plans

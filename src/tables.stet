@@ -196,16 +196,33 @@ pub fn Table.divide(self, span: Span, max_parts: Int) -> List<Span> {
 // Edits the values in the parts that `divide` made, on all cores. `update` is given the number of
 // the part, and the entry's number within it.
 pub inline fn Table.edit_parts(edit self, parts: [Span], update: pure fn(Int, Int, edit V)) {
+  if parts is [only] {
+    return edit_span(
+      edit @blocks[only.first.block..],
+      only,
+      (number, edit value) => update(0, number, edit value),
+    )
+  }
+
   var bounds = parts.map(part => part.first.block)
   bounds.push(min(parts[parts.size - 1].last.block + 1, @blocks.size))
   parallel.parts(edit @blocks, bounds, (part, edit blocks) => {
-    var number = 0
-    for block, edit entries in blocks {
-      (low, high) = parts[part].indexes_in(bounds[part] + block, entries.size)
-      for edit entry in entries[low..high] {
-        update(part, number, edit entry.value)
-        number += 1
-      }
-    }
+    edit_span(edit blocks, parts[part], (number, edit value) => update(part, number, edit value))
   })
+}
+
+// `blocks` begins with the span's first.
+inline fn edit_span<K: Plain + Ordered, V: Plain>(
+  edit blocks: [List<Entry<K, V>>],
+  span: Span,
+  update: pure fn(Int, edit V),
+) {
+  var number = 0
+  for block, edit entries in blocks.first_items(span.last.block - span.first.block + 1) {
+    (low, high) = span.indexes_in(span.first.block + block, entries.size)
+    for edit entry in entries[low..high] {
+      update(number, edit entry.value)
+      number += 1
+    }
+  }
 }

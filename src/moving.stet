@@ -1,7 +1,7 @@
 // Packing a run of pieces together, with their new readings. Order within a piece doesn't matter,
 // so to slide one by a few slots takes only a few moves.
 import parallel
-import ./rows { row_size }
+import ./rows
 
 // Each slide is a few cache misses, so they're asked for this many pieces ahead.
 const prefetch_distance = 4

@@ -3,8 +3,6 @@
 // As in BlockQuicksort, it works inward from both ends. Vector compares list the readings of a
 // block that are on the wrong side, and only those are swapped, so no branch depends on a single
 // reading.
-import arrays
-import hint
 import ./cuts { Cut }
 import ./rows { row_size }
 
@@ -124,7 +122,6 @@ simd fn Strays.find<T: Plain + Ordered>(
   cut: Cut<T>,
   side: Side,
 ) {
-  hint.no_inline()
   value = cut.value
   @first = 0
   @count = if cut.is_after {
@@ -135,14 +132,18 @@ simd fn Strays.find<T: Plain + Ordered>(
 }
 
 // For each mask, the positions of its set bits, packed a byte each from the low end.
-const set_bits: [u64; 256] = arrays.filled_by(mask => {
-  var packed: u64 = 0
-  for bit in reverse 0..row_size {
-    if (mask >> bit) & 1 == 1 { packed = (packed << 8) | u64(bit) }
+const set_bits = list_set_bits()
+
+fn list_set_bits() -> [u64; 256] {
+  var lists = [u64(0); 256]
+  for mask, edit packed in lists {
+    for bit in reverse 0..row_size {
+      if (mask >> bit) & 1 == 1 { packed = (packed << 8) | u64(bit) }
+    }
   }
 
-  packed
-})
+  lists
+}
 
 const one_in_each_byte: u64 = 0x0101_0101_0101_0101
 

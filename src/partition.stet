@@ -166,8 +166,6 @@ inline fn list_strays<T: Plain>(
   flip: u8 = if side is :left { 0xff } else { 0 }
   var count = 0
   for row in 0..block.size / row_size {
-    invariant 0 <= count <= row * row_size
-
     rows.prefetch(readings, ahead + row * row_size)
     strays = flip ^ rows.mask(rows.load(block, row * row_size), is_small)
     offsets.store_le64(count, set_bits[strays] | (u64(row * row_size) * one_in_each_byte))

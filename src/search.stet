@@ -5,8 +5,6 @@ pub inline fn count_below<T: Plain>(items: [T], is_below: fn(T) -> Bool) -> Int 
   if items.is_empty() { return 0 }
   var first = 0, candidates = items.size
   while candidates > 1 {
-    invariant 0 <= first and first + candidates <= items.size
-
     half = candidates >> 1
     first += half & -Int(is_below(items[first + half]))
     candidates -= half

@@ -223,6 +223,18 @@ test "changes count in the order they were made, whenever they're merged" {
   }
 }
 
+// Those copies take two tallies, just where the waiting changes are divided into blocks.
+test "deletions find all of a value's waiting insertions, even if there are tens of thousands" {
+  var cracker = Cracker<Int>.new([])
+  for reading in 0..1000 {
+    for _ in 0..(if reading == 255 { 70_000 } else { 1 }) { cracker.insert(reading) }
+  }
+
+  expect cracker.range_list(2000, 2001).is_empty()
+  for _ in 0..66_000 { cracker.delete(255) }
+  expect cracker.range(255, 256, found => found.size) == 4000
+}
+
 // Taking each slot from the top of the array would shift about 250,000 pieces or more.
 test "a stream of insertions doesn't keep shifting every piece above them" {
   var cracker = Cracker.new(shuffled(10_000)), rng = random.new(1)

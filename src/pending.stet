@@ -145,3 +145,18 @@ fn Pending.blocks_for(self, range: Range<T>) -> (Int, Int) {
   first = search.count_below(@last_values, last => range.starts_above(last))
   (first, min(search.count_below(@last_values, last => range.ends_above(last)) + 1, @blocks.size))
 }
+
+// Whether the blocks are in order, with all of a value's tallies in one of them, and agree with
+// what's noted about them. This reads every block, and is for tests.
+pub fn Pending.is_sound(self) -> Bool {
+  if @last_values.size != @blocks.size { return false }
+  var different = 0
+  for number, block in @blocks {
+    if block.values.last() != @last_values[number] or not block.values.is_sorted() { return false }
+    if number > 0 and block.values[0] <= @last_values[number - 1] { return false }
+    different += 1
+    for at in 1..block.values.size { different += Int(block.values[at] != block.values[at - 1]) }
+  }
+
+  different == @counted_values
+}

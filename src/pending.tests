@@ -11,6 +11,7 @@ fn record_in_both(edit pending: Pending<Int>, edit plain: [Change?], step: Step<
 fn take_from_both(edit pending: Pending<Int>, edit plain: [Change?], low: Int, high: Int) {
   expect pending.size() == plain.count(change => change is not none)
   pending.count_log()
+  expect pending.is_sound()
   range = Range { low: cuts.before(low), high: cuts.before(high) }
   expect pending.has_counted(range) == plain[low..high].any(change => change is not none)
 
@@ -24,6 +25,7 @@ fn take_from_both(edit pending: Pending<Int>, edit plain: [Change?], low: Int, h
 
   expect found == plain[low..high]
   pending.remove_range(range)
+  expect pending.is_sound()
   plain[low..high].fill(none)
   expect pending.size() == plain.count(change => change is not none)
 }
@@ -55,4 +57,37 @@ test "one value can have more changes than the log or a tally holds" {
 
   take_from_both(edit pending, edit plain, 1, 2)
   take_from_both(edit pending, edit plain, 0, 3)
+}
+
+test "a value with several tallies stays in one block, wherever a split would fall" {
+  half = max_block_size / 2
+  common = each(half - 2, half - 1, half, 2 * half - 1)
+  var pending = Pending<Int>.new(), plain = List<Change?>.filled(1000, none)
+  for value in 0..plain.size {
+    for _ in 0..(if value == common { 70_000 } else { 1 }) {
+      record_in_both(edit pending, edit plain, Step { value, is_insert: true })
+    }
+  }
+
+  take_from_both(edit pending, edit plain, 999, 1000)
+  take_from_both(edit pending, edit plain, common, common + 1)
+}
+
+test "damage to the blocks is noticed" {
+  var pending = Pending<Int>.new()
+  for value in 0..1000 { pending.record(Step { value, is_insert: true }) }
+  pending.count_log()
+  expect pending.is_sound()
+
+  match each(0..4) {
+    0 => pending.last_values[0] += 1
+    1 => pending.counted_values += 1
+    2 => pending.blocks.swap(0, 1)
+    else => {
+      _ = pending.blocks[1].apply([Step { value: pending.last_values[0], is_insert: true }])
+      pending.counted_values += 1
+    }
+  }
+
+  expect not pending.is_sound()
 }

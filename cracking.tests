@@ -316,7 +316,7 @@ fn plain_query(live: [Int], low: Bound<Int>, high: Bound<Int>) -> List<Int> {
 fn expect_query(edit cracker: Cracker<Int>, live: [Int], low: Bound<Int>, high: Bound<Int>) {
   answer = cracker.query_list(low, high)
   expect answer.sorted() == plain_query(live, low, high).sorted()
-  expect cracker.pieces.is_sound()
+  expect cracker.is_sound()
 
   before = copy cracker
   expect cracker.query_list(low, high) == answer

@@ -171,9 +171,12 @@ fn Pieces.piece(self, at: Place) -> edit Piece {
   if at == @boundaries.end() { @top } else { @boundaries.value(at) }
 }
 
-// Whether the boundaries are in order, and each truly separates smaller readings from the rest.
-// This reads the whole array, and is for tests.
+// Whether the boundaries are in order and within their cap, each truly separates smaller readings
+// from the rest, and the readings that are set aside are in order too, so that a query will find
+// them. This reads the whole array, and is for tests.
 pub fn Pieces.is_sound(self) -> Bool {
+  if not (@boundaries.is_sound() and @set_aside.is_sound()) { return false }
+  if @boundaries.size > @max_boundaries { return false }
   var at = @boundaries.start(), below: Cut<T>? = none, previous_end = 0, count = 0
   loop {
     Piece { start, end, .. } = @piece(at)

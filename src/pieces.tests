@@ -13,3 +13,11 @@ test "a broken boundary is noticed" {
 
   expect not cracked.is_sound()
 }
+
+test "a reading that's set aside out of order is noticed" {
+  var cracked = Pieces<Int>.new([], 8, 0)
+  cracked.set_aside.insert(cracked.set_aside.end(), 5, ())
+  expect cracked.is_sound()
+  cracked.set_aside.insert(cracked.set_aside.end(), 4, ())
+  expect not cracked.is_sound()
+}

@@ -226,3 +226,14 @@ inline fn edit_span<K: Plain + Ordered, V: Plain>(
     }
   }
 }
+
+// Whether the keys are in order, and agree with what's noted about them. This reads every entry,
+// and is for tests.
+pub fn Table.is_sound(self) -> Bool {
+  keys = @entry_list().map(entry => entry.key)
+  keys.is_sorted()
+    and keys.size == @size
+    and @blocks.map(entries => entries.last()?.key) == @last_keys.map(key => some(key))
+}
+
+pub fn Table.entry_list(self) -> List<Entry<K, V>> { @blocks.flat_map(entries => copy entries) }

@@ -1,7 +1,7 @@
 import random
 
 fn expect_holds(sorted: Table<Int, Int>, keys: [Int]) {
-  expect sorted.size == keys.size
+  expect sorted.size == keys.size and sorted.is_sound()
   var at = sorted.start()
   for key in keys {
     expect sorted.key(at) == key and sorted.value(at) == -key and sorted.seek(key) == at
@@ -64,4 +64,17 @@ test "a key is found again from where it was before any number of insertions" (s
 
     for key, stale in places { expect sorted.seek_again(key, stale) == sorted.seek(key) }
   }
+}
+
+test "damage to a table is noticed" {
+  var sorted = Table<Int, Int>.new()
+  for key in 0..100 { sorted.insert(sorted.end(), key, -key) }
+  match each(0..4) {
+    0 => sorted.size += 1
+    1 => sorted.last_keys[1] += 1
+    2 => sorted.blocks[1][0].key = 0
+    else => sorted.blocks.push([])
+  }
+
+  expect not sorted.is_sound()
 }

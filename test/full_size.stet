@@ -1,5 +1,5 @@
 // Checks queries and changes on the hundred million readings that the spec speaks of.
-import cracking { Cracker }
+import /cracking { Cracker }
 
 const size = 100_000_000
 
@@ -26,11 +26,13 @@ fn main() {
 
   // A thousand creeping queries have cost a few scans, and not a thousand.
   check(cracker.stats().partitioned < 5 * size and cracker.stats().boundaries <= 256)
+  check(cracker.is_sound())
 
   for low in [5, size / 2, size - 3] {
     cracker.delete(low)
     for _ in 0..2 { cracker.insert(low + 2) }
     check_range(edit cracker, low, low + 3, [low + 1, low + 2, low + 2, low + 2])
+    check(cracker.is_sound())
   }
 
   check(cracker.query(:unbounded, :unbounded, found => found.size) == size + 3)

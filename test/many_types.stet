@@ -1,7 +1,7 @@
 // Compares long runs with a plain list, on several types of reading. Unlike the tests, this runs
 // the vector code and uses all cores.
-import cracking { Cracker }
 import random { Rng }
+import /cracking { Cracker }
 
 const size = 200_000
 
@@ -42,7 +42,7 @@ fn compare<T: Plain + Ordered>(ranks: Size, make: fn(Int) -> T) {
         check_query(edit cracker, make(low), make(high - 1), expected)
       }
 
-      check(cracker.stats().boundaries <= cap)
+      check(cracker.stats().boundaries <= cap and cracker.is_sound())
     }
   }
 }

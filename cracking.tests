@@ -1,4 +1,5 @@
 import random
+import ./src/cuts { Cut, Range }
 
 const nan = 0.0 / 0.0
 
@@ -292,38 +293,100 @@ test "deleting most of the readings gives their slots back" {
   expect cracker.stats().slots == 100
 }
 
-// The plain version, which is a list that's scanned for each query.
+// The plain version, which is a list that's scanned for each query. `merged` is what the array
+// itself should hold, and `changed` has each value whose changes should still be waiting.
+type PlainVersion<T: Plain + Ordered> { live: List<T>, merged: List<T>, changed: List<T> = [] }
 
-fn plain_query(live: [Int], low: Bound<Int>, high: Bound<Int>) -> List<Int> {
-  live.filter(reading => {
-    is_high_enough = match low {
-      :including(value) => reading >= value
-      :excluding(value) => reading > value
-      :unbounded => true
-    }
+fn is_within<T: Plain + Ordered>(low: Bound<T>, reading: T, high: Bound<T>) -> Bool {
+  is_high_enough = match low {
+    :including(value) => reading >= value
+    :excluding(value) => reading > value
+    :unbounded => true
+  }
 
-    is_low_enough = match high {
-      :including(value) => reading <= value
-      :excluding(value) => reading < value
-      :unbounded => true
-    }
+  is_low_enough = match high {
+    :including(value) => reading <= value
+    :excluding(value) => reading < value
+    :unbounded => true
+  }
 
-    is_high_enough and is_low_enough
-  })
+  is_high_enough and is_low_enough
+}
+
+fn PlainVersion.change(edit self, reading: T, is_insert: Bool) {
+  @changed.push_unique(reading)
+  if is_insert { return @live.push(reading) }
+  if @live.find(reading) is some(at) { @live.swap_remove(at) }
+}
+
+fn PlainVersion.query(edit self, low: Bound<T>, high: Bound<T>) -> List<T> {
+  answer = @live.filter(reading => is_within(low, reading, high))
+  @merged = @merged.filter(reading => not is_within(low, reading, high)) + answer
+  @changed.retain(value => not is_within(low, value, high))
+  answer
 }
 
 // Runs a query twice, and checks the rules that hold of every query.
-fn expect_query(edit cracker: Cracker<Int>, live: [Int], low: Bound<Int>, high: Bound<Int>) {
-  answer = cracker.query_list(low, high)
-  expect answer.sorted() == plain_query(live, low, high).sorted()
-  expect cracker.is_sound()
-
+fn expect_query<T: Plain + Ordered>(
+  edit cracker: Cracker<T>,
+  edit plain: PlainVersion<T>,
+  low: Bound<T>,
+  high: Bound<T>,
+) {
   before = copy cracker
+  answer = cracker.query_list(low, high)
+  expect answer.sorted() == plain.query(low, high).sorted()
+  expect cracker.is_sound()
+  expect_only_bounds_pieces_split(before, cracker, range_between(low, high))
+
+  // The changes outside the range are still waiting, and no reading there has come or gone.
+  in_array = pieces.views(cracker.pieces).flat_map(piece => copy piece.readings)
+  expect (in_array + pieces.set_aside(cracker.pieces)).sorted() == plain.merged.sorted()
+  expect cracker.stats().pending == plain.changed.size
+
+  after = copy cracker
   expect cracker.query_list(low, high) == answer
-  expect cracker == before
+  expect cracker == after
 }
 
-fn any_bound(edit rng: random.Rng, value: Int) -> Bound<Int> {
+fn expect_only_bounds_pieces_split<T: Plain + Ordered>(
+  before: Cracker<T>,
+  after: Cracker<T>,
+  range: Range<T>,
+) {
+  // Forgetting comes first, and may join a bound's piece to its neighbors.
+  var start = copy before.pieces
+  if after.stats().forgotten > before.stats().forgotten { pieces.forget(edit start, range) }
+  bounds = [range.low, range.high].filter_map(bound => bound)
+  old_pieces = pieces.views(start)
+  holders = old_pieces.filter(piece => bounds.any(bound => is_inside(bound, piece.range)))
+
+  // Any other piece is still whole, and is in the same order unless it had to be merged or moved.
+  new_pieces = pieces.views(after.pieces)
+  is_unmerged = after.stats() is Stats { shifts, pending, .. }
+    and (shifts, pending) == (before.stats().shifts, before.stats().pending)
+    and pieces.set_aside(after.pieces) == pieces.set_aside(start)
+  var at = 0
+  for piece in old_pieces {
+    if not holders.has(piece) {
+      expect new_pieces[at].range == piece.range
+      expect not is_unmerged or new_pieces[at].readings == piece.readings
+    }
+
+    while new_pieces[at].range.high != piece.range.high { at += 1 }
+    at += 1
+  }
+
+  splits = after.pieces.splits - start.splits
+  largest = holders.map(piece => piece.readings.size).max() else 0
+  expect after.pieces.partitioned - start.partitioned <= splits * largest
+}
+
+fn is_inside<T: Plain + Ordered>(cut: Cut<T>, range: Range<T>) -> Bool {
+  (range.low is not some(low) or low < cut) and (range.high is not some(high) or cut < high)
+}
+
+fn any_bound<T: Plain + Ordered>(edit rng: random.Rng, value: T) -> Bound<T> {
   match rng.below(21) {
     0 => :unbounded
     1..=10 => :including(value)
@@ -331,40 +394,71 @@ fn any_bound(edit rng: random.Rng, value: Int) -> Bound<Int> {
   }
 }
 
-// Takes random steps on both versions. Readings are from 0 to `highest`, and most ranges are
-// narrow.
-fn expect_same_as_plain(seed: u64, size: Size, highest: Int, cap: BoundaryCap, steps: Int) {
-  var rng = random.new(seed)
-  var live = List.filled_by(size, _ => rng.between(0, highest))
+// Readings are made from the ranks 0 to `highest`. Up to `burst` changes come before each query.
+data Run { seed: u64, size: Size, highest: Int, cap: BoundaryCap, steps: Int, burst: Int = 32 }
+
+// Takes random steps on both versions. Most ranges are narrow.
+fn expect_same_as_plain<T: Plain + Ordered>(run: Run, make: fn(Int) -> T) {
+  var rng = random.new(run.seed)
+  readings = List.filled_by(run.size, _ => make(rng.between(0, run.highest)))
   share_of_inserts = rng.float()
-  var cracker = Cracker.new(live, cap, seed)
-  for _ in 0..steps {
-    for _ in 0..rng.below(1 << rng.below(6)) {
-      reading = rng.between(0, highest)
-      if rng.chance(share_of_inserts) {
-        cracker.insert(reading)
-        live.push(reading)
-      } else {
-        cracker.delete(reading)
-        if live.find(reading) is some(at) { live.swap_remove(at) }
-      }
+  var cracker = Cracker.new(readings, run.cap, run.seed)
+  var plain = PlainVersion { live: readings, merged: readings }
+  for _ in 0..run.steps {
+    untouched = copy cracker.pieces
+    for _ in 0..rng.below(run.burst >> rng.below(6)) {
+      (reading, is_insert) = (make(rng.between(0, run.highest)), rng.chance(share_of_inserts))
+      if is_insert { cracker.insert(reading) } else { cracker.delete(reading) }
+      plain.change(reading, is_insert)
     }
 
-    low = rng.between(-1, highest + 1)
-    high = low + rng.between(-1, 1 + (highest >> rng.below(8)))
-    expect_query(edit cracker, live, any_bound(edit rng, low), any_bound(edit rng, high))
-    expect cracker.stats().boundaries <= cap
+    expect cracker.pieces == untouched
+    low = rng.between(-1, run.highest + 1)
+    high = low + rng.between(-1, 1 + (run.highest >> rng.below(8)))
+    expect_query(
+      edit cracker,
+      edit plain,
+      any_bound(edit rng, make(low)),
+      any_bound(edit rng, make(high)),
+    )
+    expect cracker.stats().boundaries <= run.cap
   }
 }
 
 test "a small array agrees with the plain version" (seed: u32, size: u8, highest: u8, room: u8) {
-  expect_same_as_plain(seed, size, highest, cap: 2 + Int(room), steps: 60)
+  expect_same_as_plain(Run { seed, size, highest, cap: 2 + Int(room), steps: 60 }, rank => rank)
+}
+
+test "floats and tuples agree too" (seed: u32, size: u8, highest: u8, room: u8) {
+  run = Run { seed, size, highest, cap: 2 + Int(room), steps: 20 }
+
+  // Two of the ranks are 0.0 and -0.0.
+  expect_same_as_plain(run, rank => if rank == 1 { -0.0 } else { F64(rank / 2 * (rank - 5)) })
+  expect_same_as_plain(run, rank => (F64(rank / 4), rank % 4))
 }
 
 test "an array large enough for random splits agrees too" (seed: u32, bits: u8, room: u8) {
-  expect_same_as_plain(seed, size: 3000, highest: 1 << (bits % 14), cap: 2 + Int(room), steps: 8)
+  run = Run { seed, size: 3000, highest: 1 << (bits % 14), cap: 2 + Int(room), steps: 8 }
+  expect_same_as_plain(run, rank => rank)
 }
 
 test "a long run agrees too, with enough boundaries to fill several blocks of the table" {
-  expect_same_as_plain(seed: each(1, 2), size: 500, highest: 1000, cap: 400, steps: 800)
+  set_time_limit(120s)
+  run = Run { seed: each(1, 2), size: 500, highest: 1000, cap: 400, steps: 800 }
+  expect_same_as_plain(run, rank => rank)
+}
+
+test "so does an array that's partitioned in parallel, with thousands of changes waiting" {
+  set_time_limit(120s)
+  run = Run { seed: 1, size: 30_000, highest: 40_000, cap: 64, steps: 12, burst: 8192 }
+  expect_same_as_plain(run, rank => rank)
+}
+
+test "however many changes are waiting, a query merges only those in its range" {
+  set_time_limit(120s)
+  count = each(6000, 140_000)
+  var cracker = Cracker<Int>.new([])
+  for reading in 0..count { cracker.insert(reading) }
+  expect cracker.range_list(0, 10).size == 10
+  expect cracker.stats().pending == count - 10 and cracker.stats().slots == 10
 }

@@ -20,12 +20,13 @@ fn compare<T: Plain + Ordered>(ranks: Size, make: fn(Int) -> T) {
       make(rank)
     })
 
-    var cracker = Cracker.new(readings, cap)
+    var cracker = Cracker.new(readings, cap), is_waiting = List.filled(ranks, false)
     for round in 0..40 {
       (first, end) = any_range(edit rng, ranks, rng.below(4))
       share_of_inserts = [0.0, 0.5, 0.5, 1.0][rng.below(4)]
       for _ in 0..(if round == 30 { size } else { rng.below(1 << rng.below(14)) }) {
         rank = rng.between(first, end - 1)
+        is_waiting[rank] = true
         if rng.chance(share_of_inserts) {
           cracker.insert(make(rank))
           copies[rank] += 1
@@ -40,6 +41,10 @@ fn compare<T: Plain + Ordered>(ranks: Size, make: fn(Int) -> T) {
         var expected = List<T>()
         for rank in low..high { expected.grow_by(copies[rank], make(rank)) }
         check_query(edit cracker, make(low), make(high - 1), expected)
+        is_waiting[low..high].fill(false)
+        if query == cap / 50 {
+          check(cracker.stats().pending == is_waiting.count(is_so => is_so))
+        }
       }
 
       check(cracker.stats().boundaries <= cap and cracker.is_sound())

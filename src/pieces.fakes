@@ -1,0 +1,25 @@
+// Ways into the array that only tests need.
+
+// A piece's readings in the order of its slots, and the boundaries on either side of it.
+pub data PieceView<T: Plain + Ordered> { range: Range<T>, readings: List<T> }
+
+pub fn views<T: Plain + Ordered>(array: Pieces<T>) -> List<PieceView<T>> {
+  var found = List<PieceView<T>>(), low: Cut<T>? = none
+  array.each_piece(array.whole(), (Piece { start, end, .. }, high) => {
+    found.push(PieceView { range: Range { low, high }, readings: array.slots[start..end] })
+    low = high
+  })
+
+  found
+}
+
+pub fn set_aside<T: Plain + Ordered>(array: Pieces<T>) -> List<T> {
+  array.set_aside.entry_list().map(entry => entry.key)
+}
+
+// Forgets what a query would. That first looks for its bounds, which counts as using them.
+pub fn forget<T: Plain + Ordered>(edit array: Pieces<T>, range: Range<T>) {
+  (low, high) = array.locate(range)
+  _ = array.span_between(low, high)
+  array.make_room_in_table()
+}

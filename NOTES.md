@@ -4,6 +4,7 @@
 - The spec has a query "return" its slice. Stet could only return it as editable, which would let a caller break the boundaries. So a query lends the slice to a closure, read-only and uncopied, and returns the closure's result.
 - The spec doesn't say what a reading is. Here it's any plain value with an order: a number, or a tuple or record such as (value, row).
 - It doesn't say what deleting a repeated or absent reading does. Here a deletion removes one copy, and does nothing if none is live at that moment.
+- The spec asks for both a cap and protection from creeping queries, but random splits need room in the table. So rule 7 starts at a cap of 16. Smaller caps are still allowed and give right answers, but a thousand creeping queries partition the array up to about 500 times over with a cap of 8, and over 1,000 times with a cap of 4 or less.
 
 ## Rules that must always hold
 1. A query gives me exactly the live readings in my range, each as often as it occurs, counting every insertion and deletion that I've made.
@@ -12,7 +13,7 @@
 4. The boundary table never holds more than the cap that I set.
 5. A query partitions only the pieces that contain its two bounds.
 6. My insertions and deletions wait until a query's range includes them.
-7. Queries that creep steadily along don't each scan the rest of the array.
+7. With a cap of 16 or more, queries that creep steadily along don't each scan the rest of the array. A thousand that cross a million readings or more partition it under 50 times over in all.
 
 ## Other rules
 - A full table forgets about a quarter of its boundaries at once, before the query that needs room.

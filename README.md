@@ -35,7 +35,7 @@ A reading is any plain value with an order: an integer, a float, or a tuple such
 demo/main.stet is a program to start from: `stet build demo/main.stet -o tmp/demo && tmp/demo`.
 
 ## How it works
-- **Random splits.** A large piece is sampled before it's partitioned. If the bound is near its edge, as a creeping query's is, the piece is first split at the sample's median. Those splits take room in the table, so give it a cap of a few dozen at the very least.
+- **Random splits.** A large piece is sampled before it's partitioned. If the bound is near its edge, as a creeping query's is, the piece is first split at the sample's median. Those splits take room in the table, so they only protect you with a cap of 16 or more, and do best with a few dozen or more.
 - **Changes** are logged, and then counted in sorted batches, where they wait until a query's range includes them. Deletions leave gaps between pieces. Insertions take the slots just above their range, and any readings there are set aside until they're asked for. The array is compacted when about a fifth of it is gaps.
 - **Forgetting.** A full table drops the boundaries that would be cheapest to make again and have gone unused the longest.
 - **Cores.** Large pieces are partitioned, and wide ranges merged, on all cores. `STET_CORES` limits that, and doesn't change any answer or its order.

@@ -126,6 +126,20 @@ test "creeping queries cost about as much as one sort" {
   expect cracker.stats().partitioned < 25 * size
 }
 
+test "creeping stays cheap at the least cap that promises it, whatever the seed" (seed: u32) {
+  size = 20_000
+  readings = shuffled(size)
+  for direction in Direction.all {
+    var cracker = Cracker.new(readings, max_boundaries: 16, seed: seed)
+    for step in 0..500 {
+      low = 40 * direction.position(step, 500)
+      expect cracker.range(low, low + 40, found => found.size) == 40
+    }
+
+    expect cracker.stats().partitioned < 50 * size
+  }
+}
+
 type Direction = up | down | inward | outward
 
 fn Direction.position(self, step: Int, steps: Int) -> Int {

@@ -18,6 +18,12 @@ pub fn Cut.is_above(self, reading: T) -> Bool {
   if @is_after { reading <= @value } else { reading < @value }
 }
 
+// Whether the first `count` readings are below this cut, and the rest aren't.
+pub spec fn Cut.divides(self, readings: [T], count: Int) -> Bool {
+  0 <= count <= readings.size
+    and every at in 0..readings.size { @is_above(readings[at]) == (at < count) }
+}
+
 // The values between two cuts. A missing cut leaves that side open.
 pub data Range<T: Plain + Ordered> { low: Cut<T>?, high: Cut<T>? }
 

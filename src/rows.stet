@@ -10,6 +10,7 @@ pub type Row<T: Plain> = [T; row_size]
 // Loads the row that begins at `start`.
 pub inline fn load<T: Plain>(readings: [T], start: Size) -> Row<T> {
   require start % row_size == 0, start + row_size <= readings.size
+  claim every lane in 0..row_size { identical(result[lane], readings[start + lane]) }
 
   simd512.enable()
   simd.enable_gathers()
@@ -24,6 +25,8 @@ pub inline fn load<T: Plain>(readings: [T], start: Size) -> Row<T> {
 
 // Has a bit set for each reading that passes the test.
 pub inline fn mask<T: Plain>(row: Row<T>, passes: fn(T) -> Bool) -> u8 {
+  claim every lane in 0..row_size { has_bit(result, lane) == passes(row[lane]) }
+
   var bits: u8 = 0
   for lane in 0..row_size {
     bits |= if passes(row[lane]) { u8(1) << lane } else { 0 }

@@ -1,0 +1,12 @@
+// Lemmas about lists, which the proofs of several modules share.
+
+// Reordering a stretch of a list reorders the list.
+pub proof fn reordered_within<T: Exact>(now: [T], was: [T], start: Int, end: Int) {
+  require now.size == was.size, 0 <= start <= end <= now.size
+  require identical(now[..start], was[..start]), identical(now[end..], was[end..])
+  require is_permutation(now[start..end], was[start..end])
+  claim is_permutation(now, was)
+
+  prove identical(now, now[..start] + now[start..end] + now[end..])
+  prove identical(was, was[..start] + was[start..end] + was[end..])
+}

@@ -27,6 +27,7 @@ fn main() {
 | `insert(reading)` | Adds a reading. |
 | `delete(reading)` | Removes one copy of a reading, if any is live. |
 | `stats()` | Counts the boundaries, the pending changes and the work done so far. It sorts the changes made since the last query, which can take milliseconds, so don't call it after each of many changes. |
+| `is_sound()` | Checks every reading against the boundaries. It reads the whole array, so it's for tests. |
 
 A query lends its answer to your closure as one read-only slice of the array, in no particular order, and returns what the closure returns. To keep the answer, pass `found => copy found`.
 
@@ -88,4 +89,4 @@ Generated runs of queries, insertions and deletions are compared with a plain li
 - repeating it changes nothing at all
 - the table is within its cap
 
-Example tests check that a query partitions only its bounds' pieces, that changes wait, that creeping stays cheap and that useful boundaries are kept. test/full_size.stet checks answers on a hundred million readings, and test/many_types.stet compares nine kinds of reading with a plain list, using the vector code and all cores. Indexes and sums that the compiler couldn't prove safe are checked at run time.
+Example tests check that a query partitions only its bounds' pieces, that changes wait, that creeping stays cheap and that useful boundaries are kept. test/full_size.stet checks answers on a hundred million readings, and test/many_types.sh compares nine kinds of reading with a plain list, using the vector code and all cores. Indexes and sums that the compiler couldn't prove safe are checked at run time.

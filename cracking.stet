@@ -113,8 +113,9 @@ pub fn Cracker.stats(self) -> Stats {
   }
 }
 
-// Reads everything, to see that it's in order. This is for the package's own tests and scripts.
-internal fn Cracker.is_sound(self) -> Bool { @pieces.is_sound() and @pending.is_sound() }
+// Checks every reading against the boundaries, and that what's set aside or waiting is in order.
+// Only a bug in this package could make it false. It reads the whole array, so it's for tests.
+pub fn Cracker.is_sound(self) -> Bool { @pieces.is_sound() and @pending.is_sound() }
 
 fn range_between<T: Plain + Ordered>(low: Bound<T>, high: Bound<T>) -> Range<T> {
   claim fails == (is_nan(low) or is_nan(high))

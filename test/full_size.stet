@@ -1,5 +1,5 @@
 // Checks queries and changes on the hundred million readings that the spec speaks of.
-import /cracking { Cracker }
+import cracking { Cracker }
 
 const size = 100_000_000
 

@@ -40,7 +40,7 @@ fn Pieces.forget_least_useful(edit self) {
     above = @piece(at)
     if usefulness(below, above, @splits) > scores[rank] { return true }
     moving.slide(edit @slots, above.start, below.end, above.size())
-    @piece(at) = Piece { ..above, start: below.start, end: below.end + above.size() }
+    @set_piece(at, Piece { ..above, start: below.start, end: below.end + above.size() })
     false
   })
 

@@ -49,7 +49,7 @@ fn Pieces.clear_above(edit self, below: Place, limit: Int) {
     @stored -= min(end, limit) - start
     @debt += min(end, limit) - start + 1
     @shifts += 1
-    @piece(at) = Piece { ..@piece(at), start: limit, end: max(end, limit) }
+    @set_piece(at, Piece { ..@piece(at), start: limit, end: max(end, limit) })
   }
 }
 

@@ -10,3 +10,9 @@ pub proof fn reordered_within<T: Exact>(now: [T], was: [T], start: Int, end: Int
   prove identical(now, now[..start] + now[start..end] + now[end..])
   prove identical(was, was[..start] + was[start..end] + was[end..])
 }
+
+// Whether nothing has changed outside of `start..end`.
+pub spec fn are_same_outside<T: Exact>(now: [T], was: [T], start: Int, end: Int) -> Bool {
+  now.size == was.size
+    and every at in 0..was.size { start <= at < end or identical(now[at], was[at]) }
+}

@@ -113,17 +113,16 @@ fn Pieces.carry_out(edit self, span: Span, plans: [Plan<T>], start: Int) {
   }
 
   @shifts += moving.carry_out(edit @slots, plans, bounds)
-  @boundaries.edit_parts(@boundaries.divide(span, max_parts), (part, number, edit piece) => {
-    piece.place(bounds[part], plans[part].moves[number])
+  @boundaries.update_parts(@boundaries.divide(span, max_parts), (part, number, piece) => {
+    piece.placed(bounds[part], plans[part].moves[number])
   })
 
   if span.last == @boundaries.end() {
     moves = plans[plans.size - 1].moves[..]
-    @top.place(bounds[plans.size - 1], moves[moves.size - 1])
+    @top = @top.placed(bounds[plans.size - 1], moves[moves.size - 1])
   }
 }
 
-fn Piece.place(edit self, part_start: Int, move: Move) {
-  @start = part_start + move.offset
-  @end = @start + move.size
+fn Piece.placed(self, part_start: Int, move: Move) -> Piece {
+  Piece { ..self, start: part_start + move.offset, end: part_start + move.offset + move.size }
 }

@@ -129,7 +129,7 @@ fn Pieces.span_between(edit self, low: Located<T>?, high: Located<T>?) -> Span? 
 fn Pieces.find_boundary(edit self, bound: Located<T>) -> Place? {
   at = @place_of(bound)
   if @boundaries.key(at) != bound.cut { return none }
-  @piece(at).last_used = @splits
+  @set_piece(at, Piece { ..@piece(at), last_used: @splits })
   at
 }
 
@@ -153,7 +153,7 @@ fn Pieces.split(edit self, at: Place, cut: Cut<T>) {
   if @boundaries.key(at) == cut { return }
   Piece { start, end, .. } = @piece(at)
   middle = start + partition(edit @slots[start..end], cut)
-  @piece(at).start = middle
+  @set_piece(at, Piece { ..@piece(at), start: middle })
   @splits += 1
   @boundaries.insert(at, cut, Piece { start, end: middle, last_used: @splits })
   @partitioned += end - start
@@ -167,8 +167,12 @@ fn Pieces.range_of(self, span: Span) -> Range<T> {
   Range { low, high: @boundaries.key(span.last) }
 }
 
-fn Pieces.piece(self, at: Place) -> edit Piece {
+fn Pieces.piece(self, at: Place) -> Piece {
   if at == @boundaries.end() { @top } else { @boundaries.value(at) }
+}
+
+fn Pieces.set_piece(edit self, at: Place, piece: Piece) {
+  if at == @boundaries.end() { @top = piece } else { @boundaries.set_value(at, piece) }
 }
 
 // Whether the boundaries are in order and within their cap, each truly separates smaller readings

@@ -7,8 +7,8 @@ test "a broken boundary is noticed" {
   match each(0..4) {
     0 => cracked.slots[0] = 5
     1 => cracked.slots[2] = 5
-    2 => cracked.piece(span.first).start = 0
-    else => cracked.piece(span.first).end = 1
+    2 => cracked.set_piece(span.first, Piece { start: 0, end: 2 })
+    else => cracked.set_piece(span.first, Piece { start: 1, end: 1 })
   }
 
   expect not cracked.is_sound()

@@ -1,0 +1,116 @@
+// Counting the copies of a value, which is how the proofs say that no reading is lost or repeated.
+
+// Equal readings are interchangeable. So are NaNs here, so that a stray one would be counted too.
+pub spec fn is_same<T: Plain + Ordered>(a: T, b: T) -> Bool { a == b or (a != a and b != b) }
+
+pub spec fn copies<T: Plain + Ordered>(readings: [T], value: T) -> Int {
+  opaque
+
+  claim 0 <= result <= readings.size
+
+  readings.count(reading => is_same(reading, value))
+}
+
+// The copies in `start..end`, which has none unless it's within the slots.
+pub spec fn copies_in<T: Plain + Ordered>(slots: [T], start: Int, end: Int, value: T) -> Int {
+  opaque
+
+  claim 0 <= result <= max(end - start, 0)
+
+  if 0 <= start <= end <= slots.size { copies(slots[start..end], value) } else { 0 }
+}
+
+pub proof fn in_slice<T: Plain + Ordered>(slots: [T], start: Int, end: Int) {
+  require 0 <= start <= end <= slots.size
+  claim every value: T {
+    copies_in(slots, start, end, value) == copies(slots[start..end], value)
+  }
+}
+
+pub proof fn in_whole<T: Plain + Ordered>(slots: [T]) {
+  claim every value: T {
+    copies_in(slots, 0, slots.size, value) == copies(slots, value)
+  }
+
+  prove identical(slots[0..slots.size], slots)
+}
+
+pub proof fn joined<T: Plain + Ordered>(these: [T], those: [T]) {
+  claim every value: T {
+    copies(these + those, value) == copies(these, value) + copies(those, value)
+  }
+}
+
+pub proof fn add_up<T: Plain + Ordered>(slots: [T], start: Int, middle: Int, end: Int) {
+  require start <= middle <= end, start == end or 0 <= start and end <= slots.size
+  claim every value: T {
+    copies_in(slots, start, end, value)
+      == copies_in(slots, start, middle, value) + copies_in(slots, middle, end, value)
+  }
+
+  if start < end {
+    prove identical(slots[start..end], slots[start..middle] + slots[middle..end])
+    joined(slots[start..middle], slots[middle..end])
+  }
+}
+
+pub proof fn one_slot<T: Plain + Ordered>(slots: [T], at: Int) {
+  require 0 <= at < slots.size
+  claim every value: T {
+    copies_in(slots, at, at + 1, value) == Int(is_same(slots[at], value))
+  }
+
+  prove identical(slots[at..at + 1], [slots[at]])
+}
+
+pub proof fn copied<T: Plain + Ordered>(now: [T], to: Int, was: [T], from: Int, size: Int) {
+  require size <= 0 or 0 <= to and to + size <= now.size and 0 <= from and from + size <= was.size
+  require size <= 0 or identical(now[to..to + size], was[from..from + size])
+  claim every value: T {
+    copies_in(now, to, to + size, value) == copies_in(was, from, from + size, value)
+  }
+}
+
+pub proof fn reordered<T: Plain + Ordered>(now: [T], was: [T]) {
+  require is_permutation(now, was)
+  claim every value: T { copies(now, value) == copies(was, value) }
+}
+
+// Whether the slots that both have are the same outside of `low..high`.
+pub spec fn is_kept_outside<T: Plain>(now: [T], was: [T], low: Int, high: Int) -> Bool {
+  every at in 0..min(now.size, was.size) { low <= at < high or identical(now[at], was[at]) }
+}
+
+pub proof fn kept_outside<T: Plain + Ordered>(now: [T], was: [T], low: Int, high: Int) {
+  require is_kept_outside(now, was, low, high)
+  claim every start: Int {
+    every end: Int {
+      every value: T {
+        if (end <= low or high <= start or high <= low) and end <= min(now.size, was.size) {
+          copies_in(now, start, end, value) == copies_in(was, start, end, value)
+        }
+      }
+    }
+  } by {
+    if 0 <= start <= end <= min(now.size, was.size)
+        and (end <= low or high <= start or high <= low) {
+      prove identical(now[start..end], was[start..end])
+    }
+  }
+}
+
+// A value is counted just if some slot has it.
+pub proof fn members<T: Plain + Ordered>(slots: [T], start: Int, end: Int) {
+  require 0 <= start <= end <= slots.size
+  claim every at in start..end { copies_in(slots, start, end, slots[at]) > 0 } by {
+    add_up(slots, start, at, end)
+    add_up(slots, at, at + 1, end)
+    one_slot(slots, at)
+  }
+
+  claim every value: T {
+    copies_in(slots, start, end, value) == 0 or any at in start..end { is_same(slots[at], value) }
+  } by {
+    count_range(slots[start..end], reading => is_same(reading, value))
+  }
+}

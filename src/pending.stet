@@ -100,7 +100,7 @@ fn Pending.hand_out_blocks(edit self) -> List<Job<T>> {
 fn Pending.split_large_blocks(edit self) {
   for block in take @blocks.take() {
     if block.values.size > max_block_size {
-      block.split(max_block_size / 2, edit @blocks)
+      @blocks.append(block.split(max_block_size / 2))
     } else {
       @blocks.push(block)
     }

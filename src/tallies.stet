@@ -1,4 +1,6 @@
 // Counts of the changes that are waiting, in order of value.
+part proofs/tallies
+
 import ./cuts { Range }
 import ./search
 import ./tables { Entry }
@@ -7,17 +9,16 @@ import ./tables { Entry }
 // go, and then `inserts` new ones come. So deleting an absent value can't cancel a later insertion.
 pub data Change { deletes: Size = 0, inserts: Size = 0 }
 
-// How many copies are live, if the array has `stored` of them.
-spec fn Change.live(self, stored: Int) -> Int { max(stored - @deletes, 0) + @inserts }
-
 pub fn Change.insert(edit self) {
-  claim every stored: Size { @live(stored) == (old self).live(stored) + 1 }
+  claim every stored: Size { @net().live(stored) == (old self).net().live(stored) + 1 }
 
   @inserts += 1
 }
 
 pub fn Change.delete(edit self) {
-  claim every stored: Size { @live(stored) == max((old self).live(stored) - 1, 0) }
+  claim every stored: Size {
+    @net().live(stored) == max((old self).net().live(stored) - 1, 0)
+  }
 
   if @inserts > 0 { @inserts -= 1 } else { @deletes += 1 }
 }
@@ -30,94 +31,291 @@ type Tally { deletes: u16, inserts: u16 }
 
 // A value is listed once for each of its tallies.
 pub type Tallies<T: Plain + Ordered> { pub readonly values: List<T>, tallies: List<Tally> }
+  claim @values.size == @tallies.size
 
 pub fn Tallies.new() -> Tallies<T> { Tallies { values: [], tallies: [] } }
 
 // Counts in some steps, which are sorted by value and then by time. Returns how many values are
 // new.
-pub fn Tallies.apply(edit self, steps: [Step<T>]) -> Int {
+internal fn Tallies.apply(edit self, steps: [Step<T>]) -> Int {
+  spec was = old self
+  proved require @is_in_order() and are_by_value(steps)
+  claim @is_in_order()
+  claim every value: T {
+    @net(value) == replay(steps, 0, steps.size, value, was.net(value))
+  }
+
+  claim every value in @values {
+    was.values.has(value) or any step in steps { step.value == value }
+  }
+
   var merged = Tallies<T>.new(), added = 0, at = 0, step = 0
   merged.values.reserve_exact(@values.size + steps.size)
   merged.tallies.reserve_exact(@values.size + steps.size)
   while step < steps.size {
+    invariant 0 <= at <= @values.size and 0 <= step <= steps.size and merged.is_in_order()
+    invariant every i in 0..@values.size { is_reached(steps, step, @values[i]) == (i < at) }
+    invariant every i in step..steps.size { not is_reached(steps, step, steps[i].value) }
+    invariant every value in merged.values {
+      is_reached(steps, step, value)
+        and (@values.has(value) or any other in steps { other.value == value })
+    }
+
+    invariant every value: T {
+      merged.net(value) == replay(steps, 0, step, value, net_in(@list(), 0, at, value))
+    }
+
     value = steps[step].value
     skipped = at
-    while at < @values.size and @values[at] < value { at += 1 }
+    while at < @values.size and @values[at] < value {
+      invariant skipped <= at <= @values.size and every i in 0..at { @values[i] < value }
+
+      at += 1
+    }
+
     merged.extend(self, skipped, at)
+    prove merged.is_in_order() and every other in merged.values { other < value }
 
     // Of 0.0 and -0.0, whichever came first stands for both.
     is_new = @values.get(at) != value
     key = if is_new { value } else { @values[at] }
     added += Int(is_new)
-    var change = Change {}
-    while @values.get(at) == value {
-      change.deletes += @tallies[at].deletes
-      change.inserts += @tallies[at].inserts
-      at += 1
-    }
-
-    while step < steps.size and steps[step].value == value {
-      if steps[step].is_insert { change.insert() } else { change.delete() }
-      step += 1
-    }
-
+    spec (first, first_step) = (at, step)
+    var change = @add_up(edit at, value)
+    change.take_steps(steps, edit step, value)
     merged.push(key, change)
+    proof nets_add_up(@list(), 0, skipped, first)
+    proof nets_add_up(@list(), 0, first, at)
+    prove every other: T {
+      merged.net(other) == replay(steps, 0, step, other, net_in(@list(), 0, at, other))
+    } by {
+      replay_continues(steps, 0, first_step, step, other, net_in(@list(), 0, at, other))
+      cases other == value, is_reached(steps, first_step, other)
+    }
   }
 
   merged.extend(self, at, @values.size)
+  proof nets_add_up(@list(), 0, at, @values.size)
+  prove every value: T {
+    merged.net(value) == replay(steps, 0, steps.size, value, @net(value))
+  } by {
+    unfold @net(value)
+    cases is_reached(steps, steps.size, value)
+  }
+
   self = merged
   added
 }
 
+// Adds up the value's tallies from `at` on, and moves past them.
+inline fn Tallies.add_up(self, edit at: Int, value: T) -> Change {
+  proved require 0 <= at <= @values.size
+  claim old at <= at <= @values.size and @values.get(at) != value
+  claim every i in old at..at { @values[i] == value }
+  claim every other: T {
+    other != value or net_in(@list(), old at, at, other) == result.net()
+  }
+
+  var change = Change {}
+  while @values.get(at) == value {
+    invariant old at <= at <= @values.size and every i in old at..at { @values[i] == value }
+    invariant every other: T {
+      other != value or net_in(@list(), old at, at, other) == change.net()
+    }
+
+    proof net_grows(@list(), old at, at)
+    change.deletes += @tallies[at].deletes
+    change.inserts += @tallies[at].inserts
+    at += 1
+  }
+
+  change
+}
+
+// Counts in the value's steps from `at` on, and moves past them.
+inline fn Change.take_steps<T: Plain + Ordered>(
+  edit self,
+  steps: [Step<T>],
+  edit at: Int,
+  value: T,
+) {
+  proved require 0 <= at <= steps.size
+  claim old at <= at <= steps.size and (at == steps.size or steps[at].value != value)
+  claim every i in old at..at { steps[i].value == value }
+  claim every other: T {
+    other != value or @net() == replay(steps, old at, at, other, (old self).net())
+  }
+
+  while at < steps.size and steps[at].value == value {
+    invariant old at <= at <= steps.size and every i in old at..at { steps[i].value == value }
+    invariant every other: T {
+      other != value or @net() == replay(steps, old at, at, other, (old self).net())
+    }
+
+    if steps[at].is_insert { @insert() } else { @delete() }
+    at += 1
+    prove every other: T {
+      other != value or @net() == replay(steps, old at, at, other, (old self).net())
+    } by {
+      unfold replay(steps, old at, at, other, (old self).net())
+    }
+  }
+}
+
 inline fn Tallies.extend(edit self, source: Tallies<T>, start: Int, end: Int) {
+  claim identical(@values, old @values + source.values[start..end])
+  claim every value: T {
+    @net(value) == (old self).net(value).plus(net_in(source.list(), start, end, value))
+  }
+
   @values.extend(source.values[start..end])
   @tallies.extend(source.tallies[start..end])
+  proof nets_are_appended(@list(), (old self).list(), source.list(), start, end)
 }
 
 inline fn Tallies.push(edit self, value: T, change: Change) {
+  claim (old @values).size <= @values.size and identical(@values[..(old @values).size], old @values)
+  claim every i in (old @values).size..@values.size { identical(@values[i], value) }
+  claim every other: T {
+    @net(other) == (old self).net(other).plus(if value == other { change.net() } else { Net {} })
+  }
+
   var deletes = change.deletes, inserts = change.inserts
   loop {
+    invariant @values.size == @tallies.size
+    invariant (old @values).size <= @values.size
+      and identical(@values[..(old @values).size], old @values)
+    invariant every i in (old @values).size..@values.size { identical(@values[i], value) }
+    invariant every other: T {
+      @net(other) == (old self).net(other).plus(
+        if value == other {
+          Net { deletes: change.deletes - deletes, inserts: change.inserts - inserts }
+        } else {
+          Net {}
+        }
+      )
+    }
+
     most = Int(u16.max_value())
     tally = Tally { deletes: u16(min(deletes, most)), inserts: u16(min(inserts, most)) }
+    spec before = self
     @values.push(value)
     @tallies.push(tally)
+    proof nets_are_copied(@list(), 0, before.list(), 0, before.values.size)
+    proof net_grows(@list(), 0, before.values.size)
     (deletes, inserts) = (deletes - tally.deletes, inserts - tally.inserts)
     if deletes == 0 and inserts == 0 { return }
   }
 }
 
 // Divides these into parts of about the given size, keeping each value's tallies together.
-pub fn Tallies.split(self, size: Int, edit parts: List<Tallies<T>>) {
-  var start = 0
+internal fn Tallies.split(self, size: Int) -> List<Tallies<T>> {
+  require size > 0
+  proved require @is_in_order()
+  claim are_apart(result)
+  claim every part in result {
+    every value in part.values { @values.has(value) }
+  }
+
+  claim every value: T { total_in(result, 0, result.size, value) == @net(value) }
+
+  var parts = List<Tallies<T>>(), start = 0
   while start < @values.size {
+    invariant 0 <= start <= @values.size and are_apart(parts)
+    invariant every part in parts {
+      every value in part.values {
+        @values.has(value) and (start == @values.size or value < @values[start])
+      }
+    }
+
+    invariant every value: T {
+      total_in(parts, 0, parts.size, value) == net_in(@list(), 0, start, value)
+    }
+
     var end = if start + 2 * size > @values.size { @values.size } else { start + size }
-    while @values.get(end) == @values[end - 1] { end += 1 }
-    parts.push(Tallies { values: @values[start..end], tallies: @tallies[start..end] })
+    while @values.get(end) == @values[end - 1] {
+      invariant start < end <= @values.size
+
+      end += 1
+    }
+
+    var part = Tallies<T>.new()
+    part.extend(self, start, end)
+    spec before = parts
+    parts.push(part)
+    proof totals_are_copied(parts, 0, before, 0, before.size)
+    proof total_grows(parts, 0, before.size)
+    proof nets_add_up(@list(), 0, start, end)
     start = end
   }
+
+  parts
 }
 
 // A value may be pushed more than once, and then its changes add up.
-pub fn Tallies.copy_range(self, range: Range<T>, edit changes: List<Entry<T, Change>>) {
+internal fn Tallies.copy_range(self, range: Range<T>, edit changes: List<Entry<T, Change>>) {
+  spec earlier = old changes.size
+  proved require @is_in_order()
+  claim earlier <= changes.size and identical(changes[..earlier], old changes)
+  claim every i in earlier..changes.size {
+    range.has(changes[i].key) and @values.has(changes[i].key)
+  }
+
+  claim every j in earlier..changes.size {
+    every i in earlier..j { changes[i].key <= changes[j].key }
+  }
+
+  claim every value: T {
+    if range.has(value) {
+      net_in(changes, 0, changes.size, value)
+        == net_in(old changes, 0, earlier, value).plus(@net(value))
+    }
+  }
+
   (start, end) = @find(range)
   for at in start..end {
+    invariant identical(changes, old changes + @list()[start..at])
+
     Tally { deletes, inserts } = @tallies[at]
     changes.push(Entry { key: @values[at], value: Change { deletes, inserts } })
   }
+
+  prove every i in earlier..changes.size { identical(changes[i].key, @values[i - earlier + start]) }
+  proof nets_are_appended(changes, old changes, @list(), start, end)
+  proof nets_add_up(@list(), 0, start, end)
+  proof nets_add_up(@list(), 0, end, @values.size)
 }
 
 // Returns how many different values were removed.
-pub fn Tallies.remove_range(edit self, range: Range<T>) -> Int {
+internal fn Tallies.remove_range(edit self, range: Range<T>) -> Int {
+  spec was = old self
+  proved require @is_in_order()
+  claim @is_in_order() and @has_none_in(range)
+  claim every value in @values { was.values.has(value) }
+  claim every value: T { range.has(value) or @net(value) == was.net(value) }
+
   (start, end) = @find(range)
   var removed = end - start
   for at in start + 1..end { removed -= Int(@values[at] == @values[at - 1]) }
   @values.remove_range(start, end)
   @tallies.remove_range(start, end)
+  proof {
+    nets_add_up(was.list(), 0, start, end)
+    nets_add_up(was.list(), 0, end, was.values.size)
+    nets_add_up(@list(), 0, start, @values.size)
+    nets_are_copied(@list(), 0, was.list(), 0, start)
+    nets_are_copied(@list(), start, was.list(), end, was.values.size - end)
+  }
+
   removed
 }
 
 // Where the values in a range start and end.
-pub fn Tallies.find(self, range: Range<T>) -> (Int, Int) {
+fn Tallies.find(self, range: Range<T>) -> (Int, Int) {
+  proved require @is_in_order()
+  claim 0 <= result.0 <= result.1 <= @values.size
+  claim every at in 0..@values.size { range.has(@values[at]) == (result.0 <= at < result.1) }
+
   start = search.count_below(@values, value => range.starts_above(value))
   (start, start + search.count_below(@values[start..], value => range.ends_above(value)))
 }

@@ -23,8 +23,13 @@ pub fn Change.delete(edit self) {
   if @inserts > 0 { @inserts -= 1 } else { @deletes += 1 }
 }
 
-// One call of `insert` or `delete`.
-pub data Step<T: Plain> { value: T, is_insert: Bool }
+// One call of `insert` or `delete`. Its turn is its place in the log.
+pub data Step<T: Plain + Ordered> { value: T, is_insert: Bool, turn: u32 = 0 }
+
+// The parallel sort is stable, but isn't proved to be, so the turns settle its ties.
+pub fn Step.comes_before(self, other: Step<T>) -> Bool {
+  (@value < other.value) | ((@value == other.value) & (@turn < other.turn))
+}
 
 // A Change in a quarter of the space. One that doesn't fit is kept as several that add up to it.
 type Tally { deletes: u16, inserts: u16 }

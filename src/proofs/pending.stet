@@ -1,0 +1,237 @@
+// Terms and lemmas for the proof that no waiting change is lost, repeated or reordered.
+part of pending
+
+pub spec fn Pending.is_valid(self) -> Bool {
+  opaque
+  are_blocks(@blocks, @last_values) and is_log(@log)
+}
+
+// The net effect of a value's changes that are in the blocks.
+pub spec fn Pending.counted(self, value: T) -> Net { total_in(@blocks, 0, @blocks.size, value) }
+
+// The net effect of all of a value's waiting changes.
+pub spec fn Pending.net(self, value: T) -> Net {
+  opaque
+
+  claim result.is_natural()
+  claim not @is_counted() or result == @counted(value)
+
+  replay(@log, 0, @log.size, value, @counted(value))
+}
+
+pub spec fn Pending.is_counted(self) -> Bool { @log.size == 0 }
+
+pub spec fn Pending.has_none_in(self, range: Range<T>) -> Bool {
+  @is_counted() and every block in @blocks { block.has_none_in(range) }
+}
+
+spec fn is_log<T: Plain + Ordered>(log: [Step<T>]) -> Bool {
+  every i in 0..log.size { log[i].value == log[i].value and log[i].turn == i }
+}
+
+// Whether the value is above the last value of the block before this one, and no greater than its
+// own.
+spec fn belongs_in<T: Plain + Ordered>(last_values: [T], block: Int, value: T) -> Bool {
+  0 <= block < last_values.size
+    and value <= last_values[block]
+    and (block == 0 or last_values[block - 1] < value)
+}
+
+spec fn are_rising<T: Plain + Ordered>(values: [T]) -> Bool {
+  (every i in 0..values.size { values[i] == values[i] }) and every j in 0..values.size {
+    every i in 0..j { values[i] <= values[j] }
+  }
+}
+
+spec fn is_block<T: Plain + Ordered>(tallies: Tallies<T>, last_values: [T], block: Int) -> Bool {
+  tallies.is_in_order() and every value in tallies.values { belongs_in(last_values, block, value) }
+}
+
+spec fn are_blocks<T: Plain + Ordered>(blocks: [Tallies<T>], last_values: [T]) -> Bool {
+  blocks.size == last_values.size
+    and are_rising(last_values)
+    and every b in 0..blocks.size { is_block(blocks[b], last_values, b) }
+}
+
+// The block that a value belongs in, or the number of blocks if it's above them all.
+spec fn home<T: Plain + Ordered>(last_values: [T], value: T) -> Int {
+  opaque
+
+  claim 0 <= result <= last_values.size
+  claim result == last_values.size or value <= last_values[result]
+  claim every b in 0..result { not (value <= last_values[b]) }
+
+  last_values.find_where(last => value <= last) else last_values.size
+}
+
+proof fn only_home_counts<T: Plain + Ordered>(blocks: [Tallies<T>], last_values: [T], value: T) {
+  spec block = home(last_values, value)
+
+  require are_blocks(blocks, last_values)
+
+  claim total_in(blocks, 0, blocks.size, value)
+    == if block < blocks.size { blocks[block].net(value) } else { Net {} }
+
+  if block < blocks.size {
+    tallies.totals_add_up(blocks, 0, block + 1, blocks.size)
+    tallies.total_grows(blocks, 0, block)
+  }
+}
+
+spec fn own_steps<T: Plain + Ordered>(steps: [Step<T>], value: T) -> [Step<T>] {
+  steps.filter(step => step.value == value)
+}
+
+proof fn only_own_steps_count<T: Plain + Ordered>(
+  steps: [Step<T>],
+  count: Int,
+  value: T,
+  net: Net,
+) {
+  spec own = own_steps(steps[..count], value)
+
+  require 0 <= count <= steps.size
+
+  claim replay(steps, 0, count, value, net) == replay(own, 0, own.size, value, net)
+
+  decreases count
+
+  if count > 0 {
+    earlier = own_steps(steps[..count - 1], value)
+    only_own_steps_count(steps, count - 1, value, net)
+    prove identical(steps[..count], steps[..count - 1] + [steps[count - 1]])
+    prove identical(
+      own,
+      if steps[count - 1].value == value { earlier + [steps[count - 1]] } else { earlier },
+    )
+    tallies.replay_is_copied(own, 0, earlier, 0, earlier.size, value, net)
+    unfold replay(steps, 0, count, value, net)
+    unfold replay(own, 0, own.size, value, net)
+  }
+}
+
+// Sorting by value and then by turn leaves each value's steps in the order that they were made.
+proof fn sorting_keeps_turns<T: Plain + Ordered>(
+  now: [Step<T>],
+  was: [Step<T>],
+  value: T,
+  net: Net,
+) {
+  require is_log(was), is_permutation(now, was), now.sorted((a, b) => a.comes_before(b))
+  claim replay(now, 0, now.size, value, net) == replay(was, 0, was.size, value, net)
+
+  (own, own_before) = (own_steps(now, value), own_steps(was, value))
+  permutation_filter(now, was, step => step.value == value)
+  prove every j in 0..own_before.size {
+    every i in 0..j { own_before[i].turn < own_before[j].turn }
+  }
+
+  prove own.sorted((a, b) => a.turn < b.turn)
+  permutation_sorted(own, own_before, (a, b) => a.turn < b.turn)
+  only_own_steps_count(now, now.size, value, net)
+  only_own_steps_count(was, was.size, value, net)
+  prove identical(now[..now.size], now) and identical(was[..was.size], was)
+}
+
+// Whether the job has a block as it was, and just the steps that belong in it.
+spec fn Job.is_ready(self, blocks: [Tallies<T>], last_values: [T], log: [Step<T>]) -> Bool {
+  0 <= @block < blocks.size
+    and identical(@tallies, blocks[@block])
+    and 0 <= @start <= @end <= log.size
+    and every i in 0..log.size {
+      belongs_in(last_values, @block, log[i].value) == (@start <= i < @end)
+    }
+}
+
+// Whether a block has had the log's steps counted in.
+spec fn has_steps<T: Plain + Ordered>(
+  now: Tallies<T>,
+  was: Tallies<T>,
+  block: Int,
+  last_values: [T],
+  log: [Step<T>],
+) -> Bool {
+  opaque
+  is_block(now, last_values, block) and every value: T {
+    if belongs_in(last_values, block, value) {
+      now.net(value) == replay(log, 0, log.size, value, was.net(value))
+    }
+  }
+}
+
+spec fn has_job<T: Plain + Ordered>(jobs: [Job<T>], first: Int, block: Int) -> Bool {
+  any j in max(first, 0)..jobs.size { jobs[j].block == block }
+}
+
+spec fn Job.is_done(self, blocks: [Tallies<T>], last_values: [T], log: [Step<T>]) -> Bool {
+  0 <= @block < blocks.size and has_steps(@tallies, blocks[@block], @block, last_values, log)
+}
+
+proof fn all_steps_are_counted<T: Plain + Ordered>(
+  now: [Tallies<T>],
+  was: [Tallies<T>],
+  last_values: [T],
+  log: [Step<T>],
+) {
+  require are_blocks(was, last_values), now.size == was.size > 0
+  require every b in 0..was.size { has_steps(now[b], was[b], b, last_values, log) }
+  require every step in log { step.value <= last_values[was.size - 1] }
+  claim are_blocks(now, last_values)
+  claim every value: T {
+    total_in(now, 0, now.size, value)
+      == replay(log, 0, log.size, value, total_in(was, 0, was.size, value))
+  } by {
+    only_home_counts(now, last_values, value)
+    only_home_counts(was, last_values, value)
+    block = home(last_values, value)
+    if block < was.size {
+      unfold has_steps(now[block], was[block], block, last_values, log)
+    }
+  }
+
+  prove every b in 0..was.size { is_block(now[b], last_values, b) } by {
+    unfold has_steps(now[b], was[b], b, last_values, log)
+  }
+}
+
+proof fn totals_are_joined<T: Plain + Ordered>(
+  now: [Tallies<T>],
+  these: [Tallies<T>],
+  those: [Tallies<T>],
+) {
+  require identical(now, these + those)
+  claim every value: T {
+    total_in(now, 0, now.size, value)
+      == total_in(these, 0, these.size, value).plus(total_in(those, 0, those.size, value))
+  }
+
+  tallies.totals_add_up(now, 0, these.size, now.size)
+  tallies.totals_are_copied(now, 0, these, 0, these.size)
+  tallies.totals_are_copied(now, these.size, those, 0, those.size)
+}
+
+proof fn totals_agree<T: Plain + Ordered>(
+  now: [Tallies<T>],
+  was: [Tallies<T>],
+  count: Int,
+  value: T,
+) {
+  require 0 <= count <= min(now.size, was.size),
+    every b in 0..count { now[b].net(value) == was[b].net(value) }
+  claim total_in(now, 0, count, value) == total_in(was, 0, count, value)
+  decreases count
+
+  if count > 0 {
+    totals_agree(now, was, count - 1, value)
+    tallies.total_grows(now, 0, count - 1)
+    tallies.total_grows(was, 0, count - 1)
+  }
+}
+
+// Whether the changes are in order of value, and all are in the range.
+pub spec fn are_changes_in<T: Plain + Ordered>(
+  changes: [Entry<T, Change>],
+  range: Range<T>,
+) -> Bool {
+  tables.are_in_order(changes) and every change in changes { range.has(change.key) }
+}

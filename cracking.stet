@@ -7,17 +7,16 @@
 
 pub module
 
-import parallel
+import ./src/array { Array }
 import ./src/cuts { Cut, Range }
-import ./src/pending { Pending }
-import ./src/pieces { Pieces }
+import ./src/pieces
 import ./src/tallies { Step }
 
 // This divides a hundred million readings into pieces of about a thousand, in about 10 MB.
 pub const default_max_boundaries = 131_072
 
 // A reading can be any plain value with an order: a number, or a tuple such as (value, row).
-pub type Cracker<T: Plain + Ordered> { pieces: Pieces<T>, pending: Pending<T> }
+pub type Cracker<T: Plain + Ordered> { array: Array<T> }
 
 // The most boundaries that a Cracker may remember, which has to be at least 2. Below 16, there's
 // too little room for the random splits that keep creeping queries cheap.
@@ -54,8 +53,7 @@ pub fn Cracker.new(
   max_boundaries: BoundaryCap = default_max_boundaries,
   seed: u64 = 0,
 ) -> Cracker<T> fails Unordered {
-  if has_unordered(readings) { fail Unordered {} }
-  Cracker { pieces: Pieces.new(readings, max_boundaries, seed), pending: Pending.new() }
+  Cracker { array: Array.of(readings, max_boundaries, seed) else fail Unordered {} }
 }
 
 // A `query` for the readings that are at least `low` and less than `high`.
@@ -81,41 +79,40 @@ pub fn Cracker.query<T: Plain + Ordered, R: Owned, E>(
 ) -> R fails Unordered | E {
   range = range_between(low, high)
   if range.is_empty() { return use_answer([]) }
-  span = @pieces.crack(range)
-  @pieces.merge(span, range, edit @pending)
-  use_answer(@pieces.readings(span))
+  span = @array.gather(range)
+  use_answer(@array.pieces.readings(span))
 }
 
 // Adds a reading, which waits outside the array until a query's range includes it.
 pub fn Cracker.insert(edit self, reading: T) fails Unordered {
   check_ordered(reading)
-  @pending.record(Step { value: reading, is_insert: true })
+  @array.record(Step { value: reading, is_insert: true })
 }
 
 // Removes one copy of a reading, or does nothing if none is live. The array isn't searched until a
 // query's range includes the reading, so this can't say which.
 pub fn Cracker.delete(edit self, reading: T) fails Unordered {
   check_ordered(reading)
-  @pending.record(Step { value: reading, is_insert: false })
+  @array.record(Step { value: reading, is_insert: false })
 }
 
 // To count the pending values, this sorts a copy of the changes made since the last query. That can
 // take a few milliseconds, so don't call it after each of many changes.
 pub fn Cracker.stats(self) -> Stats {
   Stats {
-    boundaries: @pieces.boundary_count(),
-    forgotten: @pieces.splits - @pieces.boundary_count(),
-    partitioned: @pieces.partitioned,
-    random_splits: @pieces.random_splits,
-    shifts: @pieces.shifts,
-    pending: @pending.size(),
-    slots: @pieces.slot_count(),
+    boundaries: @array.pieces.boundary_count(),
+    forgotten: @array.pieces.splits - @array.pieces.boundary_count(),
+    partitioned: @array.pieces.partitioned,
+    random_splits: @array.pieces.random_splits,
+    shifts: @array.pieces.shifts,
+    pending: @array.pending.size(),
+    slots: @array.pieces.slot_count(),
   }
 }
 
 // Checks every reading against the boundaries, and that what's set aside or waiting is in order.
 // Only a bug in this package could make it false. It reads the whole array, so it's for tests.
-pub fn Cracker.is_sound(self) -> Bool { @pieces.is_sound() and @pending.is_sound() }
+pub fn Cracker.is_sound(self) -> Bool { @array.pieces.is_sound() and @array.pending.is_sound() }
 
 fn range_between<T: Plain + Ordered>(low: Bound<T>, high: Bound<T>) -> Range<T> {
   claim fails == (is_nan(low) or is_nan(high))
@@ -157,17 +154,4 @@ spec fn is_nan<T: Plain + Ordered>(bound: Bound<T>) -> Bool {
 // Only a NaN differs from itself.
 fn check_ordered<T: Plain + Ordered>(value: T) {
   if value != value { fail Unordered {} }
-}
-
-fn has_unordered<T: Plain + Ordered>(readings: [T]) -> Bool {
-  readings_per_job = 65_536
-  if readings.size <= readings_per_job { return count_unordered(readings) > 0 }
-  parallel.map(readings.chunks(readings_per_job).list(), count_unordered).any(count => count > 0)
-}
-
-// Counting can be vectorized, and takes no time at all for a type that has no floats.
-simd fn count_unordered<T: Plain + Ordered>(readings: [T]) -> Int {
-  var count = 0
-  for reading in readings { count += Int(reading != reading) }
-  count
 }

@@ -354,8 +354,8 @@ fn expect_query<T: Plain + Ordered>(
   expect_only_bounds_pieces_split(before, cracker, range_between(low, high))
 
   // The changes outside the range are still waiting, and no reading there has come or gone.
-  in_array = pieces.views(cracker.pieces).flat_map(piece => copy piece.readings)
-  expect (in_array + pieces.set_aside(cracker.pieces)).sorted() == plain.merged.sorted()
+  in_array = pieces.views(cracker.array.pieces).flat_map(piece => copy piece.readings)
+  expect (in_array + pieces.set_aside(cracker.array.pieces)).sorted() == plain.merged.sorted()
   expect cracker.stats().pending == plain.changed.size
 
   after = copy cracker
@@ -369,17 +369,17 @@ fn expect_only_bounds_pieces_split<T: Plain + Ordered>(
   range: Range<T>,
 ) {
   // Forgetting comes first, and may join a bound's piece to its neighbors.
-  var start = copy before.pieces
+  var start = copy before.array.pieces
   if after.stats().forgotten > before.stats().forgotten { pieces.forget(edit start, range) }
   bounds = [range.low, range.high].filter_map(bound => bound)
   old_pieces = pieces.views(start)
   holders = old_pieces.filter(piece => bounds.any(bound => is_inside(bound, piece.range)))
 
   // Any other piece is still whole, and is in the same order unless it had to be merged or moved.
-  new_pieces = pieces.views(after.pieces)
+  new_pieces = pieces.views(after.array.pieces)
   is_unmerged = after.stats() is Stats { shifts, pending, .. }
     and (shifts, pending) == (before.stats().shifts, before.stats().pending)
-    and pieces.set_aside(after.pieces) == pieces.set_aside(start)
+    and pieces.set_aside(after.array.pieces) == pieces.set_aside(start)
   var at = 0
   for piece in old_pieces {
     if not holders.has(piece) {
@@ -391,9 +391,9 @@ fn expect_only_bounds_pieces_split<T: Plain + Ordered>(
     at += 1
   }
 
-  splits = after.pieces.splits - start.splits
+  splits = after.array.pieces.splits - start.splits
   largest = holders.map(piece => piece.readings.size).max() else 0
-  expect after.pieces.partitioned - start.partitioned <= splits * largest
+  expect after.array.pieces.partitioned - start.partitioned <= splits * largest
 }
 
 fn is_inside<T: Plain + Ordered>(cut: Cut<T>, range: Range<T>) -> Bool {
@@ -419,14 +419,14 @@ fn expect_same_as_plain<T: Plain + Ordered>(run: Run, make: fn(Int) -> T) {
   var cracker = Cracker.new(readings, run.cap, run.seed)
   var plain = PlainVersion { live: readings, merged: readings }
   for _ in 0..run.steps {
-    untouched = copy cracker.pieces
+    untouched = copy cracker.array.pieces
     for _ in 0..rng.below(run.burst >> rng.below(6)) {
       (reading, is_insert) = (make(rng.between(0, run.highest)), rng.chance(share_of_inserts))
       if is_insert { cracker.insert(reading) } else { cracker.delete(reading) }
       plain.change(reading, is_insert)
     }
 
-    expect cracker.pieces == untouched
+    expect cracker.array.pieces == untouched
     low = rng.between(-1, run.highest + 1)
     high = low + rng.between(-1, 1 + (run.highest >> rng.below(8)))
     expect_query(

@@ -40,7 +40,7 @@ pub fn Pending.size(self) -> Size {
   @counted_values + logged.count(value => not @has_counted(cuts.only(value)))
 }
 
-pub inline fn Pending.record(edit self, step: Step<T>) {
+internal inline fn Pending.record(edit self, step: Step<T>) {
   proved require @is_valid() and step.value == step.value
   claim @is_valid()
   claim every value: T {

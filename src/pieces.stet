@@ -1,8 +1,9 @@
 // The array, and the boundaries that divide it into pieces. The pieces are in order, but the
 // readings within one aren't.
-part forgetting, gaps, merging
+part forgetting, gaps, merging, proofs/pieces
 
 import random
+import ./counting { copies, copies_in, is_kept_outside }
 import ./cuts { Cut, Range }
 import ./parallel_partition { partition }
 import ./rows
@@ -42,9 +43,17 @@ pub type Pieces<T: Plain + Ordered> {
   pub readonly shifts: Int = 0,  // How many times a merge has slid a piece.
 }
 
-pub fn Pieces.new(take readings: List<T>, max_boundaries: BoundaryCap, seed: u64) -> Pieces<T> {
+internal fn Pieces.new(
+  take readings: List<T>,
+  max_boundaries: BoundaryCap,
+  seed: u64,
+) -> Pieces<T> {
+  proved require every reading in readings { reading == reading }
+  claim result.is_valid() and result.cap() == max_boundaries
+  claim every value: T { result.count(value) == copies(readings, value) }
+
   top = Piece { start: 0, end: readings.size }
-  Pieces {
+  array = Pieces {
     stored: readings.size,
     slots: readings,
     set_aside: Table.new(),
@@ -53,9 +62,18 @@ pub fn Pieces.new(take readings: List<T>, max_boundaries: BoundaryCap, seed: u64
     max_boundaries,
     seed,
   }
+
+  proof counting.in_whole(array.slots)
+  proof counting.members(array.slots, 0, array.slots.size)
+  proof total_grows(array.pieces(), 0, 0)
+  array
 }
 
-pub fn Pieces.boundary_count(self) -> Size { @boundaries.size }
+pub fn Pieces.boundary_count(self) -> Size {
+  claim result == @cuts().size
+
+  @boundaries.size
+}
 
 pub fn Pieces.slot_count(self) -> Size { @slots.size + @set_aside.size }
 
@@ -65,8 +83,14 @@ pub fn Pieces.readings(self, span: Span) -> [T] {
 }
 
 // Makes both of the range's cuts into boundaries, and returns the pieces between them.
-pub fn Pieces.crack(edit self, range: Range<T>) -> Span {
+internal fn Pieces.crack(edit self, range: Range<T>) -> Span {
+  spec was = old self
   require not range.is_empty()
+  proved require @is_valid()
+  claim @is_valid() and @is_span_of(result, range)
+  claim every value: T { @count(value) == was.count(value) }
+  claim if was.has_bounds(range) { @is_as(was) }
+  claim if not was.is_table_full() { @has_split_only(was, range.low, range.high) }
 
   var (low, high) = @locate(range)
   if @span_between(low, high) is some(span) { return span }
@@ -74,6 +98,14 @@ pub fn Pieces.crack(edit self, range: Range<T>) -> Span {
     @make_room_in_table()
     (low, high) = @locate(range)
   }
+
+  @split_at_bounds(low, high)
+  @span_between(low, high) else panic("both cuts have just been made boundaries")
+}
+
+inline fn Pieces.split_at_bounds(edit self, low: Located<T>?, high: Located<T>?) {
+  proved require @is_valid() and @room_in_table() >= 2
+  claim @refines(old self) and @has_split_only(old self, low?.cut, high?.cut)
 
   // Both cuts are sampled before either is made. Otherwise the second cut of every narrow range
   // would be at the edge of a piece, and look like creeping.
@@ -84,10 +116,11 @@ pub fn Pieces.crack(edit self, range: Range<T>) -> Span {
     is_high_first = sample.is_mostly_above(bound.cut)
   }
 
-  if is_high_first and high is some(bound) { @split(@place_of(bound), bound.cut) }
-  if low is some(bound) { @split(@place_of(bound), bound.cut) }
-  if not is_high_first and high is some(bound) { @split(@place_of(bound), bound.cut) }
-  @span_between(low, high) else panic("both cuts have just been made boundaries")
+  prove @refines(old self) and @has_split_only(old self, low?.cut, high?.cut)
+  (first, second) = if is_high_first { (high, low) } else { (low, high) }
+  if first is some(bound) { @split(@place_of(bound), bound.cut) }
+  prove @refines(old self) and @has_split_only(old self, low?.cut, high?.cut)
+  if second is some(bound) { @split(@place_of(bound), bound.cut) }
 }
 
 // One of a query's cuts, and where it was in the table before the query split anything.
@@ -96,6 +129,8 @@ type Located<T: Plain + Ordered> { cut: Cut<T>, found_at: Place }
 // Answers push the table out of the cache. So this goes in stages, each of which asks for the
 // memory that the next needs for both cuts.
 fn Pieces.locate(self, range: Range<T>) -> (Located<T>?, Located<T>?) {
+  claim identical(result.0?.cut, range.low) and identical(result.1?.cut, range.high)
+
   low_block = range.low.map(cut => @boundaries.seek_block(key => key < cut)) else 0
   high_block = range.high.map(cut => @boundaries.seek_block(key => key < cut)) else 0
   (
@@ -115,63 +150,147 @@ inline fn Pieces.locate_in(self, block: Int, cut: Cut<T>) -> Located<T> {
 }
 
 inline fn Pieces.place_of(self, bound: Located<T>) -> Place {
-  @boundaries.seek_again(bound.cut, bound.found_at)
+  proved require are_rising(@cuts())
+  claim @boundaries.is_at(result, position(@cuts(), bound.cut))
+
+  proof boundaries_are_in_order(@boundaries.entries())
+  proof position_is_between(@cuts(), bound.cut)
+  at = @boundaries.seek_again(bound.cut, bound.found_at)
+  spec lower = min(@boundaries.rank(at), position(@cuts(), bound.cut))
+  prove lower == @cuts().size or identical(@cuts()[lower], @boundaries.entries()[lower].key)
+  at
 }
 
 // Returns none unless both cuts are boundaries already. Finding a boundary counts as using it.
 fn Pieces.span_between(edit self, low: Located<T>?, high: Located<T>?) -> Span? {
+  spec range = Range { low: low?.cut, high: high?.cut }
+  proved require @is_valid() and not range.is_empty()
+  claim @is_as(old self) and @refines(old self)
+  claim if result is some(span) {
+    @is_span_of(span, range)
+  } else {
+    not (old self).has_bounds(range)
+  }
+
+  proof same_is_valid(self, self)
   var span = @whole()
   if low is some(bound) { span.first = @boundaries.next(try @find_boundary(bound)) }
   if high is some(bound) { span.last = try @find_boundary(bound) }
+  proof unfold are_rising(@cuts())
   span
 }
 
 fn Pieces.find_boundary(edit self, bound: Located<T>) -> Place? {
+  proved require @is_valid()
+  claim @is_as(old self) and @refines(old self) and @boundaries.has_places_of(old @boundaries)
+  claim if result is some(at) {
+    @boundaries.is_at(at, @boundaries.rank(at)) and @cuts().get(@boundaries.rank(at)) == bound.cut
+  } else {
+    not @cuts().has(bound.cut)
+  }
+
   at = @place_of(bound)
-  if @boundaries.key(at) != bound.cut { return none }
+  proof position_is_between(@cuts(), bound.cut)
+  proof same_is_valid(self, self)
+  if @boundary(at) != bound.cut { return none }
   @set_piece(at, Piece { ..@piece(at), last_used: @splits })
+  proof same_is_valid(self, old self)
   at
 }
 
 // Splits the cut's piece at random for as long as it's large and has the cut near its edge. Returns
 // a sample of what's left, unless that's small or the cut is a boundary.
 fn Pieces.split_at_random_toward(edit self, bound: Located<T>) -> Sample<T>? {
+  proved require @is_valid() and @room_in_table() >= 2
+  claim @refines(old self) and @has_split_only(old self, bound.cut, none) and @room_in_table() >= 2
+
   loop {
+    invariant @refines(old self)
+      and @has_split_only(old self, bound.cut, none)
+      and @room_in_table() >= 2
+
     at = @place_of(bound)
     Piece { start, end, .. } = @piece(at)
-    if end - start <= small_piece_size or @boundaries.key(at) == bound.cut { return none }
+    if end - start <= small_piece_size or @boundary(at) == bound.cut { return none }
     var rng = random.stream(@seed, @partitioned)  // Each split leads to a new stream.
     sample = samples.draw(@slots[start..end], edit rng)
     if @room_in_table() <= 2 { return sample }  // That's kept for the query's own bounds.
-    @split(at, sample.random_split(bound.cut) else return sample)
+    cut = sample.random_split(bound.cut) else return sample
+    proof random_cut_is_inside(self, bound.cut, cut)
+    prove every slot: Int {
+      is_around(@cuts(), @pieces(), cut, slot) == is_around(@cuts(), @pieces(), bound.cut, slot)
+    }
+
+    @split(at, cut)
     @random_splits += 1
   }
 }
 
 // Partitions the piece that contains the cut, unless the cut is a boundary already.
 fn Pieces.split(edit self, at: Place, cut: Cut<T>) {
-  if @boundaries.key(at) == cut { return }
-  Piece { start, end, .. } = @piece(at)
+  spec was = old self
+  spec rank = position(was.cuts(), cut)
+  proved require @is_valid() and @boundaries.is_at(at, rank) and @room_in_table() > 0
+  claim @refines(was)
+    and @has_split_only(was, cut, none)
+    and @boundaries.size <= was.boundaries.size + 1
+
+  if @boundary(at) == cut { return }
+  piece = @piece(at)
+  Piece { start, end, .. } = piece
   middle = start + partition(edit @slots[start..end], cut)
-  @set_piece(at, Piece { ..@piece(at), start: middle })
+  @set_piece(at, Piece { ..piece, start: middle })
   @splits += 1
   @boundaries.insert(at, cut, Piece { start, end: middle, last_used: @splits })
   @partitioned += end - start
+  proof {
+    prove has_extra_cut(@cuts(), was.cuts(), rank) and identical(@cuts()[rank], cut)
+    prove has_extra_piece(@pieces(), was.pieces(), rank)
+    inserted_cut_rises(@cuts(), was.cuts(), rank)
+    splitting_keeps_layout(@slots, @cuts(), @pieces(), was.slots, was.cuts(), was.pieces(), rank)
+    splitting_refines(@cuts(), @pieces(), was.cuts(), was.pieces(), rank)
+    prove every slot in start..end { is_around(was.cuts(), was.pieces(), cut, slot) }
+  }
 }
 
 fn Pieces.whole(self) -> Span { Span { first: @boundaries.start(), last: @boundaries.end() } }
 
 fn Pieces.range_of(self, span: Span) -> Range<T> {
-  is_lowest = span.first == @boundaries.start()
-  low = if is_lowest { none } else { @boundaries.key(@boundaries.previous(span.first)) }
-  Range { low, high: @boundaries.key(span.last) }
+  claim if @boundaries.has_span(span) {
+    identical(
+      result,
+      range_between(@cuts(), @boundaries.rank(span.first), @boundaries.rank(span.last)),
+    )
+  }
+
+  lowest = @boundaries.start()
+  proof if @boundaries.has_span(span) {
+    tables.places_are_in_order(@boundaries, span.first, lowest)
+  }
+
+  low = if span.first == lowest { none } else { @boundary(@boundaries.previous(span.first)) }
+  Range { low, high: @boundary(span.last) }
+}
+
+// The boundary above a piece, which is none for the top one.
+inline fn Pieces.boundary(self, at: Place) -> Cut<T>? {
+  claim if @boundaries.has_place(at) { identical(result, @cuts().get(@boundaries.rank(at))) }
+
+  @boundaries.key(at)
 }
 
 fn Pieces.piece(self, at: Place) -> Piece {
+  claim @pieces().get(@boundaries.rank(at)) == result
+
   if at == @boundaries.end() { @top } else { @boundaries.value(at) }
 }
 
 fn Pieces.set_piece(edit self, at: Place, piece: Piece) {
+  spec was = old self
+  spec rank = was.boundaries.rank(at)
+  claim 0 <= rank < @pieces().size and @pieces() == was.pieces().with_item_at(rank, piece)
+  claim identical(@cuts(), was.cuts()) and @boundaries.has_places_of(was.boundaries)
+
   if at == @boundaries.end() { @top = piece } else { @boundaries.set_value(at, piece) }
 }
 

@@ -114,3 +114,26 @@ pub proof fn members<T: Plain + Ordered>(slots: [T], start: Int, end: Int) {
     count_range(slots[start..end], reading => is_same(reading, value))
   }
 }
+
+pub proof fn repeated<T: Plain + Ordered>(slots: [T], start: Int, end: Int, reading: T) {
+  require 0 <= start <= end <= slots.size, every at in start..end { identical(slots[at], reading) }
+  claim every value: T {
+    copies_in(slots, start, end, value) == if is_same(reading, value) { end - start } else { 0 }
+  }
+
+  decreases end
+
+  if start < end {
+    repeated(slots, start, end - 1, reading)
+    add_up(slots, start, end - 1, end)
+    one_slot(slots, end - 1)
+  }
+}
+
+pub proof fn only_numbers<T: Plain + Ordered>(readings: [T]) {
+  require every reading in readings { reading == reading }
+  claim every value: T { value == value or copies(readings, value) == 0 }
+
+  in_whole(readings)
+  members(readings, 0, readings.size)
+}

@@ -13,10 +13,25 @@ const cost_of_setting_aside = 512
 fn Pieces.free_slots(self) -> Int { @slots.size - @stored }
 
 fn Pieces.has_gap(self, span: Span) -> Bool {
+  spec first = @boundaries.rank(span.first)
+  spec last = @boundaries.rank(span.last)
+  proved require @is_valid() and @boundaries.has_span(span)
+  claim result == not is_packed(@pieces(), first, last + 1)
+
+  proof total_is_within(@pieces(), 0, @pieces().size, @slots.size)
   if @free_slots() == 0 { return false }
   var at = span.first, end = @piece(at).end
+  proof tables.places_are_in_order(@boundaries, at, span.last)
   while at != span.last {
+    spec rank = @boundaries.rank(at)
+
+    invariant @boundaries.is_at(at, rank)
+      and first <= rank <= last
+      and (at == span.last) == (rank == last)
+    invariant end == @pieces()[rank].end and is_packed(@pieces(), first, rank + 1)
+
     at = @boundaries.next(at)
+    proof tables.places_are_in_order(@boundaries, at, span.last)
     if @piece(at).start > end { return true }
     end = @piece(at).end
   }
@@ -27,44 +42,200 @@ fn Pieces.has_gap(self, span: Span) -> Bool {
 // Frees the slots from a piece's end up to `limit`. Gaps and readings are only ever pushed upward,
 // so queries clear them out of the way once changes stop, and don't pass them back and forth.
 fn Pieces.clear_above(edit self, below: Place, limit: Int) {
+  spec was = old self
+  spec first = was.boundaries.rank(below) + 1
+  proved require @is_accounted_for() and @boundaries.is_at(below, first - 1) and @can_clear(first)
+  claim @has_cleared(was, first, limit)
+  claim is_kept_outside(@slots, was.slots, was.pieces()[first - 1].end, @slots.size)
+
   var at = below
   while at != @boundaries.end() {
+    spec next = @boundaries.rank(at) + 1
+
+    invariant @boundaries.is_at(at, next - 1) and @has_set_aside(was, first, next, limit)
+
     at = @boundaries.next(at)
-    Piece { start, end, .. } = @piece(at)
-    if start >= limit { return }
+    Piece { start, .. } = @piece(at)
+    if start >= limit {
+      proof setting_aside_clears(self, was, first, @boundaries.rank(at), limit)
+      return
+    }
 
     // Once this has cost as much as sliding all the rest would, that's done instead.
+    spec before = self
+    spec rank = @boundaries.rank(at)
     if @debt + limit - start > @boundaries.size + @stored / cost_of_setting_aside {
-      rest = Span { first: at, last: @boundaries.end() }
-      returning = @recall(@range_of(rest))
-      @carry_out(rest, @plan(rest, Pending.new(), returning), limit)
+      proof rest_is_laid_out(self, was, first, rank, limit)
+      @slide_rest(at, limit)
+      proof sliding_clears(self, before, was, first, rank, limit)
       @debt = 0
       return
     }
 
-    for reading in @slots[start..min(end, limit)] {
-      @set_aside.insert(@set_aside.seek(reading), reading, ())
+    @set_aside_below(at, limit)
+    proof one_more_is_set_aside(self, before, was, first, rank, limit)
+  }
+
+  proof setting_aside_clears(self, was, first, @pieces().size, limit)
+}
+
+// Sets aside the readings that a piece has in the slots below `limit`.
+inline fn Pieces.set_aside_below(edit self, at: Place, limit: Int) {
+  spec was = old self
+  spec rank = was.boundaries.rank(at)
+  proved require @is_accounted_for()
+    and @boundaries.is_at(at, rank)
+    and @pieces()[rank].start < limit
+  proved require is_laid_out(@slots, @cuts(), @pieces(), rank, rank + 1)
+  claim @has_set_aside(was, rank, rank + 1, limit)
+
+  piece = @piece(at)
+  end = min(piece.end, limit)
+  proof counting.add_up(@slots, piece.start, end, piece.end)
+  proof if piece.start < end { counting.members(@slots, piece.start, piece.end) }
+  for slot in piece.start..end {
+    invariant tables.are_in_order(@set_aside.entries())
+    invariant every value: T {
+      @aside(value) == was.aside(value) + copies_in(@slots, piece.start, slot, value)
     }
 
-    @stored -= min(end, limit) - start
-    @debt += min(end, limit) - start + 1
-    @shifts += 1
-    @set_piece(at, Piece { ..@piece(at), start: limit, end: max(end, limit) })
+    prove holds(@slots, @pieces(), rank, @slots[slot]) > 0
+    put_in_order(edit @set_aside, @slots[slot])
+    proof counting.add_up(@slots, piece.start, slot, slot + 1)
+    proof counting.one_slot(@slots, slot)
+  }
+
+  @stored -= end - piece.start
+  @debt += end - piece.start + 1
+  @shifts += 1
+  @set_piece(at, Piece { ..piece, start: limit, end: max(piece.end, limit) })
+  proof {
+    total_changes(@pieces(), was.pieces(), rank, rank + 1)
+    total_grows(@pieces(), rank, rank)
+    total_grows(was.pieces(), rank, rank)
+  }
+}
+
+inline fn put_in_order<T: Plain + Ordered>(edit readings: Table<T, ()>, reading: T) {
+  spec was = keys_of((old readings).entries())
+  proved require tables.are_in_order(readings.entries()) and reading == reading
+  claim tables.are_in_order(readings.entries())
+  claim every value: T {
+    copies(keys_of(readings.entries()), value) == copies(was, value) + Int(reading == value)
+  }
+
+  at = readings.seek(reading)
+  spec rank = readings.rank(at)
+  readings.insert(at, reading, ())
+  prove identical(keys_of(readings.entries()), was[..rank] + [reading] + was[rank..])
+  prove identical(was, was[..rank] + was[rank..])
+}
+
+// Packs a piece and all that are above it from `limit` on, with their readings that were set aside.
+inline fn Pieces.slide_rest(edit self, at: Place, limit: Int) {
+  spec was = old self
+  spec first = was.boundaries.rank(at)
+  proved require @is_accounted_for()
+    and @boundaries.is_at(at, first)
+    and limit > @pieces()[first].start
+  proved require is_laid_out(@slots, @cuts(), @pieces(), first, @pieces().size)
+  claim @has_cleared(was, first, limit)
+    and is_kept_outside(@slots, was.slots, was.pieces()[first].start, @slots.size)
+
+  rest = Span { first: at, last: @boundaries.end() }
+  proof range_has_owned(@cuts(), first, @boundaries.size)
+  returning = @recall(@range_of(rest))
+  @repack(rest, returning, limit)
+}
+
+// Packs a span's pieces from `start` on, and makes none of the waiting changes.
+fn Pieces.repack(edit self, span: Span, returning: [T], start: Int) {
+  spec was = old self
+  spec first = was.boundaries.rank(span.first)
+  spec end = was.boundaries.rank(span.last) + 1
+  proved require @is_accounted_for()
+    and @boundaries.has_span(span)
+    and are_sorted(returning)
+    and start >= 0
+  proved require is_laid_out(@slots, @cuts(), @pieces(), first, end)
+  claim @has_moved_only(was, first, end) and is_laid_out(@slots, @cuts(), @pieces(), first, end)
+  claim fill(@pieces(), first, end, start, @pieces()[end - 1].end)
+    and @pieces()[end - 1].end <= max(@slots.size, start)
+  claim is_kept_outside(@slots, was.slots, min(start, was.pieces()[first].start), @slots.size)
+  claim every value: T {
+    if first <= owner(@cuts(), value) < end {
+      @held(value) == was.held(value) + copies(returning, value)
+    }
+  }
+
+  parts = @boundaries.divide(span, max_parts)
+  proof parts_have_ranks(@boundaries, parts)
+  plans = @plan(parts, Pending.new(), returning)
+  @carry_out(parts, plans, start)
+  proof counting.only_numbers(returning)
+  prove every i in first..end {
+    every value: T {
+      holds(@slots, @pieces(), i, value)
+        == holds(was.slots, was.pieces(), i, value)
+          + if owner(@cuts(), value) == i { copies(returning, value) } else { 0 }
+    }
   }
 }
 
 // Takes back the readings in a range that were set aside, in order.
 fn Pieces.recall(edit self, range: Range<T>) -> List<T> {
+  spec was = old self
+  proved require tables.are_in_order(@set_aside.entries())
+  claim tables.are_in_order(@set_aside.entries()) and are_sorted(result)
+  claim every value: T {
+    copies(result, value) == if range.has(value) { was.aside(value) } else { 0 }
+  }
+
+  claim every value: T { @aside(value) == was.aside(value) - copies(result, value) }
+  claim if every value: T { not range.has(value) or was.aside(value) == 0 } {
+    result.size == 0 and identical(@set_aside.entries(), was.set_aside.entries())
+  }
+
   if @set_aside.size == 0 { return [] }
   first = @set_aside.seek_past(reading => range.starts_above(reading))
   end = @set_aside.seek_past(reading => range.ends_above(reading))
-  @set_aside.remove_range(first, end).map(entry => entry.key)
+  spec (keys, from, to) =
+    (keys_of(@set_aside.entries()), @set_aside.rank(first), @set_aside.rank(end))
+  returning = @set_aside.remove_range(first, end).map(entry => entry.key)
+  proof {
+    stretch_has_range(keys, from, to, range)
+    prove identical(returning, keys[from..to])
+    prove identical(keys_of(@set_aside.entries()), keys[..from] + keys[to..])
+    prove identical(keys, keys[..from] + returning + keys[to..])
+    counting.joined(keys[..from], keys[to..])
+    counting.joined(keys[..from], returning)
+    counting.joined(keys[..from] + returning, keys[to..])
+    counting.in_whole(keys)
+    counting.members(keys, 0, keys.size)
+    prove from == to or range.has(keys[from]) and was.aside(keys[from]) > 0
+  }
+
+  returning
 }
 
 // Compacting visits every boundary, so it also waits until there are as many slots to gain.
 fn Pieces.compact_if_sparse(edit self) {
+  spec was = old self
+  proved require @is_valid()
+  claim @is_valid() and identical(@cuts(), was.cuts()) and @boundaries.has_places_of(was.boundaries)
+  claim @pieces() == was.pieces() or is_packed(@pieces(), 0, @pieces().size)
+  claim every value: T { @held(value) == was.held(value) }
+
   if @free_slots() <= @stored / readings_per_free_slot + @boundaries.size { return }
-  @carry_out(@whole(), @plan(@whole(), Pending.new(), []), 0)
+  @repack(@whole(), [], 0)
+  spec packed = @slots
+  proof total_is_within(@pieces(), 0, @pieces().size, @slots.size)
   @slots.truncate(@stored)
   @slots.shrink_to_fit()
+  proof counting.kept_outside(@slots, packed, 0, 0)
+  prove every i in 0..@pieces().size {
+    every value: T {
+      holds(@slots, @pieces(), i, value) == holds(packed, @pieces(), i, value)
+    }
+  }
 }

@@ -4,11 +4,14 @@
 pub data PieceView<T: Plain + Ordered> { range: Range<T>, readings: List<T> }
 
 pub fn views<T: Plain + Ordered>(array: Pieces<T>) -> List<PieceView<T>> {
-  var found = List<PieceView<T>>(), low: Cut<T>? = none
-  array.each_piece(array.whole(), (Piece { start, end, .. }, high) => {
-    found.push(PieceView { range: Range { low, high }, readings: array.slots[start..end] })
-    low = high
-  })
+  var found = List<PieceView<T>>(), at = array.boundaries.start()
+  loop {
+    Piece { start, end, .. } = array.piece(at)
+    range = array.range_of(Span { first: at, last: at })
+    found.push(PieceView { range, readings: array.slots[start..end] })
+    if range.high is none { break }
+    at = array.boundaries.next(at)
+  }
 
   found
 }

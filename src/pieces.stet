@@ -1,6 +1,6 @@
 // The array, and the boundaries that divide it into pieces. The pieces are in order, but the
 // readings within one aren't.
-part forgetting, gaps, merging, proofs/pieces
+part forgetting, gaps, merging, proofs/merging, proofs/pieces
 
 import random
 import ./counting { copies, copies_in, is_kept_outside }
@@ -79,6 +79,21 @@ pub fn Pieces.slot_count(self) -> Size { @slots.size + @set_aside.size }
 
 // The span has to have been merged, so that it has no gaps.
 pub fn Pieces.readings(self, span: Span) -> [T] {
+  claim every range: Range<T> {
+    if @is_valid() and @is_span_of(span, range) and @is_gathered(range) {
+      every value: T {
+        copies(result, value) == if range.has(value) { @count(value) } else { 0 }
+      }
+    }
+  } by {
+    if @is_valid() and @is_span_of(span, range) and @is_gathered(range) {
+      (first, last) = (@boundaries.rank(span.first), @boundaries.rank(span.last))
+      span_is_range(self, span, range)
+      packed_pieces_add_up(@slots, @cuts(), @pieces(), first, last)
+      counting.in_slice(@slots, @pieces()[first].start, @pieces()[last].end)
+    }
+  }
+
   @slots[@piece(span.first).start..@piece(span.last).end]
 }
 

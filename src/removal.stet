@@ -3,6 +3,8 @@ part proofs/removal
 
 import ./counting { copies_in, is_same }
 import ./rows { Row, row_size }
+import ./tables { Entry }
+import ./tallies { Change, net_in }
 
 // This many readings are looked at together, one for each bit of a mask.
 const lanes = 64
@@ -18,7 +20,24 @@ pub type Deletions<T: Plain + Ordered> { values: List<T>, copies: List<Int>, tot
 
 pub fn Deletions.new() -> Deletions<T> { Deletions { values: [], copies: [], total: 0 } }
 
-pub fn Deletions.clear(edit self) {
+// Starts again, with the deletions among these changes.
+internal inline fn Deletions.set_to(edit self, changes: [Entry<T, Change>]) {
+  proved require tables.are_in_order(changes)
+  claim @is_valid() and every value: T {
+    @wanted(value) == net_in(changes, 0, changes.size, value).deletes
+  }
+
+  @clear()
+  for number, change in changes {
+    invariant @is_valid() and (number == changes.size or @can_add(changes[number].key))
+    invariant every value: T { @wanted(value) == net_in(changes, 0, number, value).deletes }
+
+    proof tallies.net_grows(changes, 0, number)
+    @add(change.key, change.value.deletes)
+  }
+}
+
+fn Deletions.clear(edit self) {
   claim @is_valid()
     and every value: T { @wanted(value) == 0 and (value != value or @can_add(value)) }
 
@@ -28,7 +47,7 @@ pub fn Deletions.clear(edit self) {
 }
 
 // Values have to be added in ascending order, and before anything is removed.
-internal fn Deletions.add(edit self, value: T, copies: Size) {
+fn Deletions.add(edit self, value: T, copies: Size) {
   proved require @can_add(value)
   claim @is_valid()
     and every later: T { not (value <= later and later == later) or @can_add(later) }

@@ -280,3 +280,26 @@ spec fn moves_before<T: Plain + Ordered>(plans: [Plan<T>], count: Int) -> Int {
     0
   }
 }
+
+// What `add_piece` does, given what its closure did to the arrivals.
+pub proof fn piece_is_added<T: Plain + Ordered>(now: Plan<T>, was: Plan<T>, start: Int, kept: Int) {
+  spec count = was.moves.size
+  spec move = now.moves[count]
+
+  require was.is_valid(), 0 <= kept, was.old_end() <= start
+  require now.moves.size == count + 1, identical(now.moves[..count], was.moves)
+  require now.arrivals.size >= was.arrivals.size,
+    identical(now.arrivals[..was.arrivals.size], was.arrivals)
+  require move.start == start,
+    move.kept == kept,
+    move.offset == was.size,
+    move.first_arrival == was.arrivals.size
+  require move.end_of_arrivals() == now.arrivals.size, now.size == was.size + move.size
+
+  claim now.is_valid()
+  claim every j in 0..count {
+    every value: T { now.arrived(j, value) == was.arrived(j, value) }
+  }
+
+  counting.kept_outside(now.arrivals, was.arrivals, 0, 0)
+}

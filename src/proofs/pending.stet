@@ -13,7 +13,7 @@ pub spec fn Pending.counted(self, value: T) -> Net { total_in(@blocks, 0, @block
 pub spec fn Pending.net(self, value: T) -> Net {
   opaque
 
-  claim result.is_natural()
+  claim result.is_natural() and (value == value or result.is_zero())
   claim not @is_counted() or result == @counted(value)
 
   replay(@log, 0, @log.size, value, @counted(value))
@@ -234,4 +234,9 @@ pub spec fn are_changes_in<T: Plain + Ordered>(
   range: Range<T>,
 ) -> Bool {
   tables.are_in_order(changes) and every change in changes { range.has(change.key) }
+}
+
+pub proof fn none_are_waiting<T: Plain + Ordered>(pending: Pending<T>, range: Range<T>) {
+  require pending.has_none_in(range)
+  claim every value: T { not range.has(value) or pending.net(value).is_zero() }
 }

@@ -16,7 +16,7 @@ import ./src/tallies { Step }
 pub const default_max_boundaries = 131_072
 
 // A reading can be any plain value with an order: a number, or a tuple such as (value, row).
-pub type Cracker<T: Plain + Ordered> { array: Array<T> }
+pub type Cracker<T: Plain + Ordered> { internal readonly array: Array<T> }
 
 // The most boundaries that a Cracker may remember, which has to be at least 2. Below 16, there's
 // too little room for the random splits that keep creeping queries cheap.
@@ -140,14 +140,14 @@ fn range_between<T: Plain + Ordered>(low: Bound<T>, high: Bound<T>) -> Range<T> 
   }
 }
 
-spec fn is_between<T: Plain + Ordered>(low: Bound<T>, reading: T, high: Bound<T>) -> Bool {
+internal spec fn is_between<T: Plain + Ordered>(low: Bound<T>, reading: T, high: Bound<T>) -> Bool {
   (if low is :including(value) { value <= reading })
     and (if low is :excluding(value) { value < reading })
     and (if high is :including(value) { reading <= value })
     and (if high is :excluding(value) { reading < value })
 }
 
-spec fn is_nan<T: Plain + Ordered>(bound: Bound<T>) -> Bool {
+internal spec fn is_nan<T: Plain + Ordered>(bound: Bound<T>) -> Bool {
   bound is :including(value) | :excluding(value) and value != value
 }
 

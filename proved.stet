@@ -1,28 +1,198 @@
-// A generic function is only proved for the types that it's used with, so this file uses the whole
-// package with each type of reading that the README names.
-import ./cracking { Bound, BoundaryCap, Cracker }
+// The rules in NOTES.md, as claims about a user's own calls. Nothing imports this file.
+import ./cracking { Bound, BoundaryCap, Cracker, is_between, is_nan }
+import ./src/counting
+import ./src/pieces
 
 pub type Call<T: Plain + Ordered> = insert(T) | delete(T) | query(Bound<T>, Bound<T>)
 
-fn run<T: Plain + Ordered>(readings: [T], cap: BoundaryCap, seed: u64, calls: [Call<T>]) {
+// The plain version: how many copies of a value are live after the first few calls.
+spec fn plain_count<T: Plain + Ordered>(
+  readings: [T],
+  calls: [Call<T>],
+  made: Int,
+  value: T,
+) -> Int {
+  decreases max(made, 0)
+
+  if not (0 < made <= calls.size) { return readings.count(reading => reading == value) }
+  before = plain_count(readings, calls, made - 1, value)
+  match calls[made - 1] {
+    :insert(reading) => before + Int(reading == value)
+    :delete(reading) => if reading == value and before > 0 { before - 1 } else { before }
+    :query(_, _) => before
+  }
+}
+
+spec fn Call.has_nan(self) -> Bool {
+  match self {
+    :insert(reading) | :delete(reading) => reading != reading
+    :query(low, high) => is_nan(low) or is_nan(high)
+  }
+}
+
+// Rules 2 and 4: after any calls, every boundary is true, and there are no more than the cap.
+fn run<T: Plain + Ordered>(
+  readings: [T],
+  cap: BoundaryCap,
+  seed: u64,
+  calls: [Call<T>],
+) -> Cracker<T> {
+  claim fails == (readings.any(reading => reading != reading) or calls.any(call => call.has_nan()))
+  claim if succeeds { result.array.pieces.has_true_boundaries() }
+  claim if succeeds { result.array.pieces.cuts().size <= cap }
+  claim if succeeds {
+    every value: T {
+      value != value or result.array.live(value) == plain_count(readings, calls, calls.size, value)
+    }
+  }
+
   var cracker = Cracker.new(copy readings, cap, seed)
-  for call in calls {
+  prove every value: T {
+    value != value
+      or counting.copies(readings, value) == readings.count(reading => reading == value)
+  } by {
+    counting.are_equal(readings, value)
+  }
+
+  for made, call in calls {
+    invariant cracker.array.pieces.cap() == cap
+      and not calls[..made].any(earlier => earlier.has_nan())
+    invariant every value: T {
+      value != value or cracker.array.live(value) == plain_count(readings, calls, made, value)
+    }
+
     match call {
       :insert(reading) => cracker.insert(reading)
       :delete(reading) => cracker.delete(reading)
       :query(low, high) => cracker.query(low, high, _ => {})
     }
   }
+
+  proof pieces.boundaries_are_true(cracker.array.pieces)
+  cracker
 }
 
-pub fn run_ints(readings: [Int], cap: BoundaryCap, seed: u64, calls: [Call<Int>]) {
-  run(readings, cap, seed, calls)
+// Rule 1: after any calls, a query gives exactly the live readings in its range.
+fn answer_after<T: Plain + Ordered>(
+  readings: [T],
+  cap: BoundaryCap,
+  seed: u64,
+  calls: [Call<T>],
+  low: Bound<T>,
+  high: Bound<T>,
+) -> List<T> {
+  claim if succeeds {
+    every reading in result { is_between(low, reading, high) and reading == reading }
+  }
+
+  claim if succeeds {
+    every value: T {
+      if value == value and is_between(low, value, high) {
+        result.count(reading => reading == value) == plain_count(readings, calls, calls.size, value)
+      }
+    }
+  }
+
+  var cracker = run(readings, cap, seed, calls)
+  found = answer(edit cracker, low, high)
+  proof counting.in_whole(found)
+  proof counting.members(found, 0, found.size)
+  prove every value: T {
+    value != value or counting.copies(found, value) == found.count(reading => reading == value)
+  } by {
+    counting.are_equal(found, value)
+  }
+
+  found
 }
 
-pub fn run_floats(readings: [F64], cap: BoundaryCap, seed: u64, calls: [Call<F64>]) {
-  run(readings, cap, seed, calls)
+// Rule 6: a query leaves the changes outside its range waiting, and merges those within it.
+fn answer<T: Plain + Ordered>(edit cracker: Cracker<T>, low: Bound<T>, high: Bound<T>) -> List<T> {
+  spec was = (old cracker).array
+  claim fails == (is_nan(low) or is_nan(high))
+  claim if fails { identical(cracker, old cracker) }
+  claim if succeeds {
+    every value: T {
+      counting.copies(result, value)
+        == if value == value and is_between(low, value, high) { was.live(value) } else { 0 }
+    }
+  }
+
+  claim if succeeds {
+    every value: T {
+      if value == value {
+        if is_between(low, value, high) {
+          cracker.array.pending.net(value).is_zero()
+        } else {
+          cracker.array.has_left(value, was)
+        }
+      }
+    }
+  }
+
+  proof pieces.has_no_nan(was.pieces)
+  cracker.query(low, high, found => copy found)
 }
 
-pub fn run_pairs(readings: [(F64, Int)], cap: BoundaryCap, seed: u64, calls: [Call<(F64, Int)>]) {
-  run(readings, cap, seed, calls)
+// Rule 6: a change doesn't touch the array. One that's refused doesn't touch anything.
+fn change<T: Plain + Ordered>(edit cracker: Cracker<T>, reading: T, is_insert: Bool) {
+  claim identical(cracker.array.pieces, (old cracker).array.pieces)
+  claim if fails { identical(cracker, old cracker) }
+
+  if is_insert { cracker.insert(reading) } else { cracker.delete(reading) }
 }
+
+// Rule 3: repeating a query moves nothing. This returns the cracker as the first one left it.
+fn ask_twice<T: Plain + Ordered>(
+  edit cracker: Cracker<T>,
+  low: Bound<T>,
+  high: Bound<T>,
+) -> Cracker<T> {
+  claim if succeeds { cracker.array.is_as(result.array) }
+
+  cracker.query(low, high, _ => {})
+  between = copy cracker
+  cracker.query(low, high, _ => {})
+  between
+}
+
+// `range` is a query that includes its low bound and excludes its high one.
+fn answer_in<T: Plain + Ordered>(edit cracker: Cracker<T>, low: T, high: T) -> List<T> {
+  claim if succeeds {
+    every value: T {
+      if value == value {
+        counting.copies(result, value)
+          == if low <= value < high { (old cracker).array.live(value) } else { 0 }
+      }
+    }
+  }
+
+  cracker.range(low, high, found => copy found)
+}
+
+// A generic function is only proved for the types that it's used with, which are these.
+
+pub data Trial<T: Plain + Ordered> {
+  readings: List<T>,
+  cap: BoundaryCap,
+  seed: u64,
+  calls: List<Call<T>>,
+  low: Bound<T>,
+  high: Bound<T>,
+  values: (T, T),
+  is_insert: Bool,
+}
+
+fn Trial.use_each_rule(self) {
+  _ = answer_after(@readings, @cap, @seed, @calls, @low, @high)
+  var cracker = run(@readings, @cap, @seed, @calls)
+  change(edit cracker, @values.0, @is_insert)
+  _ = ask_twice(edit cracker, @low, @high)
+  _ = answer_in(edit cracker, @values.0, @values.1)
+}
+
+pub fn with_ints(trial: Trial<Int>) { trial.use_each_rule() }
+
+pub fn with_floats(trial: Trial<F64>) { trial.use_each_rule() }
+
+pub fn with_pairs(trial: Trial<(F64, Int)>) { trial.use_each_rule() }

@@ -3,6 +3,8 @@
 import parallel
 import ./counting { copies }
 import ./cuts { Range }
+import ./parallel_partition
+import ./partition as serial
 import ./pending { Pending }
 import ./pieces { BoundaryCap, Pieces }
 import ./tables { Span }
@@ -14,9 +16,31 @@ pub type Array<T: Plain + Ordered> {
 }
   claim @pieces.is_valid() and @pending.is_valid()
 
+// How many copies of a value are live, counting the changes that are waiting.
+pub spec fn Array.live(self, value: T) -> Int { @pending.net(value).live(@pieces.count(value)) }
+
+// Whether a query for this range has nothing left to do.
+pub spec fn Array.is_settled(self, range: Range<T>) -> Bool {
+  @pieces.is_gathered(range) and @pending.has_none_in(range)
+}
+
+// Whether no reading, boundary or waiting change has moved.
+pub spec fn Array.is_as(self, was: Array<T>) -> Bool {
+  @pieces.is_as(was.pieces) and identical(@pending, was.pending)
+}
+
+// Whether a value has the copies in the array, and the changes waiting, that it had.
+pub spec fn Array.has_left(self, value: T, was: Array<T>) -> Bool {
+  @pieces.count(value) == was.pieces.count(value) and @pending.net(value) == was.pending.net(value)
+}
+
 // Returns none if a reading is NaN.
 pub fn Array.of(take readings: List<T>, max_boundaries: BoundaryCap, seed: u64) -> Array<T>? {
   claim (result is none) == any reading in readings { reading != reading }
+  claim if result is some(array) {
+    array.pieces.cap() == max_boundaries
+      and every value: T { array.live(value) == copies(readings, value) }
+  }
 
   if has_unordered(readings) { return none }
   Array { pieces: Pieces.new(readings, max_boundaries, seed), pending: Pending.new() }
@@ -24,6 +48,18 @@ pub fn Array.of(take readings: List<T>, max_boundaries: BoundaryCap, seed: u64) 
 
 pub inline fn Array.record(edit self, step: Step<T>) {
   require step.value == step.value
+  claim identical(@pieces, old @pieces)
+  claim every value: T {
+    before = (old self).live(value)
+    @live(value)
+      == if value != step.value {
+        before
+      } else if step.is_insert {
+        before + 1
+      } else {
+        max(before - 1, 0)
+      }
+  }
 
   @pending.record(step)
 }
@@ -31,8 +67,22 @@ pub inline fn Array.record(edit self, step: Step<T>) {
 // Brings the live readings in a range together, in one slice.
 pub fn Array.gather(edit self, range: Range<T>) -> Span {
   require not range.is_empty()
+  claim @is_settled(range)
+    and @pieces.is_span_of(result, range)
+    and @pieces.cap() == (old self).pieces.cap()
+  claim every value: T { @live(value) == (old self).live(value) }
+  claim every value: T {
+    if range.has(value) { @pieces.count(value) == @live(value) } else { @has_left(value, old self) }
+  }
+
+  claim if (old self).is_settled(range) { @is_as(old self) }
+
+  // That step is proved to move only the readings in the pieces that contain the range's bounds.
+  claim never uses parallel_partition.partition except [pieces.Pieces.split_at_bounds]
+  claim never uses serial.partition except [pieces.Pieces.split_at_bounds]
 
   span = @pieces.crack(range)
+  proof if (old self).is_settled(range) { pieces.same_is_gathered(@pieces, old @pieces, range) }
   @pieces.merge(span, range, edit @pending)
   span
 }

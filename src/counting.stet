@@ -137,3 +137,11 @@ pub proof fn only_numbers<T: Plain + Ordered>(readings: [T]) {
   in_whole(readings)
   members(readings, 0, readings.size)
 }
+
+pub proof fn are_equal<T: Plain + Ordered>(readings: [T], value: T) {
+  claim value != value or copies(readings, value) == readings.count(reading => reading == value)
+
+  if value == value {
+    count_same(readings, reading => is_same(reading, value), reading => reading == value)
+  }
+}

@@ -661,3 +661,15 @@ proof fn sliding_clears<T: Plain + Ordered>(
 
   prove are_apart(now.pieces(), first, now.pieces().size, now.slots.size)
 }
+
+pub proof fn same_is_gathered<T: Plain + Ordered>(now: Pieces<T>, was: Pieces<T>, range: Range<T>) {
+  require now.is_as(was), was.is_gathered(range)
+  claim now.is_gathered(range)
+}
+
+pub proof fn has_no_nan<T: Plain + Ordered>(array: Pieces<T>) {
+  require array.is_valid()
+  claim every value: T { value == value or array.count(value) == 0 }
+
+  counting.only_numbers(keys_of(array.set_aside.entries()))
+}

@@ -8,6 +8,38 @@ pub spec fn Pieces.is_valid(self) -> Bool {
     and @is_accounted_for()
 }
 
+// The same in plain terms: the pieces are in order within the slots, and each boundary has the
+// smaller readings in the pieces before it, and all the rest in those after it.
+pub spec fn Pieces.has_true_boundaries(self) -> Bool {
+  (cuts, pieces) = (@cuts(), @pieces())
+  (every j in 0..pieces.size {
+    0 <= pieces[j].start <= pieces[j].end <= @slots.size
+      and every i in 0..j { pieces[i].end <= pieces[j].start }
+  })
+    and every boundary in 0..cuts.size {
+      every piece in 0..pieces.size {
+        every slot in pieces[piece].start..pieces[piece].end {
+          cuts[boundary].is_above(@slots[slot]) == (piece <= boundary)
+        }
+      }
+    }
+}
+
+pub proof fn boundaries_are_true<T: Plain + Ordered>(array: Pieces<T>) {
+  require array.is_valid()
+  claim array.has_true_boundaries()
+
+  (cuts, pieces) = (array.cuts(), array.pieces())
+  owners_are_between(cuts)
+  prove every piece in 0..pieces.size { pieces[piece].end <= array.slots.size }
+  prove every piece in 0..pieces.size {
+    every slot in pieces[piece].start..pieces[piece].end { owner(cuts, array.slots[slot]) == piece }
+  } by {
+    counting.members(array.slots, pieces[piece].start, pieces[piece].end)
+    prove holds(array.slots, pieces, piece, array.slots[slot]) > 0
+  }
+}
+
 // The part of being valid that holds even during a merge.
 spec fn Pieces.is_accounted_for(self) -> Bool {
   are_rising(@cuts())

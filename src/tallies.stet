@@ -28,7 +28,7 @@ pub data Step<T: Plain + Ordered> { value: T, is_insert: Bool, turn: u32 = 0 }
 
 // The parallel sort is stable, but isn't proved to be, so the turns settle its ties.
 pub fn Step.comes_before(self, other: Step<T>) -> Bool {
-  (@value < other.value) | ((@value == other.value) & (@turn < other.turn))
+  if @value == other.value { @turn < other.turn } else { @value < other.value }
 }
 
 // A Change in a quarter of the space. One that doesn't fit is kept as several that add up to it.

@@ -47,16 +47,10 @@ fn run<T: Plain + Ordered>(
   }
 
   var cracker = Cracker.new(copy readings, cap, seed)
-  prove every value: T {
-    value != value
-      or counting.copies(readings, value) == readings.count(reading => reading == value)
-  } by {
-    counting.are_equal(readings, value)
-  }
 
   for made, call in calls {
+    // Each call keeps the cap that was set, and the Array's own claim keeps the table within it.
     invariant cracker.array.pieces.cap() == cap
-      and not calls[..made].any(earlier => earlier.has_nan())
     invariant every value: T {
       value != value or cracker.array.live(value) == plain_count(readings, calls, made, value)
     }
@@ -97,11 +91,6 @@ fn answer_after<T: Plain + Ordered>(
   found = answer(edit cracker, low, high)
   proof counting.in_whole(found)
   proof counting.members(found, 0, found.size)
-  prove every value: T {
-    value != value or counting.copies(found, value) == found.count(reading => reading == value)
-  } by {
-    counting.are_equal(found, value)
-  }
 
   found
 }

@@ -82,7 +82,6 @@ pub fn Array.gather(edit self, range: Range<T>) -> Span {
   claim never uses serial.partition except [pieces.Pieces.split_at_bounds]
 
   span = @pieces.crack(range)
-  proof if (old self).is_settled(range) { pieces.same_is_gathered(@pieces, old @pieces, range) }
   @pieces.merge(span, range, edit @pending)
   span
 }

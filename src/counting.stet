@@ -31,8 +31,6 @@ pub proof fn in_whole<T: Plain + Ordered>(slots: [T]) {
   claim every value: T {
     copies_in(slots, 0, slots.size, value) == copies(slots, value)
   }
-
-  prove identical(slots[0..slots.size], slots)
 }
 
 pub proof fn joined<T: Plain + Ordered>(these: [T], those: [T]) {
@@ -47,11 +45,6 @@ pub proof fn add_up<T: Plain + Ordered>(slots: [T], start: Int, middle: Int, end
     copies_in(slots, start, end, value)
       == copies_in(slots, start, middle, value) + copies_in(slots, middle, end, value)
   }
-
-  if start < end {
-    prove identical(slots[start..end], slots[start..middle] + slots[middle..end])
-    joined(slots[start..middle], slots[middle..end])
-  }
 }
 
 pub proof fn one_slot<T: Plain + Ordered>(slots: [T], at: Int) {
@@ -59,8 +52,6 @@ pub proof fn one_slot<T: Plain + Ordered>(slots: [T], at: Int) {
   claim every value: T {
     copies_in(slots, at, at + 1, value) == Int(is_same(slots[at], value))
   }
-
-  prove identical(slots[at..at + 1], [slots[at]])
 }
 
 pub proof fn copied<T: Plain + Ordered>(now: [T], to: Int, was: [T], from: Int, size: Int) {
@@ -91,27 +82,16 @@ pub proof fn kept_outside<T: Plain + Ordered>(now: [T], was: [T], low: Int, high
         }
       }
     }
-  } by {
-    if 0 <= start <= end <= min(now.size, was.size)
-        and (end <= low or high <= start or high <= low) {
-      prove identical(now[start..end], was[start..end])
-    }
   }
 }
 
 // A value is counted just if some slot has it.
 pub proof fn members<T: Plain + Ordered>(slots: [T], start: Int, end: Int) {
   require 0 <= start <= end <= slots.size
-  claim every at in start..end { copies_in(slots, start, end, slots[at]) > 0 } by {
-    add_up(slots, start, at, end)
-    add_up(slots, at, at + 1, end)
-    one_slot(slots, at)
-  }
+  claim every at in start..end { copies_in(slots, start, end, slots[at]) > 0 }
 
   claim every value: T {
     copies_in(slots, start, end, value) == 0 or any at in start..end { is_same(slots[at], value) }
-  } by {
-    count_range(slots[start..end], reading => is_same(reading, value))
   }
 }
 
@@ -123,25 +103,14 @@ pub proof fn repeated<T: Plain + Ordered>(slots: [T], start: Int, end: Int, read
 
   decreases end
 
-  if start < end {
-    repeated(slots, start, end - 1, reading)
-    add_up(slots, start, end - 1, end)
-    one_slot(slots, end - 1)
-  }
+  if start < end { repeated(slots, start, end - 1, reading) }
 }
 
 pub proof fn only_numbers<T: Plain + Ordered>(readings: [T]) {
   require every reading in readings { reading == reading }
   claim every value: T { value == value or copies(readings, value) == 0 }
-
-  in_whole(readings)
-  members(readings, 0, readings.size)
 }
 
 pub proof fn are_equal<T: Plain + Ordered>(readings: [T], value: T) {
   claim value != value or copies(readings, value) == readings.count(reading => reading == value)
-
-  if value == value {
-    count_same(readings, reading => is_same(reading, value), reading => reading == value)
-  }
 }

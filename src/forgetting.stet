@@ -16,11 +16,7 @@ fn Pieces.make_room_in_table(edit self) {
     and not @is_table_full()
     and every value: T { @count(value) == (old self).count(value) }
 
-  while @is_table_full() {
-    invariant @is_valid() and every value: T { @count(value) == (old self).count(value) }
-
-    @forget_least_useful()
-  }
+  while @is_table_full() { @forget_least_useful() }
 }
 
 pub fn Pieces.is_table_full(self) -> Bool {
@@ -41,8 +37,6 @@ fn Pieces.forget_least_useful(edit self) {
   var is_kept = List<Bool>(), at = @boundaries.start()
   is_kept.reserve_exact(@boundaries.size)
   spec var kept = @boundaries.entries()[..0]
-  proof unfold tables.marked(@boundaries.entries(), is_kept, 0)
-  prove identical(kept + @boundaries.entries()[0..], @boundaries.entries())
   for number in 0..@boundaries.size {
     invariant @boundaries.size == old @boundaries.size
       and @boundaries.is_at(at, number)
@@ -61,7 +55,6 @@ fn Pieces.forget_least_useful(edit self) {
     is_kept.push(is_useful)
     if is_useful {
       spec kept = kept + [@boundaries.entries()[number]]
-      prove identical(kept + @boundaries.entries()[number + 1..], remaining)
     } else {
       moving.slide(edit @slots, above.start, below.end, above.size())
       @set_piece(at, Piece { ..above, start: below.start, end: below.end + above.size() })
@@ -81,7 +74,6 @@ fn Pieces.forget_least_useful(edit self) {
 
         prove has_extra_cut(keys_of(remaining), keys_of(rest), kept.size)
         prove has_extra_piece(pieces_of(remaining, was.top), pieces_of(rest, @top), kept.size)
-        prove pieces_of(rest, @top)[kept.size] == @pieces()[number + 1]
         joining_keeps_layout(
           @slots,
           keys_of(rest),
@@ -91,7 +83,6 @@ fn Pieces.forget_least_useful(edit self) {
           pieces_of(remaining, was.top),
           kept.size,
         )
-        prove @could_keep(rest, old self)
       }
     }
 
@@ -102,10 +93,8 @@ fn Pieces.forget_least_useful(edit self) {
       was_kept,
       number,
     )
-    proof unfold tables.marked(@boundaries.entries(), is_kept, number + 1)
   }
 
-  prove identical(kept + @boundaries.entries()[@boundaries.size..], kept)
   @boundaries.keep_only(is_kept)
 }
 

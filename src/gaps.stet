@@ -75,8 +75,6 @@ fn Pieces.clear_above(edit self, below: Place, limit: Int) {
     @set_aside_below(at, limit)
     proof one_more_is_set_aside(self, before, was, first, rank, limit)
   }
-
-  proof setting_aside_clears(self, was, first, @pieces().size, limit)
 }
 
 // Sets aside the readings that a piece has in the slots below `limit`.
@@ -92,14 +90,12 @@ inline fn Pieces.set_aside_below(edit self, at: Place, limit: Int) {
   piece = @piece(at)
   end = min(piece.end, limit)
   proof counting.add_up(@slots, piece.start, end, piece.end)
-  proof if piece.start < end { counting.members(@slots, piece.start, piece.end) }
   for slot in piece.start..end {
     invariant tables.are_in_order(@set_aside.entries())
     invariant every value: T {
       @aside(value) == was.aside(value) + copies_in(@slots, piece.start, slot, value)
     }
 
-    prove holds(@slots, @pieces(), rank, @slots[slot]) > 0
     put_in_order(edit @set_aside, @slots[slot])
     proof counting.add_up(@slots, piece.start, slot, slot + 1)
     proof counting.one_slot(@slots, slot)
@@ -125,10 +121,7 @@ inline fn put_in_order<T: Plain + Ordered>(edit readings: Table<T, ()>, reading:
   }
 
   at = readings.seek(reading)
-  spec rank = readings.rank(at)
   readings.insert(at, reading, ())
-  prove identical(keys_of(readings.entries()), was[..rank] + [reading] + was[rank..])
-  prove identical(was, was[..rank] + was[rank..])
 }
 
 // Packs a piece and all that are above it from `limit` on, with their readings that were set aside.
@@ -172,7 +165,6 @@ fn Pieces.repack(edit self, span: Span, returning: [T], start: Int) {
   proof parts_have_ranks(@boundaries, parts)
   plans = @plan(parts, Pending.new(), returning)
   @carry_out(parts, plans, start)
-  proof counting.only_numbers(returning)
   prove every i in first..end {
     every value: T {
       holds(@slots, @pieces(), i, value)
@@ -204,14 +196,8 @@ fn Pieces.recall(edit self, range: Range<T>) -> List<T> {
   returning = @set_aside.remove_range(first, end).map(entry => entry.key)
   proof {
     stretch_has_range(keys, from, to, range)
-    prove identical(returning, keys[from..to])
     prove identical(keys_of(@set_aside.entries()), keys[..from] + keys[to..])
-    prove identical(keys, keys[..from] + returning + keys[to..])
     counting.joined(keys[..from], keys[to..])
-    counting.joined(keys[..from], returning)
-    counting.joined(keys[..from] + returning, keys[to..])
-    counting.in_whole(keys)
-    counting.members(keys, 0, keys.size)
     prove from == to or range.has(keys[from]) and was.aside(keys[from]) > 0
   }
 
@@ -233,9 +219,4 @@ fn Pieces.compact_if_sparse(edit self) {
   @slots.truncate(@stored)
   @slots.shrink_to_fit()
   proof counting.kept_outside(@slots, packed, 0, 0)
-  prove every i in 0..@pieces().size {
-    every value: T {
-      holds(@slots, @pieces(), i, value) == holds(packed, @pieces(), i, value)
-    }
-  }
 }

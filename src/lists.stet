@@ -6,9 +6,6 @@ pub proof fn reordered_within<T: Exact>(now: [T], was: [T], start: Int, end: Int
   require identical(now[..start], was[..start]), identical(now[end..], was[end..])
   require is_permutation(now[start..end], was[start..end])
   claim is_permutation(now, was)
-
-  prove identical(now, now[..start] + now[start..end] + now[end..])
-  prove identical(was, was[..start] + was[start..end] + was[end..])
 }
 
 // Whether nothing has changed outside of `start..end`.

@@ -37,10 +37,7 @@ internal fn Pieces.merge(edit self, span: Span, range: Range<T>, edit waiting: P
   proof span_is_range(self, span, range)
   waiting.count_log()
   returning = @recall(range)
-  if returning.is_empty() and not waiting.has_counted(range) and not @has_gap(span) {
-    proof pending.none_are_waiting(waiting, range)
-    return
-  }
+  if returning.is_empty() and not waiting.has_counted(range) and not @has_gap(span) { return }
 
   @merge_span(span, waiting, returning)
   waiting.remove_range(range)
@@ -137,35 +134,8 @@ fn Pieces.plan(edit self, parts: [Span], waiting: Pending<T>, returning: [T]) ->
     plans = @plan_side_by_side(parts, edit slots, bounds, waiting, returning)
   }
 
-  prove plans.size == parts.size and highs.size == parts.size and slots.size == was.size
-  prove every k in 0..parts.size {
-    low = pieces[ranks[k]].start
-    low <= highs[k] <= was.size
-      and (highs[k] == was.size or pieces[ranks[k + 1] - 1].end <= highs[k])
-      and is_part_planned(
-        plans[k],
-        slots[low..highs[k]],
-        was[low..highs[k]],
-        pieces,
-        ranks[k],
-        ranks[k + 1],
-        incoming,
-      )
-  }
-
   prove every k in 0..parts.size {
     is_plan_for(plans[k], pieces, ranks[k], ranks[k + 1], was.size)
-  } by {
-    part_is_planned_in_whole(
-      plans[k],
-      slots,
-      was,
-      highs[k],
-      pieces,
-      ranks[k],
-      ranks[k + 1],
-      incoming,
-    )
   }
 
   prove every piece in first..end {
@@ -244,7 +214,6 @@ inline fn Pieces.plan_side_by_side(
 
   parallel.map_parts(edit slots, bounds, (number, edit own_slots) => {
     invariant slots.size == was.size and is_kept_outside(slots, was, bounds[0], bounds[number])
-    invariant identical(slots[bounds[number]..], was[bounds[number]..])
 
     @plan_part(parts[number], edit own_slots, waiting, returning)
   })
@@ -288,7 +257,6 @@ fn Pieces.plan_part(
     invariant is_plan_for(plan, pieces, first, rank, origin + was.size)
     invariant plans_merge(plan, slots, was, origin, pieces, first, incoming)
     invariant is_kept_outside(slots, was, 0, pieces[rank].start - origin)
-    invariant 0 <= next_change <= changes.size and 0 <= next_returning <= returning.size
     invariant every i in 0..changes.size { is_below(own.low, changes[i].key) == (i < next_change) }
     invariant every i in 0..returning.size {
       is_below(own.low, returning[i]) == (i < next_returning)
@@ -311,13 +279,6 @@ fn Pieces.plan_part(
       deletions.set_to(own_changes)
       kept = deletions.remove_from(edit slots[start - origin..end - origin])
       proof counting.copied(slots[start - origin..end - origin], 0, slots, start - origin, kept)
-      proof counting.copied(
-        before[start - origin..end - origin],
-        0,
-        before,
-        start - origin,
-        end - start,
-      )
       plan.add_piece(
         start,
         end,
@@ -329,8 +290,6 @@ fn Pieces.plan_part(
     proof {
       number = rank - first
       moving.piece_is_added(plan, earlier, start, plan.moves[number].kept)
-      total_grows(pieces, first, rank)
-      range_has_owned(@cuts(), rank, rank)
       counting.kept_outside(before, was, 0, start - origin)
       counting.kept_outside(slots, before, start - origin, end - origin)
       prove every value: T {
@@ -342,7 +301,6 @@ fn Pieces.plan_part(
       prove is_plan_for(plan, pieces, first, rank + 1, origin + was.size)
       prove plans_merge(plan, slots, was, origin, pieces, first, incoming)
       tables.places_are_in_order(@boundaries, at, part.last)
-      unfold is_part_planned(plan, slots, was, pieces, first, last + 1, incoming)
     }
 
     if at == part.last { return plan }
@@ -385,14 +343,9 @@ inline fn arrive<T: Plain + Ordered>(
 
   first = arrivals.size
   arrivals.extend(returning)
-  prove identical(arrivals[first..], returning)
-  proof counting.in_whole(returning)
   kept = deletions.remove_from(edit arrivals[first..])
-  spec sifted = arrivals[first..]
   arrivals.truncate(first + kept)
-  proof counting.copied(arrivals, first, sifted, 0, kept)
   for number, change in changes {
-    invariant arrivals.size >= first and identical(arrivals[..first], old arrivals)
     invariant every value: T {
       copies_in(arrivals, first, arrivals.size, value)
         == max(copies(returning, value) - (old deletions).wanted(value), 0)
@@ -402,9 +355,7 @@ inline fn arrive<T: Plain + Ordered>(
     spec before = arrivals
     arrivals.grow_by(change.value.inserts, change.key)
     proof {
-      tallies.net_grows(changes, 0, number)
       counting.copied(arrivals, first, before, first, before.size - first)
-      counting.add_up(arrivals, first, before.size, arrivals.size)
       counting.repeated(arrivals, before.size, arrivals.size, change.key)
     }
   }
@@ -482,7 +433,6 @@ inline fn Pieces.place(edit self, parts: [Span], plans: [Plan<T>], bounds: [Int]
 
   claim every k in 0..plans.size { is_placed(@pieces(), plans[k], ranks[k], bounds[k]) }
 
-  proof parts_have_ranks(@boundaries, parts)
   @boundaries.update_parts(parts, (part, number, piece) => {
     piece.placed(bounds[part], plans[part].moves[number])
   })

@@ -105,7 +105,6 @@ inline fn pack_side_by_side<T: Plain + Ordered>(
   spec was = old slots
   prove every k in 0..plans.size { plans[k].is_spill(spills[k], was, owned[k], owned[k + 1]) }
   slides = parallel.map_parts(edit slots, owned, (number, edit own_slots) => {
-    invariant slots.size == was.size and identical(slots[owned[number]..], was[owned[number]..])
     invariant every k in 0..number {
       owned[k + 1] <= owned[number]
         and plans[k].is_packed(
@@ -128,7 +127,6 @@ inline fn pack_side_by_side<T: Plain + Ordered>(
     part_is_carried_out(plans[k], slots, was, owned[k], owned[k + 1], bounds[k], spills[k])
   }
 
-  prove every at in 0..bounds[0] { identical(slots[at], was[at]) }
   slides.sum()
 }
 
@@ -140,16 +138,11 @@ inline fn pack_as_one<T: Plain + Ordered>(edit slots: [T], plans: [Plan<T>], bou
 
   var whole = Plan<T>.new()
   for number, plan in plans {
-    invariant whole.is_valid()
-      and whole.fits(slots.size)
-      and whole.size == bounds[number] - bounds[0]
     invariant whole.moves.size == moves_before(plans, number)
-    invariant whole.old_end() == if number == 0 { 0 } else { plans[number - 1].old_end() }
     invariant every k in 0..number {
       plans[k].is_part_of(whole, moves_before(plans, k), bounds[k] - bounds[0])
     }
 
-    proof unfold moves_before(plans, number + 1)
     whole.append(plan)
   }
 
@@ -174,9 +167,7 @@ fn Plan.append(edit self, other: Plan<T>) {
       and every value: T { @arrived(j, value) == was.arrived(j, value) }
   }
 
-  for number, move in other.moves {
-    invariant @moves.size == was.moves.size + number
-      and identical(@moves[..was.moves.size], was.moves)
+  for move in other.moves {
     invariant every j in was.moves.size..@moves.size {
       (own, source) = (@moves[j], other.moves[j - was.moves.size])
       own.start == source.start
@@ -196,21 +187,6 @@ fn Plan.append(edit self, other: Plan<T>) {
   @arrivals.extend(other.arrivals)
   @old_size += other.old_size
   @size += other.size
-  proof counting.kept_outside(@arrivals, was.arrivals, 0, 0)
-  prove every j in 0..other.moves.size {
-    every value: T {
-      other.arrived(j, value) == @arrived(was.moves.size + j, value)
-    }
-  } by {
-    move = other.moves[j]
-    counting.copied(
-      @arrivals,
-      was.arrivals.size + move.first_arrival,
-      other.arrivals,
-      move.first_arrival,
-      move.size - move.kept,
-    )
-  }
 }
 
 inline fn Plan.pack_alone(self, edit slots: [T], start: Int) -> Int {
@@ -223,8 +199,6 @@ inline fn Plan.pack_alone(self, edit slots: [T], start: Int) -> Int {
 
   spill = Spill<T> {}
   slides = @pack(edit slots, 0, start, spill)
-  proof unfold @is_packed(slots, old slots, 0, start, spill)
-  prove every j in 0..@moves.size { @has_packed(j, slots, old slots, 0, start, spill) }
   slides
 }
 
@@ -369,8 +343,6 @@ inline fn append<T: Plain + Ordered>(
 
   (from, size) = stretch
   slots[end..end + size].copy_from(source[from..from + size])
-  proof counting.copied(slots, end, source, from, size)
-  proof counting.copied(slots, start, old slots, start, end - start)
   proof counting.add_up(slots, start, end, end + size)
   end += size
 }
@@ -402,9 +374,7 @@ internal inline fn slide<T: Plain + Ordered>(edit slots: [T], from: Int, to: Int
     slots.copy_items(from, to + size - count, count)
     proof {
       counting.copied(slots, to + staying, old slots, from, count)
-      counting.copied(slots, to, old slots, from + count, staying)
       counting.add_up(slots, to, to + staying, to + size)
-      counting.add_up(old slots, from, from + count, from + size)
     }
   }
 }

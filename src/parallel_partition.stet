@@ -56,28 +56,8 @@ fn partition_in_jobs<T: Plain + Ordered>(
   (left_size, right_size) = (guess / jobs, (readings.size - guess) / jobs)
   (right_start, right_end) = (jobs * left_size, jobs * (left_size + right_size))
   counts = partition_chunks(edit readings, cut, jobs, left_size, right_size)
-  prove every k in 0..jobs {
-    (k + 1) * left_size <= right_start and right_start + (k + 1) * right_size <= right_end
-  }
 
-  prove every k in 0..jobs {
-    divides_stretch(cut, readings, k * left_size, left_size, counts[k].0)
-  }
-
-  prove every k in 0..jobs {
-    divides_stretch(cut, readings, right_start + k * right_size, right_size, counts[k].1)
-  }
-
-  spec was = readings
   small_leftovers = serial.partition(edit readings[right_end..], cut)
-  proof lists.reordered_within(readings, was, right_end, readings.size)
-  prove every k in 0..jobs {
-    divides_stretch(cut, readings, k * left_size, left_size, counts[k].0)
-  }
-
-  prove every k in 0..jobs {
-    divides_stretch(cut, readings, right_start + k * right_size, right_size, counts[k].1)
-  }
 
   prove divides_stretch(cut, readings, right_end, readings.size - right_end, small_leftovers)
   proof sum_bounds(counts, ((on_left, on_right)) => on_left + on_right, 0, left_size + right_size)
@@ -102,9 +82,6 @@ fn partition_in_jobs<T: Plain + Ordered>(
         - min(right_start, middle)
         - counts[..job].sum(((on_left, on_right)) => on_left + on_right)
 
-    prove divides_stretch(cut, readings, left_done, left_size, on_left)
-      and left_done + left_size <= right_start
-    prove divides_stretch(cut, readings, right_done, right_size, on_right)
     misplaced.add(job * left_size, left_size, on_left)
     misplaced.add(right_start + job * right_size, right_size, on_right)
   }
@@ -140,11 +117,7 @@ inline fn partition_chunks<T: Plain + Ordered>(
   var counts = List.filled(jobs, (0, 0))
   readings.edit_split(right_start, (edit left, edit right) => {
     parallel.each_index(jobs, job => {
-      invariant counts.size == jobs
       invariant is_permutation(left + right, old readings)
-      invariant left.size == right_start and right.size == old readings.size - right_start
-      invariant every k in 0..job { divides_chunk(cut, left, k, left_size, counts[k].0) }
-      invariant every k in 0..job { divides_chunk(cut, right, k, right_size, counts[k].1) }
 
       spec (was_left, was_right) = (left, right)
       counts[job] = serial.partition_pair(
@@ -163,13 +136,9 @@ inline fn partition_chunks<T: Plain + Ordered>(
         job * right_size,
         right_size,
       )
-      prove every k in 0..job {
-        (k + 1) * left_size <= job * left_size and (k + 1) * right_size <= job * right_size
-      }
     })
   })
 
-  prove every k in 0..jobs { (k + 1) * left_size <= right_start }
   counts
 }
 
@@ -209,7 +178,6 @@ simd fn Misplaced.swap<T: Plain + Ordered>(edit self, edit readings: [T], cut: P
 
   while @large.pop() is some(low) and @small.pop() is some(high) {
     invariant @middle == old @middle and @describes(readings, cut)
-    invariant is_permutation(readings, old readings)
 
     prove every at in 0..readings.size {
       cover(@large, at) + Int(low.start <= at < low.end)
@@ -222,7 +190,6 @@ simd fn Misplaced.swap<T: Plain + Ordered>(edit self, edit readings: [T], cut: P
       not cut.is_above(readings[at]) and cover(@large, at) == 0
     }
 
-    prove every at in high.start..high.end { cut.is_above(readings[at]) and cover(@small, at) == 0 }
     count = min(low.end - low.start, high.end - high.start)
     spec was = readings
     swap_all(

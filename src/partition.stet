@@ -63,7 +63,6 @@ pub fn partition<T: Plain + Ordered>(edit readings: [T], cut: Cut<T>) -> Int {
     invariant is_permutation(readings, old readings)
     invariant every at in right - rank..right { not cut.is_above(readings[at]) }
     invariant every at in end_of_right..readings.size { not cut.is_above(readings[at]) }
-    invariant small.are_in(readings, right, end_of_right, cut, :right)
     invariant every at in 0..left { cut.is_above(readings[at]) }
     invariant lists(
       large.offsets,
@@ -81,18 +80,13 @@ pub fn partition<T: Plain + Ordered>(edit readings: [T], cut: Cut<T>) -> Int {
   for rank in 0..small.count {
     spec middle = right - large.count + rank
 
-    invariant is_permutation(readings, old readings)
-    invariant every at in 0..middle { cut.is_above(readings[at]) }
     invariant every at in middle..readings.size {
       cut.is_above(readings[at])
         == is_listed(small.offsets, small.first + rank, small.first + small.count, at - right)
     }
 
-    prove large.count == 0 and small.offsets[small.first + rank] >= rank by {
-      rise_by_one(small.offsets, small.first, small.first + rank)
-    }
+    prove large.count == 0 and small.offsets[small.first + rank] >= rank
 
-    prove cut.is_above(readings[right + small.offsets[small.first + rank]])
     readings.swap(right + small.offsets[small.first + rank], right + rank)
   }
 
@@ -115,7 +109,6 @@ pub fn partition_pair<T: Plain + Ordered>(
   var large = Strays {}, small = Strays {}
   while settled + block_size <= left.size and unsettled >= block_size {
     invariant is_permutation(left + right, old left + old right)
-    invariant 0 <= settled <= left.size and 0 <= unsettled <= right.size
     invariant every at in 0..settled { cut.is_above(left[at]) }
     invariant every at in unsettled..right.size { not cut.is_above(right[at]) }
     invariant large.count == 0 or large.are_in(left, settled, settled + block_size, cut, :left)
@@ -174,11 +167,7 @@ inline fn swap_strays<T: Plain>(
       swap(edit left[on_left[pair]], edit right[on_right[pair]])
     }
   } else {
-    for pair in 0..count {
-      invariant have_swapped(left, right, old left, old right, large, small, pair)
-
-      swap(edit left[on_left[pair]], edit right[on_right[pair]])
-    }
+    for pair in 0..count { swap(edit left[on_left[pair]], edit right[on_right[pair]]) }
   }
 
   (large.first, large.count) = (large.first + count, large.count - count)
@@ -276,17 +265,6 @@ inline fn list_strays<T: Plain>(
   }
 
   for at in block.size / row_size * row_size..block.size {
-    invariant count <= at
-    invariant lists(
-      offsets,
-      0,
-      count,
-      readings,
-      start,
-      start + at,
-      reading => is_small(reading) == (side is :right),
-    )
-
     offsets[count] = u8(at)
     count += Int(is_small(block[at]) == (side is :right))
   }

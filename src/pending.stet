@@ -61,7 +61,6 @@ internal inline fn Pending.record(edit self, step: Step<T>) {
         (old self).net(value)
       }
   } by {
-    unfold replay(@log, 0, @log.size, value, @counted(value))
     tallies.replay_is_copied(@log, 0, old @log, 0, @log.size - 1, value, @counted(value))
   }
 
@@ -89,14 +88,11 @@ internal fn Pending.count_log(edit self) {
   @reach_up_to(@log[@log.size - 1].value)
   spec was = @blocks
   var jobs = @hand_out_blocks()
-  spec handed_out = jobs
   run_all(edit jobs, @log, proof_only(was), proof_only(@last_values))
-  prove every b in 0..was.size { has_job(jobs, 0, b) or not has_job(handed_out, 0, b) }
 
   is_any_large = jobs.any(job => job.tallies.values.size > max_block_size)
   spec done = jobs
   for number, job in take jobs {
-    invariant @blocks.size == was.size
     invariant every b in 0..was.size {
       has_job(done, number, b) or has_steps(@blocks[b], was[b], b, @last_values, @log)
     }
@@ -120,8 +116,6 @@ fn sort<T: Plain + Ordered>(edit log: [Step<T>]) {
   }
 
   parallel.sort_with(edit log, (a, b) => a.comes_before(b))
-  proof permutation_all(log, old log, step => step.value == step.value)
-  prove log.sorted((a, b) => a.comes_before(b))
   prove every value: T {
     every net: Net {
       replay(log, 0, log.size, value, net) == replay(old log, 0, log.size, value, net)
@@ -161,17 +155,9 @@ inline fn run_all<T: Plain + Ordered>(
   }
 
   if log.size < min_parallel_steps {
-    for number, edit job in jobs {
-      invariant identical(jobs[number..], (old jobs)[number..])
-      invariant every j in 0..number {
-        jobs[j].block == (old jobs)[j].block and jobs[j].is_done(blocks, last_values, log)
-      }
-
-      job.run(log, blocks, last_values)
-    }
+    for edit job in jobs { job.run(log, blocks, last_values) }
   } else {
     jobs.parallel_each((number, edit job) => {
-      invariant identical(jobs[number..], (old jobs)[number..])
       invariant every j in 0..number {
         jobs[j].block == (old jobs)[j].block and jobs[j].is_done(blocks, last_values, log)
       }
@@ -202,8 +188,6 @@ fn Job.run(
     tallies.replay_continues(log, 0, @start, @end, value, net)
     tallies.replay_continues(log, 0, @end, log.size, value, net)
   }
-
-  proof unfold has_steps(@tallies, blocks[@block], @block, last_values, log)
 }
 
 // Takes out each block that the log has steps for.
@@ -224,7 +208,6 @@ fn Pending.hand_out_blocks(edit self) -> List<Job<T>> {
       (next_block > 0 and @log[i].value <= @last_values[next_block - 1]) == (i < start)
     }
 
-    invariant every job in jobs { job.is_ready(was, @last_values, @log) }
     invariant every b in next_block..was.size { identical(@blocks[b], was[b]) }
     invariant every b in 0..next_block {
       has_job(jobs, 0, b)
@@ -241,18 +224,9 @@ fn Pending.hand_out_blocks(edit self) -> List<Job<T>> {
       end += 1
     }
 
-    spec earlier = jobs
     jobs.push(Job { block, tallies: replace(edit @blocks[block], Tallies.new()), start, end })
-    prove jobs[earlier.size].block == block
-      and every j in 0..earlier.size { jobs[j].block == earlier[j].block }
     start = end
     spec next_block = block + 1
-  }
-
-  prove every b in 0..was.size {
-    has_job(jobs, 0, b) or has_steps(@blocks[b], was[b], b, @last_values, @log)
-  } by {
-    unfold has_steps(@blocks[b], was[b], b, @last_values, @log)
   }
 
   jobs
@@ -273,7 +247,6 @@ fn Pending.split_large_blocks(edit self) {
     invariant every value: T { @counted(value) == total_in(was, 0, number, value) }
 
     spec before = @blocks
-    proof tallies.total_grows(was, 0, number)
     if block.values.size > max_block_size {
       parts = block.split(max_block_size / 2)
       spec added = parts
@@ -311,7 +284,6 @@ internal fn Pending.copy_range(self, range: Range<T>) -> List<Entry<T, Change>> 
   var changes = List<Entry<T, Change>>()
   changes.reserve_exact(@blocks[first..end].sum(block => block.values.size))
   for block in first..end {
-    invariant are_changes_in(changes, range)
     invariant every change in changes { block > 0 and change.key <= @last_values[block - 1] }
     invariant every value: T {
       if range.has(value) {
@@ -319,7 +291,6 @@ internal fn Pending.copy_range(self, range: Range<T>) -> List<Entry<T, Change>> 
       }
     }
 
-    proof tallies.total_grows(@blocks, 0, block)
     @blocks[block].copy_range(range, edit changes)
   }
 
@@ -337,7 +308,6 @@ internal fn Pending.remove_range(edit self, range: Range<T>) {
 
   (first, end) = @blocks_for(range)
   for block in first..end {
-    invariant @blocks.size == was.size and are_blocks(@blocks, @last_values)
     invariant every b in block..was.size { identical(@blocks[b], was[b]) }
     invariant every b in 0..block { @blocks[b].has_none_in(range) }
     invariant every b in first + 1..min(block, end - 1) { @blocks[b].values.size == 0 }
@@ -353,7 +323,6 @@ internal fn Pending.remove_range(edit self, range: Range<T>) {
       totals_agree(@blocks, before, was.size, value)
     }
 
-    prove are_blocks(@blocks, @last_values)
     @note_last_value(block)
   }
 
@@ -384,9 +353,6 @@ inline fn Pending.remove_empty_blocks(edit self, first: Int, end: Int) {
   if first >= end { return }
   @blocks.remove_range(first, end)
   @last_values.remove_range(first, end)
-  prove every b in 0..@blocks.size { is_block(@blocks[b], @last_values, b) } by {
-    prove is_block(@blocks[b], old @last_values, if b < first { b } else { b + end - first })
-  }
 
   proof {
     tallies.totals_add_up(was, 0, first, end)

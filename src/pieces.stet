@@ -63,9 +63,6 @@ internal fn Pieces.new(
     seed,
   }
 
-  proof counting.in_whole(array.slots)
-  proof counting.members(array.slots, 0, array.slots.size)
-  proof total_grows(array.pieces(), 0, 0)
   array
 }
 
@@ -90,7 +87,6 @@ pub fn Pieces.readings(self, span: Span) -> [T] {
       (first, last) = (@boundaries.rank(span.first), @boundaries.rank(span.last))
       span_is_range(self, span, range)
       packed_pieces_add_up(@slots, @cuts(), @pieces(), first, last)
-      counting.in_slice(@slots, @pieces()[first].start, @pieces()[last].end)
     }
   }
 
@@ -131,10 +127,8 @@ inline fn Pieces.split_at_bounds(edit self, low: Located<T>?, high: Located<T>?)
     is_high_first = sample.is_mostly_above(bound.cut)
   }
 
-  prove @refines(old self) and @has_split_only(old self, low?.cut, high?.cut)
   (first, second) = if is_high_first { (high, low) } else { (low, high) }
   if first is some(bound) { @split(@place_of(bound), bound.cut) }
-  prove @refines(old self) and @has_split_only(old self, low?.cut, high?.cut)
   if second is some(bound) { @split(@place_of(bound), bound.cut) }
 }
 
@@ -168,11 +162,7 @@ inline fn Pieces.place_of(self, bound: Located<T>) -> Place {
   proved require are_rising(@cuts())
   claim @boundaries.is_at(result, position(@cuts(), bound.cut))
 
-  proof boundaries_are_in_order(@boundaries.entries())
-  proof position_is_between(@cuts(), bound.cut)
   at = @boundaries.seek_again(bound.cut, bound.found_at)
-  spec lower = min(@boundaries.rank(at), position(@cuts(), bound.cut))
-  prove lower == @cuts().size or identical(@cuts()[lower], @boundaries.entries()[lower].key)
   at
 }
 
@@ -187,7 +177,6 @@ fn Pieces.span_between(edit self, low: Located<T>?, high: Located<T>?) -> Span? 
     not (old self).has_bounds(range)
   }
 
-  proof same_is_valid(self, self)
   var span = @whole()
   if low is some(bound) { span.first = @boundaries.next(try @find_boundary(bound)) }
   if high is some(bound) { span.last = try @find_boundary(bound) }
@@ -205,11 +194,9 @@ fn Pieces.find_boundary(edit self, bound: Located<T>) -> Place? {
   }
 
   at = @place_of(bound)
-  proof position_is_between(@cuts(), bound.cut)
   proof same_is_valid(self, self)
   if @boundary(at) != bound.cut { return none }
   @set_piece(at, Piece { ..@piece(at), last_used: @splits })
-  proof same_is_valid(self, old self)
   at
 }
 
@@ -220,10 +207,6 @@ fn Pieces.split_at_random_toward(edit self, bound: Located<T>) -> Sample<T>? {
   claim @refines(old self) and @has_split_only(old self, bound.cut, none) and @room_in_table() >= 2
 
   loop {
-    invariant @refines(old self)
-      and @has_split_only(old self, bound.cut, none)
-      and @room_in_table() >= 2
-
     at = @place_of(bound)
     Piece { start, end, .. } = @piece(at)
     if end - start <= small_piece_size or @boundary(at) == bound.cut { return none }
@@ -264,7 +247,6 @@ fn Pieces.split(edit self, at: Place, cut: Cut<T>) {
     inserted_cut_rises(@cuts(), was.cuts(), rank)
     splitting_keeps_layout(@slots, @cuts(), @pieces(), was.slots, was.cuts(), was.pieces(), rank)
     splitting_refines(@cuts(), @pieces(), was.cuts(), was.pieces(), rank)
-    prove every slot in start..end { is_around(was.cuts(), was.pieces(), cut, slot) }
   }
 }
 
@@ -279,9 +261,6 @@ fn Pieces.range_of(self, span: Span) -> Range<T> {
   }
 
   lowest = @boundaries.start()
-  proof if @boundaries.has_span(span) {
-    tables.places_are_in_order(@boundaries, span.first, lowest)
-  }
 
   low = if span.first == lowest { none } else { @boundary(@boundaries.previous(span.first)) }
   Range { low, high: @boundary(span.last) }

@@ -29,10 +29,8 @@ internal inline fn Deletions.set_to(edit self, changes: [Entry<T, Change>]) {
 
   @clear()
   for number, change in changes {
-    invariant @is_valid() and (number == changes.size or @can_add(changes[number].key))
     invariant every value: T { @wanted(value) == net_in(changes, 0, number, value).deletes }
 
-    proof tallies.net_grows(changes, 0, number)
     @add(change.key, change.value.deletes)
   }
 }
@@ -63,9 +61,6 @@ fn Deletions.add(edit self, value: T, copies: Size) {
     @values.push(value)
     @copies.push(copies)
   }
-
-  proof wanted_is_listed(old self)
-  proof wanted_is_listed(self)
 }
 
 // Moves the survivors to the front of the slice, and returns how many there are. The copies that
@@ -79,7 +74,6 @@ internal fn Deletions.remove_from(edit self, edit readings: [T]) -> Int {
       and @wanted(value) == max(wanted - found, 0)
   }
 
-  proof wanted_is_listed(self)
   if @total == 0 { readings.size } else { @remove_by_blocks(edit readings) }
 }
 
@@ -94,9 +88,7 @@ simd fn Deletions.remove_by_blocks(edit self, edit readings: [T]) -> Int {
   }
 
   var survivors = readings.size, end = readings.size
-  proof wanted_is_listed(self)
   while end > 0 and @total > 0 {
-    invariant @is_valid() and 0 <= end <= survivors <= readings.size
     invariant identical(readings[..end], (old readings)[..end])
     invariant every value: T {
       (found, wanted) =
@@ -110,7 +102,6 @@ simd fn Deletions.remove_by_blocks(edit self, edit readings: [T]) -> Int {
     proof {
       counting.add_up(old readings, start, end, readings.size)
       counting.add_up(readings, start, end, survivors)
-      counting.copied(readings, start, old readings, start, end - start)
       counting.copied(readings, start, readings[start..end], 0, end - start)
     }
 
@@ -120,10 +111,8 @@ simd fn Deletions.remove_by_blocks(edit self, edit readings: [T]) -> Int {
   }
 
   proof {
-    wanted_is_listed(self)
     counting.add_up(old readings, 0, end, readings.size)
     counting.add_up(readings, 0, end, survivors)
-    counting.copied(readings, 0, old readings, 0, end)
   }
 
   survivors
@@ -172,13 +161,10 @@ inline fn remove_marked<T: Plain + Ordered>(
     } by {
       same_are_marked(block, was_doomed, top, block, was_doomed, lane + 1, value)
       same_are_marked(block, was_doomed, lane, block, doomed, lane, value)
-      unfold marked(block, was_doomed, lane + 1, value)
     }
 
     spec top = lane
   }
-
-  proof none_are_marked(block, top)
 }
 
 inline fn take_highest_bit(edit mask: u64) -> Int {
@@ -207,11 +193,6 @@ inline fn Deletions.claim_copies(edit self, block: [T]) -> u64 {
   padded[..block.size].copy_from(block)
   doomed = @claim_by_trying(padded, block.size)
   proof counting.copied(padded, 0, block, 0, block.size)
-  prove every value: T {
-    marked(padded, doomed, block.size, value) == marked(block, doomed, block.size, value)
-  } by {
-    same_are_marked(padded, doomed, block.size, block, doomed, block.size, value)
-  }
 
   doomed
 }
@@ -231,12 +212,9 @@ inline fn Deletions.claim_by_trying(edit self, block: [T], size: Int) -> u64 {
   f = rows.load(block, 5 * row_size)
   g = rows.load(block, 6 * row_size)
   h = rows.load(block, 7 * row_size)
-  prove are_rows_of(a, b, c, d, block, 0) and are_rows_of(e, f, g, h, block, 32)
   var doomed: u64 = 0
   spec was = old self
-  proof none_are_marked(block, size)
   proof wanted_is_listed(was)
-  proof zero_has_no_bits()
   for at in reverse 0..@values.size {
     invariant @is_valid() and at <= @values.size <= was.values.size
     invariant identical(@values[..at], was.values[..at]) and @copies[..at] == was.copies[..at]
@@ -261,7 +239,6 @@ inline fn Deletions.claim_by_trying(edit self, block: [T], size: Int) -> u64 {
     value = @values[at]
     proof one_is_tried(was.values, at)
     if not (has_value(a, b, c, d, value) | has_value(e, f, g, h, value)) {
-      prove every lane in 0..size { block[lane] != value }
       proof counting.members(block, 0, size)
       continue
     }
@@ -300,8 +277,6 @@ inline fn Deletions.count_as_gone(edit self, at: Int, count: Int) {
 
   @total -= count
   @copies[at] -= count
-  proof wanted_is_listed(old self)
-  proof wanted_is_listed(self)
 }
 
 // Drops a value that has no copies left to go. That leaves the others out of order.
@@ -313,11 +288,6 @@ inline fn Deletions.forget(edit self, at: Int) {
 
   @values.swap_remove(at)
   @copies.swap_remove(at)
-  proof wanted_is_listed(old self)
-  proof wanted_is_listed(self)
-  prove every i in 0..old @values.size {
-    i == at or identical((old @values)[i], @values[if i == @values.size { at } else { i }])
-  }
 }
 
 // The first `size` bits of two masks of 32, one after the other.
@@ -342,7 +312,6 @@ inline fn at_most(mask: u64, count: Int) -> u64 {
     invariant rest & mask == rest
       and min(mask.count_ones(), count) <= rest.count_ones() <= mask.count_ones()
 
-    proof lowest_bit_is_cleared(rest)
     rest &= rest - 1
   }
 
@@ -394,23 +363,17 @@ simd fn Deletions.claim_by_searching(edit self, block: [T]) -> u64 {
   var padded = [block[0]; lanes], nearest = [0; lanes], doomed: u64 = 0
   padded[..block.size].copy_from(block)
   find_nearest(@values, padded, edit nearest)
-  proof none_are_marked(block, 0)
-  proof zero_has_no_bits()
-  proof wanted_is_listed(self)
   for lane, reading in block {
     invariant identical(@values, old @values) and @has_claimed(old self, block, lane, doomed)
 
     at = nearest[lane]
     spec was_doomed = doomed
-    proof wanted_is_listed(self)
     is_doomed = @values[at] == reading and @copies[at] > 0
-    prove is_doomed == (@wanted(reading) > 0)
     if is_doomed {
       @count_as_gone(at, 1)
       doomed |= 1 << lane
     }
 
-    proof set_bit_if(was_doomed, lane, is_doomed)
     proof counting.add_up(block, 0, lane, lane + 1)
     proof counting.one_slot(block, lane)
     prove every value: T {
@@ -418,7 +381,6 @@ simd fn Deletions.claim_by_searching(edit self, block: [T]) -> u64 {
         == marked(block, was_doomed, lane, value) + Int(is_doomed and reading == value)
     } by {
       same_are_marked(block, doomed, lane, block, was_doomed, lane, value)
-      unfold marked(block, doomed, lane + 1, value)
     }
   }
 
@@ -437,19 +399,8 @@ inline fn find_nearest<T: Plain + Ordered>(
 
   var candidates = values.size
   while candidates > 1 {
-    invariant every lane in 0..lanes { is_among(values, block[lane], nearest[lane], candidates) }
-
     half = candidates / 2
     for lane in 0..lanes {
-      invariant every other in 0..lanes {
-        is_among(
-          values,
-          block[other],
-          nearest[other],
-          if other < lane { candidates - half } else { candidates },
-        )
-      }
-
       nearest[lane] += half * Int(values[nearest[lane] + half] <= block[lane])
     }
 

@@ -16,13 +16,7 @@ pub fn draw<T: Plain + Ordered>(readings: [T], edit rng: Rng) -> Sample<T> {
   claim readings.has(result.median)
 
   var drawn = [readings[0]; sample_size]
-  for edit reading in drawn {
-    invariant every value in drawn {
-      any other in readings { identical(value, other) }
-    }
-
-    reading = readings[rng.below(readings.size)]
-  }
+  for edit reading in drawn { reading = readings[rng.below(readings.size)] }
 
   drawn.sort()
   Sample { least: drawn[0], median: drawn[sample_size / 2], greatest: drawn[sample_size - 1] }

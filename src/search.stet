@@ -10,7 +10,6 @@ pub inline fn count_below<T: Plain>(items: [T], is_below: fn(T) -> Bool) -> Int 
   if items.is_empty() { return 0 }
   var first = 0, candidates = items.size
   while candidates > 1 {
-    invariant 0 <= first and 1 <= candidates and first + candidates <= items.size
     invariant if are_below_first(items, is_below) {
       (first == 0 or is_below(items[first]))
         and every i in first + candidates..items.size { not is_below(items[i]) }

@@ -45,8 +45,6 @@ pub fn Table.new() -> Table<K, V> {
 pub fn Table.start(self) -> Place {
   claim @is_at(result, 0)
 
-  proof flat_of_few(@blocks)
-  proof place_is_at(self, Place { block: 0, index: 0 })
   Place { block: 0, index: 0 }
 }
 
@@ -54,7 +52,6 @@ pub fn Table.start(self) -> Place {
 pub fn Table.end(self) -> Place {
   claim @has_place(result) and @rank(result) == @size
 
-  proof flat_of_few(@blocks)
   Place { block: @blocks.size, index: 0 }
 }
 
@@ -68,7 +65,6 @@ pub fn Table.is_current(self, at: Place) -> Bool {
 pub fn Table.next(self, at: Place) -> Place {
   claim if @has_place(at) { @is_at(result, @rank(at) + 1) }
 
-  proof flat_of_few(@blocks)
   proof if 0 <= at.block < @blocks.size { block_is_at(@blocks, at.block) }
   proof if 0 < at.block + 1 < @blocks.size { block_is_at(@blocks, at.block + 1) }
   if at.index + 1 < @blocks[at.block].size { return Place { ..at, index: at.index + 1 } }
@@ -101,8 +97,6 @@ pub inline fn Table.seek_past(self, is_below: fn(K) -> Bool) -> Place {
   prove every b in 0..@blocks.size {
     0 < start_of(@blocks, b + 1) <= @size
       and identical(@last_keys[b], @entries()[start_of(@blocks, b + 1) - 1].key)
-  } by {
-    block_is_at(@blocks, b)
   }
 
   prove every c in 0..@blocks.size {
@@ -118,7 +112,6 @@ pub inline fn Table.seek_past(self, is_below: fn(K) -> Bool) -> Place {
   block = @seek_block(is_below)
   proof flat_of_few(@blocks)
   proof if block < @blocks.size { block_is_at(@blocks, block) }
-  proof if block > 0 { block_is_at(@blocks, block - 1) }
   @seek_in_block(block, is_below)
 }
 
@@ -144,7 +137,6 @@ pub fn Table.seek_again(self, key: K, stale: Place) -> Place {
 
   var block = stale.block, index = stale.index
   if block > 0 and key <= @last_keys[block - 1] { return @seek(key) }  // It was at the end.
-  proof if 0 < block <= @blocks.size { block_is_at(@blocks, block - 1) }
   while block < @blocks.size and @last_keys[block] < key {
     invariant block <= @blocks.size
     invariant if are_in_order(@entries()) and key == key {
@@ -193,7 +185,6 @@ pub fn Table.set_value(edit self, at: Place, value: V) {
 
   @blocks[at.block][at.index].value = value
   proof block_is_replaced(@blocks, old @blocks, at.block)
-  proof block_is_at(old @blocks, at.block)
   proof places_are_same(self, old self)
 }
 
@@ -204,7 +195,6 @@ pub fn Table.insert(edit self, at: Place, key: K, value: V) {
   require @is_current(at)
   claim identical(@entries(), was[..rank] + [Entry { key, value }] + was[rank..])
 
-  proof place_is_at(self, at)
   if at == @end() { return @push(Entry { key, value }) }
   @blocks[at.block].insert(at.index, Entry { key, value })
   proof block_is_replaced(@blocks, old @blocks, at.block)
@@ -243,7 +233,6 @@ fn Table.split_if_large(edit self, block: Int) {
   proof blocks_are_replaced(@blocks, old @blocks, block, block + 1, block + 2)
   proof flat_of_few(@blocks[block..block + 2])
   proof block_is_at(old @blocks, block)
-  prove identical(@blocks[block] + @blocks[block + 1], (old @blocks)[block])
 }
 
 // Removes the entries from `first` up to but not including `end`, and returns them in order.
@@ -258,7 +247,6 @@ pub fn Table.remove_range(edit self, first: Place, end: Place) -> List<Entry<K, 
   var removed = List<Entry<K, V>>()
   proof places_are_in_order(self, first, end)
   proof place_is_at(self, first)
-  proof place_is_at(self, end)
   if first == end { return removed }
   last_block = @previous(end).block
   spec blocks = old @blocks
@@ -277,16 +265,11 @@ pub fn Table.remove_range(edit self, first: Place, end: Place) -> List<Entry<K, 
       @blocks[b].size == 0 or identical(@last_keys[b], @blocks[b][@blocks[b].size - 1].key)
     }
 
-    proof block_is_at(blocks, block)
     proof if block > first.block { blocks_are_at(blocks, first.block + 1, block) }
     proof if block < end.block { blocks_are_at(blocks, block + 1, end.block) }
     edit entries = @blocks[block]
     low = if block == first.block { first.index } else { 0 }
     high = if block == end.block { end.index } else { entries.size }
-    prove identical(
-      entries[low..high],
-      was[start_of(blocks, block) + low..start_of(blocks, block) + high],
-    )
     removed.extend(entries[low..high])
     entries.remove_range(low, high)
     if entries.last() is some(last) { @last_keys[block] = last.key }
@@ -314,20 +297,14 @@ pub fn Table.keep_only(edit self, is_kept: [Bool]) {
   var number = 0
   @size = 0
   spec was = old @blocks
-  proof flat_of_few(was)
-  proof flat_of_few(was[..0])
   for block, entries in take @blocks.take() {
     invariant number == start_of(was, block) and @size == flat(@blocks).size
-    invariant identical(flat(@blocks), marked(flat(was), is_kept, number))
 
     proof block_is_at(was, block)
-    for index, entry in entries {
-      invariant number == start_of(was, block) + index and @size == flat(@blocks).size
+    for entry in entries {
       invariant identical(flat(@blocks), marked(flat(was), is_kept, number))
 
       number += 1
-      proof unfold marked(flat(was), is_kept, number)
-      prove identical(entry, flat(was)[number - 1])
       if not is_kept[number - 1] { continue }
       spec before = @blocks
       if @size % rebuilt_block_size == 0 {
@@ -335,16 +312,11 @@ pub fn Table.keep_only(edit self, is_kept: [Bool]) {
         @blocks[@blocks.size - 1].reserve_exact(max_block_size)
       }
 
-      prove identical(flat(@blocks), flat(before)) by {
-        flat_of_few(before)
-        flat_of_few(@blocks[before.size..])
-        blocks_are_replaced(@blocks, before, before.size, before.size, @blocks.size)
-      }
+      prove identical(flat(@blocks), flat(before))
 
       spec ready = @blocks
       @blocks[@blocks.size - 1].push(entry)
       prove identical(flat(@blocks), flat(ready) + [entry]) by {
-        flat_of_few(ready)
         block_is_at(ready, ready.size - 1)
         block_is_replaced(@blocks, ready, ready.size - 1)
       }
@@ -376,20 +348,15 @@ pub fn Table.divide(self, span: Span, max_parts: Int) -> List<Span> {
   claim result[0].first == span.first and result[result.size - 1].last == span.last
 
   proof place_is_at(self, span.first)
-  proof place_is_at(self, span.last)
   proof places_are_in_order(self, span.first, span.last)
   blocks = span.last.block - span.first.block
   count = (blocks / min_blocks_per_part).clamp(1, max_parts)
   var parts: List<Span> = [span]
   for number in 1..count {
     invariant parts.size == number and @has_parts(parts)
-    invariant parts[0].first == span.first and parts[number - 1].last == span.last
     invariant parts[number - 1].first.block == span.first.block + blocks * (number - 1) / count
 
-    proof shares_rise(blocks, number, count)
     first = Place { block: span.first.block + blocks * number / count, index: 0 }
-    prove @has_place(first)
-    proof place_is_at(self, first)
     proof places_are_in_order(self, parts[number - 1].first, first)
     proof places_are_in_order(self, first, span.last)
     parts[number - 1].last = @previous(first)

@@ -58,7 +58,6 @@ internal fn Tallies.apply(edit self, steps: [Step<T>]) -> Int {
   merged.values.reserve_exact(@values.size + steps.size)
   merged.tallies.reserve_exact(@values.size + steps.size)
   while step < steps.size {
-    invariant 0 <= at <= @values.size and 0 <= step <= steps.size and merged.is_in_order()
     invariant every i in 0..@values.size { is_reached(steps, step, @values[i]) == (i < at) }
     invariant every i in step..steps.size { not is_reached(steps, step, steps[i].value) }
     invariant every value in merged.values {
@@ -72,11 +71,7 @@ internal fn Tallies.apply(edit self, steps: [Step<T>]) -> Int {
 
     value = steps[step].value
     skipped = at
-    while at < @values.size and @values[at] < value {
-      invariant skipped <= at <= @values.size and every i in 0..at { @values[i] < value }
-
-      at += 1
-    }
+    while at < @values.size and @values[at] < value { at += 1 }
 
     merged.extend(self, skipped, at)
     prove merged.is_in_order() and every other in merged.values { other < value }
@@ -95,18 +90,11 @@ internal fn Tallies.apply(edit self, steps: [Step<T>]) -> Int {
       merged.net(other) == replay(steps, 0, step, other, net_in(@list(), 0, at, other))
     } by {
       replay_continues(steps, 0, first_step, step, other, net_in(@list(), 0, at, other))
-      cases other == value, is_reached(steps, first_step, other)
     }
   }
 
   merged.extend(self, at, @values.size)
   proof nets_add_up(@list(), 0, at, @values.size)
-  prove every value: T {
-    merged.net(value) == replay(steps, 0, steps.size, value, @net(value))
-  } by {
-    unfold @net(value)
-    cases is_reached(steps, steps.size, value)
-  }
 
   self = merged
   added
@@ -123,12 +111,6 @@ inline fn Tallies.add_up(self, edit at: Int, value: T) -> Change {
 
   var change = Change {}
   while @values.get(at) == value {
-    invariant old at <= at <= @values.size and every i in old at..at { @values[i] == value }
-    invariant every other: T {
-      other != value or net_in(@list(), old at, at, other) == change.net()
-    }
-
-    proof net_grows(@list(), old at, at)
     change.deletes += @tallies[at].deletes
     change.inserts += @tallies[at].inserts
     at += 1
@@ -152,18 +134,8 @@ inline fn Change.take_steps<T: Plain + Ordered>(
   }
 
   while at < steps.size and steps[at].value == value {
-    invariant old at <= at <= steps.size and every i in old at..at { steps[i].value == value }
-    invariant every other: T {
-      other != value or @net() == replay(steps, old at, at, other, (old self).net())
-    }
-
     if steps[at].is_insert { @insert() } else { @delete() }
     at += 1
-    prove every other: T {
-      other != value or @net() == replay(steps, old at, at, other, (old self).net())
-    } by {
-      unfold replay(steps, old at, at, other, (old self).net())
-    }
   }
 }
 
@@ -188,9 +160,6 @@ inline fn Tallies.push(edit self, value: T, change: Change) {
   var deletes = change.deletes, inserts = change.inserts
   loop {
     invariant @values.size == @tallies.size
-    invariant (old @values).size <= @values.size
-      and identical(@values[..(old @values).size], old @values)
-    invariant every i in (old @values).size..@values.size { identical(@values[i], value) }
     invariant every other: T {
       @net(other) == (old self).net(other).plus(
         if value == other {
@@ -226,7 +195,6 @@ internal fn Tallies.split(self, size: Int) -> List<Tallies<T>> {
 
   var parts = List<Tallies<T>>(), start = 0
   while start < @values.size {
-    invariant 0 <= start <= @values.size and are_apart(parts)
     invariant every part in parts {
       every value in part.values {
         @values.has(value) and (start == @values.size or value < @values[start])
@@ -238,18 +206,13 @@ internal fn Tallies.split(self, size: Int) -> List<Tallies<T>> {
     }
 
     var end = if start + 2 * size > @values.size { @values.size } else { start + size }
-    while @values.get(end) == @values[end - 1] {
-      invariant start < end <= @values.size
-
-      end += 1
-    }
+    while @values.get(end) == @values[end - 1] { end += 1 }
 
     var part = Tallies<T>.new()
     part.extend(self, start, end)
     spec before = parts
     parts.push(part)
     proof totals_are_copied(parts, 0, before, 0, before.size)
-    proof total_grows(parts, 0, before.size)
     proof nets_add_up(@list(), 0, start, end)
     start = end
   }
@@ -279,13 +242,10 @@ internal fn Tallies.copy_range(self, range: Range<T>, edit changes: List<Entry<T
 
   (start, end) = @find(range)
   for at in start..end {
-    invariant identical(changes, old changes + @list()[start..at])
-
     Tally { deletes, inserts } = @tallies[at]
     changes.push(Entry { key: @values[at], value: Change { deletes, inserts } })
   }
 
-  prove every i in earlier..changes.size { identical(changes[i].key, @values[i - earlier + start]) }
   proof nets_are_appended(changes, old changes, @list(), start, end)
   proof nets_add_up(@list(), 0, start, end)
   proof nets_add_up(@list(), 0, end, @values.size)

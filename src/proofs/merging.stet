@@ -28,11 +28,6 @@ proof fn span_is_range<T: Plain + Ordered>(array: Pieces<T>, span: Span, range: 
   claim every value: T {
     range.has(value) == (first <= owner(array.cuts(), value) <= last)
   }
-
-  range_has_owned(array.cuts(), first, last)
-  unfold are_rising(array.cuts())
-  if range.low is some(cut) { position_is_between(array.cuts(), cut) }
-  if range.high is some(cut) { position_is_between(array.cuts(), cut) }
 }
 
 // Whether some pieces have no gaps between them.
@@ -49,7 +44,6 @@ proof fn total_is_within(pieces: [Piece], first: Int, end: Int, slots: Int) {
     == (total_size(pieces, first, end) == pieces[end - 1].end - pieces[first].start)
   decreases end
 
-  total_grows(pieces, first, end - 1)
   if first < end - 1 { total_is_within(pieces, first, end - 1, slots) }
 }
 
@@ -70,10 +64,7 @@ proof fn packed_pieces_add_up<T: Plain + Ordered>(
 
   decreases last
 
-  if first < last {
-    packed_pieces_add_up(slots, cuts, pieces, first, last - 1)
-    counting.add_up(slots, pieces[first].start, pieces[last].start, pieces[last].end)
-  }
+  if first < last { packed_pieces_add_up(slots, cuts, pieces, first, last - 1) }
 }
 
 spec fn are_sorted<T: Plain + Ordered>(readings: [T]) -> Bool {
@@ -100,14 +91,6 @@ proof fn stretch_has_range<T: Plain + Ordered>(
   }
 
   claim every value: T { value == value or copies(readings, value) == 0 }
-
-  counting.in_slice(readings, start, end)
-  counting.in_whole(readings)
-  counting.add_up(readings, 0, start, end)
-  counting.add_up(readings, 0, end, readings.size)
-  counting.members(readings, 0, start)
-  counting.members(readings, start, end)
-  counting.members(readings, end, readings.size)
 }
 
 proof fn stretch_has_changes<T: Plain + Ordered>(
@@ -318,16 +301,6 @@ proof fn part_is_planned_in_whole<T: Plain + Ordered>(
       plan.planned(now, piece - first, value)
         == incoming.merged(piece, holds(was, pieces, piece, value), value)
     }
-  } by {
-    unfold is_part_planned(plan, now[low..high], was[low..high], pieces, first, end, incoming)
-    (start, kept) = (pieces[piece].start, plan.moves[piece - first].kept)
-    counting.copied(now[low..high], start - low, now, start, kept)
-    counting.copied(was[low..high], start - low, was, start, pieces[piece].end - start)
-  }
-
-  unfold is_part_planned(plan, now[low..high], was[low..high], pieces, first, end, incoming)
-  prove every at in pieces[end - 1].end..high { identical(now[at], was[at]) } by {
-    prove identical(now[low..high][at - low], was[low..high][at - low])
   }
 }
 
@@ -354,20 +327,10 @@ proof fn plans_are_kept<T: Plain + Ordered>(
     every value: T {
       planned(plans, ranks, slots, piece, value) == planned(plans, ranks, old_slots, piece, value)
     }
-  } by {
-    counting.kept_outside(slots, old_slots, old_pieces[end - 1].end, slots.size)
-    k = part_of(ranks, piece)
-    prove is_plan_for(plans[k], old_pieces, ranks[k], ranks[k + 1], old_slots.size)
-    move = plans[k].moves[piece - ranks[k]]
-    prove move.start + move.kept <= old_pieces[piece].end <= old_pieces[end - 1].end
-    unfold planned(plans, ranks, slots, piece, value)
-    unfold planned(plans, ranks, old_slots, piece, value)
   }
 
   prove every k in 0..plans.size {
     is_plan_for(plans[k], pieces, ranks[k], ranks[k + 1], slots.size)
-  } by {
-    totals_are_copied(pieces, ranks[k], old_pieces, ranks[k], ranks[k + 1] - ranks[k])
   }
 }
 
@@ -390,12 +353,6 @@ proof fn plans_are_ready<T: Plain + Ordered>(
   require are_apart(pieces, ranks[0], ranks[plans.size], slots)
   require bounds.size == plans.size + 1, are_bounds_of(bounds, plans), bounds[0] >= 0
   claim moving.are_ready(plans, bounds, slots)
-
-  prove every k in 0..plans.size {
-    plans[k].moves.size > 0
-      and plans[k].old_start() == pieces[ranks[k]].start
-      and plans[k].old_end() <= pieces[ranks[k + 1] - 1].end
-  }
 }
 
 // Whether each piece has the slots that its plan gave it.
@@ -425,22 +382,6 @@ proof fn plan_fills<T: Plain + Ordered>(pieces: [Piece], plan: Plan<T>, first: I
   claim fill(pieces, first, first + plan.moves.size, start, start + plan.size)
 }
 
-proof fn fills_join(
-  pieces: [Piece],
-  first: Int,
-  middle: Int,
-  end: Int,
-  low: Int,
-  between: Int,
-  high: Int,
-) {
-  require fill(pieces, first, middle, low, between), fill(pieces, middle, end, between, high)
-  claim fill(pieces, first, end, low, high)
-
-  prove every i in first..middle { pieces[i].end <= between }
-  prove every i in middle..end { between <= pieces[i].start }
-}
-
 proof fn plans_fill<T: Plain + Ordered>(
   pieces: [Piece],
   plans: [Plan<T>],
@@ -456,18 +397,7 @@ proof fn plans_fill<T: Plain + Ordered>(
   claim fill(pieces, ranks[0], ranks[count], bounds[0], bounds[count])
   decreases count
 
-  if count > 1 {
-    plans_fill(pieces, plans, ranks, bounds, count - 1)
-    fills_join(
-      pieces,
-      ranks[0],
-      ranks[count - 1],
-      ranks[count],
-      bounds[0],
-      bounds[count - 1],
-      bounds[count],
-    )
-  }
+  if count > 1 { plans_fill(pieces, plans, ranks, bounds, count - 1) }
 }
 
 // Whether only the pieces from `first` up to `end` have changed, and only in which slots they have.
@@ -581,12 +511,6 @@ proof fn merge_keeps_layout<T: Plain + Ordered>(
       holds(now.slots, pieces, i, value) == holds(was.slots, was.pieces(), i, value)
     }
   }
-
-  prove every i in end..pieces.size {
-    every value: T {
-      holds(now.slots, pieces, i, value) == holds(cleared.slots, cleared.pieces(), i, value)
-    }
-  }
 }
 
 spec fn is_below<T: Plain + Ordered>(boundary: Cut<T>?, value: T) -> Bool {
@@ -611,8 +535,6 @@ proof fn setting_aside_clears<T: Plain + Ordered>(
   require was.can_clear(first), now.has_set_aside(was, first, end, limit)
   require end == was.pieces().size or was.pieces()[end].start >= limit
   claim now.has_cleared(was, first, limit)
-
-  prove are_apart(now.pieces(), first, now.pieces().size, now.slots.size)
 }
 
 proof fn rest_is_laid_out<T: Plain + Ordered>(
@@ -670,6 +592,4 @@ pub proof fn same_is_gathered<T: Plain + Ordered>(now: Pieces<T>, was: Pieces<T>
 pub proof fn has_no_nan<T: Plain + Ordered>(array: Pieces<T>) {
   require array.is_valid()
   claim every value: T { value == value or array.count(value) == 0 }
-
-  counting.only_numbers(keys_of(array.set_aside.entries()))
 }

@@ -189,33 +189,9 @@ proof fn spill_has_the_rest<T: Plain + Ordered>(
   }
 
   end = move.start + move.kept
-  prove plan.old_start() <= move.start and end <= plan.old_end()
   (first, second) = (min(max(low, move.start), end), min(max(high, move.start), end))
   counting.add_up(slots, move.start, first, end)
   counting.add_up(slots, first, second, end)
-  overlap_is_copied(move, spill.below, plan.old_start(), slots, move.start, first)
-  overlap_is_copied(move, slots[low..high], low, slots, first, second)
-  overlap_is_copied(move, spill.above, plan.old_end() - spill.above.size, slots, second, end)
-}
-
-proof fn overlap_is_copied<T: Plain + Ordered>(
-  move: Move,
-  part: [T],
-  origin: Int,
-  slots: [T],
-  start: Int,
-  end: Int,
-) {
-  require 0 <= origin,
-    origin + part.size <= slots.size,
-    identical(part, slots[origin..origin + part.size])
-  require move.size_within(origin, part.size) == end - start
-  require start == end or origin + move.start_within(origin, part.size) == start
-  claim every value: T {
-    move.copies_within(part, origin, value) == copies_in(slots, start, end, value)
-  }
-
-  counting.copied(part, move.start_within(origin, part.size), slots, start, end - start)
 }
 
 proof fn part_is_carried_out<T: Plain + Ordered>(
@@ -236,9 +212,6 @@ proof fn part_is_carried_out<T: Plain + Ordered>(
   }
 
   unfold plan.is_packed(now[low..high], was[low..high], low, start, spill)
-  prove every at in low..high {
-    identical(now[at], now[low..high][at - low]) and identical(was[at], was[low..high][at - low])
-  }
 
   prove every j in 0..plan.moves.size {
     every value: T {
@@ -246,14 +219,6 @@ proof fn part_is_carried_out<T: Plain + Ordered>(
     }
   } by {
     spill_has_the_rest(plan, spill, was, low, high, j)
-    prove plan.has_packed(j, now[low..high], was[low..high], low, start, spill)
-    counting.copied(
-      now[low..high],
-      start - low + plan.moves[j].offset,
-      now,
-      start + plan.moves[j].offset,
-      plan.moves[j].size,
-    )
   }
 }
 
@@ -300,6 +265,4 @@ pub proof fn piece_is_added<T: Plain + Ordered>(now: Plan<T>, was: Plan<T>, star
   claim every j in 0..count {
     every value: T { now.arrived(j, value) == was.arrived(j, value) }
   }
-
-  counting.kept_outside(now.arrivals, was.arrivals, 0, 0)
 }

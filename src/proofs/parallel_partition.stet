@@ -1,16 +1,6 @@
 // Terms and lemmas for the proof of the parallel partition.
 part of parallel_partition
 
-spec fn divides_chunk<T: Plain + Ordered>(
-  cut: Cut<T>,
-  readings: [T],
-  number: Int,
-  size: Int,
-  count: Int,
-) -> Bool {
-  divides_stretch(cut, readings, number * size, size, count)
-}
-
 spec fn divides_stretch<T: Plain + Ordered>(
   cut: Cut<T>,
   readings: [T],
@@ -78,14 +68,6 @@ proof fn chunks_reordered<T: Exact>(
   )
 
   claim is_permutation(left + right, was_left + was_right)
-
-  prove identical(left, left[..left_start] + left[left_start..left_end] + left[left_end..])
-  prove identical(was_left, left[..left_start] + was_left[left_start..left_end] + left[left_end..])
-  prove identical(right, right[..right_start] + right[right_start..right_end] + right[right_end..])
-  prove identical(
-    was_right,
-    right[..right_start] + was_right[right_start..right_end] + right[right_end..],
-  )
 }
 
 proof fn stretches_swapped<T: Exact>(now: [T], was: [T], low: Int, high: Int, count: Int) {
@@ -108,6 +90,5 @@ proof fn stretches_swapped<T: Exact>(now: [T], was: [T], low: Int, high: Int, co
   claim is_permutation(now, was)
 
   (first, between, last) = (was[..low], was[low + count..high], was[high + count..])
-  prove identical(was, first + was[low..low + count] + between + was[high..high + count] + last)
   prove identical(now, first + was[high..high + count] + between + was[low..low + count] + last)
 }

@@ -67,12 +67,6 @@ proof fn table_lists_bits(mask: u8) {
   claim every k in 0..row_size { byte_of(set_bits[mask], k) < row_size }
 }
 
-proof fn base_is_added(word: u64, row: Int, k: Int) {
-  require 0 <= row < 32, 0 <= k < row_size, byte_of(word, k) < row_size
-  claim byte_of(word | (u64(row * row_size) * one_in_each_byte), k)
-    == row * row_size + byte_of(word, k) by bits
-}
-
 proof fn word_lists_bits(mask: u8, row: Int, word: u64) {
   require 0 <= row < 32, word == set_bits[mask] | (u64(row * row_size) * one_in_each_byte)
   claim lists_bits(word, mask.count_ones(), mask, row * row_size)
@@ -80,8 +74,6 @@ proof fn word_lists_bits(mask: u8, row: Int, word: u64) {
   table_lists_bits(mask)
   prove every k in 0..row_size {
     byte_of(word, k) == row * row_size + byte_of(set_bits[mask], k)
-  } by {
-    base_is_added(set_bits[mask], row, k)
   }
 }
 
@@ -122,12 +114,4 @@ spec fn has_received<T: Plain>(
     and (every at in 0..now.size {
       identical(now[at], was[at]) or is_listed(own.offsets, own.first, own.first + count, at)
     })
-}
-
-proof fn rise_by_one(offsets: [u8; block_size], first: Int, last: Int) {
-  require first <= last, ascend(offsets, first, last + 1)
-  claim offsets[last] >= last - first
-  decreases last - first
-
-  if first < last { rise_by_one(offsets, first, last - 1) }
 }

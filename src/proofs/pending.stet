@@ -99,14 +99,7 @@ proof fn only_own_steps_count<T: Plain + Ordered>(
   if count > 0 {
     earlier = own_steps(steps[..count - 1], value)
     only_own_steps_count(steps, count - 1, value, net)
-    prove identical(steps[..count], steps[..count - 1] + [steps[count - 1]])
-    prove identical(
-      own,
-      if steps[count - 1].value == value { earlier + [steps[count - 1]] } else { earlier },
-    )
     tallies.replay_is_copied(own, 0, earlier, 0, earlier.size, value, net)
-    unfold replay(steps, 0, count, value, net)
-    unfold replay(own, 0, own.size, value, net)
   }
 }
 
@@ -127,10 +120,7 @@ proof fn sorting_keeps_turns<T: Plain + Ordered>(
   }
 
   prove own.sorted((a, b) => a.turn < b.turn)
-  permutation_sorted(own, own_before, (a, b) => a.turn < b.turn)
   only_own_steps_count(now, now.size, value, net)
-  only_own_steps_count(was, was.size, value, net)
-  prove identical(now[..now.size], now) and identical(was[..was.size], was)
 }
 
 // Whether the job has a block as it was, and just the steps that belong in it.
@@ -182,15 +172,6 @@ proof fn all_steps_are_counted<T: Plain + Ordered>(
       == replay(log, 0, log.size, value, total_in(was, 0, was.size, value))
   } by {
     only_home_counts(now, last_values, value)
-    only_home_counts(was, last_values, value)
-    block = home(last_values, value)
-    if block < was.size {
-      unfold has_steps(now[block], was[block], block, last_values, log)
-    }
-  }
-
-  prove every b in 0..was.size { is_block(now[b], last_values, b) } by {
-    unfold has_steps(now[b], was[b], b, last_values, log)
   }
 }
 
@@ -221,11 +202,7 @@ proof fn totals_agree<T: Plain + Ordered>(
   claim total_in(now, 0, count, value) == total_in(was, 0, count, value)
   decreases count
 
-  if count > 0 {
-    totals_agree(now, was, count - 1, value)
-    tallies.total_grows(now, 0, count - 1)
-    tallies.total_grows(was, 0, count - 1)
-  }
+  if count > 0 { totals_agree(now, was, count - 1, value) }
 }
 
 // Whether the changes are in order of value, and all are in the range.

@@ -30,13 +30,10 @@ pub proof fn boundaries_are_true<T: Plain + Ordered>(array: Pieces<T>) {
   claim array.has_true_boundaries()
 
   (cuts, pieces) = (array.cuts(), array.pieces())
-  owners_are_between(cuts)
-  prove every piece in 0..pieces.size { pieces[piece].end <= array.slots.size }
   prove every piece in 0..pieces.size {
     every slot in pieces[piece].start..pieces[piece].end { owner(cuts, array.slots[slot]) == piece }
   } by {
     counting.members(array.slots, pieces[piece].start, pieces[piece].end)
-    prove holds(array.slots, pieces, piece, array.slots[slot]) > 0
   }
 }
 
@@ -157,8 +154,6 @@ proof fn range_has_owned<T: Plain + Ordered>(cuts: [Cut<T>], first: Int, last: I
   claim every value: T {
     range_between(cuts, first, last).has(value) == (first <= owner(cuts, value) <= last)
   }
-
-  owners_are_between(cuts)
 }
 
 // How many boundaries are below a cut.
@@ -168,12 +163,6 @@ spec fn position<T: Plain + Ordered>(cuts: [Cut<T>], cut: Cut<T>) -> Int {
   claim 0 <= result <= cuts.size
 
   cuts.find_where(other => cut <= other) else cuts.size
-}
-
-proof fn position_is_between<T: Plain + Ordered>(cuts: [Cut<T>], cut: Cut<T>) {
-  require are_rising(cuts)
-  claim every i in 0..cuts.size { (cuts[i] < cut) == (i < position(cuts, cut)) }
-  claim cuts.has(cut) == (cuts.get(position(cuts, cut)) == cut)
 }
 
 spec fn is_around<T: Plain + Ordered>(
@@ -240,8 +229,6 @@ proof fn total_grows(pieces: [Piece], first: Int, at: Int) {
   require 0 <= first <= at < pieces.size
   claim total_size(pieces, first, at + 1)
     == total_size(pieces, first, at) + pieces[at].end - pieces[at].start
-
-  unfold total_size(pieces, first, at + 1)
 }
 
 proof fn totals_add_up(pieces: [Piece], first: Int, middle: Int, end: Int) {
@@ -250,11 +237,7 @@ proof fn totals_add_up(pieces: [Piece], first: Int, middle: Int, end: Int) {
     == total_size(pieces, first, middle) + total_size(pieces, middle, end)
   decreases end
 
-  if middle < end {
-    totals_add_up(pieces, first, middle, end - 1)
-    total_grows(pieces, first, end - 1)
-    total_grows(pieces, middle, end - 1)
-  }
+  if middle < end { totals_add_up(pieces, first, middle, end - 1) }
 }
 
 proof fn totals_are_copied(now: [Piece], to: Int, was: [Piece], from: Int, count: Int) {
@@ -266,11 +249,7 @@ proof fn totals_are_copied(now: [Piece], to: Int, was: [Piece], from: Int, count
   claim total_size(now, to, to + count) == total_size(was, from, from + count)
   decreases count
 
-  if count > 0 {
-    totals_are_copied(now, to, was, from, count - 1)
-    total_grows(now, to, to + count - 1)
-    total_grows(was, from, from + count - 1)
-  }
+  if count > 0 { totals_are_copied(now, to, was, from, count - 1) }
 }
 
 // Replacing the pieces in `first..end` changes the total by just what theirs does.
@@ -288,7 +267,6 @@ proof fn total_changes(now: [Piece], was: [Piece], first: Int, end: Int) {
   totals_add_up(now, 0, new_end, now.size)
   totals_add_up(was, 0, first, end)
   totals_add_up(was, 0, end, was.size)
-  totals_are_copied(now, 0, was, 0, first)
   totals_are_copied(now, new_end, was, end, was.size - end)
 }
 
@@ -298,8 +276,6 @@ proof fn same_is_valid<T: Plain + Ordered>(now: Pieces<T>, was: Pieces<T>) {
     now.stored == was.stored,
     now.max_boundaries == was.max_boundaries
   claim now.refines(was)
-
-  totals_are_copied(now.pieces(), 0, was.pieces(), 0, was.pieces().size)
 }
 
 // Whether `fine` is `coarse` with one more cut, at number `k`.
@@ -318,30 +294,13 @@ spec fn has_extra_piece(fine: [Piece], coarse: [Piece], k: Int) -> Bool {
     and every i in k + 2..fine.size { fine[i] == coarse[i - 1] }
 }
 
-proof fn coarse_cuts_rise<T: Plain + Ordered>(fine: [Cut<T>], coarse: [Cut<T>], k: Int) {
-  require has_extra_cut(fine, coarse, k), are_rising(fine)
-  claim are_rising(coarse)
-
-  prove every i in 0..coarse.size {
-    identical(coarse[i], fine[if i < k { i } else { i + 1 }])
-  }
-}
-
 proof fn owner_moves_up<T: Plain + Ordered>(fine: [Cut<T>], coarse: [Cut<T>], k: Int) {
   require has_extra_cut(fine, coarse, k), are_rising(fine), are_rising(coarse)
   claim every value: T {
     owner(fine, value) == owner(coarse, value) + Int(owner(fine, value) > k)
       and fine[k].is_above(value) == (owner(fine, value) <= k)
   } by {
-    owners_are_between(fine)
     owners_are_between(coarse)
-    at = owner(coarse, value)
-    prove at == coarse.size
-      or coarse[at].is_above(value) and fine[if at < k { at } else { at + 1 }].is_above(value)
-    prove at == 0
-      or not coarse[at - 1].is_above(value)
-        and not fine[if at - 1 < k { at - 1 } else { at }].is_above(value)
-    prove fine[k].is_above(value) == (owner(fine, value) <= k)
   }
 }
 
@@ -369,17 +328,6 @@ proof fn partition_divides_copies<T: Plain + Ordered>(
         copies_in(now, start, middle, value) == 0
       }
   }
-
-  counting.reordered(now[start..end], was[start..end])
-  counting.in_slice(now, start, end)
-  counting.in_slice(was, start, end)
-  counting.add_up(now, start, middle, end)
-  prove every at in start..end { cut.is_above(now[at]) == (at < middle) } by {
-    prove identical(now[at], now[start..end][at - start])
-  }
-
-  counting.members(now, start, middle)
-  counting.members(now, middle, end)
 }
 
 proof fn splitting_keeps_layout<T: Plain + Ordered>(
@@ -432,10 +380,6 @@ proof fn splitting_keeps_layout<T: Plain + Ordered>(
     old_pieces[k].end,
   )
   total_changes(pieces, old_pieces, k, k + 1)
-  total_grows(pieces, k, k)
-  total_grows(pieces, k, k + 1)
-  total_grows(old_pieces, k, k)
-  prove are_apart(pieces, 0, pieces.size, slots.size)
 }
 
 proof fn others_hold_the_same<T: Plain + Ordered>(
@@ -462,8 +406,6 @@ proof fn others_hold_the_same<T: Plain + Ordered>(
         or holds(slots, fine, i, value) == holds(coarse_slots, coarse, i - Int(i > k), value)
     }
   }
-
-  counting.kept_outside(slots, coarse_slots, low, high)
 }
 
 proof fn splitting_refines<T: Plain + Ordered>(
@@ -483,14 +425,8 @@ proof fn splitting_refines<T: Plain + Ordered>(
       is_around(old_cuts, old_pieces, cut, slot) or not is_around(cuts, pieces, cut, slot)
     }
   } by {
-    position_is_between(cuts, cut)
-    position_is_between(old_cuts, cut)
     at = position(old_cuts, cut)
-    prove at == old_cuts.size or identical(old_cuts[at], cuts[if at < k { at } else { at + 1 }])
     prove at == 0 or identical(old_cuts[at - 1], cuts[if at - 1 < k { at - 1 } else { at }])
-    prove position(cuts, cut) == at + Int(cuts[k] < cut)
-    unfold is_around(cuts, pieces, cut, slot)
-    unfold is_around(old_cuts, old_pieces, cut, slot)
   }
 }
 
@@ -523,30 +459,17 @@ proof fn joining_keeps_layout<T: Plain + Ordered>(
       == holds(old_slots, old_pieces, owner(old_cuts, value), value)
   }
 
-  coarse_cuts_rise(old_cuts, cuts, k)
   owner_moves_up(old_cuts, cuts, k)
-  prove every i in 0..pieces.size { i == k or pieces[i] == old_pieces[i + Int(i > k)] }
   prove are_apart(pieces, 0, pieces.size, slots.size)
   others_hold_the_same(old_slots, old_pieces, slots, pieces, k, below.end, pieces[k].end)
   counting.copied(slots, below.start, old_slots, below.start, below.end - below.start)
-  counting.add_up(slots, below.start, below.end, pieces[k].end)
   total_changes(old_pieces, pieces, k, k + 1)
-  total_grows(old_pieces, k, k)
-  total_grows(old_pieces, k, k + 1)
-  total_grows(pieces, k, k)
-}
-
-proof fn boundaries_are_in_order<T: Plain + Ordered>(entries: [Entry<Cut<T>, Piece>]) {
-  require are_rising(keys_of(entries))
-  claim tables.are_in_order(entries)
 }
 
 proof fn inserted_cut_rises<T: Plain + Ordered>(cuts: [Cut<T>], old_cuts: [Cut<T>], k: Int) {
   require has_extra_cut(cuts, old_cuts, k), are_rising(old_cuts)
   require k == position(old_cuts, cuts[k]), old_cuts.get(k) != cuts[k]
   claim are_rising(cuts)
-
-  position_is_between(old_cuts, cuts[k])
 }
 
 // A cut that's between a bound and a reading of its piece is in that piece too.
@@ -560,17 +483,7 @@ proof fn random_cut_is_inside<T: Plain + Ordered>(array: Pieces<T>, bound: Cut<T
 
   claim position(array.cuts(), cut) == k and array.cuts().get(k) != cut
 
-  cuts = array.cuts()
   counting.members(array.slots, piece.start, piece.end)
-  owners_are_between(cuts)
-  position_is_between(cuts, bound)
-  position_is_between(cuts, cut)
-  prove every at in piece.start..piece.end { owner(cuts, array.slots[at]) == k } by {
-    prove holds(array.slots, array.pieces(), k, array.slots[at]) > 0
-  }
-
-  prove k == 0 or not cuts[k - 1].is_above(cut.value) and cuts[k - 1] < cut
-  prove k == cuts.size or cuts[k].is_above(cut.value) and cut < cuts[k]
 }
 
 proof fn marked_are_same<Item: Plain>(
@@ -585,8 +498,6 @@ proof fn marked_are_same<Item: Plain>(
   claim identical(tables.marked(now, flags, count), tables.marked(was, old_flags, count))
   decreases count
 
-  unfold tables.marked(now, flags, count)
-  unfold tables.marked(was, old_flags, count)
   if count > 0 { marked_are_same(now, flags, was, old_flags, count - 1) }
 }
 

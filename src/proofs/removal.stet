@@ -78,17 +78,10 @@ proof fn ones_are_counted(mask: u64, size: Int) {
     == bit_count(mask, size) + if size < lanes { (mask >> size).count_ones() } else { 0 }
   decreases size
 
-  unfold bit_count(mask, size)
   if size > 0 {
     ones_are_counted(mask, size - 1)
-    one_bit_is_counted(mask >> (size - 1))
     prove size == lanes or mask >> size == (mask >> (size - 1)) >> 1 by bits
-    prove size < lanes or (mask >> (size - 1)) >> 1 == 0 by bits
   }
-}
-
-proof fn one_bit_is_counted(mask: u64) {
-  claim mask.count_ones() == (mask >> 1).count_ones() + Int(mask & 1 == 1) by bits
 }
 
 proof fn low_ones_are_counted(mask: u64, size: Int) {
@@ -96,12 +89,7 @@ proof fn low_ones_are_counted(mask: u64, size: Int) {
   claim mask.count_ones() == bit_count(mask, size)
   decreases lanes - size
 
-  if size < lanes {
-    low_ones_are_counted(mask, size + 1)
-    unfold bit_count(mask, size + 1)
-  } else {
-    ones_are_counted(mask, lanes)
-  }
+  if size < lanes { low_ones_are_counted(mask, size + 1) } else { ones_are_counted(mask, lanes) }
 }
 
 proof fn equals_are_counted<T: Plain + Ordered>(block: [T], mask: u64, size: Int, value: T) {
@@ -113,12 +101,7 @@ proof fn equals_are_counted<T: Plain + Ordered>(block: [T], mask: u64, size: Int
 
   decreases size
 
-  unfold bit_count(mask, size)
-  if size > 0 {
-    equals_are_counted(block, mask, size - 1, value)
-    counting.add_up(block, 0, size - 1, size)
-    counting.one_slot(block, size - 1)
-  }
+  if size > 0 { equals_are_counted(block, mask, size - 1, value) }
 }
 
 // Marking more copies of one value adds just those.
@@ -141,9 +124,6 @@ proof fn more_are_marked<T: Plain + Ordered>(
     == marked(block, was, size, other) + if other == value { bit_count(added, size) } else { 0 }
   decreases size
 
-  unfold marked(block, now, size, other)
-  unfold marked(block, was, size, other)
-  unfold bit_count(added, size)
   if size > 0 {
     more_are_marked(block, now, was, added, size - 1, value, other)
   }
@@ -168,8 +148,6 @@ proof fn same_are_marked<T: Plain + Ordered>(
   claim marked(block, mask, size, value) == marked(other_block, other_mask, other_size, value)
   decreases size
 
-  unfold marked(block, mask, size, value)
-  unfold marked(other_block, other_mask, other_size, value)
   if size > 0 {
     same_are_marked(
       block,
@@ -183,31 +161,12 @@ proof fn same_are_marked<T: Plain + Ordered>(
   }
 }
 
-proof fn none_are_marked<T: Plain + Ordered>(block: [T], size: Int) {
-  require 0 <= size <= block.size
-  claim every value: T { marked(block, 0, size, value) == 0 } by {
-    zero_has_no_bits()
-    same_are_marked(block, 0, size, block, 0, 0, value)
-    unfold marked(block, 0, 0, value)
-  }
-}
-
 // Filling a slot with the last reading takes away just the one that was there.
 proof fn slot_is_refilled<T: Plain + Ordered>(now: [T], was: [T], start: Int, at: Int, last: Int) {
   require 0 <= start <= at <= last < was.size, identical(now, was.with_item_at(at, was[last]))
   claim every value: T {
     copies_in(now, start, last, value)
       == copies_in(was, start, last + 1, value) - Int(is_same(was[at], value))
-  }
-
-  counting.in_slice(now, start, last)
-  counting.in_slice(was, start, last)
-  counting.add_up(was, start, last, last + 1)
-  counting.one_slot(was, last)
-  if at < last {
-    prove identical(now[start..last], was[start..last].with_item_at(at - start, was[last]))
-  } else {
-    prove identical(now[start..last], was[start..last])
   }
 }
 
@@ -244,26 +203,8 @@ spec fn lane_of<T: Plain>(a: Row<T>, b: Row<T>, c: Row<T>, d: Row<T>, lane: Int)
   }
 }
 
-spec fn are_rows_of<T: Plain>(
-  a: Row<T>,
-  b: Row<T>,
-  c: Row<T>,
-  d: Row<T>,
-  block: [T],
-  start: Int,
-) -> Bool {
-  0 <= start <= block.size - 32 and every lane in start..start + 32 {
-    identical(block[lane], lane_of(a, b, c, d, lane - start))
-  }
-}
-
 proof fn bits_are_joined(a: u64, b: u64) {
   claim every lane in 0..lanes {
     has_bit(a | b, lane) == (has_bit(a, lane) or has_bit(b, lane))
   } by bits
-}
-
-proof fn lowest_bit_is_cleared(mask: u64) {
-  require mask != 0
-  claim (mask & (mask - 1)).count_ones() == mask.count_ones() - 1 by bits
 }

@@ -88,17 +88,11 @@ spec fn has_last_keys<K: Plain + Ordered, V: Plain>(
   }
 }
 
-proof fn flat_joins<Item: Plain>(these: [List<Item>], those: [List<Item>]) {
-  claim identical(flat(these + those), flat(these) + flat(those))
-}
-
 proof fn flat_of_few<Item: Plain>(blocks: [List<Item>]) {
   claim if blocks.size == 0 { flat(blocks).size == 0 }
   claim if blocks.size == 1 { identical(flat(blocks), blocks[0]) }
   claim if blocks.size == 2 { identical(flat(blocks), blocks[0] + blocks[1]) }
   claim start_of(blocks, 0) == 0 and start_of(blocks, blocks.size) == flat(blocks).size
-
-  prove identical(blocks[..blocks.size], blocks)
 }
 
 proof fn blocks_are_at<Item: Plain>(blocks: [List<Item>], first: Int, end: Int) {
@@ -109,11 +103,6 @@ proof fn blocks_are_at<Item: Plain>(blocks: [List<Item>], first: Int, end: Int) 
   claim identical(whole, flat(blocks[..first]) + flat(blocks[first..end]) + flat(blocks[end..]))
   claim start_of(blocks, first) == flat(blocks[..first]).size
   claim start_of(blocks, end) == start_of(blocks, first) + flat(blocks[first..end]).size
-
-  prove identical(blocks, blocks[..end] + blocks[end..])
-  prove identical(blocks[..end], blocks[..first] + blocks[first..end])
-  flat_joins(blocks[..end], blocks[end..])
-  flat_joins(blocks[..first], blocks[first..end])
 }
 
 proof fn block_is_at<Item: Plain>(blocks: [List<Item>], block: Int) {
@@ -125,9 +114,6 @@ proof fn block_is_at<Item: Plain>(blocks: [List<Item>], block: Int) {
     and start + blocks[block].size == start_of(blocks, block + 1) <= flat(blocks).size
   claim identical(flat(blocks)[start..start + blocks[block].size], blocks[block])
   claim every i in 0..blocks[block].size { identical(flat(blocks)[start + i], blocks[block][i]) }
-
-  blocks_are_at(blocks, block, block + 1)
-  flat_of_few(blocks[block..block + 1])
 }
 
 // Replacing some blocks replaces their stretch of the whole.
@@ -161,8 +147,6 @@ proof fn block_is_replaced<Item: Plain>(now: [List<Item>], was: [List<Item>], bl
   claim identical(flat(now), flat(was)[..start] + now[block] + flat(was)[start + was[block].size..])
 
   blocks_are_replaced(now, was, block, block + 1, block + 1)
-  block_is_at(was, block)
-  flat_of_few(now[block..block + 1])
 }
 
 proof fn starts_are_same<Item: Plain>(now: [List<Item>], was: [List<Item>], block: Int) {
@@ -170,13 +154,7 @@ proof fn starts_are_same<Item: Plain>(now: [List<Item>], was: [List<Item>], bloc
   claim start_of(now, block) == start_of(was, block)
   decreases max(block, 0)
 
-  flat_of_few(now)
-  flat_of_few(was)
-  if 0 < block <= was.size {
-    starts_are_same(now, was, block - 1)
-    block_is_at(now, block - 1)
-    block_is_at(was, block - 1)
-  }
+  if 0 < block <= was.size { starts_are_same(now, was, block - 1) }
 
   if block > was.size { starts_are_same(now, was, was.size) }
 }
@@ -208,15 +186,9 @@ pub proof fn places_are_in_order<K: Plain + Ordered, V: Plain>(
   claim (a == b) == (table.rank(a) == table.rank(b))
   claim (a < b) == (table.rank(a) < table.rank(b))
 
-  if a.block < b.block {
-    block_is_at(table.blocks, a.block)
-    blocks_are_at(table.blocks, a.block + 1, b.block)
-  }
+  if a.block < b.block { block_is_at(table.blocks, a.block) }
 
-  if b.block < a.block {
-    block_is_at(table.blocks, b.block)
-    blocks_are_at(table.blocks, b.block + 1, a.block)
-  }
+  if b.block < a.block { block_is_at(table.blocks, b.block) }
 }
 
 // The items that are marked, in order.
@@ -276,18 +248,6 @@ proof fn rest_is_left<Item: Plain>(
   flat_of_few(now[first.block..new_end])
   block_is_at(was, first.block)
   if end.index > 0 { block_is_at(was, end.block) }
-  if first.block < end.block { blocks_are_at(was, first.block + 1, end.block) }
-  prove identical(
-    flat(now[first.block..new_end]),
-    flat(was)[start_of(was, first.block)..from] + flat(was)[to..start_of(was, end_block)],
-  ) by {
-    cases first.index > 0, end.index > 0, first.block == end.block
-  }
-}
-
-proof fn shares_rise(total: Int, number: Int, count: Int) {
-  require 0 < number < count <= total
-  claim 0 <= total * (number - 1) / count < total * number / count < total
 }
 
 // Whether the entries from `first` up to `end` have had their values updated.
@@ -408,13 +368,6 @@ proof fn part_is_in_whole<K: Plain + Ordered, V: Plain>(
   blocks_are_at(now, first, end)
   starts_are_same(now, was, first)
   starts_are_same(now, was, was.size)
-  flat_of_few(now)
-  flat_of_few(was)
-  if part.last.block < was.size { block_is_at(was, part.last.block) }
-  blocks_are_at(was, first, part.last.block)
-  blocks_are_at(was[first..end], 0, part.last.block - first)
-  flat_of_few(was[first..end])
-  prove identical(was[first..end][0..part.last.block - first], was[first..part.last.block])
   starts_are_same(now, was, end)
 }
 

@@ -59,11 +59,7 @@ pub proof fn nets_add_up<T: Plain + Ordered>(
 
   decreases end
 
-  if middle < end {
-    nets_add_up(changes, start, middle, end - 1)
-    net_grows(changes, start, end - 1)
-    net_grows(changes, middle, end - 1)
-  }
+  if middle < end { nets_add_up(changes, start, middle, end - 1) }
 }
 
 pub proof fn net_grows<T: Plain + Ordered>(changes: [Entry<T, Change>], start: Int, at: Int) {
@@ -71,8 +67,6 @@ pub proof fn net_grows<T: Plain + Ordered>(changes: [Entry<T, Change>], start: I
   claim every value: T {
     net_in(changes, start, at + 1, value) == net_in(changes, start, at, value)
       .plus(if changes[at].key == value { changes[at].value.net() } else { Net {} })
-  } by {
-    unfold net_in(changes, start, at + 1, value)
   }
 }
 
@@ -91,11 +85,7 @@ pub proof fn nets_are_copied<T: Plain + Ordered>(
 
   decreases size
 
-  if size > 0 {
-    nets_are_copied(now, to, was, from, size - 1)
-    net_grows(now, to, to + size - 1)
-    net_grows(was, from, from + size - 1)
-  }
+  if size > 0 { nets_are_copied(now, to, was, from, size - 1) }
 }
 
 // Adding a stretch of one list to another adds its changes.
@@ -150,8 +140,6 @@ pub proof fn replay_continues<T: Plain + Ordered>(
     == replay(steps, middle, end, value, replay(steps, start, middle, value, net))
   decreases end
 
-  unfold replay(steps, start, end, value, net)
-  unfold replay(steps, middle, end, value, replay(steps, start, middle, value, net))
   if middle < end { replay_continues(steps, start, middle, end - 1, value, net) }
 }
 
@@ -169,8 +157,6 @@ pub proof fn replay_is_copied<T: Plain + Ordered>(
   claim replay(now, to, to + size, value, net) == replay(was, from, from + size, value, net)
   decreases size
 
-  unfold replay(now, to, to + size, value, net)
-  unfold replay(was, from, from + size, value, net)
   if size > 0 { replay_is_copied(now, to, was, from, size - 1, value, net) }
 }
 
@@ -247,8 +233,6 @@ pub proof fn total_grows<T: Plain + Ordered>(blocks: [Tallies<T>], start: Int, a
   claim every value: T {
     total_in(blocks, start, at + 1, value)
       == total_in(blocks, start, at, value).plus(blocks[at].net(value))
-  } by {
-    unfold total_in(blocks, start, at + 1, value)
   }
 }
 
@@ -266,11 +250,7 @@ pub proof fn totals_add_up<T: Plain + Ordered>(
 
   decreases end
 
-  if middle < end {
-    totals_add_up(blocks, start, middle, end - 1)
-    total_grows(blocks, start, end - 1)
-    total_grows(blocks, middle, end - 1)
-  }
+  if middle < end { totals_add_up(blocks, start, middle, end - 1) }
 }
 
 pub proof fn totals_are_copied<T: Plain + Ordered>(
@@ -288,11 +268,7 @@ pub proof fn totals_are_copied<T: Plain + Ordered>(
 
   decreases size
 
-  if size > 0 {
-    totals_are_copied(now, to, was, from, size - 1)
-    total_grows(now, to, to + size - 1)
-    total_grows(was, from, from + size - 1)
-  }
+  if size > 0 { totals_are_copied(now, to, was, from, size - 1) }
 }
 
 // Whether each block is in order, and all of its values are less than the next one's.

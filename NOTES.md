@@ -16,7 +16,7 @@
 7. With a cap of 16 or more, queries that creep steadily along don't each scan the rest of the array. A thousand that cross a million readings or more partition it under 50 times over in all.
 
 ## Other rules
-- A full table forgets about a quarter of its boundaries at once, before the query that needs room.
+- A full table forgets about a quarter of its boundaries at once, before the query that needs room. That can join a bound's piece to its neighbors, and the query then partitions the joined piece.
 - Random splits only use room that the query's own bounds don't need, so a cap of 2 allows none.
 - An empty or reversed range touches nothing.
 - A query may shift pieces outside its range or set some of their readings aside, to make room or to reclaim it, but never partitions them. `stats()` counts a reading that's set aside as a slot, and not as a pending change.

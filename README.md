@@ -77,16 +77,27 @@ bench/main.stet times single calls, on a hundred million shuffled Ints. A query 
 These are averages: now and then a query shifts much of the array, or a change waits a few milliseconds for the log to be counted.
 
 ## What's proved
-Only these small decisions are proved, for Int and F64 readings, and not the array that's built on them.
-- A query's bounds are turned into cuts that take in exactly the values asked for, and are refused exactly when one is a NaN. A range is skipped as empty only if no value could be in it.
-- In the tally of one value's waiting changes, an insertion adds one live copy, and a deletion takes one away if there is one. Logging, sorting and storing those tallies is only tested.
-- A random split is proposed exactly when the sample's least and greatest are on the same side of the bound, and it falls between the bound and the sample's median.
+These are proved of the code that really runs, including its vector and parallel parts, for readings that are `Int`, `F64` or `(F64, Int)`. They hold for any readings, cap and seed, and after any sequence of calls. The numbers are those of the rules in NOTES.md, and proved.stet has the claims.
+- **A query gives exactly the live readings in its range** (1), each as often as it occurs. Live means what a plain count of the first readings, the insertions and the deletions gives. Readings that compare equal, as 0.0 and -0.0 do, count as the same.
+- **Every boundary has the smaller readings before it, and all the rest after it** (2).
+- **Repeating a query straight away moves nothing** (3): no reading, no boundary and no waiting change.
+- **The table never has more boundaries than your cap** (4).
+- **A query partitions only the pieces that contain its bounds** (5). Only one of its steps partitions, and that step moves no reading outside those pieces. It comes after any forgetting, which may have joined them to their neighbors. This one's claims are in src/array.stet and src/pieces.stet.
+- **Changes wait** (6). An insertion or a deletion doesn't touch the array. A query merges the changes in its range, and any other value keeps its copies and its waiting changes.
+- **A call is refused only for a NaN,** and always for one, and then it changes nothing.
+
+Where the proofs stop:
+- They're about calls that return. Indexes and sums that the compiler couldn't prove safe are checked at run time, and only tests show that those checks don't fail and that the loops end.
+- They say nothing about time or memory, or about the numbers in `stats()`.
+- Other types of reading run the same code, but are only tested.
+- They assume the claims of Stet's library, and that parallel work gives what a plain loop would.
+
+A program that imports the package has nothing to prove. The lemmas are in src/proofs/, and `stet doc FILE --code` prints a file without its proofs. From an empty cache, `stet prove --thorough` takes about seven minutes on four cores.
 
 ## What's only tested
-Generated runs of queries, insertions and deletions are compared with a plain list. After each query, they check that:
-- its answer is exactly the live readings in its range
-- every boundary separates smaller readings from the rest
-- repeating it changes nothing at all
-- the table is within its cap
+- **Creeping queries stay cheap** (7). That's tested at a cap of 16, in four directions, with generated seeds on 20,000 readings and in test/creeping.stet on up to ten million, and upward on a hundred million. It depends on random samples, so it's no promise about every seed.
+- **Which boundaries are forgotten,** that random splits are only occasional, and that insertions don't keep shifting the array. These have example tests.
+- **Other types.** test/many_types.sh compares nine kinds of reading with a plain list, using the vector code and all cores. It also checks the boundaries, the readings that are set aside and how many changes are waiting.
+- **The full size.** test/full_size.stet checks answers and boundaries on a hundred million readings.
 
-Example tests check that a query partitions only its bounds' pieces, that changes wait, that creeping stays cheap and that useful boundaries are kept. test/full_size.stet checks answers on a hundred million readings, and test/many_types.sh compares nine kinds of reading with a plain list, using the vector code and all cores. Indexes and sums that the compiler couldn't prove safe are checked at run time.
+Generated runs on integers, floats and tuples also check rules 1 to 6 against a plain list after every query, so most slips show up in `stet test`, without waiting for the proofs.

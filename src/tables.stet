@@ -540,11 +540,17 @@ inline fn update_span<K: Plain + Ordered, V: Plain>(
 
 // Whether the keys are in order, and agree with what's noted about them. This reads every entry,
 // and is for tests.
-pub fn Table.is_sound(self) -> Bool {
-  keys = @entry_list().map(entry => entry.key)
+pub fn Table.is_sound(self) -> Bool { are_sound(@blocks, @last_keys, @size) }
+
+fn are_sound<K: Plain + Ordered, V: Plain>(
+  blocks: [List<Entry<K, V>>],
+  last_keys: [K],
+  size: Size,
+) -> Bool {
+  keys = blocks.flat_map(entries => entries.map(entry => entry.key))
   keys.is_sorted()
-    and keys.size == @size
-    and @blocks.map(entries => entries.last()?.key) == @last_keys.map(key => some(key))
+    and keys.size == size
+    and blocks.map(entries => entries.last()?.key) == last_keys.map(key => some(key))
 }
 
 pub fn Table.entry_list(self) -> List<Entry<K, V>> { @blocks.flat_map(entries => copy entries) }

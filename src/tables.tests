@@ -69,12 +69,16 @@ test "a key is found again from where it was before any number of insertions" (s
 test "damage to a table is noticed" {
   var sorted = Table<Int, Int>.new()
   for key in 0..100 { sorted.insert(sorted.end(), key, -key) }
+  expect sorted.is_sound()
+
+  // A Table's claims rule out most of these, so the damage is done to copies of its parts.
+  var blocks = copy sorted.blocks, last_keys = copy sorted.last_keys, size = sorted.size
   match each(0..4) {
-    0 => sorted.size += 1
-    1 => sorted.last_keys[1] += 1
-    2 => sorted.blocks[1][0].key = 0
-    else => sorted.blocks.push([])
+    0 => size += 1
+    1 => last_keys[1] += 1
+    2 => blocks[1][0].key = 0
+    else => blocks.push([])
   }
 
-  expect not sorted.is_sound()
+  expect not are_sound(blocks, last_keys, size)
 }

@@ -82,3 +82,13 @@ test "damage to a table is noticed" {
 
   expect not are_sound(blocks, last_keys, size)
 }
+
+test "a key is found even from a place that's past it" {
+  var sorted = Table<Int, Int>.new()
+  for key in 0..100 { sorted.insert(sorted.end(), key, -key) }
+  for key in 0..100 {
+    for later in key..=100 {
+      expect sorted.seek_again(key, sorted.seek(later)) == sorted.seek(key)
+    }
+  }
+}

@@ -1,7 +1,7 @@
 // Compares long runs with a plain list, on several types of reading. Unlike the tests, this runs
 // the vector code and uses all cores.
-import local/cracking { Cracker }
 import random { Rng }
+import local/cracking { Cracker }
 
 const size = 200_000
 

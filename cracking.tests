@@ -112,6 +112,12 @@ test "a query partitions only the pieces that contain its bounds" {
   expect after[300..600] == before[300..600]
 }
 
+test "a table at or near its cap doesn't make a query partition any more" {
+  var cracker = Cracker.new(shuffled(1000), max_boundaries: each(4, 3, 2))
+  _ = cracker.cost_of(400, 410)
+  expect cracker.cost_of(400, 405) == 10
+}
+
 // Without random splits, each of these would partition the array 250 times over.
 test "creeping queries cost about as much as one sort" {
   size = 20_000

@@ -374,32 +374,38 @@ fn expect_only_bounds_pieces_split<T: Plain + Ordered>(
   after: Cracker<T>,
   range: Range<T>,
 ) {
-  // Forgetting comes first, and may join a bound's piece to its neighbors.
-  var start = copy before.array.pieces
-  if after.stats().forgotten > before.stats().forgotten { pieces.forget(edit start, range) }
+  (was, now) = (before.array.pieces, after.array.pieces)
   bounds = [range.low, range.high].filter_map(bound => bound)
-  old_pieces = pieces.views(start)
+  (old_pieces, new_pieces) = (pieces.views(was), pieces.views(now))
   holders = old_pieces.filter(piece => bounds.any(bound => is_inside(bound, piece.range)))
 
-  // Any other piece is still whole, and is in the same order unless it had to be merged or moved.
-  new_pieces = pieces.views(after.array.pieces)
+  // Any other piece is still whole, though forgetting may have joined it to a neighbor. It's in the
+  // same order too, unless it had to be merged or moved.
+  readings = new_pieces.flat_map(piece => copy piece.readings)
+  is_dense = readings.size == was.slot_count()
   is_unmerged = after.stats() is Stats { shifts, pending, .. }
     and (shifts, pending) == (before.stats().shifts, before.stats().pending)
-    and pieces.set_aside(after.array.pieces) == pieces.set_aside(start)
-  var at = 0
+    and pieces.set_aside(now) == pieces.set_aside(was)
+  var at = 0, start = 0
   for piece in old_pieces {
+    end = start + piece.readings.size
     if not holders.has(piece) {
-      expect new_pieces[at].range == piece.range
-      expect not is_unmerged or new_pieces[at].readings == piece.readings
+      while is_wholly_below(new_pieces[at].range, piece.range) { at += 1 }
+      expect new_pieces[at].range.high is not some(cut) or not is_inside(cut, piece.range)
+      if is_unmerged and (is_dense or new_pieces[at].range == piece.range) {
+        expect readings[start..end] == piece.readings
+      }
     }
 
-    while new_pieces[at].range.high != piece.range.high { at += 1 }
-    at += 1
+    start = end
   }
 
-  splits = after.array.pieces.splits - start.splits
   largest = holders.map(piece => piece.readings.size).max() else 0
-  expect after.array.pieces.partitioned - start.partitioned <= splits * largest
+  expect now.partitioned - was.partitioned <= (now.splits - was.splits) * largest
+}
+
+fn is_wholly_below<T: Plain + Ordered>(lower: Range<T>, upper: Range<T>) -> Bool {
+  lower.high is some(high) and upper.low is some(low) and high <= low
 }
 
 fn is_inside<T: Plain + Ordered>(cut: Cut<T>, range: Range<T>) -> Bool {
@@ -441,7 +447,11 @@ fn expect_same_as_plain<T: Plain + Ordered>(run: Run, make: fn(Int) -> T) {
       any_bound(edit rng, make(low)),
       any_bound(edit rng, make(high)),
     )
-    expect cracker.stats().boundaries <= run.cap
+
+    // Boundaries are only forgotten if they wouldn't all fit.
+    wanted = untouched.boundary_count() + cracker.array.pieces.splits - untouched.splits
+    kept = cracker.stats().boundaries
+    expect kept <= run.cap and (kept == wanted or wanted > run.cap)
   }
 }
 

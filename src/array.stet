@@ -24,6 +24,10 @@ pub spec fn Array.is_settled(self, range: Range<T>) -> Bool {
   @pieces.is_gathered(range) and @pending.has_none_in(range)
 }
 
+spec fn Array.has_nothing_to_merge(self, range: Range<T>) -> Bool {
+  @pieces.is_dense() and @pending.has_none_in(range)
+}
+
 // Whether no reading, boundary or waiting change has moved.
 pub spec fn Array.is_as(self, was: Array<T>) -> Bool {
   @pieces.is_as(was.pieces) and identical(@pending, was.pending)
@@ -76,6 +80,11 @@ pub fn Array.gather(edit self, range: Range<T>) -> Span {
   }
 
   claim if (old self).is_settled(range) { @is_as(old self) }
+
+  // With no gap to close and no change to merge, only partitioning can move a reading.
+  claim if (old self).has_nothing_to_merge(range) {
+    @pieces.has_split_only(old @pieces, range.low, range.high)
+  }
 
   // That step is proved to move only the readings in the pieces that contain the range's bounds.
   claim never uses parallel_partition.partition except [pieces.Pieces.split_at_bounds]

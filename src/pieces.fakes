@@ -19,10 +19,3 @@ pub fn views<T: Plain + Ordered>(array: Pieces<T>) -> List<PieceView<T>> {
 pub fn set_aside<T: Plain + Ordered>(array: Pieces<T>) -> List<T> {
   array.set_aside.entry_list().map(entry => entry.key)
 }
-
-// Forgets what a query would. That first looks for its bounds, which counts as using them.
-pub fn forget<T: Plain + Ordered>(edit array: Pieces<T>, range: Range<T>) {
-  (low, high) = array.locate(range)
-  _ = array.span_between(low, high)
-  array.make_room_in_table()
-}

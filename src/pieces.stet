@@ -101,7 +101,7 @@ internal fn Pieces.crack(edit self, range: Range<T>) -> Span {
   claim @is_valid() and @is_span_of(result, range)
   claim every value: T { @count(value) == was.count(value) }
   claim if was.has_bounds(range) { @is_as(was) }
-  claim if not was.is_table_full() { @has_split_only(was, range.low, range.high) }
+  claim @has_split_only(was, range.low, range.high)
 
   var (low, high) = @locate(range)
   if @span_between(low, high) is some(span) { return span }

@@ -60,6 +60,9 @@ spec fn Pieces.pieces(self) -> [Piece] { pieces_of(@boundaries.entries(), @top) 
 
 pub spec fn Pieces.cap(self) -> Int { @max_boundaries }
 
+// Whether every slot has a reading, and every reading has a slot.
+pub spec fn Pieces.is_dense(self) -> Bool { @stored == @slots.size and @set_aside.size == 0 }
+
 // Whether no reading or boundary has moved.
 pub spec fn Pieces.is_as(self, was: Pieces<T>) -> Bool {
   identical(@slots, was.slots)

@@ -4,20 +4,19 @@
 - The spec has a query "return" its slice. Stet could only return it as editable, which would let a caller break the boundaries. So a query lends the slice to a closure, read-only and uncopied, and returns the closure's result.
 - The spec doesn't say what a reading is. Here it's any plain value with an order: a number, or a tuple or record such as (value, row).
 - It doesn't say what deleting a repeated or absent reading does. Here a deletion removes one copy, and does nothing if none is live at that moment.
-- The spec asks for both a cap and protection from creeping queries, but random splits need room in the table. So rule 7 starts at a cap of 16. Smaller caps are still allowed and give right answers, but a thousand creeping queries partition the array up to about 500 times over with a cap of 8, and over 1,000 times with a cap of 4 or less.
+- The spec asks for both a cap and protection from creeping queries, but random splits need room in the table. So rule 7 starts at a cap of 16. Smaller caps are still allowed and give right answers, but a thousand creeping queries partition the array up to about 100 times over with a cap of 8, 900 with a cap of 4 and 1,500 with a cap of 2.
 
 ## Rules that must always hold
 1. A query gives me exactly the live readings in my range, each as often as it occurs, counting every insertion and deletion that I've made.
 2. Every remembered boundary has only smaller readings before it, and all the rest after it.
 3. If I repeat a query straight away, with no change in between, nothing moves.
-4. The boundary table never holds more than the cap that I set.
+4. No call leaves more boundaries in the table than the cap that I set.
 5. A query partitions only the pieces that contain its two bounds.
 6. My insertions and deletions wait until a query's range includes them.
 7. With a cap of 16 or more, queries that creep steadily along don't each scan the rest of the array. A thousand that cross a million readings or more partition it under 50 times over in all.
 
 ## Other rules
-- A full table forgets about a quarter of its boundaries at once, before the query that needs room. That can join a bound's piece to its neighbors, and the query then partitions the joined piece.
-- Random splits only use room that the query's own bounds don't need, so a cap of 2 allows none.
+- A query that takes the table over its cap then forgets about a quarter of the boundaries at once, but never its own two bounds. It does that after it has partitioned, and before it gives its answer.
 - An empty or reversed range touches nothing.
 - A query may shift pieces outside its range or set some of their readings aside, to make room or to reclaim it, but never partitions them. `stats()` counts a reading that's set aside as a slot, and not as a pending change.
 - Readings that compare equal are interchangeable, so a pending change doesn't tell 0.0 from -0.0.

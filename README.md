@@ -38,7 +38,7 @@ demo/main.stet is a program to start from: `stet build demo/main.stet -o tmp/dem
 ## How it works
 - **Random splits.** A large piece is sampled before it's partitioned. If the bound is near its edge, as a creeping query's is, the piece is first split at the sample's median. Those splits take room in the table, so they only protect you with a cap of 16 or more, and do best with a few dozen or more.
 - **Changes** are logged, and then counted in sorted batches, where they wait until a query's range includes them. Deletions leave gaps between pieces. Insertions take the slots just above their range, and any readings there are set aside until they're asked for. The array is compacted when about a fifth of it is gaps.
-- **Forgetting.** A full table drops the boundaries that would be cheapest to make again and have gone unused the longest.
+- **Forgetting.** A query that takes the table over its cap ends by dropping the boundaries that would be cheapest to make again and have gone unused the longest.
 - **Cores.** Large pieces are partitioned, and wide ranges merged, on all cores. `STET_CORES` limits that, and doesn't change any answer or its order.
 
 ## Speed
@@ -81,8 +81,8 @@ These are proved of the code that really runs, including its vector and parallel
 - **A query gives exactly the live readings in its range** (1), each as often as it occurs. Live means what a plain count of the first readings, the insertions and the deletions gives. Readings that compare equal, as 0.0 and -0.0 do, count as the same.
 - **Every boundary has the smaller readings before it, and all the rest after it** (2).
 - **Repeating a query straight away moves nothing** (3): no reading, no boundary and no waiting change.
-- **The table never has more boundaries than your cap** (4).
-- **A query partitions only the pieces that contain its bounds** (5). Only one of its steps partitions, and that step moves no reading outside those pieces. It comes after any forgetting, which may have joined them to their neighbors. This one's claims are in src/array.stet and src/pieces.stet.
+- **No call leaves more boundaries than your cap** (4). While a query runs, the table also holds the few that it has just made.
+- **A query partitions only the pieces that contain its bounds** (5). Only one of its steps partitions, and that step moves no reading outside those pieces. If the array has no gaps and nothing set aside or to merge, neither does the query as a whole. This one's claims are in src/array.stet and src/pieces.stet.
 - **Changes wait** (6). An insertion or a deletion doesn't touch the array. A query merges the changes in its range, and any other value keeps its copies and its waiting changes.
 - **A call is refused only for a NaN,** and always for one, and then it changes nothing.
 

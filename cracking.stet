@@ -18,8 +18,8 @@ pub const default_max_boundaries = 131_072
 // A reading can be any plain value with an order: a number, or a tuple such as (value, row).
 pub type Cracker<T: Plain + Ordered> { internal readonly array: Array<T> }
 
-// The most boundaries that a Cracker may remember, which has to be at least 2. Below 16, there's
-// too little room for the random splits that keep creeping queries cheap.
+// The most boundaries that a Cracker may remember between queries, which has to be at least 2.
+// Below 16, there's too little room for the random splits that keep creeping queries cheap.
 pub type BoundaryCap = pieces.BoundaryCap
 
 // One end of a query's range.

@@ -14,7 +14,7 @@ pub type Array<T: Plain + Ordered> {
   pub readonly pieces: Pieces<T>,
   pub readonly pending: Pending<T>,
 }
-  claim @pieces.is_valid() and @pending.is_valid()
+  claim @pieces.is_valid() and not @pieces.is_over_cap() and @pending.is_valid()
 
 // How many copies of a value are live, counting the changes that are waiting.
 pub spec fn Array.live(self, value: T) -> Int { @pending.net(value).live(@pieces.count(value)) }
@@ -90,7 +90,8 @@ pub fn Array.gather(edit self, range: Range<T>) -> Span {
   claim never uses parallel_partition.partition except [pieces.Pieces.split_at_bounds]
   claim never uses serial.partition except [pieces.Pieces.split_at_bounds]
 
-  span = @pieces.crack(range)
+  var span = @pieces.crack(range)
+  if @pieces.is_over_cap() { span = @pieces.forget_down_to_cap(range) }
   @pieces.merge(span, range, edit @pending)
   span
 }

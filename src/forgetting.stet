@@ -1,36 +1,34 @@
-// Keeping the boundary table under its cap.
+// Keeping the boundary table within its cap.
 part of pieces
 
 import sorted
 
-// A query needs room for its two bounds, and should have some for random splits.
-const room_for_a_query = 4
-
 // Forgetting rebuilds the table, so it takes about one boundary in this many at once.
 const forgotten_share = 4
 
-// This runs before a query splits anything, so a query never loses its own bounds.
-fn Pieces.make_room_in_table(edit self) {
+pub fn Pieces.is_over_cap(self) -> Bool { @boundaries.size > @max_boundaries }
+
+// Brings the table back within its cap once a range has been cracked, and returns its span again.
+// Any earlier, this could join a bound's piece to neighbors that the query needn't partition.
+internal fn Pieces.forget_down_to_cap(edit self, range: Range<T>) -> Span {
+  require not range.is_empty()
   proved require @is_valid()
-  claim @is_valid()
-    and not @is_table_full()
-    and every value: T { @count(value) == (old self).count(value) }
+  claim @is_valid() and not @is_over_cap() and @is_span_of(result, range)
+  claim every value: T { @count(value) == (old self).count(value) }
+  claim if (old self).is_dense() { identical(@slots, old @slots) }
 
-  while @is_table_full() { @forget_least_useful() }
+  while @is_over_cap() { @forget_least_useful(range) }
+  (low, high) = @locate(range)
+  @span_between(low, high) else panic("a query's own bounds are never forgotten")
 }
-
-pub fn Pieces.is_table_full(self) -> Bool {
-  @room_in_table() < min(room_for_a_query, @max_boundaries)
-}
-
-fn Pieces.room_in_table(self) -> Int { @max_boundaries - @boundaries.size }
 
 // Forgets at least one boundary, by joining the pieces on either side of it.
-fn Pieces.forget_least_useful(edit self) {
+fn Pieces.forget_least_useful(edit self, range: Range<T>) {
   proved require @is_valid()
   claim @is_valid() and every value: T { @count(value) == (old self).count(value) }
+  claim if (old self).is_dense() { identical(@slots, old @slots) }
 
-  threshold = @usefulness_to_beat()
+  threshold = @usefulness_to_beat(range)
 
   // Each is scored again in its turn, as it's worth more once its neighbor has gone. Otherwise a
   // run of small pieces could become one huge one.
@@ -43,19 +41,21 @@ fn Pieces.forget_least_useful(edit self) {
       and is_kept.size == number
     invariant identical(kept, tables.marked(@boundaries.entries(), is_kept, number))
     invariant @could_keep(kept + @boundaries.entries()[number..], old self)
+    invariant if (old self).is_dense() { identical(@slots, old @slots) }
 
     spec (was, was_kept) = (self, is_kept)
     spec remaining = kept + @boundaries.entries()[number..]
+    is_useful = @usefulness(at, range) > threshold
     below = @piece(at)
     at = @boundaries.next(at)
     above = @piece(at)
     prove pieces_of(remaining, @top)[kept.size] == below
       and pieces_of(remaining, @top)[kept.size + 1] == above
-    is_useful = usefulness(below, above, @splits) > threshold
     is_kept.push(is_useful)
     if is_useful {
       spec kept = kept + [@boundaries.entries()[number]]
     } else {
+      proof total_is_within(pieces_of(remaining, @top), 0, remaining.size + 1, @slots.size)
       moving.slide(edit @slots, above.start, below.end, above.size())
       @set_piece(at, Piece { ..above, start: below.start, end: below.end + above.size() })
       proof {
@@ -99,13 +99,12 @@ fn Pieces.forget_least_useful(edit self) {
 }
 
 // About a quarter of the boundaries are no more useful than this.
-fn Pieces.usefulness_to_beat(self) -> F64 {
+fn Pieces.usefulness_to_beat(self, range: Range<T>) -> F64 {
   var scores = List<F64>(), at = @boundaries.start()
   scores.reserve_exact(@boundaries.size)
   while at != @boundaries.end() {
-    below = @piece(at)
+    scores.push(@usefulness(at, range))
     at = @boundaries.next(at)
-    scores.push(usefulness(below, @piece(at), @splits))
   }
 
   rank = scores.size / forgotten_share
@@ -113,8 +112,11 @@ fn Pieces.usefulness_to_beat(self) -> F64 {
   scores[rank]
 }
 
-// Estimates the work that the boundary between two pieces saves: what it would take to make it
-// again, divided by how long it has gone unused.
-fn usefulness(below: Piece, above: Piece, now: Int) -> F64 {
-  F64(below.size() + above.size()) / F64(now - below.last_used + 1)
+// Estimates the work that a boundary saves: what it would take to make it again, divided by how
+// long it has gone unused. The latest query's bounds have to stay, in case it's repeated.
+fn Pieces.usefulness(self, at: Place, latest: Range<T>) -> F64 {
+  cut = @boundary(at)
+  if cut == latest.low or cut == latest.high { return F64.infinity() }
+  (below, above) = (@piece(at), @piece(@boundaries.next(at)))
+  F64(below.size() + above.size()) / F64(@splits - below.last_used + 1)
 }

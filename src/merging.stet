@@ -34,7 +34,10 @@ internal fn Pieces.merge(edit self, span: Span, range: Range<T>, edit waiting: P
     @is_as(was) and identical(waiting, old waiting)
   }
 
+  claim if was.is_dense() and (old waiting).has_none_in(range) { identical(@slots, was.slots) }
+
   proof span_is_range(self, span, range)
+  proof total_is_within(@pieces(), 0, @pieces().size, @slots.size)
   waiting.count_log()
   returning = @recall(range)
   if returning.is_empty() and not waiting.has_counted(range) and not @has_gap(span) { return }

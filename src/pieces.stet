@@ -103,19 +103,14 @@ internal fn Pieces.crack(edit self, range: Range<T>) -> Span {
   claim if was.has_bounds(range) { @is_as(was) }
   claim @has_split_only(was, range.low, range.high)
 
-  var (low, high) = @locate(range)
+  (low, high) = @locate(range)
   if @span_between(low, high) is some(span) { return span }
-  if @is_table_full() {
-    @make_room_in_table()
-    (low, high) = @locate(range)
-  }
-
   @split_at_bounds(low, high)
   @span_between(low, high) else panic("both cuts have just been made boundaries")
 }
 
 inline fn Pieces.split_at_bounds(edit self, low: Located<T>?, high: Located<T>?) {
-  proved require @is_valid() and @room_in_table() >= 2
+  proved require @is_valid()
   claim @refines(old self) and @has_split_only(old self, low?.cut, high?.cut)
 
   // Both cuts are sampled before either is made. Otherwise the second cut of every narrow range
@@ -203,8 +198,8 @@ fn Pieces.find_boundary(edit self, bound: Located<T>) -> Place? {
 // Splits the cut's piece at random for as long as it's large and has the cut near its edge. Returns
 // a sample of what's left, unless that's small or the cut is a boundary.
 fn Pieces.split_at_random_toward(edit self, bound: Located<T>) -> Sample<T>? {
-  proved require @is_valid() and @room_in_table() >= 2
-  claim @refines(old self) and @has_split_only(old self, bound.cut, none) and @room_in_table() >= 2
+  proved require @is_valid()
+  claim @refines(old self) and @has_split_only(old self, bound.cut, none)
 
   loop {
     at = @place_of(bound)
@@ -212,7 +207,6 @@ fn Pieces.split_at_random_toward(edit self, bound: Located<T>) -> Sample<T>? {
     if end - start <= small_piece_size or @boundary(at) == bound.cut { return none }
     var rng = random.stream(@seed, @partitioned)  // Each split leads to a new stream.
     sample = samples.draw(@slots[start..end], edit rng)
-    if @room_in_table() <= 2 { return sample }  // That's kept for the query's own bounds.
     cut = sample.random_split(bound.cut) else return sample
     proof random_cut_is_inside(self, bound.cut, cut)
     prove every slot: Int {
@@ -228,10 +222,8 @@ fn Pieces.split_at_random_toward(edit self, bound: Located<T>) -> Sample<T>? {
 fn Pieces.split(edit self, at: Place, cut: Cut<T>) {
   spec was = old self
   spec rank = position(was.cuts(), cut)
-  proved require @is_valid() and @boundaries.is_at(at, rank) and @room_in_table() > 0
-  claim @refines(was)
-    and @has_split_only(was, cut, none)
-    and @boundaries.size <= was.boundaries.size + 1
+  proved require @is_valid() and @boundaries.is_at(at, rank)
+  claim @refines(was) and @has_split_only(was, cut, none)
 
   if @boundary(at) == cut { return }
   piece = @piece(at)

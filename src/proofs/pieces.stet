@@ -1,7 +1,7 @@
 // What it means for the array to be valid, and lemmas about splitting and joining its pieces.
 part of pieces
 
-// Every boundary separates smaller readings from the rest, and the table is within its cap.
+// Every boundary separates smaller readings from the rest.
 pub spec fn Pieces.is_valid(self) -> Bool {
   is_laid_out(@slots, @cuts(), @pieces(), 0, @pieces().size)
     and @top.end <= @slots.size
@@ -41,7 +41,6 @@ pub proof fn boundaries_are_true<T: Plain + Ordered>(array: Pieces<T>) {
 spec fn Pieces.is_accounted_for(self) -> Bool {
   are_rising(@cuts())
     and @stored == total_size(@pieces(), 0, @pieces().size)
-    and @boundaries.size <= @max_boundaries
     and tables.are_in_order(@set_aside.entries())
 }
 
@@ -274,10 +273,7 @@ proof fn total_changes(now: [Piece], was: [Piece], first: Int, end: Int) {
 }
 
 proof fn same_is_valid<T: Plain + Ordered>(now: Pieces<T>, was: Pieces<T>) {
-  require was.is_valid(),
-    now.is_as(was),
-    now.stored == was.stored,
-    now.max_boundaries == was.max_boundaries
+  require was.is_valid(), now.is_as(was), now.stored == was.stored
   claim now.refines(was)
 }
 
@@ -510,7 +506,6 @@ spec fn Pieces.could_keep(self, entries: [Entry<Cut<T>, Piece>], was: Pieces<T>)
   are_rising(cuts)
     and is_laid_out(@slots, cuts, pieces, 0, pieces.size)
     and @top.end <= @slots.size
-    and entries.size <= was.boundaries.size
     and total_size(pieces, 0, pieces.size) == was.stored
     and every value: T {
       holds(@slots, pieces, owner(cuts, value), value) == was.held(value)

@@ -223,6 +223,17 @@ test "an insertion stays out of the array until a query includes it" {
   expect cracker.range_list(6, 10).sorted() == [7, 9] and cracker.stats().pending == 0
 }
 
+test "readings that come and go between queries leave nothing waiting" {
+  var cracker = Cracker<Int>.new([])
+  for newest in 0..5000 {
+    cracker.insert(newest)
+    if newest >= 1000 { cracker.delete(newest - 1000) }
+    if newest % 300 == 0 { expect cracker.range_list(-2, -1).is_empty() }
+  }
+
+  expect cracker.stats().pending == 1000 and cracker.is_sound()
+}
+
 test "changes count in the order they were made, whenever they're merged" {
   for stored in 0..3 {
     for plan in 0..3.pow(6) {

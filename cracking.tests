@@ -325,8 +325,14 @@ test "deleting most of the readings gives their slots back" {
 }
 
 // The plain version, which is a list that's scanned for each query. `merged` is what the array
-// itself should hold, and `changed` has each value whose changes should still be waiting.
-type PlainVersion<T: Plain + Ordered> { live: List<T>, merged: List<T>, changed: List<T> = [] }
+// itself should hold. The changes that should still be waiting are just those that could make a
+// difference to it: the insertions that haven't been deleted again, and the other deletions.
+type PlainVersion<T: Plain + Ordered> {
+  live: List<T>,
+  merged: List<T>,
+  to_insert: List<T> = [],
+  to_delete: List<T> = [],
+}
 
 fn is_within<T: Plain + Ordered>(low: Bound<T>, reading: T, high: Bound<T>) -> Bool {
   is_high_enough = match low {
@@ -345,15 +351,28 @@ fn is_within<T: Plain + Ordered>(low: Bound<T>, reading: T, high: Bound<T>) -> B
 }
 
 fn PlainVersion.change(edit self, reading: T, is_insert: Bool) {
-  @changed.push_unique(reading)
-  if is_insert { return @live.push(reading) }
+  if is_insert {
+    @live.push(reading)
+    @to_insert.push(reading)
+    return
+  }
+
   if @live.find(reading) is some(at) { @live.swap_remove(at) }
+  at = @to_insert.find(reading) else return @to_delete.push(reading)
+  @to_insert.swap_remove(at)
+}
+
+fn PlainVersion.waiting_values(self) -> Size {
+  var values = (@to_insert + @to_delete).sorted()
+  values.dedup()
+  values.size
 }
 
 fn PlainVersion.query(edit self, low: Bound<T>, high: Bound<T>) -> List<T> {
   answer = @live.filter(reading => is_within(low, reading, high))
   @merged = @merged.filter(reading => not is_within(low, reading, high)) + answer
-  @changed.retain(value => not is_within(low, value, high))
+  @to_insert.retain(value => not is_within(low, value, high))
+  @to_delete.retain(value => not is_within(low, value, high))
   answer
 }
 
@@ -373,7 +392,7 @@ fn expect_query<T: Plain + Ordered>(
   // The changes outside the range are still waiting, and no reading there has come or gone.
   in_array = pieces.views(cracker.array.pieces).flat_map(piece => copy piece.readings)
   expect (in_array + pieces.set_aside(cracker.array.pieces)).sorted() == plain.merged.sorted()
-  expect cracker.stats().pending == plain.changed.size
+  expect cracker.stats().pending == plain.waiting_values()
 
   after = copy cracker
   expect cracker.query_list(low, high) == answer
@@ -449,7 +468,7 @@ fn expect_same_as_plain<T: Plain + Ordered>(run: Run, make: fn(Int) -> T) {
       plain.change(reading, is_insert)
     }
 
-    expect cracker.array.pieces == untouched
+    expect cracker.array.pieces == untouched and cracker.stats().pending == plain.waiting_values()
     low = rng.between(-1, run.highest + 1)
     high = low + rng.between(-1, 1 + (run.highest >> rng.below(8)))
     expect_query(

@@ -382,7 +382,7 @@ pub fn Pending.is_sound(self) -> Bool {
   if @last_values.size != @blocks.size { return false }
   var different = 0
   for number, block in @blocks {
-    if block.values.last() != @last_values[number] or not block.values.is_sorted() { return false }
+    if block.values.last() != @last_values[number] or not block.is_sound() { return false }
     if number > 0 and block.values[0] <= @last_values[number - 1] { return false }
     different += 1
     for at in 1..block.values.size { different += Int(block.values[at] != block.values[at - 1]) }

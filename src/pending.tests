@@ -1,11 +1,11 @@
 import random
 
-// The plain version has a Change for each value, or none.
+// The plain version has a Change for each value, or none if that would do nothing.
 fn record_in_both(edit pending: Pending<Int>, edit plain: [Change?], step: Step<Int>) {
   pending.record(step)
   var change = plain[step.value] else Change {}
   if step.is_insert { change.insert() } else { change.delete() }
-  plain[step.value] = change
+  plain[step.value] = if change.deletes + change.inserts > 0 { change } else { none }
 }
 
 fn take_from_both(edit pending: Pending<Int>, edit plain: [Change?], low: Int, high: Int) {
@@ -41,6 +41,22 @@ test "changes in several blocks agree with a plain list of counts" (seed: u32) {
     low = rng.below(plain.size)
     take_from_both(edit pending, edit plain, low, rng.between(low + 1, plain.size))
   }
+}
+
+test "any stretch of insertions can be canceled, even whole blocks" (seed: u32) {
+  var rng = random.new(seed), pending = Pending<Int>.new(), plain = List<Change?>.filled(1200, none)
+  for round in 0..3 {
+    is_insert = round != 1
+    low = if round == 0 { 0 } else { max(rng.between(-600, 1199), 0) }
+    high = if round == 0 { 1200 } else { min(rng.between(low, 1800), 1200) }
+    for value in low..high {
+      record_in_both(edit pending, edit plain, Step { value, is_insert })
+    }
+
+    take_from_both(edit pending, edit plain, low, low + 1)
+  }
+
+  take_from_both(edit pending, edit plain, 0, plain.size)
 }
 
 test "one value can have more changes than the log or a tally holds" {

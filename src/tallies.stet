@@ -284,3 +284,8 @@ fn Tallies.find(self, range: Range<T>) -> (Int, Int) {
   start = search.count_below(@values, value => range.starts_above(value))
   (start, start + search.count_below(@values[start..], value => range.ends_above(value)))
 }
+
+// Whether the values are in order, and no tally is kept that does nothing. This is for tests.
+pub fn Tallies.is_sound(self) -> Bool {
+  @values.is_sorted() and @tallies.all(tally => tally.deletes > 0 or tally.inserts > 0)
+}

@@ -17,6 +17,7 @@
 
 ## Other rules
 - A query that takes the table over its cap then forgets about a quarter of the boundaries at once, but never its own two bounds. It does that after it has partitioned, and before it gives its answer.
+- A deletion cancels an insertion of the same value that's still waiting. The pair then takes no memory, and `stats()` doesn't count it as pending. Any other deletion waits, even of an absent value.
 - An empty or reversed range touches nothing.
 - A query may shift pieces outside its range or set some of their readings aside, to make room or to reclaim it, but never partitions them. `stats()` counts a reading that's set aside as a slot, and not as a pending change.
 - Readings that compare equal are interchangeable, so a pending change doesn't tell 0.0 from -0.0.

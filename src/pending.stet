@@ -35,9 +35,24 @@ pub fn Pending.new() -> Pending<T> {
 
 // How many different values have a change waiting.
 pub fn Pending.size(self) -> Size {
-  var logged = @log.map(step => step.value).sorted()
-  logged.dedup()
-  @counted_values + logged.count(value => not @has_counted(cuts.only(value)))
+  var size = @counted_values
+  log = @log.sorted_by(step => step.value)
+  for steps in log.chunks_by(step => step.value) {
+    var change = @counted_change(steps[0].value)
+    size -= Int(not change.is_empty())
+    for step in steps {
+      if step.is_insert { change.insert() } else { change.delete() }
+    }
+
+    size += Int(not change.is_empty())
+  }
+
+  size
+}
+
+fn Pending.counted_change(self, value: T) -> Change {
+  block = @blocks.get(search.count_below(@last_values, last => last < value)) else return Change {}
+  block.change(value)
 }
 
 internal inline fn Pending.record(edit self, step: Step<T>) {
@@ -90,7 +105,8 @@ internal fn Pending.count_log(edit self) {
   var jobs = @hand_out_blocks()
   run_all(edit jobs, @log, proof_only(was), proof_only(@last_values))
 
-  is_any_large = jobs.any(job => job.tallies.values.size > max_block_size)
+  do_all_fit = jobs.all(job => 0 < job.tallies.values.size <= max_block_size)
+  changed = jobs.map(job => job.block)
   spec done = jobs
   for number, job in take jobs {
     invariant every b in 0..was.size {
@@ -102,7 +118,8 @@ internal fn Pending.count_log(edit self) {
   }
 
   proof all_steps_are_counted(@blocks, was, @last_values, @log)
-  if is_any_large { @split_large_blocks() }
+  for block in changed { @note_last_value(block) }
+  if not do_all_fit { @resize_blocks() }
   @log.clear()
 }
 
@@ -232,7 +249,8 @@ fn Pending.hand_out_blocks(edit self) -> List<Job<T>> {
   jobs
 }
 
-fn Pending.split_large_blocks(edit self) {
+// Splits the blocks that are too large, and drops those that are empty.
+fn Pending.resize_blocks(edit self) {
   spec was = old @blocks
   proved require are_blocks(@blocks, @last_values)
   claim are_blocks(@blocks, @last_values)
@@ -252,7 +270,7 @@ fn Pending.split_large_blocks(edit self) {
       spec added = parts
       @blocks.append(parts)
       proof totals_are_joined(@blocks, before, added)
-    } else {
+    } else if not block.values.is_empty() {
       @blocks.push(block)
       proof tallies.totals_are_copied(@blocks, 0, before, 0, before.size)
       proof tallies.total_grows(@blocks, 0, before.size)

@@ -23,6 +23,9 @@ pub fn Change.delete(edit self) {
   if @inserts > 0 { @inserts -= 1 } else { @deletes += 1 }
 }
 
+// Whether the changes have canceled out, or there were none.
+pub fn Change.is_empty(self) -> Bool { @deletes == 0 and @inserts == 0 }
+
 // One call of `insert` or `delete`. Its turn is its place in the log.
 pub data Step<T: Plain + Ordered> { value: T, is_insert: Bool, turn: u32 = 0 }
 
@@ -34,14 +37,14 @@ pub fn Step.comes_before(self, other: Step<T>) -> Bool {
 // A Change in a quarter of the space. One that doesn't fit is kept as several that add up to it.
 type Tally { deletes: u16, inserts: u16 }
 
-// A value is listed once for each of its tallies.
+// A value is listed once for each of its tallies, and has none if its changes have canceled out.
 pub type Tallies<T: Plain + Ordered> { pub readonly values: List<T>, tallies: List<Tally> }
   claim @values.size == @tallies.size
 
 pub fn Tallies.new() -> Tallies<T> { Tallies { values: [], tallies: [] } }
 
-// Counts in some steps, which are sorted by value and then by time. Returns how many values are
-// new.
+// Counts in some steps, which are sorted by value and then by time. Returns how many more values
+// have a change, which is negative if more have canceled out than are new.
 internal fn Tallies.apply(edit self, steps: [Step<T>]) -> Int {
   spec was = old self
   proved require @is_in_order() and are_by_value(steps)
@@ -79,11 +82,11 @@ internal fn Tallies.apply(edit self, steps: [Step<T>]) -> Int {
     // Of 0.0 and -0.0, whichever came first stands for both.
     is_new = @values.get(at) != value
     key = if is_new { value } else { @values[at] }
-    added += Int(is_new)
     spec (first, first_step) = (at, step)
     var change = @add_up(edit at, value)
     change.take_steps(steps, edit step, value)
     merged.push(key, change)
+    added += Int(is_new) - Int(change.is_empty())
     proof nets_add_up(@list(), 0, skipped, first)
     proof nets_add_up(@list(), 0, first, at)
     prove every other: T {
@@ -98,6 +101,11 @@ internal fn Tallies.apply(edit self, steps: [Step<T>]) -> Int {
 
   self = merged
   added
+}
+
+pub fn Tallies.change(self, value: T) -> Change {
+  var at = search.count_below(@values, other => other < value)
+  @add_up(edit at, value)
 }
 
 // Adds up the value's tallies from `at` on, and moves past them.
@@ -158,7 +166,7 @@ inline fn Tallies.push(edit self, value: T, change: Change) {
   }
 
   var deletes = change.deletes, inserts = change.inserts
-  loop {
+  while deletes > 0 or inserts > 0 {
     invariant @values.size == @tallies.size
     invariant every other: T {
       @net(other) == (old self).net(other).plus(
@@ -178,7 +186,6 @@ inline fn Tallies.push(edit self, value: T, change: Change) {
     proof nets_are_copied(@list(), 0, before.list(), 0, before.values.size)
     proof net_grows(@list(), 0, before.values.size)
     (deletes, inserts) = (deletes - tally.deletes, inserts - tally.inserts)
-    if deletes == 0 and inserts == 0 { return }
   }
 }
 

@@ -9,6 +9,9 @@ data Stamped { value: F64, sensor: u8, row: u32 }
 
 Stamped is Ordered
 
+// A rank's changes that no query has covered yet. A deletion cancels an insertion that's waiting.
+data Waiting { inserts: Int = 0, deletes: Int = 0 }
+
 // Each reading is `make(rank)`, which rises with the rank. The plain version is a list of how many
 // copies of each are live.
 fn compare<T: Plain + Ordered>(ranks: Size, make: fn(Int) -> T) {
@@ -20,19 +23,21 @@ fn compare<T: Plain + Ordered>(ranks: Size, make: fn(Int) -> T) {
       make(rank)
     })
 
-    var cracker = Cracker.new(readings, cap), is_waiting = List.filled(ranks, false)
+    var cracker = Cracker.new(readings, cap), waiting = List.filled(ranks, Waiting {})
     for round in 0..40 {
       (first, end) = any_range(edit rng, ranks, rng.below(4))
       share_of_inserts = [0.0, 0.5, 0.5, 1.0][rng.below(4)]
       for _ in 0..(if round == 30 { size } else { rng.below(1 << rng.below(14)) }) {
         rank = rng.between(first, end - 1)
-        is_waiting[rank] = true
         if rng.chance(share_of_inserts) {
           cracker.insert(make(rank))
           copies[rank] += 1
+          waiting[rank].inserts += 1
         } else {
           cracker.delete(make(rank))
           copies[rank] -= Int(copies[rank] > 0)
+          edit own = waiting[rank]
+          if own.inserts > 0 { own.inserts -= 1 } else { own.deletes += 1 }
         }
       }
 
@@ -41,9 +46,9 @@ fn compare<T: Plain + Ordered>(ranks: Size, make: fn(Int) -> T) {
         var expected = List<T>()
         for rank in low..high { expected.grow_by(copies[rank], make(rank)) }
         check_query(edit cracker, make(low), make(high - 1), expected)
-        is_waiting[low..high].fill(false)
+        waiting[low..high].fill(Waiting {})
         if query == cap / 50 {
-          check(cracker.stats().pending == is_waiting.count(is_so => is_so))
+          check(cracker.stats().pending == waiting.count(own => own != Waiting {}))
         }
       }
 

@@ -51,6 +51,13 @@ test "floats are compared by value, with both zeros equal" {
   expect cracker.range_list(-infinity, -0.0) == [-infinity]
 }
 
+test "deleting an absent -0.0 doesn't turn a later 0.0 into one" {
+  var cracker = Cracker<F64>.new([])
+  cracker.delete(-0.0)
+  cracker.insert(0.0)
+  expect cracker.range_list(-1.0, 1.0).map(zero => 1.0 / zero) == [F64.infinity()]
+}
+
 test "a tuple carries a row number along with its value" {
   var cracker = Cracker<(F32, u32)>.new([(2.5, 0), (0.5, 1), (2.5, 2), (3.0, 3)])
   expect cracker.range_list((1.0, 0), (3.0, 0)).map(reading => reading.1).sorted() == [0, 2]

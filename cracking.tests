@@ -262,6 +262,32 @@ test "changes count in the order they were made, whenever they're merged" {
   }
 }
 
+// Equal readings can differ in their bits, which `==` and the claims don't see.
+test "a query gives only readings that were put in since their value last ran out" (seed: u32) {
+  var rng = random.new(seed), cracker = Cracker<(F64, F64)>.new([])
+  var live = 0, given = List<(u64, u64)>()
+  for _ in 0..40 {
+    (a, b) = ([0.0, -0.0][rng.below(2)], [0.0, -0.0][rng.below(2)])
+    match rng.below(7) {
+      0 | 1 => {
+        cracker.insert((a, b))
+        given.push((a.bits(), b.bits()))
+        live += 1
+      }
+      2..=4 => {
+        cracker.delete((a, b))
+        live -= Int(live > 0)
+        if live == 0 { given.clear() }
+      }
+      5 => expect cracker.range_list((1.0, 0.0), (2.0, 0.0)).is_empty()
+      else => {
+        found = cracker.query_list(:unbounded, :unbounded)
+        expect found.size == live and found.all(((x, y)) => given.has((x.bits(), y.bits())))
+      }
+    }
+  }
+}
+
 // Those copies take two tallies, just where the waiting changes are divided into blocks.
 test "deletions find all of a value's waiting insertions, even if there are tens of thousands" {
   var cracker = Cracker<Int>.new([])

@@ -4,6 +4,7 @@
 - The spec has a query "return" its slice. Stet could only return it as editable, which would let a caller break the boundaries. So a query lends the slice to a closure, read-only and uncopied, and returns the closure's result.
 - The spec doesn't say what a reading is. Here it's any plain value with an order: a number, or a tuple or record such as (value, row).
 - It doesn't say what deleting a repeated or absent reading does. Here a deletion removes one copy, and does nothing if none is live at that moment.
+- It doesn't say whether 0.0 and -0.0 are one reading. Here they are, since generic code can't tell them apart. So a deletion may remove either, and if insertions of both are waiting at once, all come back with the sign of the oldest. The alternative is to store every insertion separately, which would make a very common value slow to change.
 - The spec asks for both a cap and protection from creeping queries, but random splits need room in the table. So rule 7 starts at a cap of 16. Smaller caps are still allowed and give right answers, but a thousand creeping queries partition the array up to about 100 times over with a cap of 8, 900 with a cap of 4 and 1,500 with a cap of 2.
 
 ## Rules that must always hold
@@ -20,4 +21,3 @@
 - A deletion cancels an insertion of the same value that's still waiting. The pair then takes no memory, and `stats()` doesn't count it as pending. Any other deletion waits, even of an absent value.
 - An empty or reversed range touches nothing.
 - A query may shift pieces outside its range or set some of their readings aside, to make room or to reclaim it, but never partitions them. `stats()` counts a reading that's set aside as a slot, and not as a pending change.
-- Readings that compare equal are interchangeable, so a pending change doesn't tell 0.0 from -0.0.

@@ -79,12 +79,11 @@ internal fn Tallies.apply(edit self, steps: [Step<T>]) -> Int {
     merged.extend(self, skipped, at)
     prove merged.is_in_order() and every other in merged.values { other < value }
 
-    // Of 0.0 and -0.0, whichever came first stands for both.
     is_new = @values.get(at) != value
-    key = if is_new { value } else { @values[at] }
+    var key = if is_new { value } else { copy @values[at] }
     spec (first, first_step) = (at, step)
     var change = @add_up(edit at, value)
-    change.take_steps(steps, edit step, value)
+    change.take_steps(steps, edit step, value, edit key)
     merged.push(key, change)
     added += Int(is_new) - Int(change.is_empty())
     proof nets_add_up(@list(), 0, skipped, first)
@@ -127,14 +126,17 @@ inline fn Tallies.add_up(self, edit at: Int, value: T) -> Change {
   change
 }
 
-// Counts in the value's steps from `at` on, and moves past them.
+// Counts in the value's steps from `at` on, and moves past them. Equal readings can differ, as 0.0
+// and -0.0 do, so `key` is kept as the oldest insertion that's waiting, and stands for them all.
 inline fn Change.take_steps<T: Plain + Ordered>(
   edit self,
   steps: [Step<T>],
   edit at: Int,
   value: T,
+  edit key: T,
 ) {
-  proved require 0 <= at <= steps.size
+  proved require 0 <= at <= steps.size and key == value
+  claim key == value
   claim old at <= at <= steps.size and (at == steps.size or steps[at].value != value)
   claim every i in old at..at { steps[i].value == value }
   claim every other: T {
@@ -142,6 +144,7 @@ inline fn Change.take_steps<T: Plain + Ordered>(
   }
 
   while at < steps.size and steps[at].value == value {
+    if @inserts == 0 { key = steps[at].value }
     if steps[at].is_insert { @insert() } else { @delete() }
     at += 1
   }

@@ -3,7 +3,40 @@ import ./cracking { Bound, BoundaryCap, Cracker, is_between, is_nan }
 import ./src/counting
 import ./src/pieces
 
-pub type Call<T: Plain + Ordered> = insert(T) | delete(T) | query(Bound<T>, Bound<T>)
+// A call of `query` or of `range`.
+pub type Query<T: Plain + Ordered> = between(Bound<T>, Bound<T>) | range(T, T)
+
+// An abandoned query is one whose closure fails.
+pub type Call<T: Plain + Ordered> = insert(T) | delete(T) | ask(Query<T>) | abandon(Query<T>)
+
+data Abandoned {}
+
+fn abandon<T: Plain>(_found: [T]) { fail Abandoned {} }
+
+spec fn Query.has(self, value: T) -> Bool {
+  value == value and match self {
+    :between(low, high) => is_between(low, value, high)
+    :range(low, high) => low <= value < high
+  }
+}
+
+spec fn Query.has_nan(self) -> Bool {
+  match self {
+    :between(low, high) => is_nan(low) or is_nan(high)
+    :range(low, high) => low != low or high != high
+  }
+}
+
+inline fn ask<T: Plain + Ordered, R: Owned, E>(
+  edit cracker: Cracker<T>,
+  query: Query<T>,
+  use_answer: fn([T]) -> R fails E,
+) -> R {
+  match query {
+    :between(low, high) => cracker.query(low, high, use_answer)
+    :range(low, high) => cracker.range(low, high, use_answer)
+  }
+}
 
 // The plain version: how many copies of a value are live after the first few calls.
 spec fn plain_count<T: Plain + Ordered>(
@@ -19,14 +52,14 @@ spec fn plain_count<T: Plain + Ordered>(
   match calls[made - 1] {
     :insert(reading) => before + Int(reading == value)
     :delete(reading) => if reading == value and before > 0 { before - 1 } else { before }
-    :query(_, _) => before
+    :ask(_) | :abandon(_) => before
   }
 }
 
 spec fn Call.has_nan(self) -> Bool {
   match self {
     :insert(reading) | :delete(reading) => reading != reading
-    :query(low, high) => is_nan(low) or is_nan(high)
+    :ask(query) | :abandon(query) => query.has_nan()
   }
 }
 
@@ -58,7 +91,8 @@ fn run<T: Plain + Ordered>(
     match call {
       :insert(reading) => cracker.insert(reading)
       :delete(reading) => cracker.delete(reading)
-      :query(low, high) => cracker.query(low, high, _ => {})
+      :ask(query) => ask(edit cracker, query, _ => {})
+      :abandon(query) => ask(edit cracker, query, abandon) catch Abandoned(_) {}
     }
   }
 
@@ -72,23 +106,22 @@ fn answer_after<T: Plain + Ordered>(
   cap: BoundaryCap,
   seed: u64,
   calls: [Call<T>],
-  low: Bound<T>,
-  high: Bound<T>,
+  query: Query<T>,
 ) -> List<T> {
   claim if succeeds {
-    every reading in result { is_between(low, reading, high) and reading == reading }
+    every reading in result { query.has(reading) }
   }
 
   claim if succeeds {
     every value: T {
-      if value == value and is_between(low, value, high) {
+      if query.has(value) {
         result.count(reading => reading == value) == plain_count(readings, calls, calls.size, value)
       }
     }
   }
 
   var cracker = run(readings, cap, seed, calls)
-  found = answer(edit cracker, low, high)
+  found = answer(edit cracker, query)
   proof counting.in_whole(found)
   proof counting.members(found, 0, found.size)
 
@@ -96,21 +129,20 @@ fn answer_after<T: Plain + Ordered>(
 }
 
 // Rule 6: a query leaves the changes outside its range waiting, and merges those within it.
-fn answer<T: Plain + Ordered>(edit cracker: Cracker<T>, low: Bound<T>, high: Bound<T>) -> List<T> {
+fn answer<T: Plain + Ordered>(edit cracker: Cracker<T>, query: Query<T>) -> List<T> {
   spec was = (old cracker).array
-  claim fails == (is_nan(low) or is_nan(high))
+  claim fails == query.has_nan()
   claim if fails { identical(cracker, old cracker) }
   claim if succeeds {
     every value: T {
-      counting.copies(result, value)
-        == if value == value and is_between(low, value, high) { was.live(value) } else { 0 }
+      counting.copies(result, value) == if query.has(value) { was.live(value) } else { 0 }
     }
   }
 
   claim if succeeds {
     every value: T {
       if value == value {
-        if is_between(low, value, high) {
+        if query.has(value) {
           cracker.array.pending.net(value).is_zero()
         } else {
           cracker.array.has_left(value, was)
@@ -120,7 +152,7 @@ fn answer<T: Plain + Ordered>(edit cracker: Cracker<T>, low: Bound<T>, high: Bou
   }
 
   proof pieces.has_no_nan(was.pieces)
-  cracker.query(low, high, found => copy found)
+  ask(edit cracker, query, found => copy found)
 }
 
 // Rule 6: a change doesn't touch the array. One that's refused doesn't touch anything.
@@ -132,31 +164,13 @@ fn change<T: Plain + Ordered>(edit cracker: Cracker<T>, reading: T, is_insert: B
 }
 
 // Rule 3: repeating a query moves nothing. This returns the cracker as the first one left it.
-fn ask_twice<T: Plain + Ordered>(
-  edit cracker: Cracker<T>,
-  low: Bound<T>,
-  high: Bound<T>,
-) -> Cracker<T> {
+fn ask_twice<T: Plain + Ordered>(edit cracker: Cracker<T>, query: Query<T>) -> Cracker<T> {
   claim if succeeds { cracker.array.is_as(result.array) }
 
-  cracker.query(low, high, _ => {})
+  ask(edit cracker, query, _ => {})
   between = copy cracker
-  cracker.query(low, high, _ => {})
+  ask(edit cracker, query, _ => {})
   between
-}
-
-// `range` is a query that includes its low bound and excludes its high one.
-fn answer_in<T: Plain + Ordered>(edit cracker: Cracker<T>, low: T, high: T) -> List<T> {
-  claim if succeeds {
-    every value: T {
-      if value == value {
-        counting.copies(result, value)
-          == if low <= value < high { (old cracker).array.live(value) } else { 0 }
-      }
-    }
-  }
-
-  cracker.range(low, high, found => copy found)
 }
 
 // A generic function is only proved for the types that it's used with, which are these.
@@ -166,18 +180,16 @@ pub data Trial<T: Plain + Ordered> {
   cap: BoundaryCap,
   seed: u64,
   calls: List<Call<T>>,
-  low: Bound<T>,
-  high: Bound<T>,
-  values: (T, T),
+  query: Query<T>,
+  reading: T,
   is_insert: Bool,
 }
 
 fn Trial.use_each_rule(self) {
-  _ = answer_after(@readings, @cap, @seed, @calls, @low, @high)
+  _ = answer_after(@readings, @cap, @seed, @calls, @query)
   var cracker = run(@readings, @cap, @seed, @calls)
-  change(edit cracker, @values.0, @is_insert)
-  _ = ask_twice(edit cracker, @low, @high)
-  _ = answer_in(edit cracker, @values.0, @values.1)
+  change(edit cracker, @reading, @is_insert)
+  _ = ask_twice(edit cracker, @query)
 }
 
 pub fn with_ints(trial: Trial<Int>) { trial.use_each_rule() }

@@ -15,6 +15,7 @@
 5. A query partitions only the pieces that contain its two bounds.
 6. My insertions and deletions wait until a query's range includes them.
 7. With a cap of 16 or more, queries that creep steadily along don't each scan the rest of the array. A thousand that cross a million readings or more partition it under 50 times over in all.
+8. Handing over my list doesn't sort it, or move any reading.
 
 ## Other rules
 - A query that takes the table over its cap then forgets about a quarter of the boundaries at once, but never its own two bounds. It does that after it has partitioned, and before it gives its answer.

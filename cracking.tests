@@ -18,6 +18,13 @@ fn Cracker.query_list(edit self, low: Bound<T>, high: Bound<T>) -> List<T> {
   @query(low, high, found => copy found)
 }
 
+test "there's no initial sort" {
+  readings = shuffled(each(10, 70_000))
+  var cracker = Cracker.new(readings)
+  expect cracker.query_list(:unbounded, :unbounded) == readings
+  expect cracker.stats() is Stats { boundaries: 0, partitioned: 0, .. }
+}
+
 test "each kind of bound" {
   var cracker = Cracker<Int>.new([3, 1, 2, 4, 2, 3])
   expect cracker.range_list(2, 4).sorted() == [2, 2, 3, 3]

@@ -1,6 +1,7 @@
 // The rules in NOTES.md, as claims about a user's own calls. Nothing imports this file.
 import ./cracking { Bound, BoundaryCap, Cracker, is_between, is_nan }
 import ./src/counting
+import ./src/cuts { Cut, Range }
 import ./src/pieces
 
 // A call of `query` or of `range`.
@@ -25,6 +26,24 @@ spec fn Query.has_nan(self) -> Bool {
     :between(low, high) => is_nan(low) or is_nan(high)
     :range(low, high) => low != low or high != high
   }
+}
+
+spec fn Query.cuts(self) -> Range<T> {
+  require not @has_nan()
+
+  match self {
+    :between(low, high) => Range {
+      low: cut_at(low, is_after: low is :excluding(_)),
+      high: cut_at(high, is_after: high is :including(_)),
+    }
+    :range(low, high) => Range { low: cuts.before(low), high: cuts.before(high) }
+  }
+}
+
+spec fn cut_at<T: Plain + Ordered>(bound: Bound<T>, is_after: Bool) -> Cut<T>? {
+  require not is_nan(bound)
+
+  if bound is :including(value) | :excluding(value) { Cut { value, is_after } } else { none }
 }
 
 inline fn ask<T: Plain + Ordered, R: Owned, E>(
@@ -61,6 +80,13 @@ spec fn Call.has_nan(self) -> Bool {
     :insert(reading) | :delete(reading) => reading != reading
     :ask(query) | :abandon(query) => query.has_nan()
   }
+}
+
+// Rule 8: there's no initial sort.
+fn hand_over<T: Plain + Ordered>(readings: [T], cap: BoundaryCap, seed: u64) -> Cracker<T> {
+  claim if succeeds { result.array.pieces.is_untouched(readings) }
+
+  Cracker.new(copy readings, cap, seed)
 }
 
 // Rules 2 and 4: after any calls, every boundary is true, and there are no more than the cap.
@@ -163,6 +189,21 @@ fn change<T: Plain + Ordered>(edit cracker: Cracker<T>, reading: T, is_insert: B
   if is_insert { cracker.insert(reading) } else { cracker.delete(reading) }
 }
 
+// Rule 5: with nothing else to do, a query moves only the readings in the pieces around its bounds.
+// Either way, it remembers those bounds.
+fn crack<T: Plain + Ordered>(edit cracker: Cracker<T>, query: Query<T>) {
+  spec was = (old cracker).array
+  claim if succeeds and not query.has_nan() {
+    range = query.cuts()
+    (range.is_empty() or cracker.array.pieces.has_bounds(range))
+      and if was.has_nothing_to_merge(range) {
+        cracker.array.pieces.has_split_only(was.pieces, range.low, range.high)
+      }
+  }
+
+  ask(edit cracker, query, _ => {})
+}
+
 // Rule 3: repeating a query moves nothing. This returns the cracker as the first one left it.
 fn ask_twice<T: Plain + Ordered>(edit cracker: Cracker<T>, query: Query<T>) -> Cracker<T> {
   claim if succeeds { cracker.array.is_as(result.array) }
@@ -186,9 +227,11 @@ pub data Trial<T: Plain + Ordered> {
 }
 
 fn Trial.use_each_rule(self) {
+  _ = hand_over(@readings, @cap, @seed)
   _ = answer_after(@readings, @cap, @seed, @calls, @query)
   var cracker = run(@readings, @cap, @seed, @calls)
   change(edit cracker, @reading, @is_insert)
+  crack(edit cracker, @query)
   _ = ask_twice(edit cracker, @query)
 }
 

@@ -24,7 +24,7 @@ pub spec fn Array.is_settled(self, range: Range<T>) -> Bool {
   @pieces.is_gathered(range) and @pending.has_none_in(range)
 }
 
-spec fn Array.has_nothing_to_merge(self, range: Range<T>) -> Bool {
+pub spec fn Array.has_nothing_to_merge(self, range: Range<T>) -> Bool {
   @pieces.is_dense() and @pending.has_none_in(range)
 }
 
@@ -43,6 +43,7 @@ pub fn Array.of(take readings: List<T>, max_boundaries: BoundaryCap, seed: u64) 
   claim (result is none) == any reading in readings { reading != reading }
   claim if result is some(array) {
     array.pieces.cap() == max_boundaries
+      and array.pieces.is_untouched(readings)
       and every value: T { array.live(value) == copies(readings, value) }
   }
 

@@ -49,7 +49,7 @@ internal fn Pieces.new(
   seed: u64,
 ) -> Pieces<T> {
   proved require every reading in readings { reading == reading }
-  claim result.is_valid() and result.cap() == max_boundaries
+  claim result.is_valid() and result.cap() == max_boundaries and result.is_untouched(readings)
   claim every value: T { result.count(value) == copies(readings, value) }
 
   top = Piece { start: 0, end: readings.size }

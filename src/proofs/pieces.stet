@@ -59,6 +59,11 @@ spec fn Pieces.pieces(self) -> [Piece] { pieces_of(@boundaries.entries(), @top) 
 
 pub spec fn Pieces.cap(self) -> Int { @max_boundaries }
 
+// Whether these readings are still one piece, in the order that they came in.
+pub spec fn Pieces.is_untouched(self, readings: [T]) -> Bool {
+  identical(@slots, readings) and @boundaries.size == 0
+}
+
 // Whether every slot has a reading, and every reading has a slot.
 pub spec fn Pieces.is_dense(self) -> Bool { @stored == @slots.size and @set_aside.size == 0 }
 

@@ -98,6 +98,7 @@ A program that imports the package has nothing to prove. The lemmas are in src/p
 - **Creeping queries stay cheap** (7). That's tested at a cap of 16, in four directions, with generated seeds on 20,000 readings and in test/creeping.stet on up to ten million, and upward on a hundred million. It depends on random samples, so it's no promise about every seed.
 - **Which boundaries are forgotten,** that random splits are only occasional, and that insertions don't keep shifting the array. These have example tests.
 - **Other types.** test/many_types.sh compares nine kinds of reading with a plain list, using the vector code and all cores. It also checks the boundaries, the readings that are set aside and how many changes are waiting.
+- **No call panics or hangs.** test/upheavals.stet looks hardest, by emptying and refilling arrays that have thousands of boundaries.
 - **The full size.** test/full_size.stet checks answers and boundaries on a hundred million readings.
 
 Generated runs on integers, floats and tuples also check rules 1 to 6 against a plain list after every query, so most slips show up in `stet test`, without waiting for the proofs.

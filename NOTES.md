@@ -5,7 +5,7 @@
 - The spec doesn't say what a reading is. Here it's any plain value with an order: a number, or a tuple or record such as (value, row).
 - It doesn't say what deleting a repeated or absent reading does. Here a deletion removes one copy, and does nothing if none is live at that moment.
 - It doesn't say whether 0.0 and -0.0 are one reading. Here they are, since generic code can't tell them apart. So a deletion may remove either, and if insertions of both are waiting at once, all come back with the sign of the oldest. The alternative is to store every insertion separately, which would make a very common value slow to change.
-- The spec asks for both a cap and protection from creeping queries, but random splits need room in the table. So rule 7 starts at a cap of 16. Smaller caps are still allowed and give right answers, but a thousand creeping queries partition the array up to about 100 times over with a cap of 8, 900 with a cap of 4 and 1,500 with a cap of 2.
+- The spec asks for both a cap and protection from creeping queries, but random splits need room in the table. So rule 7 asks for a large enough cap. Smaller caps are still allowed and give right answers, but a thousand creeping queries partition the array up to about 100 times over with a cap of 8, 900 with a cap of 4 and 1,500 with a cap of 2. Ten sweeps that take turns at a cap of 16 do so about 200 times. The alternative is to refuse small caps.
 
 ## Rules that must always hold
 1. A query gives me exactly the live readings in my range, each as often as it occurs, counting every insertion and deletion that I've made.
@@ -14,7 +14,7 @@
 4. No call leaves more boundaries in the table than the cap that I set.
 5. A query partitions only the pieces that contain its two bounds.
 6. My insertions and deletions wait until a query's range includes them.
-7. With a cap of 16 or more, queries that creep steadily along don't each scan the rest of the array. A thousand that cross a million readings or more partition it under 50 times over in all.
+7. With a cap of 16 or more, and at least 8 for each place that's creeping at once, queries that creep steadily along don't each scan the rest of the array. A thousand that cross a million readings or more partition it under 50 times over in all. A wide range's two ends are two places.
 8. Handing over my list doesn't sort it, or move any reading.
 
 ## Other rules

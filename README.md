@@ -36,7 +36,7 @@ A reading is any plain value with an order: an integer, a float, or a tuple such
 demo/main.stet is a program to start from: `stet build demo/main.stet -o tmp/demo && tmp/demo`.
 
 ## How it works
-- **Random splits.** A large piece is sampled before it's partitioned. If the bound is near its edge, as a creeping query's is, the piece is first split at the sample's median. Those splits take room in the table, so they only protect you with a cap of 16 or more, and do best with a few dozen or more.
+- **Random splits.** A large piece is sampled before it's partitioned. If the bound is near its edge, as a creeping query's is, the piece is first split at the sample's median. Those splits take room in the table, so they only protect you with a cap of 16 or more, and at least 8 for each place that's creeping at once.
 - **Changes** are logged, and then counted in sorted batches, where they wait until a query's range includes them. Deletions leave gaps between pieces. Insertions take the slots just above their range, and any readings there are set aside until they're asked for. The array is compacted when about a fifth of it is gaps.
 - **Forgetting.** A query that takes the table over its cap ends by dropping the boundaries that would be cheapest to make again and have gone unused the longest.
 - **Cores.** Large pieces are partitioned, and wide ranges merged, on all cores. `STET_CORES` limits that, and doesn't change any answer or its order.
@@ -95,7 +95,7 @@ Where the proofs stop:
 A program that imports the package has nothing to prove. The lemmas are in src/proofs/, and `stet doc FILE --code` prints a file without its proofs. From an empty cache, `stet prove --thorough` takes about seven minutes on four cores.
 
 ## What's only tested
-- **Creeping queries stay cheap** (7). That's tested at a cap of 16, in four directions, with generated seeds on 20,000 readings and in test/creeping.stet on up to ten million, and upward on a hundred million. It depends on random samples, so it's no promise about every seed.
+- **Creeping queries stay cheap** (7). That's tested at a cap of 16, in four directions, with generated seeds on 20,000 readings and in test/creeping.stet on up to ten million, and upward on a hundred million. Wide windows are tested on a million, one at a cap of 16 and two at 32. It depends on random samples, so it's no promise about every seed.
 - **Which boundaries are forgotten,** that random splits are only occasional, and that insertions don't keep shifting the array. These have example tests.
 - **Other types.** test/many_types.sh compares nine kinds of reading with a plain list, using the vector code and all cores. It also checks the boundaries, the readings that are set aside and how many changes are waiting.
 - **No call panics or hangs.** test/upheavals.stet looks hardest, by emptying and refilling arrays that have thousands of boundaries.

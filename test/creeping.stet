@@ -1,7 +1,6 @@
 // Checks that creeping queries stay cheap on large arrays, at the least cap that promises it.
-import cracking { Cracker }
+import cracking { BoundaryCap, Cracker }
 
-const cap = 16
 const queries = 1000
 
 // Without random splits, the queries would scan the array about 500 times over.
@@ -21,10 +20,11 @@ fn Direction.position(self, step: Int) -> Int {
   }
 }
 
-fn creep(size: Size, width: Int, direction: Direction, seed: u64) {
+fn creep(size: Size, width: Int, direction: Direction, seed: u64, cap: BoundaryCap = 16) {
   var cracker = Cracker.new(List.filled_by(size, at => at * stride % size), cap, seed)
+  spacing = min(size / queries, (size - width) / (queries - 1))
   for step in 0..queries {
-    low = direction.position(step) * (size / queries)
+    low = direction.position(step) * spacing
     if cracker.range(low, low + width, found => found.size) != width { panic("a wrong answer") }
   }
 
@@ -35,6 +35,10 @@ fn main() {
   for direction in Direction.all {
     for seed in 0..8 {
       creep(1_000_000, if seed < 4 { 10 } else { 1000 }, direction, u64(seed))
+
+      // A wide window's two ends creep in different places.
+      places = if direction is :up | :down { 2 } else { 4 }
+      creep(1_000_000, 250_007, direction, u64(seed), cap: 8 * places)
     }
 
     creep(10_000_000, 10_000, direction, 0)

@@ -6,6 +6,7 @@
 - It doesn't say what deleting a repeated or absent reading does. Here a deletion removes one copy, and does nothing if none is live at that moment.
 - It doesn't say whether 0.0 and -0.0 are one reading. Here they are, since generic code can't tell them apart. So a deletion may remove either, and if insertions of both are waiting at once, all come back with the sign of the oldest. The alternative is to store every insertion separately, which would make a very common value slow to change.
 - The spec asks for both a cap and protection from creeping queries, but random splits need room in the table. So rule 7 asks for a large enough cap. Smaller caps are still allowed and give right answers, but a thousand creeping queries partition the array up to about 100 times over with a cap of 8, 900 with a cap of 4 and 1,500 with a cap of 2. Ten sweeps that take turns at a cap of 16 do so about 200 times. The alternative is to refuse small caps.
+- It doesn't say how many changes may wait at once. This is built for a few million values, and beyond that their cost grows with the square of their number (see Speed in README.md). Tens of millions would need a tree of blocks in place of the flat list.
 
 ## Rules that must always hold
 1. A query gives me exactly the live readings in my range, each as often as it occurs, counting every insertion and deletion that I've made.

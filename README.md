@@ -76,18 +76,26 @@ bench/main.stet times single calls, on a hundred million shuffled Ints. A query 
 
 These are averages: now and then a query shifts much of the array, or a change waits a few milliseconds for the log to be counted.
 
+Three kinds of use cost more than those tables suggest:
+- **A range with very many boundaries in it.** Once a deletion has left a gap anywhere, a query visits each of them, even if it's a repeat or finds nothing. That's about 0.3 ms for 80,000.
+- **Many millions of values with changes waiting.** Their cost grows with the square of their number. Insertions that alternate with queries elsewhere take 0.3 s for a million, 6 s for 8 million and 29 s for 16 million. A query that covers them clears the backlog.
+- **A cap in the millions.** Adding a boundary takes time in proportion to the table's size, which shows from about two million.
+
 ## What's proved
-These are proved of the code that really runs, including its vector and parallel parts, for readings that are `Int`, `F64` or `(F64, Int)`. They hold for any readings, cap and seed, and after any sequence of calls. The numbers are those of the rules in NOTES.md, and proved.stet has the claims.
+These are proved of the code that really runs, including its vector and parallel parts, for readings that are `Int`, `F64` or `(F64, Int)`. They hold for any readings, cap and seed, and after any sequence of `insert`, `delete`, `query` and `range`, including queries whose closure fails. The numbers are those of the rules in NOTES.md, and proved.stet has the claims.
 - **A query gives exactly the live readings in its range** (1), each as often as it occurs. Live means what a plain count of the first readings, the insertions and the deletions gives. Readings that compare equal, as 0.0 and -0.0 do, count as the same.
 - **Every boundary has the smaller readings before it, and all the rest after it** (2).
 - **Repeating a query straight away moves nothing** (3): no reading, no boundary and no waiting change.
 - **No call leaves more boundaries than your cap** (4). While a query runs, the table also holds the few that it has just made.
-- **A query partitions only the pieces that contain its bounds** (5). Only one of its steps partitions, and that step moves no reading outside those pieces. If the array has no gaps and nothing set aside or to merge, neither does the query as a whole. This one's claims are in src/array.stet and src/pieces.stet.
+- **A query partitions only the pieces that contain its bounds** (5), and remembers those bounds unless its range is empty. Only one of its steps partitions, and that step moves no reading outside those pieces. If the array has no gaps and nothing set aside or to merge, neither does the query as a whole. The claims about that step are in src/array.stet and src/pieces.stet.
 - **Changes wait** (6). An insertion or a deletion doesn't touch the array. A query merges the changes in its range, and any other value keeps its copies and its waiting changes.
+- **There's no initial sort** (8). `Cracker.new` leaves every reading where it was.
 - **A call is refused only for a NaN,** and always for one, and then it changes nothing.
 
 Where the proofs stop:
 - They're about calls that return. Indexes and sums that the compiler couldn't prove safe are checked at run time, and only tests show that those checks don't fail and that the loops end.
+- That a query's bounds end up as boundaries, which rule 3 relies on, is checked on every call. The query would panic if they didn't.
+- They're for three closures, which ignore the answer, copy it and fail. Yours can only read it too.
 - They say nothing about time or memory, or about the numbers in `stats()`.
 - Other types of reading run the same code, but are only tested.
 - They assume the claims of Stet's library, and that parallel work gives what a plain loop would.

@@ -147,11 +147,7 @@ fn answer_after<T: Plain + Ordered>(
   }
 
   var cracker = run(readings, cap, seed, calls)
-  found = answer(edit cracker, query)
-  proof counting.in_whole(found)
-  proof counting.members(found, 0, found.size)
-
-  found
+  answer(edit cracker, query)
 }
 
 // Rule 6: a query leaves the changes outside its range waiting, and merges those within it.

@@ -62,8 +62,6 @@ fn Pieces.forget_least_useful(edit self, range: Range<T>) {
         rest = kept + @boundaries.entries()[number + 1..]
         prove every i in 0..@boundaries.size {
           identical(@boundaries.entries()[i].key, was.boundaries.entries()[i].key)
-        } by {
-          prove identical(@cuts()[i], was.cuts()[i])
         }
 
         prove every i in 0..@boundaries.size {

@@ -170,7 +170,6 @@ inline fn Tallies.push(edit self, value: T, change: Change) {
 
   var deletes = change.deletes, inserts = change.inserts
   while deletes > 0 or inserts > 0 {
-    invariant @values.size == @tallies.size
     invariant every other: T {
       @net(other) == (old self).net(other).plus(
         if value == other {
@@ -187,7 +186,6 @@ inline fn Tallies.push(edit self, value: T, change: Change) {
     @values.push(value)
     @tallies.push(tally)
     proof nets_are_copied(@list(), 0, before.list(), 0, before.values.size)
-    proof net_grows(@list(), 0, before.values.size)
     (deletes, inserts) = (deletes - tally.deletes, inserts - tally.inserts)
   }
 }

@@ -3,6 +3,9 @@ import ./src/cuts { Cut, Range }
 
 const nan = 0.0 / 0.0
 
+// This shares no factor with the sizes, so its multiples are every number below one, scrambled.
+const stride = 61_803_399
+
 // The numbers from 0 up to `size`, in a random order.
 fn shuffled(size: Size) -> List<Int> {
   var readings = List.filled_by(size, at => at), rng = random.new(7)
@@ -246,6 +249,16 @@ test "readings that come and go between queries leave nothing waiting" {
   }
 
   expect cracker.stats().pending == 1000 and cracker.is_sound()
+}
+
+test "the stats can be watched after each of 40,000 insertions" {
+  set_time_limit(30s)
+  var cracker = Cracker<Int>.new([])
+  for k in 0..40_000 {
+    cracker.insert(k * stride % 40_000)
+    expect cracker.stats() is Stats { pending, slots: 0, boundaries: 0, partitioned: 0, .. }
+      and pending == k + 1
+  }
 }
 
 test "changes count in the order they were made, whenever they're merged" {

@@ -26,7 +26,7 @@ fn main() {
 | `query(low, high, use_answer)` | The same, where each bound is `:including(x)`, `:excluding(x)` or `:unbounded`. |
 | `insert(reading)` | Adds a reading. |
 | `delete(reading)` | Removes one copy of a reading, if any is live. |
-| `stats()` | Counts the boundaries, the pending changes and the work done so far. It sorts the changes made since the last query, which can take milliseconds, so don't call it after each of many changes. |
+| `stats()` | Counts the boundaries, the pending changes and the work done so far. It needs a cracker that you can edit, since it keeps its count for next time, but it moves no reading and merges no change. |
 | `is_sound()` | Checks every reading against the boundaries. It reads the whole array, so it's for tests. |
 
 A query lends its answer to your closure as one read-only slice of the array, in no particular order, and returns what the closure returns. To keep the answer, pass `found => copy found`.

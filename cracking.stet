@@ -97,16 +97,16 @@ pub fn Cracker.delete(edit self, reading: T) fails Unordered {
   @array.record(Step { value: reading, is_insert: false })
 }
 
-// To count the pending values, this sorts a copy of the changes made since the last query. That can
-// take a few milliseconds, so don't call it after each of many changes.
-pub fn Cracker.stats(self) -> Stats {
+// This edits the cracker only to keep its count of the waiting changes, so that the next call has
+// just the new ones to count. It moves no reading, and merges no change into the array.
+pub fn Cracker.stats(edit self) -> Stats {
   Stats {
     boundaries: @array.pieces.boundary_count(),
     forgotten: @array.pieces.splits - @array.pieces.boundary_count(),
     partitioned: @array.pieces.partitioned,
     random_splits: @array.pieces.random_splits,
     shifts: @array.pieces.shifts,
-    pending: @array.pending.size(),
+    pending: @array.count_pending(),
     slots: @array.pieces.slot_count(),
   }
 }

@@ -21,6 +21,12 @@ fn Cracker.query_list(edit self, low: Bound<T>, high: Bound<T>) -> List<T> {
   @query(low, high, found => copy found)
 }
 
+// The stats, without the counting that `stats()` would otherwise save the next query.
+fn Cracker.peek(self) -> Stats {
+  var other = copy self
+  other.stats()
+}
+
 test "there's no initial sort" {
   readings = shuffled(each(10, 70_000))
   var cracker = Cracker.new(readings)
@@ -261,6 +267,41 @@ test "the stats can be watched after each of 40,000 insertions" {
   }
 }
 
+test "the stats follow each change, and merge none" {
+  var cracker = Cracker<Int>.new([5, 9])
+  changes = [(7, true, 1), (7, false, 0), (7, false, 1), (7, true, 1), (5, false, 2)]
+  for (reading, is_insert, pending) in changes {
+    if is_insert { cracker.insert(reading) } else { cracker.delete(reading) }
+    expect cracker.stats().pending == pending and cracker.stats().slots == 2
+  }
+
+  expect cracker.range_list(0, 10).sorted() == [7, 9] and cracker.stats().pending == 0
+}
+
+// The claims take 0.0 and -0.0 for the same, and say nothing of the order within an answer.
+test "asking for the stats doesn't change an answer, even in its order or its bits" (seed: u32) {
+  var rng = random.new(seed), watched = Cracker<F64>.new([1.0, -0.0]), other = copy watched
+  for _ in 0..100 {
+    reading = [-1.0, -0.0, 0.0, 0.0, -0.0, 1.0][rng.below(6)]
+    match rng.below(10) {
+      0..=3 => {
+        watched.insert(reading)
+        other.insert(reading)
+      }
+      4..=6 => {
+        watched.delete(reading)
+        other.delete(reading)
+      }
+      7 | 8 => expect watched.stats() == other.peek()
+      else => {
+        high = reading + F64(rng.between(1, 2))
+        expect watched.range_list(reading, high).map(found => found.bits())
+          == other.range_list(reading, high).map(found => found.bits())
+      }
+    }
+  }
+}
+
 test "changes count in the order they were made, whenever they're merged" {
   for stored in 0..3 {
     for plan in 0..3.pow(6) {
@@ -445,7 +486,7 @@ fn expect_query<T: Plain + Ordered>(
   // The changes outside the range are still waiting, and no reading there has come or gone.
   in_array = pieces.views(cracker.array.pieces).flat_map(piece => copy piece.readings)
   expect (in_array + pieces.set_aside(cracker.array.pieces)).sorted() == plain.merged.sorted()
-  expect cracker.stats().pending == plain.waiting_values()
+  expect cracker.peek().pending == plain.waiting_values()
 
   after = copy cracker
   expect cracker.query_list(low, high) == answer
@@ -466,8 +507,8 @@ fn expect_only_bounds_pieces_split<T: Plain + Ordered>(
   // same order too, unless it had to be merged or moved.
   readings = new_pieces.flat_map(piece => copy piece.readings)
   is_dense = readings.size == was.slot_count()
-  is_unmerged = after.stats() is Stats { shifts, pending, .. }
-    and (shifts, pending) == (before.stats().shifts, before.stats().pending)
+  is_unmerged = now.shifts == was.shifts
+    and after.peek().pending == before.peek().pending
     and pieces.set_aside(now) == pieces.set_aside(was)
   var at = 0, start = 0
   for piece in old_pieces {
@@ -521,7 +562,8 @@ fn expect_same_as_plain<T: Plain + Ordered>(run: Run, make: fn(Int) -> T) {
       plain.change(reading, is_insert)
     }
 
-    expect cracker.array.pieces == untouched and cracker.stats().pending == plain.waiting_values()
+    stats = if rng.chance(0.25) { cracker.stats() } else { cracker.peek() }
+    expect cracker.array.pieces == untouched and stats.pending == plain.waiting_values()
     low = rng.between(-1, run.highest + 1)
     high = low + rng.between(-1, 1 + (run.highest >> rng.below(8)))
     expect_query(
@@ -533,7 +575,7 @@ fn expect_same_as_plain<T: Plain + Ordered>(run: Run, make: fn(Int) -> T) {
 
     // Boundaries are only forgotten if they wouldn't all fit.
     wanted = untouched.boundary_count() + cracker.array.pieces.splits - untouched.splits
-    kept = cracker.stats().boundaries
+    kept = cracker.array.pieces.boundary_count()
     expect kept <= run.cap and (kept == wanted or wanted > run.cap)
   }
 }

@@ -8,7 +8,12 @@ import ./src/pieces
 pub type Query<T: Plain + Ordered> = between(Bound<T>, Bound<T>) | range(T, T)
 
 // An abandoned query is one whose closure fails.
-pub type Call<T: Plain + Ordered> = insert(T) | delete(T) | ask(Query<T>) | abandon(Query<T>)
+pub type Call<T: Plain + Ordered> =
+  | insert(T)
+  | delete(T)
+  | ask(Query<T>)
+  | abandon(Query<T>)
+  | stats
 
 data Abandoned {}
 
@@ -71,7 +76,7 @@ spec fn plain_count<T: Plain + Ordered>(
   match calls[made - 1] {
     :insert(reading) => before + Int(reading == value)
     :delete(reading) => if reading == value and before > 0 { before - 1 } else { before }
-    :ask(_) | :abandon(_) => before
+    :ask(_) | :abandon(_) | :stats => before
   }
 }
 
@@ -79,6 +84,7 @@ spec fn Call.has_nan(self) -> Bool {
   match self {
     :insert(reading) | :delete(reading) => reading != reading
     :ask(query) | :abandon(query) => query.has_nan()
+    :stats => false
   }
 }
 
@@ -119,6 +125,7 @@ fn run<T: Plain + Ordered>(
       :delete(reading) => cracker.delete(reading)
       :ask(query) => ask(edit cracker, query, _ => {})
       :abandon(query) => ask(edit cracker, query, abandon) catch Abandoned(_) {}
+      :stats => _ = cracker.stats()
     }
   }
 
@@ -185,6 +192,15 @@ fn change<T: Plain + Ordered>(edit cracker: Cracker<T>, reading: T, is_insert: B
   if is_insert { cracker.insert(reading) } else { cracker.delete(reading) }
 }
 
+// Rule 9: asking for the stats doesn't touch the array, and leaves every change waiting.
+fn watch<T: Plain + Ordered>(edit cracker: Cracker<T>) {
+  spec was = (old cracker).array
+  claim identical(cracker.array.pieces, was.pieces)
+  claim every value: T { cracker.array.has_left(value, was) }
+
+  _ = cracker.stats()
+}
+
 // Rule 5: with nothing else to do, a query moves only the readings in the pieces around its bounds.
 // Either way, it remembers those bounds.
 fn crack<T: Plain + Ordered>(edit cracker: Cracker<T>, query: Query<T>) {
@@ -227,6 +243,7 @@ fn Trial.use_each_rule(self) {
   _ = answer_after(@readings, @cap, @seed, @calls, @query)
   var cracker = run(@readings, @cap, @seed, @calls)
   change(edit cracker, @reading, @is_insert)
+  watch(edit cracker)
   crack(edit cracker, @query)
   _ = ask_twice(edit cracker, @query)
 }

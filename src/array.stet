@@ -69,6 +69,14 @@ pub inline fn Array.record(edit self, step: Step<T>) {
   @pending.record(step)
 }
 
+// How many different values have a change waiting.
+pub fn Array.count_pending(edit self) -> Size {
+  claim identical(@pieces, old @pieces)
+  claim every value: T { @pending.net(value) == (old self).pending.net(value) }
+
+  @pending.count_values()
+}
+
 // Brings the live readings in a range together, in one slice.
 pub fn Array.gather(edit self, range: Range<T>) -> Span {
   require not range.is_empty()

@@ -34,25 +34,12 @@ pub fn Pending.new() -> Pending<T> {
 }
 
 // How many different values have a change waiting.
-pub fn Pending.size(self) -> Size {
-  var size = @counted_values
-  log = @log.sorted_by(step => step.value)
-  for steps in log.chunks_by(step => step.value) {
-    var change = @counted_change(steps[0].value)
-    size -= Int(not change.is_empty())
-    for step in steps {
-      if step.is_insert { change.insert() } else { change.delete() }
-    }
+internal fn Pending.count_values(edit self) -> Size {
+  proved require @is_valid()
+  claim @is_valid() and every value: T { @net(value) == (old self).net(value) }
 
-    size += Int(not change.is_empty())
-  }
-
-  size
-}
-
-fn Pending.counted_change(self, value: T) -> Change {
-  block = @blocks.get(search.count_below(@last_values, last => last < value)) else return Change {}
-  block.change(value)
+  @count_log()
+  @counted_values
 }
 
 internal inline fn Pending.record(edit self, step: Step<T>) {

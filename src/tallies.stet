@@ -102,11 +102,6 @@ internal fn Tallies.apply(edit self, steps: [Step<T>]) -> Int {
   added
 }
 
-pub fn Tallies.change(self, value: T) -> Change {
-  var at = search.count_below(@values, other => other < value)
-  @add_up(edit at, value)
-}
-
 // Adds up the value's tallies from `at` on, and moves past them.
 inline fn Tallies.add_up(self, edit at: Int, value: T) -> Change {
   proved require 0 <= at <= @values.size

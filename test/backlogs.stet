@@ -1,43 +1,12 @@
 // Checks that a feed doesn't slow down when tens of millions of its changes are waiting.
-import cracking { Cracker, Unordered }
-
-const million = 1_000_000
+import cracking { Cracker }
+import ./support/pace { check_pace, million, run }
 
 // This shares no factor with the sizes, so its multiples are every number below one, scrambled.
 const stride = 61_803_399
 
 fn check(is_right: Bool) {
   if not is_right { panic("a backlog led to a wrong answer") }
-}
-
-// Makes the changes from `first` up to `end`, and returns how long they took.
-fn run(
-  edit cracker: Cracker<Int>,
-  first: Int,
-  end: Int,
-  change: fn(edit Cracker<Int>, Int) fails Unordered,
-) -> Duration {
-  start = Clock.monotonic()
-  for k in first..end { change(edit cracker, k) }
-  Clock.monotonic() - start
-}
-
-// Times a million changes to each cracker. They take turns, so a busy machine slows both alike.
-fn check_pace(
-  take fresh: Cracker<Int>,
-  edit behind: Cracker<Int>,
-  made: Int,
-  change: fn(edit Cracker<Int>, Int) fails Unordered,
-) {
-  turn = 50_000
-  var first_million = 0s, last_million = 0s
-  for k in 0..million by turn {
-    first_million += run(edit fresh, k, k + turn, change)
-    last_million += run(edit behind, made + k, made + k + turn, change)
-  }
-
-  Log.line("after {made} changes, a million took {last_million}, against {first_million} at first")
-  if last_million > first_million * 4 { panic("a feed slowed down as its changes waited") }
 }
 
 fn from_up(edit cracker: Cracker<Int>, least: Int) -> List<Int> {

@@ -6,19 +6,23 @@ const changes = 40_000
 // This shares no factor with `changes`, so its multiples are every number below that, scrambled.
 const stride = 61_803_399
 
+// A feed's values are multiples of this.
+const spacing = 801
+
 type Feed = scattered | rising | falling | deletions | one_value | window
 
 // Makes a feed's next change, and returns how many values its changes have then left waiting.
 fn Feed.change(self, edit cracker: Cracker<Int>, k: Int) -> Int {
-  match self {
-    :scattered => cracker.insert(k * stride % changes)
-    :rising => cracker.insert(k)
-    :falling => cracker.insert(changes - k)
-    :deletions => cracker.delete(k * stride % changes)
-    :one_value => cracker.insert(0)
-    :window => if k % 4 < 3 { cracker.insert(k - k / 4) } else { cracker.delete(k / 4) }
+  (number, is_insert) = match self {
+    :scattered => (k * stride % changes, true)
+    :rising => (k, true)
+    :falling => (changes - k, true)
+    :deletions => (k * stride % changes, false)
+    :one_value => (0, true)
+    :window => if k % 4 < 3 { (k - k / 4, true) } else { (k / 4, false) }
   }
 
+  if is_insert { cracker.insert(number * spacing) } else { cracker.delete(number * spacing) }
   match self {
     :scattered | :rising | :falling | :deletions => k + 1
     :one_value => 1
@@ -26,10 +30,10 @@ fn Feed.change(self, edit cracker: Cracker<Int>, k: Int) -> Int {
   }
 }
 
-// The earlier changes are to other values than the feed's, and no query has seen them.
+// The earlier changes are to the values in between the feed's, and no query has seen them.
 fn watch(feed: Feed, earlier: Size) {
   var cracker = Cracker<Int>.new([])
-  for k in 0..earlier { cracker.insert(-1 - k) }
+  for k in 0..earlier { cracker.insert(k + 1 + k / (spacing - 1)) }
   _ = cracker.stats()
 
   start = Clock.monotonic()
@@ -48,4 +52,6 @@ fn main() {
   for feed in Feed.all {
     for earlier in [0, 100_000, 1_000_000] { watch(feed, earlier) }
   }
+
+  watch(:scattered, 32_000_000)
 }

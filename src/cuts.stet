@@ -52,3 +52,9 @@ pub fn Range.ends_above(self, value: T) -> Bool {
 
   if @high is some(cut) { cut.is_above(value) } else { true }
 }
+
+// What's left of this range above a cut that's past its start. No cut at all leaves nothing.
+pub fn Range.above(self, cut: Cut<T>?) -> Range<T>? {
+  rest = Range { low: try cut, high: @high }
+  if rest.is_empty() { none } else { rest }
+}

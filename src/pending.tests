@@ -88,6 +88,19 @@ test "a value with several tallies stays in one block, wherever a split would fa
   take_from_both(edit pending, edit plain, common, common + 1)
 }
 
+test "blocks that are emptied are used again" {
+  var pending = Pending<Int>.new(), plain = List<Change?>.filled(30_000, none)
+  for low in 0..plain.size by 3000 {
+    for value in low..low + 3000 {
+      record_in_both(edit pending, edit plain, Step { value, is_insert: true })
+    }
+
+    take_from_both(edit pending, edit plain, low, low + 3000)
+  }
+
+  expect pending.blocks.size <= 3000 / (max_block_size / 2)
+}
+
 test "damage to the blocks is noticed" {
   var pending = Pending<Int>.new()
   for value in 0..1000 { pending.record(Step { value, is_insert: true }) }
@@ -95,11 +108,11 @@ test "damage to the blocks is noticed" {
   expect pending.is_sound()
 
   match each(0..4) {
-    0 => pending.last_values[0] += 1
+    0 => _ = pending.directory.divide(cuts.before(-1))
     1 => pending.counted_values += 1
     2 => pending.blocks.swap(0, 1)
     else => {
-      _ = pending.blocks[1].apply([Step { value: pending.last_values[0], is_insert: true }])
+      _ = pending.blocks[0].apply([Step { value: -1, is_insert: true }])
       pending.counted_values += 1
     }
   }

@@ -1,7 +1,7 @@
 // Counts of the changes that are waiting, in order of value.
 part proofs/tallies
 
-import ./cuts { Range }
+import ./cuts { Cut, Range }
 import ./search
 import ./tables { Entry }
 
@@ -185,42 +185,35 @@ inline fn Tallies.push(edit self, value: T, change: Change) {
   }
 }
 
-// Divides these into parts of about the given size, keeping each value's tallies together.
-internal fn Tallies.split(self, size: Int) -> List<Tallies<T>> {
-  require size > 0
+// A cut near the middle that has values on both sides, or none if they're all one value.
+pub fn Tallies.middle(self) -> Cut<T>? {
+  least = try @values.first()
+  if least == @values[@values.size - 1] { return none }
+  median = @values[@values.size / 2]
+  if median == least { cuts.after(median) } else { cuts.before(median) }
+}
+
+// A copy of the tallies in a range.
+internal fn Tallies.within(self, range: Range<T>) -> Tallies<T> {
   proved require @is_in_order()
-  claim are_apart(result)
-  claim every part in result {
-    every value in part.values { @values.has(value) }
-  }
+  claim result.is_in_order()
+  claim every value in result.values { range.has(value) and @values.has(value) }
+  claim every value: T { not range.has(value) or result.net(value) == @net(value) }
 
-  claim every value: T { total_in(result, 0, result.size, value) == @net(value) }
+  (start, end) = @find(range)
+  var part = Tallies<T>.new()
+  part.extend(self, start, end)
+  proof nets_add_up(@list(), 0, start, end)
+  proof nets_add_up(@list(), 0, end, @values.size)
+  part
+}
 
-  var parts = List<Tallies<T>>(), start = 0
-  while start < @values.size {
-    invariant every part in parts {
-      every value in part.values {
-        @values.has(value) and (start == @values.size or value < @values[start])
-      }
-    }
+internal fn Tallies.has_any_in(self, range: Range<T>) -> Bool {
+  proved require @is_in_order()
+  claim result == not @has_none_in(range)
 
-    invariant every value: T {
-      total_in(parts, 0, parts.size, value) == net_in(@list(), 0, start, value)
-    }
-
-    var end = if start + 2 * size > @values.size { @values.size } else { start + size }
-    while @values.get(end) == @values[end - 1] { end += 1 }
-
-    var part = Tallies<T>.new()
-    part.extend(self, start, end)
-    spec before = parts
-    parts.push(part)
-    proof totals_are_copied(parts, 0, before, 0, before.size)
-    proof nets_add_up(@list(), 0, start, end)
-    start = end
-  }
-
-  parts
+  at = search.count_below(@values, value => range.starts_above(value))
+  at < @values.size and range.ends_above(@values[at])
 }
 
 // A value may be pushed more than once, and then its changes add up.
@@ -237,10 +230,8 @@ internal fn Tallies.copy_range(self, range: Range<T>, edit changes: List<Entry<T
   }
 
   claim every value: T {
-    if range.has(value) {
-      net_in(changes, 0, changes.size, value)
-        == net_in(old changes, 0, earlier, value).plus(@net(value))
-    }
+    net_in(changes, 0, changes.size, value) == net_in(old changes, 0, earlier, value)
+      .plus(if range.has(value) { @net(value) } else { Net {} })
   }
 
   (start, end) = @find(range)

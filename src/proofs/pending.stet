@@ -3,11 +3,20 @@ part of pending
 
 pub spec fn Pending.is_valid(self) -> Bool {
   opaque
-  are_blocks(@blocks, @last_values) and is_log(@log)
+  are_blocks(@blocks, @directory) and is_log(@log)
 }
 
 // The net effect of a value's changes that are in the blocks.
-pub spec fn Pending.counted(self, value: T) -> Net { total_in(@blocks, 0, @blocks.size, value) }
+pub spec fn Pending.counted(self, value: T) -> Net { net_at_home(@blocks, @directory, value) }
+
+spec fn net_at_home<T: Plain + Ordered>(
+  blocks: [Tallies<T>],
+  homes: Directory<T>,
+  value: T,
+) -> Net {
+  block = homes.home(value)
+  if 0 <= block < blocks.size { blocks[block].net(value) } else { Net {} }
+}
 
 // The net effect of all of a value's waiting changes.
 pub spec fn Pending.net(self, value: T) -> Net {
@@ -29,53 +38,14 @@ spec fn is_log<T: Plain + Ordered>(log: [Step<T>]) -> Bool {
   every i in 0..log.size { log[i].value == log[i].value and log[i].turn == i }
 }
 
-// Whether the value is above the last value of the block before this one, and no greater than its
-// own.
-spec fn belongs_in<T: Plain + Ordered>(last_values: [T], block: Int, value: T) -> Bool {
-  0 <= block < last_values.size
-    and value <= last_values[block]
-    and (block == 0 or last_values[block - 1] < value)
+spec fn is_block<T: Plain + Ordered>(tallies: Tallies<T>, homes: Directory<T>, block: Int) -> Bool {
+  tallies.is_in_order() and every value in tallies.values { homes.home(value) == block }
 }
 
-spec fn are_rising<T: Plain + Ordered>(values: [T]) -> Bool {
-  (every i in 0..values.size { values[i] == values[i] }) and every j in 0..values.size {
-    every i in 0..j { values[i] <= values[j] }
-  }
-}
-
-spec fn is_block<T: Plain + Ordered>(tallies: Tallies<T>, last_values: [T], block: Int) -> Bool {
-  tallies.is_in_order() and every value in tallies.values { belongs_in(last_values, block, value) }
-}
-
-spec fn are_blocks<T: Plain + Ordered>(blocks: [Tallies<T>], last_values: [T]) -> Bool {
-  blocks.size == last_values.size
-    and are_rising(last_values)
-    and every b in 0..blocks.size { is_block(blocks[b], last_values, b) }
-}
-
-// The block that a value belongs in, or the number of blocks if it's above them all.
-spec fn home<T: Plain + Ordered>(last_values: [T], value: T) -> Int {
-  opaque
-
-  claim 0 <= result <= last_values.size
-  claim result == last_values.size or value <= last_values[result]
-  claim every b in 0..result { not (value <= last_values[b]) }
-
-  last_values.find_where(last => value <= last) else last_values.size
-}
-
-proof fn only_home_counts<T: Plain + Ordered>(blocks: [Tallies<T>], last_values: [T], value: T) {
-  spec block = home(last_values, value)
-
-  require are_blocks(blocks, last_values)
-
-  claim total_in(blocks, 0, blocks.size, value)
-    == if block < blocks.size { blocks[block].net(value) } else { Net {} }
-
-  if block < blocks.size {
-    tallies.totals_add_up(blocks, 0, block + 1, blocks.size)
-    tallies.total_grows(blocks, 0, block)
-  }
+spec fn are_blocks<T: Plain + Ordered>(blocks: [Tallies<T>], homes: Directory<T>) -> Bool {
+  homes.is_valid()
+    and blocks.size == homes.size
+    and every b in 0..blocks.size { is_block(blocks[b], homes, b) }
 }
 
 spec fn own_steps<T: Plain + Ordered>(steps: [Step<T>], value: T) -> [Step<T>] {
@@ -124,13 +94,11 @@ proof fn sorting_keeps_turns<T: Plain + Ordered>(
 }
 
 // Whether the job has a block as it was, and just the steps that belong in it.
-spec fn Job.is_ready(self, blocks: [Tallies<T>], last_values: [T], log: [Step<T>]) -> Bool {
+spec fn Job.is_ready(self, blocks: [Tallies<T>], homes: Directory<T>, log: [Step<T>]) -> Bool {
   0 <= @block < blocks.size
     and identical(@tallies, blocks[@block])
     and 0 <= @start <= @end <= log.size
-    and every i in 0..log.size {
-      belongs_in(last_values, @block, log[i].value) == (@start <= i < @end)
-    }
+    and every i in 0..log.size { (homes.home(log[i].value) == @block) == (@start <= i < @end) }
 }
 
 // Whether a block has had the log's steps counted in.
@@ -138,12 +106,12 @@ spec fn has_steps<T: Plain + Ordered>(
   now: Tallies<T>,
   was: Tallies<T>,
   block: Int,
-  last_values: [T],
+  homes: Directory<T>,
   log: [Step<T>],
 ) -> Bool {
   opaque
-  is_block(now, last_values, block) and every value: T {
-    if belongs_in(last_values, block, value) {
+  is_block(now, homes, block) and every value: T {
+    if homes.home(value) == block {
       now.net(value) == replay(log, 0, log.size, value, was.net(value))
     }
   }
@@ -153,56 +121,23 @@ spec fn has_job<T: Plain + Ordered>(jobs: [Job<T>], first: Int, block: Int) -> B
   any j in max(first, 0)..jobs.size { jobs[j].block == block }
 }
 
-spec fn Job.is_done(self, blocks: [Tallies<T>], last_values: [T], log: [Step<T>]) -> Bool {
-  0 <= @block < blocks.size and has_steps(@tallies, blocks[@block], @block, last_values, log)
+spec fn Job.is_done(self, blocks: [Tallies<T>], homes: Directory<T>, log: [Step<T>]) -> Bool {
+  0 <= @block < blocks.size and has_steps(@tallies, blocks[@block], @block, homes, log)
 }
 
 proof fn all_steps_are_counted<T: Plain + Ordered>(
   now: [Tallies<T>],
   was: [Tallies<T>],
-  last_values: [T],
+  homes: Directory<T>,
   log: [Step<T>],
 ) {
-  require are_blocks(was, last_values), now.size == was.size > 0
-  require every b in 0..was.size { has_steps(now[b], was[b], b, last_values, log) }
-  require every step in log { step.value <= last_values[was.size - 1] }
-  claim are_blocks(now, last_values)
+  require are_blocks(was, homes), now.size == was.size
+  require every b in 0..was.size { has_steps(now[b], was[b], b, homes, log) }
+  claim are_blocks(now, homes)
   claim every value: T {
-    total_in(now, 0, now.size, value)
-      == replay(log, 0, log.size, value, total_in(was, 0, was.size, value))
-  } by {
-    only_home_counts(now, last_values, value)
+    net_at_home(now, homes, value)
+      == replay(log, 0, log.size, value, net_at_home(was, homes, value))
   }
-}
-
-proof fn totals_are_joined<T: Plain + Ordered>(
-  now: [Tallies<T>],
-  these: [Tallies<T>],
-  those: [Tallies<T>],
-) {
-  require identical(now, these + those)
-  claim every value: T {
-    total_in(now, 0, now.size, value)
-      == total_in(these, 0, these.size, value).plus(total_in(those, 0, those.size, value))
-  }
-
-  tallies.totals_add_up(now, 0, these.size, now.size)
-  tallies.totals_are_copied(now, 0, these, 0, these.size)
-  tallies.totals_are_copied(now, these.size, those, 0, those.size)
-}
-
-proof fn totals_agree<T: Plain + Ordered>(
-  now: [Tallies<T>],
-  was: [Tallies<T>],
-  count: Int,
-  value: T,
-) {
-  require 0 <= count <= min(now.size, was.size),
-    every b in 0..count { now[b].net(value) == was[b].net(value) }
-  claim total_in(now, 0, count, value) == total_in(was, 0, count, value)
-  decreases count
-
-  if count > 0 { totals_agree(now, was, count - 1, value) }
 }
 
 // Whether the changes are in order of value, and all are in the range.

@@ -209,75 +209,3 @@ pub spec fn Tallies.is_in_order(self) -> Bool {
 pub spec fn Tallies.has_none_in(self, range: Range<T>) -> Bool {
   every value in @values { not range.has(value) }
 }
-
-// What a value's tallies add up to, in the blocks from `start` up to `end`.
-pub spec fn total_in<T: Plain + Ordered>(
-  blocks: [Tallies<T>],
-  start: Int,
-  end: Int,
-  value: T,
-) -> Net {
-  opaque
-
-  decreases max(end, 0)
-  claim result.is_natural()
-  claim result.is_zero()
-    or 0 <= start and end <= blocks.size and any b in start..end { blocks[b].values.has(value) }
-
-  if not (0 <= start < end <= blocks.size) { return Net {} }
-  total_in(blocks, start, end - 1, value).plus(blocks[end - 1].net(value))
-}
-
-pub proof fn total_grows<T: Plain + Ordered>(blocks: [Tallies<T>], start: Int, at: Int) {
-  require 0 <= start <= at < blocks.size
-  claim every value: T {
-    total_in(blocks, start, at + 1, value)
-      == total_in(blocks, start, at, value).plus(blocks[at].net(value))
-  }
-}
-
-pub proof fn totals_add_up<T: Plain + Ordered>(
-  blocks: [Tallies<T>],
-  start: Int,
-  middle: Int,
-  end: Int,
-) {
-  require 0 <= start <= middle <= end <= blocks.size
-  claim every value: T {
-    total_in(blocks, start, end, value)
-      == total_in(blocks, start, middle, value).plus(total_in(blocks, middle, end, value))
-  }
-
-  decreases end
-
-  if middle < end { totals_add_up(blocks, start, middle, end - 1) }
-}
-
-pub proof fn totals_are_copied<T: Plain + Ordered>(
-  now: [Tallies<T>],
-  to: Int,
-  was: [Tallies<T>],
-  from: Int,
-  size: Int,
-) {
-  require 0 <= size, 0 <= to <= now.size - size, 0 <= from <= was.size - size
-  require every i in to..to + size { identical(now[i], was[i - to + from]) }
-  claim every value: T {
-    total_in(now, to, to + size, value) == total_in(was, from, from + size, value)
-  }
-
-  decreases size
-
-  if size > 0 { totals_are_copied(now, to, was, from, size - 1) }
-}
-
-// Whether each block is in order, and all of its values are less than the next one's.
-pub spec fn are_apart<T: Plain + Ordered>(blocks: [Tallies<T>]) -> Bool {
-  (every b in 0..blocks.size { blocks[b].is_in_order() }) and every c in 0..blocks.size {
-    every b in 0..c {
-      every lower in blocks[b].values {
-        every upper in blocks[c].values { lower < upper }
-      }
-    }
-  }
-}

@@ -361,6 +361,16 @@ test "deletions find all of a value's waiting insertions, even if there are tens
   expect cracker.range(255, 256, found => found.size) == 4000
 }
 
+// Asking for the stats makes the first changes older. The later ones take two tallies.
+test "tens of thousands of changes to one value add to its older ones in the right order" {
+  var cracker = Cracker<Int>.new([5, 5])
+  cracker.insert(5)
+  expect cracker.stats().pending == 1
+  for _ in 0..70_000 { cracker.delete(5) }
+  for _ in 0..70_000 { cracker.insert(5) }
+  expect cracker.range(5, 6, found => found.size) == 70_000
+}
+
 // Taking each slot from the top of the array would shift about 250,000 pieces or more.
 test "a stream of insertions doesn't keep shifting every piece above them" {
   var cracker = Cracker.new(shuffled(10_000)), rng = random.new(1)

@@ -1,18 +1,18 @@
 // The array together with its waiting changes. Its claim is what the other modules' proofs require,
 // so that a program which imports the package has nothing to prove.
 import parallel
+import ./backlog { Backlog }
 import ./counting { copies }
 import ./cuts { Range }
 import ./parallel_partition
 import ./partition as serial
-import ./pending { Pending }
 import ./pieces { BoundaryCap, Pieces }
 import ./tables { Span }
 import ./tallies { Step }
 
 pub type Array<T: Plain + Ordered> {
   pub readonly pieces: Pieces<T>,
-  pub readonly pending: Pending<T>,
+  pub readonly pending: Backlog<T>,
 }
   claim @pieces.is_valid() and not @pieces.is_over_cap() and @pending.is_valid()
 
@@ -48,7 +48,7 @@ pub fn Array.of(take readings: List<T>, max_boundaries: BoundaryCap, seed: u64) 
   }
 
   if has_unordered(readings) { return none }
-  Array { pieces: Pieces.new(readings, max_boundaries, seed), pending: Pending.new() }
+  Array { pieces: Pieces.new(readings, max_boundaries, seed), pending: Backlog.new() }
 }
 
 pub inline fn Array.record(edit self, step: Step<T>) {
@@ -101,7 +101,7 @@ pub fn Array.gather(edit self, range: Range<T>) -> Span {
 
   var span = @pieces.crack(range)
   if @pieces.is_over_cap() { span = @pieces.forget_down_to_cap(range) }
-  @pieces.merge(span, range, edit @pending)
+  @pending.merge_into(edit @pieces, span, range)
   span
 }
 

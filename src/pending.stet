@@ -24,7 +24,7 @@ pub type Pending<T: Plain + Ordered> {
   log: List<Step<T>>,
   blocks: List<Tallies<T>>,
   directory: Directory<T>,
-  counted_values: Size,  // How many different values the blocks have.
+  pub readonly counted_values: Size,  // How many different values the blocks have.
 }
 
 pub fn Pending.new() -> Pending<T> {
@@ -33,13 +33,11 @@ pub fn Pending.new() -> Pending<T> {
   Pending { log: [], blocks: [Tallies.new()], directory: Directory.new(), counted_values: 0 }
 }
 
-// How many different values have a change waiting.
-internal fn Pending.count_values(edit self) -> Size {
-  proved require @is_valid()
-  claim @is_valid() and every value: T { @net(value) == (old self).net(value) }
+// Whether any change hasn't been counted yet.
+pub fn Pending.has_log(self) -> Bool {
+  claim result == not @is_counted()
 
-  @count_log()
-  @counted_values
+  not @log.is_empty()
 }
 
 internal inline fn Pending.record(edit self, step: Step<T>) {

@@ -9,7 +9,8 @@ fn record_in_both(edit pending: Pending<Int>, edit plain: [Change?], step: Step<
 }
 
 fn take_from_both(edit pending: Pending<Int>, edit plain: [Change?], low: Int, high: Int) {
-  expect pending.count_values() == plain.count(change => change is not none)
+  pending.count_log()
+  expect pending.counted_values == plain.count(change => change is not none)
   expect pending.is_sound()
   range = Range { low: cuts.before(low), high: cuts.before(high) }
   expect pending.has_counted(range) == plain[low..high].any(change => change is not none)
@@ -26,7 +27,7 @@ fn take_from_both(edit pending: Pending<Int>, edit plain: [Change?], low: Int, h
   pending.remove_range(range)
   expect pending.is_sound()
   plain[low..high].fill(none)
-  expect pending.count_values() == plain.count(change => change is not none)
+  expect pending.counted_values == plain.count(change => change is not none)
 }
 
 test "changes in several blocks agree with a plain list of counts" (seed: u32) {

@@ -67,6 +67,8 @@ pub spec fn Pieces.is_untouched(self, readings: [T]) -> Bool {
 // Whether every slot has a reading, and every reading has a slot.
 pub spec fn Pieces.is_dense(self) -> Bool { @stored == @slots.size and @set_aside.size == 0 }
 
+pub spec fn Pieces.has_slots_of(self, was: Pieces<T>) -> Bool { identical(@slots, was.slots) }
+
 // Whether no reading or boundary has moved.
 pub spec fn Pieces.is_as(self, was: Pieces<T>) -> Bool {
   identical(@slots, was.slots)

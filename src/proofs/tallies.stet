@@ -17,6 +17,19 @@ pub spec fn Net.after(self, is_insert: Bool) -> Net {
   }
 }
 
+// The net effect of these changes and then some later ones.
+pub spec fn Net.then(self, later: Net) -> Net {
+  Net {
+    deletes: @deletes + max(later.deletes - @inserts, 0),
+    inserts: max(@inserts - later.deletes, 0) + later.inserts,
+  }
+}
+
+// Just the insertions, or just the deletions.
+pub spec fn Net.only(self, is_insert: Bool) -> Net {
+  if is_insert { Net { inserts: @inserts } } else { Net { deletes: @deletes } }
+}
+
 pub spec fn Net.is_zero(self) -> Bool { @deletes == 0 and @inserts == 0 }
 
 pub spec fn Net.is_natural(self) -> Bool { @deletes >= 0 and @inserts >= 0 }

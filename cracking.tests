@@ -230,6 +230,26 @@ test "an old boundary between large pieces outlasts newer ones between tiny piec
   expect cracker.cost_of(200, 5000) == 0
 }
 
+test "the query that takes the table over a cap of 400 forgets only part of it" {
+  var cracker = Cracker.new(List.filled_by(1000, k => k * stride % 1000), max_boundaries: 400)
+  for high in 2..=800 by 2 {
+    cracker.query(:unbounded, :excluding(high), _ => {})
+  }
+
+  expect cracker.stats() is Stats { boundaries: 400, forgotten: 0, .. }
+  cracker.query(:unbounded, :excluding(802), _ => {})
+  expect 280 <= cracker.stats().boundaries <= 400
+}
+
+test "a table whose boundaries are all equally useful doesn't lose them all at once" {
+  var cracker = Cracker<Int>.new([], max_boundaries: 400)
+  for high in 0..401 {
+    cracker.query(:unbounded, :excluding(high), _ => {})
+  }
+
+  expect 280 <= cracker.stats().boundaries <= 400
+}
+
 test "a deletion removes one copy, and waits for a query that includes it" {
   var cracker = Cracker<Int>.new([5, 1, 5, 9, 5])
   for reading in [5, 7, 9, 9] { cracker.delete(reading) }

@@ -603,10 +603,34 @@ fn expect_same_as_plain<T: Plain + Ordered>(run: Run, make: fn(Int) -> T) {
       any_bound(edit rng, make(high)),
     )
 
-    // Boundaries are only forgotten if they wouldn't all fit.
     wanted = untouched.boundary_count() + cracker.array.pieces.splits - untouched.splits
-    kept = cracker.array.pieces.boundary_count()
-    expect kept <= run.cap and (kept == wanted or wanted > run.cap)
+    expect_fair_share_kept(wanted, cracker.array.pieces.boundary_count(), run.cap)
+  }
+}
+
+// Boundaries are only forgotten if they wouldn't all fit. Then at least an eighth of them go, and
+// about three quarters of the cap's worth stay.
+fn expect_fair_share_kept(wanted: Int, kept: Int, cap: BoundaryCap) {
+  if wanted <= cap {
+    expect kept == wanted
+  } else {
+    expect cap - (cap + 1) / 4 <= kept <= min(cap, wanted - wanted / 8)
+  }
+}
+
+test "a query over any cap forgets about a quarter, whatever the readings" (seed: u32) {
+  var rng = random.new(seed)
+  cap = rng.between(2, 1 << rng.between(5, 10))
+  values = 1 << rng.below(14)
+  readings = List.filled_by(rng.below(1 << rng.below(13)), _ => rng.below(values))
+  var cracker = Cracker.new(readings, cap, seed)
+  is_sweep = rng.chance(0.5)
+  for step in 0..cap {
+    before = cracker.stats()
+    low = if is_sweep { 2 * step } else { rng.below(8 * cap) }
+    cracker.range(low, low + 1, _ => {})
+    Stats { boundaries, forgotten, .. } = cracker.stats()
+    expect_fair_share_kept(boundaries + forgotten - before.forgotten, boundaries, cap)
   }
 }
 

@@ -19,7 +19,7 @@ None.
 - `stats()` is exact, and quick enough to call after every change: 40,000 of each take under a second.
 - 0.0 and -0.0 are one reading. A deletion may remove either, and if insertions of both are waiting at once, all come back with the sign of the oldest.
 - Any cap from 2 up is allowed and gives right answers, even one that's too small for rule 7.
-- A query that takes the table over its cap then forgets about a quarter of the boundaries at once, but never its own two bounds. It does that after it has partitioned, and before it gives its answer.
+- A query that takes the table over its cap then forgets about a quarter of the boundaries at once (down to an eighth, if they're neighbors), and repeats that if it's still over. It never forgets its own two bounds. It does that after it has partitioned, and before it gives its answer.
 - A deletion cancels an insertion of the same value that's still waiting. `stats()` doesn't count the pair as pending. Its memory is freed no later than the next `stats()`, or the next query that covers it or finds over 400,000 values newly changed. Any other deletion waits, even of an absent value.
 - An empty or reversed range touches nothing.
 - A query may shift pieces outside its range or set some of their readings aside, to make room or to reclaim it, but never partitions them. `stats()` counts a reading that's set aside as a slot, and not as a pending change.

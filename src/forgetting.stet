@@ -28,7 +28,7 @@ fn Pieces.forget_least_useful(edit self, range: Range<T>) {
   claim @is_valid() and every value: T { @count(value) == (old self).count(value) }
   claim if (old self).is_dense() { identical(@slots, old @slots) }
 
-  threshold = @usefulness_to_beat(range)
+  var threshold = @usefulness_to_beat(range)
 
   // Each is scored again in its turn, as it's worth more once its neighbor has gone. Otherwise a
   // run of small pieces could become one huge one.
@@ -45,7 +45,7 @@ fn Pieces.forget_least_useful(edit self, range: Range<T>) {
 
     spec (was, was_kept) = (self, is_kept)
     spec remaining = kept + @boundaries.entries()[number..]
-    is_useful = @usefulness(at, range) > threshold
+    is_useful = threshold.spares(@usefulness(at, range))
     below = @piece(at)
     at = @boundaries.next(at)
     above = @piece(at)
@@ -96,8 +96,19 @@ fn Pieces.forget_least_useful(edit self, range: Range<T>) {
   @boundaries.keep_only(is_kept)
 }
 
-// About a quarter of the boundaries are no more useful than this.
-fn Pieces.usefulness_to_beat(self, range: Range<T>) -> F64 {
+// The boundaries that may be forgotten: those that score less than this, and only so many of those
+// that score the same. Among empty pieces, every one of them does.
+type Threshold { score: F64, ties: Size }
+
+fn Threshold.spares(edit self, score: F64) -> Bool {
+  if score != @score { return score > @score }
+  if @ties == 0 { return true }
+  @ties -= 1
+  false
+}
+
+// About a quarter of the boundaries fall short of this.
+fn Pieces.usefulness_to_beat(self, range: Range<T>) -> Threshold {
   var scores = List<F64>(), at = @boundaries.start()
   scores.reserve_exact(@boundaries.size)
   while at != @boundaries.end() {
@@ -107,7 +118,7 @@ fn Pieces.usefulness_to_beat(self, range: Range<T>) -> F64 {
 
   rank = scores.size / forgotten_share
   sorted.select_nth(edit scores, rank, (a, b) => a < b)
-  scores[rank]
+  Threshold { score: scores[rank], ties: scores[..=rank].count(score => score == scores[rank]) }
 }
 
 // Estimates the work that a boundary saves: what it would take to make it again, divided by how

@@ -250,6 +250,18 @@ test "a table whose boundaries are all equally useful doesn't lose them all at o
   expect 280 <= cracker.stats().boundaries <= 400
 }
 
+test "the table stays within 128 of its cap, even on readings that were made to fool the seed" {
+  seed = each(u64(0), 1)
+  readings = pieces.hostile_readings(200, seed)
+  var cracker = Cracker.new(readings, max_boundaries: 2, seed: seed)
+  expect cracker.query_list(:including(-1), :unbounded).sorted() == readings.sorted()
+
+  // Nothing is forgotten until the last split, so the table held all of these at once.
+  Stats { boundaries, forgotten, random_splits, .. } = cracker.stats()
+  expect boundaries <= 2 and boundaries + forgotten <= 2 + 128
+  expect random_splits > 50
+}
+
 test "a deletion removes one copy, and waits for a query that includes it" {
   var cracker = Cracker<Int>.new([5, 1, 5, 9, 5])
   for reading in [5, 7, 9, 9] { cracker.delete(reading) }

@@ -19,3 +19,25 @@ pub fn views<T: Plain + Ordered>(array: Pieces<T>) -> List<PieceView<T>> {
 pub fn set_aside<T: Plain + Ordered>(array: Pieces<T>) -> List<T> {
   array.set_aside.entry_list().map(entry => entry.key)
 }
+
+// Readings of 0 or more, on which this many random splits toward a lesser bound each take off only
+// the readings that were sampled. Each sample is foreseen, and then made the greatest that are
+// left.
+pub fn hostile_readings(splits: Int, seed: u64) -> List<Int> {
+  sample_size = 9
+  var readings = List.filled_by(small_piece_size + splits * sample_size + 1, at => at)
+  var trial = Pieces.new(readings, splits, seed)
+  for large in reverse readings.size..readings.size + splits {
+    var rng = random.stream(seed, trial.partitioned)
+    lowest = trial.boundaries.start()
+    for _ in 0..sample_size {
+      edit sampled = trial.slots[rng.below(trial.piece(lowest).end)]
+      if sampled != large { readings[sampled] = large }
+      sampled = large
+    }
+
+    trial.split(lowest, cuts.before(large))
+  }
+
+  readings
+}

@@ -18,7 +18,18 @@ fn check_range(edit cracker: Cracker<Int>, low: Int, high: Int, expected: [Int])
   check(cracker.stats() == before)
 }
 
-fn main() {
+fn query_at_least_cap() {
+  var cracker = Cracker.new(List.filled_by(size, at => at * stride % size), max_boundaries: 2)
+  answer = cracker.range(1, size - 1, found => copy found)
+  stats = cracker.stats()
+  check(answer.size == size - 2 and stats.boundaries == 2)
+
+  // Nothing is forgotten until the last split, so the table held all of these at once.
+  check(stats.boundaries + stats.forgotten <= 130)
+  check(cracker.range(1, size - 1, found => found == answer) and cracker.stats() == stats)
+}
+
+fn creep_and_change() {
   var cracker = Cracker.new(List.filled_by(size, at => at * stride % size), max_boundaries: 256)
   for low in 0..100_000 by 100 {
     check_range(edit cracker, low, low + 100, List.filled_by(100, at => low + at))
@@ -36,4 +47,9 @@ fn main() {
   }
 
   check(cracker.query(:unbounded, :unbounded, found => found.size) == size + 3)
+}
+
+fn main() {
+  creep_and_change()
+  query_at_least_cap()
 }

@@ -4,6 +4,7 @@ import parallel
 import ./backlog { Backlog }
 import ./counting { copies }
 import ./cuts { Range }
+import ./directory
 import ./parallel_partition
 import ./partition as serial
 import ./pieces { BoundaryCap, Pieces }
@@ -98,6 +99,13 @@ pub fn Array.gather(edit self, range: Range<T>) -> Span {
   // That step is proved to move only the readings in the pieces that contain the range's bounds.
   claim never uses parallel_partition.partition except [pieces.Pieces.split_at_bounds]
   claim never uses serial.partition except [pieces.Pieces.split_at_bounds]
+
+  // Only `split` adds a boundary, and it's proved to keep to rule 4. The others have other tables.
+  claim never uses tables.Table.insert except [
+    pieces.Pieces.split,
+    pieces.put_in_order,
+    directory.Directory.divide,
+  ]
 
   var span = @pieces.crack(range)
   if @pieces.is_over_cap() { span = @pieces.forget_down_to_cap(range) }

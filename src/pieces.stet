@@ -42,6 +42,8 @@ pub type Pieces<T: Plain + Ordered> {
   pub readonly random_splits: Int = 0,
   pub readonly shifts: Int = 0,  // How many times a merge has slid a piece.
 }
+  // Rule 4, during a call. Array's claim holds the table to the cap itself between calls.
+  claim @boundaries.size <= @max_boundaries + 128
 
 internal fn Pieces.new(
   take readings: List<T>,
@@ -224,6 +226,11 @@ fn Pieces.split(edit self, at: Place, cut: Cut<T>) {
   spec rank = position(was.cuts(), cut)
   proved require @is_valid() and @boundaries.is_at(at, rank)
   claim @refines(was) and @has_split_only(was, cut, none)
+
+  // The type's claim is only about the ends of a method, and this covers the time in between.
+  claim before tables.Table<Cut<T>, Piece>.insert(table) {
+    table.size < (old self).max_boundaries + 128
+  }
 
   if @boundary(at) == cut { return }
   piece = @piece(at)

@@ -13,6 +13,10 @@ import ./tables { Entry, Place, Span, Table }
 // A piece of up to this size is partitioned too quickly for a random split to pay.
 const small_piece_size = 1024
 
+// With its two bounds, a query then adds at most 128 boundaries. A split about halves its piece, so
+// only readings that are made to fool the samples could use so many.
+const max_random_splits_per_bound = 63
+
 // In a busy region, most pieces are within this size.
 const most_to_prefetch = 128
 
@@ -99,7 +103,7 @@ pub fn Pieces.readings(self, span: Span) -> [T] {
 internal fn Pieces.crack(edit self, range: Range<T>) -> Span {
   spec was = old self
   require not range.is_empty()
-  proved require @is_valid()
+  proved require @is_valid() and not @is_over_cap()
   claim @is_valid() and @is_span_of(result, range)
   claim every value: T { @count(value) == was.count(value) }
   claim if was.has_bounds(range) { @is_as(was) }
@@ -112,7 +116,7 @@ internal fn Pieces.crack(edit self, range: Range<T>) -> Span {
 }
 
 inline fn Pieces.split_at_bounds(edit self, low: Located<T>?, high: Located<T>?) {
-  proved require @is_valid()
+  proved require @is_valid() and not @is_over_cap()
   claim @refines(old self) and @has_split_only(old self, low?.cut, high?.cut)
 
   // Both cuts are sampled before either is made. Otherwise the second cut of every narrow range
@@ -197,13 +201,16 @@ fn Pieces.find_boundary(edit self, bound: Located<T>) -> Place? {
   at
 }
 
-// Splits the cut's piece at random for as long as it's large and has the cut near its edge. Returns
-// a sample of what's left, unless that's small or the cut is a boundary.
+// Splits the cut's piece at random for as long as it's large and has the cut near its edge, up to
+// a limit. If it stops because the cut isn't near the edge, it returns a sample of what's left.
 fn Pieces.split_at_random_toward(edit self, bound: Located<T>) -> Sample<T>? {
-  proved require @is_valid()
+  proved require @is_valid() and @room() >= max_random_splits_per_bound
   claim @refines(old self) and @has_split_only(old self, bound.cut, none)
+  claim @room() >= (old self).room() - max_random_splits_per_bound
 
-  loop {
+  for made in 0..max_random_splits_per_bound {
+    invariant @room() >= (old self).room() - made
+
     at = @place_of(bound)
     Piece { start, end, .. } = @piece(at)
     if end - start <= small_piece_size or @boundary(at) == bound.cut { return none }
@@ -218,14 +225,16 @@ fn Pieces.split_at_random_toward(edit self, bound: Located<T>) -> Sample<T>? {
     @split(at, cut)
     @random_splits += 1
   }
+
+  none
 }
 
 // Partitions the piece that contains the cut, unless the cut is a boundary already.
 fn Pieces.split(edit self, at: Place, cut: Cut<T>) {
   spec was = old self
   spec rank = position(was.cuts(), cut)
-  proved require @is_valid() and @boundaries.is_at(at, rank)
-  claim @refines(was) and @has_split_only(was, cut, none)
+  proved require @is_valid() and @boundaries.is_at(at, rank) and @room() > 0
+  claim @refines(was) and @has_split_only(was, cut, none) and @room() >= was.room() - 1
 
   // The type's claim is only about the ends of a method, and this covers the time in between.
   claim before tables.Table<Cut<T>, Piece>.insert(table) {

@@ -1,20 +1,16 @@
-// Compares long runs with a plain list, on several types of reading. Unlike the tests, this runs
-// the vector code and uses all cores.
+// Compares long runs with a plain list. test/many_types.sh runs this as a user's program, on nine
+// kinds of reading. Unlike the tests, that runs the vector code and uses all cores.
+import cracking { Cracker }
 import random { Rng }
-import local/cracking { Cracker }
 
-const size = 200_000
-
-data Stamped { value: F64, sensor: u8, row: u32 }
-
-Stamped is Ordered
+pub const size = 200_000
 
 // A rank's changes that no query has covered yet. A deletion cancels an insertion that's waiting.
 data Waiting { inserts: Int = 0, deletes: Int = 0 }
 
 // Each reading is `make(rank)`, which rises with the rank. The plain version is a list of how many
 // copies of each are live.
-fn compare<T: Plain + Ordered>(ranks: Size, make: fn(Int) -> T) {
+pub fn compare<T: Plain + Ordered>(ranks: Size, make: fn(Int) -> T) {
   for cap in [2, 300, 5000] {
     var rng = random.new(cap), copies = List.filled(ranks, 0)
     readings = List.filled_by(size, _ => {
@@ -77,18 +73,5 @@ fn check(is_right: Bool) {
   if not is_right { panic("the array differs from the plain version") }
 }
 
-fn main() {
-  compare(size, rank => rank - 1000)
-  compare(500, rank => rank)
-  compare(256, rank => u8(rank))
-  compare(size, rank => F64(rank - 1000) / 8.0)
-  compare(size, rank => F32(rank - 1000))
-  compare(size, rank => (F64(rank / 7), rank % 7 - 3))
-  compare(size, rank => (F32(rank / 7), u32(rank % 7)))
-  compare(size, rank => [rank / 100, rank % 100])
-  compare(size, rank => Stamped {
-    value: F64(rank / 15),
-    sensor: u8(rank / 5 % 3),
-    row: u32(rank % 5),
-  })
-}
+// Run by itself, this compares just integers.
+fn main() { compare(size, rank => rank) }

@@ -46,6 +46,10 @@ fn watch(feed: Feed, earlier: Size) {
 
     if Clock.monotonic() - start >= 1s { panic("watching a feed is too slow") }
   }
+
+  found = cracker.query(:unbounded, :unbounded, answer => answer.size)
+  stats = cracker.stats()
+  if stats.pending != 0 or stats.slots != found { panic("the stats are wrong after a query") }
 }
 
 fn main() {

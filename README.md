@@ -36,9 +36,9 @@ A reading is any plain value with an order: an integer, a float, or a tuple such
 demo/main.stet is a program to start from: `stet build demo/main.stet -o tmp/demo && tmp/demo`.
 
 ## How it works
-- **Random splits.** A large piece is sampled before it's partitioned. If the bound is near its edge, as a creeping query's is, the piece is first split at the sample's median. Those splits take room in the table, so they only protect you with a cap of 16 or more, and at least 8 for each place that's creeping at once.
-- **Changes** are logged, and then counted in sorted batches, where they wait until a query's range includes them. Deletions leave gaps between pieces. Insertions take the slots just above their range, and any readings there are set aside until they're asked for. The array is compacted when about a fifth of it is gaps.
-- **Forgetting.** A query that takes the table over its cap ends by dropping the boundaries that would be cheapest to make again and have gone unused the longest.
+- **Random splits.** A large piece is sampled before it's partitioned. If the bound is near its edge, as a creeping query's is, the piece is first split at the sample's median, up to 63 times for each bound. Those splits take room in the table, so they only protect you with a cap of 16 or more, and at least 8 for each place that's creeping at once.
+- **Changes** are logged, and then counted in sorted batches, where they wait until a query's range includes them. New ones are counted apart from older ones and handed down in bulk, so a feed keeps its pace with tens of millions waiting. Deletions leave gaps between pieces. Insertions take the slots just above their range, and any readings there are set aside until they're asked for. The array is compacted when about a fifth of it is gaps.
+- **Forgetting.** A query that takes the table over its cap ends by dropping about a quarter of the boundaries: those that would be cheapest to make again and have gone unused the longest.
 - **Cores.** Large pieces are partitioned, and wide ranges merged, on all cores. `STET_CORES` limits that, and doesn't change any answer or its order.
 
 ## Speed
@@ -54,7 +54,7 @@ These are for a hundred million readings that follow a bell curve, on four cores
 | **In all** | **2.5 s** | **3.3 s** | **5.7 s** |
 | In all, on one core | 2.8 s | 4.3 s | 8.5 s |
 | The list's own memory | 781 MB | 781 MB | 1,563 MB |
-| The program's peak | 801 MB | 851 MB | 1,667 MB |
+| The program's peak | 801 MB | 865 MB | 1,680 MB |
 
 To repeat them: `stet build bench/sensors.stet -o tmp/sensors && tmp/sensors floats`, or `ints` or `pairs`.
 
@@ -69,27 +69,30 @@ bench/main.stet times single calls, on a hundred million shuffled Ints. A query 
 | A repeated query | 0.14 µs |
 | 100,000 queries that creep across a new array | 11 µs |
 | Recording a change | 0.08 µs |
+| A change and then `stats()` | 1 µs, or 4 µs with 32 million waiting |
 | A deletion and a query that merges it | 7 µs |
 | An insertion and a query that merges it | 2 to 5 µs |
 | The same, alternating with queries of half the array | 0.8 ms |
 | A query of everything that merges 2,000,000 changes | 0.1 s, or 1.7 s in a new array |
 
-These are averages: now and then a query shifts much of the array, or a change waits a few milliseconds for the log to be counted.
+These are averages: now and then a query shifts much of the array, or a change waits a few milliseconds for the log to be counted. A query or `stats()` may also have to hand the newer changes down to the older ones, which takes about a tenth of a second for 400,000.
 
-Three kinds of use cost more than those tables suggest:
+A feed of 32 million scattered insertions, with a query elsewhere after each thousand, takes about 0.35 s for its first million and 0.5 s for its last. With a query after each hundred, those are 0.7 s and 0.8 s. test/backlogs.stet and test/feeds.stet print such times.
+
+Two kinds of use cost more than those tables suggest:
 - **A range with very many boundaries in it.** Once a deletion has left a gap anywhere, a query visits each of them, even if it's a repeat or finds nothing. That's about 0.3 ms for 80,000.
-- **Many millions of values with changes waiting.** Their cost grows with the square of their number. Insertions that alternate with queries elsewhere take 0.3 s for a million, 6 s for 8 million and 29 s for 16 million. A query that covers them clears the backlog.
 - **A cap in the millions.** Adding a boundary takes time in proportion to the table's size, which shows from about two million.
 
 ## What's proved
-These are proved of the code that really runs, including its vector and parallel parts, for readings that are `Int`, `F64` or `(F64, Int)`. They hold for any readings, cap and seed, and after any sequence of `insert`, `delete`, `query` and `range`, including queries whose closure fails. The numbers are those of the rules in NOTES.md, and proved.stet has the claims.
+These are proved of the code that really runs, including its vector and parallel parts, for readings that are `Int`, `F64` or `(F64, Int)`. They hold for any readings, cap and seed, and after any sequence of `insert`, `delete`, `query`, `range` and `stats`, including queries whose closure fails. The numbers are those of the rules in NOTES.md, and proved.stet has the claims.
 - **A query gives exactly the live readings in its range** (1), each as often as it occurs. Live means what a plain count of the first readings, the insertions and the deletions gives. Readings that compare equal, as 0.0 and -0.0 do, count as the same.
 - **Every boundary has the smaller readings before it, and all the rest after it** (2).
 - **Repeating a query straight away moves nothing** (3): no reading, no boundary and no waiting change.
-- **No call leaves more boundaries than your cap** (4). While a query runs, the table also holds the few that it has just made.
+- **No call leaves more boundaries than your cap** (4), **and during a call the table never holds more than 128 over it.** The claim about that is on `Pieces`, in src/pieces.stet.
 - **A query partitions only the pieces that contain its bounds** (5), and remembers those bounds unless its range is empty. Only one of its steps partitions, and that step moves no reading outside those pieces. If the array has no gaps and nothing set aside or to merge, neither does the query as a whole. The claims about that step are in src/array.stet and src/pieces.stet.
 - **Changes wait** (6). An insertion or a deletion doesn't touch the array. A query merges the changes in its range, and any other value keeps its copies and its waiting changes.
 - **There's no initial sort** (8). `Cracker.new` leaves every reading where it was.
+- **Asking for the stats changes no answer** (9). It leaves the array and its boundaries exactly as they were, and every value keeps its waiting changes.
 - **A call is refused only for a NaN,** and always for one, and then it changes nothing.
 
 Where the proofs stop:
@@ -100,10 +103,13 @@ Where the proofs stop:
 - Other types of reading run the same code, but are only tested.
 - They assume the claims of Stet's library, and that parallel work gives what a plain loop would.
 
-A program that imports the package has nothing to prove. The lemmas are in src/proofs/, and `stet doc FILE --code` prints a file without its proofs. From an empty cache, `stet prove --thorough` takes about seven minutes on four cores.
+A program that imports the package has nothing to prove. The lemmas are in src/proofs/, and `stet doc FILE --code` prints a file without its proofs. From an empty cache, `stet prove --thorough` takes a quarter of an hour or so on four cores.
 
 ## What's only tested
 - **Creeping queries stay cheap** (7). That's tested at a cap of 16, in four directions, with generated seeds on 20,000 readings and in test/creeping.stet on up to ten million, and upward on a hundred million. Wide windows are tested on a million, one at a cap of 16 and two at 32. It depends on random samples, so it's no promise about every seed.
+- **A query over the cap forgets about a quarter of the boundaries.** That's tested with generated caps up to 1,024, and in test/forgetting.stet up to 500,000.
+- **A feed keeps its pace.** test/backlogs.stet and test/feeds.stet time several kinds with up to 32 million changes waiting, and allow four times as long as with none.
+- **`stats()` is exact and quick.** test/watching.stet calls it after each of 40,000 changes, and allows a second. A generated test checks that it doesn't even change an answer's order, or the sign of a zero.
 - **Which boundaries are forgotten,** that random splits are only occasional, and that insertions don't keep shifting the array. These have example tests.
 - **Other types.** test/many_types.sh compares nine kinds of reading with a plain list, using the vector code and all cores. It also checks the boundaries, the readings that are set aside and how many changes are waiting.
 - **No call panics or hangs.** test/upheavals.stet looks hardest, by emptying and refilling arrays that have thousands of boundaries.

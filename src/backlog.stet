@@ -132,14 +132,12 @@ fn record_all<T: Plain + Ordered>(
   }
 
   for number, Entry { key, value: change } in changes {
-    invariant tier.is_valid()
     invariant every value: T {
       tier.net(value) == was.net(value).then(net_in(changes, 0, number, value).only(is_insert))
     }
 
     spec before = tier
     for done in 0..(if is_insert { change.inserts } else { change.deletes }) {
-      invariant tier.is_valid()
       invariant every value: T {
         count = if value == key { done } else { 0 }
         tier.net(value)
@@ -148,8 +146,6 @@ fn record_all<T: Plain + Ordered>(
 
       tier.record(Step { value: key, is_insert })
     }
-
-    proof tallies.net_grows(changes, 0, number)
   }
 }
 

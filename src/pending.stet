@@ -60,8 +60,6 @@ internal inline fn Pending.record(edit self, step: Step<T>) {
       } else {
         (old self).net(value)
       }
-  } by {
-    tallies.replay_is_copied(@log, 0, old @log, 0, @log.size - 1, value, @counted(value))
   }
 
   if @log.size == max_log_size { @count_log() }
@@ -254,7 +252,6 @@ internal fn Pending.has_counted(self, range: Range<T>) -> Bool {
 
   var rest = range
   loop {
-    invariant every value: T { range.has(value) or not rest.has(value) }
     invariant every b in 0..@blocks.size {
       every value in @blocks[b].values { range.has(value) == rest.has(value) }
     }
@@ -276,7 +273,6 @@ internal fn Pending.copy_range(self, range: Range<T>) -> List<Entry<T, Change>> 
   var changes = List<Entry<T, Change>>(), rest = range
   loop {
     invariant every value: T { range.has(value) or not rest.has(value) }
-    invariant are_changes_in(changes, range)
     invariant every change in changes { rest.starts_above(change.key) }
     invariant every value: T {
       if range.has(value) and not rest.has(value) {

@@ -383,14 +383,15 @@ test "a query gives only readings that were put in since their value last ran ou
 
 // Those copies take two tallies, just where the waiting changes are divided into blocks.
 test "deletions find all of a value's waiting insertions, even if there are tens of thousands" {
+  common = each(255, 499)
   var cracker = Cracker<Int>.new([])
   for reading in 0..1000 {
-    for _ in 0..(if reading == 255 { 70_000 } else { 1 }) { cracker.insert(reading) }
+    for _ in 0..(if reading == common { 70_000 } else { 1 }) { cracker.insert(reading) }
   }
 
   expect cracker.range_list(2000, 2001).is_empty()
-  for _ in 0..66_000 { cracker.delete(255) }
-  expect cracker.range(255, 256, found => found.size) == 4000
+  for _ in 0..66_000 { cracker.delete(common) }
+  expect cracker.range(common, common + 1, found => found.size) == 4000
 }
 
 // Asking for the stats makes the first changes older. The later ones take two tallies.

@@ -77,7 +77,7 @@ test "one value can have more changes than the log or a tally holds" {
 
 test "a value with several tallies stays in one block, wherever a split would fall" {
   half = max_block_size / 2
-  common = each(half - 2, half - 1, half, 2 * half - 1)
+  common = each(half - 2, half - 1, half, 2 * half - 1, 498, 499, 500)
   var pending = Pending<Int>.new(), plain = List<Change?>.filled(1000, none)
   for value in 0..plain.size {
     for _ in 0..(if value == common { 70_000 } else { 1 }) {

@@ -45,7 +45,20 @@ fn deletions() {
   check(cracker.stats().pending == 9_999_990 and cracker.is_sound())
 }
 
+// So many copies take more tallies than a block should hold, but can't be divided.
+fn one_common_value() {
+  var cracker = Cracker<Int>.new([])
+  for k in 0..40 * million {
+    cracker.insert(if k % million == 0 { k / million } else { 20 })
+    if k % 1000 == 999 { _ = from_up(edit cracker, 100) }
+  }
+
+  check(cracker.stats().pending == 40 and cracker.is_sound())
+  check(cracker.range(19, 22, found => found.size) == 40 * million - 37)
+}
+
 fn main() {
   insertions()
   deletions()
+  one_common_value()
 }

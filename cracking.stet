@@ -19,6 +19,7 @@ pub const default_max_boundaries = 131_072
 pub type Cracker<T: Plain + Ordered> { internal readonly array: Array<T> }
 
 // The most boundaries that a Cracker may remember between queries, which has to be at least 2.
+// During a query it may hold up to 128 more.
 // The random splits that keep creeping queries cheap need room for 16, and for at least 8 in each
 // place that's creeping at once.
 pub type BoundaryCap = pieces.BoundaryCap

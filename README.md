@@ -103,7 +103,7 @@ Where the proofs stop:
 - Other types of reading run the same code, but are only tested.
 - They assume the claims of Stet's library, and that parallel work gives what a plain loop would.
 
-A program that imports the package has nothing to prove. The lemmas are in src/proofs/, and `stet doc FILE --code` prints a file without its proofs. From an empty cache, `stet prove --thorough` takes a quarter of an hour or so on four cores.
+A program that imports the package has nothing to prove. The lemmas are in src/proofs/, and `stet doc FILE --code` prints a file without its proofs. From an empty cache, `stet prove --thorough` takes about twenty minutes on four cores.
 
 ## What's only tested
 - **Creeping queries stay cheap** (7). That's tested at a cap of 16, in four directions, with generated seeds on 20,000 readings and in test/creeping.stet on up to ten million, and upward on a hundred million. Wide windows are tested on a million, one at a cap of 16 and two at 32. It depends on random samples, so it's no promise about every seed.

@@ -13,6 +13,9 @@ None.
 7. With a cap of 16 or more, and at least 8 for each place that's creeping at once, queries that creep steadily along don't each scan the rest of the array. A thousand that cross a million readings or more partition it under 50 times over in all. A wide range's two ends are two places.
 8. Handing over my list doesn't sort it, or move any reading.
 9. Asking for the stats never changes which readings a query finds. It moves no reading, and merges no change into the array.
+10. A call by rank (`at_rank`, `percentile`, `least` or `greatest`) gives what I'd get by sorting the live readings in my range, whatever ties and waiting changes there are.
+11. A call by rank partitions only pieces that contain its bounds or the rank that it seeks.
+12. With a cap of 4 or more, repeating a call by rank straight away moves nothing.
 
 ## Other rules
 - Tens of millions of changes may wait at once. With a query after each hundred or each thousand changes, the 32nd million takes at most four times as long as the first.
@@ -21,5 +24,8 @@ None.
 - Any cap from 2 up is allowed and gives right answers, even one that's too small for rule 7.
 - A query that takes the table over its cap then forgets about a quarter of the boundaries at once (down to an eighth, if they're neighbors), and repeats that if it's still over. It never forgets its own two bounds. It does that after it has partitioned, and before it gives its answer.
 - A deletion cancels an insertion of the same value that's still waiting. `stats()` doesn't count the pair as pending. Its memory is freed no later than the next `stats()`, or the next query that covers it or finds over 400,000 values newly changed. Any other deletion waits, even of an absent value.
-- An empty or reversed range touches nothing.
+- An empty or reversed range touches nothing, and a refused call changes nothing.
+- A call by rank counts as a query of its range. It merges the changes there even if it then gives nothing, as for a negative rank or a count of 0.
+- With a cap of 4 or more, a call by rank never forgets the two boundaries around what it found. With a cap of 2 or 3 it may, so a repeat may move readings.
+- For a million readings or more, at the default cap and seed, a first median partitions the array under 6 times over, and a thousand percentiles in order under 50 times in all. The same percentile after another thousand insertions costs little more than a query of its range.
 - A query may shift pieces outside its range or set some of their readings aside, to make room or to reclaim it, but never partitions them. `stats()` counts a reading that's set aside as a slot, and not as a pending change.

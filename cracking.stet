@@ -10,6 +10,7 @@ pub module
 import ./src/array { Array }
 import ./src/cuts { Cut, Range }
 import ./src/pieces
+import ./src/ranks { Goal }
 import ./src/tallies { Step }
 
 // This divides a hundred million readings into pieces of about a thousand, in about 10 MB.
@@ -83,6 +84,21 @@ pub fn Cracker.query<T: Plain + Ordered, R: Owned, E>(
   if range.is_empty() { return use_answer([]) }
   span = @array.gather(range)
   use_answer(@array.pieces.readings(span))
+}
+
+// The reading at a rank, counted from 0, if the live readings between the bounds were in rising
+// order. Returns none if there's no such rank.
+//
+// Like every call by rank, this counts as a query of its range, and merges the changes there.
+pub fn Cracker.at_rank(edit self, low: Bound<T>, high: Bound<T>, rank: Int) -> T? fails Unordered {
+  @reading_for(range_between(low, high), :rank(rank))
+}
+
+fn Cracker.reading_for(edit self, range: Range<T>, goal: Goal) -> T? {
+  if range.is_empty() { return none }
+  span = @array.gather_by_rank(range, goal)
+  readings = @array.pieces.readings(span)
+  readings[try goal.rank_among(readings.size)]
 }
 
 // Adds a reading, which waits outside the array until a query's range includes it.

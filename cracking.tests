@@ -461,6 +461,53 @@ test "deleting most of the readings gives their slots back" {
   expect cracker.stats().slots == 100
 }
 
+test "a rank counts every copy, and one that's out of reach gives nothing" {
+  var cracker = Cracker<Int>.new([40, 10, 30, 20, 20])
+  for rank, reading in [10, 20, 20, 30, 40] {
+    expect cracker.at_rank(:unbounded, :unbounded, rank) == reading
+  }
+
+  expect cracker.at_rank(:unbounded, :unbounded, each(5, -1, Int.max_value(), Int.min_value()))
+    is none
+  expect cracker.at_rank(:excluding(10), :including(30), 2) == 30
+  expect cracker.at_rank(:excluding(10), :including(30), 3) is none
+}
+
+test "a rank is found in a large array, whatever its order and its ties" {
+  values = each(1, 2, 3, 100, 5000)
+  rising = List.filled_by(5000, at => at * values / 5000)
+  var cracker = Cracker.new(each(rising, rising.reversed(), shuffled(5000).map(at => rising[at])))
+  for rank in [2500, 2499, 0, 4999, 1666, 1667] {
+    expect cracker.at_rank(:unbounded, :unbounded, rank) == rising[rank] and cracker.is_sound()
+  }
+}
+
+test "a rank that gives nothing still merges the changes in its range" {
+  var cracker = Cracker<Int>.new([1])
+  for reading in [2, 9] { cracker.insert(reading) }
+  expect cracker.at_rank(:unbounded, :excluding(5), each(-1, 2)) is none
+  expect cracker.stats().pending == 1
+}
+
+test "a query can use the boundaries that a rank has left" {
+  var cracker = Cracker.new(shuffled(5000))
+  expect cracker.at_rank(:unbounded, :unbounded, 1234) == 1234
+  before = cracker.stats()
+  expect before.partitioned > 5000 and before.random_splits > 0
+  expect cracker.query_list(:including(1234), :including(1234)) == [1234]
+  expect cracker.stats() == before
+}
+
+test "a call by rank stays within 128 of the cap too, when its bound has used up the splits" {
+  readings = pieces.hostile_readings(200, 0)
+  var cracker = Cracker.new(readings, max_boundaries: 2)
+  expect cracker.at_rank(:including(-1), :unbounded, 700) == readings.sorted()[700]
+
+  Stats { boundaries, forgotten, random_splits, .. } = cracker.stats()
+  expect boundaries <= 2 and boundaries + forgotten <= 2 + 128
+  expect random_splits > 50
+}
+
 // The plain version, which is a list that's scanned for each query. `merged` is what the array
 // itself should hold. The changes that should still be waiting are just those that could make a
 // difference to it: the insertions that haven't been deleted again, and the other deletions.

@@ -8,6 +8,7 @@ import ./directory
 import ./parallel_partition
 import ./partition as serial
 import ./pieces { BoundaryCap, Pieces }
+import ./ranks { Goal }
 import ./tables { Span }
 import ./tallies { Step }
 
@@ -111,6 +112,18 @@ pub fn Array.gather(edit self, range: Range<T>) -> Span {
   if @pieces.is_over_cap() { span = @pieces.forget_down_to_cap(range) }
   @pending.merge_into(edit @pieces, span, range)
   span
+}
+
+// A `gather` that also gives the goal's rank its place within the slice.
+pub fn Array.gather_by_rank(edit self, range: Range<T>, goal: Goal) -> Span {
+  require not range.is_empty()
+
+  span = @pieces.crack(range)
+  @pending.merge_into(edit @pieces, span, range)
+  _ = @pieces.select(span, goal)
+
+  // Any earlier, this could join the rank's piece to neighbors that needn't be partitioned.
+  @pieces.forget_down_to_cap(range)
 }
 
 fn has_unordered<T: Plain + Ordered>(readings: [T]) -> Bool {

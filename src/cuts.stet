@@ -45,6 +45,8 @@ pub fn Range.is_empty(self) -> Bool {
   @low is some(low) and @high is some(high) and high <= low
 }
 
+pub fn Range.has_bound(self, cut: Cut<T>?) -> Bool { cut == @low or cut == @high }
+
 pub fn Range.starts_above(self, value: T) -> Bool { @low is some(cut) and cut.is_above(value) }
 
 pub fn Range.ends_above(self, value: T) -> Bool {

@@ -18,8 +18,7 @@ internal fn Pieces.forget_down_to_cap(edit self, range: Range<T>) -> Span {
   claim if (old self).is_dense() { identical(@slots, old @slots) }
 
   while @is_over_cap() { @forget_least_useful(range) }
-  (low, high) = @locate(range)
-  @span_between(low, high) else panic("a query's own bounds are never forgotten")
+  @use_bounds(range)
 }
 
 // Forgets at least one boundary, by joining the pieces on either side of it.

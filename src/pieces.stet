@@ -1,6 +1,6 @@
 // The array, and the boundaries that divide it into pieces. The pieces are in order, but the
 // readings within one aren't.
-part forgetting, gaps, merging, proofs/merging, proofs/pieces
+part forgetting, gaps, merging, selecting, proofs/merging, proofs/pieces
 
 import random
 import ./counting { copies, copies_in, is_kept_outside }
@@ -13,9 +13,10 @@ import ./tables { Entry, Place, Span, Table }
 // A piece of up to this size is partitioned too quickly for a random split to pay.
 const small_piece_size = 1024
 
-// With its two bounds, a query then adds at most 128 boundaries. A split about halves its piece, so
-// only readings that are made to fool the samples could use so many.
-const max_random_splits_per_bound = 63
+// With its two bounds, a query then adds at most 126 boundaries, which leaves two for a rank. A
+// split about halves its piece, so only readings that are made to fool the samples could use so
+// many.
+const max_random_splits_per_bound = 62
 
 // In a busy region, most pieces are within this size.
 const most_to_prefetch = 128
@@ -165,6 +166,12 @@ inline fn Pieces.place_of(self, bound: Located<T>) -> Place {
 
   at = @boundaries.seek_again(bound.cut, bound.found_at)
   at
+}
+
+// Counts the range's cuts as used, and returns the pieces between them.
+fn Pieces.use_bounds(edit self, range: Range<T>) -> Span {
+  (low, high) = @locate(range)
+  @span_between(low, high) else panic("the boundaries that a call uses are never forgotten")
 }
 
 // Returns none unless both cuts are boundaries already. Finding a boundary counts as using it.

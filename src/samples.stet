@@ -3,6 +3,7 @@
 // A query that creeps along has its bounds at the very edge of a large piece, so it would scan the
 // whole piece to shave off a sliver, and so would the next one. A sample sees that coming.
 import random { Rng }
+import sorted
 import ./cuts { Cut }
 
 // A bound that's chosen at random has all nine on one side of it one time in five.
@@ -37,4 +38,24 @@ pub fn Sample.random_split(self, cut: Cut<T>) -> Cut<T>? {
   if not cut.is_above(@least) { return cuts.before(@median) }
   if cut.is_above(@greatest) { return cuts.after(@median) }
   none
+}
+
+// Where to split a piece on the way to one of its ranks. That's near the middle, but well clear of
+// the rank. Otherwise a few insertions could move the rank across, into a large piece.
+pub fn split_toward<T: Plain + Ordered>(readings: [T], rank: Int, edit rng: Rng) -> Cut<T> {
+  require 0 <= rank < readings.size
+
+  size = readings.size.isqrt()
+  drawn = List.filled_by(size, _ => readings[rng.below(readings.size)])
+  (expected, margin) = (rank / (readings.size / size), size / 8)
+  if rank < readings.size / 2 {
+    cuts.before(nth_least(drawn, max(size / 2, expected + margin)))
+  } else {
+    cuts.after(nth_least(drawn, min(size / 2, expected - margin)))
+  }
+}
+
+pub fn nth_least<T: Plain + Ordered>(take readings: List<T>, rank: Int) -> T {
+  sorted.select_nth(edit readings, rank, (a, b) => a < b)
+  readings[rank]
 }

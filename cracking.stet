@@ -10,7 +10,7 @@ pub module
 import ./src/array { Array }
 import ./src/cuts { Cut, Range }
 import ./src/pieces
-import ./src/ranks { Goal }
+import ./src/ranks { Goal, Share }
 import ./src/tallies { Step }
 
 // This divides a hundred million readings into pieces of about a thousand, in about 10 MB.
@@ -34,6 +34,15 @@ pub data Unordered {}
 Unordered is Shown {
   fn text(self) -> Text {
     "a reading or a bound is NaN, which has no place in the order"
+  }
+}
+
+// A percentile's `whole` isn't from 1 to a billion, or its `part` isn't from 0 to `whole`.
+pub data BadShare { part: Int, whole: Int }
+
+BadShare is Shown {
+  fn text(self) -> Text {
+    "{@part} out of {@whole} isn't a share from 0 to 1, out of at most a billion"
   }
 }
 
@@ -92,6 +101,14 @@ pub fn Cracker.query<T: Plain + Ordered, R: Owned, E>(
 // Like every call by rank, this counts as a query of its range, and merges the changes there.
 pub fn Cracker.at_rank(edit self, low: Bound<T>, high: Bound<T>, rank: Int) -> T? fails Unordered {
   @reading_for(range_between(low, high), :rank(rank))
+}
+
+// The least reading that has at least `part` out of `whole` of the live readings between the bounds
+// at or below it. So 1 out of 2 gives the median. Returns none if the range has no readings.
+pub fn Cracker.percentile(edit self, low: Bound<T>, high: Bound<T>, part: Int, whole: Int) -> T?
+    fails Unordered | BadShare {
+  if not (1 <= whole <= ranks.max_whole and 0 <= part <= whole) { fail BadShare { part, whole } }
+  @reading_for(range_between(low, high), :share(Share { part, whole }))
 }
 
 fn Cracker.reading_for(edit self, range: Range<T>, goal: Goal) -> T? {

@@ -508,6 +508,61 @@ test "a call by rank stays within 128 of the cap too, when its bound has used up
   expect random_splits > 50
 }
 
+fn Cracker.share_of_all(edit self, part: Int, whole: Int) -> T? {
+  @percentile(:unbounded, :unbounded, part, whole)
+}
+
+test "a percentile is the least reading with that share at or below it" {
+  var cracker = Cracker<Int>.new([40, 10, 30, 20, 20])
+  for (part, reading) in [(0, 10), (20, 10), (21, 20), (60, 20), (61, 30), (100, 40)] {
+    expect cracker.share_of_all(part, 100) == reading
+  }
+
+  expect cracker.percentile(:excluding(40), :unbounded, each(0, 1, 2), 2) is none
+}
+
+test "a percentile merges the changes in its range, and leaves the rest waiting" {
+  var cracker = Cracker<Int>.new([5, 5, 9, 100])
+  for reading in [7, 5, 5, 5] { cracker.delete(reading) }
+  for reading in [5, 8, 200] { cracker.insert(reading) }
+  cracker.delete(100)
+  expect cracker.percentile(:including(0), :excluding(50), 1, 2) == 8
+  expect cracker.stats().pending == 2
+  for rank, reading in [5, 8, 9] {
+    expect cracker.at_rank(:including(0), :excluding(50), rank) == reading
+  }
+}
+
+// As floats, 0.07 times 100 is a little over 7.
+test "no rounding error moves a percentile" {
+  var cracker = Cracker.new(List.filled_by(100, at => F64(at + 1)))
+  expect cracker.share_of_all(7, 100) == 7.0
+  expect cracker.share_of_all(70_000_000, 1_000_000_000) == 7.0
+  expect cracker.share_of_all(70_000_001, 1_000_000_000) == 8.0
+}
+
+test "a call by rank that's refused, or whose range is reversed, changes nothing" {
+  var cracker = Cracker.new(List.filled_by(100, at => F64(at + 1)))
+  cracker.insert(0.5)
+  before = copy cracker
+  for (part, whole) in [(3, 2), (-1, 2), (0, 0), (-1, -1), (1, 1_000_000_001)] {
+    expect cracker.share_of_all(part, whole) fails BadShare { part, whole }
+  }
+
+  expect cracker.percentile(:including(60.0), :excluding(40.0), 3, 2) fails BadShare { .. }
+  expect cracker.percentile(:including(nan), :unbounded, 1, 2) fails Unordered {}
+  expect cracker.at_rank(:including(5.0), :excluding(nan), -1) fails Unordered {}
+  expect cracker.percentile(:including(60.0), :excluding(40.0), 1, 2) is none
+  expect cracker == before and cracker.stats().pending == 1
+  expect "{BadShare { part: 3, whole: 2 }}".starts_with("3 out of 2 ")
+}
+
+test "a percentile can be of one sensor's readings" {
+  var cracker =
+    Cracker<(Int, Int)>.new([(1, 50), (2, 7), (1, 30), (2, 3), (3, 1), (2, 900), (2, 5)])
+  expect cracker.percentile(:including((2, 0)), :excluding((3, 0)), 1, 2) == (2, 5)
+}
+
 // The plain version, which is a list that's scanned for each query. `merged` is what the array
 // itself should hold. The changes that should still be waiting are just those that could make a
 // difference to it: the insertions that haven't been deleted again, and the other deletions.

@@ -46,6 +46,13 @@ BadShare is Shown {
   }
 }
 
+// A call asked for fewer than none of the least or greatest readings.
+pub data NegativeCount { count: Int }
+
+NegativeCount is Shown {
+  fn text(self) -> Text { "the count of readings is {@count}, which is negative" }
+}
+
 pub data Stats {
   boundaries: Size,  // How many are remembered now.
   forgotten: Int,    // How many have been dropped to stay under the cap.
@@ -100,7 +107,7 @@ pub fn Cracker.query<T: Plain + Ordered, R: Owned, E>(
 //
 // Like every call by rank, this counts as a query of its range, and merges the changes there.
 pub fn Cracker.at_rank(edit self, low: Bound<T>, high: Bound<T>, rank: Int) -> T? fails Unordered {
-  @reading_for(range_between(low, high), :rank(rank))
+  @query_by_rank(range_between(low, high), :rank(rank), found => found.first())
 }
 
 // The least reading that has at least `part` out of `whole` of the live readings between the bounds
@@ -108,14 +115,43 @@ pub fn Cracker.at_rank(edit self, low: Bound<T>, high: Bound<T>, rank: Int) -> T
 pub fn Cracker.percentile(edit self, low: Bound<T>, high: Bound<T>, part: Int, whole: Int) -> T?
     fails Unordered | BadShare {
   if not (1 <= whole <= ranks.max_whole and 0 <= part <= whole) { fail BadShare { part, whole } }
-  @reading_for(range_between(low, high), :share(Share { part, whole }))
+  @query_by_rank(range_between(low, high), :share(Share { part, whole }), found => found.first())
 }
 
-fn Cracker.reading_for(edit self, range: Range<T>, goal: Goal) -> T? {
-  if range.is_empty() { return none }
+// Lends `use_answer` the `count` least of the live readings between the bounds, as `query` does, or
+// all of them if there are fewer. They're in no particular order.
+pub fn Cracker.least<T: Plain + Ordered, R: Owned, E>(
+  edit self,
+  low: Bound<T>,
+  high: Bound<T>,
+  count: Int,
+  use_answer: fn([T]) -> R fails E,
+) -> R fails Unordered | NegativeCount | E {
+  if count < 0 { fail NegativeCount { count } }
+  @query_by_rank(range_between(low, high), :least(count), use_answer)
+}
+
+// The same as `least`, for the greatest readings.
+pub fn Cracker.greatest<T: Plain + Ordered, R: Owned, E>(
+  edit self,
+  low: Bound<T>,
+  high: Bound<T>,
+  count: Int,
+  use_answer: fn([T]) -> R fails E,
+) -> R fails Unordered | NegativeCount | E {
+  if count < 0 { fail NegativeCount { count } }
+  @query_by_rank(range_between(low, high), :greatest(count), use_answer)
+}
+
+fn Cracker.query_by_rank<T: Plain + Ordered, R: Owned, E>(
+  edit self,
+  range: Range<T>,
+  goal: Goal,
+  use_answer: fn([T]) -> R fails E,
+) -> R fails E {
+  if range.is_empty() { return use_answer([]) }
   span = @array.gather_by_rank(range, goal)
-  readings = @array.pieces.readings(span)
-  readings[try goal.rank_among(readings.size)]
+  use_answer(goal.pick(@array.pieces.readings(span)))
 }
 
 // Adds a reading, which waits outside the array until a query's range includes it.

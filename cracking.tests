@@ -531,6 +531,8 @@ test "a percentile merges the changes in its range, and leaves the rest waiting"
   for rank, reading in [5, 8, 9] {
     expect cracker.at_rank(:including(0), :excluding(50), rank) == reading
   }
+
+  expect cracker.greatest_of_all(2) == [9, 200] and cracker.stats().pending == 0
 }
 
 // As floats, 0.07 times 100 is a little over 7.
@@ -552,15 +554,60 @@ test "a call by rank that's refused, or whose range is reversed, changes nothing
   expect cracker.percentile(:including(60.0), :excluding(40.0), 3, 2) fails BadShare { .. }
   expect cracker.percentile(:including(nan), :unbounded, 1, 2) fails Unordered {}
   expect cracker.at_rank(:including(5.0), :excluding(nan), -1) fails Unordered {}
+  expect cracker.greatest_of_all(-1) fails NegativeCount { count: -1 }
+  expect cracker.least_of_all(-1) fails NegativeCount { count: -1 }
+  expect cracker.least(:including(nan), :unbounded, 0, _ => {}) fails Unordered {}
   expect cracker.percentile(:including(60.0), :excluding(40.0), 1, 2) is none
+  expect cracker.greatest(:including(60.0), :excluding(40.0), 3, found => found.size) == 0
   expect cracker == before and cracker.stats().pending == 1
   expect "{BadShare { part: 3, whole: 2 }}".starts_with("3 out of 2 ")
+  expect "{NegativeCount { count: -1 }}".contains("-1")
 }
 
-test "a percentile can be of one sensor's readings" {
+test "a percentile and the greatest few can be of one sensor's readings" {
   var cracker =
     Cracker<(Int, Int)>.new([(1, 50), (2, 7), (1, 30), (2, 3), (3, 1), (2, 900), (2, 5)])
   expect cracker.percentile(:including((2, 0)), :excluding((3, 0)), 1, 2) == (2, 5)
+  expect cracker.greatest(:including((2, 0)), :excluding((3, 0)), 2, found => found.sorted())
+    == [(2, 7), (2, 900)]
+}
+
+fn Cracker.least_of_all(edit self, count: Int) -> List<T> {
+  @least(:unbounded, :unbounded, count, found => found.sorted())
+}
+
+fn Cracker.greatest_of_all(edit self, count: Int) -> List<T> {
+  @greatest(:unbounded, :unbounded, count, found => found.sorted())
+}
+
+test "the least or greatest few are exactly that many, even if the edge is among equal readings" {
+  var cracker = Cracker<Int>.new([40, 10, 30, 20, 20])
+  expect cracker.greatest_of_all(3) == [20, 30, 40]
+  expect cracker.least_of_all(2) == [10, 20]
+  expect cracker.greatest_of_all(each(9, Int.max_value())) == [10, 20, 20, 30, 40]
+  expect cracker.least_of_all(0) == []
+}
+
+test "the least or greatest few cost nothing if their edge is a boundary or an end" {
+  var cracker = Cracker.new(shuffled(5000))
+  _ = cracker.query_list(:unbounded, :excluding(2000))
+  before = cracker.stats()
+  for count in [0, 2000, 5000] { expect cracker.least_of_all(count).size == count }
+  for count in [0, 3000, 5000] { expect cracker.greatest_of_all(count).size == count }
+  expect cracker.stats() == before
+}
+
+test "a failure in the closure for the least or greatest few passes through" {
+  var cracker = Cracker<Int>.new([3, 1, 2])
+  expect cracker.least(:unbounded, :unbounded, 2, found => if found.size > 1 {
+    fail TooMany {}
+  }) fails TooMany {}
+
+  expect cracker.greatest(:unbounded, :unbounded, 2, found => if found.size > 1 {
+    fail TooMany {}
+  }) fails TooMany {}
+
+  expect cracker.least_of_all(2) == [1, 2]
 }
 
 // The plain version, which is a list that's scanned for each query. `merged` is what the array

@@ -114,7 +114,7 @@ pub fn Array.gather(edit self, range: Range<T>) -> Span {
   span
 }
 
-// A `gather` that also gives the goal's rank its place within the slice.
+// A `gather` that also divides the slice at the goal's rank, as a sort would.
 pub fn Array.gather_by_rank(edit self, range: Range<T>, goal: Goal) -> Span {
   require not range.is_empty()
 

@@ -610,6 +610,35 @@ test "a failure in the closure for the least or greatest few passes through" {
   expect cracker.least_of_all(2) == [1, 2]
 }
 
+test "a repeated call by rank moves nothing at a cap of 4, and is still right at less" {
+  set_time_limit(60s)
+  cap = each(4, 3, 2)
+  var cracker = Cracker.new(List.filled_by(1_000_000, k => k * stride % 1_000_000), cap)
+  (low, high): (Bound<Int>, Bound<Int>) = (:including(1000), :excluding(901_000))
+  expect cracker.percentile(low, high, 1, 2) == 450_999
+  var before = cracker.stats()
+  expect cracker.percentile(low, high, 1, 2) == 450_999
+  expect before.boundaries <= cap and cracker.stats().boundaries <= cap
+  expect cap < 4 or cracker.stats() == before
+
+  first = cracker.greatest(low, high, 10, found => copy found)
+  before = cracker.stats()
+  second = cracker.greatest(low, high, 10, found => copy found)
+  expect first.sorted() == List.filled_by(10, at => 900_990 + at)
+    and second.sorted() == first.sorted()
+  expect before.boundaries <= cap and cracker.stats().boundaries <= cap
+  expect cap < 4 or second == first and cracker.stats() == before
+}
+
+test "the boundaries around a rank are kept even if the table has only one other" {
+  var cracker = Cracker.new(shuffled(100), max_boundaries: 4)
+  _ = cracker.query_list(:unbounded, :excluding(each(5, 30, 95)))
+  expect cracker.at_rank(:including(10), :excluding(90), 40) == 50
+  before = copy cracker
+  expect cracker.at_rank(:including(10), :excluding(90), 40) == 50
+  expect cracker == before
+}
+
 // The plain version, which is a list that's scanned for each query. `merged` is what the array
 // itself should hold. The changes that should still be waiting are just those that could make a
 // difference to it: the insertions that haven't been deleted again, and the other deletions.

@@ -109,7 +109,7 @@ pub fn Array.gather(edit self, range: Range<T>) -> Span {
   ]
 
   var span = @pieces.crack(range)
-  if @pieces.is_over_cap() { span = @pieces.forget_down_to_cap(range) }
+  if @pieces.is_over_cap() { span = @pieces.forget_down_to_cap(range, none) }
   @pending.merge_into(edit @pieces, span, range)
   span
 }
@@ -120,10 +120,10 @@ pub fn Array.gather_by_rank(edit self, range: Range<T>, goal: Goal) -> Span {
 
   span = @pieces.crack(range)
   @pending.merge_into(edit @pieces, span, range)
-  _ = @pieces.select(span, goal)
+  found = @pieces.select(span, goal)
 
   // Any earlier, this could join the rank's piece to neighbors that needn't be partitioned.
-  @pieces.forget_down_to_cap(range)
+  @pieces.forget_down_to_cap(range, found)
 }
 
 fn has_unordered<T: Plain + Ordered>(readings: [T]) -> Bool {

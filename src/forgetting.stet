@@ -6,28 +6,38 @@ import sorted
 // Forgetting rebuilds the table, so it takes about one boundary in this many at once.
 const forgotten_share = 4
 
+// This has room for a range's two bounds, and the two boundaries around a rank.
+const min_cap_for_ranks = 4
+
 pub fn Pieces.is_over_cap(self) -> Bool { @boundaries.size > @max_boundaries }
 
 // Brings the table back within its cap once a range has been cracked, and returns its span again.
 // Any earlier, this could join a bound's piece to neighbors that the query needn't partition.
-internal fn Pieces.forget_down_to_cap(edit self, range: Range<T>) -> Span {
+//
+// The range's bounds stay in case the call is repeated, and so do those around what a call by rank
+// has found, if they fit.
+internal fn Pieces.forget_down_to_cap(edit self, range: Range<T>, found: Range<T>?) -> Span {
   require not range.is_empty()
   proved require @is_valid()
   claim @is_valid() and not @is_over_cap() and @is_span_of(result, range)
   claim every value: T { @count(value) == (old self).count(value) }
   claim if (old self).is_dense() { identical(@slots, old @slots) }
 
-  while @is_over_cap() { @forget_least_useful(range) }
+  inner = if @max_boundaries >= min_cap_for_ranks { found else range } else { range }
+  while @is_over_cap() { @forget_least_useful(InUse { outer: range, inner }) }
   @use_bounds(range)
 }
 
+// The ranges whose bounds mustn't be forgotten.
+type InUse<T: Plain + Ordered> { outer: Range<T>, inner: Range<T> }
+
 // Forgets at least one boundary, by joining the pieces on either side of it.
-fn Pieces.forget_least_useful(edit self, range: Range<T>) {
+fn Pieces.forget_least_useful(edit self, in_use: InUse<T>) {
   proved require @is_valid()
   claim @is_valid() and every value: T { @count(value) == (old self).count(value) }
   claim if (old self).is_dense() { identical(@slots, old @slots) }
 
-  var threshold = @usefulness_to_beat(range)
+  var threshold = @usefulness_to_beat(in_use)
 
   // Each is scored again in its turn, as it's worth more once its neighbor has gone. Otherwise a
   // run of small pieces could become one huge one.
@@ -44,7 +54,7 @@ fn Pieces.forget_least_useful(edit self, range: Range<T>) {
 
     spec (was, was_kept) = (self, is_kept)
     spec remaining = kept + @boundaries.entries()[number..]
-    is_useful = threshold.spares(@usefulness(at, range))
+    is_useful = threshold.spares(@usefulness(at, in_use))
     below = @piece(at)
     at = @boundaries.next(at)
     above = @piece(at)
@@ -100,6 +110,8 @@ fn Pieces.forget_least_useful(edit self, range: Range<T>) {
 type Threshold { score: F64, ties: Size }
 
 fn Threshold.spares(edit self, score: F64) -> Bool {
+  // In a small table, a boundary that's in use can be the threshold.
+  if score == F64.infinity() { return true }
   if score != @score { return score > @score }
   if @ties == 0 { return true }
   @ties -= 1
@@ -107,11 +119,11 @@ fn Threshold.spares(edit self, score: F64) -> Bool {
 }
 
 // About a quarter of the boundaries fall short of this.
-fn Pieces.usefulness_to_beat(self, range: Range<T>) -> Threshold {
+fn Pieces.usefulness_to_beat(self, in_use: InUse<T>) -> Threshold {
   var scores = List<F64>(), at = @boundaries.start()
   scores.reserve_exact(@boundaries.size)
   while at != @boundaries.end() {
-    scores.push(@usefulness(at, range))
+    scores.push(@usefulness(at, in_use))
     at = @boundaries.next(at)
   }
 
@@ -121,10 +133,10 @@ fn Pieces.usefulness_to_beat(self, range: Range<T>) -> Threshold {
 }
 
 // Estimates the work that a boundary saves: what it would take to make it again, divided by how
-// long it has gone unused. The latest query's bounds have to stay, in case it's repeated.
-fn Pieces.usefulness(self, at: Place, latest: Range<T>) -> F64 {
+// long it has gone unused.
+fn Pieces.usefulness(self, at: Place, in_use: InUse<T>) -> F64 {
   cut = @boundary(at)
-  if cut == latest.low or cut == latest.high { return F64.infinity() }
+  if in_use.outer.has_bound(cut) or in_use.inner.has_bound(cut) { return F64.infinity() }
   (below, above) = (@piece(at), @piece(@boundaries.next(at)))
   F64(below.size() + above.size()) / F64(@splits - below.last_used + 1)
 }

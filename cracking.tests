@@ -701,26 +701,115 @@ fn expect_query<T: Plain + Ordered>(
   before = copy cracker
   answer = cracker.query_list(low, high)
   expect answer.sorted() == plain.query(low, high).sorted()
-  expect cracker.is_sound()
-  expect_only_bounds_pieces_split(before, cracker, range_between(low, high))
-
-  // The changes outside the range are still waiting, and no reading there has come or gone.
-  in_array = pieces.views(cracker.array.pieces).flat_map(piece => copy piece.readings)
-  expect (in_array + pieces.set_aside(cracker.array.pieces)).sorted() == plain.merged.sorted()
-  expect cracker.peek().pending == plain.waiting_values()
+  expect_only_bounds_pieces_split(before, cracker, cuts_of(range_between(low, high)))
+  expect_same_state(cracker, plain)
 
   after = copy cracker
   expect cracker.query_list(low, high) == answer
   expect cracker == after
 }
 
+// The changes outside a range are still waiting, and no reading there has come or gone.
+fn expect_same_state<T: Plain + Ordered>(cracker: Cracker<T>, plain: PlainVersion<T>) {
+  expect cracker.is_sound()
+  in_array = pieces.views(cracker.array.pieces).flat_map(piece => copy piece.readings)
+  expect (in_array + pieces.set_aside(cracker.array.pieces)).sorted() == plain.merged.sorted()
+  expect cracker.peek().pending == plain.waiting_values()
+}
+
+type RankCall = at_rank(Int) | percentile(Int, Int) | least(Int) | greatest(Int)
+
+fn any_rank_call(edit rng: random.Rng, size: Size) -> RankCall {
+  whole = rng.between(1, [10, 1000, 1_000_000_000][rng.below(3)])
+  match rng.below(4) {
+    0 => :at_rank(rng.between(-1, size))
+    1 => :percentile(rng.between(0, whole), whole)
+    2 => :least(rng.between(0, size + 1))
+    else => :greatest(rng.between(0, size + 1))
+  }
+}
+
+fn RankCall.make<T: Plain + Ordered>(
+  self,
+  edit cracker: Cracker<T>,
+  low: Bound<T>,
+  high: Bound<T>,
+) -> List<T> {
+  match self {
+    :at_rank(rank) => [cracker.at_rank(low, high, rank)].filter_map(found => found)
+    :percentile(part, whole) =>
+      [cracker.percentile(low, high, part, whole)].filter_map(found => found)
+    :least(count) => cracker.least(low, high, count, found => copy found)
+    :greatest(count) => cracker.greatest(low, high, count, found => copy found)
+  }
+}
+
+// The plain answer, out of the range's readings in rising order.
+fn RankCall.answer<T: Plain + Ordered>(self, rising: [T]) -> List<T> {
+  var answer = List<T>()
+  for rank, reading in rising {
+    is_wanted = match self {
+      :at_rank(wanted) => rank == wanted
+      :percentile(part, whole) => answer.is_empty() and (rank + 1) * whole >= part * rising.size
+      :least(count) => rank < count
+      :greatest(count) => rising.size - rank <= count
+    }
+
+    if is_wanted { answer.push(reading) }
+  }
+
+  answer
+}
+
+// Makes a call by rank twice, and checks the rules that hold of every one.
+fn expect_rank_call<T: Plain + Ordered>(
+  edit cracker: Cracker<T>,
+  edit plain: PlainVersion<T>,
+  low: Bound<T>,
+  high: Bound<T>,
+  edit rng: random.Rng,
+  cap: BoundaryCap,
+) {
+  before = copy cracker
+  arrivals = plain.to_insert.size + pieces.set_aside(before.array.pieces).size
+  rising = plain.query(low, high).sorted()
+  call = any_rank_call(edit rng, rising.size)
+  (answer, expected) = (call.make(edit cracker, low, high), call.answer(rising))
+  expect answer.sorted() == expected
+  expect_same_state(cracker, plain)
+
+  sought = if call is :greatest(_) { expected.first() } else { expected.last() }
+  fences = sought.map(reading => cuts_of(cuts.only(reading))) else []
+  expect_only_bounds_pieces_split(
+    before,
+    cracker,
+    cuts_of(range_between(low, high)) + fences,
+    arrivals,
+  )
+
+  var again = copy cracker
+  repeated = call.make(edit again, low, high)
+  expect repeated.sorted() == expected
+  if cap >= 4 { expect repeated == answer and again == cracker }
+
+  // It counts as a query of its range, at any cap.
+  again = copy cracker
+  expect again.query_list(low, high).sorted() == rising
+  expect again == cracker
+}
+
+fn cuts_of<T: Plain + Ordered>(range: Range<T>) -> List<Cut<T>> {
+  [range.low, range.high].filter_map(bound => bound)
+}
+
+// A piece may have gained up to `arrivals` readings before it's partitioned.
 fn expect_only_bounds_pieces_split<T: Plain + Ordered>(
   before: Cracker<T>,
   after: Cracker<T>,
-  range: Range<T>,
+  bounds: [Cut<T>],
+  arrivals: Int = 0,
 ) {
   (was, now) = (before.array.pieces, after.array.pieces)
-  bounds = [range.low, range.high].filter_map(bound => bound)
   (old_pieces, new_pieces) = (pieces.views(was), pieces.views(now))
   holders = old_pieces.filter(piece => bounds.any(bound => is_inside(bound, piece.range)))
 
@@ -746,7 +835,7 @@ fn expect_only_bounds_pieces_split<T: Plain + Ordered>(
   }
 
   largest = holders.map(piece => piece.readings.size).max() else 0
-  expect now.partitioned - was.partitioned <= (now.splits - was.splits) * largest
+  expect now.partitioned - was.partitioned <= (now.splits - was.splits) * (largest + arrivals)
 }
 
 fn is_wholly_below<T: Plain + Ordered>(lower: Range<T>, upper: Range<T>) -> Bool {
@@ -766,7 +855,15 @@ fn any_bound<T: Plain + Ordered>(edit rng: random.Rng, value: T) -> Bound<T> {
 }
 
 // Readings are made from the ranks 0 to `highest`. Up to `burst` changes come before each query.
-data Run { seed: u64, size: Size, highest: Int, cap: BoundaryCap, steps: Int, burst: Int = 32 }
+data Run {
+  seed: u64,
+  size: Size,
+  highest: Int,
+  cap: BoundaryCap,
+  steps: Int,
+  burst: Int = 32,
+  has_rank_calls: Bool = false,
+}
 
 // Takes random steps on both versions. Most ranges are narrow.
 fn expect_same_as_plain<T: Plain + Ordered>(run: Run, make: fn(Int) -> T) {
@@ -787,12 +884,14 @@ fn expect_same_as_plain<T: Plain + Ordered>(run: Run, make: fn(Int) -> T) {
     expect cracker.array.pieces == untouched and stats.pending == plain.waiting_values()
     low = rng.between(-1, run.highest + 1)
     high = low + rng.between(-1, 1 + (run.highest >> rng.below(8)))
-    expect_query(
-      edit cracker,
-      edit plain,
-      any_bound(edit rng, make(low)),
-      any_bound(edit rng, make(high)),
-    )
+    (from, to) = (any_bound(edit rng, make(low)), any_bound(edit rng, make(high)))
+    if run.has_rank_calls and rng.chance(0.7) {
+      start = if rng.chance(0.3) { :unbounded } else { from }
+      end = if rng.chance(0.3) { :unbounded } else { to }
+      expect_rank_call(edit cracker, edit plain, start, end, edit rng, run.cap)
+    } else {
+      expect_query(edit cracker, edit plain, from, to)
+    }
 
     wanted = untouched.boundary_count() + cracker.array.pieces.splits - untouched.splits
     expect_fair_share_kept(wanted, cracker.array.pieces.boundary_count(), run.cap)
@@ -842,15 +941,50 @@ test "an array large enough for random splits agrees too" (seed: u32, bits: u8, 
   expect_same_as_plain(run, rank => rank)
 }
 
+test "calls by rank agree too, among queries" (seed: u32, size: u8, highest: u8, room: u8) {
+  cap = 2 + Int(room >> (seed % 8))
+  run = Run { seed, size, highest, cap, steps: 20, has_rank_calls: true }
+  expect_same_as_plain(run, rank => rank)
+  expect_same_as_plain(run, rank => if rank == 1 { -0.0 } else { F64(rank / 2 * (rank - 5)) })
+  expect_same_as_plain(run, rank => (F64(rank / 4), rank % 4))
+}
+
+test "calls by rank agree in an array large enough for random splits" (
+  seed: u32,
+  bits: u8,
+  room: u8,
+) {
+  cap = 2 + Int(room >> (seed % 8))
+  run = Run { seed, size: 3000, highest: 1 << (bits % 14), cap, steps: 6, has_rank_calls: true }
+  expect_same_as_plain(run, rank => rank)
+}
+
 test "a long run agrees too, with enough boundaries to fill several blocks of the table" {
   set_time_limit(120s)
-  run = Run { seed: each(1, 2), size: 500, highest: 1000, cap: 400, steps: 800 }
+  run = Run {
+    seed: each(1, 2),
+    size: 500,
+    highest: 1000,
+    cap: 400,
+    steps: 800,
+    has_rank_calls: each(false, true),
+  }
+
   expect_same_as_plain(run, rank => rank)
 }
 
 test "so does an array that's partitioned in parallel, with thousands of changes waiting" {
   set_time_limit(120s)
-  run = Run { seed: 1, size: 30_000, highest: 40_000, cap: 64, steps: 12, burst: 8192 }
+  run = Run {
+    seed: 1,
+    size: 30_000,
+    highest: 40_000,
+    cap: 64,
+    steps: 12,
+    burst: 8192,
+    has_rank_calls: each(false, true),
+  }
+
   expect_same_as_plain(run, rank => rank)
 }
 

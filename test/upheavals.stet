@@ -1,7 +1,7 @@
 // The proofs don't rule out a panic or an endless loop. So this looks for one where indexes are
 // likeliest to slip: in arrays that start empty, or are emptied and refilled, among many
 // boundaries.
-import cracking { Cracker }
+import cracking { Bound, Cracker }
 import random { Rng }
 
 const runs = 3000
@@ -35,15 +35,30 @@ fn Both.compare(edit self, least: Int, greatest: Int) {
   if found != expected { panic("a wrong answer") }
 }
 
+fn Both.compare_rank(edit self, least: Int, greatest: Int, edit rng: Rng) {
+  var expected = List<Int>()
+  for reading in least..=greatest { expected.grow_by(@copies[reading], reading) }
+  (low, high): (Bound<Int>, Bound<Int>) = (:including(least), :including(greatest))
+  rank = rng.between(0, expected.size)
+  is_right = match rng.below(3) {
+    0 => @cracker.at_rank(low, high, rank) == expected.get(rank)
+    1 => @cracker.least(low, high, rank, found => found.sorted()) == expected[..rank]
+    else => @cracker.greatest(low, high, expected.size - rank, found => found.sorted())
+      == expected[rank..]
+  }
+
+  if not is_right { panic("a wrong answer by rank") }
+}
+
 // Each order of magnitude is about as likely as the next.
 fn any_size(edit rng: Rng, bits: Int) -> Int { rng.below(1 << rng.between(0, bits)) }
 
-fn Both.upheave(edit self, edit rng: Rng, bits: Int) {
+fn Both.upheave(edit self, edit rng: Rng, bits: Int, has_ranks: Bool) {
   top = @copies.size - 1
   least = if rng.chance(0.25) { 0 } else { rng.between(0, top) }
   greatest = if rng.chance(0.25) { top } else { min(least + any_size(edit rng, bits), top) }
   chosen = List.filled_by(any_size(edit rng, bits), _ => rng.between(least, greatest))
-  match rng.below(9) {
+  match rng.below(if has_ranks { 13 } else { 9 }) {
     0 => for reading in chosen { @insert(reading) }
     1 => for reading in chosen { @delete(reading) }
     2 => for reading in least..=greatest { @delete_every(reading) }
@@ -56,18 +71,19 @@ fn Both.upheave(edit self, edit rng: Rng, bits: Int) {
       @delete_every(reading)
       @compare(reading, reading)
     }
-    else => @compare(least, greatest)
+    6..=8 => @compare(least, greatest)
+    else => @compare_rank(least, greatest, edit rng)
   }
 }
 
-fn run(seed: u64, bits: Int) {
+fn run(seed: u64, bits: Int, has_ranks: Bool) {
   var rng = random.new(seed), copies = List.filled(1 << bits, 0)
   readings = List.filled_by(any_size(edit rng, bits + 2), _ => rng.below(copies.size))
   for reading in readings { copies[reading] += 1 }
   cap = if rng.chance(0.4) { Int.max_value() } else { 2 + any_size(edit rng, bits) }
   var both = Both { cracker: Cracker.new(readings, cap, seed), copies }
   for _ in 0..60 {
-    both.upheave(edit rng, bits)
+    both.upheave(edit rng, bits, has_ranks)
     if not both.cracker.is_sound() { panic("the array isn't sound") }
   }
 
@@ -75,5 +91,7 @@ fn run(seed: u64, bits: Int) {
 }
 
 fn main() {
-  for seed in 0..runs { run(u64(seed), seed % 14) }
+  for seed in 0..runs {
+    for has_ranks in [false, true] { run(u64(seed), seed % 14, has_ranks) }
+  }
 }

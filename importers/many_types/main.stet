@@ -1,6 +1,6 @@
 // Compares long runs with a plain list. test/many_types.sh runs this as a user's program, on nine
 // kinds of reading. Unlike the tests, that runs the vector code and uses all cores.
-import cracking { Cracker }
+import cracking { Bound, Cracker }
 import random { Rng }
 
 pub const size = 200_000
@@ -41,6 +41,10 @@ pub fn compare<T: Plain + Ordered>(ranks: Size, make: fn(Int) -> T) {
         (low, high) = any_range(edit rng, ranks, if query == 0 { rng.below(3) } else { 10 })
         var expected = List<T>()
         for rank in low..high { expected.grow_by(copies[rank], make(rank)) }
+        if rng.chance(0.3) {
+          check_ranks(edit cracker, make(low), make(high - 1), expected, edit rng)
+        }
+
         check_query(edit cracker, make(low), make(high - 1), expected)
         waiting[low..high].fill(Waiting {})
         if query == cap / 50 {
@@ -67,6 +71,26 @@ fn check_query<T: Plain + Ordered>(edit cracker: Cracker<T>, least: T, greatest:
   before = cracker.stats()
   check(cracker.query(:including(least), :including(greatest), found => found == answer))
   check(cracker.stats() == before)
+}
+
+fn check_ranks<T: Plain + Ordered>(
+  edit cracker: Cracker<T>,
+  least: T,
+  greatest: T,
+  expected: [T],
+  edit rng: Rng,
+) {
+  (low, high): (Bound<T>, Bound<T>) = (:including(least), :including(greatest))
+  count = rng.between(0, expected.size)
+  match rng.below(4) {
+    0 => check(cracker.at_rank(low, high, count) == expected.get(count))
+    1 => check(cracker.percentile(low, high, 1, 2) == expected.get((expected.size - 1) / 2))
+    2 => check(cracker.least(low, high, count, found => found.sorted()) == expected[..count])
+    else => check(
+      cracker.greatest(low, high, count, found => found.sorted())
+        == expected[expected.size - count..]
+    )
+  }
 }
 
 fn check(is_right: Bool) {

@@ -7,12 +7,19 @@ import ./src/pieces
 // A call of `query` or of `range`.
 pub type Query<T: Plain + Ordered> = between(Bound<T>, Bound<T>) | range(T, T)
 
-// An abandoned query is one whose closure fails.
+// What a call of `at_rank`, `percentile`, `least` or `greatest` asks of its range.
+pub type Question = at_rank(Int) | percentile(Int, Int) | least(Int) | greatest(Int)
+
+pub data RankCall<T: Plain + Ordered> { low: Bound<T>, high: Bound<T>, question: Question }
+
+// An abandoned call is one whose closure fails.
 pub type Call<T: Plain + Ordered> =
   | insert(T)
   | delete(T)
   | ask(Query<T>)
   | abandon(Query<T>)
+  | ask_by_rank(RankCall<T>)
+  | abandon_by_rank(RankCall<T>)
   | stats
 
 data Abandoned {}
@@ -62,6 +69,33 @@ inline fn ask<T: Plain + Ordered, R: Owned, E>(
   }
 }
 
+spec fn RankCall.query(self) -> Query<T> { :between(@low, @high) }
+
+spec fn RankCall.is_refused(self) -> Bool {
+  @query().has_nan() or match @question {
+    :at_rank(_) => false
+    :percentile(part, whole) => not (1 <= whole <= 1_000_000_000 and 0 <= part <= whole)
+    :least(count) | :greatest(count) => count < 0
+  }
+}
+
+// If the call gives a reading, `use_answer` is lent just that one. If it gives none, so is that.
+inline fn ask_by_rank<T: Plain + Ordered, R: Owned, E>(
+  edit cracker: Cracker<T>,
+  call: RankCall<T>,
+  use_answer: fn([T]) -> R fails E,
+) -> R {
+  RankCall { low, high, question } = call
+  found = match question {
+    :at_rank(rank) => cracker.at_rank(low, high, rank)
+    :percentile(part, whole) => cracker.percentile(low, high, part, whole)
+    :least(count) => return cracker.least(low, high, count, use_answer)
+    :greatest(count) => return cracker.greatest(low, high, count, use_answer)
+  }
+
+  if found is some(reading) { use_answer([reading]) } else { use_answer([]) }
+}
+
 // The plain version: how many copies of a value are live after the first few calls.
 spec fn plain_count<T: Plain + Ordered>(
   readings: [T],
@@ -76,14 +110,15 @@ spec fn plain_count<T: Plain + Ordered>(
   match calls[made - 1] {
     :insert(reading) => before + Int(reading == value)
     :delete(reading) => if reading == value and before > 0 { before - 1 } else { before }
-    :ask(_) | :abandon(_) | :stats => before
+    :ask(_) | :abandon(_) | :ask_by_rank(_) | :abandon_by_rank(_) | :stats => before
   }
 }
 
-spec fn Call.has_nan(self) -> Bool {
+spec fn Call.is_refused(self) -> Bool {
   match self {
     :insert(reading) | :delete(reading) => reading != reading
     :ask(query) | :abandon(query) => query.has_nan()
+    :ask_by_rank(call) | :abandon_by_rank(call) => call.is_refused()
     :stats => false
   }
 }
@@ -102,7 +137,8 @@ fn run<T: Plain + Ordered>(
   seed: u64,
   calls: [Call<T>],
 ) -> Cracker<T> {
-  claim fails == (readings.any(reading => reading != reading) or calls.any(call => call.has_nan()))
+  claim fails
+    == (readings.any(reading => reading != reading) or calls.any(call => call.is_refused()))
   claim if succeeds { result.array.pieces.has_true_boundaries() }
   claim if succeeds { result.array.pieces.cuts().size <= cap }
   claim if succeeds {
@@ -125,6 +161,8 @@ fn run<T: Plain + Ordered>(
       :delete(reading) => cracker.delete(reading)
       :ask(query) => ask(edit cracker, query, _ => {})
       :abandon(query) => ask(edit cracker, query, abandon) catch Abandoned(_) {}
+      :ask_by_rank(asked) => ask_by_rank(edit cracker, asked, _ => {})
+      :abandon_by_rank(asked) => ask_by_rank(edit cracker, asked, abandon) catch Abandoned(_) {}
       :stats => _ = cracker.stats()
     }
   }

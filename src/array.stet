@@ -117,13 +117,29 @@ pub fn Array.gather(edit self, range: Range<T>) -> Span {
 // A `gather` that also divides the slice at the goal's rank, as a sort would.
 pub fn Array.gather_by_rank(edit self, range: Range<T>, goal: Goal) -> Span {
   require not range.is_empty()
+  claim @is_settled(range)
+    and @pieces.is_span_of(result, range)
+    and @pieces.cap() == (old self).pieces.cap()
+  claim every value: T { @live(value) == (old self).live(value) }
+  claim every value: T {
+    if range.has(value) { @pieces.count(value) == @live(value) } else { @has_left(value, old self) }
+  }
 
-  span = @pieces.crack(range)
+  claim never uses tables.Table.insert except [
+    pieces.Pieces.split,
+    pieces.put_in_order,
+    directory.Directory.divide,
+  ]
+
+  var span = @pieces.crack(range)
   @pending.merge_into(edit @pieces, span, range)
+  proof pieces.extent_is_gathered(@pieces, span, range)
   found = @pieces.select(span, goal)
 
   // Any earlier, this could join the rank's piece to neighbors that needn't be partitioned.
-  @pieces.forget_down_to_cap(range, found)
+  span = @pieces.forget_down_to_cap(range, found)
+  proof pieces.extent_is_gathered(@pieces, span, range)
+  span
 }
 
 fn has_unordered<T: Plain + Ordered>(readings: [T]) -> Bool {

@@ -59,6 +59,7 @@ internal fn Backlog.merge_into(edit self, edit array: Pieces<T>, span: Span, ran
   spec old_array = old array
   proved require @is_valid() and array.is_valid() and array.is_span_of(span, range)
   claim array.is_valid() and array.is_span_of(span, range) and array.is_gathered(range)
+  claim array.room() == old_array.room()
   claim @is_valid() and @has_none_in(range)
   claim every value: T {
     before = old_array.count(value)

@@ -22,10 +22,22 @@ internal fn Pieces.forget_down_to_cap(edit self, range: Range<T>, found: Range<T
   claim @is_valid() and not @is_over_cap() and @is_span_of(result, range)
   claim every value: T { @count(value) == (old self).count(value) }
   claim if (old self).is_dense() { identical(@slots, old @slots) }
+  claim @keeps_slice(old self, range)
+  claim if found is some(kept) and @cap() >= 4 { @keeps_slice(old self, kept) }
+  claim if not (old self).is_over_cap() { @is_as(old self) }
 
   inner = if @max_boundaries >= min_cap_for_ranks { found else range } else { range }
-  while @is_over_cap() { @forget_least_useful(InUse { outer: range, inner }) }
-  @use_bounds(range)
+  while @is_over_cap() {
+    invariant @keeps_slice(old self, range) and @keeps_slice(old self, inner)
+    invariant (old self).is_over_cap() or identical(self, old self)
+
+    @forget_least_useful(InUse { outer: range, inner })
+  }
+
+  spec forgotten = self
+  span = @use_bounds(range)
+  proof same_keeps_extents(self, forgotten)
+  span
 }
 
 // The ranges whose bounds mustn't be forgotten.
@@ -36,6 +48,7 @@ fn Pieces.forget_least_useful(edit self, in_use: InUse<T>) {
   proved require @is_valid()
   claim @is_valid() and every value: T { @count(value) == (old self).count(value) }
   claim if (old self).is_dense() { identical(@slots, old @slots) }
+  claim @keeps_slice(old self, in_use.outer) and @keeps_slice(old self, in_use.inner)
 
   var threshold = @usefulness_to_beat(in_use)
 
@@ -50,6 +63,8 @@ fn Pieces.forget_least_useful(edit self, in_use: InUse<T>) {
       and is_kept.size == number
     invariant identical(kept, tables.marked(@boundaries.entries(), is_kept, number))
     invariant @could_keep(kept + @boundaries.entries()[number..], old self)
+    invariant @would_keep_slice(kept + @boundaries.entries()[number..], old self, in_use.outer)
+    invariant @would_keep_slice(kept + @boundaries.entries()[number..], old self, in_use.inner)
     invariant if (old self).is_dense() { identical(@slots, old @slots) }
 
     spec (was, was_kept) = (self, is_kept)
@@ -89,6 +104,26 @@ fn Pieces.forget_least_useful(edit self, in_use: InUse<T>) {
           keys_of(remaining),
           pieces_of(remaining, was.top),
           kept.size,
+        )
+        joining_keeps_slice(
+          @slots,
+          keys_of(rest),
+          pieces_of(rest, @top),
+          was.slots,
+          keys_of(remaining),
+          pieces_of(remaining, was.top),
+          kept.size,
+          in_use.outer,
+        )
+        joining_keeps_slice(
+          @slots,
+          keys_of(rest),
+          pieces_of(rest, @top),
+          was.slots,
+          keys_of(remaining),
+          pieces_of(remaining, was.top),
+          kept.size,
+          in_use.inner,
         )
       }
     }
@@ -135,6 +170,10 @@ fn Pieces.usefulness_to_beat(self, in_use: InUse<T>) -> Threshold {
 // Estimates the work that a boundary saves: what it would take to make it again, divided by how
 // long it has gone unused.
 fn Pieces.usefulness(self, at: Place, in_use: InUse<T>) -> F64 {
+  claim if @boundaries.has_place(at) and @cuts().get(@boundaries.rank(at)) is some(cut) {
+    result == F64.infinity() or not (in_use.outer.has_bound(cut) or in_use.inner.has_bound(cut))
+  }
+
   cut = @boundary(at)
   if in_use.outer.has_bound(cut) or in_use.inner.has_bound(cut) { return F64.infinity() }
   (below, above) = (@piece(at), @piece(@boundaries.next(at)))

@@ -16,6 +16,7 @@ internal fn Pieces.merge(edit self, span: Span, range: Range<T>, edit waiting: P
   spec was = old self
   proved require @is_valid() and @is_span_of(span, range) and waiting.is_valid()
   claim @is_valid() and @is_span_of(span, range) and @is_gathered(range)
+  claim @room() == was.room()
   claim waiting.is_valid() and waiting.has_none_in(range)
   claim every value: T {
     @count(value)

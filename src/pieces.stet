@@ -1,6 +1,6 @@
 // The array, and the boundaries that divide it into pieces. The pieces are in order, but the
 // readings within one aren't.
-part forgetting, gaps, merging, selecting, proofs/merging, proofs/pieces
+part forgetting, gaps, merging, selecting, proofs/extents, proofs/merging, proofs/pieces
 
 import random
 import ./counting { copies, copies_in, is_kept_outside }
@@ -108,7 +108,7 @@ internal fn Pieces.crack(edit self, range: Range<T>) -> Span {
   claim @is_valid() and @is_span_of(result, range)
   claim every value: T { @count(value) == was.count(value) }
   claim if was.has_bounds(range) { @is_as(was) }
-  claim @has_split_only(was, range.low, range.high)
+  claim @has_split_only(was, range.low, range.high) and @room() >= fences
 
   (low, high) = @locate(range)
   if @span_between(low, high) is some(span) { return span }
@@ -119,6 +119,7 @@ internal fn Pieces.crack(edit self, range: Range<T>) -> Span {
 inline fn Pieces.split_at_bounds(edit self, low: Located<T>?, high: Located<T>?) {
   proved require @is_valid() and not @is_over_cap()
   claim @refines(old self) and @has_split_only(old self, low?.cut, high?.cut)
+  claim @room() >= fences
 
   // Both cuts are sampled before either is made. Otherwise the second cut of every narrow range
   // would be at the edge of a piece, and look like creeping.
@@ -170,6 +171,9 @@ inline fn Pieces.place_of(self, bound: Located<T>) -> Place {
 
 // Counts the range's cuts as used, and returns the pieces between them.
 fn Pieces.use_bounds(edit self, range: Range<T>) -> Span {
+  proved require @is_valid() and not range.is_empty()
+  claim @is_as(old self) and @refines(old self) and @is_span_of(result, range)
+
   (low, high) = @locate(range)
   @span_between(low, high) else panic("the boundaries that a call uses are never forgotten")
 }
@@ -242,6 +246,7 @@ fn Pieces.split(edit self, at: Place, cut: Cut<T>) {
   spec rank = position(was.cuts(), cut)
   proved require @is_valid() and @boundaries.is_at(at, rank) and @room() > 0
   claim @refines(was) and @has_split_only(was, cut, none) and @room() >= was.room() - 1
+  claim @keeps_extents(was)
 
   // The type's claim is only about the ends of a method, and this covers the time in between.
   claim before tables.Table<Cut<T>, Piece>.insert(table) {
@@ -262,6 +267,11 @@ fn Pieces.split(edit self, at: Place, cut: Cut<T>) {
     inserted_cut_rises(@cuts(), was.cuts(), rank)
     splitting_keeps_layout(@slots, @cuts(), @pieces(), was.slots, was.cuts(), was.pieces(), rank)
     splitting_refines(@cuts(), @pieces(), was.cuts(), was.pieces(), rank)
+    prove every range: Range<T> {
+      was.extent(range) is none or @extent(range) == was.extent(range)
+    } by {
+      splitting_keeps_extent(@cuts(), @pieces(), was.cuts(), was.pieces(), rank, range)
+    }
   }
 }
 

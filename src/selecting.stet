@@ -15,6 +15,10 @@ type Target { slot: Int, is_edge: Bool }
 // Divides the span's readings at the goal's rank, as a sort would. Returns the boundaries around
 // that slot, or none if there's nothing to find. The span has to have been merged.
 internal fn Pieces.select(edit self, span: Span, goal: Goal) -> Range<T>? {
+  spec was = old self
+  proved require @is_valid() and @room() >= fences
+  claim @refines(was) and @keeps_extents(was)
+
   start = @piece(span.first).start
   rank = try goal.rank_among(@piece(span.last).end - start)
   target = Target { slot: start + rank, is_edge: goal.is_edge() }
@@ -22,13 +26,21 @@ internal fn Pieces.select(edit self, span: Span, goal: Goal) -> Range<T>? {
   if not @has_found(target) { @fence_off(target) }
   if not @has_found(target) { panic("the rank's reading has just been fenced off") }
   found = @range_around(target.slot)
+  spec unused = self
   _ = @use_bounds(found)
+  proof same_keeps_extents(self, unused)
   found
 }
 
 // Splits the target's piece at random for as long as it's large, up to a limit.
 fn Pieces.split_at_random_around(edit self, target: Target) {
+  spec was = old self
+  proved require @is_valid() and @room() >= fences
+  claim @refines(was) and @keeps_extents(was) and @room() >= fences
+
   for _ in 0..max_random_splits_per_bound {
+    invariant @refines(was) and @keeps_extents(was) and @room() >= fences
+
     Piece { start, end, .. } = @piece(@place_around(target.slot))
     if end - start <= small_piece_size or @has_found(target) { return }
     if @boundaries.size - @max_boundaries >= 128 - fences { return }
@@ -37,7 +49,7 @@ fn Pieces.split_at_random_around(edit self, target: Target) {
 
     // A very common value is drawn again once it has a boundary on one side.
     if @range_around(target.slot).has_bound(cut) { cut.is_after = not cut.is_after }
-    @split(@boundaries.seek(cut), cut)
+    @split(@seek(cut), cut)
     @random_splits += 1
   }
 }
@@ -45,11 +57,15 @@ fn Pieces.split_at_random_around(edit self, target: Target) {
 // Picks the reading out of a copy of its piece, so that no other boundary is needed. The piece is
 // small, unless its readings were made to fool the samples.
 fn Pieces.fence_off(edit self, target: Target) {
+  spec was = old self
+  proved require @is_valid() and @room() >= fences
+  claim @refines(was) and @keeps_extents(was)
+
   Piece { start, end, .. } = @piece(@place_around(target.slot))
   reading = samples.nth_least(copy @slots[start..end], target.slot - start)
   (below, above) = (cuts.before(reading), cuts.after(reading))
-  @split(@boundaries.seek(below), below)
-  if not @has_found(target) { @split(@boundaries.seek(above), above) }
+  @split(@seek(below), below)
+  if not @has_found(target) { @split(@seek(above), above) }
 }
 
 fn Pieces.has_found(self, target: Target) -> Bool {
@@ -58,9 +74,18 @@ fn Pieces.has_found(self, target: Target) -> Bool {
 }
 
 fn Pieces.range_around(self, slot: Int) -> Range<T> {
+  claim if @is_valid() { not result.is_empty() }
+
   at = @place_around(slot)
   @range_of(Span { first: at, last: at })
 }
 
 // The piece that has a slot, which is the one that the slot's reading belongs in.
-fn Pieces.place_around(self, slot: Int) -> Place { @boundaries.seek(cuts.after(@slots[slot])) }
+fn Pieces.place_around(self, slot: Int) -> Place { @seek(cuts.after(@slots[slot])) }
+
+// The place of the first boundary that isn't below a cut.
+fn Pieces.seek(self, cut: Cut<T>) -> Place {
+  claim if are_rising(@cuts()) { @boundaries.is_at(result, position(@cuts(), cut)) }
+
+  @boundaries.seek(cut)
+}

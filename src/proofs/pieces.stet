@@ -60,7 +60,7 @@ spec fn Pieces.pieces(self) -> [Piece] { pieces_of(@boundaries.entries(), @top) 
 pub spec fn Pieces.cap(self) -> Int { @max_boundaries }
 
 // How many more boundaries a query could add, and still keep to rule 4.
-spec fn Pieces.room(self) -> Int { @max_boundaries + 128 - @boundaries.size }
+pub spec fn Pieces.room(self) -> Int { @max_boundaries + 128 - @boundaries.size }
 
 // Whether these readings are still one piece, in the order that they came in.
 pub spec fn Pieces.is_untouched(self, readings: [T]) -> Bool {

@@ -187,6 +187,7 @@ pub fn Cracker.is_sound(self) -> Bool { @array.pieces.is_sound() and @array.pend
 
 fn range_between<T: Plain + Ordered>(low: Bound<T>, high: Bound<T>) -> Range<T> {
   claim fails == (is_nan(low) or is_nan(high))
+  claim if succeeds { identical(result, cuts_between(low, high)) }
   claim if succeeds {
     every reading: T {
       reading != reading or result.has(reading) == is_between(low, reading, high)
@@ -216,6 +217,23 @@ internal spec fn is_between<T: Plain + Ordered>(low: Bound<T>, reading: T, high:
     and (if low is :excluding(value) { value < reading })
     and (if high is :including(value) { reading <= value })
     and (if high is :excluding(value) { reading < value })
+}
+
+internal spec fn cuts_between<T: Plain + Ordered>(low: Bound<T>, high: Bound<T>) -> Range<T> {
+  opaque
+
+  require not is_nan(low), not is_nan(high)
+
+  Range {
+    low: cut_at(low, is_after: low is :excluding(_)),
+    high: cut_at(high, is_after: high is :including(_)),
+  }
+}
+
+spec fn cut_at<T: Plain + Ordered>(bound: Bound<T>, is_after: Bool) -> Cut<T>? {
+  require not is_nan(bound)
+
+  if bound is :including(value) | :excluding(value) { Cut { value, is_after } } else { none }
 }
 
 internal spec fn is_nan<T: Plain + Ordered>(bound: Bound<T>) -> Bool {

@@ -1,8 +1,9 @@
 // The rules in NOTES.md, as claims about a user's own calls. Nothing imports this file.
-import ./cracking { Bound, BoundaryCap, Cracker, is_between, is_nan }
+import ./cracking { Bound, BoundaryCap, Cracker, cuts_between, is_between, is_nan }
 import ./src/counting
-import ./src/cuts { Cut, Range }
+import ./src/cuts { Range }
 import ./src/pieces
+import ./src/ranks { Goal, Share, are_same, is_rising }
 
 // A call of `query` or of `range`.
 pub type Query<T: Plain + Ordered> = between(Bound<T>, Bound<T>) | range(T, T)
@@ -44,18 +45,9 @@ spec fn Query.cuts(self) -> Range<T> {
   require not @has_nan()
 
   match self {
-    :between(low, high) => Range {
-      low: cut_at(low, is_after: low is :excluding(_)),
-      high: cut_at(high, is_after: high is :including(_)),
-    }
+    :between(low, high) => cuts_between(low, high)
     :range(low, high) => Range { low: cuts.before(low), high: cuts.before(high) }
   }
-}
-
-spec fn cut_at<T: Plain + Ordered>(bound: Bound<T>, is_after: Bool) -> Cut<T>? {
-  require not is_nan(bound)
-
-  if bound is :including(value) | :excluding(value) { Cut { value, is_after } } else { none }
 }
 
 inline fn ask<T: Plain + Ordered, R: Owned, E>(
@@ -76,6 +68,17 @@ spec fn RankCall.is_refused(self) -> Bool {
     :at_rank(_) => false
     :percentile(part, whole) => not (1 <= whole <= 1_000_000_000 and 0 <= part <= whole)
     :least(count) | :greatest(count) => count < 0
+  }
+}
+
+spec fn RankCall.goal(self) -> Goal {
+  require not @is_refused()
+
+  match @question {
+    :at_rank(rank) => :rank(rank)
+    :percentile(part, whole) => :share(Share { part, whole })
+    :least(count) => :least(count)
+    :greatest(count) => :greatest(count)
   }
 }
 
@@ -195,6 +198,123 @@ fn answer_after<T: Plain + Ordered>(
   answer(edit cracker, query)
 }
 
+// Whether this is what you'd get by sorting the live readings that a query includes.
+spec fn is_sorted_answer<T: Plain + Ordered>(
+  rising: [T],
+  query: Query<T>,
+  live: fn(T) -> Int,
+) -> Bool {
+  is_rising(rising) and every value: T {
+    counting.copies(rising, value) == if query.has(value) { live(value) } else { 0 }
+  }
+}
+
+// Whether at least `part` out of `whole` of the readings are at or below a value.
+spec fn has_share<T: Plain + Ordered>(readings: [T], value: T, part: Int, whole: Int) -> Bool {
+  readings.count(reading => reading <= value) * whole >= part * readings.size
+}
+
+// What each call by rank has to give, in terms of its range's readings in rising order.
+spec fn Question.is_answered_by<T: Plain + Ordered>(self, answer: [T], rising: [T]) -> Bool {
+  match self {
+    :at_rank(rank) => answer.get(0) == rising.get(rank)
+    :percentile(part, whole) => if answer.get(0) is some(found) {
+      rising.has(found) and every reading in rising {
+        has_share(rising, reading, part, whole) == (found <= reading)
+      }
+    } else {
+      rising.size == 0
+    }
+    :least(count) => count >= 0 and are_same(answer, rising[..min(count, rising.size)])
+    :greatest(count) => count >= 0 and are_same(answer, rising[max(rising.size - count, 0)..])
+  }
+}
+
+// Rule 10: after any calls, a call by rank gives what sorting the live readings in its range would.
+fn rank_answer_after<T: Plain + Ordered>(
+  readings: [T],
+  cap: BoundaryCap,
+  seed: u64,
+  calls: [Call<T>],
+  call: RankCall<T>,
+  rising: [T],
+) -> List<T> {
+  claim if succeeds
+      and is_sorted_answer(
+        rising,
+        call.query(),
+        value => plain_count(readings, calls, calls.size, value),
+      ) {
+    call.question.is_answered_by(result, rising)
+  }
+
+  var cracker = run(readings, cap, seed, calls)
+  found = rank_answer(edit cracker, call)
+  proof if is_sorted_answer(
+    rising,
+    call.query(),
+    value => plain_count(readings, calls, calls.size, value),
+  ) {
+    pick_is_answer(call, call.query().slice_in(cracker), found, rising)
+  }
+
+  found
+}
+
+proof fn pick_is_answer<T: Plain + Ordered>(
+  call: RankCall<T>,
+  slice: [T],
+  found: [T],
+  rising: [T],
+) {
+  require not call.is_refused(),
+    call.goal().is_met(slice),
+    identical(found, call.goal().picked(slice))
+  require are_same(slice, rising), is_rising(rising)
+  claim call.question.is_answered_by(found, rising)
+
+  goal = call.goal()
+  ranks.met_is_as_sorted(goal, slice, rising)
+  unfold goal.picked(slice)
+  unfold goal.rank_in(slice.size)
+  if goal is :share(share) { ranks.share_is_reached(share, rising) }
+}
+
+// The slice that a query has gathered.
+spec fn Query.slice_in(self, cracker: Cracker<T>) -> [T] {
+  require not @has_nan()
+
+  if @cuts().is_empty() { [] } else { cracker.array.pieces.slice(@cuts()) }
+}
+
+// Rule 6 holds of a call by rank as it does of a query. One that's refused changes nothing.
+fn rank_answer<T: Plain + Ordered>(edit cracker: Cracker<T>, call: RankCall<T>) -> List<T> {
+  spec was = (old cracker).array
+  claim fails == call.is_refused()
+  claim if fails { identical(cracker, old cracker) }
+  claim if succeeds and not call.is_refused() {
+    slice = call.query().slice_in(cracker)
+    call.goal().is_met(slice) and identical(result, call.goal().picked(slice)) and every value: T {
+      counting.copies(slice, value) == if call.query().has(value) { was.live(value) } else { 0 }
+    }
+  }
+
+  claim if succeeds {
+    every value: T {
+      if value == value {
+        if call.query().has(value) {
+          cracker.array.pending.net(value).is_zero()
+        } else {
+          cracker.array.has_left(value, was)
+        }
+      }
+    }
+  }
+
+  proof pieces.has_no_nan(was.pieces)
+  ask_by_rank(edit cracker, call, found => copy found)
+}
+
 // Rule 6: a query leaves the changes outside its range waiting, and merges those within it.
 fn answer<T: Plain + Ordered>(edit cracker: Cracker<T>, query: Query<T>) -> List<T> {
   spec was = (old cracker).array
@@ -274,11 +394,14 @@ pub data Trial<T: Plain + Ordered> {
   query: Query<T>,
   reading: T,
   is_insert: Bool,
+  rank_call: RankCall<T>,
+  rising: List<T>,
 }
 
 fn Trial.use_each_rule(self) {
   _ = hand_over(@readings, @cap, @seed)
   _ = answer_after(@readings, @cap, @seed, @calls, @query)
+  _ = rank_answer_after(@readings, @cap, @seed, @calls, @rank_call, @rising)
   var cracker = run(@readings, @cap, @seed, @calls)
   change(edit cracker, @reading, @is_insert)
   watch(edit cracker)

@@ -125,6 +125,13 @@ pub fn Array.gather_by_rank(edit self, range: Range<T>, goal: Goal) -> Span {
     if range.has(value) { @pieces.count(value) == @live(value) } else { @has_left(value, old self) }
   }
 
+  claim every value: T {
+    copies(@pieces.slice(range), value) == if range.has(value) { @pieces.count(value) } else { 0 }
+  }
+
+  claim identical(@pieces.readings(result), @pieces.slice(range))
+    and goal.is_met(@pieces.slice(range))
+
   claim never uses tables.Table.insert except [
     pieces.Pieces.split,
     pieces.put_in_order,
@@ -134,11 +141,15 @@ pub fn Array.gather_by_rank(edit self, range: Range<T>, goal: Goal) -> Span {
   var span = @pieces.crack(range)
   @pending.merge_into(edit @pieces, span, range)
   proof pieces.extent_is_gathered(@pieces, span, range)
-  found = @pieces.select(span, goal)
+  found = @pieces.select(span, proof_only(range), goal)
+  spec selected = @pieces
+  proof pieces.reached_is_met(selected, range, goal)
 
   // Any earlier, this could join the rank's piece to neighbors that needn't be partitioned.
   span = @pieces.forget_down_to_cap(range, found)
   proof pieces.extent_is_gathered(@pieces, span, range)
+  proof pieces.slice_is_kept(@pieces, selected, range)
+  prove identical(@pieces.readings(span), @pieces.slice(range))
   span
 }
 

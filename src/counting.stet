@@ -39,6 +39,14 @@ pub proof fn joined<T: Plain + Ordered>(these: [T], those: [T]) {
   }
 }
 
+pub proof fn without<T: Plain + Ordered>(readings: [T], at: Int) {
+  require 0 <= at < readings.size
+  claim every value: T {
+    copies(readings, value)
+      == copies(readings.without(at), value) + Int(is_same(readings[at], value))
+  }
+}
+
 pub proof fn add_up<T: Plain + Ordered>(slots: [T], start: Int, middle: Int, end: Int) {
   require start <= middle <= end, start == end or 0 <= start and end <= slots.size
   claim every value: T {

@@ -47,6 +47,11 @@ pub fn Range.is_empty(self) -> Bool {
 
 pub fn Range.has_bound(self, cut: Cut<T>?) -> Bool { cut == @low or cut == @high }
 
+// Whether the cuts are just before and just after one value, given that the range isn't empty.
+pub fn Range.has_one_value(self) -> Bool {
+  @low is some(low) and @high is some(high) and low.value == high.value
+}
+
 pub fn Range.starts_above(self, value: T) -> Bool { @low is some(cut) and cut.is_above(value) }
 
 pub fn Range.ends_above(self, value: T) -> Bool {

@@ -1,6 +1,13 @@
 // The array, and the boundaries that divide it into pieces. The pieces are in order, but the
 // readings within one aren't.
-part forgetting, gaps, merging, selecting, proofs/extents, proofs/merging, proofs/pieces
+part forgetting
+part gaps
+part merging
+part selecting
+part proofs/extents
+part proofs/merging
+part proofs/pieces
+part proofs/selecting
 
 import random
 import ./counting { copies, copies_in, is_kept_outside }

@@ -26,6 +26,10 @@ test "a reading that's set aside out of order is noticed" {
 test "a rank in a large piece is found even if there's only room for two more boundaries" {
   var cracked = Pieces.new(List.filled_by(5000, at => at * 7 % 5000), 2, 0)
   for value in -128..0 { cracked.split(cracked.boundaries.end(), cuts.before(value)) }
-  expect cracked.select(cracked.whole(), :rank(1234)) == cuts.only(1234)
+  expect cracked.select(
+    cracked.whole(),
+    proof_only(Range<Int> { low: none, high: none }),
+    :rank(1234),
+  ) == cuts.only(1234)
   expect cracked.slots[1234] == 1234 and cracked.boundary_count() == 2 + 128
 }

@@ -1,4 +1,5 @@
 // What a call by rank seeks, among a range's readings as they would be in rising order.
+part proofs/ranks
 
 pub const max_whole = 1_000_000_000
 
@@ -13,6 +14,8 @@ pub fn Goal.is_edge(self) -> Bool { self is :least(_) | :greatest(_) }
 
 // The rank that has to be found among this many readings, if there's one.
 pub fn Goal.rank_among(self, size: Size) -> Int? {
+  claim result == @rank_in(size)
+
   rank = match self {
     :rank(given) => given
     :share(Share { part, whole }) => max(size.mul_div(part, whole, :ceiling) else never, 1) - 1
@@ -26,6 +29,8 @@ pub fn Goal.rank_among(self, size: Size) -> Int? {
 
 // The answer, out of readings that have been divided at that rank.
 pub fn Goal.pick<T: Plain>(self, readings: [T]) -> [T] {
+  claim identical(result, @picked(readings))
+
   match self {
     :rank(_) | :share(_) => {
       rank = @rank_among(readings.size) else return []

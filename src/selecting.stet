@@ -14,21 +14,31 @@ type Target { slot: Int, is_edge: Bool }
 
 // Divides the span's readings at the goal's rank, as a sort would. Returns the boundaries around
 // that slot, or none if there's nothing to find. The span has to have been merged.
-internal fn Pieces.select(edit self, span: Span, goal: Goal) -> Range<T>? {
+internal fn Pieces.select(
+  edit self,
+  span: Span,
+  range: ProofOnly<Range<T>>,
+  goal: Goal,
+) -> Range<T>? {
   spec was = old self
   proved require @is_valid() and @room() >= fences
+  proved require @is_span_of(span, range) and @extent(range) is not none
   claim @refines(was) and @keeps_extents(was)
+  claim @has_reached(range, goal)
 
+  proof extent_is_gathered(self, span, range)
   start = @piece(span.first).start
   rank = try goal.rank_among(@piece(span.last).end - start)
   target = Target { slot: start + rank, is_edge: goal.is_edge() }
   @split_at_random_around(target)
   if not @has_found(target) { @fence_off(target) }
+  proof extent_is_filled(self, range, target.slot)
   if not @has_found(target) { panic("the rank's reading has just been fenced off") }
   found = @range_around(target.slot)
   spec unused = self
   _ = @use_bounds(found)
   proof same_keeps_extents(self, unused)
+  proof same_has_slots(self, unused)
   found
 }
 
@@ -69,19 +79,31 @@ fn Pieces.fence_off(edit self, target: Target) {
 }
 
 fn Pieces.has_found(self, target: Target) -> Bool {
-  @range_around(target.slot) == cuts.only(@slots[target.slot])
+  claim if @is_valid() and @is_filled(target.slot) { result == @is_found(target) }
+
+  @range_around(target.slot).has_one_value()
     or target.is_edge and @piece(@place_around(target.slot)).start == target.slot
 }
 
 fn Pieces.range_around(self, slot: Int) -> Range<T> {
+  spec own = piece_with(@pieces(), slot)
   claim if @is_valid() { not result.is_empty() }
+  claim if @is_valid() and @is_filled(slot) { identical(result, range_between(@cuts(), own, own)) }
 
   at = @place_around(slot)
   @range_of(Span { first: at, last: at })
 }
 
 // The piece that has a slot, which is the one that the slot's reading belongs in.
-fn Pieces.place_around(self, slot: Int) -> Place { @seek(cuts.after(@slots[slot])) }
+fn Pieces.place_around(self, slot: Int) -> Place {
+  claim if @is_valid() { @boundaries.is_at(result, @boundaries.rank(result)) }
+  claim if @is_valid() and @is_filled(slot) {
+    @boundaries.rank(result) == piece_with(@pieces(), slot)
+  }
+
+  proof if @is_valid() and @is_filled(slot) { slot_is_owned(self, slot) }
+  @seek(cuts.after(@slots[slot]))
+}
 
 // The place of the first boundary that isn't below a cut.
 fn Pieces.seek(self, cut: Cut<T>) -> Place {

@@ -1,0 +1,127 @@
+// Terms and lemmas for the proofs about calls by rank.
+part of pieces
+
+// The piece that has a slot, or the number of pieces if the slot is in a gap.
+spec fn piece_with(pieces: [Piece], slot: Int) -> Int {
+  opaque
+
+  claim 0 <= result <= pieces.size
+  claim result == pieces.size or pieces[result].start <= slot < pieces[result].end
+  claim result < pieces.size or every piece in pieces { not (piece.start <= slot < piece.end) }
+
+  pieces.find_where(piece => piece.start <= slot < piece.end) else pieces.size
+}
+
+spec fn Pieces.is_filled(self, slot: Int) -> Bool { piece_with(@pieces(), slot) < @pieces().size }
+
+// Whether the target's piece needs no more dividing.
+spec fn Pieces.is_found(self, target: Target) -> Bool {
+  own = piece_with(@pieces(), target.slot)
+  own < @pieces().size
+    and (range_between(@cuts(), own, own).has_one_value()
+      or target.is_edge and @pieces()[own].start == target.slot)
+}
+
+// The readings of a range that has an extent.
+pub spec fn Pieces.slice(self, range: Range<T>) -> [T] {
+  opaque
+  if @extent(range) is some(Extent { start, end }) and 0 <= start <= end <= @slots.size {
+    @slots[start..end]
+  } else {
+    []
+  }
+}
+
+// The slot that a goal seeks, in a range that has an extent.
+pub spec fn Pieces.sought(self, range: Range<T>, goal: Goal) -> Int? {
+  Extent { start, end } = try @extent(range)
+  start + try goal.rank_in(end - start)
+}
+
+// Whether a call by rank has nothing left to find.
+pub spec fn Pieces.has_reached(self, range: Range<T>, goal: Goal) -> Bool {
+  if @sought(range, goal) is some(slot) { @is_found(Target { slot, is_edge: goal.is_edge() }) }
+}
+
+proof fn slot_is_owned<T: Plain + Ordered>(array: Pieces<T>, slot: Int) {
+  spec own = piece_with(array.pieces(), slot)
+
+  require array.is_valid(), array.is_filled(slot)
+
+  claim 0 <= slot < array.slots.size and array.slots[slot] == array.slots[slot]
+  claim owner(array.cuts(), array.slots[slot]) == own
+  claim position(array.cuts(), Cut { value: array.slots[slot], is_after: true }) == own
+
+  counting.members(array.slots, array.pieces()[own].start, array.pieces()[own].end)
+  owners_are_between(array.cuts())
+}
+
+proof fn packed_slot_is_filled(pieces: [Piece], first: Int, last: Int, slot: Int) {
+  require 0 <= first <= last < pieces.size, is_packed(pieces, first, last + 1)
+  require pieces[first].start <= slot < pieces[last].end
+  claim piece_with(pieces, slot) < pieces.size
+  decreases last
+
+  if slot < pieces[last].start { packed_slot_is_filled(pieces, first, last - 1, slot) }
+}
+
+proof fn extent_is_filled<T: Plain + Ordered>(array: Pieces<T>, range: Range<T>, slot: Int) {
+  require array.extent(range) is some(extent) and extent.start <= slot < extent.end
+  claim array.is_filled(slot)
+
+  (cuts, pieces) = (array.cuts(), array.pieces())
+  unfold extent_of(cuts, pieces, range)
+  packed_slot_is_filled(pieces, first_piece(cuts, range), last_piece(cuts, range), slot)
+}
+
+// Readings are in order unless they share a piece that can hold different values.
+proof fn slots_rise<T: Plain + Ordered>(array: Pieces<T>, low: Int, high: Int) {
+  spec own = piece_with(array.pieces(), low)
+
+  require array.is_valid(), array.is_filled(low), array.is_filled(high), low < high
+
+  claim 0 <= low and high < array.slots.size
+  claim array.slots[low] <= array.slots[high]
+    or own == piece_with(array.pieces(), high)
+      and not range_between(array.cuts(), own, own).has_one_value()
+
+  slot_is_owned(array, low)
+  slot_is_owned(array, high)
+  owners_are_between(array.cuts())
+}
+
+pub proof fn reached_is_met<T: Plain + Ordered>(array: Pieces<T>, range: Range<T>, goal: Goal) {
+  require array.is_valid(), array.has_reached(range, goal)
+  claim goal.is_met(array.slice(range))
+
+  unfold array.slice(range)
+  if array.extent(range) is some(Extent { start, end })
+      and array.sought(range, goal) is some(slot) {
+    prove every low in start..end {
+      every high in low + 1..end {
+        if low < slot <= high or low == slot and not goal.is_edge() {
+          0 <= low and high < array.slots.size and array.slots[low] <= array.slots[high]
+        }
+      }
+    } by {
+      extent_is_filled(array, range, low)
+      extent_is_filled(array, range, high)
+      slots_rise(array, low, high)
+    }
+  }
+}
+
+pub proof fn slice_is_kept<T: Plain + Ordered>(now: Pieces<T>, was: Pieces<T>, range: Range<T>) {
+  require now.keeps_slice(was, range), was.extent(range) is not none
+  claim identical(now.slice(range), was.slice(range))
+}
+
+proof fn same_has_slots<T: Plain + Ordered>(now: Pieces<T>, was: Pieces<T>) {
+  require now.is_as(was)
+  claim every slot: Int {
+    piece_with(now.pieces(), slot) == piece_with(was.pieces(), slot)
+  } by {
+    unfold piece_with(now.pieces(), slot)
+    unfold piece_with(was.pieces(), slot)
+  }
+}

@@ -384,6 +384,19 @@ fn ask_twice<T: Plain + Ordered>(edit cracker: Cracker<T>, query: Query<T>) -> C
   between
 }
 
+// Rule 12: with a cap of 4 or more, repeating a call by rank moves nothing.
+fn ask_twice_by_rank<T: Plain + Ordered>(
+  edit cracker: Cracker<T>,
+  call: RankCall<T>,
+) -> Cracker<T> {
+  claim if succeeds and (old cracker).array.pieces.cap() >= 4 { cracker.array.is_as(result.array) }
+
+  ask_by_rank(edit cracker, call, _ => {})
+  between = copy cracker
+  ask_by_rank(edit cracker, call, _ => {})
+  between
+}
+
 // A generic function is only proved for the types that it's used with, which are these.
 
 pub data Trial<T: Plain + Ordered> {
@@ -407,6 +420,7 @@ fn Trial.use_each_rule(self) {
   watch(edit cracker)
   crack(edit cracker, @query)
   _ = ask_twice(edit cracker, @query)
+  _ = ask_twice_by_rank(edit cracker, @rank_call)
 }
 
 pub fn with_ints(trial: Trial<Int>) { trial.use_each_rule() }

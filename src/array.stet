@@ -26,6 +26,11 @@ pub spec fn Array.is_settled(self, range: Range<T>) -> Bool {
   @pieces.is_gathered(range) and @pending.has_none_in(range)
 }
 
+// The same, for a call by rank.
+pub spec fn Array.is_settled_at(self, range: Range<T>, goal: Goal) -> Bool {
+  @is_settled(range) and @pieces.has_reached(range, goal)
+}
+
 pub spec fn Array.has_nothing_to_merge(self, range: Range<T>) -> Bool {
   @pieces.is_dense() and @pending.has_none_in(range)
 }
@@ -132,6 +137,9 @@ pub fn Array.gather_by_rank(edit self, range: Range<T>, goal: Goal) -> Span {
   claim identical(@pieces.readings(result), @pieces.slice(range))
     and goal.is_met(@pieces.slice(range))
 
+  claim if @pieces.cap() >= 4 { @is_settled_at(range, goal) }
+  claim if (old self).is_settled_at(range, goal) { @is_as(old self) }
+
   claim never uses tables.Table.insert except [
     pieces.Pieces.split,
     pieces.put_in_order,
@@ -141,13 +149,16 @@ pub fn Array.gather_by_rank(edit self, range: Range<T>, goal: Goal) -> Span {
   var span = @pieces.crack(range)
   @pending.merge_into(edit @pieces, span, range)
   proof pieces.extent_is_gathered(@pieces, span, range)
+  proof if @pieces.is_as(old @pieces) { pieces.same_has_reached(@pieces, old @pieces, range, goal) }
   found = @pieces.select(span, proof_only(range), goal)
   spec selected = @pieces
+  proof pieces.two_boundaries_suffice(selected, found, range, goal)
   proof pieces.reached_is_met(selected, range, goal)
 
   // Any earlier, this could join the rank's piece to neighbors that needn't be partitioned.
   span = @pieces.forget_down_to_cap(range, found)
   proof pieces.extent_is_gathered(@pieces, span, range)
+  proof if @pieces.cap() >= 4 { pieces.two_boundaries_suffice(@pieces, found, range, goal) }
   proof pieces.slice_is_kept(@pieces, selected, range)
   prove identical(@pieces.readings(span), @pieces.slice(range))
   span

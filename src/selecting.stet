@@ -24,7 +24,8 @@ internal fn Pieces.select(
   proved require @is_valid() and @room() >= fences
   proved require @is_span_of(span, range) and @extent(range) is not none
   claim @refines(was) and @keeps_extents(was)
-  claim @has_reached(range, goal)
+  claim @is_reached_by(result, range, goal)
+  claim if was.has_reached(range, goal) { @is_as(was) }
 
   proof extent_is_gathered(self, span, range)
   start = @piece(span.first).start
@@ -35,10 +36,10 @@ internal fn Pieces.select(
   proof extent_is_filled(self, range, target.slot)
   if not @has_found(target) { panic("the rank's reading has just been fenced off") }
   found = @range_around(target.slot)
-  spec unused = self
+  spec (unused, own) = (self, piece_with(@pieces(), target.slot))
+  proof run_is_extent(@cuts(), @pieces(), own, own, found)
   _ = @use_bounds(found)
   proof same_keeps_extents(self, unused)
-  proof same_has_slots(self, unused)
   found
 }
 
@@ -47,9 +48,11 @@ fn Pieces.split_at_random_around(edit self, target: Target) {
   spec was = old self
   proved require @is_valid() and @room() >= fences
   claim @refines(was) and @keeps_extents(was) and @room() >= fences
+  claim if was.is_found(target) { identical(self, was) }
 
   for _ in 0..max_random_splits_per_bound {
     invariant @refines(was) and @keeps_extents(was) and @room() >= fences
+    invariant if was.is_found(target) { identical(self, was) }
 
     Piece { start, end, .. } = @piece(@place_around(target.slot))
     if end - start <= small_piece_size or @has_found(target) { return }

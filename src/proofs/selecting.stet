@@ -43,6 +43,16 @@ pub spec fn Pieces.has_reached(self, range: Range<T>, goal: Goal) -> Bool {
   if @sought(range, goal) is some(slot) { @is_found(Target { slot, is_edge: goal.is_edge() }) }
 }
 
+// Whether that's so because of the boundaries of `found`, whatever others there are.
+pub spec fn Pieces.is_reached_by(self, found: Range<T>?, range: Range<T>, goal: Goal) -> Bool {
+  if @sought(range, goal) is some(slot) {
+    found is some(own)
+      and @extent(own) is some(Extent { start, end })
+      and start <= slot < end
+      and (own.has_one_value() or goal.is_edge() and start == slot)
+  }
+}
+
 proof fn slot_is_owned<T: Plain + Ordered>(array: Pieces<T>, slot: Int) {
   spec own = piece_with(array.pieces(), slot)
 
@@ -123,5 +133,37 @@ proof fn same_has_slots<T: Plain + Ordered>(now: Pieces<T>, was: Pieces<T>) {
   } by {
     unfold piece_with(now.pieces(), slot)
     unfold piece_with(was.pieces(), slot)
+  }
+}
+
+pub proof fn same_has_reached<T: Plain + Ordered>(
+  now: Pieces<T>,
+  was: Pieces<T>,
+  range: Range<T>,
+  goal: Goal,
+) {
+  require now.is_as(was)
+  claim now.has_reached(range, goal) == was.has_reached(range, goal)
+
+  same_keeps_extents(now, was)
+  same_has_slots(now, was)
+}
+
+pub proof fn two_boundaries_suffice<T: Plain + Ordered>(
+  array: Pieces<T>,
+  found: Range<T>?,
+  range: Range<T>,
+  goal: Goal,
+) {
+  require array.is_valid(), array.is_reached_by(found, range, goal)
+  claim array.has_reached(range, goal)
+
+  (cuts, pieces) = (array.cuts(), array.pieces())
+  if array.sought(range, goal) is some(slot) and found is some(own) {
+    extent_is_filled(array, own, slot)
+    unfold extent_of(cuts, pieces, own)
+    (first, last) = (first_piece(cuts, own), last_piece(cuts, own))
+    prove first <= piece_with(pieces, slot) <= last
+    prove first == last or not own.has_one_value() by { unfold are_rising(cuts) }
   }
 }

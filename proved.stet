@@ -374,6 +374,24 @@ fn crack<T: Plain + Ordered>(edit cracker: Cracker<T>, query: Query<T>) {
   ask(edit cracker, query, _ => {})
 }
 
+// Rule 11: the same for a call by rank, which may also move those in the piece that has its rank.
+fn crack_by_rank<T: Plain + Ordered>(edit cracker: Cracker<T>, call: RankCall<T>) {
+  spec was = (old cracker).array
+  claim if succeeds and not call.is_refused() {
+    range = call.query().cuts()
+    if range.is_empty() {
+      identical(cracker, old cracker)
+    } else {
+      cracker.array.pieces.has_bounds(range)
+        and if was.has_nothing_to_merge(range) {
+          cracker.array.pieces.has_split_only_for(was.pieces, range, call.goal())
+        }
+    }
+  }
+
+  ask_by_rank(edit cracker, call, _ => {})
+}
+
 // Rule 3: repeating a query moves nothing. This returns the cracker as the first one left it.
 fn ask_twice<T: Plain + Ordered>(edit cracker: Cracker<T>, query: Query<T>) -> Cracker<T> {
   claim if succeeds { cracker.array.is_as(result.array) }
@@ -419,6 +437,7 @@ fn Trial.use_each_rule(self) {
   change(edit cracker, @reading, @is_insert)
   watch(edit cracker)
   crack(edit cracker, @query)
+  crack_by_rank(edit cracker, @rank_call)
   _ = ask_twice(edit cracker, @query)
   _ = ask_twice_by_rank(edit cracker, @rank_call)
 }

@@ -139,6 +139,19 @@ pub fn Array.gather_by_rank(edit self, range: Range<T>, goal: Goal) -> Span {
 
   claim if @pieces.cap() >= 4 { @is_settled_at(range, goal) }
   claim if (old self).is_settled_at(range, goal) { @is_as(old self) }
+  claim if (old self).has_nothing_to_merge(range) {
+    @pieces.has_split_only_for(old @pieces, range, goal)
+  }
+
+  // Those steps are proved to move only the readings in the pieces with the bounds or the rank.
+  claim never uses parallel_partition.partition except [
+    pieces.Pieces.split_at_bounds,
+    pieces.Pieces.select,
+  ]
+  claim never uses serial.partition except [pieces.Pieces.split_at_bounds, pieces.Pieces.select]
+
+  // Forgetting any earlier could join the rank's piece to neighbors that needn't be partitioned.
+  claim before pieces.Pieces<T>.select(_) { pieces.Pieces<T>.forget_down_to_cap never called }
 
   claim never uses tables.Table.insert except [
     pieces.Pieces.split,
@@ -147,7 +160,14 @@ pub fn Array.gather_by_rank(edit self, range: Range<T>, goal: Goal) -> Span {
   ]
 
   var span = @pieces.crack(range)
+  spec cracked = @pieces
   @pending.merge_into(edit @pieces, span, range)
+  proof if (old self).has_nothing_to_merge(range) {
+    pieces.dense_is_gathered(cracked, span, range)
+    pieces.same_is_dense(@pieces, cracked)
+    pieces.same_has_slots(@pieces, cracked)
+  }
+
   proof pieces.extent_is_gathered(@pieces, span, range)
   proof if @pieces.is_as(old @pieces) { pieces.same_has_reached(@pieces, old @pieces, range, goal) }
   found = @pieces.select(span, proof_only(range), goal)
@@ -155,7 +175,6 @@ pub fn Array.gather_by_rank(edit self, range: Range<T>, goal: Goal) -> Span {
   proof pieces.two_boundaries_suffice(selected, found, range, goal)
   proof pieces.reached_is_met(selected, range, goal)
 
-  // Any earlier, this could join the rank's piece to neighbors that needn't be partitioned.
   span = @pieces.forget_down_to_cap(range, found)
   proof pieces.extent_is_gathered(@pieces, span, range)
   proof if @pieces.cap() >= 4 { pieces.two_boundaries_suffice(@pieces, found, range, goal) }

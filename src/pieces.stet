@@ -115,7 +115,7 @@ internal fn Pieces.crack(edit self, range: Range<T>) -> Span {
   claim @is_valid() and @is_span_of(result, range)
   claim every value: T { @count(value) == was.count(value) }
   claim if was.has_bounds(range) { @is_as(was) }
-  claim @has_split_only(was, range.low, range.high) and @room() >= fences
+  claim @has_split_only(was, range.low, range.high) and @subdivides(was) and @room() >= fences
 
   (low, high) = @locate(range)
   if @span_between(low, high) is some(span) { return span }
@@ -126,7 +126,7 @@ internal fn Pieces.crack(edit self, range: Range<T>) -> Span {
 inline fn Pieces.split_at_bounds(edit self, low: Located<T>?, high: Located<T>?) {
   proved require @is_valid() and not @is_over_cap()
   claim @refines(old self) and @has_split_only(old self, low?.cut, high?.cut)
-  claim @room() >= fences
+  claim @subdivides(old self) and @room() >= fences
 
   // Both cuts are sampled before either is made. Otherwise the second cut of every narrow range
   // would be at the edge of a piece, and look like creeping.
@@ -189,7 +189,7 @@ fn Pieces.use_bounds(edit self, range: Range<T>) -> Span {
 fn Pieces.span_between(edit self, low: Located<T>?, high: Located<T>?) -> Span? {
   spec range = Range { low: low?.cut, high: high?.cut }
   proved require @is_valid() and not range.is_empty()
-  claim @is_as(old self) and @refines(old self)
+  claim @is_as(old self) and @refines(old self) and @subdivides(old self)
   claim if result is some(span) {
     @is_span_of(span, range)
   } else {
@@ -206,6 +206,7 @@ fn Pieces.span_between(edit self, low: Located<T>?, high: Located<T>?) -> Span? 
 fn Pieces.find_boundary(edit self, bound: Located<T>) -> Place? {
   proved require @is_valid()
   claim @is_as(old self) and @refines(old self) and @boundaries.has_places_of(old @boundaries)
+  claim @subdivides(old self) by { same_has_slots(self, old self) }
   claim if result is some(at) {
     @boundaries.is_at(at, @boundaries.rank(at)) and @cuts().get(@boundaries.rank(at)) == bound.cut
   } else {
@@ -224,10 +225,11 @@ fn Pieces.find_boundary(edit self, bound: Located<T>) -> Place? {
 fn Pieces.split_at_random_toward(edit self, bound: Located<T>) -> Sample<T>? {
   proved require @is_valid() and @room() >= max_random_splits_per_bound
   claim @refines(old self) and @has_split_only(old self, bound.cut, none)
+  claim @subdivides(old self)
   claim @room() >= (old self).room() - max_random_splits_per_bound
 
   for made in 0..max_random_splits_per_bound {
-    invariant @room() >= (old self).room() - made
+    invariant @room() >= (old self).room() - made and @subdivides(old self)
 
     at = @place_of(bound)
     Piece { start, end, .. } = @piece(at)
@@ -253,7 +255,7 @@ fn Pieces.split(edit self, at: Place, cut: Cut<T>) {
   spec rank = position(was.cuts(), cut)
   proved require @is_valid() and @boundaries.is_at(at, rank) and @room() > 0
   claim @refines(was) and @has_split_only(was, cut, none) and @room() >= was.room() - 1
-  claim @keeps_extents(was)
+  claim @keeps_extents(was) and @subdivides(was)
 
   // The type's claim is only about the ends of a method, and this covers the time in between.
   claim before tables.Table<Cut<T>, Piece>.insert(table) {
@@ -274,6 +276,7 @@ fn Pieces.split(edit self, at: Place, cut: Cut<T>) {
     inserted_cut_rises(@cuts(), was.cuts(), rank)
     splitting_keeps_layout(@slots, @cuts(), @pieces(), was.slots, was.cuts(), was.pieces(), rank)
     splitting_refines(@cuts(), @pieces(), was.cuts(), was.pieces(), rank)
+    splitting_keeps_slots(@pieces(), was.pieces(), rank, @slots.size)
     prove every range: Range<T> {
       was.extent(range) is none or @extent(range) == was.extent(range)
     } by {

@@ -44,9 +44,14 @@ pub fn Sample.random_split(self, cut: Cut<T>) -> Cut<T>? {
 // the rank. Otherwise a few insertions could move the rank across, into a large piece.
 pub fn split_toward<T: Plain + Ordered>(readings: [T], rank: Int, edit rng: Rng) -> Cut<T> {
   require 0 <= rank < readings.size
+  claim readings.has(result.value)
 
   size = readings.size.isqrt()
   drawn = List.filled_by(size, _ => readings[rng.below(readings.size)])
+  prove every sampled in drawn {
+    any reading in readings { identical(reading, sampled) }
+  }
+
   (expected, margin) = (rank / (readings.size / size), size / 8)
   if rank < readings.size / 2 {
     cuts.before(nth_least(drawn, max(size / 2, expected + margin)))
@@ -55,7 +60,11 @@ pub fn split_toward<T: Plain + Ordered>(readings: [T], rank: Int, edit rng: Rng)
   }
 }
 
-pub fn nth_least<T: Plain + Ordered>(take readings: List<T>, rank: Int) -> T {
-  sorted.select_nth(edit readings, rank, (a, b) => a < b)
-  readings[rank]
+// The reading that a sort would put at a rank. This selects among positions, and moves no reading.
+pub fn nth_least<T: Plain + Ordered>(readings: [T], rank: Int) -> T {
+  claim any reading in readings { identical(reading, result) }
+
+  var positions = List.filled_by(readings.size, at => at)
+  sorted.select_nth(edit positions, rank, (a, b) => readings[a] < readings[b])
+  readings[positions[rank]]
 }

@@ -24,6 +24,7 @@ internal fn Pieces.select(
   proved require @is_valid() and @room() >= fences
   proved require @is_span_of(span, range) and @extent(range) is not none
   claim @refines(was) and @keeps_extents(was)
+  claim @has_split_only_at(was, was.sought(range, goal))
   claim @is_reached_by(result, range, goal)
   claim if was.has_reached(range, goal) { @is_as(was) }
 
@@ -31,9 +32,9 @@ internal fn Pieces.select(
   start = @piece(span.first).start
   rank = try goal.rank_among(@piece(span.last).end - start)
   target = Target { slot: start + rank, is_edge: goal.is_edge() }
+  proof extent_is_filled(self, range, target.slot)
   @split_at_random_around(target)
   if not @has_found(target) { @fence_off(target) }
-  proof extent_is_filled(self, range, target.slot)
   if not @has_found(target) { panic("the rank's reading has just been fenced off") }
   found = @range_around(target.slot)
   spec (unused, own) = (self, piece_with(@pieces(), target.slot))
@@ -46,12 +47,14 @@ internal fn Pieces.select(
 // Splits the target's piece at random for as long as it's large, up to a limit.
 fn Pieces.split_at_random_around(edit self, target: Target) {
   spec was = old self
-  proved require @is_valid() and @room() >= fences
+  proved require @is_valid() and @is_filled(target.slot) and @room() >= fences
+  claim @subdivides(was) and @has_split_only_at(was, target.slot)
   claim @refines(was) and @keeps_extents(was) and @room() >= fences
   claim if was.is_found(target) { identical(self, was) }
 
   for _ in 0..max_random_splits_per_bound {
     invariant @refines(was) and @keeps_extents(was) and @room() >= fences
+    invariant @subdivides(was) and @has_split_only_at(was, target.slot)
     invariant if was.is_found(target) { identical(self, was) }
 
     Piece { start, end, .. } = @piece(@place_around(target.slot))
@@ -62,21 +65,25 @@ fn Pieces.split_at_random_around(edit self, target: Target) {
 
     // A very common value is drawn again once it has a boundary on one side.
     if @range_around(target.slot).has_bound(cut) { cut.is_after = not cut.is_after }
+    proof cut_is_beside(self, target.slot, cut)
     @split(@seek(cut), cut)
     @random_splits += 1
   }
 }
 
-// Picks the reading out of a copy of its piece, so that no other boundary is needed. The piece is
-// small, unless its readings were made to fool the samples.
+// Works out the target's reading before it splits, so that no other boundary is needed. The piece
+// is small, unless its readings were made to fool the samples.
 fn Pieces.fence_off(edit self, target: Target) {
   spec was = old self
-  proved require @is_valid() and @room() >= fences
+  proved require @is_valid() and @is_filled(target.slot) and @room() >= fences
+  claim @subdivides(was) and @has_split_only_at(was, target.slot)
   claim @refines(was) and @keeps_extents(was)
 
   Piece { start, end, .. } = @piece(@place_around(target.slot))
-  reading = samples.nth_least(copy @slots[start..end], target.slot - start)
+  reading = samples.nth_least(@slots[start..end], target.slot - start)
   (below, above) = (cuts.before(reading), cuts.after(reading))
+  proof cut_is_beside(self, target.slot, below)
+  proof cut_is_beside(self, target.slot, above)
   @split(@seek(below), below)
   if not @has_found(target) { @split(@seek(above), above) }
 }

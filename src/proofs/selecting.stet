@@ -14,6 +14,36 @@ spec fn piece_with(pieces: [Piece], slot: Int) -> Int {
 
 spec fn Pieces.is_filled(self, slot: Int) -> Bool { piece_with(@pieces(), slot) < @pieces().size }
 
+spec fn Pieces.shares_piece(self, slot: Int, other: Int) -> Bool {
+  @is_filled(slot) and piece_with(@pieces(), slot) == piece_with(@pieces(), other)
+}
+
+// Whether each piece is part of one that it had, and there are no new gaps.
+pub spec fn Pieces.subdivides(self, was: Pieces<T>) -> Bool {
+  (every slot: Int { @is_filled(slot) == was.is_filled(slot) }) and every slot: Int {
+    every other: Int {
+      was.shares_piece(slot, other) or not @shares_piece(slot, other)
+    }
+  }
+}
+
+// Whether the only readings that have moved were in the piece that had this slot.
+spec fn Pieces.has_split_only_at(self, was: Pieces<T>, sought: Int?) -> Bool {
+  @slots.size == was.slots.size and every slot in 0..@slots.size {
+    identical(@slots[slot], was.slots[slot]) or sought is some(own) and was.shares_piece(own, slot)
+  }
+}
+
+// The same, or in the pieces around the range's cuts.
+pub spec fn Pieces.has_split_only_for(self, was: Pieces<T>, range: Range<T>, goal: Goal) -> Bool {
+  @slots.size == was.slots.size and every slot in 0..@slots.size {
+    identical(@slots[slot], was.slots[slot])
+      or was.is_exposed(range.low, slot)
+      or was.is_exposed(range.high, slot)
+      or @sought(range, goal) is some(own) and was.shares_piece(own, slot)
+  }
+}
+
 // Whether the target's piece needs no more dividing.
 spec fn Pieces.is_found(self, target: Target) -> Bool {
   own = piece_with(@pieces(), target.slot)
@@ -126,7 +156,7 @@ pub proof fn slice_is_kept<T: Plain + Ordered>(now: Pieces<T>, was: Pieces<T>, r
   claim identical(now.slice(range), was.slice(range))
 }
 
-proof fn same_has_slots<T: Plain + Ordered>(now: Pieces<T>, was: Pieces<T>) {
+pub proof fn same_has_slots<T: Plain + Ordered>(now: Pieces<T>, was: Pieces<T>) {
   require now.is_as(was)
   claim every slot: Int {
     piece_with(now.pieces(), slot) == piece_with(was.pieces(), slot)
@@ -166,4 +196,51 @@ pub proof fn two_boundaries_suffice<T: Plain + Ordered>(
     prove first <= piece_with(pieces, slot) <= last
     prove first == last or not own.has_one_value() by { unfold are_rising(cuts) }
   }
+}
+
+proof fn splitting_keeps_slots(pieces: [Piece], old_pieces: [Piece], k: Int, slots: Int) {
+  require has_extra_piece(pieces, old_pieces, k), are_apart(old_pieces, 0, old_pieces.size, slots)
+  require old_pieces[k].start == pieces[k].start, pieces[k + 1].end == old_pieces[k].end
+  require pieces[k].end == pieces[k + 1].start,
+    pieces[k].start <= pieces[k].end <= pieces[k + 1].end
+  claim every slot: Int {
+    piece_with(old_pieces, slot) == piece_with(pieces, slot) - Int(piece_with(pieces, slot) > k)
+  } by {
+    was = piece_with(old_pieces, slot)
+    prove was == old_pieces.size or was == k or pieces[was + Int(was > k)] == old_pieces[was]
+  }
+}
+
+// A cut beside one of a piece's readings can only divide that piece.
+proof fn cut_is_beside<T: Plain + Ordered>(array: Pieces<T>, slot: Int, cut: Cut<T>) {
+  spec own = piece_with(array.pieces(), slot)
+
+  require array.is_valid(), array.is_filled(slot)
+  require any at in array.pieces()[own].start..min(array.pieces()[own].end, array.slots.size) {
+    array.slots[at] == cut.value
+  }
+
+  claim every other: Int {
+    not array.is_exposed(cut, other) or array.shares_piece(slot, other)
+  }
+
+  counting.members(array.slots, array.pieces()[own].start, array.pieces()[own].end)
+  prove owner(array.cuts(), cut.value) == own
+  owners_are_between(array.cuts())
+  prove position(array.cuts(), cut) == own or array.cuts().get(position(array.cuts(), cut)) == cut
+}
+
+pub proof fn dense_is_gathered<T: Plain + Ordered>(array: Pieces<T>, span: Span, range: Range<T>) {
+  require array.is_valid(), array.is_span_of(span, range), array.is_dense()
+  claim array.is_gathered(range)
+
+  span_is_range(array, span, range)
+  total_is_within(array.pieces(), 0, array.pieces().size, array.slots.size)
+}
+
+pub proof fn same_is_dense<T: Plain + Ordered>(now: Pieces<T>, was: Pieces<T>) {
+  require now.is_valid(), was.is_valid(), now.is_as(was), was.is_dense()
+  claim now.is_dense()
+
+  totals_are_copied(now.pieces(), 0, was.pieces(), 0, was.pieces().size)
 }

@@ -102,6 +102,30 @@ fn bulk_changes(edit run: Trial, many: Int) {
   run.verify(0, size)
 }
 
+fn Trial.percentile(edit self, part: Int, whole: Int) {
+  _ = @cracker.percentile(:unbounded, :unbounded, part, whole)
+}
+
+fn ranks(edit run: Trial, many: Int) {
+  run.time("first median", 1, (edit trial, _) => trial.percentile(1, 2))
+  run.time("one median, repeated", many, (edit trial, _) => trial.percentile(1, 2))
+  run.time("the 100 greatest", 1, (edit trial, _) => {
+    trial.cracker.greatest(:unbounded, :unbounded, 100, _ => {})
+  })
+
+  run.time("1,000 insertions, and the median", 100, (edit trial, _) => {
+    for _ in 0..1000 { trial.insert(trial.any_value()) }
+    trial.percentile(1, 2)
+  })
+
+  run.time("1,000 insertions, and a query of everything", 100, (edit trial, _) => {
+    for _ in 0..1000 { trial.insert(trial.any_value()) }
+    trial.cracker.query(:unbounded, :unbounded, _ => {})
+  })
+
+  run.time("percentiles in order", 1000, (edit trial, step) => trial.percentile(step + 1, 1000))
+}
+
 fn main() -> u8 {
   size = match Env.args() {
     [] => 100_000_000
@@ -133,6 +157,10 @@ fn main() -> u8 {
   Console.print("A new array")
   run = Trial.new(readings)
   bulk_changes(edit run, many)
+
+  Console.print("A new array")
+  run = Trial.new(readings)
+  ranks(edit run, many)
 
   Console.print("For comparison")
   start = Clock.monotonic()

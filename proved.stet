@@ -82,7 +82,7 @@ spec fn RankCall.goal(self) -> Goal {
   }
 }
 
-// If the call gives a reading, `use_answer` is lent just that one. If it gives none, so is that.
+// For a call that returns one reading or none, `use_answer` is lent a list of just that.
 inline fn ask_by_rank<T: Plain + Ordered, R: Owned, E>(
   edit cracker: Cracker<T>,
   call: RankCall<T>,

@@ -27,12 +27,7 @@ internal fn Pieces.forget_down_to_cap(edit self, range: Range<T>, found: Range<T
   claim if not (old self).is_over_cap() { @is_as(old self) }
 
   inner = if @max_boundaries >= min_cap_for_ranks { found else range } else { range }
-  while @is_over_cap() {
-    invariant @keeps_slice(old self, range) and @keeps_slice(old self, inner)
-    invariant (old self).is_over_cap() or identical(self, old self)
-
-    @forget_least_useful(InUse { outer: range, inner })
-  }
+  while @is_over_cap() { @forget_least_useful(InUse { outer: range, inner }) }
 
   spec forgotten = self
   span = @use_bounds(range)

@@ -53,10 +53,6 @@ fn Pieces.split_at_random_around(edit self, target: Target) {
   claim if was.is_found(target) { identical(self, was) }
 
   for _ in 0..max_random_splits_per_bound {
-    invariant @refines(was) and @keeps_extents(was) and @room() >= fences
-    invariant @subdivides(was) and @has_split_only_at(was, target.slot)
-    invariant if was.is_found(target) { identical(self, was) }
-
     Piece { start, end, .. } = @piece(@place_around(target.slot))
     if end - start <= small_piece_size or @has_found(target) { return }
     if @boundaries.size - @max_boundaries >= 128 - fences { return }

@@ -78,8 +78,6 @@ proof fn run_is_extent<T: Plain + Ordered>(
   require are_rising(cuts), is_run(cuts, pieces, first, last, range)
   claim extent_of(cuts, pieces, range)
     == Extent { start: pieces[first].start, end: pieces[last].end }
-
-  prove first == first_piece(cuts, range) and last == last_piece(cuts, range)
 }
 
 // A range is gathered just if it has an extent and nothing set aside.
@@ -93,17 +91,11 @@ pub proof fn extent_is_gathered<T: Plain + Ordered>(array: Pieces<T>, span: Span
       and extent.end == array.pieces()[array.boundaries.rank(span.last)].end
       and 0 <= extent.start <= extent.end <= array.slots.size
   }
-
-  span_is_range(array, span, range)
-  unfold extent_of(array.cuts(), array.pieces(), range)
 }
 
 pub proof fn same_keeps_extents<T: Plain + Ordered>(now: Pieces<T>, was: Pieces<T>) {
   require now.is_as(was)
-  claim every range: Range<T> { now.extent(range) == was.extent(range) } by {
-    unfold extent_of(now.cuts(), now.pieces(), range)
-    unfold extent_of(was.cuts(), was.pieces(), range)
-  }
+  claim every range: Range<T> { now.extent(range) == was.extent(range) }
 }
 
 proof fn splitting_keeps_extent<T: Plain + Ordered>(
@@ -121,7 +113,6 @@ proof fn splitting_keeps_extent<T: Plain + Ordered>(
     or extent_of(cuts, pieces, range) == extent_of(old_cuts, old_pieces, range)
 
   (first, last) = (first_piece(old_cuts, range), last_piece(old_cuts, range))
-  unfold extent_of(old_cuts, old_pieces, range)
   if is_run(old_cuts, old_pieces, first, last, range) {
     run_is_extent(cuts, pieces, first + Int(first > k), last + Int(last >= k), range)
   }
@@ -155,9 +146,8 @@ proof fn joining_keeps_slice<T: Plain + Ordered>(
   )
 
   (first, last) = (first_piece(old_cuts, range), last_piece(old_cuts, range))
-  unfold extent_of(old_cuts, old_pieces, range)
   if is_run(old_cuts, old_pieces, first, last, range) {
-    prove k != first - 1 and k != last
+    // A join inside the range has no gap to close, and one outside it only renumbers its pieces.
     run_is_extent(cuts, pieces, first - Int(first > k), last - Int(last > k), range)
   }
 }

@@ -62,7 +62,6 @@ proof fn fewer_copies<T: Plain + Ordered>(these: [T], those: [T]) {
     counting.without(these, last)
     unfold copies(those, these[last])
     if those.find_where(other => counting.is_same(other, these[last])) is some(at) {
-      counting.without(those, at)
       fewer_copies(these.without(last), those.without(at))
     }
   }
@@ -78,12 +77,7 @@ proof fn cut_in_two<T: Plain + Ordered>(readings: [T], count: Int) {
     every high: T {
       copies(readings[..count], low) == 0 or copies(readings[count..], high) == 0 or low <= high
     }
-  } by {
-    unfold copies(readings[..count], low)
-    unfold copies(readings[count..], high)
   }
-
-  counting.joined(readings[..count], readings[count..])
 }
 
 // Lists of the same readings that are divided at the same place have the same on each side of it.
@@ -123,10 +117,6 @@ pub proof fn met_is_as_sorted<T: Plain + Ordered>(goal: Goal, readings: [T], ris
     sides_are_same(readings, rising, rank)
     if not goal.is_edge() {
       sides_are_same(readings, rising, rank + 1)
-      counting.without(readings[..rank + 1], rank)
-      counting.without(rising[..rank + 1], rank)
-      prove identical(readings[..rank + 1].without(rank), readings[..rank])
-      prove identical(rising[..rank + 1].without(rank), rising[..rank])
       prove copies(readings[..rank + 1], rising[rank]) == copies(readings[..rank], rising[rank]) + 1
     }
   }
@@ -137,12 +127,8 @@ proof fn count_passes_rank<T: Plain + Ordered>(rising: [T], rank: Int, value: T)
   claim (rising.count(reading => reading <= value) > rank) == (rising[rank] <= value)
 
   middle = rank + Int(rising[rank] <= value)
-  prove identical(rising, rising[..middle] + rising[middle..])
-  count_join(rising[..middle], rising[middle..], reading => reading <= value)
   if rising[rank] <= value {
     prove rising[..middle].count(reading => reading <= value) == middle
-  } else {
-    prove rising[middle..].count(reading => reading <= value) == 0
   }
 }
 
@@ -158,17 +144,12 @@ pub proof fn share_is_reached<T: Plain + Ordered>(share: Share, rising: [T]) {
     rising.size == 0
   }
 
-  unfold Goal.share(share).rank_in(rising.size)
   if Goal.share(share).rank_in(rising.size) is some(rank) {
     prove every value in rising {
       count = rising.count(reading => reading <= value)
       count > 0 and (count > rank) == (rising[rank] <= value)
     } by {
       count_passes_rank(rising, rank, value)
-    }
-
-    prove every count in 1..rising.size + 1 {
-      (count * share.whole >= share.part * rising.size) == (count > rank)
     }
   }
 }

@@ -93,7 +93,6 @@ proof fn slot_is_owned<T: Plain + Ordered>(array: Pieces<T>, slot: Int) {
   claim position(array.cuts(), Cut { value: array.slots[slot], is_after: true }) == own
 
   counting.members(array.slots, array.pieces()[own].start, array.pieces()[own].end)
-  owners_are_between(array.cuts())
 }
 
 proof fn packed_slot_is_filled(pieces: [Piece], first: Int, last: Int, slot: Int) {
@@ -110,7 +109,6 @@ proof fn extent_is_filled<T: Plain + Ordered>(array: Pieces<T>, range: Range<T>,
   claim array.is_filled(slot)
 
   (cuts, pieces) = (array.cuts(), array.pieces())
-  unfold extent_of(cuts, pieces, range)
   packed_slot_is_filled(pieces, first_piece(cuts, range), last_piece(cuts, range), slot)
 }
 
@@ -127,14 +125,12 @@ proof fn slots_rise<T: Plain + Ordered>(array: Pieces<T>, low: Int, high: Int) {
 
   slot_is_owned(array, low)
   slot_is_owned(array, high)
-  owners_are_between(array.cuts())
 }
 
 pub proof fn reached_is_met<T: Plain + Ordered>(array: Pieces<T>, range: Range<T>, goal: Goal) {
   require array.is_valid(), array.has_reached(range, goal)
   claim goal.is_met(array.slice(range))
 
-  unfold array.slice(range)
   if array.extent(range) is some(Extent { start, end })
       and array.sought(range, goal) is some(slot) {
     prove every low in start..end {
@@ -160,9 +156,6 @@ pub proof fn same_has_slots<T: Plain + Ordered>(now: Pieces<T>, was: Pieces<T>) 
   require now.is_as(was)
   claim every slot: Int {
     piece_with(now.pieces(), slot) == piece_with(was.pieces(), slot)
-  } by {
-    unfold piece_with(now.pieces(), slot)
-    unfold piece_with(was.pieces(), slot)
   }
 }
 
@@ -176,7 +169,6 @@ pub proof fn same_has_reached<T: Plain + Ordered>(
   claim now.has_reached(range, goal) == was.has_reached(range, goal)
 
   same_keeps_extents(now, was)
-  same_has_slots(now, was)
 }
 
 pub proof fn two_boundaries_suffice<T: Plain + Ordered>(
@@ -188,13 +180,8 @@ pub proof fn two_boundaries_suffice<T: Plain + Ordered>(
   require array.is_valid(), array.is_reached_by(found, range, goal)
   claim array.has_reached(range, goal)
 
-  (cuts, pieces) = (array.cuts(), array.pieces())
   if array.sought(range, goal) is some(slot) and found is some(own) {
     extent_is_filled(array, own, slot)
-    unfold extent_of(cuts, pieces, own)
-    (first, last) = (first_piece(cuts, own), last_piece(cuts, own))
-    prove first <= piece_with(pieces, slot) <= last
-    prove first == last or not own.has_one_value() by { unfold are_rising(cuts) }
   }
 }
 
@@ -205,9 +192,6 @@ proof fn splitting_keeps_slots(pieces: [Piece], old_pieces: [Piece], k: Int, slo
     pieces[k].start <= pieces[k].end <= pieces[k + 1].end
   claim every slot: Int {
     piece_with(old_pieces, slot) == piece_with(pieces, slot) - Int(piece_with(pieces, slot) > k)
-  } by {
-    was = piece_with(old_pieces, slot)
-    prove was == old_pieces.size or was == k or pieces[was + Int(was > k)] == old_pieces[was]
   }
 }
 
@@ -225,22 +209,16 @@ proof fn cut_is_beside<T: Plain + Ordered>(array: Pieces<T>, slot: Int, cut: Cut
   }
 
   counting.members(array.slots, array.pieces()[own].start, array.pieces()[own].end)
-  prove owner(array.cuts(), cut.value) == own
-  owners_are_between(array.cuts())
-  prove position(array.cuts(), cut) == own or array.cuts().get(position(array.cuts(), cut)) == cut
 }
 
 pub proof fn dense_is_gathered<T: Plain + Ordered>(array: Pieces<T>, span: Span, range: Range<T>) {
   require array.is_valid(), array.is_span_of(span, range), array.is_dense()
   claim array.is_gathered(range)
 
-  span_is_range(array, span, range)
   total_is_within(array.pieces(), 0, array.pieces().size, array.slots.size)
 }
 
 pub proof fn same_is_dense<T: Plain + Ordered>(now: Pieces<T>, was: Pieces<T>) {
   require now.is_valid(), was.is_valid(), now.is_as(was), was.is_dense()
   claim now.is_dense()
-
-  totals_are_copied(now.pieces(), 0, was.pieces(), 0, was.pieces().size)
 }

@@ -1,7 +1,7 @@
 # Notes
 
 ## Open questions
-None.
+- The same percentile after another thousand insertions should cost little more than a query of its range. But if its rank was beside a query's bound, at the end of a very common value, or has drifted to an early split, the insertions can move it into a large piece. That one call then partitions the piece, since rule 11 doesn't let an earlier one do it. Is that occasional cost acceptable? For now it's taken to be.
 
 ## Rules that must always hold
 1. A query gives me exactly the live readings in my range, each as often as it occurs, counting every insertion and deletion that I've made, however many of them are waiting.
@@ -26,6 +26,6 @@ None.
 - A deletion cancels an insertion of the same value that's still waiting. `stats()` doesn't count the pair as pending. Its memory is freed no later than the next `stats()`, or the next query that covers it or finds over 400,000 values newly changed. Any other deletion waits, even of an absent value.
 - An empty or reversed range touches nothing, and a refused call changes nothing.
 - A call by rank counts as a query of its range. It merges the changes there even if it then gives nothing, as for a negative rank or a count of 0.
-- With a cap of 4 or more, a call by rank never forgets the two boundaries around what it found. With a cap of 2 or 3 it may, so a repeat may move readings.
-- For a million readings or more, at the default cap and seed, a first median partitions the array under 6 times over, and a thousand percentiles in order under 50 times in all. The same percentile after another thousand insertions costs little more than a query of its range.
+- A call by rank never forgets its own two bounds, and with a cap of 4 or more it also keeps the two boundaries around what it found. With a cap of 2 or 3 it may forget those, so a repeat may move readings.
+- For a million readings or more, at the default cap and seed, a first median partitions the array under 6 times over, and a thousand percentiles in order under 50 times in all. The same percentile after another thousand insertions costs little more than a query of its range, unless they move its rank into a large piece.
 - A query may shift pieces outside its range or set some of their readings aside, to make room or to reclaim it, but never partitions them. `stats()` counts a reading that's set aside as a slot, and not as a pending change.

@@ -16,6 +16,10 @@ fn main() {
   readings.delete(30)
   large = readings.query(:excluding(20), :unbounded, found => found.sorted())
   Console.print("{large}")  // [25, 40]
+
+  median = readings.percentile(:unbounded, :unbounded, 1, 2) else return
+  worst = readings.greatest(:unbounded, :unbounded, 2, found => found.sorted())
+  Console.print("{median} {worst}")  // 20 [25, 40]
 }
 ```
 
@@ -24,6 +28,9 @@ fn main() {
 | `Cracker.new(readings, max_boundaries, seed)` | Takes over a list. The cap on boundaries defaults to 131,072, and the seed for random splits to 0. |
 | `range(low, high, use_answer)` | Finds the readings that are at least `low` and less than `high`. |
 | `query(low, high, use_answer)` | The same, where each bound is `:including(x)`, `:excluding(x)` or `:unbounded`. |
+| `at_rank(low, high, rank)` | Gives the reading at a rank, counted from 0, or none if there's no such rank. |
+| `percentile(low, high, part, whole)` | Gives the least reading that has at least `part` out of `whole` of the readings at or below it, or none if there are no readings. It fails with `BadShare` unless `whole` is from 1 to a billion and `part` is from 0 to `whole`. |
+| `least(low, high, count, use_answer)`, `greatest(…)` | Finds exactly that many of the least or greatest readings, or all of them if there are fewer. A negative count fails with `NegativeCount`. |
 | `insert(reading)` | Adds a reading. |
 | `delete(reading)` | Removes one copy of a reading, if any is live. |
 | `stats()` | Counts the boundaries, the pending changes and the work done so far. It needs a cracker that you can edit, since it keeps its count for next time, but it moves no reading and merges no change. |
@@ -31,13 +38,16 @@ fn main() {
 
 A query lends its answer to your closure as one read-only slice of the array, in no particular order, and returns what the closure returns. To keep the answer, pass `found => copy found`.
 
-A reading is any plain value with an order: an integer, a float, or a tuple such as `(value, row)`. A call that's given a NaN fails with `Unordered` and changes nothing.
+`at_rank`, `percentile`, `least` and `greatest` are the *calls by rank*. Each takes the same bounds as `query`, counts every copy of the live readings between them, and counts as a query of that range. `least` and `greatest` lend their answers as a query does.
+
+A reading is any plain value with an order: an integer, a float, or a tuple such as `(value, row)`. A call that's given a NaN fails with `Unordered`. A call that's refused changes nothing.
 
 demo/main.stet is a program to start from: `stet build demo/main.stet -o tmp/demo && tmp/demo`.
 
 ## How it works
-- **Random splits.** A large piece is sampled before it's partitioned. If the bound is near its edge, as a creeping query's is, the piece is first split at the sample's median, up to 63 times for each bound. Those splits take room in the table, so they only protect you with a cap of 16 or more, and at least 8 for each place that's creeping at once.
+- **Random splits.** A large piece is sampled before it's partitioned. If the bound is near its edge, as a creeping query's is, the piece is first split at the sample's median, up to 62 times for each bound. Those splits take room in the table, so they only protect you with a cap of 16 or more, and at least 8 for each place that's creeping at once.
 - **Changes** are logged, and then counted in sorted batches, where they wait until a query's range includes them. New ones are counted apart from older ones and handed down in bulk, so a feed keeps its pace with tens of millions waiting. Deletions leave gaps between pieces. Insertions take the slots just above their range, and any readings there are set aside until they're asked for. The array is compacted when about a fifth of it is gaps.
+- **Ranks.** Once its range is merged, a rank names one slot of the array. The piece with that slot is split at random, near its middle but clear of the rank, until it's small. Then the reading and its equals get a boundary on each side. The least or greatest few only need their edge to be a boundary. All of those splits are remembered, and counted in `stats()`.
 - **Forgetting.** A query that takes the table over its cap ends by dropping about a quarter of the boundaries: those that would be cheapest to make again and have gone unused the longest.
 - **Cores.** Large pieces are partitioned, and wide ranges merged, on all cores. `STET_CORES` limits that, and doesn't change any answer or its order.
 
@@ -74,30 +84,40 @@ bench/main.stet times single calls, on a hundred million shuffled Ints. A query 
 | An insertion and a query that merges it | 2 to 5 µs |
 | The same, alternating with queries of half the array | 0.8 ms |
 | A query of everything that merges 2,000,000 changes | 0.1 s, or 1.7 s in a new array |
+| The median of a new array | 75 ms |
+| The 100 greatest, after that | 20 ms |
+| A repeated median | 0.3 µs |
+| 1,000 insertions, and the median again | 0.1 ms, as with a query of everything |
+| 1,000 percentiles in order | 0.4 ms |
 
 These are averages: now and then a query shifts much of the array, or a change waits a few milliseconds for the log to be counted. A query or `stats()` may also have to hand the newer changes down to the older ones, which takes about a tenth of a second for 400,000.
 
 A feed of 32 million scattered insertions, with a query elsewhere after each thousand, takes about 0.35 s for its first million and 0.5 s for its last. With a query after each hundred, those are 0.7 s and 0.8 s. test/backlogs.stet and test/feeds.stet print such times.
 
-Two kinds of use cost more than those tables suggest:
+Three kinds of use cost more than those tables suggest:
 - **A range with very many boundaries in it.** Once a deletion has left a gap anywhere, a query visits each of them, even if it's a repeat or finds nothing. That's about 0.3 ms for 80,000.
 - **A cap in the millions.** Adding a boundary takes time in proportion to the table's size, which shows from about two million.
+- **A rank that changes move into a large piece.** That happens if it was beside a query's bound or at the end of a very common value, and now and then as it drifts. That one call has to partition the piece.
 
 ## What's proved
-These are proved of the code that really runs, including its vector and parallel parts, for readings that are `Int`, `F64` or `(F64, Int)`. They hold for any readings, cap and seed, and after any sequence of `insert`, `delete`, `query`, `range` and `stats`, including queries whose closure fails. The numbers are those of the rules in NOTES.md, and proved.stet has the claims.
+These are proved of the code that really runs, including its vector and parallel parts, for readings that are `Int`, `F64` or `(F64, Int)`. They hold for any readings, cap and seed, and after any sequence of `insert`, `delete`, `query`, `range`, `stats` and calls by rank, including those whose closure fails. The numbers are those of the rules in NOTES.md, and proved.stet has the claims.
 - **A query gives exactly the live readings in its range** (1), each as often as it occurs. Live means what a plain count of the first readings, the insertions and the deletions gives. Readings that compare equal, as 0.0 and -0.0 do, count as the same.
 - **Every boundary has the smaller readings before it, and all the rest after it** (2).
 - **Repeating a query straight away moves nothing** (3): no reading, no boundary and no waiting change.
 - **No call leaves more boundaries than your cap** (4), **and during a call the table never holds more than 128 over it.** The claim about that is on `Pieces`, in src/pieces.stet.
 - **A query partitions only the pieces that contain its bounds** (5), and remembers those bounds unless its range is empty. Only one of its steps partitions, and that step moves no reading outside those pieces. If the array has no gaps and nothing set aside or to merge, neither does the query as a whole. The claims about that step are in src/array.stet and src/pieces.stet.
-- **Changes wait** (6). An insertion or a deletion doesn't touch the array. A query merges the changes in its range, and any other value keeps its copies and its waiting changes.
+- **Changes wait** (6). An insertion or a deletion doesn't touch the array. A query or a call by rank merges the changes in its range, and any other value keeps its copies and its waiting changes.
 - **There's no initial sort** (8). `Cracker.new` leaves every reading where it was.
 - **Asking for the stats changes no answer** (9). It leaves the array and its boundaries exactly as they were, and every value keeps its waiting changes.
-- **A call is refused only for a NaN,** and always for one, and then it changes nothing.
+- **A call by rank gives what sorting the live readings in its range would** (10). For a percentile, that's the least reading with the share at or below it, in exact arithmetic.
+- **A call by rank partitions only the pieces that contain its bounds or its rank** (11). Only two of its steps partition, each moves no reading outside those pieces, and no boundary is forgotten until both are done. If the array has no gaps and nothing set aside or to merge, the call as a whole moves no other reading. With an empty range it changes nothing.
+- **With a cap of 4 or more, repeating a call by rank straight away moves nothing** (12).
+- **A call is refused only for a NaN, a bad share or a negative count,** and always for one, and then it changes nothing.
 
 Where the proofs stop:
 - They're about calls that return. Indexes and sums that the compiler couldn't prove safe are checked at run time, and only tests show that those checks don't fail and that the loops end.
 - That a query's bounds end up as boundaries, which rule 3 relies on, is checked on every call. The query would panic if they didn't.
+- That the splits toward a rank end with boundaries around it, which rules 10 and 12 rely on, is checked on every call in the same way.
 - They're for three closures, which ignore the answer, copy it and fail. Yours can only read it too.
 - They say nothing about time or memory, or about the numbers in `stats()`.
 - Other types of reading run the same code, but are only tested.
@@ -107,6 +127,7 @@ A program that imports the package has nothing to prove. The lemmas are in src/p
 
 ## What's only tested
 - **Creeping queries stay cheap** (7). That's tested at a cap of 16, in four directions, with generated seeds on 20,000 readings and in test/creeping.stet on up to ten million, and upward on a hundred million. Wide windows are tested on a million, one at a cap of 16 and two at 32. It depends on random samples, so it's no promise about every seed.
+- **Calls by rank are cheap.** test/ranks.stet allows a first median 6 passes over the array and a thousand percentiles 50, on a million readings in three orders with from one to a million different values. It checks first medians of a hundred million too, and creeping medians at a cap of 16. After a thousand insertions, it allows the same percentile to partition a twentieth of a million readings, and to take three times as long as a query. These depend on random samples too.
 - **A query over the cap forgets about a quarter of the boundaries.** That's tested with generated caps up to 1,024, and in test/forgetting.stet up to 500,000.
 - **A feed keeps its pace.** test/backlogs.stet and test/feeds.stet time several kinds with up to 32 million changes waiting, and allow four times as long as with none.
 - **`stats()` is exact and quick.** test/watching.stet calls it after each of 40,000 changes, and allows a second. A generated test checks that it doesn't even change an answer's order, or the sign of a zero.
@@ -115,4 +136,4 @@ A program that imports the package has nothing to prove. The lemmas are in src/p
 - **No call panics or hangs.** test/upheavals.stet looks hardest, by emptying and refilling arrays that have thousands of boundaries.
 - **The full size.** test/full_size.stet checks answers and boundaries on a hundred million readings.
 
-Generated runs on integers, floats and tuples also check rules 1 to 6 against a plain list after every query, so most slips show up in `stet test`, without waiting for the proofs.
+Generated runs on integers, floats and tuples also check rules 1 to 6 and 10 to 12 against a plain list after every query or call by rank, so most slips show up in `stet test`, without waiting for the proofs.

@@ -20,7 +20,8 @@ pub const default_max_boundaries = 131_072
 pub type Cracker<T: Plain + Ordered> { internal readonly array: Array<T> }
 
 // The most boundaries that a Cracker may remember between queries, which has to be at least 2.
-// During a query it may hold up to 128 more.
+// During a query it may hold up to 128 more. With less than 4, a repeated call by rank may move
+// readings.
 // The random splits that keep creeping queries cheap need room for 16, and for at least 8 in each
 // place that's creeping at once.
 pub type BoundaryCap = pieces.BoundaryCap

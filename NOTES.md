@@ -1,7 +1,7 @@
 # Notes
 
 ## Open questions
-- The same percentile after another thousand insertions should cost little more than a query of its range. But if its rank was beside a query's bound, at the end of a very common value, or has drifted to an early split, the insertions can move it into a large piece. That one call then partitions the piece, since rule 11 doesn't let an earlier one do it. Is that occasional cost acceptable? For now it's taken to be.
+- The ticket sets no time for the first `live_count()` after a deletion. A deletion may be of an absent value, and rules 5 and 6 don't let the count partition or merge, so it has to search every piece that has a deletion waiting. In a new array that's all of it, so a count after each of many deletions is slow. Is that acceptable? For now it's taken to be.
 
 ## Rules that must always hold
 1. A query gives me exactly the live readings in my range, each as often as it occurs, counting every insertion and deletion that I've made, however many of them are waiting.
@@ -16,10 +16,13 @@
 10. A call by rank (`at_rank`, `percentile`, `least` or `greatest`) gives what I'd get by sorting the live readings in my range, whatever ties and waiting changes there are.
 11. A call by rank partitions only pieces that contain its bounds or the rank that it seeks.
 12. With a cap of 4 or more, repeating a call by rank straight away moves nothing.
+13. `live_count()` is exactly the number of readings that a query of everything would give me at that moment.
+14. Asking for the count never changes which readings a later call finds. It isn't a query, so it moves no reading, and merges no change into the array.
 
 ## Other rules
 - Tens of millions of changes may wait at once. With a query after each hundred or each thousand changes, the 32nd million takes at most four times as long as the first.
 - `stats()` is exact, and quick enough to call after every change: 40,000 of each take under a second.
+- `live_count()` is quick enough to call after every insertion: 40,000 of each take under a second, even on a hundred million readings. Asking again with no change in between takes next to no time.
 - 0.0 and -0.0 are one reading. A deletion may remove either, and if insertions of both are waiting at once, all come back with the sign of the oldest.
 - Any cap from 2 up is allowed and gives right answers, even one that's too small for rule 7.
 - A query that takes the table over its cap then forgets about a quarter of the boundaries at once (down to an eighth, if they're neighbors), and repeats that if it's still over. It never forgets its own two bounds. It does that after it has partitioned, and before it gives its answer.

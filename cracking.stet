@@ -168,6 +168,10 @@ pub fn Cracker.delete(edit self, reading: T) fails Unordered {
   @array.record(Step { value: reading, is_insert: false })
 }
 
+// How many readings a query of everything would give. This isn't a query: it moves no reading, and
+// merges no change into the array.
+pub fn Cracker.live_count(edit self) -> Size { @array.count_live() }
+
 // This edits the cracker only to keep its count of the waiting changes, so that the next call has
 // just the new ones to count. It moves no reading, and merges no change into the array.
 pub fn Cracker.stats(edit self) -> Stats {

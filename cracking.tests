@@ -311,11 +311,11 @@ test "the stats follow each change, and merge none" {
 }
 
 // The claims take 0.0 and -0.0 for the same, and say nothing of the order within an answer.
-test "asking for the stats doesn't change an answer, even in its order or its bits" (seed: u32) {
+test "the stats and the count don't change an answer, even in its order or its bits" (seed: u32) {
   var rng = random.new(seed), watched = Cracker<F64>.new([1.0, -0.0]), other = copy watched
   for _ in 0..100 {
     reading = [-1.0, -0.0, 0.0, 0.0, -0.0, 1.0][rng.below(6)]
-    match rng.below(10) {
+    match rng.below(11) {
       0..=3 => {
         watched.insert(reading)
         other.insert(reading)
@@ -325,6 +325,7 @@ test "asking for the stats doesn't change an answer, even in its order or its bi
         other.delete(reading)
       }
       7 | 8 => expect watched.stats() == other.peek()
+      9 => _ = watched.live_count()
       else => {
         high = reading + F64(rng.between(1, 2))
         expect watched.range_list(reading, high).map(found => found.bits())
@@ -401,6 +402,8 @@ test "tens of thousands of changes to one value add to its older ones in the rig
   expect cracker.stats().pending == 1
   for _ in 0..70_000 { cracker.delete(5) }
   for _ in 0..70_000 { cracker.insert(5) }
+  var counted = copy cracker
+  expect counted.live_count() == 70_000
   expect cracker.range(5, 6, found => found.size) == 70_000
 }
 
@@ -639,6 +642,78 @@ test "the boundaries around a rank are kept even if the table has only one other
   expect cracker == before
 }
 
+test "the count starts at 0 if there are no readings" {
+  var cracker = Cracker<Int>.new([])
+  expect cracker.live_count() == 0
+  cracker.insert(7)
+  expect cracker.live_count() == 1
+}
+
+test "the count has every copy, whether it's waiting or merged" {
+  var cracker = Cracker<Int>.new([40, 10, 30, 20, 20])
+  expect cracker.live_count() == 5
+  for reading in [20, 25, 25] { cracker.insert(reading) }
+  expect cracker.live_count() == 8 and cracker.live_count() == 8
+  expect cracker.range_list(20, 30).sorted() == [20, 20, 20, 25, 25]
+  expect cracker.live_count() == 8
+}
+
+test "the count follows deletions that a query has merged" {
+  var cracker = Cracker<Int>.new([5, 5, 9, 100])
+  for reading in [5, 9] { cracker.delete(reading) }
+  expect cracker.query_list(:unbounded, :unbounded).sorted() == [5, 100]
+  expect cracker.live_count() == 2
+  cracker.insert(9)
+  expect cracker.live_count() == 3
+}
+
+test "a deletion that's waiting counts only if a copy was live, and goes on waiting" {
+  var cracker = Cracker<Int>.new([5, 5, 9, 100])
+  _ = cracker.query_list(:unbounded, each(Bound.unbounded, :including(5), :excluding(5)))
+  before = copy cracker.array.pieces
+  for (reading, count) in [(7, 4), (5, 3), (5, 2), (5, 2), (9, 1), (200, 1)] {
+    cracker.delete(reading)
+    expect cracker.live_count() == count
+  }
+
+  cracker.insert(7)
+  expect cracker.live_count() == 2
+  expect cracker.array.pieces == before and cracker.stats().pending == 4
+  expect cracker.query_list(:unbounded, :unbounded).sorted() == [7, 100]
+}
+
+test "the count has the readings that are set aside, unless they're deleted" {
+  var cracker = cracker_with_zeros_set_aside()
+  expect cracker.live_count() == 6
+  for count in [5, 4, 4] {
+    cracker.delete(0.0)
+    expect cracker.live_count() == count
+  }
+}
+
+test "the count has both zeros and infinity, but not a change that was refused" {
+  var cracker = Cracker<F64>.new([0.0, -0.0, 1.5, F64.infinity()])
+  expect cracker.live_count() == 4
+  expect cracker.insert(nan) fails Unordered {}
+  expect cracker.delete(nan) fails Unordered {}
+  expect cracker.live_count() == 4
+}
+
+test "pairs are counted too" {
+  var cracker = Cracker<(Int, Int)>.new([(1, 50), (2, 7), (2, 7)])
+  cracker.insert((2, 7))
+  expect cracker.live_count() == 4
+}
+
+test "the count is right at a cap of 2, among queries and calls by rank" {
+  set_time_limit(60s)
+  var cracker = Cracker.new(List.filled_by(1_000_000, k => k * stride % 1_000_000), 2)
+  for reading in 0..1000 { cracker.delete(reading) }
+  if each(false, true) { expect cracker.live_count() == 999_000 }
+  expect cracker.range_list(0, 1000).is_empty() and cracker.live_count() == 999_000
+  expect cracker.share_of_all(1, 2) == 500_499 and cracker.live_count() == 999_000
+}
+
 // The plain version, which is a list that's scanned for each query. `merged` is what the array
 // itself should hold. The changes that should still be waiting are just those that could make a
 // difference to it: the insertions that haven't been deleted again, and the other deletions.
@@ -715,6 +790,8 @@ fn expect_same_state<T: Plain + Ordered>(cracker: Cracker<T>, plain: PlainVersio
   in_array = pieces.views(cracker.array.pieces).flat_map(piece => copy piece.readings)
   expect (in_array + pieces.set_aside(cracker.array.pieces)).sorted() == plain.merged.sorted()
   expect cracker.peek().pending == plain.waiting_values()
+  var counted = copy cracker
+  expect counted.live_count() == plain.live.size
 }
 
 type RankCall = at_rank(Int) | percentile(Int, Int) | least(Int) | greatest(Int)
@@ -880,6 +957,7 @@ fn expect_same_as_plain<T: Plain + Ordered>(run: Run, make: fn(Int) -> T) {
       plain.change(reading, is_insert)
     }
 
+    if rng.chance(0.25) { expect cracker.live_count() == plain.live.size }
     stats = if rng.chance(0.25) { cracker.stats() } else { cracker.peek() }
     expect cracker.array.pieces == untouched and stats.pending == plain.waiting_values()
     low = rng.between(-1, run.highest + 1)

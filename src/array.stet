@@ -84,6 +84,14 @@ pub fn Array.count_pending(edit self) -> Size {
   @pending.count_values()
 }
 
+// How many readings are live, counting the changes that are waiting.
+pub fn Array.count_live(edit self) -> Size {
+  claim identical(@pieces, old @pieces)
+  claim every value: T { @pending.net(value) == (old self).pending.net(value) }
+
+  @pending.count_live(@pieces)
+}
+
 // Brings the live readings in a range together, in one slice.
 pub fn Array.gather(edit self, range: Range<T>) -> Span {
   require not range.is_empty()

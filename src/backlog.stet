@@ -53,6 +53,16 @@ internal fn Backlog.count_values(edit self) -> Size {
   @older.counted_values
 }
 
+// How many readings the array would have if all the changes were merged. None of them is.
+internal fn Backlog.count_live(edit self, array: Pieces<T>) -> Size {
+  proved require @is_valid() and array.is_valid()
+  claim @is_valid() and every value: T { @net(value) == (old self).net(value) }
+
+  @recent.count_log()
+  @hand_down_all()
+  array.count_after(@older)
+}
+
 // Applies the changes that are waiting in a range, and makes the range's span into one slice.
 internal fn Backlog.merge_into(edit self, edit array: Pieces<T>, span: Span, range: Range<T>) {
   spec was = old self

@@ -1,5 +1,6 @@
 // The array, and the boundaries that divide it into pieces. The pieces are in order, but the
 // readings within one aren't.
+part census
 part forgetting
 part gaps
 part merging

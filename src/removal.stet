@@ -118,6 +118,27 @@ simd fn Deletions.remove_by_blocks(edit self, edit readings: [T]) -> Int {
   survivors
 }
 
+// How many readings `remove_from` would remove. They're counted as gone, but none is moved.
+internal fn Deletions.count_in(edit self, readings: [T]) -> Int {
+  proved require @is_valid()
+
+  if @total == 0 { 0 } else { @count_by_blocks(readings) }
+}
+
+simd fn Deletions.count_by_blocks(edit self, readings: [T]) -> Int {
+  proved require @is_valid()
+
+  var count = 0, start = 0
+  while start < readings.size and @total > 0 {
+    end = min(start + lanes, readings.size)
+    rows.prefetch_all(readings, start + prefetch_distance, lanes)
+    count += @claim_copies(readings[start..end]).count_ones()
+    start = end
+  }
+
+  count
+}
+
 // Refills the slots that are marked in the block at `start`, from the end of the survivors.
 inline fn remove_marked<T: Plain + Ordered>(
   edit readings: [T],

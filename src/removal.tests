@@ -21,6 +21,9 @@ fn expect_removes(seed: u32, size: Size, highest: Size, most_values: Size) {
   }
 
   var rest = readings.split_off(rng.between(size / 2, size))
+  var counted = copy wanted
+  expect counted.count_in(readings) + counted.count_in(rest) == size - survivors.size
+
   readings.truncate(wanted.remove_from(edit readings))
   rest.truncate(wanted.remove_from(edit rest))
   expect (readings + rest).sorted() == survivors.sorted()

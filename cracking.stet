@@ -170,6 +170,10 @@ pub fn Cracker.delete(edit self, reading: T) fails Unordered {
 
 // How many readings a query of everything would give. This isn't a query: it moves no reading, and
 // merges no change into the array.
+//
+// It takes next to no time, unless there's been a deletion since the last call. Then it reads every
+// waiting change and searches each piece that has a deletion waiting. It edits the cracker only to
+// keep what it finds for next time.
 pub fn Cracker.live_count(edit self) -> Size { @array.count_live() }
 
 // This edits the cracker only to keep its count of the waiting changes, so that the next call has

@@ -682,6 +682,32 @@ test "a deletion that's waiting counts only if a copy was live, and goes on wait
   expect cracker.query_list(:unbounded, :unbounded).sorted() == [7, 100]
 }
 
+test "the count is right however many changes, queries and stats come between two of them" {
+  steps = 5
+  for stored in 0..3 {
+    for plan in 0..5.pow(steps) {
+      var cracker = Cracker.new(List.filled(stored, 5)), live = stored
+      for step in 0..steps {
+        match plan / 5.pow(step) % 5 {
+          0 => {
+            cracker.insert(5)
+            live += 1
+          }
+          1 => {
+            cracker.delete(5)
+            live -= Int(live > 0)
+          }
+          2 => expect cracker.range_list(5, 6).size == live
+          3 => _ = cracker.stats()
+          else => expect cracker.live_count() == live
+        }
+      }
+
+      expect cracker.live_count() == live
+    }
+  }
+}
+
 test "the count has the readings that are set aside, unless they're deleted" {
   var cracker = cracker_with_zeros_set_aside()
   expect cracker.live_count() == 6

@@ -15,6 +15,8 @@ import ./tallies { Step }
 pub type Array<T: Plain + Ordered> {
   pub readonly pieces: Pieces<T>,
   pub readonly pending: Backlog<T>,
+  // How many readings are live. A deletion may or may not remove one, so after that it's unknown.
+  known_count: Size?,
 }
   claim @pieces.is_valid() and not @pieces.is_over_cap() and @pending.is_valid()
 
@@ -55,7 +57,11 @@ pub fn Array.of(take readings: List<T>, max_boundaries: BoundaryCap, seed: u64) 
   }
 
   if has_unordered(readings) { return none }
-  Array { pieces: Pieces.new(readings, max_boundaries, seed), pending: Backlog.new() }
+  Array {
+    known_count: readings.size,
+    pieces: Pieces.new(readings, max_boundaries, seed),
+    pending: Backlog.new(),
+  }
 }
 
 pub inline fn Array.record(edit self, step: Step<T>) {
@@ -74,6 +80,7 @@ pub inline fn Array.record(edit self, step: Step<T>) {
   }
 
   @pending.record(step)
+  @known_count = if step.is_insert and @known_count is some(count) { count + 1 } else { none }
 }
 
 // How many different values have a change waiting.
@@ -89,7 +96,9 @@ pub fn Array.count_live(edit self) -> Size {
   claim identical(@pieces, old @pieces)
   claim every value: T { @pending.net(value) == (old self).pending.net(value) }
 
-  @pending.count_live(@pieces)
+  count = @known_count else @pending.count_live(@pieces)
+  @known_count = count
+  count
 }
 
 // Brings the live readings in a range together, in one slice.

@@ -76,7 +76,7 @@ fn Both.upheave(edit self, edit rng: Rng, bits: Int, has_ranks: Bool) {
   }
 }
 
-fn run(seed: u64, bits: Int, has_ranks: Bool) {
+fn run(seed: u64, bits: Int, has_ranks: Bool, has_counts: Bool) {
   var rng = random.new(seed), copies = List.filled(1 << bits, 0)
   readings = List.filled_by(any_size(edit rng, bits + 2), _ => rng.below(copies.size))
   for reading in readings { copies[reading] += 1 }
@@ -84,6 +84,7 @@ fn run(seed: u64, bits: Int, has_ranks: Bool) {
   var both = Both { cracker: Cracker.new(readings, cap, seed), copies }
   for _ in 0..60 {
     both.upheave(edit rng, bits, has_ranks)
+    if has_counts and both.cracker.live_count() != both.copies.sum() { panic("a wrong count") }
     if not both.cracker.is_sound() { panic("the array isn't sound") }
   }
 
@@ -92,6 +93,8 @@ fn run(seed: u64, bits: Int, has_ranks: Bool) {
 
 fn main() {
   for seed in 0..runs {
-    for has_ranks in [false, true] { run(u64(seed), seed % 14, has_ranks) }
+    for (has_ranks, has_counts) in [(false, false), (true, false), (true, true)] {
+      run(u64(seed), seed % 14, has_ranks, has_counts)
+    }
   }
 }

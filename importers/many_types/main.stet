@@ -37,6 +37,7 @@ pub fn compare<T: Plain + Ordered>(ranks: Size, make: fn(Int) -> T) {
         }
       }
 
+      if round % 3 == 0 { check(cracker.live_count() == copies.sum()) }
       for query in reverse 0..=cap / 50 {
         (low, high) = any_range(edit rng, ranks, if query == 0 { rng.below(3) } else { 10 })
         var expected = List<T>()
@@ -53,6 +54,7 @@ pub fn compare<T: Plain + Ordered>(ranks: Size, make: fn(Int) -> T) {
       }
 
       check(cracker.stats().boundaries <= cap and cracker.is_sound())
+      if round % 2 == 0 { check(cracker.live_count() == copies.sum()) }
     }
   }
 }

@@ -102,6 +102,31 @@ fn bulk_changes(edit run: Trial, many: Int) {
   run.verify(0, size)
 }
 
+fn Trial.count(edit self) { _ = @cracker.live_count() }
+
+fn counts(edit run: Trial, many: Int) {
+  // Counting from scratch is timed below.
+  run.count()
+  run.time("insert, and count", many, (edit trial, _) => {
+    trial.insert(trial.any_value())
+    trial.count()
+  })
+
+  run.cracker.query(:unbounded, :unbounded, _ => {})
+  for deletions in [1, 1000, many] {
+    for _ in 0..deletions { run.delete(run.any_value()) }
+    run.time(
+      "count after {deletions.with_commas()} more deletions",
+      1,
+      (edit trial, _) => trial.count(),
+    )
+  }
+
+  if run.cracker.live_count() != run.copies.sum(copies => Int(copies)) {
+    panic("the count is wrong")
+  }
+}
+
 fn Trial.percentile(edit self, part: Int, whole: Int) {
   _ = @cracker.percentile(:unbounded, :unbounded, part, whole)
 }
@@ -145,6 +170,7 @@ fn main() -> u8 {
   scattered_queries(edit run, many)
   changes(edit run, many)
   bulk_changes(edit run, many)
+  counts(edit run, many)
 
   Console.print("A new array")
   run = Trial.new(readings)
@@ -161,6 +187,10 @@ fn main() -> u8 {
   Console.print("A new array")
   run = Trial.new(readings)
   ranks(edit run, many)
+
+  Console.print("A new array")
+  run = Trial.new(readings)
+  counts(edit run, many)
 
   Console.print("For comparison")
   start = Clock.monotonic()

@@ -1,5 +1,6 @@
 // The rules in NOTES.md, as claims about a user's own calls. Nothing imports this file.
 import ./cracking { Bound, BoundaryCap, Cracker, cuts_between, is_between, is_nan }
+import ./src/backlog
 import ./src/counting
 import ./src/cuts { Range }
 import ./src/pieces
@@ -22,6 +23,7 @@ pub type Call<T: Plain + Ordered> =
   | ask_by_rank(RankCall<T>)
   | abandon_by_rank(RankCall<T>)
   | stats
+  | live_count
 
 data Abandoned {}
 
@@ -113,7 +115,7 @@ spec fn plain_count<T: Plain + Ordered>(
   match calls[made - 1] {
     :insert(reading) => before + Int(reading == value)
     :delete(reading) => if reading == value and before > 0 { before - 1 } else { before }
-    :ask(_) | :abandon(_) | :ask_by_rank(_) | :abandon_by_rank(_) | :stats => before
+    :ask(_) | :abandon(_) | :ask_by_rank(_) | :abandon_by_rank(_) | :stats | :live_count => before
   }
 }
 
@@ -122,7 +124,7 @@ spec fn Call.is_refused(self) -> Bool {
     :insert(reading) | :delete(reading) => reading != reading
     :ask(query) | :abandon(query) => query.has_nan()
     :ask_by_rank(call) | :abandon_by_rank(call) => call.is_refused()
-    :stats => false
+    :stats | :live_count => false
   }
 }
 
@@ -167,6 +169,7 @@ fn run<T: Plain + Ordered>(
       :ask_by_rank(asked) => ask_by_rank(edit cracker, asked, _ => {})
       :abandon_by_rank(asked) => ask_by_rank(edit cracker, asked, abandon) catch Abandoned(_) {}
       :stats => _ = cracker.stats()
+      :live_count => _ = cracker.live_count()
     }
   }
 
@@ -359,6 +362,28 @@ fn watch<T: Plain + Ordered>(edit cracker: Cracker<T>) {
   _ = cracker.stats()
 }
 
+// Rule 13: the count is the size of the answer to a query of everything, which is made on a copy so
+// that neither call can help the other. This returns both.
+fn count_both_ways<T: Plain + Ordered>(edit cracker: Cracker<T>) -> (Size, Size) {
+  claim succeeds and result.0 == result.1
+
+  var other = copy cracker
+  everything = answer(edit other, :between(:unbounded, :unbounded))
+  proof pieces.has_no_nan(cracker.array.pieces)
+  count = cracker.live_count()
+  proof backlog.live_are_listed(cracker.array.pending, cracker.array.pieces, count, everything)
+  (count, everything.size)
+}
+
+// Rule 14: asking for the count doesn't touch the array, and leaves every change waiting.
+fn watch_count<T: Plain + Ordered>(edit cracker: Cracker<T>) {
+  spec was = (old cracker).array
+  claim identical(cracker.array.pieces, was.pieces)
+  claim every value: T { cracker.array.has_left(value, was) }
+
+  _ = cracker.live_count()
+}
+
 // Rule 5: with nothing else to do, a query moves only the readings in the pieces around its bounds.
 // Either way, it remembers those bounds.
 fn crack<T: Plain + Ordered>(edit cracker: Cracker<T>, query: Query<T>) {
@@ -436,6 +461,8 @@ fn Trial.use_each_rule(self) {
   var cracker = run(@readings, @cap, @seed, @calls)
   change(edit cracker, @reading, @is_insert)
   watch(edit cracker)
+  watch_count(edit cracker)
+  _ = count_both_ways(edit cracker)
   crack(edit cracker, @query)
   crack_by_rank(edit cracker, @rank_call)
   _ = ask_twice(edit cracker, @query)

@@ -19,6 +19,7 @@ pub type Array<T: Plain + Ordered> {
   known_count: Size?,
 }
   claim @pieces.is_valid() and not @pieces.is_over_cap() and @pending.is_valid()
+  claim if @known_count is some(count) { @pending.leaves_live(@pieces, count) }
 
 // How many copies of a value are live, counting the changes that are waiting.
 pub spec fn Array.live(self, value: T) -> Int { @pending.net(value).live(@pieces.count(value)) }
@@ -81,6 +82,9 @@ pub inline fn Array.record(edit self, step: Step<T>) {
 
   @pending.record(step)
   @known_count = if step.is_insert and @known_count is some(count) { count + 1 } else { none }
+  proof if step.is_insert and old @known_count is some(count) {
+    backlog.one_more_is_live(@pending, old @pending, @pieces, count, step.value)
+  }
 }
 
 // How many different values have a change waiting.
@@ -95,6 +99,7 @@ pub fn Array.count_pending(edit self) -> Size {
 pub fn Array.count_live(edit self) -> Size {
   claim identical(@pieces, old @pieces)
   claim every value: T { @pending.net(value) == (old self).pending.net(value) }
+  claim @pending.leaves_live(@pieces, result)
 
   count = @known_count else @pending.count_live(@pieces)
   @known_count = count
@@ -133,6 +138,10 @@ pub fn Array.gather(edit self, range: Range<T>) -> Span {
   var span = @pieces.crack(range)
   if @pieces.is_over_cap() { span = @pieces.forget_down_to_cap(range, none) }
   @pending.merge_into(edit @pieces, span, range)
+  proof if @known_count is some(count) {
+    backlog.same_are_live(@pending, @pieces, old @pending, old @pieces, count)
+  }
+
   span
 }
 
@@ -197,6 +206,10 @@ pub fn Array.gather_by_rank(edit self, range: Range<T>, goal: Goal) -> Span {
   proof if @pieces.cap() >= 4 { pieces.two_boundaries_suffice(@pieces, found, range, goal) }
   proof pieces.slice_is_kept(@pieces, selected, range)
   prove identical(@pieces.readings(span), @pieces.slice(range))
+  proof if @known_count is some(count) {
+    backlog.same_are_live(@pending, @pieces, old @pending, old @pieces, count)
+  }
+
   span
 }
 

@@ -3,6 +3,9 @@
 // Each query has the changes since the last one counted. Among tens of millions of others, every
 // one of those would wait on memory. So they're counted among the recent ones, which stay in the
 // cache, and handed down to the older ones in bulk.
+part proofs/backlog
+
+import ./counting { Bag }
 import ./cuts { Range }
 import ./pending { Pending }
 import ./pieces { Pieces }
@@ -23,6 +26,16 @@ pub spec fn Backlog.net(self, value: T) -> Net { @older.net(value).then(@recent.
 
 pub spec fn Backlog.has_none_in(self, range: Range<T>) -> Bool {
   @recent.has_none_in(range) and @older.has_none_in(range)
+}
+
+spec fn Backlog.live(self, array: Pieces<T>, value: T) -> Int {
+  @net(value).live(array.count(value))
+}
+
+// Whether the array would have just this many readings if all the changes were merged.
+pub spec fn Backlog.leaves_live(self, array: Pieces<T>, count: Int) -> Bool {
+  opaque
+  counting.is_total<T>(count, value => @live(array, value))
 }
 
 pub fn Backlog.new() -> Backlog<T> {
@@ -57,6 +70,7 @@ internal fn Backlog.count_values(edit self) -> Size {
 internal fn Backlog.count_live(edit self, array: Pieces<T>) -> Size {
   proved require @is_valid() and array.is_valid()
   claim @is_valid() and every value: T { @net(value) == (old self).net(value) }
+  claim @leaves_live(array, result)
 
   @recent.count_log()
   @hand_down_all()
@@ -104,7 +118,9 @@ internal fn Backlog.merge_into(edit self, edit array: Pieces<T>, span: Span, ran
 fn Backlog.hand_down_all(edit self) {
   proved require @is_valid() and @recent.is_counted()
   claim @is_valid() and @recent.is_counted()
-  claim every value: T { @net(value) == (old self).net(value) }
+  claim every value: T {
+    @net(value) == (old self).net(value) and @recent.net(value).is_zero()
+  }
 
   everything = Range<T> { low: none, high: none }
   if @older.has_counted(everything) {

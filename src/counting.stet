@@ -122,3 +122,103 @@ pub proof fn only_numbers<T: Plain + Ordered>(readings: [T]) {
 pub proof fn are_equal<T: Plain + Ordered>(readings: [T], value: T) {
   claim value != value or copies(readings, value) == readings.count(reading => reading == value)
 }
+
+// A list of any length.
+pub spec data Bag<T: Plain + Ordered> { readings: List<T> }
+
+pub spec fn Bag.has_copies(self, copies_of: fn(T) -> Int) -> Bool {
+  every value: T { copies(@readings, value) == copies_of(value) }
+}
+
+// Whether there are `total` readings in all, if each value has this many copies.
+pub spec fn is_total<T: Plain + Ordered>(total: Int, copies_of: fn(T) -> Int) -> Bool {
+  any bag: Bag<T> { bag.readings.size == total and bag.has_copies(copies_of) }
+}
+
+pub proof fn size_is_total<T: Plain + Ordered>(bag: Bag<T>, copies_of: fn(T) -> Int) {
+  require bag.has_copies(copies_of)
+  claim is_total(bag.readings.size, copies_of)
+}
+
+// Takes out one copy for each of `gone`.
+pub spec fn less<T: Plain + Ordered>(readings: [T], gone: [T]) -> [T] {
+  opaque
+
+  decreases gone.size
+
+  last = gone.last() else return readings
+  rest = less(readings, gone[..gone.size - 1])
+  at = rest.find_where(other => is_same(other, last)) else return rest
+  rest.without(at)
+}
+
+pub proof fn are_taken_out<T: Plain + Ordered>(readings: [T], gone: [T]) {
+  require every value: T { copies(gone, value) <= copies(readings, value) }
+  claim less(readings, gone).size == readings.size - gone.size
+  claim every value: T {
+    copies(less(readings, gone), value) == copies(readings, value) - copies(gone, value)
+  }
+
+  decreases gone.size
+
+  unfold less(readings, gone)
+  if gone.last() is some(last) {
+    earlier = gone[..gone.size - 1]
+    without(gone, gone.size - 1)
+    prove identical(gone.without(gone.size - 1), earlier)
+    are_taken_out(readings, earlier)
+    rest = less(readings, earlier)
+    prove copies(rest, last) > 0
+    unfold copies(rest, last)
+    if rest.find_where(other => is_same(other, last)) is some(at) { without(rest, at) }
+  }
+}
+
+pub proof fn total_shrinks<T: Plain + Ordered>(
+  total: Int,
+  before: fn(T) -> Int,
+  count: Int,
+  gone: fn(T) -> Int,
+  after: fn(T) -> Int,
+) {
+  require is_total(total, before), is_total(count, gone)
+  require every value: T {
+    0 <= after(value) and after(value) == before(value) - gone(value)
+  }
+
+  claim is_total(total - count, after)
+
+  prove every whole: Bag<T> {
+    every part: Bag<T> {
+      if whole.has_copies(before) and part.has_copies(gone) {
+        is_total(whole.readings.size - part.readings.size, after)
+      }
+    }
+  } by {
+    are_taken_out(whole.readings, part.readings)
+    size_is_total(Bag { readings: less(whole.readings, part.readings) }, after)
+  }
+}
+
+pub proof fn totals_add_up<T: Plain + Ordered>(
+  total: Int,
+  before: fn(T) -> Int,
+  count: Int,
+  added: fn(T) -> Int,
+  after: fn(T) -> Int,
+) {
+  require is_total(total, before), is_total(count, added)
+  require every value: T { after(value) == before(value) + added(value) }
+  claim is_total(total + count, after)
+
+  prove every these: Bag<T> {
+    every those: Bag<T> {
+      if these.has_copies(before) and those.has_copies(added) {
+        is_total(these.readings.size + those.readings.size, after)
+      }
+    }
+  } by {
+    joined(these.readings, those.readings)
+    size_is_total(Bag { readings: these.readings + those.readings }, after)
+  }
+}

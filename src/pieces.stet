@@ -5,6 +5,7 @@ part forgetting
 part gaps
 part merging
 part selecting
+part proofs/census
 part proofs/extents
 part proofs/merging
 part proofs/pieces

@@ -121,19 +121,59 @@ simd fn Deletions.remove_by_blocks(edit self, edit readings: [T]) -> Int {
 // How many readings `remove_from` would remove. They're counted as gone, but none is moved.
 internal fn Deletions.count_in(edit self, readings: [T]) -> Int {
   proved require @is_valid()
+  claim @is_valid()
+    and counting.is_total<T>(result, value => (old self).wanted(value) - @wanted(value))
+  claim every value: T {
+    @wanted(value)
+      == max((old self).wanted(value) - copies_in(readings, 0, readings.size, value), 0)
+  }
 
+  proof wanted_is_listed(self)
+  proof counting.size_is_total(counting.Bag { readings: readings[..0] }, value => 0)
   if @total == 0 { 0 } else { @count_by_blocks(readings) }
 }
 
 simd fn Deletions.count_by_blocks(edit self, readings: [T]) -> Int {
   proved require @is_valid()
+  claim @is_valid()
+    and counting.is_total<T>(result, value => (old self).wanted(value) - @wanted(value))
+  claim every value: T {
+    @wanted(value)
+      == max((old self).wanted(value) - copies_in(readings, 0, readings.size, value), 0)
+  }
 
   var count = 0, start = 0
+  spec var gone = readings[..0]
   while start < readings.size and @total > 0 {
+    invariant @is_valid() and 0 <= start <= readings.size and gone.size == count
+    invariant every value: T {
+      @wanted(value) == max((old self).wanted(value) - copies_in(readings, 0, start, value), 0)
+        and counting.copies(gone, value) == (old self).wanted(value) - @wanted(value)
+    }
+
     end = min(start + lanes, readings.size)
     rows.prefetch_all(readings, start + prefetch_distance, lanes)
-    count += @claim_copies(readings[start..end]).count_ones()
+    doomed = @claim_copies(readings[start..end])
+    count += doomed.count_ones()
+    proof {
+      counting.add_up(readings, 0, start, end)
+      counting.copied(readings, start, readings[start..end], 0, end - start)
+      low_ones_are_counted(doomed, end - start)
+      marked_are_counted(readings[start..end], doomed, end - start)
+      counting.joined(gone, marked_readings(readings[start..end], doomed, end - start))
+    }
+
+    spec gone = gone + marked_readings(readings[start..end], doomed, end - start)
     start = end
+  }
+
+  proof {
+    wanted_is_listed(self)
+    counting.add_up(readings, 0, start, readings.size)
+    counting.size_is_total(
+      counting.Bag { readings: gone },
+      value => (old self).wanted(value) - @wanted(value),
+    )
   }
 
   count

@@ -208,3 +208,30 @@ proof fn bits_are_joined(a: u64, b: u64) {
     has_bit(a | b, lane) == (has_bit(a, lane) or has_bit(b, lane))
   } by bits
 }
+
+// The readings among a block's first `size` that have their bit set.
+spec fn marked_readings<T: Plain + Ordered>(block: [T], mask: u64, size: Int) -> [T] {
+  opaque
+
+  decreases max(size, 0)
+
+  if not (0 < size <= block.size) { return [] }
+  earlier = marked_readings(block, mask, size - 1)
+  if has_bit(mask, size - 1) { earlier + [block[size - 1]] } else { earlier }
+}
+
+proof fn marked_are_counted<T: Plain + Ordered>(block: [T], mask: u64, size: Int) {
+  require 0 <= size <= block.size
+  claim marked_readings(block, mask, size).size == bit_count(mask, size)
+  claim every value: T {
+    counting.copies(marked_readings(block, mask, size), value) == marked(block, mask, size, value)
+  }
+
+  decreases size
+
+  unfold marked_readings(block, mask, size)
+  if size > 0 {
+    marked_are_counted(block, mask, size - 1)
+    counting.joined(marked_readings(block, mask, size - 1), [block[size - 1]])
+  }
+}

@@ -17,13 +17,13 @@ internal fn Pieces.count_after(self, waiting: Pending<T>) -> Size {
   var deletions = Deletions<T>.new(), next = 0
   proof total_before_deletions(self, changes)
   while next < changes.size {
-    invariant 0 <= next <= changes.size
     invariant every j in next..changes.size {
       every i in 0..next {
         owner(@cuts(), changes[i].key) < owner(@cuts(), changes[j].key)
       }
     }
 
+    // So far, the count has every insertion, and the deletions before `next`.
     invariant counting.is_total<T>(count, value => @live_after(changes, next, value))
 
     first = next
@@ -59,9 +59,7 @@ fn Pieces.count_deleted(self, at: Place, edit deletions: Deletions<T>) -> Int {
   aside = @aside_in(@range_of(Span { first: at, last: at }))
   in_aside = deletions.count_in(aside)
   proof {
-    range_has_owned(@cuts(), rank, rank)
     counting.copied(@slots[start..end], 0, @slots, start, end - start)
-    counting.in_whole(aside)
     counting.totals_add_up<T>(
       in_slots,
       value => was.wanted(value) - left.wanted(value),

@@ -161,16 +161,11 @@ pub proof fn are_taken_out<T: Plain + Ordered>(readings: [T], gone: [T]) {
 
   decreases gone.size
 
-  unfold less(readings, gone)
   if gone.last() is some(last) {
     earlier = gone[..gone.size - 1]
-    without(gone, gone.size - 1)
-    prove identical(gone.without(gone.size - 1), earlier)
     are_taken_out(readings, earlier)
     rest = less(readings, earlier)
     prove copies(rest, last) > 0
-    unfold copies(rest, last)
-    if rest.find_where(other => is_same(other, last)) is some(at) { without(rest, at) }
   }
 }
 
@@ -196,7 +191,6 @@ pub proof fn total_shrinks<T: Plain + Ordered>(
     }
   } by {
     are_taken_out(whole.readings, part.readings)
-    size_is_total(Bag { readings: less(whole.readings, part.readings) }, after)
   }
 }
 

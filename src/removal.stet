@@ -128,8 +128,6 @@ internal fn Deletions.count_in(edit self, readings: [T]) -> Int {
       == max((old self).wanted(value) - copies_in(readings, 0, readings.size, value), 0)
   }
 
-  proof wanted_is_listed(self)
-  proof counting.size_is_total(counting.Bag { readings: readings[..0] }, value => 0)
   if @total == 0 { 0 } else { @count_by_blocks(readings) }
 }
 
@@ -160,20 +158,10 @@ simd fn Deletions.count_by_blocks(edit self, readings: [T]) -> Int {
       counting.copied(readings, start, readings[start..end], 0, end - start)
       low_ones_are_counted(doomed, end - start)
       marked_are_counted(readings[start..end], doomed, end - start)
-      counting.joined(gone, marked_readings(readings[start..end], doomed, end - start))
     }
 
     spec gone = gone + marked_readings(readings[start..end], doomed, end - start)
     start = end
-  }
-
-  proof {
-    wanted_is_listed(self)
-    counting.add_up(readings, 0, start, readings.size)
-    counting.size_is_total(
-      counting.Bag { readings: gone },
-      value => (old self).wanted(value) - @wanted(value),
-    )
   }
 
   count

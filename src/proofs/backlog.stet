@@ -11,14 +11,6 @@ pub proof fn same_are_live<T: Plain + Ordered>(
   require was.leaves_live(old_array, count)
   require every value: T { now.live(array, value) == was.live(old_array, value) }
   claim now.leaves_live(array, count)
-
-  prove every bag: Bag<T> {
-    if bag.has_copies(value => was.live(old_array, value)) {
-      now.leaves_live(array, bag.readings.size)
-    }
-  } by {
-    counting.size_is_total(bag, value => now.live(array, value))
-  }
 }
 
 pub proof fn one_more_is_live<T: Plain + Ordered>(
@@ -40,7 +32,6 @@ pub proof fn one_more_is_live<T: Plain + Ordered>(
       now.leaves_live(array, bag.readings.size + 1)
     }
   } by {
-    counting.joined(bag.readings, [reading])
     counting.size_is_total(
       Bag { readings: bag.readings + [reading] },
       value => now.live(array, value),

@@ -24,16 +24,7 @@ proof fn held_add_up<T: Plain + Ordered>(slots: [T], cuts: [Cut<T>], pieces: [Pi
 
   decreases count
 
-  unfold held_in(slots, pieces, count)
-  if count > 0 {
-    held_add_up(slots, cuts, pieces, count - 1)
-    total_grows(pieces, 0, count - 1)
-    Piece { start, end, .. } = pieces[count - 1]
-    if end <= slots.size {
-      counting.joined(held_in(slots, pieces, count - 1), slots[start..end])
-      counting.in_slice(slots, start, end)
-    }
-  }
+  if count > 0 { held_add_up(slots, cuts, pieces, count - 1) }
 }
 
 spec fn repeats<T: Plain + Ordered>(reading: T, count: Int) -> [T] {
@@ -65,15 +56,7 @@ proof fn inserted_add_up<T: Plain + Ordered>(changes: [Entry<T, Change>], count:
 
   decreases count
 
-  unfold inserted(changes, count)
-  if count > 0 {
-    inserted_add_up(changes, count - 1)
-    last = repeats(changes[count - 1].key, changes[count - 1].value.inserts)
-    counting.repeated(last, 0, last.size, changes[count - 1].key)
-    counting.in_whole(last)
-    counting.joined(inserted(changes, count - 1), last)
-    tallies.net_grows(changes, 0, count - 1)
-  }
+  if count > 0 { inserted_add_up(changes, count - 1) }
 }
 
 // How many copies of a value would be live, with all the insertions but only the deletions among
@@ -97,10 +80,6 @@ proof fn total_before_deletions<T: Plain + Ordered>(array: Pieces<T>, changes: [
   inserted_add_up(changes, changes.size)
   counting.joined(held, aside)
   counting.joined(held + aside, added)
-  counting.size_is_total(
-    counting.Bag { readings: held + aside + added },
-    value => array.live_after(changes, 0, value),
-  )
 }
 
 // How many copies of a value some deletions would take from a piece.
@@ -133,7 +112,6 @@ proof fn piece_is_counted<T: Plain + Ordered>(
   require counting.is_total<T>(deleted, value => array.deleted(piece, deletions, value))
   claim counting.is_total<T>(total - deleted, value => array.live_after(changes, end, value))
 
-  owners_are_between(array.cuts())
   tallies.nets_add_up(changes, 0, first, end)
   tallies.nets_are_copied(changes[first..end], 0, changes, first, end - first)
   counting.total_shrinks<T>(

@@ -229,9 +229,5 @@ proof fn marked_are_counted<T: Plain + Ordered>(block: [T], mask: u64, size: Int
 
   decreases size
 
-  unfold marked_readings(block, mask, size)
-  if size > 0 {
-    marked_are_counted(block, mask, size - 1)
-    counting.joined(marked_readings(block, mask, size - 1), [block[size - 1]])
-  }
+  if size > 0 { marked_are_counted(block, mask, size - 1) }
 }

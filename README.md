@@ -33,6 +33,7 @@ fn main() {
 | `least(low, high, count, use_answer)`, `greatest(…)` | Finds exactly that many of the least or greatest readings, or all of them if there are fewer. A negative count fails with `NegativeCount`. |
 | `insert(reading)` | Adds a reading. |
 | `delete(reading)` | Removes one copy of a reading, if any is live. |
+| `live_count()` | Gives the number of live readings, as a query of everything would find them. Like `stats()`, it needs a cracker that you can edit, but moves no reading and merges no change. It takes next to no time, except for the first call after a deletion, which searches the pieces that have deletions waiting (see Speed). |
 | `stats()` | Counts the boundaries, the pending changes and the work done so far. It needs a cracker that you can edit, since it keeps its count for next time, but it moves no reading and merges no change. |
 | `is_sound()` | Checks every reading against the boundaries. It reads the whole array, so it's for tests. |
 
@@ -48,6 +49,7 @@ demo/main.stet is a program to start from: `stet build demo/main.stet -o tmp/dem
 - **Random splits.** A large piece is sampled before it's partitioned. If the bound is near its edge, as a creeping query's is, the piece is first split at the sample's median, up to 62 times for each bound. Those splits take room in the table, so they only protect you with a cap of 16 or more, and at least 8 for each place that's creeping at once.
 - **Changes** are logged, and then counted in sorted batches, where they wait until a query's range includes them. New ones are counted apart from older ones and handed down in bulk, so a feed keeps its pace with tens of millions waiting. Deletions leave gaps between pieces. Insertions take the slots just above their range, and any readings there are set aside until they're asked for. The array is compacted when about a fifth of it is gaps.
 - **Ranks.** Once its range is merged, a rank names one slot of the array. The piece with that slot is split at random, near its middle but clear of the rank, until it's small. Then the reading and its equals get a boundary on each side. The least or greatest few only need their edge to be a boundary. All of those splits are remembered, and counted in `stats()`.
+- **The count** is kept from one call to the next, and each insertion adds one to it. A deletion may be of an absent value, so the next `live_count()` works it out again, by looking for each waiting deletion's reading.
 - **Forgetting.** A query that takes the table over its cap ends by dropping about a quarter of the boundaries: those that would be cheapest to make again and have gone unused the longest.
 - **Cores.** Large pieces are partitioned, and wide ranges merged, on all cores. `STET_CORES` limits that, and doesn't change any answer or its order.
 
@@ -80,6 +82,10 @@ bench/main.stet times single calls, on a hundred million shuffled Ints. A query 
 | 100,000 queries that creep across a new array | 11 µs |
 | Recording a change | 0.08 µs |
 | A change and then `stats()` | 1 µs, or 4 µs with 32 million waiting |
+| An insertion and then `live_count()` | 0.1 µs |
+| The first `live_count()` after a deletion | 20 µs, or up to 60 ms in a new array |
+| The same, with 1,000 deletions waiting | 1 ms, or 0.5 s in a new array |
+| The same, with 1,000,000 | 0.2 s, or 1.7 s in a new array |
 | A deletion and a query that merges it | 7 µs |
 | An insertion and a query that merges it | 2 to 5 µs |
 | The same, alternating with queries of half the array | 0.8 ms |
@@ -94,13 +100,14 @@ These are averages: now and then a query shifts much of the array, or a change w
 
 A feed of 32 million scattered insertions, with a query elsewhere after each thousand, takes about 0.35 s for its first million and 0.5 s for its last. With a query after each hundred, those are 0.7 s and 0.8 s. test/backlogs.stet and test/feeds.stet print such times.
 
-Three kinds of use cost more than those tables suggest:
+Four kinds of use cost more than those tables suggest:
 - **A range with very many boundaries in it.** Once a deletion has left a gap anywhere, a query visits each of them, even if it's a repeat or finds nothing. That's about 0.3 ms for 80,000.
 - **A cap in the millions.** Adding a boundary takes time in proportion to the table's size, which shows from about two million.
 - **A rank that changes move into a large piece.** That happens if it was beside a query's bound or at the end of a very common value, and now and then as it drifts. That one call has to partition the piece.
+- **A count after every deletion.** Each one starts again, so it searches for all the deletions that are waiting, and briefly copies all the waiting changes, at 24 bytes each for Ints. With 32 million insertions waiting, that's about 0.8 s. A query merges the changes in its range, so later counts skip those.
 
 ## What's proved
-These are proved of the code that really runs, including its vector and parallel parts, for readings that are `Int`, `F64` or `(F64, Int)`. They hold for any readings, cap and seed, and after any sequence of `insert`, `delete`, `query`, `range`, `stats` and calls by rank, including those whose closure fails. The numbers are those of the rules in NOTES.md, and proved.stet has the claims.
+These are proved of the code that really runs, including its vector and parallel parts, for readings that are `Int`, `F64` or `(F64, Int)`. They hold for any readings, cap and seed, and after any sequence of `insert`, `delete`, `query`, `range`, `stats`, `live_count` and calls by rank, including those whose closure fails. The numbers are those of the rules in NOTES.md, and proved.stet has the claims.
 - **A query gives exactly the live readings in its range** (1), each as often as it occurs. Live means what a plain count of the first readings, the insertions and the deletions gives. Readings that compare equal, as 0.0 and -0.0 do, count as the same.
 - **Every boundary has the smaller readings before it, and all the rest after it** (2).
 - **Repeating a query straight away moves nothing** (3): no reading, no boundary and no waiting change.
@@ -112,6 +119,8 @@ These are proved of the code that really runs, including its vector and parallel
 - **A call by rank gives what sorting the live readings in its range would** (10). For a percentile, that's the least reading with the share at or below it, in exact arithmetic.
 - **A call by rank partitions only the pieces that contain its bounds or its rank** (11). Only two of its steps partition, each moves no reading outside those pieces, and no boundary is forgotten until both are done. If the array has no gaps and nothing set aside or to merge, the call as a whole moves no other reading. With an empty range it changes nothing.
 - **With a cap of 4 or more, repeating a call by rank straight away moves nothing** (12).
+- **The count is exactly the number of readings that a query of everything would give** (13), whether it was kept from before or worked out again.
+- **Asking for the count changes no answer** (14). It leaves the array and its boundaries exactly as they were, and every value keeps its waiting changes.
 - **A call is refused only for a NaN, a bad share or a negative count,** and always for one, and then it changes nothing.
 
 Where the proofs stop:
@@ -130,10 +139,11 @@ A program that imports the package has nothing to prove. The lemmas are in src/p
 - **Calls by rank are cheap.** test/ranks.stet allows a first median 6 passes over the array and a thousand percentiles 50, on a million readings in three orders with from one to a million different values. It checks first medians of a hundred million too, and creeping medians at a cap of 16. After a thousand insertions, it allows the same percentile to partition a twentieth of a million readings, and to take three times as long as a query. These depend on random samples too.
 - **A query over the cap forgets about a quarter of the boundaries.** That's tested with generated caps up to 1,024, and in test/forgetting.stet up to 500,000.
 - **A feed keeps its pace.** test/backlogs.stet and test/feeds.stet time several kinds with up to 32 million changes waiting, and allow four times as long as with none.
-- **`stats()` is exact and quick.** test/watching.stet calls it after each of 40,000 changes, and allows a second. A generated test checks that it doesn't even change an answer's order, or the sign of a zero.
+- **`stats()` is exact and quick.** test/watching.stet calls it after each of 40,000 changes, and allows a second. A generated test checks that neither it nor `live_count()` even changes an answer's order, or the sign of a zero.
+- **`live_count()` is quick.** test/live_count.stet calls it twice after each of 40,000 insertions into a hundred million readings, and allows a second. It does that with deletions waiting too, and with queries or `stats()` in between. The first count after a deletion has no time limit.
 - **Which boundaries are forgotten,** that random splits are only occasional, and that insertions don't keep shifting the array. These have example tests.
-- **Other types.** test/many_types.sh compares nine kinds of reading with a plain list, using the vector code and all cores. It also checks the boundaries, the readings that are set aside and how many changes are waiting.
+- **Other types.** test/many_types.sh compares nine kinds of reading with a plain list, using the vector code and all cores. It also checks the boundaries, the readings that are set aside, how many changes are waiting and the count.
 - **No call panics or hangs.** test/upheavals.stet looks hardest, by emptying and refilling arrays that have thousands of boundaries.
 - **The full size.** test/full_size.stet checks answers and boundaries on a hundred million readings.
 
-Generated runs on integers, floats and tuples also check rules 1 to 6 and 10 to 12 against a plain list after every query or call by rank, so most slips show up in `stet test`, without waiting for the proofs.
+Generated runs on integers, floats and tuples also check rules 1 to 6 and 10 to 13 against a plain list after every query or call by rank, so most slips show up in `stet test`, without waiting for the proofs.

@@ -107,30 +107,29 @@ Four kinds of use cost more than those tables suggest:
 - **A count after every deletion.** Each one starts again, so it searches for all the deletions that are waiting, and briefly copies all the waiting changes, at 24 bytes each for Ints. With 32 million insertions waiting, that's about 0.8 s. A query merges the changes in its range, so later counts skip those.
 
 ## What's proved
-These are proved of the code that really runs, including its vector and parallel parts, for readings that are `Int`, `F64` or `(F64, Int)`. They hold for any readings, cap and seed, and after any sequence of `insert`, `delete`, `query`, `range`, `stats`, `live_count` and calls by rank, including those whose closure fails. The numbers are those of the rules in NOTES.md, and proved.stet has the claims.
-- **A query gives exactly the live readings in its range** (1), each as often as it occurs. Live means what a plain count of the first readings, the insertions and the deletions gives. Readings that compare equal, as 0.0 and -0.0 do, count as the same.
+These are proved of the code that really runs, including its vector and parallel parts, for readings that are `Int`, `F64` or `(F64, Int)`. They hold for any readings, cap and seed, and after any sequence of calls, including those whose closure fails. Readings that compare equal, as 0.0 and -0.0 do, count as the same. The numbers are those of the rules in NOTES.md. The claims are in proved.stet, with more for rules 4, 5 and 11 in src/array.stet and src/pieces.stet.
+- **A query gives exactly the live readings in its range** (1), each as often as it occurs. Live means what you'd have by making each insertion and deletion at once, in a plain list.
 - **Every boundary has the smaller readings before it, and all the rest after it** (2).
 - **Repeating a query straight away moves nothing** (3): no reading, no boundary and no waiting change.
-- **No call leaves more boundaries than your cap** (4), **and during a call the table never holds more than 128 over it.** The claim about that is on `Pieces`, in src/pieces.stet.
-- **A query partitions only the pieces that contain its bounds** (5), and remembers those bounds unless its range is empty. Only one of its steps partitions, and that step moves no reading outside those pieces. If the array has no gaps and nothing set aside or to merge, neither does the query as a whole. The claims about that step are in src/array.stet and src/pieces.stet.
-- **Changes wait** (6). An insertion or a deletion doesn't touch the array. A query or a call by rank merges the changes in its range, and any other value keeps its copies and its waiting changes.
+- **No call leaves more boundaries than your cap** (4), and during a call there are never more than 128 over it.
+- **A query partitions only the pieces that contain its bounds** (5). This is only partly proved, as the next list says.
+- **Changes wait** (6). An insertion or a deletion doesn't touch the array. A query or a call by rank merges the changes in its range, and leaves the others waiting.
 - **There's no initial sort** (8). `Cracker.new` leaves every reading where it was.
-- **Asking for the stats changes no answer** (9). It leaves the array and its boundaries exactly as they were, and every value keeps its waiting changes.
-- **A call by rank gives what sorting the live readings in its range would** (10). For a percentile, that's the least reading with the share at or below it, in exact arithmetic.
-- **A call by rank partitions only the pieces that contain its bounds or its rank** (11). Only two of its steps partition, each moves no reading outside those pieces, and no boundary is forgotten until both are done. If the array has no gaps and nothing set aside or to merge, the call as a whole moves no other reading. With an empty range it changes nothing.
+- **Asking for the stats or the count never changes which readings a later call finds** (9 and 14). Both leave the array and its boundaries as they were, and every change waiting.
+- **A call by rank finds the readings that sorting its range would** (10). For a percentile, that's the least reading with the share at or below it, with no rounding error.
+- **A call by rank partitions only the pieces that contain its bounds or its rank** (11). This is only partly proved too.
 - **With a cap of 4 or more, repeating a call by rank straight away moves nothing** (12).
-- **The count is exactly the number of readings that a query of everything would give** (13), whether it was kept from before or worked out again.
-- **Asking for the count changes no answer** (14). It leaves the array and its boundaries exactly as they were, and every value keeps its waiting changes.
-- **A call is refused only for a NaN, a bad share or a negative count,** and always for one, and then it changes nothing.
+- **The count is exactly the number of readings that a query of everything would give** (13).
+- **A call is refused if it's given a NaN, a bad share or a negative count, and never otherwise.** A refused call changes nothing.
 
 Where the proofs stop:
-- They're about calls that return. Indexes and sums that the compiler couldn't prove safe are checked at run time, and only tests show that those checks don't fail and that the loops end.
-- That a query's bounds end up as boundaries, which rule 3 relies on, is checked on every call. The query would panic if they didn't.
-- That the splits toward a rank end with boundaries around it, which rules 10 and 12 rely on, is checked on every call in the same way.
-- They're for three closures, which ignore the answer, copy it and fail. Yours can only read it too.
-- They say nothing about time or memory, or about the numbers in `stats()`.
+- Rules 5 and 11 are proved for a call that has no changes to merge, in an array with no gaps and no readings set aside. Such a call moves no reading outside those pieces. Merging changes can leave gaps or set readings aside, so once you insert or delete, count these two rules as only tested.
+- The proofs are about calls that return. Only tests show that no call panics or hangs.
+- That a call has made and kept the boundaries it needs, at its bounds and around its rank, is checked on every call. Rules 1, 3, 10 and 12 rely on that check, and the call would panic if it failed.
+- The proofs say nothing about time or memory, or about the numbers in `stats()`.
+- They're for three closures: one that ignores the answer, one that copies it and one that fails. Like those, yours can't change the answer.
 - Other types of reading run the same code, but are only tested.
-- They assume the claims of Stet's library, and that parallel work gives what a plain loop would.
+- The proofs assume the claims of Stet's library, and that parallel work gives what a plain loop would.
 
 A program that imports the package has nothing to prove. The lemmas are in src/proofs/, and `stet doc FILE --code` prints a file without its proofs. From an empty cache, `stet prove --thorough` takes about twenty minutes on four cores.
 

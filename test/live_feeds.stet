@@ -1,0 +1,84 @@
+// Checks that feeds which are asked about after every change, or every batch, take seconds.
+import cracking { Bound, Cracker }
+import ./support/pace { million }
+
+// This shares no factor with the sizes, so its multiples are every number below one, scrambled.
+const stride = 61_803_399
+
+fn check(is_right: Bool, problem: Str) {
+  if not is_right { panic("{problem}") }
+}
+
+fn shuffled(size: Size) -> List<Int> { List.filled_by(size, at => at * stride % size) }
+
+// Takes the steps, and panics as soon as they've run out of time.
+fn finish_in<E>(limit: Duration, name: Str, steps: Int, step: fn(Int) fails E) {
+  start = Clock.monotonic()
+  for k in 0..steps {
+    step(k)
+    if Clock.monotonic() - start > limit {
+      Log.line("{name} took over {limit} for {k + 1} steps of {steps}")
+      panic("a feed was too slow")
+    }
+  }
+
+  Log.line("{name} took {Clock.monotonic() - start}")
+}
+
+// Checks that a range has each of its values just once.
+fn check_full(edit cracker: Cracker<Int>, low: Int, high: Int) {
+  found = cracker.range(low, high, answer => answer.sorted())
+  check(found == List.filled_by(high - low, at => low + at), "a wrong answer")
+}
+
+// Adds a thousand readings for each of two sensors and asks what's new, and returns how long it
+// took.
+fn hear_from_sensors(edit cracker: Cracker<(Int, Int)>, round: Int, is_open: Bool) -> Duration {
+  start = Clock.monotonic()
+  time = 50 * million + 1000 * round
+  for sensor in 0..2 {
+    new = List.filled_by(1000, at => (sensor, time + at))
+    for reading in new { cracker.insert(reading) }
+    high: Bound<(Int, Int)> = if is_open and sensor == 1 {
+      :unbounded
+    } else {
+      :excluding((sensor + 1, 0))
+    }
+
+    check(cracker.query(:including(new[0]), high, found => found.sorted()) == new, "a wrong answer")
+  }
+
+  Clock.monotonic() - start
+}
+
+// The two runs take turns, so a busy machine slows both alike.
+fn two_sensors() {
+  size = 100 * million
+  readings = List.filled_by(size, at => (at * stride % size % 2, at * stride % size / 2))
+  var closed = Cracker.new(readings), open = Cracker.new(readings)
+  var when_closed = 0s, when_open = 0s
+  for first in 0..16_000 by 500 {
+    for round in first..first + 500 { when_closed += hear_from_sensors(edit closed, round, false) }
+    for round in first..first + 500 { when_open += hear_from_sensors(edit open, round, true) }
+  }
+
+  Log.line("two sensors took {when_closed}, against {when_open} with no upper bound")
+  check(when_closed <= when_open * 3, "an upper bound slowed a feed from two sensors")
+}
+
+fn grow_at_both_ends() {
+  var cracker = Cracker.new(shuffled(10 * million))
+  finish_in(10s, "growing at both ends", 50_000, round => {
+    lows = [-100 * (round + 1), 10 * million + 100 * round]
+    for low in lows {
+      for reading in low..low + 100 { cracker.insert(reading) }
+    }
+
+    for low in lows { check_full(edit cracker, low, low + 100) }
+  })
+}
+
+fn main() {
+  grow_at_both_ends()
+  two_sensors()
+}

@@ -422,6 +422,28 @@ test "a stream of insertions doesn't keep shifting every piece above them" {
   expect cracker.stats().slots <= 11_000 + 11_000 / 8
 }
 
+// Each reading that's set aside makes it slower to set aside the next. So however long a feed has
+// run, there should be about as few as the table's cap, or a small share of the array.
+test "feeds in any number of places don't pile up readings that are set aside" (seed: u32) {
+  var rng = random.new(seed)
+  (places, cap) = (rng.between(1, 5), rng.between(16, 200))
+  readings = List.filled_by(rng.below(20_000), _ => (rng.below(places), rng.below(1000)))
+  batches = List.filled_by(places, _ => rng.between(1, 20) * [1, -1][rng.below(2)])
+  is_top_open = rng.chance(0.25)
+  var cracker = Cracker.new(readings, cap, seed)
+  for round in 0..100 {
+    for place, batch in batches {
+      first = if batch > 0 { 1000 + round * batch } else { (round + 1) * batch }
+      new = List.filled_by(batch.abs(), at => (place, first + at))
+      for reading in new { cracker.insert(reading) }
+      is_open = is_top_open and place == places - 1 and batch > 0
+      high: Bound<(Int, Int)> = if is_open { :unbounded } else { :including(new[new.size - 1]) }
+      expect cracker.query_list(:including(new[0]), high).sorted() == new
+      expect pieces.set_aside(cracker.array.pieces).size <= cap + cracker.stats().slots / 100
+    }
+  }
+}
+
 // Has a boundary at each whole number from 0 to 20, and its two zeros have been set aside.
 fn cracker_with_zeros_set_aside() -> Cracker<F64> {
   var cracker = Cracker<F64>.new([-0.0, 5.5, -1.0, 0.0])

@@ -12,6 +12,9 @@ const cost_of_setting_aside = 512
 
 fn Pieces.free_slots(self) -> Int { @slots.size - @stored }
 
+// What sliding every piece would cost, counted in readings that could be set aside instead.
+fn Pieces.cost_of_sliding(self) -> Int { @boundaries.size + @stored / cost_of_setting_aside }
+
 fn Pieces.has_gap(self, span: Span) -> Bool {
   spec first = @boundaries.rank(span.first)
   spec last = @boundaries.rank(span.last)
@@ -64,7 +67,7 @@ fn Pieces.clear_above(edit self, below: Place, limit: Int) {
     // Once this has cost as much as sliding all the rest would, that's done instead.
     spec before = self
     spec rank = @boundaries.rank(at)
-    if @debt + limit - start > @boundaries.size + @stored / cost_of_setting_aside {
+    if @debt + limit - start > @cost_of_sliding() {
       proof rest_is_laid_out(self, was, first, rank, limit)
       @slide_rest(at, limit)
       proof sliding_clears(self, before, was, first, rank, limit)
@@ -204,19 +207,26 @@ fn Pieces.recall(edit self, range: Range<T>) -> List<T> {
   returning
 }
 
-// Compacting visits every boundary, so it also waits until there are as many slots to gain.
-fn Pieces.compact_if_sparse(edit self) {
+// Closes every gap and puts back every reading that's set aside, once there are too many of either.
+// A slide only puts back the readings above it, so those of a feed lower down would pile up.
+fn Pieces.compact_if_due(edit self) {
   spec was = old self
   proved require @is_valid()
   claim @is_valid() and identical(@cuts(), was.cuts()) and @boundaries.has_places_of(was.boundaries)
   claim @pieces() == was.pieces() or is_packed(@pieces(), 0, @pieces().size)
-  claim every value: T { @held(value) == was.held(value) }
+  claim every value: T {
+    @count(value) == was.count(value) and @aside(value) <= was.aside(value)
+  }
 
-  if @free_slots() <= @stored / readings_per_free_slot + @boundaries.size { return }
-  @repack(@whole(), [], 0)
+  // Compacting visits every boundary, so it also waits until there are as many slots to gain.
+  is_sparse = @free_slots() > @stored / readings_per_free_slot + @boundaries.size
+  if not is_sparse and @set_aside.size <= @cost_of_sliding() { return }
+  returning = @recall(Range { low: none, high: none })
+  @repack(@whole(), returning, 0)
+  @debt = 0
   spec packed = @slots
   proof total_is_within(@pieces(), 0, @pieces().size, @slots.size)
   @slots.truncate(@stored)
-  @slots.shrink_to_fit()
+  if is_sparse { @slots.shrink_to_fit() }  // This copies the whole array.
   proof counting.kept_outside(@slots, packed, 0, 0)
 }

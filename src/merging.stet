@@ -45,7 +45,7 @@ internal fn Pieces.merge(edit self, span: Span, range: Range<T>, edit waiting: P
 
   @merge_span(span, waiting, returning)
   waiting.remove_range(range)
-  @compact_if_sparse()
+  @compact_if_due()
 }
 
 inline fn Pieces.merge_span(edit self, span: Span, waiting: Pending<T>, returning: [T]) {

@@ -46,7 +46,7 @@ pub type Pieces<T: Plain + Ordered> {
   stored: Size,  // How many slots hold a reading. The others are gaps between pieces.
   // Readings that gave up their slots to insertions, each under its own key.
   set_aside: Table<T, ()>,
-  debt: Int = 0,  // The work spent on setting readings aside since they were last all put back.
+  debt: Int = 0,  // The work spent on setting readings aside since pieces were last slid instead.
   boundaries: Table<Cut<T>, Piece>,
   top: Piece,
   max_boundaries: BoundaryCap,

@@ -31,6 +31,72 @@ fn check_full(edit cracker: Cracker<Int>, low: Int, high: Int) {
   check(found == List.filled_by(high - low, at => low + at), "a wrong answer")
 }
 
+fn median(edit cracker: Cracker<Int>) -> Int? { cracker.percentile(:unbounded, :unbounded, 1, 2) }
+
+fn rank_after_each_insertion() {
+  var cracker = Cracker.new(shuffled(million))
+  finish_in(10s, "medians of a rising feed", 200_000, k => {
+    cracker.insert(million + k)
+    check(median(edit cracker) == (million + k) / 2, "a wrong median")
+  })
+
+  cracker = Cracker.new(shuffled(million))
+  finish_in(10s, "the greatest of a rising feed", 200_000, k => {
+    cracker.insert(million + k)
+    found = cracker.greatest(:unbounded, :unbounded, 10, answer => answer.sorted())
+    check(found == List.filled_by(10, at => 999_991 + k + at), "the wrong greatest readings")
+  })
+
+  cracker = Cracker.new(shuffled(million))
+  finish_in(10s, "medians of a falling feed", 200_000, k => {
+    cracker.insert(-1 - k)
+    check(median(edit cracker) == (million + k) / 2 - (k + 1), "a wrong median")
+  })
+}
+
+fn take_from_each_end() {
+  size = 10 * million
+  var cracker = Cracker.new(shuffled(size))
+  finish_in(10s, "taking the least", 100_000, k => {
+    check(cracker.least(:unbounded, :unbounded, 1, found => found == [k]), "the wrong least")
+    cracker.delete(k)
+  })
+
+  cracker = Cracker.new(shuffled(size))
+  finish_in(10s, "taking the greatest", 100_000, k => {
+    top = size - 1 - k
+    check(
+      cracker.greatest(:unbounded, :unbounded, 1, found => found == [top]),
+      "the wrong greatest",
+    )
+    cracker.delete(top)
+  })
+}
+
+fn insert_and_ask(edit cracker: Cracker<Int>, reading: Int) {
+  cracker.insert(reading)
+  check_full(edit cracker, reading, reading + 1)
+}
+
+fn refill() {
+  var cracker = Cracker<Int>.new([])
+  for k in 0..200_000 { insert_and_ask(edit cracker, k) }
+  for k in 0..200_000 { cracker.delete(k) }
+  check(cracker.query(:unbounded, :unbounded, found => found.is_empty()), "a wrong answer")
+  finish_in(5s, "refilling", 200_000, k => insert_and_ask(edit cracker, k))
+}
+
+fn arrive_where_queries_found_nothing() {
+  size = 10 * million
+  var cracker = Cracker.new(shuffled(size))
+  for j in 0..60_000 {
+    low = j * 7_654_321 % (2 * size)
+    cracker.range(low, low + 1000, _ => {})
+  }
+
+  finish_in(2s, "arriving among empty pieces", 50_000, k => insert_and_ask(edit cracker, size + k))
+}
+
 // Adds a thousand readings for each of two sensors and asks what's new, and returns how long it
 // took.
 fn hear_from_sensors(edit cracker: Cracker<(Int, Int)>, round: Int, is_open: Bool) -> Duration {
@@ -79,6 +145,10 @@ fn grow_at_both_ends() {
 }
 
 fn main() {
+  rank_after_each_insertion()
+  take_from_each_end()
+  refill()
+  arrive_where_queries_found_nothing()
   grow_at_both_ends()
   two_sensors()
 }

@@ -56,7 +56,7 @@ NegativeCount is Shown {
 
 pub data Stats {
   boundaries: Size,  // How many are remembered now.
-  forgotten: Int,    // How many have been dropped to stay under the cap.
+  forgotten: Int,    // How many have been dropped, to stay under the cap or as not worth keeping.
   partitioned: Int,  // The total size of all the pieces that have been partitioned.
   random_splits: Int,
   shifts: Int,    // How many times a merge has slid a piece along, to make room or to reclaim it.

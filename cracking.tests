@@ -524,6 +524,53 @@ test "a feed's merges soon have only a few hundred pieces to deal with" (seed: u
   expect stats.boundaries == views.size - 1 and cracker.is_sound()
 }
 
+// Has a boundary at every tenth value.
+fn finely_divided(size: Size) -> Cracker<Int> {
+  var cracker = Cracker.new(shuffled(size))
+  for low in 0..size by 20 { _ = cracker.cost_of(low, low + 10) }
+  cracker
+}
+
+test "a feed forgets idle boundaries, but not those in use or those that it never visits" {
+  var cracker = finely_divided(10_000)
+  for newest in 10_000..12_000 {
+    cracker.insert(newest)
+    expect cracker.query(:including(5000), :unbounded, found => found.size) == newest - 4999
+    expect cracker.cost_of(7000, 7010) == 0
+  }
+
+  expect cracker.stats().forgotten > 450
+  for low in 0..5000 by 10 { expect cracker.cost_of(low, low + 10) == 0 }
+}
+
+test "however long a feed runs, it doesn't join idle pieces into a large one" {
+  var cracker = finely_divided(40_000)
+  for _ in 0..20_000 {
+    cracker.insert(40_000)
+    cracker.query(:unbounded, :unbounded, _ => {})
+  }
+
+  views = pieces.views(cracker.array.pieces)
+  expect views.size < 100
+  expect views.all(piece => piece.readings.size < 6000 or piece.readings.has(40_000))
+}
+
+// A query can't make these again, since they aren't its bounds.
+test "a feed doesn't forget the boundaries that keep its searches for deletions short" {
+  var cracker = finely_divided(10_000)
+  before = cracker.stats()
+  for round in 0..300 {
+    for reading in round % 10..10_000 by 10 {
+      cracker.delete(reading)
+      cracker.insert(reading)
+    }
+
+    expect cracker.query(:unbounded, :unbounded, found => found.size) == 10_000
+  }
+
+  expect cracker.stats().boundaries == before.boundaries
+}
+
 // Has a boundary at each whole number from 0 to 20, and its two zeros have been set aside.
 fn cracker_with_zeros_set_aside() -> Cracker<F64> {
   var cracker = Cracker<F64>.new([-0.0, 5.5, -1.0, 0.0])
@@ -1100,12 +1147,17 @@ fn expect_same_as_plain<T: Plain + Ordered>(run: Run, make: fn(Int) -> T) {
     }
 
     wanted = untouched.boundary_count() + cracker.array.pieces.splits - untouched.splits
-    expect_fair_share_kept(wanted, cracker.array.pieces.boundary_count(), run.cap)
+    kept = cracker.array.pieces.boundary_count()
+    if pieces.was_thinned(untouched, cracker.array.pieces) {
+      expect kept <= min(wanted, run.cap)
+    } else {
+      expect_fair_share_kept(wanted, kept, run.cap)
+    }
   }
 }
 
-// Boundaries are only forgotten if they wouldn't all fit. Then at least an eighth of them go, and
-// about three quarters of the cap's worth stay.
+// Apart from thinning, boundaries are only forgotten if they wouldn't all fit. Then at least an
+// eighth of them go, and about three quarters of the cap's worth stay.
 fn expect_fair_share_kept(wanted: Int, kept: Int, cap: BoundaryCap) {
   if wanted <= cap {
     expect kept == wanted

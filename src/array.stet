@@ -18,7 +18,7 @@ pub type Array<T: Plain + Ordered> {
   // How many readings are live. A deletion may or may not remove one, so after that it's unknown.
   known_count: Size?,
 }
-  claim @pieces.is_valid() and not @pieces.is_over_cap() and @pending.is_valid()
+  claim @pieces.is_valid() and not @pieces.needs_forgetting() and @pending.is_valid()
   claim if @known_count is some(count) { @pending.leaves_live(@pieces, count) }
 
 // How many copies of a value are live, counting the changes that are waiting.
@@ -136,8 +136,9 @@ pub fn Array.gather(edit self, range: Range<T>) -> Span {
   ]
 
   var span = @pieces.crack(range)
-  if @pieces.is_over_cap() { span = @pieces.forget_down_to_cap(range, none) }
+  if @pieces.is_over_cap() { span = @pieces.forget_excess(range, none) }
   @pending.merge_into(edit @pieces, span, range)
+  if @pieces.needs_thinning() { span = @pieces.forget_excess(range, none) }
   proof if @known_count is some(count) {
     backlog.same_are_live(@pending, @pieces, old @pending, old @pieces, count)
   }
@@ -177,7 +178,7 @@ pub fn Array.gather_by_rank(edit self, range: Range<T>, goal: Goal) -> Span {
   claim never uses serial.partition except [pieces.Pieces.split_at_bounds, pieces.Pieces.select]
 
   // Forgetting any earlier could join the rank's piece to neighbors that needn't be partitioned.
-  claim before pieces.Pieces<T>.select(_) { pieces.Pieces<T>.forget_down_to_cap never called }
+  claim before pieces.Pieces<T>.select(_) { pieces.Pieces<T>.forget_excess never called }
 
   claim never uses tables.Table.insert except [
     pieces.Pieces.split,
@@ -201,7 +202,7 @@ pub fn Array.gather_by_rank(edit self, range: Range<T>, goal: Goal) -> Span {
   proof pieces.two_boundaries_suffice(selected, found, range, goal)
   proof pieces.reached_is_met(selected, range, goal)
 
-  span = @pieces.forget_down_to_cap(range, found)
+  span = @pieces.forget_excess(range, found)
   proof pieces.extent_is_gathered(@pieces, span, range)
   proof if @pieces.cap() >= 4 { pieces.two_boundaries_suffice(@pieces, found, range, goal) }
   proof pieces.slice_is_kept(@pieces, selected, range)

@@ -1,4 +1,4 @@
-// Keeping the boundary table within its cap.
+// Forgetting boundaries, and keeping their table within its cap.
 part of pieces
 
 import sorted
@@ -11,23 +11,28 @@ const min_cap_for_ranks = 4
 
 pub fn Pieces.is_over_cap(self) -> Bool { @boundaries.size > @max_boundaries }
 
-// Brings the table back within its cap once a range has been cracked, and returns its span again.
-// Any earlier, this could join a bound's piece to neighbors that the query needn't partition.
+pub fn Pieces.needs_forgetting(self) -> Bool { @is_over_cap() or @needs_thinning() }
+
+// Brings the table back within its cap once a range has been cracked, thins it if that's due, and
+// returns the range's span again. Any earlier, this could join a bound's piece to neighbors that
+// the query needn't partition.
 //
 // The range's bounds stay in case the call is repeated, and so do those around what a call by rank
 // has found, if they fit.
-internal fn Pieces.forget_down_to_cap(edit self, range: Range<T>, found: Range<T>?) -> Span {
+internal fn Pieces.forget_excess(edit self, range: Range<T>, found: Range<T>?) -> Span {
   require not range.is_empty()
   proved require @is_valid()
-  claim @is_valid() and not @is_over_cap() and @is_span_of(result, range)
+  claim @is_valid() and not @needs_forgetting() and @is_span_of(result, range)
   claim every value: T { @count(value) == (old self).count(value) }
   claim if (old self).is_dense() { identical(@slots, old @slots) }
   claim @keeps_slice(old self, range)
   claim if found is some(kept) and @cap() >= 4 { @keeps_slice(old self, kept) }
-  claim if not (old self).is_over_cap() { @is_as(old self) }
+  claim if not (old self).needs_forgetting() { @is_as(old self) }
 
   inner = if @max_boundaries >= min_cap_for_ranks { found else range } else { range }
-  while @is_over_cap() { @forget_least_useful(InUse { outer: range, inner }) }
+  in_use = InUse { outer: range, inner }
+  while @is_over_cap() { @forget(:least_useful(@usefulness_to_beat(in_use)), in_use) }
+  if @needs_thinning() { @thin_out(in_use) }
 
   spec forgotten = self
   span = @use_bounds(range)
@@ -38,14 +43,20 @@ internal fn Pieces.forget_down_to_cap(edit self, range: Range<T>, found: Range<T
 // The ranges whose bounds mustn't be forgotten.
 type InUse<T: Plain + Ordered> { outer: Range<T>, inner: Range<T> }
 
-// Forgets at least one boundary, by joining the pieces on either side of it.
-fn Pieces.forget_least_useful(edit self, in_use: InUse<T>) {
+fn InUse.has(self, cut: Cut<T>?) -> Bool { @outer.has_bound(cut) or @inner.has_bound(cut) }
+
+// Which boundaries to forget.
+type Choice = least_useful(Threshold) | idle(Leniency)
+
+// Forgets each boundary that's chosen, by joining the pieces on either side of it.
+fn Pieces.forget(edit self, choice: Choice, in_use: InUse<T>) {
   proved require @is_valid()
   claim @is_valid() and every value: T { @count(value) == (old self).count(value) }
   claim if (old self).is_dense() { identical(@slots, old @slots) }
   claim @keeps_slice(old self, in_use.outer) and @keeps_slice(old self, in_use.inner)
+  claim @boundaries.size <= old @boundaries.size
 
-  var threshold = @usefulness_to_beat(in_use)
+  var remaining_choice = choice
 
   // Each is scored again in its turn, as it's worth more once its neighbor has gone. Otherwise a
   // run of small pieces could become one huge one.
@@ -64,7 +75,7 @@ fn Pieces.forget_least_useful(edit self, in_use: InUse<T>) {
 
     spec (was, was_kept) = (self, is_kept)
     spec remaining = kept + @boundaries.entries()[number..]
-    is_useful = threshold.spares(@usefulness(at, in_use))
+    is_useful = @spares(at, edit remaining_choice, in_use)
     below = @piece(at)
     at = @boundaries.next(at)
     above = @piece(at)
@@ -135,13 +146,23 @@ fn Pieces.forget_least_useful(edit self, in_use: InUse<T>) {
   @boundaries.keep_only(is_kept)
 }
 
+fn Pieces.spares(self, at: Place, edit choice: Choice, in_use: InUse<T>) -> Bool {
+  claim if @boundaries.has_place(at) and @cuts().get(@boundaries.rank(at)) is some(cut) {
+    result or not in_use.has(cut)
+  }
+
+  if in_use.has(@boundary(at)) { return true }
+  match edit choice {
+    :least_useful(threshold) => threshold.spares(@usefulness(at, in_use))
+    :idle(leniency) => not @is_idle(at, leniency)
+  }
+}
+
 // The boundaries that may be forgotten: those that score less than this, and only so many of those
 // that score the same. Among empty pieces, every one of them does.
 type Threshold { score: F64, ties: Size }
 
 fn Threshold.spares(edit self, score: F64) -> Bool {
-  // In a small table, a boundary that's in use can be the threshold.
-  if score == F64.infinity() { return true }
   if score != @score { return score > @score }
   if @ties == 0 { return true }
   @ties -= 1
@@ -165,12 +186,7 @@ fn Pieces.usefulness_to_beat(self, in_use: InUse<T>) -> Threshold {
 // Estimates the work that a boundary saves: what it would take to make it again, divided by how
 // long it has gone unused.
 fn Pieces.usefulness(self, at: Place, in_use: InUse<T>) -> F64 {
-  claim if @boundaries.has_place(at) and @cuts().get(@boundaries.rank(at)) is some(cut) {
-    result == F64.infinity() or not (in_use.outer.has_bound(cut) or in_use.inner.has_bound(cut))
-  }
-
-  cut = @boundary(at)
-  if in_use.outer.has_bound(cut) or in_use.inner.has_bound(cut) { return F64.infinity() }
+  if in_use.has(@boundary(at)) { return F64.infinity() }
   (below, above) = (@piece(at), @piece(@boundaries.next(at)))
-  F64(below.size() + above.size()) / F64(@splits - below.last_used + 1)
+  F64(below.size() + above.size()) / F64(Int(@now() -% below.last_used) + 1)
 }

@@ -107,7 +107,9 @@ inline fn Pieces.set_aside_below(edit self, at: Place, limit: Int) {
   @stored -= end - piece.start
   @debt += end - piece.start + 1
   @shifts += 1
-  @set_piece(at, Piece { ..piece, start: limit, end: max(piece.end, limit) })
+  @visits_until_thinning -= 1
+  idle_visits = piece.idle_visits.saturating_add(1)
+  @set_piece(at, Piece { ..piece, start: limit, end: max(piece.end, limit), idle_visits })
   proof {
     total_changes(@pieces(), was.pieces(), rank, rank + 1)
     total_grows(@pieces(), rank, rank)

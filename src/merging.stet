@@ -46,6 +46,16 @@ internal fn Pieces.merge(edit self, span: Span, range: Range<T>, edit waiting: P
   @merge_span(span, waiting, returning)
   waiting.remove_range(range)
   @compact_if_due()
+  @mark_ends_used(span)
+}
+
+// A merge counts a visit to each piece, but the call's own bounds aren't idle.
+inline fn Pieces.mark_ends_used(edit self, span: Span) {
+  proved require @is_valid() and @boundaries.has_span(span)
+  claim @is_as(old self) and @refines(old self) and @boundaries.has_places_of(old @boundaries)
+
+  if span.first != @boundaries.start() { @mark_used(@boundaries.previous(span.first)) }
+  @mark_used(span.last)
 }
 
 inline fn Pieces.merge_span(edit self, span: Span, waiting: Pending<T>, returning: [T]) {
@@ -395,6 +405,7 @@ fn Pieces.carry_out(edit self, parts: [Span], plans: [Plan<T>], start: Int) {
 
   proof plans_are_ready(plans, ranks, bounds, @pieces(), @slots.size)
   @stored += gained
+  @visits_until_thinning -= plans.sum(plan => plan.moves.size)
   @shifts += moving.carry_out(edit @slots, plans, bounds)
   @place(parts, plans, bounds)
   prove every k in 0..plans.size {
@@ -454,6 +465,12 @@ inline fn Pieces.place(edit self, parts: [Span], plans: [Plan<T>], bounds: [Int]
   }
 }
 
+// A piece that has lost a reading isn't idle, since its boundaries kept the search for that short.
 fn Piece.placed(self, part_start: Int, move: Move) -> Piece {
-  Piece { ..self, start: part_start + move.offset, end: part_start + move.offset + move.size }
+  Piece {
+    ..self,
+    start: part_start + move.offset,
+    end: part_start + move.offset + move.size,
+    idle_visits: if move.kept < @end - @start { 0 } else { @idle_visits.saturating_add(1) },
+  }
 }

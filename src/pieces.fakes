@@ -20,6 +20,11 @@ pub fn set_aside<T: Plain + Ordered>(array: Pieces<T>) -> List<T> {
   array.set_aside.entry_list().map(entry => entry.key)
 }
 
+// Whether a call has looked the table over for idle boundaries. Only that sets the countdown back.
+pub fn was_thinned<T: Plain + Ordered>(before: Pieces<T>, after: Pieces<T>) -> Bool {
+  after.visits_until_thinning > before.visits_until_thinning
+}
+
 // Readings of 0 or more, on which this many random splits toward a lesser bound each take off only
 // the readings that were sampled. Each sample is foreseen, and then made the greatest that are
 // left.

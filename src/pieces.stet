@@ -5,6 +5,7 @@ part forgetting
 part gaps
 part merging
 part selecting
+part thinning
 part proofs/census
 part proofs/extents
 part proofs/merging
@@ -34,8 +35,9 @@ const most_to_prefetch = 128
 pub type BoundaryCap = Int where it >= 2
 
 // A piece's readings are in `slots[start..end]`. `last_used` is when the boundary above it was made
-// or was last a query's bound. Time is counted in splits, since those are what fill the table.
-type Piece { start: Int, end: Int, last_used: Int = 0 }
+// or was last a query's bound, and `idle_visits` is how many merges have passed over the piece
+// since then, or since one deleted from it. The two share a word, to keep the table small.
+type Piece { start: Int, end: Int, last_used: u32 = 0, idle_visits: u32 = 0 }
 
 fn Piece.size(self) -> Int { @end - @start }
 
@@ -55,6 +57,7 @@ pub type Pieces<T: Plain + Ordered> {
   pub readonly partitioned: Int = 0,  // The total size of the pieces that have been split.
   pub readonly random_splits: Int = 0,
   pub readonly shifts: Int = 0,  // How many times a merge has slid a piece.
+  visits_until_thinning: Int = visits_allowed(0),
 }
   // Rule 4, during a call. Array's claim holds the table to the cap itself between calls.
   claim @boundaries.size <= @max_boundaries + 128
@@ -87,6 +90,10 @@ pub fn Pieces.boundary_count(self) -> Size {
 
   @boundaries.size
 }
+
+// Time is counted in splits, since those are what fill the table. It goes around every four
+// billion, so a boundary that's been unused for that long may be kept a little longer.
+fn Pieces.now(self) -> u32 { u32.wrap(@splits) }
 
 pub fn Pieces.slot_count(self) -> Size { @slots.size + @set_aside.size }
 
@@ -218,8 +225,15 @@ fn Pieces.find_boundary(edit self, bound: Located<T>) -> Place? {
   at = @place_of(bound)
   proof same_is_valid(self, self)
   if @boundary(at) != bound.cut { return none }
-  @set_piece(at, Piece { ..@piece(at), last_used: @splits })
+  @mark_used(at)
   at
+}
+
+inline fn Pieces.mark_used(edit self, at: Place) {
+  proved require @is_valid()
+  claim @is_as(old self) and @refines(old self) and @boundaries.has_places_of(old @boundaries)
+
+  @set_piece(at, Piece { ..@piece(at), last_used: @now(), idle_visits: 0 })
 }
 
 // Splits the cut's piece at random for as long as it's large and has the cut near its edge, up to
@@ -270,7 +284,7 @@ fn Pieces.split(edit self, at: Place, cut: Cut<T>) {
   middle = start + partition(edit @slots[start..end], cut)
   @set_piece(at, Piece { ..piece, start: middle })
   @splits += 1
-  @boundaries.insert(at, cut, Piece { start, end: middle, last_used: @splits })
+  @boundaries.insert(at, cut, Piece { start, end: middle, last_used: @now() })
   @partitioned += end - start
   proof {
     prove has_extra_cut(@cuts(), was.cuts(), rank) and identical(@cuts()[rank], cut)

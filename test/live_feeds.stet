@@ -1,5 +1,6 @@
 // Checks that feeds which are asked about after every change, or every batch, take seconds.
 import cracking { Bound, Cracker }
+import random
 import ./support/pace { million }
 
 // This shares no factor with the sizes, so its multiples are every number below one, scrambled.
@@ -29,6 +30,34 @@ fn finish_in<E>(limit: Duration, name: Str, steps: Int, step: fn(Int) fails E) {
 fn check_full(edit cracker: Cracker<Int>, low: Int, high: Int) {
   found = cracker.range(low, high, answer => answer.sorted())
   check(found == List.filled_by(high - low, at => low + at), "a wrong answer")
+}
+
+fn percentile_after_corrections() {
+  size = 100 * million
+  var cracker = Cracker.new(shuffled(size))
+  finish_in(10s, "percentiles after corrections", 500, round => {
+    for k in 1000 * round..1000 * (round + 1) {
+      cracker.delete(k * stride % size)
+      cracker.insert(k * stride % size)
+    }
+
+    check(cracker.percentile(:unbounded, :unbounded, 99, 100) == 98_999_999, "a wrong percentile")
+  })
+}
+
+// A second stream repeats the first, and so gives the oldest readings.
+fn percentile_of_rolling_window() {
+  var newest = random.new(1), oldest = random.new(1)
+  var cracker = Cracker.new(List.filled_by(20 * million, _ => newest.float()))
+  finish_in(10s, "percentiles of a rolling window", 500, _ => {
+    for _ in 0..1000 {
+      cracker.delete(oldest.float())
+      cracker.insert(newest.float())
+    }
+
+    found = cracker.percentile(:unbounded, :unbounded, 99, 100)
+    check(found is some(value) and 0.989 < value < 0.991, "a wrong percentile")
+  })
 }
 
 fn median(edit cracker: Cracker<Int>) -> Int? { cracker.percentile(:unbounded, :unbounded, 1, 2) }
@@ -145,6 +174,8 @@ fn grow_at_both_ends() {
 }
 
 fn main() {
+  percentile_after_corrections()
+  percentile_of_rolling_window()
   rank_after_each_insertion()
   take_from_each_end()
   refill()

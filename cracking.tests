@@ -791,6 +791,52 @@ test "the boundaries around a rank are kept even if the table has only one other
   expect cracker == before
 }
 
+// Which readings a feed deletes. They're all even, so an odd value is absent.
+type Deleting = scattered | oldest | one_spot | absent
+
+// A deletion searches the piece that it belongs in, unless that has room for just the one value.
+test "whatever a feed deletes, calls by rank soon leave it short searches" (seed: u32) {
+  set_time_limit(120s)
+  var rng = random.new(seed)
+  (size, values) = (100_000, [3, 100, 100_000][rng.below(3)])
+  var cracker = Cracker.new(List.filled_by(size, _ => 2 * rng.below(values)), seed: seed)
+  (deleting, spot) = (Deleting.all[rng.below(Deleting.all.size)], rng.below(values))
+  (batch, call) = (rng.between(10, 50), any_rank_call(edit rng, 100))
+  var deleted = List<Int>()
+  for round in 0..30 {
+    _ = call.make(edit cracker, :unbounded, :unbounded)
+    deleted = List.filled_by(batch, at => match deleting {
+      :scattered => 2 * rng.below(values)
+      :oldest => 2 * ((round * batch + at) * values / size)
+      :one_spot => 2 * spot
+      :absent => 2 * rng.below(values) + 1
+    })
+
+    for reading in deleted { cracker.delete(reading) }
+  }
+
+  searched = pieces.views(cracker.array.pieces).filter(piece => {
+    not piece.range.has_one_value() and deleted.any(value => is_in_piece(value, piece.range))
+  })
+
+  expect searched.sum(piece => piece.readings.size) <= searched.size * size / 16
+  expect cracker.is_sound()
+}
+
+fn is_in_piece<T: Plain + Ordered>(value: T, range: Range<T>) -> Bool {
+  range.ends_above(value) and not range.starts_above(value)
+}
+
+test "a median after deletions keeps to a cap of 4, and a repeat moves nothing" {
+  set_time_limit(60s)
+  var cracker = Cracker.new(List.filled_by(1_000_000, k => k * stride % 1_000_000), 4)
+  for j in 0..1000 { cracker.delete(1000 * j) }
+  expect cracker.share_of_all(1, 2) == 499_999 and cracker.stats().boundaries <= 4
+  before = copy cracker
+  expect cracker.share_of_all(1, 2) == 499_999 and cracker == before
+  expect cracker.live_count() == 999_000
+}
+
 test "the count starts at 0 if there are no readings" {
   var cracker = Cracker<Int>.new([])
   expect cracker.live_count() == 0

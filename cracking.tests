@@ -1070,6 +1070,7 @@ fn expect_rank_call<T: Plain + Ordered>(
 ) {
   before = copy cracker
   arrivals = plain.to_insert.size + pieces.set_aside(before.array.pieces).size
+  deleted = plain.to_delete.filter(value => is_within(low, value, high))
   rising = plain.query(low, high).sorted()
   call = any_rank_call(edit rng, rising.size)
   (answer, expected) = (call.make(edit cracker, low, high), call.answer(rising))
@@ -1081,7 +1082,9 @@ fn expect_rank_call<T: Plain + Ordered>(
   expect_only_bounds_pieces_split(
     before,
     cracker,
-    cuts_of(range_between(low, high)) + fences,
+    cuts_of(range_between(low, high))
+      + fences
+      + deleted.flat_map(value => cuts_of(cuts.only(value))),
     arrivals,
   )
 

@@ -137,7 +137,7 @@ pub fn Array.gather(edit self, range: Range<T>) -> Span {
 
   var span = @pieces.crack(range)
   if @pieces.is_over_cap() { span = @pieces.forget_excess(range, none) }
-  @pending.merge_into(edit @pieces, span, range)
+  _ = @pending.merge_into(edit @pieces, span, range)
   if @pieces.needs_thinning() { span = @pieces.forget_excess(range, none) }
   proof if @known_count is some(count) {
     backlog.same_are_live(@pending, @pieces, old @pending, old @pieces, count)
@@ -170,12 +170,18 @@ pub fn Array.gather_by_rank(edit self, range: Range<T>, goal: Goal) -> Span {
     @pieces.has_split_only_for(old @pieces, range, goal)
   }
 
-  // Those steps are proved to move only the readings in the pieces with the bounds or the rank.
+  // Those steps are proved to move only the readings in the pieces with the bounds, the rank or
+  // the deleted values that the merge gave.
   claim never uses parallel_partition.partition except [
     pieces.Pieces.split_at_bounds,
+    pieces.Pieces.halve_around,
     pieces.Pieces.select,
   ]
-  claim never uses serial.partition except [pieces.Pieces.split_at_bounds, pieces.Pieces.select]
+  claim never uses serial.partition except [
+    pieces.Pieces.split_at_bounds,
+    pieces.Pieces.halve_around,
+    pieces.Pieces.select,
+  ]
 
   // Forgetting any earlier could join the rank's piece to neighbors that needn't be partitioned.
   claim before pieces.Pieces<T>.select(_) { pieces.Pieces<T>.forget_excess never called }
@@ -188,7 +194,11 @@ pub fn Array.gather_by_rank(edit self, range: Range<T>, goal: Goal) -> Span {
 
   var span = @pieces.crack(range)
   spec cracked = @pieces
-  @pending.merge_into(edit @pieces, span, range)
+  deleted = @pending.merge_into(edit @pieces, span, range)
+  if not deleted.is_empty() {
+    span = @pieces.halve_around(deleted, proof_only(span), range)
+  }
+
   proof if (old self).has_nothing_to_merge(range) {
     pieces.dense_is_gathered(cracked, span, range)
     pieces.same_is_dense(@pieces, cracked)

@@ -78,7 +78,13 @@ internal fn Backlog.count_live(edit self, array: Pieces<T>) -> Size {
 }
 
 // Applies the changes that are waiting in a range, and makes the range's span into one slice.
-internal fn Backlog.merge_into(edit self, edit array: Pieces<T>, span: Span, range: Range<T>) {
+// Returns a deleted value from each piece that was slow to search.
+internal fn Backlog.merge_into(
+  edit self,
+  edit array: Pieces<T>,
+  span: Span,
+  range: Range<T>,
+) -> List<T> {
   spec was = old self
   spec old_array = old array
   proved require @is_valid() and array.is_valid() and array.is_span_of(span, range)
@@ -95,7 +101,7 @@ internal fn Backlog.merge_into(edit self, edit array: Pieces<T>, span: Span, ran
   }
 
   claim if old_array.is_gathered(range) and was.has_none_in(range) {
-    array.is_as(old_array) and identical(self, was)
+    array.is_as(old_array) and identical(self, was) and result.size == 0
   }
 
   claim if old_array.is_dense() and was.has_none_in(range) { array.has_slots_of(old_array) }

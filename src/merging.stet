@@ -2,7 +2,7 @@
 part of pieces
 
 import parallel
-import ./moving { Move, Plan }
+import ./moving { Move, Plan, Search }
 import ./pending { Pending }
 import ./removal { Deletions }
 import ./search
@@ -12,7 +12,13 @@ import ./tallies { Change, Net, net_in }
 const max_parts = 64
 
 // Applies the changes that are waiting in a range, and makes the range's span into one slice.
-internal fn Pieces.merge(edit self, span: Span, range: Range<T>, edit waiting: Pending<T>) {
+// Returns a deleted value from each piece that was slow to search.
+internal fn Pieces.merge(
+  edit self,
+  span: Span,
+  range: Range<T>,
+  edit waiting: Pending<T>,
+) -> List<T> {
   spec was = old self
   proved require @is_valid() and @is_span_of(span, range) and waiting.is_valid()
   claim @is_valid() and @is_span_of(span, range) and @is_gathered(range)
@@ -32,7 +38,7 @@ internal fn Pieces.merge(edit self, span: Span, range: Range<T>, edit waiting: P
   }
 
   claim if was.is_gathered(range) and (old waiting).has_none_in(range) {
-    @is_as(was) and identical(waiting, old waiting)
+    @is_as(was) and identical(waiting, old waiting) and result.size == 0
   }
 
   claim if was.is_dense() and (old waiting).has_none_in(range) { identical(@slots, was.slots) }
@@ -41,12 +47,13 @@ internal fn Pieces.merge(edit self, span: Span, range: Range<T>, edit waiting: P
   proof total_is_within(@pieces(), 0, @pieces().size, @slots.size)
   waiting.count_log()
   returning = @recall(range)
-  if returning.is_empty() and not waiting.has_counted(range) and not @has_gap(span) { return }
+  if returning.is_empty() and not waiting.has_counted(range) and not @has_gap(span) { return [] }
 
-  @merge_span(span, waiting, returning)
+  slow = @merge_span(span, waiting, returning)
   waiting.remove_range(range)
   @compact_if_due()
   @mark_ends_used(span)
+  slow
 }
 
 // A merge counts a visit to each piece, but the call's own bounds aren't idle.
@@ -58,7 +65,7 @@ inline fn Pieces.mark_ends_used(edit self, span: Span) {
   @mark_used(span.last)
 }
 
-inline fn Pieces.merge_span(edit self, span: Span, waiting: Pending<T>, returning: [T]) {
+inline fn Pieces.merge_span(edit self, span: Span, waiting: Pending<T>, returning: [T]) -> List<T> {
   spec was = old self
   spec first = was.boundaries.rank(span.first)
   spec end = was.boundaries.rank(span.last) + 1
@@ -107,6 +114,7 @@ inline fn Pieces.merge_span(edit self, span: Span, waiting: Pending<T>, returnin
   }
 
   proof merge_keeps_layout(self, cleared, was, first, end, limit)
+  slow_to_search(plans)
 }
 
 // Makes the deletions, and works out what else has to move.
@@ -291,6 +299,10 @@ fn Pieces.plan_part(
       plan.add_piece(start, end, end - start, (edit _) => {})
     } else {
       deletions.set_to(own_changes)
+      if end - start > quick_search_size and deletions.any_value() is some(value) {
+        plan.searches.push(Search { value, size: end - start })
+      }
+
       kept = deletions.remove_from(edit slots[start - origin..end - origin])
       proof counting.copied(slots[start - origin..end - origin], 0, slots, start - origin, kept)
       plan.add_piece(

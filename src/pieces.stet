@@ -3,6 +3,7 @@
 part census
 part forgetting
 part gaps
+part halving
 part merging
 part selecting
 part thinning

@@ -20,6 +20,8 @@ pub type Deletions<T: Plain + Ordered> { values: List<T>, copies: List<Int>, tot
 
 pub fn Deletions.new() -> Deletions<T> { Deletions { values: [], copies: [], total: 0 } }
 
+pub fn Deletions.any_value(self) -> T? { @values.first() }
+
 // Starts again, with the deletions among these changes.
 internal inline fn Deletions.set_to(edit self, changes: [Entry<T, Change>]) {
   proved require tables.are_in_order(changes)

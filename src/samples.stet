@@ -40,6 +40,14 @@ pub fn Sample.random_split(self, cut: Cut<T>) -> Cut<T>? {
   none
 }
 
+// The cut just before a reading that's near the middle of their order.
+pub fn split_in_half<T: Plain + Ordered>(readings: [T], edit rng: Rng) -> Cut<T> {
+  require not readings.is_empty()
+  claim readings.has(result.value)
+
+  cuts.before(draw(readings, edit rng).median)
+}
+
 // Where to split a piece on the way to one of its ranks. That's near the middle, but well clear of
 // the rank. Otherwise a few insertions could move the rank across, into a large piece.
 pub fn split_toward<T: Plain + Ordered>(readings: [T], rank: Int, edit rng: Rng) -> Cut<T> {

@@ -1,7 +1,7 @@
 # Notes
 
 ## Open questions
-- The ticket sets no time for the first `live_count()` after a deletion. A deletion may be of an absent value, and rules 5 and 6 don't let the count partition or merge, so it has to search every piece that has a deletion waiting. In a new array of a hundred million that's about 60 ms for one deletion and a second for 40,000, so a count after each of many deletions is slow. Is that acceptable? For now it's taken to be.
+- Is a call by rank that's somewhere new between each two creeping steps one place or two, for rule 7? It leaves more boundaries than a query does. With just one such call and a cap of 16, the creeping queries made up to 66 passes, and with 24 they made about 33. For now it's taken to be two.
 
 ## Rules that must always hold
 1. A query gives me exactly the live readings in my range, each as often as it occurs, counting every insertion and deletion that I've made, however many of them are waiting.
@@ -10,7 +10,7 @@
 4. No call leaves more boundaries in the table than the cap that I set. During a call, the table never holds more than the cap plus 128, whatever the readings and the seed.
 5. A query partitions only the pieces that contain its two bounds.
 6. My insertions and deletions wait until a query's range includes them, however many there are.
-7. With a cap of 16 or more, and at least 8 for each place that's creeping at once, queries that creep steadily along don't each scan the rest of the array. A thousand that cross a million readings or more partition it under 50 times over in all. A wide range's two ends are two places.
+7. With a cap of 16 or more, queries that creep steadily along don't each scan the rest of the array. The cap must have 8 for the creeping place, and 8 for every other place that I ask about between two of its steps. A thousand that cross a million readings or more then partition it under 50 times over, counting just their own work. A wide range's two ends are two places, and so is a call by rank that's somewhere new each time.
 8. Handing over my list doesn't sort it, or move any reading.
 9. Asking for the stats never changes which readings a query finds. It moves no reading, and merges no change into the array.
 10. A call by rank (`at_rank`, `percentile`, `least` or `greatest`) gives what I'd get by sorting the live readings in my range, whatever ties and waiting changes there are.

@@ -46,7 +46,7 @@ A reading is any plain value with an order: an integer, a float, or a tuple such
 demo/main.stet is a program to start from: `stet build demo/main.stet -o tmp/demo && tmp/demo`.
 
 ## How it works
-- **Random splits.** A large piece is sampled before it's partitioned. If the bound is near its edge, as a creeping query's is, the piece is first split at the sample's median, up to 62 times for each bound. Those splits take room in the table, so they only protect you with a cap of 16 or more, and at least 8 for each place that's creeping at once.
+- **Random splits.** A large piece is sampled before it's partitioned. If the bound is near its edge, as a creeping query's is, the piece is first split at the sample's median, up to 62 times for each bound. Those splits take room in the table, so they only protect you with a cap of 16 or more. It must have 8 for the creeping place, and 8 for every other place that you ask about between two of its steps. A thousand creeping queries then partition the array under 50 times over, counting just their own work. A wide range's two ends are two places, and so is a call by rank that's somewhere new each time.
 - **Changes** are logged, and then counted in sorted batches, where they wait until a query's range includes them. New ones are counted apart from older ones and handed down in bulk, so a feed keeps its pace with tens of millions waiting. Deletions leave gaps between pieces. Insertions take the slots just above their range, and any readings there are set aside until they're asked for. The array is compacted when about a fifth of it is gaps.
 - **Ranks.** Once its range is merged, a rank names one slot of the array. The piece with that slot is split at random, near its middle but clear of the rank, until it's small. Then the reading and its equals get a boundary on each side. The least or greatest few only need their edge to be a boundary. All of those splits are remembered, and counted in `stats()`.
 - **The count** is kept from one call to the next, and each insertion adds one to it. A deletion may be of an absent value, so the next `live_count()` works it out again, by looking for each waiting deletion's reading.
@@ -134,7 +134,7 @@ Where the proofs stop:
 A program that imports the package has nothing to prove. The lemmas are in src/proofs/, and `stet doc FILE --code` prints a file without its proofs. From an empty cache, `stet prove --thorough` takes about twenty minutes on four cores.
 
 ## What's only tested
-- **Creeping queries stay cheap** (7). That's tested at a cap of 16, in four directions, with generated seeds on 20,000 readings and in test/creeping.stet on up to ten million, and upward on a hundred million. Wide windows are tested on a million, one at a cap of 16 and two at 32. It depends on random samples, so it's no promise about every seed.
+- **Creeping queries stay cheap** (7). That's tested at a cap of 16, in four directions, with generated seeds on 20,000 readings and in test/creeping.stet on up to ten million, and upward on a hundred million. Wide windows are tested on a million, one at a cap of 16 and two at 32. So is creeping with up to nine other queries or calls by rank between steps, fixed or scattered, at the least cap that the rule allows. It depends on random samples, so it's no promise about every seed.
 - **Calls by rank are cheap.** test/ranks.stet allows a first median 6 passes over the array and a thousand percentiles 50, on a million readings in three orders with from one to a million different values. It checks first medians of a hundred million too, and creeping medians at a cap of 16. After a thousand insertions, it allows the same percentile to partition a twentieth of a million readings, and to take three times as long as a query. These depend on random samples too.
 - **A query over the cap forgets about a quarter of the boundaries.** That's tested with generated caps up to 1,024, and in test/forgetting.stet up to 500,000.
 - **A feed keeps its pace.** test/backlogs.stet and test/feeds.stet time several kinds with up to 32 million changes waiting, and allow four times as long as with none.

@@ -22,8 +22,8 @@ pub type Cracker<T: Plain + Ordered> { internal readonly array: Array<T> }
 // The most boundaries that a Cracker may remember between queries, which has to be at least 2.
 // During a query it may hold up to 128 more. With less than 4, a repeated call by rank may move
 // readings.
-// The random splits that keep creeping queries cheap need room for 16, and for at least 8 in each
-// place that's creeping at once.
+// The random splits that keep creeping queries cheap need room for 16. That has to include 8 for
+// the creeping place, and 8 for every other place that's asked about between two of its steps.
 pub type BoundaryCap = pieces.BoundaryCap
 
 // One end of a query's range.

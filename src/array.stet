@@ -137,8 +137,14 @@ pub fn Array.gather(edit self, range: Range<T>) -> Span {
 
   var span = @pieces.crack(range)
   if @pieces.is_over_cap() { span = @pieces.forget_excess(range, none) }
+  proof if @pieces.is_dense() { pieces.dense_is_gathered(@pieces, span, range) }
   _ = @pending.merge_into(edit @pieces, span, range)
-  if @pieces.needs_thinning() { span = @pieces.forget_excess(range, none) }
+  if @pieces.needs_thinning() {
+    proof pieces.extent_is_gathered(@pieces, span, range)
+    span = @pieces.forget_excess(range, none)
+    proof pieces.extent_is_gathered(@pieces, span, range)
+  }
+
   proof if @known_count is some(count) {
     backlog.same_are_live(@pending, @pieces, old @pending, old @pieces, count)
   }
@@ -199,6 +205,10 @@ pub fn Array.gather_by_rank(edit self, range: Range<T>, goal: Goal) -> Span {
     span = @pieces.halve_around(deleted, proof_only(span), range)
   }
 
+  prove if (old self).is_settled(range) { @is_as(old self) and not @pieces.needs_forgetting() } by {
+    pieces.same_is_gathered(cracked, old @pieces, range)
+  }
+
   proof if (old self).has_nothing_to_merge(range) {
     pieces.dense_is_gathered(cracked, span, range)
     pieces.same_is_dense(@pieces, cracked)
@@ -209,6 +219,10 @@ pub fn Array.gather_by_rank(edit self, range: Range<T>, goal: Goal) -> Span {
   proof if @pieces.is_as(old @pieces) { pieces.same_has_reached(@pieces, old @pieces, range, goal) }
   found = @pieces.select(span, proof_only(range), goal)
   spec selected = @pieces
+  prove if (old self).is_settled_at(range, goal) {
+    @is_as(old self) and not @pieces.needs_forgetting()
+  }
+
   proof pieces.two_boundaries_suffice(selected, found, range, goal)
   proof pieces.reached_is_met(selected, range, goal)
 

@@ -104,6 +104,10 @@ internal fn Backlog.merge_into(
     array.is_as(old_array) and identical(self, was) and result.size == 0
   }
 
+  claim if old_array.is_gathered(range) and was.has_none_in(range) {
+    array.needs_thinning() == old_array.needs_thinning()
+  }
+
   claim if old_array.is_dense() and was.has_none_in(range) { array.has_slots_of(old_array) }
 
   // A query that's repeated finds no log, so it hands nothing down.

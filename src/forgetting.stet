@@ -24,7 +24,7 @@ internal fn Pieces.forget_excess(edit self, range: Range<T>, found: Range<T>?) -
   proved require @is_valid()
   claim @is_valid() and not @needs_forgetting() and @is_span_of(result, range)
   claim every value: T { @count(value) == (old self).count(value) }
-  claim if (old self).is_dense() { identical(@slots, old @slots) }
+  claim if (old self).is_dense() { identical(@slots, old @slots) and @is_dense() }
   claim @keeps_slice(old self, range)
   claim if found is some(kept) and @cap() >= 4 { @keeps_slice(old self, kept) }
   claim if not (old self).needs_forgetting() { @is_as(old self) }

@@ -35,11 +35,13 @@ internal fn Pieces.halve_around(
   proved require @is_span_of(span, range) and @is_gathered(range)
   claim @refines(was) and @room() >= fences
   claim @is_span_of(result, range) and @is_gathered(range)
+  claim @has_split_only_around(was, values)
 
   proof extent_is_gathered(self, span, range)
   largest = max(quick_search_size, cap_per_halved_piece * (@stored / @max_boundaries))
   for value in values {
     invariant @refines(was) and @keeps_extents(was) and @room() >= fences
+    invariant @has_split_only_around(was, values)
 
     // The rank needs its share of the 128 that the table may be over its cap.
     if @boundaries.size - @max_boundaries >= 128 - fences - max_random_splits_per_bound { break }
@@ -57,6 +59,9 @@ fn Pieces.halve_if_over(edit self, largest: Int, value: T) {
   spec was = old self
   proved require @is_valid() and @room() > 0
   claim @refines(was) and @keeps_extents(was) and @room() >= was.room() - 1
+  claim @slots.size == was.slots.size and every slot in 0..@slots.size {
+    identical(@slots[slot], was.slots[slot]) or was.is_in_piece_for(value, slot)
+  }
 
   at = @seek(cuts.after(value))
   Piece { start, end, .. } = @piece(at)
@@ -67,6 +72,7 @@ fn Pieces.halve_if_over(edit self, largest: Int, value: T) {
 
   // A very common value is drawn again once it has a boundary before it.
   if own.has_bound(cut) { cut.is_after = true }
+  proof cut_shares_piece(self, value, cut)
   @split(@seek(cut), cut)
   @random_splits += 1
 }

@@ -41,6 +41,10 @@ internal fn Pieces.merge(
     @is_as(was) and identical(waiting, old waiting) and result.size == 0
   }
 
+  claim if was.is_gathered(range) and (old waiting).has_none_in(range) {
+    @needs_thinning() == was.needs_thinning()
+  }
+
   claim if was.is_dense() and (old waiting).has_none_in(range) { identical(@slots, was.slots) }
 
   proof span_is_range(self, span, range)

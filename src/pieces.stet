@@ -9,6 +9,7 @@ part selecting
 part thinning
 part proofs/census
 part proofs/extents
+part proofs/halving
 part proofs/merging
 part proofs/pieces
 part proofs/selecting

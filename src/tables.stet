@@ -450,6 +450,29 @@ internal inline fn Table.update_parts(edit self, parts: [Span], update: pure fn(
     part_is_in_whole(@blocks, blocks, parts[k])
   }
 
+  prove every k in 0..parts.size {
+    are_updated(
+      @entries(),
+      was,
+      (old self).rank(parts[k].first),
+      (old self).rank(parts[k].last) + 1,
+      (number, value) => update(k, number, value),
+    )
+  } by {
+    prove identical(@entries(), flat(@blocks)) and identical(was, flat(blocks))
+    prove (old self).rank(parts[k].first)
+      == start_of(blocks, parts[k].first.block) + parts[k].first.index
+    prove (old self).rank(parts[k].last)
+      == start_of(blocks, parts[k].last.block) + parts[k].last.index
+    prove parts[k].first.index >= 0
+    prove is_stretch_updated(
+      flat(@blocks),
+      blocks,
+      parts[k],
+      (number, value) => update(k, number, value),
+    )
+  }
+
   proof rest_is_same(
     @blocks,
     blocks,

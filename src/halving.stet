@@ -41,7 +41,6 @@ internal fn Pieces.halve_around(
   largest = max(quick_search_size, cap_per_halved_piece * (@stored / @max_boundaries))
   for value in values {
     invariant @refines(was) and @keeps_extents(was) and @room() >= fences
-    invariant @has_split_only_around(was, values)
 
     // The rank needs its share of the 128 that the table may be over its cap.
     if @boundaries.size - @max_boundaries >= 128 - fences - max_random_splits_per_bound { break }

@@ -217,7 +217,7 @@ fn Pieces.span_between(edit self, low: Located<T>?, high: Located<T>?) -> Span? 
 fn Pieces.find_boundary(edit self, bound: Located<T>) -> Place? {
   proved require @is_valid()
   claim @is_as(old self) and @refines(old self) and @boundaries.has_places_of(old @boundaries)
-  claim @subdivides(old self) by { same_has_slots(self, old self) }
+  claim @subdivides(old self)
   claim if result is some(at) {
     @boundaries.is_at(at, @boundaries.rank(at)) and @cuts().get(@boundaries.rank(at)) == bound.cut
   } else {
@@ -225,7 +225,6 @@ fn Pieces.find_boundary(edit self, bound: Located<T>) -> Place? {
   }
 
   at = @place_of(bound)
-  proof same_is_valid(self, self)
   if @boundary(at) != bound.cut { return none }
   @mark_used(at)
   at

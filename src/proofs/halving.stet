@@ -31,7 +31,5 @@ proof fn cut_shares_piece<T: Plain + Ordered>(array: Pieces<T>, value: T, cut: C
     not array.is_exposed(cut, slot) or array.is_in_piece_for(value, slot)
   }
 
-  prove piece_with(array.pieces(), piece.start) == own
   cut_is_beside(array, piece.start, cut)
-  prove every slot in piece.start..piece.end { array.is_in_piece_for(value, slot) }
 }

@@ -282,11 +282,6 @@ proof fn total_changes(now: [Piece], was: [Piece], first: Int, end: Int) {
   totals_are_copied(now, new_end, was, end, was.size - end)
 }
 
-proof fn same_is_valid<T: Plain + Ordered>(now: Pieces<T>, was: Pieces<T>) {
-  require was.is_valid(), now.is_as(was), now.stored == was.stored
-  claim now.refines(was)
-}
-
 // Whether `fine` is `coarse` with one more cut, at number `k`.
 spec fn has_extra_cut<T: Plain + Ordered>(fine: [Cut<T>], coarse: [Cut<T>], k: Int) -> Bool {
   fine.size == coarse.size + 1

@@ -14,18 +14,21 @@
 8. Handing over my list doesn't sort it, or move any reading.
 9. Asking for the stats never changes which readings a query finds. It moves no reading, and merges no change into the array.
 10. A call by rank (`at_rank`, `percentile`, `least` or `greatest`) gives what I'd get by sorting the live readings in my range, whatever ties and waiting changes there are.
-11. A call by rank partitions only pieces that contain its bounds or the rank that it seeks.
+11. A call by rank partitions only pieces that contain its bounds or the rank that it seeks, or from which it merges a deletion.
 12. With a cap of 4 or more, repeating a call by rank straight away moves nothing.
 13. `live_count()` is exactly the number of readings that a query of everything would give me at that moment.
 14. Asking for the count never changes which readings a later call finds. It isn't a query, so it moves no reading, and merges no change into the array.
 
 ## Other rules
 - Tens of millions of changes may wait at once. With a query after each hundred or each thousand changes, the 32nd million takes at most four times as long as the first.
+- At the default cap, with no warming up, a feed takes seconds and not minutes if I make a call by rank or a narrow query after each change or batch. That holds whether it rises, falls, expires or corrects readings, grows in several places, or arrives where the array is empty.
 - `stats()` is exact, and quick enough to call after every change: 40,000 of each take under a second.
-- `live_count()` is quick enough to call after every insertion: 40,000 of each take under a second, even on a hundred million readings. Asking again with no change in between takes next to no time.
+- `live_count()` is quick enough to call after every insertion: 40,000 of each take under a second, even on a hundred million readings. Asking again with no change in between takes next to no time. The first count after a deletion may be slow.
 - 0.0 and -0.0 are one reading. A deletion may remove either, and if insertions of both are waiting at once, all come back with the sign of the oldest.
 - Any cap from 2 up is allowed and gives right answers, even one that's too small for rule 7.
 - A query that takes the table over its cap then forgets about a quarter of the boundaries at once (down to an eighth, if they're neighbors), and repeats that if it's still over. It never forgets its own two bounds. It does that after it has partitioned, and before it gives its answer.
+- A call that merges may also forget boundaries before the table is full, and `stats()` counts those as forgotten. They're the ones that many merges have passed over since a call last used them or deleted a reading beside them. The piece that's left has at most 24 times the square root of the number of readings. The call keeps the same boundaries that it would at the cap.
+- A call by rank halves each large piece that it searches for a deletion, even of an absent value, unless those searches were a small part of its merge. It leaves alone a piece of up to 4,096 readings, or up to 16 times the number of readings divided by the cap. `stats()` counts these as random splits.
 - A deletion cancels an insertion of the same value that's still waiting. `stats()` doesn't count the pair as pending. Its memory is freed no later than the next `stats()`, or the next query that covers it or finds over 400,000 values newly changed. Any other deletion waits, even of an absent value.
 - An empty or reversed range touches nothing, and a refused call changes nothing.
 - A call by rank counts as a query of its range. It merges the changes there even if it then gives nothing, as for a negative rank or a count of 0.

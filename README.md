@@ -47,10 +47,11 @@ demo/main.stet is a program to start from: `stet build demo/main.stet -o tmp/dem
 
 ## How it works
 - **Random splits.** A large piece is sampled before it's partitioned. If the bound is near its edge, as a creeping query's is, the piece is first split at the sample's median, up to 62 times for each bound. Those splits take room in the table, so they only protect you with a cap of 16 or more. It must have 8 for the creeping place, and 8 for every other place that you ask about between two of its steps. A thousand creeping queries then partition the array under 50 times over, counting just their own work. A wide range's two ends are two places, and so is a call by rank that's somewhere new each time.
-- **Changes** are logged, and then counted in sorted batches, where they wait until a query's range includes them. New ones are counted apart from older ones and handed down in bulk, so a feed keeps its pace with tens of millions waiting. Deletions leave gaps between pieces. Insertions take the slots just above their range, and any readings there are set aside until they're asked for. The array is compacted when about a fifth of it is gaps.
-- **Ranks.** Once its range is merged, a rank names one slot of the array. The piece with that slot is split at random, near its middle but clear of the rank, until it's small. Then the reading and its equals get a boundary on each side. The least or greatest few only need their edge to be a boundary. All of those splits are remembered, and counted in `stats()`.
+- **Changes** are logged, and then counted in sorted batches, where they wait until a query's range includes them. New ones are counted apart from older ones and handed down in bulk, so a feed keeps its pace with tens of millions waiting. Deletions leave gaps between pieces. Insertions take the slots just above their range, and any readings there are set aside until they're asked for. The array is compacted, and those readings are put back, when about a fifth of it is gaps or too many are set aside.
+- **Ranks.** Once its range is merged, a rank names one slot of the array. The piece with that slot is split at random, near its middle but clear of the rank, until it's small. Then the reading and its equals get a boundary on each side. The least or greatest few only need their edge to be a boundary. If the merge had to search large pieces for deletions, each of those is halved too, so a percentile that you keep refreshing gets quicker. All of those splits are remembered, and counted in `stats()`.
 - **The count** is kept from one call to the next, and each insertion adds one to it. A deletion may be of an absent value, so the next `live_count()` works it out again, by looking for each waiting deletion's reading.
 - **Forgetting.** A query that takes the table over its cap ends by dropping about a quarter of the boundaries: those that would be cheapest to make again and have gone unused the longest.
+- **Thinning.** A merge visits every piece in its range, and may shift those above it. So boundaries that merges keep passing over, and that no call uses, are forgotten even if the table has room. Those between empty pieces go first, and those between large ones stay.
 - **Cores.** Large pieces are partitioned, and wide ranges merged, on all cores. `STET_CORES` limits that, and doesn't change any answer or its order.
 
 ## Speed
@@ -100,14 +101,27 @@ These are averages: now and then a query shifts much of the array, or a change w
 
 A feed of 32 million scattered insertions, with a query elsewhere after each thousand, takes about 0.35 s for its first million and 0.5 s for its last. With a query after each hundred, those are 0.7 s and 0.8 s. test/backlogs.stet and test/feeds.stet print such times.
 
-Four kinds of use cost more than those tables suggest:
-- **A range with very many boundaries in it.** Once a deletion has left a gap anywhere, a query visits each of them, even if it's a repeat or finds nothing. That's about 0.3 ms for 80,000.
+These feeds start from a shuffled array, with the default cap. test/live_feeds.stet prints their times.
+
+| Feed | In all |
+|-|-:|
+| 500 rounds of 1,000 corrections to a hundred million readings, and a percentile | 2.7 s, nearly all in the first rounds |
+| 200,000 rising or falling insertions into a million, with a median after each | 0.4 s |
+| Taking the least of ten million and deleting it, 100,000 times | 0.3 s |
+| 32 million readings from two sensors, with a query after each thousand | 4 s |
+| Refilling an emptied array with 200,000, with a query after each | 0.3 s |
+
+Some kinds of use cost more than those tables suggest:
+- **A wide range query that merges deletions** searches its large pieces every time, since a query only partitions at its bounds. That's 0.4 s for 1,000 deletions in a new array of a hundred million. To avoid it, make a call by rank of the same range just before the query, such as `at_rank(low, high, -1)`, which seeks nothing. That merges the deletions and halves their pieces, so the two calls soon take under 2 ms. Asking once for a thousand percentiles does about as well.
+- **A range with very many boundaries in it.** Once a deletion has left a gap anywhere, a call visits each of them, even if it's a repeat or finds nothing. That's about 0.3 ms for 80,000. A call that merges a change visits them too, but a long run of those thins them out.
+- **Merging up to 192 deletions into one large piece.** For some types of reading, such as a record of an F64, a u8 and a u32, 192 take several times as long as 193: 9 s against 1 s on a hundred million. The count does the same.
+- **Merging a very large backlog.** A call that merges a hundred million waiting insertions of Ints peaks at 5 GB.
 - **A cap in the millions.** Adding a boundary takes time in proportion to the table's size, which shows from about two million.
 - **A rank that changes move into a large piece.** That happens if it was beside a query's bound or at the end of a very common value, and now and then as it drifts. That one call has to partition the piece.
 - **A count after every deletion.** Each one starts again, so it searches for all the deletions that are waiting, and briefly copies all the waiting changes, at 24 bytes each for Ints. With 32 million insertions waiting, that's about 0.8 s. A query merges the changes in its range, so later counts skip those.
 
 ## What's proved
-These are proved of the code that really runs, including its vector and parallel parts, for readings that are `Int`, `F64` or `(F64, Int)`. They hold for any readings, cap and seed, and after any sequence of calls, including those whose closure fails. Readings that compare equal, as 0.0 and -0.0 do, count as the same. The numbers are those of the rules in NOTES.md. The claims are in proved.stet, with more for rules 4, 5 and 11 in src/array.stet and src/pieces.stet.
+These are proved of the code that really runs, including its vector and parallel parts, for readings that are `Int`, `F64` or `(F64, Int)`. They hold for any readings, cap and seed, and after any sequence of calls, including those whose closure fails. Readings that compare equal, as 0.0 and -0.0 do, count as the same. The numbers are those of the rules in NOTES.md. The claims are in proved.stet, with more for rules 4, 5 and 11 in src/array.stet, src/pieces.stet and src/halving.stet.
 - **A query gives exactly the live readings in its range** (1), each as often as it occurs. Live means what you'd have by making each insertion and deletion at once, in a plain list.
 - **Every boundary has the smaller readings before it, and all the rest after it** (2).
 - **Repeating a query straight away moves nothing** (3): no reading, no boundary and no waiting change.
@@ -117,13 +131,13 @@ These are proved of the code that really runs, including its vector and parallel
 - **There's no initial sort** (8). `Cracker.new` leaves every reading where it was.
 - **Asking for the stats or the count never changes which readings a later call finds** (9 and 14). Both leave the array and its boundaries as they were, and every change waiting.
 - **A call by rank finds the readings that sorting its range would** (10). For a percentile, that's the least reading with the share at or below it, with no rounding error.
-- **A call by rank partitions only the pieces that contain its bounds or its rank** (11). This is only partly proved too.
+- **A call by rank partitions only the pieces that contain its bounds or its rank, or from which it merges a deletion** (11). This is only partly proved too.
 - **With a cap of 4 or more, repeating a call by rank straight away moves nothing** (12).
 - **The count is exactly the number of readings that a query of everything would give** (13).
 - **A call is refused if it's given a NaN, a bad share or a negative count, and never otherwise.** A refused call changes nothing.
 
 Where the proofs stop:
-- Rules 5 and 11 are proved for a call that has no changes to merge, in an array with no gaps and no readings set aside. Such a call moves no reading outside those pieces. Merging changes can leave gaps or set readings aside, so once you insert or delete, count these two rules as only tested.
+- Rules 5 and 11 are proved for a call that has no changes to merge, in an array with no gaps and no readings set aside. Such a call moves no reading outside those pieces. Merging changes can leave gaps or set readings aside, so once you insert or delete, count these two rules as only tested. Halving is proved to move only the readings in the pieces that it's given, but that each of those had a deletion is only tested.
 - The proofs are about calls that return. Only tests show that no call panics or hangs.
 - That a call has made and kept the boundaries it needs, at its bounds and around its rank, is checked on every call. Rules 1, 3, 10 and 12 rely on that check, and the call would panic if it failed.
 - The proofs say nothing about time or memory, or about the numbers in `stats()`.
@@ -138,9 +152,10 @@ A program that imports the package has nothing to prove. The lemmas are in src/p
 - **Calls by rank are cheap.** test/ranks.stet allows a first median 6 passes over the array and a thousand percentiles 50, on a million readings in three orders with from one to a million different values. It checks first medians of a hundred million too, and creeping medians at a cap of 16. After a thousand insertions, it allows the same percentile to partition a twentieth of a million readings, and to take three times as long as a query. These depend on random samples too.
 - **A query over the cap forgets about a quarter of the boundaries.** That's tested with generated caps up to 1,024, and in test/forgetting.stet up to 500,000.
 - **A feed keeps its pace.** test/backlogs.stet and test/feeds.stet time several kinds with up to 32 million changes waiting, and allow four times as long as with none.
+- **A feed that's asked about as it goes takes seconds.** test/live_feeds.stet times eleven of them. Generated feeds check the causes: that merges are left with few pieces to visit or shift, that few readings stay set aside, and that calls by rank leave short searches for deletions.
 - **`stats()` is exact and quick.** test/watching.stet calls it after each of 40,000 changes, and allows a second. A generated test checks that neither it nor `live_count()` even changes an answer's order, or the sign of a zero.
 - **`live_count()` is quick.** test/live_count.stet calls it twice after each of 40,000 insertions into a hundred million readings, and allows a second. It does that with deletions waiting too, and with queries or `stats()` in between. The first count after a deletion has no time limit.
-- **Which boundaries are forgotten,** that random splits are only occasional, and that insertions don't keep shifting the array. These have example tests.
+- **Which boundaries are forgotten or thinned out,** that random splits are only occasional, and that insertions don't keep shifting the array. These have example tests.
 - **Other types.** test/many_types.sh compares nine kinds of reading with a plain list, using the vector code and all cores. It also checks the boundaries, the readings that are set aside, how many changes are waiting and the count.
 - **No call panics or hangs.** test/upheavals.stet looks hardest, by emptying and refilling arrays that have thousands of boundaries.
 - **The full size.** test/full_size.stet checks answers and boundaries on a hundred million readings.

@@ -101,7 +101,7 @@ These are averages: now and then a query shifts much of the array, or a change w
 
 A feed of 32 million scattered insertions, with a query elsewhere after each thousand, takes about 0.35 s for its first million and 0.5 s for its last. With a query after each hundred, those are 0.7 s and 0.8 s. test/backlogs.stet and test/feeds.stet print such times.
 
-These feeds start from a shuffled array, with the default cap. test/live_feeds.stet prints their times.
+These feeds start from a shuffled array, with the default cap. To repeat them, and check each against its time limit: `stet build test/live_feeds.stet -o tmp/feeds && tmp/feeds alone`.
 
 | Feed | In all |
 |-|-:|
@@ -152,7 +152,7 @@ A program that imports the package has nothing to prove. The lemmas are in src/p
 - **Calls by rank are cheap.** test/ranks.stet allows a first median 6 passes over the array and a thousand percentiles 50, on a million readings in three orders with from one to a million different values. It checks first medians of a hundred million too, and creeping medians at a cap of 16. After a thousand insertions, it allows the same percentile to partition a twentieth of a million readings, and to take three times as long as a query. These depend on random samples too.
 - **A query over the cap forgets about a quarter of the boundaries.** That's tested with generated caps up to 1,024, and in test/forgetting.stet up to 500,000.
 - **A feed keeps its pace.** test/backlogs.stet and test/feeds.stet time several kinds with up to 32 million changes waiting, and allow four times as long as with none.
-- **A feed that's asked about as it goes takes seconds.** test/live_feeds.stet times eleven of them. Generated feeds check the causes: that merges are left with few pieces to visit or shift, that few readings stay set aside, and that calls by rank leave short searches for deletions.
+- **A feed that's asked about as it goes takes seconds.** test/live_feeds.stet times eleven of them, and allows five times their limits when it shares the cores with the other scripts. Generated feeds check the causes: that merges are left with few pieces to visit or shift, that few readings stay set aside, and that calls by rank leave short searches for deletions.
 - **`stats()` is exact and quick.** test/watching.stet calls it after each of 40,000 changes, and allows a second. A generated test checks that neither it nor `live_count()` even changes an answer's order, or the sign of a zero.
 - **`live_count()` is quick.** test/live_count.stet calls it twice after each of 40,000 insertions into a hundred million readings, and allows a second. It does that with deletions waiting too, and with queries or `stats()` in between. The first count after a deletion has no time limit.
 - **Which boundaries are forgotten or thinned out,** that random splits are only occasional, and that insertions don't keep shifting the array. These have example tests.

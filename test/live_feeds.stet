@@ -1,10 +1,16 @@
 // Checks that feeds which are asked about after every change, or every batch, take seconds.
+//
+// The limits are for a program that has four cores to itself, so they're held to exactly if this is
+// given the argument `alone`. Otherwise it's taken to be sharing them with the other scripts.
 import cracking { Bound, Cracker }
 import random
 import ./support/pace { million }
 
 // This shares no factor with the sizes, so its multiples are every number below one, scrambled.
 const stride = 61_803_399
+
+// Several scripts run at once, each on all cores, which slows each about this many times.
+const slowdown_when_shared = 5
 
 fn check(is_right: Bool, problem: Str) {
   if not is_right { panic("{problem}") }
@@ -13,7 +19,8 @@ fn check(is_right: Bool, problem: Str) {
 fn shuffled(size: Size) -> List<Int> { List.filled_by(size, at => at * stride % size) }
 
 // Takes the steps, and panics as soon as they've run out of time.
-fn finish_in<E>(limit: Duration, name: Str, steps: Int, step: fn(Int) fails E) {
+fn finish_in<E>(limit_alone: Duration, name: Str, steps: Int, step: fn(Int) fails E) {
+  limit = if Env.args() is ["alone"] { limit_alone } else { limit_alone * slowdown_when_shared }
   start = Clock.monotonic()
   for k in 0..steps {
     step(k)

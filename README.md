@@ -25,7 +25,7 @@ fn main() {
 
 | Call | What it does |
 |-|-|
-| `Cracker.new(readings, max_boundaries, seed)` | Takes over a list. The cap on boundaries defaults to 131,072, and the seed for random splits to 0. |
+| `Cracker.new(readings, max_boundaries, seed)` | Takes over a list. The cap on boundaries can be any number from 2 up. It defaults to 131,072, and the seed for random splits to 0. |
 | `range(low, high, use_answer)` | Finds the readings that are at least `low` and less than `high`. |
 | `query(low, high, use_answer)` | The same, where each bound is `:including(x)`, `:excluding(x)` or `:unbounded`. |
 | `at_rank(low, high, rank)` | Gives the reading at a rank, counted from 0, or none if there's no such rank. |
@@ -121,7 +121,7 @@ Some kinds of use cost more than those tables suggest:
 - **A count after every deletion.** Each one starts again, so it searches for all the deletions that are waiting, and briefly copies all the waiting changes, at 24 bytes each for Ints. With 32 million insertions waiting, that's about 0.8 s. A query merges the changes in its range, so later counts skip those.
 
 ## What's proved
-These are proved of the code that really runs, including its vector and parallel parts, for readings that are `Int`, `F64` or `(F64, Int)`. They hold for any readings, cap and seed, and after any sequence of calls, including those whose closure fails. Readings that compare equal, as 0.0 and -0.0 do, count as the same. The numbers are those of the rules in NOTES.md. The claims are in proved.stet, with more for rules 4, 5 and 11 in src/array.stet, src/pieces.stet and src/halving.stet.
+These are proved of the code that really runs, including its vector and parallel parts, for readings that are `Int`, `F64` or `(F64, Int)`. They hold for any readings, cap and seed, and after any sequence of calls, including those whose closure fails. Readings that compare equal, as 0.0 and -0.0 do, count as the same. The numbers are those of the rules in NOTES.md. The claims are in proved.stet, with more for rules 4 and 5 in src/array.stet, src/pieces.stet and src/halving.stet.
 - **A query gives exactly the live readings in its range** (1), each as often as it occurs. Live means what you'd have by making each insertion and deletion at once, in a plain list.
 - **Every boundary has the smaller readings before it, and all the rest after it** (2).
 - **Repeating a query straight away moves nothing** (3): no reading, no boundary and no waiting change.
@@ -129,17 +129,17 @@ These are proved of the code that really runs, including its vector and parallel
 - **A query partitions only the pieces that contain its bounds** (5). This is only partly proved, as the next list says.
 - **Changes wait** (6). An insertion or a deletion doesn't touch the array. A query or a call by rank merges the changes in its range, and leaves the others waiting.
 - **There's no initial sort** (8). `Cracker.new` leaves every reading where it was.
-- **Asking for the stats or the count never changes which readings a later call finds** (9 and 14). Both leave the array and its boundaries as they were, and every change waiting.
+- **Asking for the stats or the count never changes which readings a later call finds** (9). Both leave the array and its boundaries as they were, and every change waiting.
 - **A call by rank finds the readings that sorting its range would** (10). For a percentile, that's the least reading with the share at or below it, with no rounding error.
-- **A call by rank partitions only the pieces that contain its bounds or its rank, or from which it merges a deletion** (11). This is only partly proved too.
-- **With a cap of 4 or more, repeating a call by rank straight away moves nothing** (12).
-- **The count is exactly the number of readings that a query of everything would give** (13).
+- **A call by rank partitions only the pieces that contain its bounds or its rank, or from which it merges a deletion** (5). This is only partly proved too.
+- **With a cap of 4 or more, repeating a call by rank straight away moves nothing** (3).
+- **The count is exactly the number of readings that a query of everything would give** (11).
 - **A call is refused if it's given a NaN, a bad share or a negative count, and never otherwise.** A refused call changes nothing.
 
 Where the proofs stop:
-- Rules 5 and 11 are proved for a call that has no changes to merge, in an array with no gaps and no readings set aside. Such a call moves no reading outside those pieces. Merging changes can leave gaps or set readings aside, so once you insert or delete, count these two rules as only tested. Halving is proved to move only the readings in the pieces that it's given, but that each of those had a deletion is only tested.
+- Rule 5 is proved for a call that has no changes to merge, in an array with no gaps and no readings set aside. Such a call moves no reading outside those pieces. Merging changes can leave gaps or set readings aside, so once you insert or delete, count this rule as only tested. Halving is proved to move only the readings in the pieces that it's given, but that each of those had a deletion is only tested.
 - The proofs are about calls that return. Only tests show that no call panics or hangs.
-- That a call has made and kept the boundaries it needs, at its bounds and around its rank, is checked on every call. Rules 1, 3, 10 and 12 rely on that check, and the call would panic if it failed.
+- That a call has made and kept the boundaries it needs, at its bounds and around its rank, is checked on every call. Rules 1, 3 and 10 rely on that check, and the call would panic if it failed.
 - The proofs say nothing about time or memory, or about the numbers in `stats()`.
 - They're for three closures: one that ignores the answer, one that copies it and one that fails. Like those, yours can't change the answer.
 - Other types of reading run the same code, but are only tested.
@@ -160,4 +160,4 @@ A program that imports the package has nothing to prove. The lemmas are in src/p
 - **No call panics or hangs.** test/upheavals.stet looks hardest, by emptying and refilling arrays that have thousands of boundaries.
 - **The full size.** test/full_size.stet checks answers and boundaries on a hundred million readings.
 
-Generated runs on integers, floats and tuples also check rules 1 to 6 and 10 to 13 against a plain list after every query or call by rank, so most slips show up in `stet test`, without waiting for the proofs.
+Generated runs on integers, floats and tuples also check rules 1 to 6, 10 and 11 against a plain list after every query or call by rank, so most slips show up in `stet test`, without waiting for the proofs.

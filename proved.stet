@@ -362,7 +362,7 @@ fn watch<T: Plain + Ordered>(edit cracker: Cracker<T>) {
   _ = cracker.stats()
 }
 
-// Rule 13: the count is the size of the answer to a query of everything, which is made on a copy so
+// Rule 11: the count is the size of the answer to a query of everything, which is made on a copy so
 // that neither call can help the other. This returns both.
 fn count_both_ways<T: Plain + Ordered>(edit cracker: Cracker<T>) -> (Size, Size) {
   claim succeeds and result.0 == result.1
@@ -375,7 +375,7 @@ fn count_both_ways<T: Plain + Ordered>(edit cracker: Cracker<T>) -> (Size, Size)
   (count, everything.size)
 }
 
-// Rule 14: asking for the count doesn't touch the array, and leaves every change waiting.
+// Rule 9: asking for the count doesn't touch the array, and leaves every change waiting.
 fn watch_count<T: Plain + Ordered>(edit cracker: Cracker<T>) {
   spec was = (old cracker).array
   claim identical(cracker.array.pieces, was.pieces)
@@ -399,7 +399,7 @@ fn crack<T: Plain + Ordered>(edit cracker: Cracker<T>, query: Query<T>) {
   ask(edit cracker, query, _ => {})
 }
 
-// Rule 11: the same for a call by rank, which may also move those in the piece that has its rank.
+// Rule 5: the same for a call by rank, which may also move those in the piece that has its rank.
 fn crack_by_rank<T: Plain + Ordered>(edit cracker: Cracker<T>, call: RankCall<T>) {
   spec was = (old cracker).array
   claim if succeeds and not call.is_refused() {
@@ -427,7 +427,7 @@ fn ask_twice<T: Plain + Ordered>(edit cracker: Cracker<T>, query: Query<T>) -> C
   between
 }
 
-// Rule 12: with a cap of 4 or more, repeating a call by rank moves nothing.
+// Rule 3: with a cap of 4 or more, repeating a call by rank moves nothing.
 fn ask_twice_by_rank<T: Plain + Ordered>(
   edit cracker: Cracker<T>,
   call: RankCall<T>,

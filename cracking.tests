@@ -1303,3 +1303,84 @@ test "however many changes are waiting, a query merges only those in its range" 
   expect cracker.range_list(0, 10).size == 10
   expect cracker.stats().pending == count - 10 and cracker.stats().slots == 10
 }
+
+test "zeros that wait together all come back with the sign of the oldest" {
+  (oldest, later) = each((-0.0, 0.0), (0.0, -0.0))
+  var cracker = Cracker<F64>.new([])
+  for zero in [oldest, later, later] { cracker.insert(zero) }
+  expect cracker.query_list(:unbounded, :unbounded).map(zero => zero.bits())
+    == List.filled(3, oldest.bits())
+}
+
+test "a copy of a cracker has its own readings and its own waiting changes" {
+  var original = Cracker<Int>.new([3, 1, 2])
+  original.insert(5)
+  original.delete(1)
+  var other = copy original
+  other.delete(3)
+  expect other.query_list(:unbounded, :unbounded).sorted() == [2, 5]
+  expect original.stats().pending == 2
+  expect original.query_list(:unbounded, :unbounded).sorted() == [2, 3, 5]
+}
+
+test "a query whose closure fails has done its work, so a repeat moves nothing" {
+  var cracker = Cracker<Int>.new([3, 1, 2])
+  for reading in [2, 9] { cracker.insert(reading) }
+  expect cracker.range(1, 3, found => if found.size > 1 { fail TooMany {} }) fails TooMany {}
+  before = cracker.stats()
+  expect before is Stats { boundaries: 2, pending: 1, .. }
+  expect cracker.range_list(1, 3).sorted() == [1, 2, 2] and cracker.stats() == before
+}
+
+test "asking for none of the least or greatest still merges the changes in the range" {
+  var cracker = Cracker<Int>.new([1])
+  for reading in [2, 9] { cracker.insert(reading) }
+  expect cracker.least(:unbounded, :excluding(5), 0, found => found.size) == 0
+  expect cracker.stats().pending == 1
+  expect cracker.greatest(:including(5), :unbounded, 0, found => found.size) == 0
+  expect cracker.stats().pending == 0 and cracker.live_count() == 3
+}
+
+// The readings are in order, and a deletion of an absent value is waiting.
+fn with_absent_deletion(size: Size, cap: BoundaryCap = default_max_boundaries) -> Cracker<Int> {
+  var cracker = Cracker.new(List.filled_by(size, at => at), cap)
+  cracker.delete(-5)
+  cracker
+}
+
+test "a call by rank halves a piece that it searches, but only one of over 4,096 readings" {
+  var large = with_absent_deletion(4097), small = with_absent_deletion(4096)
+  expect large.at_rank(:unbounded, :unbounded, -1) is none
+  expect large.stats()
+    is Stats { boundaries: 1, random_splits: 1, partitioned: 4097, pending: 0, .. }
+  expect small.at_rank(:unbounded, :unbounded, -1) is none
+  expect small.stats() is Stats { boundaries: 0, random_splits: 0, partitioned: 0, pending: 0, .. }
+}
+
+test "a query doesn't halve the piece that it searches" {
+  var cracker = with_absent_deletion(4097)
+  cracker.query(:unbounded, :unbounded, _ => {})
+  expect cracker.stats()
+    is Stats { boundaries: 0, random_splits: 0, partitioned: 0, pending: 0, .. }
+}
+
+test "a cap of 17 has room for halving, and one of 16 doesn't" {
+  set_time_limit(60s)
+  var roomy = with_absent_deletion(1_000_000, 17), tight = with_absent_deletion(1_000_000, 16)
+  expect roomy.at_rank(:unbounded, :unbounded, -1) is none
+  expect roomy.stats() is Stats { boundaries: 1, random_splits: 1, partitioned: 1_000_000, .. }
+  expect tight.at_rank(:unbounded, :unbounded, -1) is none
+  expect tight.stats() is Stats { boundaries: 0, random_splits: 0, partitioned: 0, .. }
+}
+
+test "infinities have ranks like any other reading" {
+  infinity = F64.infinity()
+  var cracker = Cracker<F64>.new([infinity, 1.5, -infinity, infinity])
+  for (part, reading) in [(0, -infinity), (2, 1.5), (3, infinity)] {
+    expect cracker.share_of_all(part, 4) == reading
+  }
+
+  cracker.delete(infinity)
+  expect cracker.greatest_of_all(2) == [1.5, infinity]
+  expect cracker.at_rank(:excluding(infinity), :unbounded, 0) is none
+}

@@ -177,15 +177,15 @@ pub fn Array.gather_by_rank(edit self, range: Range<T>, goal: Goal) -> Span {
   }
 
   // Those steps are proved to move only the readings in the pieces with the bounds, the rank or
-  // the deleted values that the merge gave.
+  // the deleted values that the merge searched for.
   claim never uses parallel_partition.partition except [
     pieces.Pieces.split_at_bounds,
-    pieces.Pieces.halve_around,
+    pieces.Pieces.halve_searched,
     pieces.Pieces.select,
   ]
   claim never uses serial.partition except [
     pieces.Pieces.split_at_bounds,
-    pieces.Pieces.halve_around,
+    pieces.Pieces.halve_searched,
     pieces.Pieces.select,
   ]
 
@@ -200,9 +200,9 @@ pub fn Array.gather_by_rank(edit self, range: Range<T>, goal: Goal) -> Span {
 
   var span = @pieces.crack(range)
   spec cracked = @pieces
-  deleted = @pending.merge_into(edit @pieces, span, range)
-  if not deleted.is_empty() {
-    span = @pieces.halve_around(deleted, proof_only(span), range)
+  searches = @pending.merge_into(edit @pieces, span, range)
+  if searches.were_slow() {
+    span = @pieces.halve_searched(searches, proof_only(span), range)
   }
 
   prove if (old self).is_settled(range) { @is_as(old self) and not @pieces.needs_forgetting() } by {

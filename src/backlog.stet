@@ -8,7 +8,7 @@ part proofs/backlog
 import ./counting { Bag }
 import ./cuts { Range }
 import ./pending { Pending }
-import ./pieces { Pieces }
+import ./pieces { Pieces, Searches }
 import ./tables { Entry, Span }
 import ./tallies { Change, Net, Step, net_in }
 
@@ -78,13 +78,12 @@ internal fn Backlog.count_live(edit self, array: Pieces<T>) -> Size {
 }
 
 // Applies the changes that are waiting in a range, and makes the range's span into one slice.
-// Returns a deleted value from each piece that was slow to search.
 internal fn Backlog.merge_into(
   edit self,
   edit array: Pieces<T>,
   span: Span,
   range: Range<T>,
-) -> List<T> {
+) -> Searches<T> {
   spec was = old self
   spec old_array = old array
   proved require @is_valid() and array.is_valid() and array.is_span_of(span, range)
@@ -101,7 +100,7 @@ internal fn Backlog.merge_into(
   }
 
   claim if old_array.is_gathered(range) and was.has_none_in(range) {
-    array.is_as(old_array) and identical(self, was) and result.size == 0
+    array.is_as(old_array) and identical(self, was) and result.is_empty()
   }
 
   claim if old_array.is_gathered(range) and was.has_none_in(range) {

@@ -2,7 +2,13 @@
 //
 // Such a call's range is often everything, so its bounds and its rank leave most of the array in a
 // few huge pieces. Halving one costs about as much as searching it, and halves every later search.
+//
+// A merge only reports its `Searches`. A piece is then halved if it was too large to search quickly
+// (`note_search`), the searches were most of the merge's work (`were_slow`), and it's still large
+// for the cap (`largest_left_whole`).
 part of pieces
+
+import ./removal { Deletions }
 
 // A piece of up to this size is searched too quickly for a split to pay.
 const quick_search_size = 4096
@@ -14,18 +20,42 @@ const cost_of_visit = 128
 // more, a small table would forget them, and each call would make them again.
 const cap_per_halved_piece = 16
 
-// A deleted value from each large piece that was searched. There are none if visiting the pieces
-// took longer than the searches, since more pieces would then make the next merge slower.
-fn slow_to_search<T: Plain + Ordered>(plans: [Plan<T>]) -> List<T> {
-  searched = plans.sum(plan => plan.searches.sum(done => done.size))
-  if searched <= cost_of_visit * plans.sum(plan => plan.moves.size) { return [] }
-  plans.flat_map(plan => plan.searches.map(done => done.value))
+// The large pieces that one merge searched for deletions, and what else it had to do.
+pub type Searches<T: Plain + Ordered> {
+  deleted: List<T> = [],  // A deleted value from each of those pieces, in rising order.
+  total_size: Int = 0,    // How many readings they had.
+  visits: Size = 0,       // How many pieces the merge visited, whether or not it searched them.
 }
 
-// Halves the piece that each value belongs in, and returns the range's span again.
-internal fn Pieces.halve_around(
+pub spec fn Searches.is_empty(self) -> Bool { @deleted.size == 0 and @total_size == 0 }
+
+inline fn Searches.note_visit(edit self) { @visits += 1 }
+
+inline fn Searches.note_search(edit self, deletions: Deletions<T>, piece_size: Int) {
+  if piece_size > quick_search_size and deletions.any_value() is some(value) {
+    @deleted.push(value)
+    @total_size += piece_size
+  }
+}
+
+fn Searches.append(edit self, later: Searches<T>) {
+  @deleted.extend(later.deleted)
+  @total_size += later.total_size
+  @visits += later.visits
+}
+
+// Whether searching took longer than visiting. If not, more pieces would make the next merge
+// slower.
+pub fn Searches.were_slow(self) -> Bool { @total_size > cost_of_visit * @visits }
+
+fn Pieces.largest_left_whole(self) -> Int {
+  max(quick_search_size, cap_per_halved_piece * (@stored / @max_boundaries))
+}
+
+// Halves the pieces that were searched, and returns the range's span again.
+internal fn Pieces.halve_searched(
   edit self,
-  values: [T],
+  searches: Searches<T>,
   span: ProofOnly<Span>,
   range: Range<T>,
 ) -> Span {
@@ -35,11 +65,11 @@ internal fn Pieces.halve_around(
   proved require @is_span_of(span, range) and @is_gathered(range)
   claim @refines(was) and @room() >= fences
   claim @is_span_of(result, range) and @is_gathered(range)
-  claim @has_split_only_around(was, values)
+  claim @has_split_only_around(was, searches.deleted)
 
   proof extent_is_gathered(self, span, range)
-  largest = max(quick_search_size, cap_per_halved_piece * (@stored / @max_boundaries))
-  for value in values {
+  largest = @largest_left_whole()
+  for value in searches.deleted {
     invariant @refines(was) and @keeps_extents(was) and @room() >= fences
 
     // The rank needs its share of the 128 that the table may be over its cap.
@@ -54,6 +84,7 @@ internal fn Pieces.halve_around(
   found
 }
 
+// Halves the piece that a value belongs in, unless that has room for just the one value.
 fn Pieces.halve_if_over(edit self, largest: Int, value: T) {
   spec was = old self
   proved require @is_valid() and @room() > 0

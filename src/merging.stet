@@ -2,7 +2,7 @@
 part of pieces
 
 import parallel
-import ./moving { Move, Plan, Search }
+import ./moving { Move, Plan }
 import ./pending { Pending }
 import ./removal { Deletions }
 import ./search
@@ -12,13 +12,12 @@ import ./tallies { Change, Net, net_in }
 const max_parts = 64
 
 // Applies the changes that are waiting in a range, and makes the range's span into one slice.
-// Returns a deleted value from each piece that was slow to search.
 internal fn Pieces.merge(
   edit self,
   span: Span,
   range: Range<T>,
   edit waiting: Pending<T>,
-) -> List<T> {
+) -> Searches<T> {
   spec was = old self
   proved require @is_valid() and @is_span_of(span, range) and waiting.is_valid()
   claim @is_valid() and @is_span_of(span, range) and @is_gathered(range)
@@ -38,7 +37,7 @@ internal fn Pieces.merge(
   }
 
   claim if was.is_gathered(range) and (old waiting).has_none_in(range) {
-    @is_as(was) and identical(waiting, old waiting) and result.size == 0
+    @is_as(was) and identical(waiting, old waiting) and result.is_empty()
   }
 
   claim if was.is_gathered(range) and (old waiting).has_none_in(range) {
@@ -51,13 +50,15 @@ internal fn Pieces.merge(
   proof total_is_within(@pieces(), 0, @pieces().size, @slots.size)
   waiting.count_log()
   returning = @recall(range)
-  if returning.is_empty() and not waiting.has_counted(range) and not @has_gap(span) { return [] }
+  if returning.is_empty() and not waiting.has_counted(range) and not @has_gap(span) {
+    return Searches {}
+  }
 
-  slow = @merge_span(span, waiting, returning)
+  searches = @merge_span(span, waiting, returning)
   waiting.remove_range(range)
   @compact_if_due()
   @mark_ends_used(span)
-  slow
+  searches
 }
 
 // A merge counts a visit to each piece, but the call's own bounds aren't idle.
@@ -69,7 +70,12 @@ inline fn Pieces.mark_ends_used(edit self, span: Span) {
   @mark_used(span.last)
 }
 
-inline fn Pieces.merge_span(edit self, span: Span, waiting: Pending<T>, returning: [T]) -> List<T> {
+inline fn Pieces.merge_span(
+  edit self,
+  span: Span,
+  waiting: Pending<T>,
+  returning: [T],
+) -> Searches<T> {
   spec was = old self
   spec first = was.boundaries.rank(span.first)
   spec end = was.boundaries.rank(span.last) + 1
@@ -89,7 +95,7 @@ inline fn Pieces.merge_span(edit self, span: Span, waiting: Pending<T>, returnin
   parts = @boundaries.divide(span, max_parts)
   spec ranks = ranks_of(@boundaries, parts)
   proof parts_have_ranks(@boundaries, parts)
-  plans = @plan(parts, waiting, returning)
+  (plans, searches) = @plan(parts, waiting, returning)
   start = @piece(span.first).start
   limit = start + plans.sum(plan => plan.size)
   spec planning = self
@@ -118,11 +124,16 @@ inline fn Pieces.merge_span(edit self, span: Span, waiting: Pending<T>, returnin
   }
 
   proof merge_keeps_layout(self, cleared, was, first, end, limit)
-  slow_to_search(plans)
+  searches
 }
 
 // Makes the deletions, and works out what else has to move.
-fn Pieces.plan(edit self, parts: [Span], waiting: Pending<T>, returning: [T]) -> List<Plan<T>> {
+fn Pieces.plan(
+  edit self,
+  parts: [Span],
+  waiting: Pending<T>,
+  returning: [T],
+) -> (List<Plan<T>>, Searches<T>) {
   spec was = old @slots
   spec pieces = (old self).pieces()
   spec ranks = ranks_of(old @boundaries, parts)
@@ -135,10 +146,10 @@ fn Pieces.plan(edit self, parts: [Span], waiting: Pending<T>, returning: [T]) ->
   proved require waiting.is_valid() and waiting.is_counted() and are_sorted(returning)
   claim @slots.size == was.size
     and is_kept_outside(@slots, was, pieces[first].start, pieces[end - 1].end)
-  claim are_plans_for(result, ranks, pieces, was.size)
+  claim are_plans_for(result.0, ranks, pieces, was.size)
   claim every piece in first..end {
     every value: T {
-      planned(result, ranks, @slots, piece, value)
+      planned(result.0, ranks, @slots, piece, value)
         == incoming.merged(piece, holds(was, pieces, piece, value), value)
     }
   }
@@ -146,9 +157,11 @@ fn Pieces.plan(edit self, parts: [Span], waiting: Pending<T>, returning: [T]) ->
   proof parts_have_ranks(@boundaries, parts)
   var slots = @slots.take()
   spec var highs: List<Int> = [was.size]
-  var plans = List<Plan<T>>()
+  var plans = List<Plan<T>>(), searches = Searches<T> {}
   if parts is [only] {
-    plans.push(@plan_part(only, edit slots[@piece(only.first).start..], waiting, returning))
+    plans.push(
+      @plan_part(only, edit slots[@piece(only.first).start..], waiting, returning, edit searches)
+    )
   } else {
     var bounds = parts.map(part => @piece(part.first).start)
     bounds.push(@piece(parts[parts.size - 1].last).end)
@@ -157,7 +170,7 @@ fn Pieces.plan(edit self, parts: [Span], waiting: Pending<T>, returning: [T]) ->
       bounds[k] == pieces[ranks[k]].start and pieces[ranks[k + 1] - 1].end <= bounds[k + 1]
     }
 
-    plans = @plan_side_by_side(parts, edit slots, bounds, waiting, returning)
+    plans = @plan_side_by_side(parts, edit slots, bounds, waiting, returning, edit searches)
   }
 
   prove every k in 0..parts.size {
@@ -195,7 +208,7 @@ fn Pieces.plan(edit self, parts: [Span], waiting: Pending<T>, returning: [T]) ->
     incoming,
   )
   @slots = slots
-  plans
+  (plans, searches)
 }
 
 inline fn Pieces.plan_side_by_side(
@@ -205,6 +218,7 @@ inline fn Pieces.plan_side_by_side(
   bounds: [Int],
   waiting: Pending<T>,
   returning: [T],
+  edit searches: Searches<T>,
 ) -> List<Plan<T>> {
   spec was = old slots
   spec pieces = @pieces()
@@ -238,11 +252,25 @@ inline fn Pieces.plan_side_by_side(
     )
   }
 
-  parallel.map_parts(edit slots, bounds, (number, edit own_slots) => {
+  outcomes = parallel.map_parts(edit slots, bounds, (number, edit own_slots) => {
     invariant slots.size == was.size and is_kept_outside(slots, was, bounds[0], bounds[number])
 
-    @plan_part(parts[number], edit own_slots, waiting, returning)
+    var own_searches = Searches<T> {}
+    plan = @plan_part(parts[number], edit own_slots, waiting, returning, edit own_searches)
+    (plan, own_searches)
   })
+
+  var plans = List<Plan<T>>()
+  plans.reserve_exact(parts.size)
+  spec made = outcomes
+  for number, (plan, own_searches) in take outcomes {
+    invariant plans.size == number and every k in 0..number { identical(plans[k], made[k].0) }
+
+    plans.push(plan)
+    searches.append(own_searches)
+  }
+
+  plans
 }
 
 // `slots` begins with the part's first piece.
@@ -252,6 +280,7 @@ fn Pieces.plan_part(
   edit slots: [T],
   waiting: Pending<T>,
   returning: [T],
+  edit searches: Searches<T>,
 ) -> Plan<T> {
   spec was = old slots
   spec pieces = @pieces()
@@ -299,14 +328,12 @@ fn Pieces.plan_part(
     spec (earlier, before) = (plan, slots)
     proof stretch_has_changes(changes, first_change, next_change, own)
     proof stretch_has_range(returning, first_returning, next_returning, own)
+    searches.note_visit()
     if own_changes.is_empty() and own_returning.is_empty() {
       plan.add_piece(start, end, end - start, (edit _) => {})
     } else {
       deletions.set_to(own_changes)
-      if end - start > quick_search_size and deletions.any_value() is some(value) {
-        plan.searches.push(Search { value, size: end - start })
-      }
-
+      searches.note_search(deletions, end - start)
       kept = deletions.remove_from(edit slots[start - origin..end - origin])
       proof counting.copied(slots[start - origin..end - origin], 0, slots, start - origin, kept)
       plan.add_piece(

@@ -18,16 +18,12 @@ const readings_per_spilled = 16
 // A piece has `kept` readings at `start`. It's to have `size`, at `offset` within its packed run.
 pub data Move { start: Int, kept: Int, offset: Int, size: Int, first_arrival: ProofOnly<Int> }
 
-// A large piece that was searched for deletions, and the value of one of them.
-pub data Search<T: Plain + Ordered> { value: T, size: Int }
-
 // `arrivals` has the readings that join each piece, in the order of the pieces.
 pub type Plan<T: Plain + Ordered> {
   pub readonly moves: List<Move>,
   pub readonly arrivals: List<T>,
   pub readonly old_size: Int = 0,
   pub readonly size: Int = 0,
-  pub searches: List<Search<T>> = [],
 }
 
 pub fn Plan.new() -> Plan<T> { Plan { moves: [], arrivals: [] } }

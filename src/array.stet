@@ -136,9 +136,14 @@ pub fn Array.gather(edit self, range: Range<T>) -> Span {
   ]
 
   var span = @pieces.crack(range)
+
+  // There are two reasons to forget, and each is dealt with as soon as it arises. Only cracking can
+  // take the table over its cap. Forgetting now leaves the merge fewer pieces to visit and shift.
   if @pieces.is_over_cap() { span = @pieces.forget_excess(range, none) }
   proof if @pieces.is_dense() { pieces.dense_is_gathered(@pieces, span, range) }
   _ = @pending.merge_into(edit @pieces, span, range)
+
+  // Only a merge's visits can make thinning due, so that has to come after it.
   if @pieces.needs_thinning() {
     proof pieces.extent_is_gathered(@pieces, span, range)
     span = @pieces.forget_excess(range, none)
@@ -226,6 +231,8 @@ pub fn Array.gather_by_rank(edit self, range: Range<T>, goal: Goal) -> Span {
   proof pieces.two_boundaries_suffice(selected, found, range, goal)
   proof pieces.reached_is_met(selected, range, goal)
 
+  // Unlike a query, this goes on splitting after its merge. So it forgets just once, at its end,
+  // and that deals with both the cap and thinning.
   span = @pieces.forget_excess(range, found)
   proof pieces.extent_is_gathered(@pieces, span, range)
   proof if @pieces.cap() >= 4 { pieces.two_boundaries_suffice(@pieces, found, range, goal) }

@@ -107,9 +107,9 @@ inline fn Pieces.set_aside_below(edit self, at: Place, limit: Int) {
   @stored -= end - piece.start
   @debt += end - piece.start + 1
   @shifts += 1
-  @visits_until_thinning -= 1
-  idle_visits = piece.idle_visits.saturating_add(1)
-  @set_piece(at, Piece { ..piece, start: limit, end: max(piece.end, limit), idle_visits })
+  @note_visits(1)
+  visited = piece.visited(has_lost_reading: false)
+  @set_piece(at, Piece { ..visited, start: limit, end: max(piece.end, limit) })
   proof {
     total_changes(@pieces(), was.pieces(), rank, rank + 1)
     total_grows(@pieces(), rank, rank)

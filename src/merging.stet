@@ -61,15 +61,6 @@ internal fn Pieces.merge(
   searches
 }
 
-// A merge counts a visit to each piece, but the call's own bounds aren't idle.
-inline fn Pieces.mark_ends_used(edit self, span: Span) {
-  proved require @is_valid() and @boundaries.has_span(span)
-  claim @is_as(old self) and @refines(old self) and @boundaries.has_places_of(old @boundaries)
-
-  if span.first != @boundaries.start() { @mark_used(@boundaries.previous(span.first)) }
-  @mark_used(span.last)
-}
-
 inline fn Pieces.merge_span(
   edit self,
   span: Span,
@@ -448,7 +439,7 @@ fn Pieces.carry_out(edit self, parts: [Span], plans: [Plan<T>], start: Int) {
 
   proof plans_are_ready(plans, ranks, bounds, @pieces(), @slots.size)
   @stored += gained
-  @visits_until_thinning -= plans.sum(plan => plan.moves.size)
+  @note_visits(plans.sum(plan => plan.moves.size))
   @shifts += moving.carry_out(edit @slots, plans, bounds)
   @place(parts, plans, bounds)
   prove every k in 0..plans.size {
@@ -508,12 +499,7 @@ inline fn Pieces.place(edit self, parts: [Span], plans: [Plan<T>], bounds: [Int]
   }
 }
 
-// A piece that has lost a reading isn't idle, since its boundaries kept the search for that short.
 fn Piece.placed(self, part_start: Int, move: Move) -> Piece {
-  Piece {
-    ..self,
-    start: part_start + move.offset,
-    end: part_start + move.offset + move.size,
-    idle_visits: if move.kept < @end - @start { 0 } else { @idle_visits.saturating_add(1) },
-  }
+  start = part_start + move.offset
+  Piece { ..@visited(has_lost_reading: move.kept < @size()), start, end: start + move.size }
 }

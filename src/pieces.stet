@@ -37,8 +37,8 @@ const most_to_prefetch = 128
 pub type BoundaryCap = Int where it >= 2
 
 // A piece's readings are in `slots[start..end]`. `last_used` is when the boundary above it was made
-// or was last a query's bound, and `idle_visits` is how many merges have passed over the piece
-// since then, or since one deleted from it. The two share a word, to keep the table small.
+// or was last a query's bound, and `idle_visits` is kept by thinning.stet. The two share a word, to
+// keep the table small.
 type Piece { start: Int, end: Int, last_used: u32 = 0, idle_visits: u32 = 0 }
 
 fn Piece.size(self) -> Int { @end - @start }
@@ -58,8 +58,8 @@ pub type Pieces<T: Plain + Ordered> {
   pub readonly splits: Int = 0,
   pub readonly partitioned: Int = 0,  // The total size of the pieces that have been split.
   pub readonly random_splits: Int = 0,
-  pub readonly shifts: Int = 0,  // How many times a merge has slid a piece.
-  visits_until_thinning: Int = visits_allowed(0),
+  pub readonly shifts: Int = 0,                    // How many times a merge has slid a piece.
+  visits_until_thinning: Int = visits_allowed(0),  // This is kept by thinning.stet too.
 }
   // Rule 4, during a call. Array's claim holds the table to the cap itself between calls.
   claim @boundaries.size <= @max_boundaries + 128
@@ -234,7 +234,7 @@ inline fn Pieces.mark_used(edit self, at: Place) {
   proved require @is_valid()
   claim @is_as(old self) and @refines(old self) and @boundaries.has_places_of(old @boundaries)
 
-  @set_piece(at, Piece { ..@piece(at), last_used: @now(), idle_visits: 0 })
+  @set_piece(at, Piece { ..@piece(at).no_longer_idle(), last_used: @now() })
 }
 
 // Splits the cut's piece at random for as long as it's large and has the cut near its edge, up to

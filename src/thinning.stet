@@ -2,6 +2,10 @@
 //
 // A merge visits every piece in its range, and may shift those above it. A feed leaves a trail of
 // tiny or empty pieces that nobody asks about again, so each merge would be slower than the last.
+//
+// Two counters keep track of that, and only this file changes them. A piece's `idle_visits` is how
+// many merges have passed over it since a call used its boundary or deleted from it, and says which
+// boundaries can go. The table's `visits_until_thinning` counts down, and says when to look.
 part of pieces
 
 // The table is looked over each time that merges have visited its pieces this often, on average.
@@ -13,6 +17,26 @@ const cost_of_rebuilding = 8
 // A joined piece has at most this many times the square root of the number of readings. Searching
 // or splitting a larger one would take longer than visiting a whole array of them.
 const largest_join_factor = 24
+
+// The piece once a merge has passed over it, or has set some of its readings aside. One that has
+// lost a reading to a deletion isn't idle, since its boundaries kept the search for that short.
+inline fn Piece.visited(self, has_lost_reading: Bool) -> Piece {
+  Piece { ..self, idle_visits: if has_lost_reading { 0 } else { @idle_visits.saturating_add(1) } }
+}
+
+inline fn Piece.no_longer_idle(self) -> Piece { Piece { ..self, idle_visits: 0 } }
+
+// A merge counts a visit to each piece, but the call's own bounds aren't idle.
+inline fn Pieces.mark_ends_used(edit self, span: Span) {
+  proved require @is_valid() and @boundaries.has_span(span)
+  claim @is_as(old self) and @refines(old self) and @boundaries.has_places_of(old @boundaries)
+
+  if span.first != @boundaries.start() { @mark_used(@boundaries.previous(span.first)) }
+  @mark_used(span.last)
+}
+
+// Brings the next thinning nearer, by one for each piece that's `visited`.
+inline fn Pieces.note_visits(edit self, visits: Int) { @visits_until_thinning -= visits }
 
 pub fn Pieces.needs_thinning(self) -> Bool { @visits_until_thinning <= 0 }
 

@@ -72,8 +72,7 @@ internal fn Pieces.halve_searched(
   for value in searches.deleted {
     invariant @refines(was) and @keeps_extents(was) and @room() >= fences
 
-    // The rank needs its share of the 128 that the table may be over its cap.
-    if @boundaries.size - @max_boundaries >= 128 - fences - max_random_splits_per_bound { break }
+    if not @has_room_to_halve() { break }
     @halve_if_over(largest, value)
   }
 

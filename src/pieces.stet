@@ -5,6 +5,7 @@ part forgetting
 part gaps
 part halving
 part merging
+part room
 part selecting
 part thinning
 part proofs/census
@@ -24,11 +25,6 @@ import ./tables { Entry, Place, Span, Table }
 
 // A piece of up to this size is partitioned too quickly for a random split to pay.
 const small_piece_size = 1024
-
-// With its two bounds, a query then adds at most 126 boundaries, which leaves two for a rank. A
-// split about halves its piece, so only readings that are made to fool the samples could use so
-// many.
-const max_random_splits_per_bound = 62
 
 // In a busy region, most pieces are within this size.
 const most_to_prefetch = 128
@@ -240,12 +236,12 @@ inline fn Pieces.mark_used(edit self, at: Place) {
 // Splits the cut's piece at random for as long as it's large and has the cut near its edge, up to
 // a limit. If it stops because the cut isn't near the edge, it returns a sample of what's left.
 fn Pieces.split_at_random_toward(edit self, bound: Located<T>) -> Sample<T>? {
-  proved require @is_valid() and @room() >= max_random_splits_per_bound
+  proved require @is_valid() and @room() >= max_random_splits_per_bound_or_rank
   claim @refines(old self) and @has_split_only(old self, bound.cut, none)
   claim @subdivides(old self)
-  claim @room() >= (old self).room() - max_random_splits_per_bound
+  claim @room() >= (old self).room() - max_random_splits_per_bound_or_rank
 
-  for made in 0..max_random_splits_per_bound {
+  for made in 0..max_random_splits_per_bound_or_rank {
     invariant @room() >= (old self).room() - made and @subdivides(old self)
 
     at = @place_of(bound)

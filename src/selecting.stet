@@ -6,9 +6,6 @@ part of pieces
 
 import ./ranks { Goal }
 
-// A reading is fenced off by a boundary on either side of it and its equals.
-const fences = 2
-
 // The slot of a goal's rank. For an edge, the slot only has to begin a piece.
 type Target { slot: Int, is_edge: Bool }
 
@@ -52,10 +49,10 @@ fn Pieces.split_at_random_around(edit self, target: Target) {
   claim @refines(was) and @keeps_extents(was) and @room() >= fences
   claim if was.is_found(target) { identical(self, was) }
 
-  for _ in 0..max_random_splits_per_bound {
+  for _ in 0..max_random_splits_per_bound_or_rank {
     Piece { start, end, .. } = @piece(@place_around(target.slot))
     if end - start <= small_piece_size or @has_found(target) { return }
-    if @boundaries.size - @max_boundaries >= 128 - fences { return }
+    if not @has_room_to_split_for_rank() { return }
     var rng = random.stream(@seed, @partitioned)
     var cut = samples.split_toward(@slots[start..end], target.slot - start, edit rng)
 

@@ -96,12 +96,7 @@ fn Pieces.halve_if_over(edit self, largest: Int, value: T) {
   Piece { start, end, .. } = @piece(at)
   own = @range_of(Span { first: at, last: at })
   if end - start <= largest or own.has_one_value() { return }
-  var rng = random.stream(@seed, @partitioned)
-  var cut = samples.split_in_half(@slots[start..end], edit rng)
-
-  // A very common value is drawn again once it has a boundary before it.
-  if own.has_bound(cut) { cut.is_after = true }
-  proof cut_shares_piece(self, value, cut)
-  @split(@seek(cut), cut)
-  @random_splits += 1
+  var rng = @next_stream()
+  proof piece_is_for_value(self, value)
+  @split_at_random(at, samples.split_in_half(@slots[start..end], edit rng))
 }

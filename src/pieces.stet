@@ -247,19 +247,36 @@ fn Pieces.split_at_random_toward(edit self, bound: Located<T>) -> Sample<T>? {
     at = @place_of(bound)
     Piece { start, end, .. } = @piece(at)
     if end - start <= small_piece_size or @boundary(at) == bound.cut { return none }
-    var rng = random.stream(@seed, @partitioned)  // Each split leads to a new stream.
+    var rng = @next_stream()
     sample = samples.draw(@slots[start..end], edit rng)
     cut = sample.random_split(bound.cut) else return sample
-    proof random_cut_is_inside(self, bound.cut, cut)
-    prove every slot: Int {
-      is_around(@cuts(), @pieces(), cut, slot) == is_around(@cuts(), @pieces(), bound.cut, slot)
-    }
-
-    @split(at, cut)
-    @random_splits += 1
+    proof piece_is_exposed(self, bound.cut)
+    @split_at_random(at, cut)
   }
 
   none
+}
+
+// The random numbers for a piece's sample. Each split leads to a new stream.
+inline fn Pieces.next_stream(self) -> random.Rng { random.stream(@seed, @partitioned) }
+
+// Makes a random split, for a bound, a rank or halving. The cut was drawn beside one of the piece's
+// readings, and the piece must have room for more than that one value.
+fn Pieces.split_at_random(edit self, at: Place, drawn: Cut<T>) {
+  spec was = old self
+  spec own = was.boundaries.rank(at)
+  proved require @is_valid() and @boundaries.is_at(at, own) and @room() > 0
+  proved require @has_in_piece(own, drawn.value)
+    and not range_between(@cuts(), own, own).has_one_value()
+  claim @refines(was) and @keeps_extents(was) and @subdivides(was) and @room() >= was.room() - 1
+  claim @has_split_only_piece(was, own)
+
+  // A very common value is drawn again once it has a boundary on one side, so it gets the other.
+  var cut = drawn
+  if @range_of(Span { first: at, last: at }).has_bound(cut) { cut.is_after = not cut.is_after }
+  proof random_cut_is_inside(self, own, cut)
+  @split(at, cut)
+  @random_splits += 1
 }
 
 // Partitions the piece that contains the cut, unless the cut is a boundary already.

@@ -50,17 +50,12 @@ fn Pieces.split_at_random_around(edit self, target: Target) {
   claim if was.is_found(target) { identical(self, was) }
 
   for _ in 0..max_random_splits_per_bound_or_rank {
-    Piece { start, end, .. } = @piece(@place_around(target.slot))
+    at = @place_around(target.slot)
+    Piece { start, end, .. } = @piece(at)
     if end - start <= small_piece_size or @has_found(target) { return }
     if not @has_room_to_split_for_rank() { return }
-    var rng = random.stream(@seed, @partitioned)
-    var cut = samples.split_toward(@slots[start..end], target.slot - start, edit rng)
-
-    // A very common value is drawn again once it has a boundary on one side.
-    if @range_around(target.slot).has_bound(cut) { cut.is_after = not cut.is_after }
-    proof cut_is_beside(self, target.slot, cut)
-    @split(@seek(cut), cut)
-    @random_splits += 1
+    var rng = @next_stream()
+    @split_at_random(at, samples.split_toward(@slots[start..end], target.slot - start, edit rng))
   }
 }
 

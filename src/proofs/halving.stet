@@ -17,19 +17,14 @@ pub spec fn Pieces.has_split_only_around(self, was: Pieces<T>, values: [T]) -> B
   }
 }
 
-// A cut beside one of the readings in a value's piece can only divide that piece.
-proof fn cut_shares_piece<T: Plain + Ordered>(array: Pieces<T>, value: T, cut: Cut<T>) {
+// A cut beside the value would divide its piece, unless that has room for just the one value.
+proof fn piece_is_for_value<T: Plain + Ordered>(array: Pieces<T>, value: T) {
   require value == value
 
   spec own = position(array.cuts(), Cut { value, is_after: true })
   spec piece = array.pieces()[own]
 
   require array.is_valid(), not range_between(array.cuts(), own, own).has_one_value()
-  require any at in piece.start..min(piece.end, array.slots.size) { array.slots[at] == cut.value }
 
-  claim every slot: Int {
-    not array.is_exposed(cut, slot) or array.is_in_piece_for(value, slot)
-  }
-
-  cut_is_beside(array, piece.start, cut)
+  claim every slot in piece.start..piece.end { array.is_in_piece_for(value, slot) }
 }

@@ -107,6 +107,19 @@ pub spec fn Pieces.has_split_only(self, was: Pieces<T>, low: Cut<T>?, high: Cut<
   }
 }
 
+// The same, for the piece with this number.
+spec fn Pieces.has_split_only_piece(self, was: Pieces<T>, own: Int) -> Bool {
+  @slots.size == was.slots.size
+    and was.pieces().get(own) is some(piece)
+    and is_kept_outside(@slots, was.slots, piece.start, piece.end)
+}
+
+// Whether the piece with this number has a reading of this value.
+spec fn Pieces.has_in_piece(self, own: Int, value: T) -> Bool {
+  @pieces().get(own) is some(piece)
+    and any at in max(piece.start, 0)..min(piece.end, @slots.size) { @slots[at] == value }
+}
+
 // Whether this has the same readings, in pieces that are each part of one that it had.
 spec fn Pieces.refines(self, was: Pieces<T>) -> Bool {
   @is_valid() and (every value: T { @count(value) == was.count(value) }) and every cut: Cut<T> {
@@ -476,18 +489,24 @@ proof fn inserted_cut_rises<T: Plain + Ordered>(cuts: [Cut<T>], old_cuts: [Cut<T
   claim are_rising(cuts)
 }
 
-// A cut that's between a bound and a reading of its piece is in that piece too.
-proof fn random_cut_is_inside<T: Plain + Ordered>(array: Pieces<T>, bound: Cut<T>, cut: Cut<T>) {
-  spec k = position(array.cuts(), bound)
-  spec piece = array.pieces()[k]
+// A cut beside one of a piece's readings is in that piece, unless it's one of the piece's own.
+proof fn random_cut_is_inside<T: Plain + Ordered>(array: Pieces<T>, own: Int, cut: Cut<T>) {
+  require array.is_valid(), array.has_in_piece(own, cut.value)
+  require not range_between(array.cuts(), own, own).has_bound(cut)
+  claim position(array.cuts(), cut) == own and array.cuts().get(own) != cut
 
-  require array.is_valid(), array.cuts().get(k) != bound
-  require any at in piece.start..min(piece.end, array.slots.size) { array.slots[at] == cut.value }
-  require if cut.is_after { cut <= bound } else { bound <= cut }
+  counting.members(array.slots, array.pieces()[own].start, array.pieces()[own].end)
+}
 
-  claim position(array.cuts(), cut) == k and array.cuts().get(k) != cut
+// A cut that isn't a boundary exposes the whole of its piece, which has room for several values.
+proof fn piece_is_exposed<T: Plain + Ordered>(array: Pieces<T>, cut: Cut<T>) {
+  spec own = position(array.cuts(), cut)
+  spec piece = array.pieces()[own]
 
-  counting.members(array.slots, piece.start, piece.end)
+  require array.is_valid(), array.cuts().get(own) != cut
+
+  claim not range_between(array.cuts(), own, own).has_one_value()
+  claim every slot in piece.start..piece.end { array.is_exposed(cut, slot) }
 }
 
 proof fn marked_are_same<Item: Plain>(

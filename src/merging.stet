@@ -251,8 +251,31 @@ inline fn Pieces.plan_side_by_side(
     (plan, own_searches)
   })
 
+  prove every k in 0..outcomes.size {
+    is_part_planned(
+      outcomes[k].0,
+      slots[bounds[k]..bounds[k + 1]],
+      was[bounds[k]..bounds[k + 1]],
+      pieces,
+      ranks[k],
+      ranks[k + 1],
+      incoming,
+    )
+  }
+
+  pool_searches(outcomes, edit searches)
+}
+
+// Adds up the parts' searches, and returns their plans.
+fn pool_searches<T: Plain + Ordered>(
+  take outcomes: List<(Plan<T>, Searches<T>)>,
+  edit searches: Searches<T>,
+) -> List<Plan<T>> {
+  claim result.size == outcomes.size
+    and every k in 0..result.size { identical(result[k], outcomes[k].0) }
+
   var plans = List<Plan<T>>()
-  plans.reserve_exact(parts.size)
+  plans.reserve_exact(outcomes.size)
   spec made = outcomes
   for number, (plan, own_searches) in take outcomes {
     invariant plans.size == number and every k in 0..number { identical(plans[k], made[k].0) }
@@ -500,6 +523,9 @@ inline fn Pieces.place(edit self, parts: [Span], plans: [Plan<T>], bounds: [Int]
 }
 
 fn Piece.placed(self, part_start: Int, move: Move) -> Piece {
-  start = part_start + move.offset
-  Piece { ..@visited(has_lost_reading: move.kept < @size()), start, end: start + move.size }
+  Piece {
+    ..@visited(has_lost_reading: move.kept < @size()),
+    start: part_start + move.offset,
+    end: part_start + move.offset + move.size,
+  }
 }

@@ -21,7 +21,7 @@ fn Cracker.query_list(edit self, low: Bound<T>, high: Bound<T>) -> List<T> {
   @query(low, high, found => copy found)
 }
 
-// The stats, without the counting that `stats()` would otherwise save the next query.
+// The stats, without the tallying that `stats()` would otherwise save the next query.
 fn Cracker.peek(self) -> Stats {
   var other = copy self
   other.stats()

@@ -16,13 +16,13 @@ pub type Array<T: Plain + Ordered> {
   pub readonly pieces: Pieces<T>,
   pub readonly pending: Backlog<T>,
   // How many readings are live. A deletion may or may not remove one, so after that it's unknown.
-  known_count: Size?,
+  known_live_count: Size?,
 }
   claim @pieces.is_valid() and not @pieces.needs_forgetting() and @pending.is_valid()
-  claim if @known_count is some(count) { @pending.leaves_live(@pieces, count) }
+  claim if @known_live_count is some(count) { @pending.leaves_live(@pieces, count) }
 
 // How many copies of a value are live, counting the changes that are waiting.
-pub spec fn Array.live(self, value: T) -> Int { @pending.net(value).live(@pieces.count(value)) }
+pub spec fn Array.live(self, value: T) -> Int { @pending.net(value).live(@pieces.copies_of(value)) }
 
 // Whether a query for this range has nothing left to do.
 pub spec fn Array.is_settled(self, range: Range<T>) -> Bool {
@@ -45,7 +45,8 @@ pub spec fn Array.is_as(self, was: Array<T>) -> Bool {
 
 // Whether a value has the copies in the array, and the changes waiting, that it had.
 pub spec fn Array.has_left(self, value: T, was: Array<T>) -> Bool {
-  @pieces.count(value) == was.pieces.count(value) and @pending.net(value) == was.pending.net(value)
+  @pieces.copies_of(value) == was.pieces.copies_of(value)
+    and @pending.net(value) == was.pending.net(value)
 }
 
 // Returns none if a reading is NaN.
@@ -59,7 +60,7 @@ pub fn Array.of(take readings: List<T>, max_boundaries: BoundaryCap, seed: u64) 
 
   if has_unordered(readings) { return none }
   Array {
-    known_count: readings.size,
+    known_live_count: readings.size,
     pieces: Pieces.new(readings, max_boundaries, seed),
     pending: Backlog.new(),
   }
@@ -81,8 +82,13 @@ pub inline fn Array.record(edit self, step: Step<T>) {
   }
 
   @pending.record(step)
-  @known_count = if step.is_insert and @known_count is some(count) { count + 1 } else { none }
-  proof if step.is_insert and old @known_count is some(count) {
+  @known_live_count = if step.is_insert and @known_live_count is some(count) {
+    count + 1
+  } else {
+    none
+  }
+
+  proof if step.is_insert and old @known_live_count is some(count) {
     backlog.one_more_is_live(@pending, old @pending, @pieces, count, step.value)
   }
 }
@@ -101,8 +107,8 @@ pub fn Array.count_live(edit self) -> Size {
   claim every value: T { @pending.net(value) == (old self).pending.net(value) }
   claim @pending.leaves_live(@pieces, result)
 
-  count = @known_count else @pending.count_live(@pieces)
-  @known_count = count
+  count = @known_live_count else @pending.count_live(@pieces)
+  @known_live_count = count
   count
 }
 
@@ -114,7 +120,11 @@ pub fn Array.gather(edit self, range: Range<T>) -> Span {
     and @pieces.cap() == (old self).pieces.cap()
   claim every value: T { @live(value) == (old self).live(value) }
   claim every value: T {
-    if range.has(value) { @pieces.count(value) == @live(value) } else { @has_left(value, old self) }
+    if range.has(value) {
+      @pieces.copies_of(value) == @live(value)
+    } else {
+      @has_left(value, old self)
+    }
   }
 
   claim if (old self).is_settled(range) { @is_as(old self) }
@@ -150,7 +160,7 @@ pub fn Array.gather(edit self, range: Range<T>) -> Span {
     proof pieces.extent_is_gathered(@pieces, span, range)
   }
 
-  proof if @known_count is some(count) {
+  proof if @known_live_count is some(count) {
     backlog.same_are_live(@pending, @pieces, old @pending, old @pieces, count)
   }
 
@@ -165,11 +175,16 @@ pub fn Array.gather_by_rank(edit self, range: Range<T>, goal: Goal) -> Span {
     and @pieces.cap() == (old self).pieces.cap()
   claim every value: T { @live(value) == (old self).live(value) }
   claim every value: T {
-    if range.has(value) { @pieces.count(value) == @live(value) } else { @has_left(value, old self) }
+    if range.has(value) {
+      @pieces.copies_of(value) == @live(value)
+    } else {
+      @has_left(value, old self)
+    }
   }
 
   claim every value: T {
-    copies(@pieces.slice(range), value) == if range.has(value) { @pieces.count(value) } else { 0 }
+    copies(@pieces.slice(range), value)
+      == if range.has(value) { @pieces.copies_of(value) } else { 0 }
   }
 
   claim identical(@pieces.readings(result), @pieces.slice(range))
@@ -238,7 +253,7 @@ pub fn Array.gather_by_rank(edit self, range: Range<T>, goal: Goal) -> Span {
   proof if @pieces.cap() >= 4 { pieces.two_boundaries_suffice(@pieces, found, range, goal) }
   proof pieces.slice_is_kept(@pieces, selected, range)
   prove identical(@pieces.readings(span), @pieces.slice(range))
-  proof if @known_count is some(count) {
+  proof if @known_live_count is some(count) {
     backlog.same_are_live(@pending, @pieces, old @pending, old @pieces, count)
   }
 

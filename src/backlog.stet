@@ -1,7 +1,7 @@
 // All the changes that are waiting, in two tiers.
 //
-// Each query has the changes since the last one counted. Among tens of millions of others, every
-// one of those would wait on memory. So they're counted among the recent ones, which stay in the
+// Each query has the changes since the last one tallied. Among tens of millions of others, every
+// one of those would wait on memory. So they're tallied among the recent ones, which stay in the
 // cache, and handed down to the older ones in bulk.
 part proofs/backlog
 
@@ -18,7 +18,7 @@ const max_recent_size = 400_000
 pub type Backlog<T: Plain + Ordered> { recent: Pending<T>, older: Pending<T> }
 
 pub spec fn Backlog.is_valid(self) -> Bool {
-  @recent.is_valid() and @older.is_valid() and @older.is_counted()
+  @recent.is_valid() and @older.is_valid() and @older.is_tallied()
 }
 
 // The net effect of all of a value's waiting changes.
@@ -29,7 +29,7 @@ pub spec fn Backlog.has_none_in(self, range: Range<T>) -> Bool {
 }
 
 spec fn Backlog.live(self, array: Pieces<T>, value: T) -> Int {
-  @net(value).live(array.count(value))
+  @net(value).live(array.copies_of(value))
 }
 
 // Whether the array would have just this many readings if all the changes were merged.
@@ -61,9 +61,9 @@ internal fn Backlog.count_values(edit self) -> Size {
   proved require @is_valid()
   claim @is_valid() and every value: T { @net(value) == (old self).net(value) }
 
-  @recent.count_log()
+  @recent.tally_log()
   @hand_down_all()
-  @older.counted_values
+  @older.tallied_values
 }
 
 // How many readings the array would have if all the changes were merged. None of them is.
@@ -72,9 +72,9 @@ internal fn Backlog.count_live(edit self, array: Pieces<T>) -> Size {
   claim @is_valid() and every value: T { @net(value) == (old self).net(value) }
   claim @leaves_live(array, result)
 
-  @recent.count_log()
+  @recent.tally_log()
   @hand_down_all()
-  array.count_after(@older)
+  array.live_count_after(@older)
 }
 
 // Applies the changes that are waiting in a range, and makes the range's span into one slice.
@@ -91,8 +91,8 @@ internal fn Backlog.merge_into(
   claim array.room() == old_array.room()
   claim @is_valid() and @has_none_in(range)
   claim every value: T {
-    before = old_array.count(value)
-    array.count(value) == if range.has(value) { was.net(value).live(before) } else { before }
+    before = old_array.copies_of(value)
+    array.copies_of(value) == if range.has(value) { was.net(value).live(before) } else { before }
   }
 
   claim every value: T {
@@ -111,12 +111,12 @@ internal fn Backlog.merge_into(
 
   // A query that's repeated finds no log, so it hands nothing down.
   if @recent.has_log() {
-    @recent.count_log()
-    if @recent.counted_values > max_recent_size { @hand_down_all() }
+    @recent.tally_log()
+    if @recent.tallied_values > max_recent_size { @hand_down_all() }
   }
 
   // One tier has to have all of the range's changes, so that they can cancel each other.
-  if @older.has_counted(range) {
+  if @older.has_any_in(range) {
     @hand_down(range)
     array.merge(span, range, edit @older)
   } else {
@@ -125,14 +125,14 @@ internal fn Backlog.merge_into(
 }
 
 fn Backlog.hand_down_all(edit self) {
-  proved require @is_valid() and @recent.is_counted()
-  claim @is_valid() and @recent.is_counted()
+  proved require @is_valid() and @recent.is_tallied()
+  claim @is_valid() and @recent.is_tallied()
   claim every value: T {
     @net(value) == (old self).net(value) and @recent.net(value).is_zero()
   }
 
   everything = Range<T> { low: none, high: none }
-  if @older.has_counted(everything) {
+  if @older.has_any_in(everything) {
     @hand_down(everything)
   } else {
     swap(edit @recent, edit @older)
@@ -141,7 +141,7 @@ fn Backlog.hand_down_all(edit self) {
 
 // Moves the recent changes in a range to the older tier.
 fn Backlog.hand_down(edit self, range: Range<T>) {
-  proved require @is_valid() and @recent.is_counted()
+  proved require @is_valid() and @recent.is_tallied()
   claim @is_valid() and @recent.has_none_in(range)
   claim every value: T { @net(value) == (old self).net(value) }
 
@@ -151,7 +151,7 @@ fn Backlog.hand_down(edit self, range: Range<T>) {
   // A value can have several entries, and none of their deletions may cancel their insertions.
   record_all(edit @older, changes, is_insert: false)
   record_all(edit @older, changes, is_insert: true)
-  @older.count_log()
+  @older.tally_log()
 }
 
 // Records just the changes' insertions, or just their deletions.

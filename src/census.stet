@@ -8,9 +8,9 @@ import ./pending { Pending }
 import ./removal { Deletions }
 
 // How many readings the array would have if all of these changes were merged.
-internal fn Pieces.count_after(self, waiting: Pending<T>) -> Size {
-  proved require @is_valid() and waiting.is_valid() and waiting.is_counted()
-  claim counting.is_total<T>(result, value => waiting.net(value).live(@count(value)))
+internal fn Pieces.live_count_after(self, waiting: Pending<T>) -> Size {
+  proved require @is_valid() and waiting.is_valid() and waiting.is_tallied()
+  claim counting.is_total<T>(result, value => waiting.net(value).live(@copies_of(value)))
 
   changes = waiting.copy_range(Range { low: none, high: none })
   var count = @stored + @set_aside.size + changes.sum(change => Int(change.value.inserts))

@@ -23,7 +23,7 @@ internal fn Pieces.forget_excess(edit self, range: Range<T>, found: Range<T>?) -
   require not range.is_empty()
   proved require @is_valid()
   claim @is_valid() and not @needs_forgetting() and @is_span_of(result, range)
-  claim every value: T { @count(value) == (old self).count(value) }
+  claim every value: T { @copies_of(value) == (old self).copies_of(value) }
   claim if (old self).is_dense() { identical(@slots, old @slots) and @is_dense() }
   claim @keeps_slice(old self, range)
   claim if found is some(kept) and @cap() >= 4 { @keeps_slice(old self, kept) }
@@ -51,7 +51,7 @@ type Choice = least_useful(Threshold) | idle(Leniency)
 // Forgets each boundary that's chosen, by joining the pieces on either side of it.
 fn Pieces.forget(edit self, choice: Choice, in_use: InUse<T>) {
   proved require @is_valid()
-  claim @is_valid() and every value: T { @count(value) == (old self).count(value) }
+  claim @is_valid() and every value: T { @copies_of(value) == (old self).copies_of(value) }
   claim if (old self).is_dense() { identical(@slots, old @slots) }
   claim @keeps_slice(old self, in_use.outer) and @keeps_slice(old self, in_use.inner)
   claim @boundaries.size <= old @boundaries.size

@@ -217,7 +217,7 @@ fn Pieces.compact_if_due(edit self) {
   claim @is_valid() and identical(@cuts(), was.cuts()) and @boundaries.has_places_of(was.boundaries)
   claim @pieces() == was.pieces() or is_packed(@pieces(), 0, @pieces().size)
   claim every value: T {
-    @count(value) == was.count(value) and @aside(value) <= was.aside(value)
+    @copies_of(value) == was.copies_of(value) and @aside(value) <= was.aside(value)
   }
 
   // Compacting visits every boundary, so it also waits until there are as many slots to gain.

@@ -24,11 +24,11 @@ internal fn Pieces.merge(
   claim @room() == was.room()
   claim waiting.is_valid() and waiting.has_none_in(range)
   claim every value: T {
-    @count(value)
+    @copies_of(value)
       == if range.has(value) {
-        (old waiting).net(value).live(was.count(value))
+        (old waiting).net(value).live(was.copies_of(value))
       } else {
-        was.count(value)
+        was.copies_of(value)
       }
   }
 
@@ -48,9 +48,9 @@ internal fn Pieces.merge(
 
   proof span_is_range(self, span, range)
   proof total_is_within(@pieces(), 0, @pieces().size, @slots.size)
-  waiting.count_log()
+  waiting.tally_log()
   returning = @recall(range)
-  if returning.is_empty() and not waiting.has_counted(range) and not @has_gap(span) {
+  if returning.is_empty() and not waiting.has_any_in(range) and not @has_gap(span) {
     return Searches {}
   }
 
@@ -71,7 +71,7 @@ inline fn Pieces.merge_span(
   spec first = was.boundaries.rank(span.first)
   spec end = was.boundaries.rank(span.last) + 1
   proved require @is_valid() and @boundaries.has_span(span)
-  proved require waiting.is_valid() and waiting.is_counted() and are_sorted(returning)
+  proved require waiting.is_valid() and waiting.is_tallied() and are_sorted(returning)
   claim @is_valid() and is_packed(@pieces(), first, end)
   claim identical(@cuts(), was.cuts()) and @boundaries.has_places_of(was.boundaries)
   claim every value: T {
@@ -79,7 +79,7 @@ inline fn Pieces.merge_span(
       @held(value) == waiting.net(value).live(was.held(value) + copies(returning, value))
         and @aside(value) == was.aside(value)
     } else {
-      @count(value) == was.count(value)
+      @copies_of(value) == was.copies_of(value)
     }
   }
 
@@ -134,7 +134,7 @@ fn Pieces.plan(
   proved require @boundaries.has_parts(parts)
     and are_rising(@cuts())
     and are_apart(pieces, first, end, was.size)
-  proved require waiting.is_valid() and waiting.is_counted() and are_sorted(returning)
+  proved require waiting.is_valid() and waiting.is_tallied() and are_sorted(returning)
   claim @slots.size == was.size
     and is_kept_outside(@slots, was, pieces[first].start, pieces[end - 1].end)
   claim are_plans_for(result.0, ranks, pieces, was.size)
@@ -216,7 +216,7 @@ inline fn Pieces.plan_side_by_side(
   spec ranks = ranks_of(@boundaries, parts)
   spec incoming = Incoming { cuts: @cuts(), waiting, returning }
   proved require are_rising(@cuts()) and bounds.size == parts.size + 1 and parts.size > 0
-  proved require waiting.is_valid() and waiting.is_counted() and are_sorted(returning)
+  proved require waiting.is_valid() and waiting.is_tallied() and are_sorted(returning)
   proved require every k in 0..parts.size {
     @boundaries.has_span(parts[k])
       and ranks[k] == @boundaries.rank(parts[k].first)
@@ -303,7 +303,7 @@ fn Pieces.plan_part(
   spec incoming = Incoming { cuts: @cuts(), waiting, returning }
   proved require @boundaries.has_span(part) and are_rising(@cuts())
   proved require are_apart(pieces, first, last + 1, pieces[first].start + was.size)
-  proved require waiting.is_valid() and waiting.is_counted() and are_sorted(returning)
+  proved require waiting.is_valid() and waiting.is_tallied() and are_sorted(returning)
   claim is_part_planned(result, slots, was, pieces, first, last + 1, incoming)
 
   range = @range_of(part)

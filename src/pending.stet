@@ -1,6 +1,6 @@
 // Changes that are waiting for a query to touch their values.
 //
-// A change is first just logged. The log is then sorted and counted all at once, which is far
+// A change is first just logged. The log is then sorted and tallied all at once, which is far
 // quicker than finding a place for each change as it comes.
 part proofs/pending
 
@@ -16,7 +16,7 @@ const max_log_size = 131_072
 // A block is rewritten whenever it changes, so a larger one is split.
 const max_block_size = 512
 
-// A shorter log is counted before other cores could help.
+// A shorter log is tallied before other cores could help.
 const min_parallel_steps = 256
 
 // The blocks are in no order. Any that's empty is the directory's top one, or has been dropped.
@@ -24,18 +24,18 @@ pub type Pending<T: Plain + Ordered> {
   log: List<Step<T>>,
   blocks: List<Tallies<T>>,
   directory: Directory<T>,
-  pub readonly counted_values: Size,  // How many different values the blocks have.
+  pub readonly tallied_values: Size,  // How many different values the blocks have.
 }
 
 pub fn Pending.new() -> Pending<T> {
-  claim result.is_valid() and result.is_counted() and every value: T { result.net(value).is_zero() }
+  claim result.is_valid() and result.is_tallied() and every value: T { result.net(value).is_zero() }
 
-  Pending { log: [], blocks: [Tallies.new()], directory: Directory.new(), counted_values: 0 }
+  Pending { log: [], blocks: [Tallies.new()], directory: Directory.new(), tallied_values: 0 }
 }
 
-// Whether any change hasn't been counted yet.
+// Whether any change hasn't been tallied yet.
 pub fn Pending.has_log(self) -> Bool {
-  claim result == not @is_counted()
+  claim result == not @is_tallied()
 
   not @log.is_empty()
 }
@@ -62,7 +62,7 @@ internal inline fn Pending.record(edit self, step: Step<T>) {
       }
   }
 
-  if @log.size == max_log_size { @count_log() }
+  if @log.size == max_log_size { @tally_log() }
 }
 
 // The steps in `log[start..end]`, and the block that they belong in.
@@ -75,11 +75,11 @@ type Job<T: Plain + Ordered> {
 }
 
 // Moves the log into the blocks, which are all that the methods below look at.
-internal fn Pending.count_log(edit self) {
+internal fn Pending.tally_log(edit self) {
   proved require @is_valid()
-  claim @is_valid() and @is_counted()
+  claim @is_valid() and @is_tallied()
   claim every value: T { @net(value) == (old self).net(value) }
-  claim if (old self).is_counted() { identical(self, old self) }
+  claim if (old self).is_tallied() { identical(self, old self) }
 
   if @log.is_empty() { return }
   sort(edit @log)
@@ -98,11 +98,11 @@ internal fn Pending.count_log(edit self) {
       misfits.push(cuts.before(@log[job.start].value))
     }
 
-    @counted_values += job.added
+    @tallied_values += job.added
     @blocks[job.block] = take job.tallies
   }
 
-  proof all_steps_are_counted(@blocks, was, @directory, @log)
+  proof all_steps_are_tallied(@blocks, was, @directory, @log)
   while misfits.pop() is some(low) { @resize_block(low, edit misfits) }
   @log.clear()
 }
@@ -214,7 +214,7 @@ fn Pending.hand_out_blocks(edit self) -> List<Job<T>> {
 fn Pending.resize_block(edit self, low: Cut<T>, edit misfits: List<Cut<T>>) {
   proved require are_blocks(@blocks, @directory)
   claim are_blocks(@blocks, @directory)
-  claim every value: T { @counted(value) == (old self).counted(value) }
+  claim every value: T { @tallied(value) == (old self).tallied(value) }
 
   block = @directory.find(low).block
   @drop_if_empty(block, low)
@@ -227,7 +227,7 @@ fn Pending.resize_block(edit self, low: Cut<T>, edit misfits: List<Cut<T>>) {
 fn Pending.drop_if_empty(edit self, block: Int, low: Cut<T>?) {
   proved require are_blocks(@blocks, @directory) and block == @directory.block_above(low)
   claim are_blocks(@blocks, @directory)
-  claim every value: T { @counted(value) == (old self).counted(value) }
+  claim every value: T { @tallied(value) == (old self).tallied(value) }
 
   if not @blocks[block].values.is_empty() { return }
   @directory.drop(low)
@@ -237,7 +237,7 @@ fn Pending.drop_if_empty(edit self, block: Int, low: Cut<T>?) {
 fn Pending.divide_at(edit self, cut: Cut<T>) {
   proved require are_blocks(@blocks, @directory)
   claim are_blocks(@blocks, @directory)
-  claim every value: T { @counted(value) == (old self).counted(value) }
+  claim every value: T { @tallied(value) == (old self).tallied(value) }
 
   upper = @directory.find(cut).block
   lower = @directory.divide(cut)
@@ -246,8 +246,8 @@ fn Pending.divide_at(edit self, cut: Cut<T>) {
   @blocks[upper] = @blocks[upper].within(Range { low: cut, high: none })
 }
 
-internal fn Pending.has_counted(self, range: Range<T>) -> Bool {
-  proved require @is_valid() and @is_counted()
+internal fn Pending.has_any_in(self, range: Range<T>) -> Bool {
+  proved require @is_valid() and @is_tallied()
   claim result == not @has_none_in(range)
 
   var rest = range
@@ -264,7 +264,7 @@ internal fn Pending.has_counted(self, range: Range<T>) -> Bool {
 
 // Returns the changes in order of value. Several for one value add up.
 internal fn Pending.copy_range(self, range: Range<T>) -> List<Entry<T, Change>> {
-  proved require @is_valid() and @is_counted()
+  proved require @is_valid() and @is_tallied()
   claim are_changes_in(result, range)
   claim every value: T {
     if range.has(value) { net_in(result, 0, result.size, value) == @net(value) }
@@ -276,7 +276,7 @@ internal fn Pending.copy_range(self, range: Range<T>) -> List<Entry<T, Change>> 
     invariant every change in changes { rest.starts_above(change.key) }
     invariant every value: T {
       if range.has(value) and not rest.has(value) {
-        net_in(changes, 0, changes.size, value) == @counted(value)
+        net_in(changes, 0, changes.size, value) == @tallied(value)
       }
     }
 
@@ -287,7 +287,7 @@ internal fn Pending.copy_range(self, range: Range<T>) -> List<Entry<T, Change>> 
 }
 
 internal fn Pending.remove_range(edit self, range: Range<T>) {
-  proved require @is_valid() and @is_counted()
+  proved require @is_valid() and @is_tallied()
   claim @is_valid() and @has_none_in(range)
   claim every value: T {
     @net(value) == if range.has(value) { Net {} } else { (old self).net(value) }
@@ -302,18 +302,18 @@ internal fn Pending.remove_range(edit self, range: Range<T>) {
     }
 
     invariant every value: T {
-      range.has(value) or @counted(value) == (old self).counted(value)
+      range.has(value) or @tallied(value) == (old self).tallied(value)
     }
 
     Listing { block, high } = @directory.find(rest.low)
-    @counted_values -= @blocks[block].remove_range(rest)
+    @tallied_values -= @blocks[block].remove_range(rest)
     @drop_if_empty(block, rest.low)
     rest = rest.above(high) else return
   }
 }
 
 // Whether each block is in order, has just values that belong in it and is of a proper size, and
-// the count of them is right. This reads every block, and is for tests.
+// `tallied_values` is right. This reads every block, and is for tests.
 pub fn Pending.is_sound(self) -> Bool {
   if not @directory.is_sound() or @directory.size != @blocks.size { return false }
   var different = 0, listed = 0
@@ -326,5 +326,5 @@ pub fn Pending.is_sound(self) -> Bool {
     for at, value in block.values { different += Int(at == 0 or value != block.values[at - 1]) }
   }
 
-  different == @counted_values and listed == @blocks.sum(block => block.values.size)
+  different == @tallied_values and listed == @blocks.sum(block => block.values.size)
 }

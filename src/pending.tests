@@ -9,11 +9,11 @@ fn record_in_both(edit pending: Pending<Int>, edit plain: [Change?], step: Step<
 }
 
 fn take_from_both(edit pending: Pending<Int>, edit plain: [Change?], low: Int, high: Int) {
-  pending.count_log()
-  expect pending.counted_values == plain.count(change => change is not none)
+  pending.tally_log()
+  expect pending.tallied_values == plain.count(change => change is not none)
   expect pending.is_sound()
   range = Range { low: cuts.before(low), high: cuts.before(high) }
-  expect pending.has_counted(range) == plain[low..high].any(change => change is not none)
+  expect pending.has_any_in(range) == plain[low..high].any(change => change is not none)
 
   changes = pending.copy_range(range)
   expect changes.is_sorted_by(entry => entry.key)
@@ -27,7 +27,7 @@ fn take_from_both(edit pending: Pending<Int>, edit plain: [Change?], low: Int, h
   pending.remove_range(range)
   expect pending.is_sound()
   plain[low..high].fill(none)
-  expect pending.counted_values == plain.count(change => change is not none)
+  expect pending.tallied_values == plain.count(change => change is not none)
 }
 
 test "changes in several blocks agree with a plain list of counts" (seed: u32) {
@@ -105,16 +105,16 @@ test "blocks that are emptied are used again" {
 test "damage to the blocks is noticed" {
   var pending = Pending<Int>.new()
   for value in 0..1000 { pending.record(Step { value, is_insert: true }) }
-  pending.count_log()
+  pending.tally_log()
   expect pending.is_sound()
 
   match each(0..4) {
     0 => _ = pending.directory.divide(cuts.before(-1))
-    1 => pending.counted_values += 1
+    1 => pending.tallied_values += 1
     2 => pending.blocks.swap(0, 1)
     else => {
       _ = pending.blocks[0].apply([Step { value: -1, is_insert: true }])
-      pending.counted_values += 1
+      pending.tallied_values += 1
     }
   }
 

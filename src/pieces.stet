@@ -67,7 +67,7 @@ internal fn Pieces.new(
 ) -> Pieces<T> {
   proved require every reading in readings { reading == reading }
   claim result.is_valid() and result.cap() == max_boundaries and result.is_untouched(readings)
-  claim every value: T { result.count(value) == copies(readings, value) }
+  claim every value: T { result.copies_of(value) == copies(readings, value) }
 
   top = Piece { start: 0, end: readings.size }
   array = Pieces {
@@ -100,7 +100,7 @@ pub fn Pieces.readings(self, span: Span) -> [T] {
   claim every range: Range<T> {
     if @is_valid() and @is_span_of(span, range) and @is_gathered(range) {
       every value: T {
-        copies(result, value) == if range.has(value) { @count(value) } else { 0 }
+        copies(result, value) == if range.has(value) { @copies_of(value) } else { 0 }
       }
     }
   } by {
@@ -120,7 +120,7 @@ internal fn Pieces.crack(edit self, range: Range<T>) -> Span {
   require not range.is_empty()
   proved require @is_valid() and not @is_over_cap()
   claim @is_valid() and @is_span_of(result, range)
-  claim every value: T { @count(value) == was.count(value) }
+  claim every value: T { @copies_of(value) == was.copies_of(value) }
   claim if was.has_bounds(range) { @is_as(was) }
   claim @has_split_only(was, range.low, range.high) and @subdivides(was) and @room() >= fences
 

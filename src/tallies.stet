@@ -1,4 +1,4 @@
-// Counts of the changes that are waiting, in order of value.
+// Tallies of the changes that are waiting, in order of value.
 part proofs/tallies
 
 import ./cuts { Cut, Range }
@@ -43,7 +43,7 @@ pub type Tallies<T: Plain + Ordered> { pub readonly values: List<T>, tallies: Li
 
 pub fn Tallies.new() -> Tallies<T> { Tallies { values: [], tallies: [] } }
 
-// Counts in some steps, which are sorted by value and then by time. Returns how many more values
+// Tallies some steps, which are sorted by value and then by time. Returns how many more values
 // have a change, which is negative if more have canceled out than are new.
 internal fn Tallies.apply(edit self, steps: [Step<T>]) -> Int {
   spec was = old self
@@ -121,7 +121,7 @@ inline fn Tallies.add_up(self, edit at: Int, value: T) -> Change {
   change
 }
 
-// Counts in the value's steps from `at` on, and moves past them. Equal readings can differ, as 0.0
+// Tallies the value's steps from `at` on, and moves past them. Equal readings can differ, as 0.0
 // and -0.0 do, so `key` is kept as the oldest insertion that's waiting, and stands for them all.
 inline fn Change.take_steps<T: Plain + Ordered>(
   edit self,

@@ -65,7 +65,7 @@ fn Pieces.is_idle(self, at: Place, leniency: Leniency) -> Bool {
 // Forgets the idle boundaries, unless they've cost less so far than rebuilding the table would.
 fn Pieces.thin_out(edit self, in_use: InUse<T>) {
   proved require @is_valid()
-  claim @is_valid() and every value: T { @count(value) == (old self).count(value) }
+  claim @is_valid() and every value: T { @copies_of(value) == (old self).copies_of(value) }
   claim if (old self).is_dense() { identical(@slots, old @slots) }
   claim @keeps_slice(old self, in_use.outer) and @keeps_slice(old self, in_use.inner)
   claim not @needs_thinning() and @boundaries.size <= old @boundaries.size

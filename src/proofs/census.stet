@@ -62,7 +62,7 @@ proof fn inserted_add_up<T: Plain + Ordered>(changes: [Entry<T, Change>], count:
 // How many copies of a value would be live, with all the insertions but only the deletions among
 // the first few changes.
 spec fn Pieces.live_after(self, changes: [Entry<T, Change>], count: Int, value: T) -> Int {
-  max(@count(value) - net_in(changes, 0, count, value).deletes, 0)
+  max(@copies_of(value) - net_in(changes, 0, count, value).deletes, 0)
     + net_in(changes, 0, changes.size, value).inserts
 }
 
@@ -84,7 +84,7 @@ proof fn total_before_deletions<T: Plain + Ordered>(array: Pieces<T>, changes: [
 
 // How many copies of a value some deletions would take from a piece.
 spec fn Pieces.deleted(self, piece: Int, deletions: Deletions<T>, value: T) -> Int {
-  if owner(@cuts(), value) == piece { min(@count(value), deletions.wanted(value)) } else { 0 }
+  if owner(@cuts(), value) == piece { min(@copies_of(value), deletions.wanted(value)) } else { 0 }
 }
 
 proof fn piece_is_counted<T: Plain + Ordered>(

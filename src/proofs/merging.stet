@@ -434,7 +434,7 @@ spec fn Pieces.has_cleared(self, was: Pieces<T>, first: Int, limit: Int) -> Bool
       if owner(@cuts(), value) < first {
         @aside(value) == was.aside(value)
       } else {
-        @count(value) == was.count(value)
+        @copies_of(value) == was.copies_of(value)
       }
     }
 }
@@ -458,7 +458,7 @@ spec fn Pieces.has_set_aside(self, was: Pieces<T>, first: Int, end: Int, limit: 
       if owner(@cuts(), value) < first {
         @aside(value) == was.aside(value)
       } else {
-        @count(value) == was.count(value)
+        @copies_of(value) == was.copies_of(value)
       }
     }
 }
@@ -591,5 +591,5 @@ pub proof fn same_is_gathered<T: Plain + Ordered>(now: Pieces<T>, was: Pieces<T>
 
 pub proof fn has_no_nan<T: Plain + Ordered>(array: Pieces<T>) {
   require array.is_valid()
-  claim every value: T { value == value or array.count(value) == 0 }
+  claim every value: T { value == value or array.copies_of(value) == 0 }
 }

@@ -7,7 +7,7 @@ pub spec fn Pending.is_valid(self) -> Bool {
 }
 
 // The net effect of a value's changes that are in the blocks.
-pub spec fn Pending.counted(self, value: T) -> Net { net_at_home(@blocks, @directory, value) }
+pub spec fn Pending.tallied(self, value: T) -> Net { net_at_home(@blocks, @directory, value) }
 
 spec fn net_at_home<T: Plain + Ordered>(
   blocks: [Tallies<T>],
@@ -23,15 +23,15 @@ pub spec fn Pending.net(self, value: T) -> Net {
   opaque
 
   claim result.is_natural() and (value == value or result.is_zero())
-  claim not @is_counted() or result == @counted(value)
+  claim not @is_tallied() or result == @tallied(value)
 
-  replay(@log, 0, @log.size, value, @counted(value))
+  replay(@log, 0, @log.size, value, @tallied(value))
 }
 
-pub spec fn Pending.is_counted(self) -> Bool { @log.size == 0 }
+pub spec fn Pending.is_tallied(self) -> Bool { @log.size == 0 }
 
 pub spec fn Pending.has_none_in(self, range: Range<T>) -> Bool {
-  @is_counted() and every block in @blocks { block.has_none_in(range) }
+  @is_tallied() and every block in @blocks { block.has_none_in(range) }
 }
 
 spec fn is_log<T: Plain + Ordered>(log: [Step<T>]) -> Bool {
@@ -101,7 +101,7 @@ spec fn Job.is_ready(self, blocks: [Tallies<T>], homes: Directory<T>, log: [Step
     and every i in 0..log.size { (homes.home(log[i].value) == @block) == (@start <= i < @end) }
 }
 
-// Whether a block has had the log's steps counted in.
+// Whether a block has had the log's steps tallied.
 spec fn has_steps<T: Plain + Ordered>(
   now: Tallies<T>,
   was: Tallies<T>,
@@ -125,7 +125,7 @@ spec fn Job.is_done(self, blocks: [Tallies<T>], homes: Directory<T>, log: [Step<
   0 <= @block < blocks.size and has_steps(@tallies, blocks[@block], @block, homes, log)
 }
 
-proof fn all_steps_are_counted<T: Plain + Ordered>(
+proof fn all_steps_are_tallied<T: Plain + Ordered>(
   now: [Tallies<T>],
   was: [Tallies<T>],
   homes: Directory<T>,

@@ -45,7 +45,7 @@ spec fn Pieces.is_accounted_for(self) -> Bool {
 }
 
 // How many copies of a value the array has, in its slots or set aside.
-pub spec fn Pieces.count(self, value: T) -> Int { @held(value) + @aside(value) }
+pub spec fn Pieces.copies_of(self, value: T) -> Int { @held(value) + @aside(value) }
 
 spec fn Pieces.held(self, value: T) -> Int {
   holds(@slots, @pieces(), owner(@cuts(), value), value)
@@ -122,11 +122,14 @@ spec fn Pieces.has_in_piece(self, own: Int, value: T) -> Bool {
 
 // Whether this has the same readings, in pieces that are each part of one that it had.
 spec fn Pieces.refines(self, was: Pieces<T>) -> Bool {
-  @is_valid() and (every value: T { @count(value) == was.count(value) }) and every cut: Cut<T> {
-    every slot: Int {
-      is_around(was.cuts(), was.pieces(), cut, slot) or not is_around(@cuts(), @pieces(), cut, slot)
+  @is_valid()
+    and (every value: T { @copies_of(value) == was.copies_of(value) })
+    and every cut: Cut<T> {
+      every slot: Int {
+        is_around(was.cuts(), was.pieces(), cut, slot)
+          or not is_around(@cuts(), @pieces(), cut, slot)
+      }
     }
-  }
 }
 
 spec fn keys_of<K: Plain + Ordered, V: Plain>(entries: [Entry<K, V>]) -> [K] {

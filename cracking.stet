@@ -192,7 +192,7 @@ pub fn Cracker.stats(edit self) -> Stats {
 
 // Checks every reading against the boundaries, and that what's set aside or waiting is in order.
 // Only a bug in this package could make it false. It reads the whole array, so it's for tests.
-pub fn Cracker.is_sound(self) -> Bool { @array.pieces.is_sound() and @array.pending.is_sound() }
+pub fn Cracker.is_sound(self) -> Bool { @array.pieces.is_sound() and @array.backlog.is_sound() }
 
 fn range_between<T: Plain + Ordered>(low: Bound<T>, high: Bound<T>) -> Range<T> {
   claim fails == (is_nan(low) or is_nan(high))

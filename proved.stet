@@ -306,7 +306,7 @@ fn rank_answer<T: Plain + Ordered>(edit cracker: Cracker<T>, call: RankCall<T>) 
     every value: T {
       if value == value {
         if call.query().has(value) {
-          cracker.array.pending.net(value).is_zero()
+          cracker.array.backlog.net(value).is_zero()
         } else {
           cracker.array.has_left(value, was)
         }
@@ -333,7 +333,7 @@ fn answer<T: Plain + Ordered>(edit cracker: Cracker<T>, query: Query<T>) -> List
     every value: T {
       if value == value {
         if query.has(value) {
-          cracker.array.pending.net(value).is_zero()
+          cracker.array.backlog.net(value).is_zero()
         } else {
           cracker.array.has_left(value, was)
         }
@@ -371,7 +371,7 @@ fn count_both_ways<T: Plain + Ordered>(edit cracker: Cracker<T>) -> (Size, Size)
   everything = answer(edit other, :between(:unbounded, :unbounded))
   proof pieces.has_no_nan(cracker.array.pieces)
   count = cracker.live_count()
-  proof backlog.live_are_listed(cracker.array.pending, cracker.array.pieces, count, everything)
+  proof backlog.live_are_listed(cracker.array.backlog, cracker.array.pieces, count, everything)
   (count, everything.size)
 }
 

@@ -14,19 +14,19 @@ import ./tallies { Step }
 
 pub type Array<T: Plain + Ordered> {
   pub readonly pieces: Pieces<T>,
-  pub readonly pending: Backlog<T>,
+  pub readonly backlog: Backlog<T>,
   // How many readings are live. A deletion may or may not remove one, so after that it's unknown.
   known_live_count: Size?,
 }
-  claim @pieces.is_valid() and not @pieces.needs_forgetting() and @pending.is_valid()
-  claim if @known_live_count is some(count) { @pending.leaves_live(@pieces, count) }
+  claim @pieces.is_valid() and not @pieces.needs_forgetting() and @backlog.is_valid()
+  claim if @known_live_count is some(count) { @backlog.leaves_live(@pieces, count) }
 
 // How many copies of a value are live, counting the changes that are waiting.
-pub spec fn Array.live(self, value: T) -> Int { @pending.net(value).live(@pieces.copies_of(value)) }
+pub spec fn Array.live(self, value: T) -> Int { @backlog.net(value).live(@pieces.copies_of(value)) }
 
 // Whether a query for this range has nothing left to do.
 pub spec fn Array.is_settled(self, range: Range<T>) -> Bool {
-  @pieces.is_gathered(range) and @pending.has_none_in(range)
+  @pieces.is_gathered(range) and @backlog.has_none_in(range)
 }
 
 // The same, for a call by rank.
@@ -35,18 +35,18 @@ pub spec fn Array.is_settled_at(self, range: Range<T>, goal: Goal) -> Bool {
 }
 
 pub spec fn Array.has_nothing_to_merge(self, range: Range<T>) -> Bool {
-  @pieces.is_dense() and @pending.has_none_in(range)
+  @pieces.is_dense() and @backlog.has_none_in(range)
 }
 
 // Whether no reading, boundary or waiting change has moved.
 pub spec fn Array.is_as(self, was: Array<T>) -> Bool {
-  @pieces.is_as(was.pieces) and identical(@pending, was.pending)
+  @pieces.is_as(was.pieces) and identical(@backlog, was.backlog)
 }
 
 // Whether a value has the copies in the array, and the changes waiting, that it had.
 pub spec fn Array.has_left(self, value: T, was: Array<T>) -> Bool {
   @pieces.copies_of(value) == was.pieces.copies_of(value)
-    and @pending.net(value) == was.pending.net(value)
+    and @backlog.net(value) == was.backlog.net(value)
 }
 
 // Returns none if a reading is NaN.
@@ -62,7 +62,7 @@ pub fn Array.of(take readings: List<T>, max_boundaries: BoundaryCap, seed: u64) 
   Array {
     known_live_count: readings.size,
     pieces: Pieces.new(readings, max_boundaries, seed),
-    pending: Backlog.new(),
+    backlog: Backlog.new(),
   }
 }
 
@@ -81,7 +81,7 @@ pub inline fn Array.record(edit self, step: Step<T>) {
       }
   }
 
-  @pending.record(step)
+  @backlog.record(step)
   @known_live_count = if step.is_insert and @known_live_count is some(count) {
     count + 1
   } else {
@@ -89,25 +89,25 @@ pub inline fn Array.record(edit self, step: Step<T>) {
   }
 
   proof if step.is_insert and old @known_live_count is some(count) {
-    backlog.one_more_is_live(@pending, old @pending, @pieces, count, step.value)
+    backlog.one_more_is_live(@backlog, old @backlog, @pieces, count, step.value)
   }
 }
 
 // How many different values have a change waiting.
 pub fn Array.count_pending(edit self) -> Size {
   claim identical(@pieces, old @pieces)
-  claim every value: T { @pending.net(value) == (old self).pending.net(value) }
+  claim every value: T { @backlog.net(value) == (old self).backlog.net(value) }
 
-  @pending.count_values()
+  @backlog.count_values()
 }
 
 // How many readings are live, counting the changes that are waiting.
 pub fn Array.count_live(edit self) -> Size {
   claim identical(@pieces, old @pieces)
-  claim every value: T { @pending.net(value) == (old self).pending.net(value) }
-  claim @pending.leaves_live(@pieces, result)
+  claim every value: T { @backlog.net(value) == (old self).backlog.net(value) }
+  claim @backlog.leaves_live(@pieces, result)
 
-  count = @known_live_count else @pending.count_live(@pieces)
+  count = @known_live_count else @backlog.count_live(@pieces)
   @known_live_count = count
   count
 }
@@ -151,7 +151,7 @@ pub fn Array.gather(edit self, range: Range<T>) -> Span {
   // take the table over its cap. Forgetting now leaves the merge fewer pieces to visit and shift.
   if @pieces.is_over_cap() { span = @pieces.forget_excess(range, none) }
   proof if @pieces.is_dense() { pieces.dense_is_gathered(@pieces, span, range) }
-  _ = @pending.merge_into(edit @pieces, span, range)
+  _ = @backlog.merge_into(edit @pieces, span, range)
 
   // Only a merge's visits can make thinning due, so that has to come after it.
   if @pieces.needs_thinning() {
@@ -161,7 +161,7 @@ pub fn Array.gather(edit self, range: Range<T>) -> Span {
   }
 
   proof if @known_live_count is some(count) {
-    backlog.same_are_live(@pending, @pieces, old @pending, old @pieces, count)
+    backlog.same_are_live(@backlog, @pieces, old @backlog, old @pieces, count)
   }
 
   span
@@ -220,7 +220,7 @@ pub fn Array.gather_by_rank(edit self, range: Range<T>, goal: Goal) -> Span {
 
   var span = @pieces.crack(range)
   spec cracked = @pieces
-  searches = @pending.merge_into(edit @pieces, span, range)
+  searches = @backlog.merge_into(edit @pieces, span, range)
   if searches.were_slow() {
     span = @pieces.halve_searched(searches, proof_only(span), range)
   }
@@ -254,7 +254,7 @@ pub fn Array.gather_by_rank(edit self, range: Range<T>, goal: Goal) -> Span {
   proof pieces.slice_is_kept(@pieces, selected, range)
   prove identical(@pieces.readings(span), @pieces.slice(range))
   proof if @known_live_count is some(count) {
-    backlog.same_are_live(@pending, @pieces, old @pending, old @pieces, count)
+    backlog.same_are_live(@backlog, @pieces, old @backlog, old @pieces, count)
   }
 
   span

@@ -7,7 +7,7 @@ part proofs/backlog
 
 import ./counting { Bag }
 import ./cuts { Range }
-import ./pending { Pending }
+import ./tiers { Tier }
 import ./pieces { Pieces, Searches }
 import ./tables { Entry, Span }
 import ./tallies { Change, Net, Step, net_in }
@@ -15,7 +15,7 @@ import ./tallies { Change, Net, Step, net_in }
 // This many values take about 5 MB. Handing them down can rewrite every block of the older tier.
 const max_recent_size = 400_000
 
-pub type Backlog<T: Plain + Ordered> { recent: Pending<T>, older: Pending<T> }
+pub type Backlog<T: Plain + Ordered> { recent: Tier<T>, older: Tier<T> }
 
 pub spec fn Backlog.is_valid(self) -> Bool {
   @recent.is_valid() and @older.is_valid() and @older.is_tallied()
@@ -41,7 +41,7 @@ pub spec fn Backlog.leaves_live(self, array: Pieces<T>, count: Int) -> Bool {
 pub fn Backlog.new() -> Backlog<T> {
   claim result.is_valid() and every value: T { result.net(value).is_zero() }
 
-  Backlog { recent: Pending.new(), older: Pending.new() }
+  Backlog { recent: Tier.new(), older: Tier.new() }
 }
 
 internal inline fn Backlog.record(edit self, step: Step<T>) {
@@ -156,7 +156,7 @@ fn Backlog.hand_down(edit self, range: Range<T>) {
 
 // Records just the changes' insertions, or just their deletions.
 fn record_all<T: Plain + Ordered>(
-  edit tier: Pending<T>,
+  edit tier: Tier<T>,
   changes: [Entry<T, Change>],
   is_insert: Bool,
 ) {

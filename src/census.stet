@@ -4,11 +4,11 @@
 // tell is to search the piece that it would be in.
 part of pieces
 
-import ./pending { Pending }
+import ./tiers { Tier }
 import ./removal { Deletions }
 
 // How many readings the array would have if all of these changes were merged.
-internal fn Pieces.live_count_after(self, waiting: Pending<T>) -> Size {
+internal fn Pieces.live_count_after(self, waiting: Tier<T>) -> Size {
   proved require @is_valid() and waiting.is_valid() and waiting.is_tallied()
   claim counting.is_total<T>(result, value => waiting.net(value).live(@copies_of(value)))
 

@@ -168,7 +168,7 @@ fn Pieces.repack(edit self, span: Span, returning: [T], start: Int) {
 
   parts = @boundaries.divide(span, max_parts)
   proof parts_have_ranks(@boundaries, parts)
-  (plans, _) = @plan(parts, Pending.new(), returning)
+  (plans, _) = @plan(parts, Tier.new(), returning)
   @carry_out(parts, plans, start)
   prove every i in first..end {
     every value: T {

@@ -1,9 +1,9 @@
-// Applying a range's pending changes to the array.
+// Applying a range's waiting changes to the array.
 part of pieces
 
 import parallel
 import ./moving { Move, Plan }
-import ./pending { Pending }
+import ./tiers { Tier }
 import ./removal { Deletions }
 import ./search
 import ./tallies { Change, Net, net_in }
@@ -16,7 +16,7 @@ internal fn Pieces.merge(
   edit self,
   span: Span,
   range: Range<T>,
-  edit waiting: Pending<T>,
+  edit waiting: Tier<T>,
 ) -> Searches<T> {
   spec was = old self
   proved require @is_valid() and @is_span_of(span, range) and waiting.is_valid()
@@ -64,7 +64,7 @@ internal fn Pieces.merge(
 inline fn Pieces.merge_span(
   edit self,
   span: Span,
-  waiting: Pending<T>,
+  waiting: Tier<T>,
   returning: [T],
 ) -> Searches<T> {
   spec was = old self
@@ -122,7 +122,7 @@ inline fn Pieces.merge_span(
 fn Pieces.plan(
   edit self,
   parts: [Span],
-  waiting: Pending<T>,
+  waiting: Tier<T>,
   returning: [T],
 ) -> (List<Plan<T>>, Searches<T>) {
   spec was = old @slots
@@ -207,7 +207,7 @@ inline fn Pieces.plan_side_by_side(
   parts: [Span],
   edit slots: [T],
   bounds: [Int],
-  waiting: Pending<T>,
+  waiting: Tier<T>,
   returning: [T],
   edit searches: Searches<T>,
 ) -> List<Plan<T>> {
@@ -292,7 +292,7 @@ fn Pieces.plan_part(
   self,
   part: Span,
   edit slots: [T],
-  waiting: Pending<T>,
+  waiting: Tier<T>,
   returning: [T],
   edit searches: Searches<T>,
 ) -> Plan<T> {

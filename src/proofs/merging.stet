@@ -112,11 +112,7 @@ proof fn stretch_has_changes<T: Plain + Ordered>(
 }
 
 // What a merge adds to the pieces: the waiting changes, and the readings that were set aside.
-spec data Incoming<T: Plain + Ordered> {
-  cuts: List<Cut<T>>,
-  waiting: Pending<T>,
-  returning: List<T>,
-}
+spec data Incoming<T: Plain + Ordered> { cuts: List<Cut<T>>, waiting: Tier<T>, returning: List<T> }
 
 // How many copies of a value a piece should end up with, if it has `held` now.
 spec fn Incoming.merged(self, piece: Int, held: Int, value: T) -> Int {

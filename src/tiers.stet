@@ -1,8 +1,8 @@
-// Changes that are waiting for a query to touch their values.
+// One of the backlog's two tiers of changes, which wait for a query to touch their values.
 //
 // A change is first just logged. The log is then sorted and tallied all at once, which is far
 // quicker than finding a place for each change as it comes.
-part proofs/pending
+part proofs/tiers
 
 import parallel
 import ./cuts { Cut, Range }
@@ -20,27 +20,27 @@ const max_block_size = 512
 const min_parallel_steps = 256
 
 // The blocks are in no order. Any that's empty is the directory's top one, or has been dropped.
-pub type Pending<T: Plain + Ordered> {
+pub type Tier<T: Plain + Ordered> {
   log: List<Step<T>>,
   blocks: List<Tallies<T>>,
   directory: Directory<T>,
   pub readonly tallied_values: Size,  // How many different values the blocks have.
 }
 
-pub fn Pending.new() -> Pending<T> {
+pub fn Tier.new() -> Tier<T> {
   claim result.is_valid() and result.is_tallied() and every value: T { result.net(value).is_zero() }
 
-  Pending { log: [], blocks: [Tallies.new()], directory: Directory.new(), tallied_values: 0 }
+  Tier { log: [], blocks: [Tallies.new()], directory: Directory.new(), tallied_values: 0 }
 }
 
 // Whether any change hasn't been tallied yet.
-pub fn Pending.has_log(self) -> Bool {
+pub fn Tier.has_log(self) -> Bool {
   claim result == not @is_tallied()
 
   not @log.is_empty()
 }
 
-internal inline fn Pending.record(edit self, step: Step<T>) {
+internal inline fn Tier.record(edit self, step: Step<T>) {
   proved require @is_valid() and step.value == step.value
   claim @is_valid()
   claim every value: T {
@@ -75,7 +75,7 @@ type Job<T: Plain + Ordered> {
 }
 
 // Moves the log into the blocks, which are all that the methods below look at.
-internal fn Pending.tally_log(edit self) {
+internal fn Tier.tally_log(edit self) {
   proved require @is_valid()
   claim @is_valid() and @is_tallied()
   claim every value: T { @net(value) == (old self).net(value) }
@@ -175,7 +175,7 @@ fn Job.run(
 }
 
 // Takes out each block that the log has steps for.
-fn Pending.hand_out_blocks(edit self) -> List<Job<T>> {
+fn Tier.hand_out_blocks(edit self) -> List<Job<T>> {
   spec was = old @blocks
   proved require are_blocks(@blocks, @directory) and tallies.are_by_value(@log)
   claim @blocks.size == was.size
@@ -211,7 +211,7 @@ fn Pending.hand_out_blocks(edit self) -> List<Job<T>> {
 
 // Drops the block above a cut if it's empty, or halves it if it's too large. The halves may be too
 // large as well, so they're added to `misfits`.
-fn Pending.resize_block(edit self, low: Cut<T>, edit misfits: List<Cut<T>>) {
+fn Tier.resize_block(edit self, low: Cut<T>, edit misfits: List<Cut<T>>) {
   proved require are_blocks(@blocks, @directory)
   claim are_blocks(@blocks, @directory)
   claim every value: T { @tallied(value) == (old self).tallied(value) }
@@ -224,7 +224,7 @@ fn Pending.resize_block(edit self, low: Cut<T>, edit misfits: List<Cut<T>>) {
   @divide_at(middle)
 }
 
-fn Pending.drop_if_empty(edit self, block: Int, low: Cut<T>?) {
+fn Tier.drop_if_empty(edit self, block: Int, low: Cut<T>?) {
   proved require are_blocks(@blocks, @directory) and block == @directory.block_above(low)
   claim are_blocks(@blocks, @directory)
   claim every value: T { @tallied(value) == (old self).tallied(value) }
@@ -234,7 +234,7 @@ fn Pending.drop_if_empty(edit self, block: Int, low: Cut<T>?) {
   @blocks[block] = Tallies.new()  // This frees its memory.
 }
 
-fn Pending.divide_at(edit self, cut: Cut<T>) {
+fn Tier.divide_at(edit self, cut: Cut<T>) {
   proved require are_blocks(@blocks, @directory)
   claim are_blocks(@blocks, @directory)
   claim every value: T { @tallied(value) == (old self).tallied(value) }
@@ -246,7 +246,7 @@ fn Pending.divide_at(edit self, cut: Cut<T>) {
   @blocks[upper] = @blocks[upper].within(Range { low: cut, high: none })
 }
 
-internal fn Pending.has_any_in(self, range: Range<T>) -> Bool {
+internal fn Tier.has_any_in(self, range: Range<T>) -> Bool {
   proved require @is_valid() and @is_tallied()
   claim result == not @has_none_in(range)
 
@@ -263,7 +263,7 @@ internal fn Pending.has_any_in(self, range: Range<T>) -> Bool {
 }
 
 // Returns the changes in order of value. Several for one value add up.
-internal fn Pending.copy_range(self, range: Range<T>) -> List<Entry<T, Change>> {
+internal fn Tier.copy_range(self, range: Range<T>) -> List<Entry<T, Change>> {
   proved require @is_valid() and @is_tallied()
   claim are_changes_in(result, range)
   claim every value: T {
@@ -286,7 +286,7 @@ internal fn Pending.copy_range(self, range: Range<T>) -> List<Entry<T, Change>> 
   }
 }
 
-internal fn Pending.remove_range(edit self, range: Range<T>) {
+internal fn Tier.remove_range(edit self, range: Range<T>) {
   proved require @is_valid() and @is_tallied()
   claim @is_valid() and @has_none_in(range)
   claim every value: T {
@@ -314,7 +314,7 @@ internal fn Pending.remove_range(edit self, range: Range<T>) {
 
 // Whether each block is in order, has just values that belong in it and is of a proper size, and
 // `tallied_values` is right. This reads every block, and is for tests.
-pub fn Pending.is_sound(self) -> Bool {
+pub fn Tier.is_sound(self) -> Bool {
   if not @directory.is_sound() or @directory.size != @blocks.size { return false }
   var different = 0, listed = 0
   for (number, range) in @directory.ranges() {

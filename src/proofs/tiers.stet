@@ -1,13 +1,13 @@
 // Terms and lemmas for the proof that no waiting change is lost, repeated or reordered.
-part of pending
+part of tiers
 
-pub spec fn Pending.is_valid(self) -> Bool {
+pub spec fn Tier.is_valid(self) -> Bool {
   opaque
   are_blocks(@blocks, @directory) and is_log(@log)
 }
 
 // The net effect of a value's changes that are in the blocks.
-pub spec fn Pending.tallied(self, value: T) -> Net { net_at_home(@blocks, @directory, value) }
+pub spec fn Tier.tallied(self, value: T) -> Net { net_at_home(@blocks, @directory, value) }
 
 spec fn net_at_home<T: Plain + Ordered>(
   blocks: [Tallies<T>],
@@ -19,7 +19,7 @@ spec fn net_at_home<T: Plain + Ordered>(
 }
 
 // The net effect of all of a value's waiting changes.
-pub spec fn Pending.net(self, value: T) -> Net {
+pub spec fn Tier.net(self, value: T) -> Net {
   opaque
 
   claim result.is_natural() and (value == value or result.is_zero())
@@ -28,9 +28,9 @@ pub spec fn Pending.net(self, value: T) -> Net {
   replay(@log, 0, @log.size, value, @tallied(value))
 }
 
-pub spec fn Pending.is_tallied(self) -> Bool { @log.size == 0 }
+pub spec fn Tier.is_tallied(self) -> Bool { @log.size == 0 }
 
-pub spec fn Pending.has_none_in(self, range: Range<T>) -> Bool {
+pub spec fn Tier.has_none_in(self, range: Range<T>) -> Bool {
   @is_tallied() and every block in @blocks { block.has_none_in(range) }
 }
 
@@ -148,7 +148,7 @@ pub spec fn are_changes_in<T: Plain + Ordered>(
   tables.are_in_order(changes) and every change in changes { range.has(change.key) }
 }
 
-pub proof fn none_are_waiting<T: Plain + Ordered>(pending: Pending<T>, range: Range<T>) {
-  require pending.has_none_in(range)
-  claim every value: T { not range.has(value) or pending.net(value).is_zero() }
+pub proof fn none_are_waiting<T: Plain + Ordered>(tier: Tier<T>, range: Range<T>) {
+  require tier.has_none_in(range)
+  claim every value: T { not range.has(value) or tier.net(value).is_zero() }
 }

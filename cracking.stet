@@ -97,7 +97,7 @@ pub fn Cracker.query<T: Plain + Ordered, R: Owned, E>(
   high: Bound<T>,
   use_answer: fn([T]) -> R fails E,
 ) -> R fails Unordered | E {
-  range = range_between(low, high)
+  range = range_of_bounds(low, high)
   if range.is_empty() { return use_answer([]) }
   span = @array.gather(range)
   use_answer(@array.pieces.readings(span))
@@ -108,7 +108,7 @@ pub fn Cracker.query<T: Plain + Ordered, R: Owned, E>(
 //
 // Like every call by rank, this counts as a query of its range, and merges the changes there.
 pub fn Cracker.at_rank(edit self, low: Bound<T>, high: Bound<T>, rank: Int) -> T? fails Unordered {
-  @query_by_rank(range_between(low, high), :rank(rank), found => found.first())
+  @query_by_rank(range_of_bounds(low, high), :rank(rank), found => found.first())
 }
 
 // The least reading that has at least `part` out of `whole` of the live readings between the bounds
@@ -116,7 +116,7 @@ pub fn Cracker.at_rank(edit self, low: Bound<T>, high: Bound<T>, rank: Int) -> T
 pub fn Cracker.percentile(edit self, low: Bound<T>, high: Bound<T>, part: Int, whole: Int) -> T?
     fails Unordered | BadShare {
   if not (1 <= whole <= ranks.max_whole and 0 <= part <= whole) { fail BadShare { part, whole } }
-  @query_by_rank(range_between(low, high), :share(Share { part, whole }), found => found.first())
+  @query_by_rank(range_of_bounds(low, high), :share(Share { part, whole }), found => found.first())
 }
 
 // Lends `use_answer` the `count` least of the live readings between the bounds, as `query` does, or
@@ -129,7 +129,7 @@ pub fn Cracker.least<T: Plain + Ordered, R: Owned, E>(
   use_answer: fn([T]) -> R fails E,
 ) -> R fails Unordered | NegativeCount | E {
   if count < 0 { fail NegativeCount { count } }
-  @query_by_rank(range_between(low, high), :least(count), use_answer)
+  @query_by_rank(range_of_bounds(low, high), :least(count), use_answer)
 }
 
 // The same as `least`, for the greatest readings.
@@ -141,7 +141,7 @@ pub fn Cracker.greatest<T: Plain + Ordered, R: Owned, E>(
   use_answer: fn([T]) -> R fails E,
 ) -> R fails Unordered | NegativeCount | E {
   if count < 0 { fail NegativeCount { count } }
-  @query_by_rank(range_between(low, high), :greatest(count), use_answer)
+  @query_by_rank(range_of_bounds(low, high), :greatest(count), use_answer)
 }
 
 fn Cracker.query_by_rank<T: Plain + Ordered, R: Owned, E>(
@@ -194,7 +194,7 @@ pub fn Cracker.stats(edit self) -> Stats {
 // Only a bug in this package could make it false. It reads the whole array, so it's for tests.
 pub fn Cracker.is_sound(self) -> Bool { @array.pieces.is_sound() and @array.backlog.is_sound() }
 
-fn range_between<T: Plain + Ordered>(low: Bound<T>, high: Bound<T>) -> Range<T> {
+fn range_of_bounds<T: Plain + Ordered>(low: Bound<T>, high: Bound<T>) -> Range<T> {
   claim fails == (is_nan(low) or is_nan(high))
   claim if succeeds { identical(result, cuts_between(low, high)) }
   claim if succeeds {

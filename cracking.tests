@@ -491,7 +491,7 @@ fn Window.ask(self, edit cracker: Cracker<Int>, habit: Habit) -> Range<Int> {
       == min(end else @high, @high) - max(first else @low, @low)
   }
 
-  range_between(low, high)
+  range_of_bounds(low, high)
 }
 
 // A merge takes time for each piece in its range, and for each that it shifts. Those mustn't grow
@@ -997,7 +997,7 @@ fn expect_query<T: Plain + Ordered>(
   before = copy cracker
   answer = cracker.query_list(low, high)
   expect answer.sorted() == plain.query(low, high).sorted()
-  expect_only_bounds_pieces_split(before, cracker, cuts_of(range_between(low, high)))
+  expect_only_bounds_pieces_split(before, cracker, cuts_of(range_of_bounds(low, high)))
   expect_same_state(cracker, plain)
 
   after = copy cracker
@@ -1082,7 +1082,7 @@ fn expect_rank_call<T: Plain + Ordered>(
   expect_only_bounds_pieces_split(
     before,
     cracker,
-    cuts_of(range_between(low, high))
+    cuts_of(range_of_bounds(low, high))
       + fences
       + deleted.flat_map(value => cuts_of(cuts.only(value))),
     arrivals,

@@ -98,5 +98,5 @@ fn Pieces.halve_if_over(edit self, largest: Int, value: T) {
   if end - start <= largest or own.has_one_value() { return }
   var rng = @next_stream()
   proof piece_is_for_value(self, value)
-  @split_at_random(at, samples.split_in_half(@slots[start..end], edit rng))
+  @split_at_random(at, samples.cut_near_middle(@slots[start..end], edit rng))
 }

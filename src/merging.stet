@@ -320,7 +320,7 @@ fn Pieces.plan_part(
   var at = part.first
   loop {
     spec rank = @boundaries.rank(at)
-    spec own = range_between(@cuts(), rank, rank)
+    spec own = range_of_pieces(@cuts(), rank, rank)
 
     invariant @boundaries.is_at(at, rank) and first <= rank <= last
     invariant is_plan_for(plan, pieces, first, rank, origin + was.size)

@@ -249,7 +249,7 @@ fn Pieces.split_at_random_toward(edit self, bound: Located<T>) -> Sample<T>? {
     if end - start <= small_piece_size or @boundary(at) == bound.cut { return none }
     var rng = @next_stream()
     sample = samples.draw(@slots[start..end], edit rng)
-    cut = sample.random_split(bound.cut) else return sample
+    cut = sample.cut_toward_bound(bound.cut) else return sample
     proof piece_is_exposed(self, bound.cut)
     @split_at_random(at, cut)
   }
@@ -267,7 +267,7 @@ fn Pieces.split_at_random(edit self, at: Place, drawn: Cut<T>) {
   spec own = was.boundaries.rank(at)
   proved require @is_valid() and @boundaries.is_at(at, own) and @room() > 0
   proved require @has_in_piece(own, drawn.value)
-    and not range_between(@cuts(), own, own).has_one_value()
+    and not range_of_pieces(@cuts(), own, own).has_one_value()
   claim @refines(was) and @keeps_extents(was) and @subdivides(was) and @room() >= was.room() - 1
   claim @has_split_only_piece(was, own)
 
@@ -321,7 +321,7 @@ fn Pieces.range_of(self, span: Span) -> Range<T> {
   claim if @boundaries.has_span(span) {
     identical(
       result,
-      range_between(@cuts(), @boundaries.rank(span.first), @boundaries.rank(span.last)),
+      range_of_pieces(@cuts(), @boundaries.rank(span.first), @boundaries.rank(span.last)),
     )
   }
 

@@ -107,7 +107,7 @@ simd fn Deletions.remove_by_blocks(edit self, edit readings: [T]) -> Int {
       counting.copied(readings, start, readings[start..end], 0, end - start)
     }
 
-    doomed = @claim_copies(readings[start..end])
+    doomed = @mark_copies(readings[start..end])
     remove_marked(edit readings, start, proof_only(end), edit survivors, doomed)
     end = start
   }
@@ -153,7 +153,7 @@ simd fn Deletions.count_by_blocks(edit self, readings: [T]) -> Int {
 
     end = min(start + lanes, readings.size)
     rows.prefetch_all(readings, start + prefetch_distance, lanes)
-    doomed = @claim_copies(readings[start..end])
+    doomed = @mark_copies(readings[start..end])
     count += doomed.count_ones()
     proof {
       counting.add_up(readings, 0, start, end)
@@ -233,26 +233,26 @@ inline fn take_highest_bit(edit mask: u64) -> Int {
 }
 
 // Returns a mask of the readings that are to go, and counts them as gone.
-inline fn Deletions.claim_copies(edit self, block: [T]) -> u64 {
+inline fn Deletions.mark_copies(edit self, block: [T]) -> u64 {
   require 0 < block.size <= lanes
   proved require @is_valid()
-  claim @has_claimed(old self, block, block.size, result)
+  claim @has_marked(old self, block, block.size, result)
 
-  if @values.size > most_values_to_try { return @claim_by_searching(block) }
-  if block.size == lanes { return @claim_by_trying(block, lanes) }
+  if @values.size > most_values_to_try { return @mark_by_searching(block) }
+  if block.size == lanes { return @mark_by_trying(block, lanes) }
   var padded = [block[0]; lanes]
   padded[..block.size].copy_from(block)
-  doomed = @claim_by_trying(padded, block.size)
+  doomed = @mark_by_trying(padded, block.size)
   proof counting.copied(padded, 0, block, 0, block.size)
 
   doomed
 }
 
 // Only the block's first `size` readings count.
-inline fn Deletions.claim_by_trying(edit self, block: [T], size: Int) -> u64 {
+inline fn Deletions.mark_by_trying(edit self, block: [T], size: Int) -> u64 {
   require block.size == lanes, 0 < size <= lanes
   proved require @is_valid() and @values.size <= most_values_to_try
-  claim @has_claimed(old self, block, size, result)
+  claim @has_marked(old self, block, size, result)
 
   // An array of rows would stay in memory if the readings are tuples, and these stay in registers.
   a = rows.load(block, 0)
@@ -313,7 +313,7 @@ inline fn Deletions.claim_by_trying(edit self, block: [T], size: Int) -> u64 {
 
     doomed |= chosen
     @count_as_gone(at, chosen.count_ones())
-    if @copies[at] == 0 { @forget(at) }
+    if @copies[at] == 0 { @drop_value(at) }
   }
 
   doomed
@@ -331,7 +331,7 @@ inline fn Deletions.count_as_gone(edit self, at: Int, count: Int) {
 }
 
 // Drops a value that has no copies left to go. That leaves the others out of order.
-inline fn Deletions.forget(edit self, at: Int) {
+inline fn Deletions.drop_value(edit self, at: Int) {
   proved require @is_valid() and 0 <= at < @values.size <= most_values_to_try and @copies[at] == 0
   claim @is_valid() and @values.size == old @values.size - 1
   claim identical(@values[..at], (old @values)[..at]) and @copies[..at] == (old @copies)[..at]
@@ -406,16 +406,16 @@ inline fn equal_mask<T: Plain + Ordered>(
     | (u64(rows.mask(d, reading => reading == value)) << 24)
 }
 
-simd fn Deletions.claim_by_searching(edit self, block: [T]) -> u64 {
+simd fn Deletions.mark_by_searching(edit self, block: [T]) -> u64 {
   require 0 < block.size <= lanes
   proved require @is_valid() and rise(@values)
-  claim @has_claimed(old self, block, block.size, result)
+  claim @has_marked(old self, block, block.size, result)
 
   var padded = [block[0]; lanes], nearest = [0; lanes], doomed: u64 = 0
   padded[..block.size].copy_from(block)
   find_nearest(@values, padded, edit nearest)
   for lane, reading in block {
-    invariant identical(@values, old @values) and @has_claimed(old self, block, lane, doomed)
+    invariant identical(@values, old @values) and @has_marked(old self, block, lane, doomed)
 
     at = nearest[lane]
     spec was_doomed = doomed

@@ -26,7 +26,7 @@ pub fn draw<T: Plain + Ordered>(readings: [T], edit rng: Rng) -> Sample<T> {
 pub fn Sample.is_mostly_above(self, cut: Cut<T>) -> Bool { not cut.is_above(@median) }
 
 // If the whole sample is on one side of the cut, returns where to split the piece first.
-pub fn Sample.random_split(self, cut: Cut<T>) -> Cut<T>? {
+pub fn Sample.cut_toward_bound(self, cut: Cut<T>) -> Cut<T>? {
   claim (result is none) == (cut.is_above(@least) and not cut.is_above(@greatest))
 
   // The split comes between the cut and every copy of the median. So the cut's piece shrinks,
@@ -41,7 +41,7 @@ pub fn Sample.random_split(self, cut: Cut<T>) -> Cut<T>? {
 }
 
 // The cut just before a reading that's near the middle of their order.
-pub fn split_in_half<T: Plain + Ordered>(readings: [T], edit rng: Rng) -> Cut<T> {
+pub fn cut_near_middle<T: Plain + Ordered>(readings: [T], edit rng: Rng) -> Cut<T> {
   require not readings.is_empty()
   claim readings.has(result.value)
 
@@ -50,7 +50,7 @@ pub fn split_in_half<T: Plain + Ordered>(readings: [T], edit rng: Rng) -> Cut<T>
 
 // Where to split a piece on the way to one of its ranks. That's near the middle, but well clear of
 // the rank. Otherwise a few insertions could move the rank across, into a large piece.
-pub fn split_toward<T: Plain + Ordered>(readings: [T], rank: Int, edit rng: Rng) -> Cut<T> {
+pub fn cut_toward_rank<T: Plain + Ordered>(readings: [T], rank: Int, edit rng: Rng) -> Cut<T> {
   require 0 <= rank < readings.size
   claim readings.has(result.value)
 

@@ -55,7 +55,7 @@ fn Pieces.split_at_random_around(edit self, target: Target) {
     if end - start <= small_piece_size or @has_found(target) { return }
     if not @has_room_to_split_for_rank() { return }
     var rng = @next_stream()
-    @split_at_random(at, samples.split_toward(@slots[start..end], target.slot - start, edit rng))
+    @split_at_random(at, samples.cut_toward_rank(@slots[start..end], target.slot - start, edit rng))
   }
 }
 
@@ -86,7 +86,9 @@ fn Pieces.has_found(self, target: Target) -> Bool {
 fn Pieces.range_around(self, slot: Int) -> Range<T> {
   spec own = piece_with(@pieces(), slot)
   claim if @is_valid() { not result.is_empty() }
-  claim if @is_valid() and @is_filled(slot) { identical(result, range_between(@cuts(), own, own)) }
+  claim if @is_valid() and @is_filled(slot) {
+    identical(result, range_of_pieces(@cuts(), own, own))
+  }
 
   at = @place_around(slot)
   @range_of(Span { first: at, last: at })

@@ -27,7 +27,7 @@ spec fn is_run<T: Plain + Ordered>(
 ) -> Bool {
   0 <= first <= last < pieces.size
     and pieces.size == cuts.size + 1
-    and range_between(cuts, first, last) == range
+    and range_of_pieces(cuts, first, last) == range
     and is_packed(pieces, first, last + 1)
 }
 

@@ -24,7 +24,7 @@ proof fn piece_is_for_value<T: Plain + Ordered>(array: Pieces<T>, value: T) {
   spec own = position(array.cuts(), Cut { value, is_after: true })
   spec piece = array.pieces()[own]
 
-  require array.is_valid(), not range_between(array.cuts(), own, own).has_one_value()
+  require array.is_valid(), not range_of_pieces(array.cuts(), own, own).has_one_value()
 
   claim every slot in piece.start..piece.end { array.is_in_piece_for(value, slot) }
 }

@@ -90,7 +90,7 @@ pub spec fn Pieces.has_bounds(self, range: Range<T>) -> Bool {
 // Whether the span has just the pieces between the range's cuts.
 pub spec fn Pieces.is_span_of(self, span: Span, range: Range<T>) -> Bool {
   @boundaries.has_span(span)
-    and range_between(@cuts(), @boundaries.rank(span.first), @boundaries.rank(span.last)) == range
+    and range_of_pieces(@cuts(), @boundaries.rank(span.first), @boundaries.rank(span.last)) == range
 }
 
 // Whether the slot is in a piece that a query would have to split to make this cut.
@@ -150,7 +150,8 @@ spec fn pieces_of<T: Plain + Ordered>(entries: [Entry<Cut<T>, Piece>], top: Piec
   entries.map(entry => entry.value) + [top]
 }
 
-spec fn range_between<T: Plain + Ordered>(cuts: [Cut<T>], first: Int, last: Int) -> Range<T> {
+// The values that belong in the pieces from `first` to `last`.
+spec fn range_of_pieces<T: Plain + Ordered>(cuts: [Cut<T>], first: Int, last: Int) -> Range<T> {
   Range { low: cuts.get(first - 1), high: cuts.get(last) }
 }
 
@@ -180,7 +181,7 @@ proof fn owners_are_between<T: Plain + Ordered>(cuts: [Cut<T>]) {
 proof fn range_has_owned<T: Plain + Ordered>(cuts: [Cut<T>], first: Int, last: Int) {
   require are_rising(cuts), 0 <= first <= last <= cuts.size
   claim every value: T {
-    range_between(cuts, first, last).has(value) == (first <= owner(cuts, value) <= last)
+    range_of_pieces(cuts, first, last).has(value) == (first <= owner(cuts, value) <= last)
   }
 }
 
@@ -495,7 +496,7 @@ proof fn inserted_cut_rises<T: Plain + Ordered>(cuts: [Cut<T>], old_cuts: [Cut<T
 // A cut beside one of a piece's readings is in that piece, unless it's one of the piece's own.
 proof fn random_cut_is_inside<T: Plain + Ordered>(array: Pieces<T>, own: Int, cut: Cut<T>) {
   require array.is_valid(), array.has_in_piece(own, cut.value)
-  require not range_between(array.cuts(), own, own).has_bound(cut)
+  require not range_of_pieces(array.cuts(), own, own).has_bound(cut)
   claim position(array.cuts(), cut) == own and array.cuts().get(own) != cut
 
   counting.members(array.slots, array.pieces()[own].start, array.pieces()[own].end)
@@ -508,7 +509,7 @@ proof fn piece_is_exposed<T: Plain + Ordered>(array: Pieces<T>, cut: Cut<T>) {
 
   require array.is_valid(), array.cuts().get(own) != cut
 
-  claim not range_between(array.cuts(), own, own).has_one_value()
+  claim not range_of_pieces(array.cuts(), own, own).has_one_value()
   claim every slot in piece.start..piece.end { array.is_exposed(cut, slot) }
 }
 

@@ -65,7 +65,7 @@ spec fn is_below_bit(mask: u64, size: Int) -> Bool {
 }
 
 // Whether the mask has as many copies of each value as were wanted, and they're counted as gone.
-spec fn Deletions.has_claimed(self, was: Deletions<T>, block: [T], size: Int, mask: u64) -> Bool {
+spec fn Deletions.has_marked(self, was: Deletions<T>, block: [T], size: Int, mask: u64) -> Bool {
   @is_valid() and is_below_bit(mask, size) and every value: T {
     marked(block, mask, size, value) == min(copies_in(block, 0, size, value), was.wanted(value))
       and @wanted(value) == was.wanted(value) - marked(block, mask, size, value)

@@ -48,7 +48,7 @@ pub spec fn Pieces.has_split_only_for(self, was: Pieces<T>, range: Range<T>, goa
 spec fn Pieces.is_found(self, target: Target) -> Bool {
   own = piece_with(@pieces(), target.slot)
   own < @pieces().size
-    and (range_between(@cuts(), own, own).has_one_value()
+    and (range_of_pieces(@cuts(), own, own).has_one_value()
       or target.is_edge and @pieces()[own].start == target.slot)
 }
 
@@ -121,7 +121,7 @@ proof fn slots_rise<T: Plain + Ordered>(array: Pieces<T>, low: Int, high: Int) {
   claim 0 <= low and high < array.slots.size
   claim array.slots[low] <= array.slots[high]
     or own == piece_with(array.pieces(), high)
-      and not range_between(array.cuts(), own, own).has_one_value()
+      and not range_of_pieces(array.cuts(), own, own).has_one_value()
 
   slot_is_owned(array, low)
   slot_is_owned(array, high)

@@ -1,17 +1,9 @@
 import random
 import ./src/cuts { Cut, Range }
+import ./test/support/asking { Direction }
+import ./test/support/readings { scramble, scrambled, shuffled }
 
 const nan = 0.0 / 0.0
-
-// This shares no factor with the sizes, so its multiples are every number below one, scrambled.
-const stride = 61_803_399
-
-// The numbers from 0 up to `size`, in a random order.
-fn shuffled(size: Size) -> List<Int> {
-  var readings = List.filled_by(size, at => at), rng = random.new(7)
-  rng.shuffle(edit readings)
-  readings
-}
 
 fn Cracker.range_list(edit self, low: T, high: T) -> List<T> {
   @range(low, high, found => copy found)
@@ -169,17 +161,6 @@ test "creeping stays cheap at the least cap that promises it, whatever the seed"
   }
 }
 
-type Direction = up | down | inward | outward
-
-fn Direction.position(self, step: Int, steps: Int) -> Int {
-  match self {
-    :up => step
-    :down => steps - 1 - step
-    :inward => if step % 2 == 0 { step / 2 } else { steps - 1 - step / 2 }
-    :outward => if step % 2 == 0 { steps / 2 + step / 2 } else { steps / 2 - 1 - step / 2 }
-  }
-}
-
 test "queries that creep toward a very common value don't keep scanning its copies" {
   var cracker = Cracker.new(List.filled(10_000, 0))
   side = each(-1, 1)
@@ -231,7 +212,7 @@ test "an old boundary between large pieces outlasts newer ones between tiny piec
 }
 
 test "the query that takes the table over a cap of 400 forgets only part of it" {
-  var cracker = Cracker.new(List.filled_by(1000, k => k * stride % 1000), max_boundaries: 400)
+  var cracker = Cracker.new(scrambled(1000), max_boundaries: 400)
   for high in 2..=800 by 2 {
     cracker.query(:unbounded, :excluding(high), _ => {})
   }
@@ -293,7 +274,7 @@ test "the stats can be watched after each of 40,000 insertions" {
   set_time_limit(30s)
   var cracker = Cracker<Int>.new([])
   for k in 0..40_000 {
-    cracker.insert(k * stride % 40_000)
+    cracker.insert(scramble(k, 40_000))
     expect cracker.stats() is Stats { pending, slots: 0, boundaries: 0, partitioned: 0, .. }
       and pending == k + 1
   }
@@ -765,7 +746,7 @@ test "a failure in the closure for the least or greatest few passes through" {
 test "a repeated call by rank moves nothing at a cap of 4, and is still right at less" {
   set_time_limit(60s)
   cap = each(4, 3, 2)
-  var cracker = Cracker.new(List.filled_by(1_000_000, k => k * stride % 1_000_000), cap)
+  var cracker = Cracker.new(scrambled(1_000_000), cap)
   (low, high): (Bound<Int>, Bound<Int>) = (:including(1000), :excluding(901_000))
   expect cracker.percentile(low, high, 1, 2) == 450_999
   var before = cracker.stats()
@@ -829,7 +810,7 @@ fn is_in_piece<T: Plain + Ordered>(value: T, range: Range<T>) -> Bool {
 
 test "a median after deletions keeps to a cap of 4, and a repeat moves nothing" {
   set_time_limit(60s)
-  var cracker = Cracker.new(List.filled_by(1_000_000, k => k * stride % 1_000_000), 4)
+  var cracker = Cracker.new(scrambled(1_000_000), 4)
   for j in 0..1000 { cracker.delete(1000 * j) }
   expect cracker.share_of_all(1, 2) == 499_999 and cracker.stats().boundaries <= 4
   before = copy cracker
@@ -928,7 +909,7 @@ test "pairs are counted too" {
 
 test "the count is right at a cap of 2, among queries and calls by rank" {
   set_time_limit(60s)
-  var cracker = Cracker.new(List.filled_by(1_000_000, k => k * stride % 1_000_000), 2)
+  var cracker = Cracker.new(scrambled(1_000_000), 2)
   for reading in 0..1000 { cracker.delete(reading) }
   if each(false, true) { expect cracker.live_count() == 999_000 }
   expect cracker.range_list(0, 1000).is_empty() and cracker.live_count() == 999_000

@@ -1,20 +1,15 @@
 // Checks that a feed doesn't slow down when tens of millions of its changes are waiting.
 import cracking { Cracker }
-import ./support/pace { check_pace, million, run }
-
-// This shares no factor with the sizes, so its multiples are every number below one, scrambled.
-const stride = 61_803_399
-
-fn check(is_right: Bool) {
-  if not is_right { panic("a backlog led to a wrong answer") }
-}
+import ./support/checks { check }
+import ./support/pace { check_pace, run }
+import ./support/readings { million, scramble }
 
 fn from_up(edit cracker: Cracker<Int>, least: Int) -> List<Int> {
   cracker.query(:including(least), :unbounded, found => found.sorted())
 }
 
 fn insert_and_ask(edit cracker: Cracker<Int>, k: Int) {
-  cracker.insert(k * stride % (32 * million))
+  cracker.insert(scramble(k, 32 * million))
   if k % 1000 == 999 { _ = from_up(edit cracker, 31_999_990) }
 }
 
@@ -30,7 +25,7 @@ fn insertions() {
 }
 
 fn delete_and_ask(edit cracker: Cracker<Int>, k: Int) {
-  cracker.delete(2 * (k * stride % (10 * million)))
+  cracker.delete(2 * scramble(k, 10 * million))
   if k % 1000 == 999 { _ = from_up(edit cracker, 19_999_990) }
 }
 

@@ -1,31 +1,19 @@
 // Checks that creeping queries stay cheap on large arrays, at the least cap that promises it.
 import cracking { BoundaryCap, Cracker }
 import random
+import ./support/asking { Direction }
+import ./support/readings { scrambled }
 
 const queries = 1000
 
 // Without random splits, the queries would scan the array about 500 times over.
 const most_scans = 50
 
-// This shares no factor with the sizes, so its multiples are every number below one, scrambled.
-const stride = 61_803_399
-
-type Direction = up | down | inward | outward
-
-fn Direction.position(self, step: Int) -> Int {
-  match self {
-    :up => step
-    :down => queries - 1 - step
-    :inward => if step % 2 == 0 { step / 2 } else { queries - 1 - step / 2 }
-    :outward => if step % 2 == 0 { queries / 2 + step / 2 } else { queries / 2 - 1 - step / 2 }
-  }
-}
-
 fn creep(size: Size, width: Int, direction: Direction, seed: u64, cap: BoundaryCap = 16) {
-  var cracker = Cracker.new(List.filled_by(size, at => at * stride % size), cap, seed)
+  var cracker = Cracker.new(scrambled(size), cap, seed)
   spacing = min(size / queries, (size - width) / (queries - 1))
   for step in 0..queries {
-    low = direction.position(step) * spacing
+    low = direction.position(step, queries) * spacing
     if cracker.range(low, low + width, found => found.size) != width { panic("a wrong answer") }
   }
 
@@ -57,10 +45,10 @@ fn Other.ask(self, edit cracker: Cracker<Int>, fixed: Int, scattered: Int) {
 // The cap has 8 for the creeping place and 8 for each other, and only the creeping work counts.
 fn creep_among(other: Other, count: Int, direction: Direction, seed: u64) {
   (size, cap) = (1_000_000, 8 * (1 + count * other.places))
-  var cracker = Cracker.new(List.filled_by(size, at => at * stride % size), cap, seed)
+  var cracker = Cracker.new(scrambled(size), cap, seed)
   var rng = random.new(seed), own_work = 0
   for step in 0..queries {
-    (low, before) = (1000 * direction.position(step), cracker.stats().partitioned)
+    (low, before) = (1000 * direction.position(step, queries), cracker.stats().partitioned)
     found = cracker.range(low, low + 1000, answer => answer.sorted())
     if found != List.filled_by(1000, at => low + at) { panic("a wrong answer") }
     own_work += cracker.stats().partitioned - before
@@ -73,7 +61,7 @@ fn creep_among(other: Other, count: Int, direction: Direction, seed: u64) {
 // Splitting the pieces that are searched for deletions mustn't crowd out the random splits.
 fn creep_by_rank_with_deletions(cap: BoundaryCap, width: Int, direction: Direction) {
   size = 1_000_000
-  var cracker = Cracker.new(List.filled_by(size, at => at * stride % size), cap)
+  var cracker = Cracker.new(scrambled(size), cap)
   var rng = random.new(1)
   for step in 0..queries {
     for _ in 0..10 {
@@ -82,7 +70,7 @@ fn creep_by_rank_with_deletions(cap: BoundaryCap, width: Int, direction: Directi
       cracker.insert(reading)
     }
 
-    low = direction.position(step) * ((size - width) / queries)
+    low = direction.position(step, queries) * ((size - width) / queries)
     found = cracker.least(:including(low), :excluding(low + width), 1, answer => copy answer)
     if found != [low] { panic("a wrong answer") }
   }

@@ -1,17 +1,15 @@
 // Checks that feeds of every kind keep their pace with tens of millions of changes waiting.
 import cracking { Cracker }
-import ./support/pace { check_pace, million, run }
+import ./support/pace { check_pace, run }
+import ./support/readings { million, scramble }
 
 const size = 32 * million
-
-// This shares no factor with `size`, so its multiples are every number below that, scrambled.
-const stride = 61_803_399
 
 type Feed = scattered | rising | falling | deletions
 
 fn Feed.value(self, k: Int) -> Int {
   match self {
-    :scattered | :deletions => k * stride % size
+    :scattered | :deletions => scramble(k, size)
     :rising => k
     :falling => size - 1 - k
   }

@@ -1,16 +1,14 @@
 // Checks that a query forgets about a quarter of the boundaries, at caps too large for a test.
 import cracking { BoundaryCap, Cracker, default_max_boundaries }
-
-// This shares no factor with the ranges, so its multiples are every number below one, scrambled.
-const stride = 61_803_399
+import ./support/readings { scramble }
 
 const values = 4_000_000
 
 fn overflow(cap: BoundaryCap, size: Size) {
-  var cracker = Cracker.new(List.filled_by(size, k => k * stride % values), cap)
+  var cracker = Cracker.new(List.filled_by(size, k => scramble(k, values)), cap)
   for k in 0..2 * cap {
     before = cracker.stats().forgotten
-    cracker.query(:unbounded, :excluding(k * stride % values), _ => {})
+    cracker.query(:unbounded, :excluding(scramble(k, values)), _ => {})
     after = cracker.stats()
     forgotten = after.forgotten - before
     wanted = after.boundaries + forgotten

@@ -1,14 +1,9 @@
 // Checks queries and changes on the hundred million readings that the spec speaks of.
 import cracking { Cracker }
+import ./support/checks { check }
+import ./support/readings { scrambled }
 
 const size = 100_000_000
-
-// This shares no factor with `size`, so its multiples are every number below that, scrambled.
-const stride = 61_803_399
-
-fn check(is_right: Bool) {
-  if not is_right { panic("the full-size array broke a rule") }
-}
 
 fn check_range(edit cracker: Cracker<Int>, low: Int, high: Int, expected: [Int]) {
   check(cracker.range(low, high, found => found.sorted()) == expected)
@@ -19,7 +14,7 @@ fn check_range(edit cracker: Cracker<Int>, low: Int, high: Int, expected: [Int])
 }
 
 fn query_at_least_cap() {
-  var cracker = Cracker.new(List.filled_by(size, at => at * stride % size), max_boundaries: 2)
+  var cracker = Cracker.new(scrambled(size), max_boundaries: 2)
   answer = cracker.range(1, size - 1, found => copy found)
   stats = cracker.stats()
   check(answer.size == size - 2 and stats.boundaries == 2)
@@ -30,7 +25,7 @@ fn query_at_least_cap() {
 }
 
 fn creep_and_change() {
-  var cracker = Cracker.new(List.filled_by(size, at => at * stride % size), max_boundaries: 256)
+  var cracker = Cracker.new(scrambled(size), max_boundaries: 256)
   for low in 0..100_000 by 100 {
     check_range(edit cracker, low, low + 100, List.filled_by(100, at => low + at))
   }

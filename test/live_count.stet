@@ -1,16 +1,11 @@
 // Checks that `live_count()` is exact, and quick enough to call after every insertion, on a hundred
 // million readings and whatever changes are waiting.
 import cracking { Cracker }
+import ./support/checks { check }
+import ./support/readings { scramble, scrambled }
 
 const size = 100_000_000
 const insertions = 40_000
-
-// This shares no factor with `size`, so its multiples are every number below that, scrambled.
-const stride = 61_803_399
-
-fn check(is_right: Bool) {
-  if not is_right { panic("the count is wrong") }
-}
 
 // Counts after each insertion and each `look`, and returns how many readings are then live.
 fn watch<E>(edit cracker: Cracker<Int>, live: Int, look: fn(edit Cracker<Int>) fails E) -> Int {
@@ -33,7 +28,7 @@ fn count_after_deletions(edit cracker: Cracker<Int>, live: Int) {
 }
 
 fn main() {
-  var cracker = Cracker.new(List.filled_by(size, k => k * stride % size))
+  var cracker = Cracker.new(scrambled(size))
   check(cracker.live_count() == size)
   var live = watch(edit cracker, size, (edit _) => {})
 
@@ -48,7 +43,7 @@ fn main() {
   live = watch(edit cracker, live, (edit same) => same.range(0, 100, _ => {}))
   live = watch(edit cracker, live, (edit same) => { _ = same.stats() })
 
-  for k in 0..32_000_000 { cracker.insert(k * stride % size) }
+  for k in 0..32_000_000 { cracker.insert(scramble(k, size)) }
   live = watch(edit cracker, live + 32_000_000, (edit _) => {})
   for reading in [-1, size / 2] { cracker.delete(reading) }
   count_after_deletions(edit cracker, live - 1)

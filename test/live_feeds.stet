@@ -4,19 +4,12 @@
 // given the argument `alone`. Otherwise it's taken to be sharing them with the other scripts.
 import cracking { Bound, Cracker }
 import random
-import ./support/pace { million }
-
-// This shares no factor with the sizes, so its multiples are every number below one, scrambled.
-const stride = 61_803_399
+import ./support/asking { median }
+import ./support/checks { check }
+import ./support/readings { million, scramble, scrambled }
 
 // Several scripts run at once, each on all cores, which slows each about this many times.
 const slowdown_when_shared = 5
-
-fn check(is_right: Bool, problem: Str) {
-  if not is_right { panic("{problem}") }
-}
-
-fn shuffled(size: Size) -> List<Int> { List.filled_by(size, at => at * stride % size) }
 
 // Takes the steps, and panics as soon as they've run out of time.
 fn finish_in<E>(limit_alone: Duration, name: Str, steps: Int, step: fn(Int) fails E) {
@@ -41,11 +34,11 @@ fn check_full(edit cracker: Cracker<Int>, low: Int, high: Int) {
 
 fn percentile_after_corrections() {
   size = 100 * million
-  var cracker = Cracker.new(shuffled(size))
+  var cracker = Cracker.new(scrambled(size))
   finish_in(10s, "percentiles after corrections", 500, round => {
     for k in 1000 * round..1000 * (round + 1) {
-      cracker.delete(k * stride % size)
-      cracker.insert(k * stride % size)
+      cracker.delete(scramble(k, size))
+      cracker.insert(scramble(k, size))
     }
 
     check(cracker.percentile(:unbounded, :unbounded, 99, 100) == 98_999_999, "a wrong percentile")
@@ -67,23 +60,21 @@ fn percentile_of_rolling_window() {
   })
 }
 
-fn median(edit cracker: Cracker<Int>) -> Int? { cracker.percentile(:unbounded, :unbounded, 1, 2) }
-
 fn rank_after_each_insertion() {
-  var cracker = Cracker.new(shuffled(million))
+  var cracker = Cracker.new(scrambled(million))
   finish_in(10s, "medians of a rising feed", 200_000, k => {
     cracker.insert(million + k)
     check(median(edit cracker) == (million + k) / 2, "a wrong median")
   })
 
-  cracker = Cracker.new(shuffled(million))
+  cracker = Cracker.new(scrambled(million))
   finish_in(10s, "the greatest of a rising feed", 200_000, k => {
     cracker.insert(million + k)
     found = cracker.greatest(:unbounded, :unbounded, 10, answer => answer.sorted())
     check(found == List.filled_by(10, at => 999_991 + k + at), "the wrong greatest readings")
   })
 
-  cracker = Cracker.new(shuffled(million))
+  cracker = Cracker.new(scrambled(million))
   finish_in(10s, "medians of a falling feed", 200_000, k => {
     cracker.insert(-1 - k)
     check(median(edit cracker) == (million + k) / 2 - (k + 1), "a wrong median")
@@ -92,13 +83,13 @@ fn rank_after_each_insertion() {
 
 fn take_from_each_end() {
   size = 10 * million
-  var cracker = Cracker.new(shuffled(size))
+  var cracker = Cracker.new(scrambled(size))
   finish_in(10s, "taking the least", 100_000, k => {
     check(cracker.least(:unbounded, :unbounded, 1, found => found == [k]), "the wrong least")
     cracker.delete(k)
   })
 
-  cracker = Cracker.new(shuffled(size))
+  cracker = Cracker.new(scrambled(size))
   finish_in(10s, "taking the greatest", 100_000, k => {
     top = size - 1 - k
     check(
@@ -124,7 +115,7 @@ fn refill() {
 
 fn arrive_where_queries_found_nothing() {
   size = 10 * million
-  var cracker = Cracker.new(shuffled(size))
+  var cracker = Cracker.new(scrambled(size))
   for j in 0..60_000 {
     low = j * 7_654_321 % (2 * size)
     cracker.range(low, low + 1000, _ => {})
@@ -156,7 +147,7 @@ fn hear_from_sensors(edit cracker: Cracker<(Int, Int)>, round: Int, is_open: Boo
 // The two runs take turns, so a busy machine slows both alike.
 fn two_sensors() {
   size = 100 * million
-  readings = List.filled_by(size, at => (at * stride % size % 2, at * stride % size / 2))
+  readings = List.filled_by(size, at => (scramble(at, size) % 2, scramble(at, size) / 2))
   var closed = Cracker.new(readings), open = Cracker.new(readings)
   var when_closed = 0s, when_open = 0s
   for first in 0..16_000 by 500 {
@@ -169,7 +160,7 @@ fn two_sensors() {
 }
 
 fn grow_at_both_ends() {
-  var cracker = Cracker.new(shuffled(10 * million))
+  var cracker = Cracker.new(scrambled(10 * million))
   finish_in(10s, "growing at both ends", 50_000, round => {
     lows = [-100 * (round + 1), 10 * million + 100 * round]
     for low in lows {

@@ -7,6 +7,8 @@ work=$(mktemp -d)
 trap 'rm -rf "$work"' EXIT
 cd "$work"
 cp "$package/package.stet" .
+mkdir -p test/support
+cp "$package/test/support/checks.stet" test/support
 stet add "$package" local/cracking
 sed 's|^import cracking |import local/cracking |' "$package/importers/many_types/main.stet" \
   > comparison.stet

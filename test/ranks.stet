@@ -1,19 +1,9 @@
 // Checks the answers and the cost of calls by rank, on a million readings and a hundred million.
 import cracking { Cracker }
 import random
-
-const million = 1_000_000
-
-// This shares no factor with the sizes, so its multiples are every number below one, scrambled.
-const stride = 61_803_399
-
-fn check(is_right: Bool, problem: Str) {
-  if not is_right { panic("{problem}") }
-}
-
-fn shuffled(size: Size) -> List<Int> { List.filled_by(size, at => at * stride % size) }
-
-fn median(edit cracker: Cracker<Int>) -> Int? { cracker.percentile(:unbounded, :unbounded, 1, 2) }
+import ./support/asking { median }
+import ./support/checks { check }
+import ./support/readings { million, scrambled }
 
 fn check_first_median(take readings: List<Int>, expected: Int) -> Cracker<Int> {
   size = readings.size
@@ -56,7 +46,7 @@ fn step_through(take readings: List<Int>, is_upward: Bool) -> Cracker<Int> {
 fn each_order_and_share_of_ties() {
   for values in [1, 2, 3, 4, 5, 10, 100, 1000, million] {
     rising = List.filled_by(million, at => at * values / million)
-    for readings in [rising, rising.reversed(), shuffled(million).map(at => rising[at])] {
+    for readings in [rising, rising.reversed(), scrambled(million).map(at => rising[at])] {
       _ = check_first_median(readings, rising[million / 2 - 1])
       for is_upward in [true, false] { _ = step_through(readings, is_upward) }
     }
@@ -64,7 +54,7 @@ fn each_order_and_share_of_ties() {
 }
 
 fn change_after_stepping() {
-  var cracker = step_through(shuffled(million), is_upward: true)
+  var cracker = step_through(scrambled(million), is_upward: true)
   for k in 0..1000 {
     cracker.insert(million + k)
     cracker.delete(k)
@@ -75,7 +65,7 @@ fn change_after_stepping() {
 
 // The insertions move the rank as far as they can, and it mustn't land in a large piece.
 fn ask_again_after_insertions() {
-  readings = shuffled(million)
+  readings = scrambled(million)
   for seed in 0..200 {
     var cracker = Cracker.new(readings, seed: u64(seed))
     part = [500, 990, 250, 100][seed / 2 % 4]
@@ -95,7 +85,7 @@ fn ask_again_after_insertions() {
 // The two calls take turns on one array, so they merge alike and a busy machine slows both alike.
 fn keep_pace_with_queries() {
   size = 10 * million
-  var cracker = Cracker.new(shuffled(size)), rng = random.new(1)
+  var cracker = Cracker.new(scrambled(size)), rng = random.new(1)
   _ = median(edit cracker)
   var by_rank = 0s, by_query = 0s
   for round in 0..2000 {
@@ -117,7 +107,7 @@ fn keep_pace_with_queries() {
 // Rule 7 is about queries, and a call by rank counts as one.
 fn creep_at_least_cap() {
   for is_upward in [true, false] {
-    var cracker = Cracker.new(shuffled(10 * million), max_boundaries: 16)
+    var cracker = Cracker.new(scrambled(10 * million), max_boundaries: 16)
     for step in 0..1000 {
       low = 10_000 * if is_upward { step } else { 999 - step }
       found = cracker.percentile(:including(low), :excluding(low + 10_000), 1, 2)
@@ -129,7 +119,7 @@ fn creep_at_least_cap() {
 }
 
 fn main() {
-  all_different(shuffled(100 * million))
+  all_different(scrambled(100 * million))
   all_different(List.filled_by(100 * million, at => at))
   three_values()
   each_order_and_share_of_ties()

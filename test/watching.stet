@@ -1,10 +1,8 @@
 // Checks that `stats()` is exact, and quick enough to call after every change, whatever the feed.
 import cracking { Cracker }
+import ./support/readings { scramble }
 
 const changes = 40_000
-
-// This shares no factor with `changes`, so its multiples are every number below that, scrambled.
-const stride = 61_803_399
 
 // A feed's values are multiples of this.
 const spacing = 801
@@ -14,10 +12,10 @@ type Feed = scattered | rising | falling | deletions | one_value | window
 // Makes a feed's next change, and returns how many values its changes have then left waiting.
 fn Feed.change(self, edit cracker: Cracker<Int>, k: Int) -> Int {
   (number, is_insert) = match self {
-    :scattered => (k * stride % changes, true)
+    :scattered => (scramble(k, changes), true)
     :rising => (k, true)
     :falling => (changes - k, true)
-    :deletions => (k * stride % changes, false)
+    :deletions => (scramble(k, changes), false)
     :one_value => (0, true)
     :window => if k % 4 < 3 { (k - k / 4, true) } else { (k / 4, false) }
   }

@@ -2,6 +2,7 @@
 // kinds of reading. Unlike the tests, that runs the vector code and uses all cores.
 import cracking { Bound, Cracker }
 import random { Rng }
+import /test/support/checks { check }
 
 pub const size = 200_000
 
@@ -93,10 +94,6 @@ fn check_ranks<T: Plain + Ordered>(
         == expected[expected.size - count..]
     )
   }
-}
-
-fn check(is_right: Bool) {
-  if not is_right { panic("the array differs from the plain version") }
 }
 
 // Run by itself, this compares just integers.

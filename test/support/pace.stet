@@ -1,7 +1,6 @@
 // Timing a feed that has a backlog against the same feed without one.
 import cracking { Cracker, Unordered }
-
-pub const million = 1_000_000
+import ./readings { million }
 
 // Makes the changes from `first` up to `end`, and returns how long they took.
 pub fn run(

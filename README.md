@@ -99,9 +99,9 @@ bench/main.stet times single calls, on a hundred million shuffled Ints. A query 
 
 These are averages: now and then a query shifts much of the array, or a change waits a few milliseconds for the log to be counted. A query or `stats()` may also have to hand the newer changes down to the older ones, which takes about a tenth of a second for 400,000.
 
-A feed of 32 million scattered insertions, with a query elsewhere after each thousand, takes about 0.35 s for its first million and 0.5 s for its last. With a query after each hundred, those are 0.7 s and 0.8 s. test/backlogs.stet and test/feeds.stet print such times.
+A feed of 32 million scattered insertions, with a query elsewhere after each thousand, takes about 0.35 s for its first million and 0.5 s for its last. With a query after each hundred, those are 0.7 s and 0.8 s. test/backlog_answers.stet and test/backlog_pace.stet print such times.
 
-These feeds start from a shuffled array, with the default cap. To repeat them, and check each against its time limit: `stet build test/live_feeds.stet -o tmp/feeds && tmp/feeds alone`.
+These feeds start from a shuffled array, with the default cap. To repeat them, and check each against its time limit: `stet build test/query_after_each_change.stet -o tmp/feeds && tmp/feeds alone`.
 
 | Feed | In all |
 |-|-:|
@@ -151,9 +151,9 @@ A program that imports the package has nothing to prove. The lemmas are in src/p
 - **Creeping queries stay cheap** (7). That's tested at a cap of 16, in four directions, with generated seeds on 20,000 readings and in test/creeping.stet on up to ten million, and upward on a hundred million. Wide windows are tested on a million, one at a cap of 16 and two at 32. So is creeping with up to nine other queries or calls by rank between steps, fixed or scattered, at the least cap that the rule allows. It depends on random samples, so it's no promise about every seed.
 - **Calls by rank are cheap.** test/ranks.stet allows a first median 6 passes over the array and a thousand percentiles 50, on a million readings in three orders with from one to a million different values. It checks first medians of a hundred million too, and creeping medians at a cap of 16. After a thousand insertions, it allows the same percentile to partition a twentieth of a million readings, and to take three times as long as a query. These depend on random samples too.
 - **A query over the cap forgets about a quarter of the boundaries.** That's tested with generated caps up to 1,024, and in test/forgetting.stet up to 500,000.
-- **A feed keeps its pace.** test/backlogs.stet and test/feeds.stet time several kinds with up to 32 million changes waiting, and allow four times as long as with none.
-- **A feed that's asked about as it goes takes seconds.** test/live_feeds.stet times eleven of them, and allows five times their limits when it shares the cores with the other scripts. Generated feeds check the causes: that merges are left with few pieces to visit or shift, that few readings stay set aside, and that calls by rank leave short searches for deletions.
-- **`stats()` is exact and quick.** test/watching.stet calls it after each of 40,000 changes, and allows a second. A generated test checks that neither it nor `live_count()` even changes an answer's order, or the sign of a zero.
+- **A feed keeps its pace.** test/backlog_answers.stet and test/backlog_pace.stet time several kinds with up to 32 million changes waiting, and allow four times as long as with none.
+- **A feed that's asked about as it goes takes seconds.** test/query_after_each_change.stet times eleven of them, and allows five times their limits when it shares the cores with the other scripts. Generated feeds check the causes: that merges are left with few pieces to visit or shift, that few readings stay set aside, and that calls by rank leave short searches for deletions.
+- **`stats()` is exact and quick.** test/stats_after_each_change.stet calls it after each of 40,000 changes, and allows a second. A generated test checks that neither it nor `live_count()` even changes an answer's order, or the sign of a zero.
 - **`live_count()` is quick.** test/live_count.stet calls it twice after each of 40,000 insertions into a hundred million readings, and allows a second. It does that with deletions waiting too, and with queries or `stats()` in between. The first count after a deletion has no time limit.
 - **Which boundaries are forgotten or thinned out,** that random splits are only occasional, and that insertions don't keep shifting the array. These have example tests.
 - **Other types.** test/many_types.sh compares nine kinds of reading with a plain list, using the vector code and all cores. It also checks the boundaries, the readings that are set aside, how many changes are waiting and the count.

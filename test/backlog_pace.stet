@@ -1,4 +1,5 @@
-// Checks that feeds of every kind keep their pace with tens of millions of changes waiting.
+// Checks that feeds of every kind keep their pace with tens of millions of changes waiting. What
+// they ask merges hardly any of those, unlike the feeds in test/query_after_each_change.stet.
 import cracking { Cracker }
 import ./support/pace { check_pace, run }
 import ./support/readings { million, scramble }
@@ -34,7 +35,7 @@ fn step(edit cracker: Cracker<Int>, feed: Feed, habit: Habit, k: Int) {
 }
 
 // An exact count has to look each new value up among all the others. If the values are scattered,
-// that waits on memory, so test/watching.stet times it against the clock instead.
+// that waits on memory, so test/stats_after_each_change.stet times it against the clock instead.
 fn Feed.habits(self) -> List<Habit> {
   match self {
     :scattered | :deletions => [:ask_about_alarms, :ask_about_newest]

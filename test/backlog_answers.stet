@@ -1,4 +1,5 @@
-// Checks that a feed doesn't slow down when tens of millions of its changes are waiting.
+// Checks the answers and the stats when tens of millions of changes are waiting. It times two feeds
+// on the way there, and test/backlog_pace.stet times the other kinds.
 import cracking { Cracker }
 import ./support/checks { check }
 import ./support/pace { check_pace, run }

@@ -1,74 +1,65 @@
 import random
 import ./src/cuts { Cut, Range }
+import ./src/pieces
 import ./test/support/asking { Direction }
 import ./test/support/readings { scramble, scrambled, shuffled }
-
-const nan = 0.0 / 0.0
-
-fn Cracker.range_list(edit self, low: T, high: T) -> List<T> {
-  @range(low, high, found => copy found)
+import ./tests/support/crackers {
+  TooMany, cost_of, cracker_with_zeros_set_aside, greatest_of_all, least_of_all, nan, peek,
+  query_list, range_list, share_of_all,
 }
-
-fn Cracker.query_list(edit self, low: Bound<T>, high: Bound<T>) -> List<T> {
-  @query(low, high, found => copy found)
-}
-
-// The stats, without the tallying that `stats()` would otherwise save the next query.
-fn Cracker.peek(self) -> Stats {
-  var other = copy self
-  other.stats()
-}
+import ./tests/support/ranges { cuts_of, is_in_piece, is_inside, is_wholly_below }
+import ./tests/support/rank_calls { any_rank_call }
 
 test "there's no initial sort" {
   readings = shuffled(each(10, 70_000))
   var cracker = Cracker.new(readings)
-  expect cracker.query_list(:unbounded, :unbounded) == readings
+  expect query_list(edit cracker, :unbounded, :unbounded) == readings
   expect cracker.stats() is Stats { boundaries: 0, partitioned: 0, .. }
 }
 
 test "each kind of bound" {
   var cracker = Cracker<Int>.new([3, 1, 2, 4, 2, 3])
-  expect cracker.range_list(2, 4).sorted() == [2, 2, 3, 3]
-  expect cracker.query_list(:excluding(2), :including(4)).sorted() == [3, 3, 4]
-  expect cracker.query_list(:including(2), :including(2)) == [2, 2]
-  expect cracker.query_list(:unbounded, :excluding(2)) == [1]
-  expect cracker.query_list(:excluding(3), :unbounded) == [4]
-  expect cracker.query_list(:unbounded, :unbounded).size == 6
+  expect range_list(edit cracker, 2, 4).sorted() == [2, 2, 3, 3]
+  expect query_list(edit cracker, :excluding(2), :including(4)).sorted() == [3, 3, 4]
+  expect query_list(edit cracker, :including(2), :including(2)) == [2, 2]
+  expect query_list(edit cracker, :unbounded, :excluding(2)) == [1]
+  expect query_list(edit cracker, :excluding(3), :unbounded) == [4]
+  expect query_list(edit cracker, :unbounded, :unbounded).size == 6
 }
 
 test "an empty or reversed range has no readings, and costs nothing" {
   var cracker = Cracker<Int>.new([3, 1, 2])
-  expect cracker.range_list(2, 2).is_empty()
-  expect cracker.range_list(3, 1).is_empty()
-  expect cracker.query_list(:excluding(2), :excluding(2)).is_empty()
+  expect range_list(edit cracker, 2, 2).is_empty()
+  expect range_list(edit cracker, 3, 1).is_empty()
+  expect query_list(edit cracker, :excluding(2), :excluding(2)).is_empty()
   expect cracker.stats().partitioned == 0
 }
 
 test "the least and greatest values of a type can be found" {
   (least, greatest) = (Int.min_value(), Int.max_value())
   var cracker = Cracker<Int>.new([greatest, 0, least])
-  expect cracker.query_list(:including(greatest), :including(greatest)) == [greatest]
-  expect cracker.range_list(least, greatest).sorted() == [least, 0]
+  expect query_list(edit cracker, :including(greatest), :including(greatest)) == [greatest]
+  expect range_list(edit cracker, least, greatest).sorted() == [least, 0]
 }
 
 test "floats are compared by value, with both zeros equal" {
   infinity = F64.infinity()
   var cracker = Cracker<F64>.new([infinity, 0.0, -infinity, -0.0, 1.5])
-  expect cracker.range_list(0.0, infinity).sorted() == [0.0, 0.0, 1.5]
-  expect cracker.query_list(:excluding(-0.0), :unbounded).sorted() == [1.5, infinity]
-  expect cracker.range_list(-infinity, -0.0) == [-infinity]
+  expect range_list(edit cracker, 0.0, infinity).sorted() == [0.0, 0.0, 1.5]
+  expect query_list(edit cracker, :excluding(-0.0), :unbounded).sorted() == [1.5, infinity]
+  expect range_list(edit cracker, -infinity, -0.0) == [-infinity]
 }
 
 test "deleting an absent -0.0 doesn't turn a later 0.0 into one" {
   var cracker = Cracker<F64>.new([])
   cracker.delete(-0.0)
   cracker.insert(0.0)
-  expect cracker.range_list(-1.0, 1.0).map(zero => 1.0 / zero) == [F64.infinity()]
+  expect range_list(edit cracker, -1.0, 1.0).map(zero => 1.0 / zero) == [F64.infinity()]
 }
 
 test "a tuple carries a row number along with its value" {
   var cracker = Cracker<(F32, u32)>.new([(2.5, 0), (0.5, 1), (2.5, 2), (3.0, 3)])
-  expect cracker.range_list((1.0, 0), (3.0, 0)).map(reading => reading.1).sorted() == [0, 2]
+  expect range_list(edit cracker, (1.0, 0), (3.0, 0)).map(reading => reading.1).sorted() == [0, 2]
 }
 
 test "thousands of (float, row) readings can be queried and changed" {
@@ -82,7 +73,7 @@ test "thousands of (float, row) readings can be queried and changed" {
 
     low = 5.0 * rng.normal()
     expected = live.filter(((value, _)) => low <= value < low + 2.0)
-    expect cracker.range_list((low, 0), (low + 2.0, 0)).sorted() == expected.sorted()
+    expect range_list(edit cracker, (low, 0), (low + 2.0, 0)).sorted() == expected.sorted()
   }
 }
 
@@ -93,8 +84,8 @@ test "a NaN is refused, and changes nothing" {
 
   var cracker = Cracker<F64>.new([2.0, 1.0])
   before = copy cracker
-  expect cracker.range_list(nan, 1.5) fails Unordered {}
-  expect cracker.range_list(1.5, nan) fails Unordered {}
+  expect range_list(edit cracker, nan, 1.5) fails Unordered {}
+  expect range_list(edit cracker, 1.5, nan) fails Unordered {}
   expect cracker.insert(nan) fails Unordered {}
   expect cracker.delete(nan) fails Unordered {}
   expect cracker == before
@@ -106,31 +97,29 @@ test "a NaN is found anywhere in a long list" {
   expect Cracker.new(readings) fails Unordered {}
 }
 
-data TooMany {}
-
 test "a failure in the caller's closure passes through, and does no harm" {
   var cracker = Cracker<Int>.new([3, 1, 2])
   expect cracker.range(1, 3, found => if found.size > 1 { fail TooMany {} }) fails TooMany {}
-  expect cracker.range_list(1, 3).sorted() == [1, 2]
+  expect range_list(edit cracker, 1, 3).sorted() == [1, 2]
 }
 
 test "a query partitions only the pieces that contain its bounds" {
   var cracker = Cracker.new(shuffled(1000))
-  for bound in [100, 300, 600, 650] { _ = cracker.query_list(:unbounded, :excluding(bound)) }
-  before = cracker.query_list(:unbounded, :unbounded)
+  for bound in [100, 300, 600, 650] { _ = query_list(edit cracker, :unbounded, :excluding(bound)) }
+  before = query_list(edit cracker, :unbounded, :unbounded)
   partitioned = cracker.stats().partitioned
 
-  expect cracker.range_list(200, 620).size == 420
+  expect range_list(edit cracker, 200, 620).size == 420
   expect cracker.stats().partitioned == partitioned + 200 + 50
-  after = cracker.query_list(:unbounded, :unbounded)
+  after = query_list(edit cracker, :unbounded, :unbounded)
   expect after[..100] == before[..100] and after[650..] == before[650..]
   expect after[300..600] == before[300..600]
 }
 
 test "a table at or near its cap doesn't make a query partition any more" {
   var cracker = Cracker.new(shuffled(1000), max_boundaries: each(4, 3, 2))
-  _ = cracker.cost_of(400, 410)
-  expect cracker.cost_of(400, 405) == 10
+  _ = cost_of(edit cracker, 400, 410)
+  expect cost_of(edit cracker, 400, 405) == 10
 }
 
 // Without random splits, each of these would partition the array 250 times over.
@@ -141,7 +130,7 @@ test "creeping queries cost about as much as one sort" {
   direction = each(Direction.all)
   for step in 0..500 {
     low = 40 * direction.position(step, 500)
-    expect cracker.range_list(low, low + 40).sorted() == rising[low..low + 40]
+    expect range_list(edit cracker, low, low + 40).sorted() == rising[low..low + 40]
   }
 
   expect cracker.stats().partitioned < 25 * size
@@ -165,7 +154,7 @@ test "queries that creep toward a very common value don't keep scanning its copi
   var cracker = Cracker.new(List.filled(10_000, 0))
   side = each(-1, 1)
   for distance in reverse 1..200 {
-    expect cracker.range_list(side * distance * 2, side * distance * 2 + 1).is_empty()
+    expect range_list(edit cracker, side * distance * 2, side * distance * 2 + 1).is_empty()
   }
 
   expect cracker.stats().partitioned == 10_000
@@ -175,40 +164,33 @@ test "scattered queries need only occasional random splits" {
   var cracker = Cracker.new(shuffled(100_000)), rng = random.new(1)
   for _ in 0..100 {
     low = rng.below(100_000)
-    _ = cracker.range_list(low, low + 10)
+    _ = range_list(edit cracker, low, low + 10)
   }
 
   expect 0 < cracker.stats().random_splits < 40
 }
 
-// How many readings a query has to partition.
-fn Cracker.cost_of(edit self, low: T, high: T) -> Int {
-  before = @stats().partitioned
-  @range(low, high, _ => {})
-  @stats().partitioned - before
-}
-
 test "a range that stays in use is remembered, and one that doesn't is forgotten" {
   var cracker = Cracker.new(shuffled(10_000), max_boundaries: 32), rng = random.new(1)
-  _ = cracker.cost_of(2000, 2100)
-  _ = cracker.cost_of(7000, 7100)
+  _ = cost_of(edit cracker, 2000, 2100)
+  _ = cost_of(edit cracker, 7000, 7100)
   for _ in 0..300 {
     low = rng.below(10_000)
-    _ = cracker.cost_of(low, low + 7)
-    expect cracker.cost_of(7000, 7100) == 0
+    _ = cost_of(edit cracker, low, low + 7)
+    expect cost_of(edit cracker, 7000, 7100) == 0
     expect cracker.stats().boundaries <= 32
   }
 
-  expect cracker.cost_of(2000, 2100) > 0
+  expect cost_of(edit cracker, 2000, 2100) > 0
   expect cracker.stats().boundaries >= 16 and cracker.stats().forgotten > 500
 }
 
 test "an old boundary between large pieces outlasts newer ones between tiny pieces" {
   var cracker = Cracker.new(shuffled(10_000), max_boundaries: 32)
-  _ = cracker.cost_of(200, 5000)
-  for low in 0..199 { _ = cracker.cost_of(low, low + 1) }
+  _ = cost_of(edit cracker, 200, 5000)
+  for low in 0..199 { _ = cost_of(edit cracker, low, low + 1) }
   expect cracker.stats().forgotten > 150
-  expect cracker.cost_of(200, 5000) == 0
+  expect cost_of(edit cracker, 200, 5000) == 0
 }
 
 test "the query that takes the table over a cap of 400 forgets only part of it" {
@@ -235,7 +217,7 @@ test "the table stays within 128 of its cap, even on readings that were made to 
   seed = each(u64(0), 1)
   readings = pieces.hostile_readings(200, seed)
   var cracker = Cracker.new(readings, max_boundaries: 2, seed: seed)
-  expect cracker.query_list(:including(-1), :unbounded).sorted() == readings.sorted()
+  expect query_list(edit cracker, :including(-1), :unbounded).sorted() == readings.sorted()
 
   // Nothing is forgotten until the last split, so the table held all of these at once.
   Stats { boundaries, forgotten, random_splits, .. } = cracker.stats()
@@ -246,17 +228,18 @@ test "the table stays within 128 of its cap, even on readings that were made to 
 test "a deletion removes one copy, and waits for a query that includes it" {
   var cracker = Cracker<Int>.new([5, 1, 5, 9, 5])
   for reading in [5, 7, 9, 9] { cracker.delete(reading) }
-  expect cracker.range_list(0, 5) == [1] and cracker.stats().pending == 3
-  expect cracker.query_list(:excluding(5), :excluding(9)) == [] and cracker.stats().pending == 2
-  expect cracker.range_list(0, 10).sorted() == [1, 5, 5] and cracker.stats().pending == 0
+  expect range_list(edit cracker, 0, 5) == [1] and cracker.stats().pending == 3
+  expect query_list(edit cracker, :excluding(5), :excluding(9)) == []
+    and cracker.stats().pending == 2
+  expect range_list(edit cracker, 0, 10).sorted() == [1, 5, 5] and cracker.stats().pending == 0
 }
 
 test "an insertion stays out of the array until a query includes it" {
   var cracker = Cracker<Int>.new([9, 1])
   for reading in [5, 5, 7] { cracker.insert(reading) }
-  expect cracker.range_list(0, 5) == [1] and cracker.stats().slots == 2
-  expect cracker.range_list(0, 6).sorted() == [1, 5, 5] and cracker.stats().pending == 1
-  expect cracker.range_list(6, 10).sorted() == [7, 9] and cracker.stats().pending == 0
+  expect range_list(edit cracker, 0, 5) == [1] and cracker.stats().slots == 2
+  expect range_list(edit cracker, 0, 6).sorted() == [1, 5, 5] and cracker.stats().pending == 1
+  expect range_list(edit cracker, 6, 10).sorted() == [7, 9] and cracker.stats().pending == 0
 }
 
 test "readings that come and go between queries leave nothing waiting" {
@@ -264,7 +247,7 @@ test "readings that come and go between queries leave nothing waiting" {
   for newest in 0..5000 {
     cracker.insert(newest)
     if newest >= 1000 { cracker.delete(newest - 1000) }
-    if newest % 300 == 0 { expect cracker.range_list(-2, -1).is_empty() }
+    if newest % 300 == 0 { expect range_list(edit cracker, -2, -1).is_empty() }
   }
 
   expect cracker.stats().pending == 1000 and cracker.is_sound()
@@ -288,7 +271,7 @@ test "the stats follow each change, and merge none" {
     expect cracker.stats().pending == pending and cracker.stats().slots == 2
   }
 
-  expect cracker.range_list(0, 10).sorted() == [7, 9] and cracker.stats().pending == 0
+  expect range_list(edit cracker, 0, 10).sorted() == [7, 9] and cracker.stats().pending == 0
 }
 
 // The claims take 0.0 and -0.0 for the same, and say nothing of the order within an answer.
@@ -305,12 +288,12 @@ test "the stats and the count don't change an answer, even in its order or its b
         watched.delete(reading)
         other.delete(reading)
       }
-      7 | 8 => expect watched.stats() == other.peek()
+      7 | 8 => expect watched.stats() == peek(other)
       9 => _ = watched.live_count()
       else => {
         high = reading + F64(rng.between(1, 2))
-        expect watched.range_list(reading, high).map(found => found.bits())
-          == other.range_list(reading, high).map(found => found.bits())
+        expect range_list(edit watched, reading, high).map(found => found.bits())
+          == range_list(edit other, reading, high).map(found => found.bits())
       }
     }
   }
@@ -330,7 +313,7 @@ test "changes count in the order they were made, whenever they're merged" {
             cracker.delete(5)
             live -= Int(live > 0)
           }
-          else => expect cracker.range_list(5, 6).size == live
+          else => expect range_list(edit cracker, 5, 6).size == live
         }
       }
     }
@@ -354,9 +337,9 @@ test "a query gives only readings that were put in since their value last ran ou
         live -= Int(live > 0)
         if live == 0 { given.clear() }
       }
-      5 => expect cracker.range_list((1.0, 0.0), (2.0, 0.0)).is_empty()
+      5 => expect range_list(edit cracker, (1.0, 0.0), (2.0, 0.0)).is_empty()
       else => {
-        found = cracker.query_list(:unbounded, :unbounded)
+        found = query_list(edit cracker, :unbounded, :unbounded)
         expect found.size == live and found.all(((x, y)) => given.has((x.bits(), y.bits())))
       }
     }
@@ -371,7 +354,7 @@ test "deletions find all of a value's waiting insertions, even if there are tens
     for _ in 0..(if reading == common { 70_000 } else { 1 }) { cracker.insert(reading) }
   }
 
-  expect cracker.range_list(2000, 2001).is_empty()
+  expect range_list(edit cracker, 2000, 2001).is_empty()
   for _ in 0..66_000 { cracker.delete(common) }
   expect cracker.range(common, common + 1, found => found.size) == 4000
 }
@@ -391,12 +374,12 @@ test "tens of thousands of changes to one value add to its older ones in the rig
 // Taking each slot from the top of the array would shift about 250,000 pieces or more.
 test "a stream of insertions doesn't keep shifting every piece above them" {
   var cracker = Cracker.new(shuffled(10_000)), rng = random.new(1)
-  for low in 0..10_000 by 20 { _ = cracker.cost_of(low, low + 20) }
+  for low in 0..10_000 by 20 { _ = cost_of(edit cracker, low, low + 20) }
   pieces_in_use = each(1, 500)
   for _ in 0..1000 {
     low = 20 * rng.below(pieces_in_use)
     cracker.insert(low)
-    expect cracker.cost_of(low, low + 20) == 0
+    expect cost_of(edit cracker, low, low + 20) == 0
   }
 
   expect cracker.stats().shifts < 50_000
@@ -419,7 +402,7 @@ test "feeds in any number of places don't pile up readings that are set aside" (
       for reading in new { cracker.insert(reading) }
       is_open = is_top_open and place == places - 1 and batch > 0
       high: Bound<(Int, Int)> = if is_open { :unbounded } else { :including(new[new.size - 1]) }
-      expect cracker.query_list(:including(new[0]), high).sorted() == new
+      expect query_list(edit cracker, :including(new[0]), high).sorted() == new
       expect pieces.set_aside(cracker.array.pieces).size <= cap + cracker.stats().slots / 100
     }
   }
@@ -464,10 +447,10 @@ fn Window.ask(self, edit cracker: Cracker<Int>, habit: Habit) -> Range<Int> {
   low = first.map(value => Bound<Int>.including(value)) else :unbounded
   high = end.map(value => Bound<Int>.excluding(value)) else :unbounded
   match habit {
-    :median => expect cracker.share_of_all(1, 2) == @low + (@high - @low - 1) / 2
+    :median => expect share_of_all(edit cracker, 1, 2) == @low + (@high - @low - 1) / 2
     :near_top => expect cracker.at_rank(low, high, @high - @low - 50) == @high - 50
-    :least => expect cracker.least_of_all(2) == [@low, @low + 1]
-    :greatest => expect cracker.greatest_of_all(2) == [@high - 2, @high - 1]
+    :least => expect least_of_all(edit cracker, 2) == [@low, @low + 1]
+    :greatest => expect greatest_of_all(edit cracker, 2) == [@high - 2, @high - 1]
     :newest | :up_to_newest | :from_newest => expect cracker.query(low, high, found => found.size)
       == min(end else @high, @high) - max(first else @low, @low)
   }
@@ -508,7 +491,7 @@ test "a feed's merges soon have only a few hundred pieces to deal with" (seed: u
 // Has a boundary at every tenth value.
 fn finely_divided(size: Size) -> Cracker<Int> {
   var cracker = Cracker.new(shuffled(size))
-  for low in 0..size by 20 { _ = cracker.cost_of(low, low + 10) }
+  for low in 0..size by 20 { _ = cost_of(edit cracker, low, low + 10) }
   cracker
 }
 
@@ -517,11 +500,11 @@ test "a feed forgets idle boundaries, but not those in use or those that it neve
   for newest in 10_000..12_000 {
     cracker.insert(newest)
     expect cracker.query(:including(5000), :unbounded, found => found.size) == newest - 4999
-    expect cracker.cost_of(7000, 7010) == 0
+    expect cost_of(edit cracker, 7000, 7010) == 0
   }
 
   expect cracker.stats().forgotten > 450
-  for low in 0..5000 by 10 { expect cracker.cost_of(low, low + 10) == 0 }
+  for low in 0..5000 by 10 { expect cost_of(edit cracker, low, low + 10) == 0 }
 }
 
 test "however long a feed runs, it doesn't join idle pieces into a large one" {
@@ -552,19 +535,10 @@ test "a feed doesn't forget the boundaries that keep its searches for deletions 
   expect cracker.stats().boundaries == before.boundaries
 }
 
-// Has a boundary at each whole number from 0 to 20, and its two zeros have been set aside.
-fn cracker_with_zeros_set_aside() -> Cracker<F64> {
-  var cracker = Cracker<F64>.new([-0.0, 5.5, -1.0, 0.0])
-  for bound in 0..=20 { _ = cracker.query_list(:unbounded, :excluding(F64(bound))) }
-  for reading in [-2.0, -3.0] { cracker.insert(reading) }
-  expect cracker.query_list(:unbounded, :excluding(0.0)).sorted() == [-3.0, -2.0, -1.0]
-  cracker
-}
-
 test "an insertion makes room from its neighbor, whose readings come back exactly as they were" {
   var cracker = cracker_with_zeros_set_aside()
   expect cracker.stats() is Stats { shifts: 1, pending: 0, slots: 6, .. }
-  reciprocals = cracker.range_list(0.0, 0.5).map(zero => 1.0 / zero)
+  reciprocals = range_list(edit cracker, 0.0, 0.5).map(zero => 1.0 / zero)
   expect reciprocals.sorted() == [-F64.infinity(), F64.infinity()]
 }
 
@@ -573,7 +547,7 @@ test "a reading that was set aside can be deleted, but only once" {
   deletes = each(1, 2, 3)
   for _ in 0..deletes { cracker.delete(0.0) }
   cracker.insert(0.0)
-  expect cracker.range_list(0.0, 1.0).size == if deletes == 1 { 2 } else { 1 }
+  expect range_list(edit cracker, 0.0, 1.0).size == if deletes == 1 { 2 } else { 1 }
 }
 
 test "a window that slides along reuses the slots that it leaves behind" {
@@ -581,8 +555,8 @@ test "a window that slides along reuses the slots that it leaves behind" {
   for oldest in 0..3000 {
     cracker.delete(oldest)
     cracker.insert(oldest + 200)
-    expect cracker.range_list(oldest, oldest + 2) == [oldest + 1]
-    expect cracker.range_list(oldest + 200, oldest + 201) == [oldest + 200]
+    expect range_list(edit cracker, oldest, oldest + 2) == [oldest + 1]
+    expect range_list(edit cracker, oldest + 200, oldest + 201) == [oldest + 200]
     expect cracker.stats().slots <= 200 + 200 / 4 + 16
   }
 }
@@ -590,7 +564,7 @@ test "a window that slides along reuses the slots that it leaves behind" {
 test "deleting most of the readings gives their slots back" {
   var cracker = Cracker.new(shuffled(1000))
   for reading in 0..900 { cracker.delete(reading) }
-  expect cracker.range_list(0, 950).size == 50
+  expect range_list(edit cracker, 0, 950).size == 50
   expect cracker.stats().slots == 100
 }
 
@@ -627,7 +601,7 @@ test "a query can use the boundaries that a rank has left" {
   expect cracker.at_rank(:unbounded, :unbounded, 1234) == 1234
   before = cracker.stats()
   expect before.partitioned > 5000 and before.random_splits > 0
-  expect cracker.query_list(:including(1234), :including(1234)) == [1234]
+  expect query_list(edit cracker, :including(1234), :including(1234)) == [1234]
   expect cracker.stats() == before
 }
 
@@ -641,14 +615,10 @@ test "a call by rank stays within 128 of the cap too, when its bound has used up
   expect random_splits > 50
 }
 
-fn Cracker.share_of_all(edit self, part: Int, whole: Int) -> T? {
-  @percentile(:unbounded, :unbounded, part, whole)
-}
-
 test "a percentile is the least reading with that share at or below it" {
   var cracker = Cracker<Int>.new([40, 10, 30, 20, 20])
   for (part, reading) in [(0, 10), (20, 10), (21, 20), (60, 20), (61, 30), (100, 40)] {
-    expect cracker.share_of_all(part, 100) == reading
+    expect share_of_all(edit cracker, part, 100) == reading
   }
 
   expect cracker.percentile(:excluding(40), :unbounded, each(0, 1, 2), 2) is none
@@ -665,15 +635,15 @@ test "a percentile merges the changes in its range, and leaves the rest waiting"
     expect cracker.at_rank(:including(0), :excluding(50), rank) == reading
   }
 
-  expect cracker.greatest_of_all(2) == [9, 200] and cracker.stats().pending == 0
+  expect greatest_of_all(edit cracker, 2) == [9, 200] and cracker.stats().pending == 0
 }
 
 // As floats, 0.07 times 100 is a little over 7.
 test "no rounding error moves a percentile" {
   var cracker = Cracker.new(List.filled_by(100, at => F64(at + 1)))
-  expect cracker.share_of_all(7, 100) == 7.0
-  expect cracker.share_of_all(70_000_000, 1_000_000_000) == 7.0
-  expect cracker.share_of_all(70_000_001, 1_000_000_000) == 8.0
+  expect share_of_all(edit cracker, 7, 100) == 7.0
+  expect share_of_all(edit cracker, 70_000_000, 1_000_000_000) == 7.0
+  expect share_of_all(edit cracker, 70_000_001, 1_000_000_000) == 8.0
 }
 
 test "a call by rank that's refused, or whose range is reversed, changes nothing" {
@@ -681,14 +651,14 @@ test "a call by rank that's refused, or whose range is reversed, changes nothing
   cracker.insert(0.5)
   before = copy cracker
   for (part, whole) in [(3, 2), (-1, 2), (0, 0), (-1, -1), (1, 1_000_000_001)] {
-    expect cracker.share_of_all(part, whole) fails BadShare { part, whole }
+    expect share_of_all(edit cracker, part, whole) fails BadShare { part, whole }
   }
 
   expect cracker.percentile(:including(60.0), :excluding(40.0), 3, 2) fails BadShare { .. }
   expect cracker.percentile(:including(nan), :unbounded, 1, 2) fails Unordered {}
   expect cracker.at_rank(:including(5.0), :excluding(nan), -1) fails Unordered {}
-  expect cracker.greatest_of_all(-1) fails NegativeCount { count: -1 }
-  expect cracker.least_of_all(-1) fails NegativeCount { count: -1 }
+  expect greatest_of_all(edit cracker, -1) fails NegativeCount { count: -1 }
+  expect least_of_all(edit cracker, -1) fails NegativeCount { count: -1 }
   expect cracker.least(:including(nan), :unbounded, 0, _ => {}) fails Unordered {}
   expect cracker.percentile(:including(60.0), :excluding(40.0), 1, 2) is none
   expect cracker.greatest(:including(60.0), :excluding(40.0), 3, found => found.size) == 0
@@ -705,28 +675,20 @@ test "a percentile and the greatest few can be of one sensor's readings" {
     == [(2, 7), (2, 900)]
 }
 
-fn Cracker.least_of_all(edit self, count: Int) -> List<T> {
-  @least(:unbounded, :unbounded, count, found => found.sorted())
-}
-
-fn Cracker.greatest_of_all(edit self, count: Int) -> List<T> {
-  @greatest(:unbounded, :unbounded, count, found => found.sorted())
-}
-
 test "the least or greatest few are exactly that many, even if the edge is among equal readings" {
   var cracker = Cracker<Int>.new([40, 10, 30, 20, 20])
-  expect cracker.greatest_of_all(3) == [20, 30, 40]
-  expect cracker.least_of_all(2) == [10, 20]
-  expect cracker.greatest_of_all(each(9, Int.max_value())) == [10, 20, 20, 30, 40]
-  expect cracker.least_of_all(0) == []
+  expect greatest_of_all(edit cracker, 3) == [20, 30, 40]
+  expect least_of_all(edit cracker, 2) == [10, 20]
+  expect greatest_of_all(edit cracker, each(9, Int.max_value())) == [10, 20, 20, 30, 40]
+  expect least_of_all(edit cracker, 0) == []
 }
 
 test "the least or greatest few cost nothing if their edge is a boundary or an end" {
   var cracker = Cracker.new(shuffled(5000))
-  _ = cracker.query_list(:unbounded, :excluding(2000))
+  _ = query_list(edit cracker, :unbounded, :excluding(2000))
   before = cracker.stats()
-  for count in [0, 2000, 5000] { expect cracker.least_of_all(count).size == count }
-  for count in [0, 3000, 5000] { expect cracker.greatest_of_all(count).size == count }
+  for count in [0, 2000, 5000] { expect least_of_all(edit cracker, count).size == count }
+  for count in [0, 3000, 5000] { expect greatest_of_all(edit cracker, count).size == count }
   expect cracker.stats() == before
 }
 
@@ -740,7 +702,7 @@ test "a failure in the closure for the least or greatest few passes through" {
     fail TooMany {}
   }) fails TooMany {}
 
-  expect cracker.least_of_all(2) == [1, 2]
+  expect least_of_all(edit cracker, 2) == [1, 2]
 }
 
 test "a repeated call by rank moves nothing at a cap of 4, and is still right at less" {
@@ -765,7 +727,7 @@ test "a repeated call by rank moves nothing at a cap of 4, and is still right at
 
 test "the boundaries around a rank are kept even if the table has only one other" {
   var cracker = Cracker.new(shuffled(100), max_boundaries: 4)
-  _ = cracker.query_list(:unbounded, :excluding(each(5, 30, 95)))
+  _ = query_list(edit cracker, :unbounded, :excluding(each(5, 30, 95)))
   expect cracker.at_rank(:including(10), :excluding(90), 40) == 50
   before = copy cracker
   expect cracker.at_rank(:including(10), :excluding(90), 40) == 50
@@ -804,17 +766,13 @@ test "whatever a feed deletes, calls by rank soon leave it short searches" (seed
   expect cracker.is_sound()
 }
 
-fn is_in_piece<T: Plain + Ordered>(value: T, range: Range<T>) -> Bool {
-  range.ends_above(value) and not range.starts_above(value)
-}
-
 test "a median after deletions keeps to a cap of 4, and a repeat moves nothing" {
   set_time_limit(60s)
   var cracker = Cracker.new(scrambled(1_000_000), 4)
   for j in 0..1000 { cracker.delete(1000 * j) }
-  expect cracker.share_of_all(1, 2) == 499_999 and cracker.stats().boundaries <= 4
+  expect share_of_all(edit cracker, 1, 2) == 499_999 and cracker.stats().boundaries <= 4
   before = copy cracker
-  expect cracker.share_of_all(1, 2) == 499_999 and cracker == before
+  expect share_of_all(edit cracker, 1, 2) == 499_999 and cracker == before
   expect cracker.live_count() == 999_000
 }
 
@@ -830,14 +788,14 @@ test "the count has every copy, whether it's waiting or merged" {
   expect cracker.live_count() == 5
   for reading in [20, 25, 25] { cracker.insert(reading) }
   expect cracker.live_count() == 8 and cracker.live_count() == 8
-  expect cracker.range_list(20, 30).sorted() == [20, 20, 20, 25, 25]
+  expect range_list(edit cracker, 20, 30).sorted() == [20, 20, 20, 25, 25]
   expect cracker.live_count() == 8
 }
 
 test "the count follows deletions that a query has merged" {
   var cracker = Cracker<Int>.new([5, 5, 9, 100])
   for reading in [5, 9] { cracker.delete(reading) }
-  expect cracker.query_list(:unbounded, :unbounded).sorted() == [5, 100]
+  expect query_list(edit cracker, :unbounded, :unbounded).sorted() == [5, 100]
   expect cracker.live_count() == 2
   cracker.insert(9)
   expect cracker.live_count() == 3
@@ -845,7 +803,7 @@ test "the count follows deletions that a query has merged" {
 
 test "a deletion that's waiting counts only if a copy was live, and goes on waiting" {
   var cracker = Cracker<Int>.new([5, 5, 9, 100])
-  _ = cracker.query_list(:unbounded, each(Bound.unbounded, :including(5), :excluding(5)))
+  _ = query_list(edit cracker, :unbounded, each(Bound.unbounded, :including(5), :excluding(5)))
   before = copy cracker.array.pieces
   for (reading, count) in [(7, 4), (5, 3), (5, 2), (5, 2), (9, 1), (200, 1)] {
     cracker.delete(reading)
@@ -855,7 +813,7 @@ test "a deletion that's waiting counts only if a copy was live, and goes on wait
   cracker.insert(7)
   expect cracker.live_count() == 2
   expect cracker.array.pieces == before and cracker.stats().pending == 4
-  expect cracker.query_list(:unbounded, :unbounded).sorted() == [7, 100]
+  expect query_list(edit cracker, :unbounded, :unbounded).sorted() == [7, 100]
 }
 
 test "the count is right however many changes, queries and stats come between two of them" {
@@ -873,7 +831,7 @@ test "the count is right however many changes, queries and stats come between tw
             cracker.delete(5)
             live -= Int(live > 0)
           }
-          2 => expect cracker.range_list(5, 6).size == live
+          2 => expect range_list(edit cracker, 5, 6).size == live
           3 => _ = cracker.stats()
           else => expect cracker.live_count() == live
         }
@@ -912,8 +870,8 @@ test "the count is right at a cap of 2, among queries and calls by rank" {
   var cracker = Cracker.new(scrambled(1_000_000), 2)
   for reading in 0..1000 { cracker.delete(reading) }
   if each(false, true) { expect cracker.live_count() == 999_000 }
-  expect cracker.range_list(0, 1000).is_empty() and cracker.live_count() == 999_000
-  expect cracker.share_of_all(1, 2) == 500_499 and cracker.live_count() == 999_000
+  expect range_list(edit cracker, 0, 1000).is_empty() and cracker.live_count() == 999_000
+  expect share_of_all(edit cracker, 1, 2) == 500_499 and cracker.live_count() == 999_000
 }
 
 // The plain version, which is a list that's scanned for each query. `merged` is what the array
@@ -976,13 +934,13 @@ fn expect_query<T: Plain + Ordered>(
   high: Bound<T>,
 ) {
   before = copy cracker
-  answer = cracker.query_list(low, high)
+  answer = query_list(edit cracker, low, high)
   expect answer.sorted() == plain.query(low, high).sorted()
   expect_only_bounds_pieces_split(before, cracker, cuts_of(range_of_bounds(low, high)))
   expect_same_state(cracker, plain)
 
   after = copy cracker
-  expect cracker.query_list(low, high) == answer
+  expect query_list(edit cracker, low, high) == answer
   expect cracker == after
 }
 
@@ -991,53 +949,9 @@ fn expect_same_state<T: Plain + Ordered>(cracker: Cracker<T>, plain: PlainVersio
   expect cracker.is_sound()
   in_array = pieces.views(cracker.array.pieces).flat_map(piece => copy piece.readings)
   expect (in_array + pieces.set_aside(cracker.array.pieces)).sorted() == plain.merged.sorted()
-  expect cracker.peek().pending == plain.waiting_values()
+  expect peek(cracker).pending == plain.waiting_values()
   var counted = copy cracker
   expect counted.live_count() == plain.live.size
-}
-
-type RankCall = at_rank(Int) | percentile(Int, Int) | least(Int) | greatest(Int)
-
-fn any_rank_call(edit rng: random.Rng, size: Size) -> RankCall {
-  whole = rng.between(1, [10, 1000, 1_000_000_000][rng.below(3)])
-  match rng.below(4) {
-    0 => :at_rank(rng.between(-1, size))
-    1 => :percentile(rng.between(0, whole), whole)
-    2 => :least(rng.between(0, size + 1))
-    else => :greatest(rng.between(0, size + 1))
-  }
-}
-
-fn RankCall.make<T: Plain + Ordered>(
-  self,
-  edit cracker: Cracker<T>,
-  low: Bound<T>,
-  high: Bound<T>,
-) -> List<T> {
-  match self {
-    :at_rank(rank) => [cracker.at_rank(low, high, rank)].filter_map(found => found)
-    :percentile(part, whole) =>
-      [cracker.percentile(low, high, part, whole)].filter_map(found => found)
-    :least(count) => cracker.least(low, high, count, found => copy found)
-    :greatest(count) => cracker.greatest(low, high, count, found => copy found)
-  }
-}
-
-// The plain answer, out of the range's readings in rising order.
-fn RankCall.answer<T: Plain + Ordered>(self, rising: [T]) -> List<T> {
-  var answer = List<T>()
-  for rank, reading in rising {
-    is_wanted = match self {
-      :at_rank(wanted) => rank == wanted
-      :percentile(part, whole) => answer.is_empty() and (rank + 1) * whole >= part * rising.size
-      :least(count) => rank < count
-      :greatest(count) => rising.size - rank <= count
-    }
-
-    if is_wanted { answer.push(reading) }
-  }
-
-  answer
 }
 
 // Makes a call by rank twice, and checks the rules that hold of every one.
@@ -1076,12 +990,8 @@ fn expect_rank_call<T: Plain + Ordered>(
 
   // It counts as a query of its range, at any cap.
   again = copy cracker
-  expect again.query_list(low, high).sorted() == rising
+  expect query_list(edit again, low, high).sorted() == rising
   expect again == cracker
-}
-
-fn cuts_of<T: Plain + Ordered>(range: Range<T>) -> List<Cut<T>> {
-  [range.low, range.high].filter_map(bound => bound)
 }
 
 // A piece may have gained up to `arrivals` readings before it's partitioned.
@@ -1100,7 +1010,7 @@ fn expect_only_bounds_pieces_split<T: Plain + Ordered>(
   readings = new_pieces.flat_map(piece => copy piece.readings)
   is_dense = readings.size == was.slot_count()
   is_unmerged = now.shifts == was.shifts
-    and after.peek().pending == before.peek().pending
+    and peek(after).pending == peek(before).pending
     and pieces.set_aside(now) == pieces.set_aside(was)
   var at = 0, start = 0
   for piece in old_pieces {
@@ -1118,14 +1028,6 @@ fn expect_only_bounds_pieces_split<T: Plain + Ordered>(
 
   largest = holders.map(piece => piece.readings.size).max() else 0
   expect now.partitioned - was.partitioned <= (now.splits - was.splits) * (largest + arrivals)
-}
-
-fn is_wholly_below<T: Plain + Ordered>(lower: Range<T>, upper: Range<T>) -> Bool {
-  lower.high is some(high) and upper.low is some(low) and high <= low
-}
-
-fn is_inside<T: Plain + Ordered>(cut: Cut<T>, range: Range<T>) -> Bool {
-  (range.low is not some(low) or low < cut) and (range.high is not some(high) or cut < high)
 }
 
 fn any_bound<T: Plain + Ordered>(edit rng: random.Rng, value: T) -> Bound<T> {
@@ -1163,7 +1065,7 @@ fn expect_same_as_plain<T: Plain + Ordered>(run: Run, make: fn(Int) -> T) {
     }
 
     if rng.chance(0.25) { expect cracker.live_count() == plain.live.size }
-    stats = if rng.chance(0.25) { cracker.stats() } else { cracker.peek() }
+    stats = if rng.chance(0.25) { cracker.stats() } else { peek(cracker) }
     expect cracker.array.pieces == untouched and stats.pending == plain.waiting_values()
     low = rng.between(-1, run.highest + 1)
     high = low + rng.between(-1, 1 + (run.highest >> rng.below(8)))
@@ -1281,7 +1183,7 @@ test "however many changes are waiting, a query merges only those in its range" 
   count = each(6000, 140_000)
   var cracker = Cracker<Int>.new([])
   for reading in 0..count { cracker.insert(reading) }
-  expect cracker.range_list(0, 10).size == 10
+  expect range_list(edit cracker, 0, 10).size == 10
   expect cracker.stats().pending == count - 10 and cracker.stats().slots == 10
 }
 
@@ -1289,7 +1191,7 @@ test "zeros that wait together all come back with the sign of the oldest" {
   (oldest, later) = each((-0.0, 0.0), (0.0, -0.0))
   var cracker = Cracker<F64>.new([])
   for zero in [oldest, later, later] { cracker.insert(zero) }
-  expect cracker.query_list(:unbounded, :unbounded).map(zero => zero.bits())
+  expect query_list(edit cracker, :unbounded, :unbounded).map(zero => zero.bits())
     == List.filled(3, oldest.bits())
 }
 
@@ -1299,9 +1201,9 @@ test "a copy of a cracker has its own readings and its own waiting changes" {
   original.delete(1)
   var other = copy original
   other.delete(3)
-  expect other.query_list(:unbounded, :unbounded).sorted() == [2, 5]
+  expect query_list(edit other, :unbounded, :unbounded).sorted() == [2, 5]
   expect original.stats().pending == 2
-  expect original.query_list(:unbounded, :unbounded).sorted() == [2, 3, 5]
+  expect query_list(edit original, :unbounded, :unbounded).sorted() == [2, 3, 5]
 }
 
 test "a query whose closure fails has done its work, so a repeat moves nothing" {
@@ -1310,7 +1212,7 @@ test "a query whose closure fails has done its work, so a repeat moves nothing" 
   expect cracker.range(1, 3, found => if found.size > 1 { fail TooMany {} }) fails TooMany {}
   before = cracker.stats()
   expect before is Stats { boundaries: 2, pending: 1, .. }
-  expect cracker.range_list(1, 3).sorted() == [1, 2, 2] and cracker.stats() == before
+  expect range_list(edit cracker, 1, 3).sorted() == [1, 2, 2] and cracker.stats() == before
 }
 
 test "asking for none of the least or greatest still merges the changes in the range" {
@@ -1358,10 +1260,10 @@ test "infinities have ranks like any other reading" {
   infinity = F64.infinity()
   var cracker = Cracker<F64>.new([infinity, 1.5, -infinity, infinity])
   for (part, reading) in [(0, -infinity), (2, 1.5), (3, infinity)] {
-    expect cracker.share_of_all(part, 4) == reading
+    expect share_of_all(edit cracker, part, 4) == reading
   }
 
   cracker.delete(infinity)
-  expect cracker.greatest_of_all(2) == [1.5, infinity]
+  expect greatest_of_all(edit cracker, 2) == [1.5, infinity]
   expect cracker.at_rank(:excluding(infinity), :unbounded, 0) is none
 }

@@ -194,7 +194,7 @@ pub fn Cracker.stats(edit self) -> Stats {
 // Only a bug in this package could make it false. It reads the whole array, so it's for tests.
 pub fn Cracker.is_sound(self) -> Bool { @array.pieces.is_sound() and @array.backlog.is_sound() }
 
-fn range_of_bounds<T: Plain + Ordered>(low: Bound<T>, high: Bound<T>) -> Range<T> {
+internal fn range_of_bounds<T: Plain + Ordered>(low: Bound<T>, high: Bound<T>) -> Range<T> {
   claim fails == (is_nan(low) or is_nan(high))
   claim if succeeds { identical(result, cuts_between(low, high)) }
   claim if succeeds {

@@ -1,5 +1,5 @@
 import random
-import ./src/cuts { Cut, Range }
+import ./src/cuts { Range }
 import ./src/pieces
 import ./test/support/asking { Direction }
 import ./test/support/readings { scramble, scrambled, shuffled }
@@ -7,8 +7,9 @@ import ./tests/support/crackers {
   TooMany, cost_of, cracker_with_zeros_set_aside, greatest_of_all, least_of_all, nan, peek,
   query_list, range_list, share_of_all,
 }
-import ./tests/support/ranges { cuts_of, is_in_piece, is_inside, is_wholly_below }
+import ./tests/support/ranges { is_in_piece, is_inside }
 import ./tests/support/rank_calls { any_rank_call }
+import ./tests/support/runs { expect_fair_share_kept }
 
 test "there's no initial sort" {
   readings = shuffled(each(10, 70_000))
@@ -874,230 +875,6 @@ test "the count is right at a cap of 2, among queries and calls by rank" {
   expect share_of_all(edit cracker, 1, 2) == 500_499 and cracker.live_count() == 999_000
 }
 
-// The plain version, which is a list that's scanned for each query. `merged` is what the array
-// itself should hold. The changes that should still be waiting are just those that could make a
-// difference to it: the insertions that haven't been deleted again, and the other deletions.
-type PlainVersion<T: Plain + Ordered> {
-  live: List<T>,
-  merged: List<T>,
-  to_insert: List<T> = [],
-  to_delete: List<T> = [],
-}
-
-fn is_within<T: Plain + Ordered>(low: Bound<T>, reading: T, high: Bound<T>) -> Bool {
-  is_high_enough = match low {
-    :including(value) => reading >= value
-    :excluding(value) => reading > value
-    :unbounded => true
-  }
-
-  is_low_enough = match high {
-    :including(value) => reading <= value
-    :excluding(value) => reading < value
-    :unbounded => true
-  }
-
-  is_high_enough and is_low_enough
-}
-
-fn PlainVersion.change(edit self, reading: T, is_insert: Bool) {
-  if is_insert {
-    @live.push(reading)
-    @to_insert.push(reading)
-    return
-  }
-
-  if @live.find(reading) is some(at) { @live.swap_remove(at) }
-  at = @to_insert.find(reading) else return @to_delete.push(reading)
-  @to_insert.swap_remove(at)
-}
-
-fn PlainVersion.waiting_values(self) -> Size {
-  var values = (@to_insert + @to_delete).sorted()
-  values.dedup()
-  values.size
-}
-
-fn PlainVersion.query(edit self, low: Bound<T>, high: Bound<T>) -> List<T> {
-  answer = @live.filter(reading => is_within(low, reading, high))
-  @merged = @merged.filter(reading => not is_within(low, reading, high)) + answer
-  @to_insert.retain(value => not is_within(low, value, high))
-  @to_delete.retain(value => not is_within(low, value, high))
-  answer
-}
-
-// Runs a query twice, and checks the rules that hold of every query.
-fn expect_query<T: Plain + Ordered>(
-  edit cracker: Cracker<T>,
-  edit plain: PlainVersion<T>,
-  low: Bound<T>,
-  high: Bound<T>,
-) {
-  before = copy cracker
-  answer = query_list(edit cracker, low, high)
-  expect answer.sorted() == plain.query(low, high).sorted()
-  expect_only_bounds_pieces_split(before, cracker, cuts_of(range_of_bounds(low, high)))
-  expect_same_state(cracker, plain)
-
-  after = copy cracker
-  expect query_list(edit cracker, low, high) == answer
-  expect cracker == after
-}
-
-// The changes outside a range are still waiting, and no reading there has come or gone.
-fn expect_same_state<T: Plain + Ordered>(cracker: Cracker<T>, plain: PlainVersion<T>) {
-  expect cracker.is_sound()
-  in_array = pieces.views(cracker.array.pieces).flat_map(piece => copy piece.readings)
-  expect (in_array + pieces.set_aside(cracker.array.pieces)).sorted() == plain.merged.sorted()
-  expect peek(cracker).pending == plain.waiting_values()
-  var counted = copy cracker
-  expect counted.live_count() == plain.live.size
-}
-
-// Makes a call by rank twice, and checks the rules that hold of every one.
-fn expect_rank_call<T: Plain + Ordered>(
-  edit cracker: Cracker<T>,
-  edit plain: PlainVersion<T>,
-  low: Bound<T>,
-  high: Bound<T>,
-  edit rng: random.Rng,
-  cap: BoundaryCap,
-) {
-  before = copy cracker
-  arrivals = plain.to_insert.size + pieces.set_aside(before.array.pieces).size
-  deleted = plain.to_delete.filter(value => is_within(low, value, high))
-  rising = plain.query(low, high).sorted()
-  call = any_rank_call(edit rng, rising.size)
-  (answer, expected) = (call.make(edit cracker, low, high), call.answer(rising))
-  expect answer.sorted() == expected
-  expect_same_state(cracker, plain)
-
-  sought = if call is :greatest(_) { expected.first() } else { expected.last() }
-  fences = sought.map(reading => cuts_of(cuts.only(reading))) else []
-  expect_only_bounds_pieces_split(
-    before,
-    cracker,
-    cuts_of(range_of_bounds(low, high))
-      + fences
-      + deleted.flat_map(value => cuts_of(cuts.only(value))),
-    arrivals,
-  )
-
-  var again = copy cracker
-  repeated = call.make(edit again, low, high)
-  expect repeated.sorted() == expected
-  if cap >= 4 { expect repeated == answer and again == cracker }
-
-  // It counts as a query of its range, at any cap.
-  again = copy cracker
-  expect query_list(edit again, low, high).sorted() == rising
-  expect again == cracker
-}
-
-// A piece may have gained up to `arrivals` readings before it's partitioned.
-fn expect_only_bounds_pieces_split<T: Plain + Ordered>(
-  before: Cracker<T>,
-  after: Cracker<T>,
-  bounds: [Cut<T>],
-  arrivals: Int = 0,
-) {
-  (was, now) = (before.array.pieces, after.array.pieces)
-  (old_pieces, new_pieces) = (pieces.views(was), pieces.views(now))
-  holders = old_pieces.filter(piece => bounds.any(bound => is_inside(bound, piece.range)))
-
-  // Any other piece is still whole, though forgetting may have joined it to a neighbor. It's in the
-  // same order too, unless it had to be merged or moved.
-  readings = new_pieces.flat_map(piece => copy piece.readings)
-  is_dense = readings.size == was.slot_count()
-  is_unmerged = now.shifts == was.shifts
-    and peek(after).pending == peek(before).pending
-    and pieces.set_aside(now) == pieces.set_aside(was)
-  var at = 0, start = 0
-  for piece in old_pieces {
-    end = start + piece.readings.size
-    if not holders.has(piece) {
-      while is_wholly_below(new_pieces[at].range, piece.range) { at += 1 }
-      expect new_pieces[at].range.high is not some(cut) or not is_inside(cut, piece.range)
-      if is_unmerged and (is_dense or new_pieces[at].range == piece.range) {
-        expect readings[start..end] == piece.readings
-      }
-    }
-
-    start = end
-  }
-
-  largest = holders.map(piece => piece.readings.size).max() else 0
-  expect now.partitioned - was.partitioned <= (now.splits - was.splits) * (largest + arrivals)
-}
-
-fn any_bound<T: Plain + Ordered>(edit rng: random.Rng, value: T) -> Bound<T> {
-  match rng.below(21) {
-    0 => :unbounded
-    1..=10 => :including(value)
-    else => :excluding(value)
-  }
-}
-
-// Readings are made from the ranks 0 to `highest`. Up to `burst` changes come before each query.
-data Run {
-  seed: u64,
-  size: Size,
-  highest: Int,
-  cap: BoundaryCap,
-  steps: Int,
-  burst: Int = 32,
-  has_rank_calls: Bool = false,
-}
-
-// Takes random steps on both versions. Most ranges are narrow.
-fn expect_same_as_plain<T: Plain + Ordered>(run: Run, make: fn(Int) -> T) {
-  var rng = random.new(run.seed)
-  readings = List.filled_by(run.size, _ => make(rng.between(0, run.highest)))
-  share_of_inserts = rng.float()
-  var cracker = Cracker.new(readings, run.cap, run.seed)
-  var plain = PlainVersion { live: readings, merged: readings }
-  for _ in 0..run.steps {
-    untouched = copy cracker.array.pieces
-    for _ in 0..rng.below(run.burst >> rng.below(6)) {
-      (reading, is_insert) = (make(rng.between(0, run.highest)), rng.chance(share_of_inserts))
-      if is_insert { cracker.insert(reading) } else { cracker.delete(reading) }
-      plain.change(reading, is_insert)
-    }
-
-    if rng.chance(0.25) { expect cracker.live_count() == plain.live.size }
-    stats = if rng.chance(0.25) { cracker.stats() } else { peek(cracker) }
-    expect cracker.array.pieces == untouched and stats.pending == plain.waiting_values()
-    low = rng.between(-1, run.highest + 1)
-    high = low + rng.between(-1, 1 + (run.highest >> rng.below(8)))
-    (from, to) = (any_bound(edit rng, make(low)), any_bound(edit rng, make(high)))
-    if run.has_rank_calls and rng.chance(0.7) {
-      start = if rng.chance(0.3) { :unbounded } else { from }
-      end = if rng.chance(0.3) { :unbounded } else { to }
-      expect_rank_call(edit cracker, edit plain, start, end, edit rng, run.cap)
-    } else {
-      expect_query(edit cracker, edit plain, from, to)
-    }
-
-    wanted = untouched.boundary_count() + cracker.array.pieces.splits - untouched.splits
-    kept = cracker.array.pieces.boundary_count()
-    if pieces.was_thinned(untouched, cracker.array.pieces) {
-      expect kept <= min(wanted, run.cap)
-    } else {
-      expect_fair_share_kept(wanted, kept, run.cap)
-    }
-  }
-}
-
-// Apart from thinning, boundaries are only forgotten if they wouldn't all fit. Then at least an
-// eighth of them go, and about three quarters of the cap's worth stay.
-fn expect_fair_share_kept(wanted: Int, kept: Int, cap: BoundaryCap) {
-  if wanted <= cap {
-    expect kept == wanted
-  } else {
-    expect cap - (cap + 1) / 4 <= kept <= min(cap, wanted - wanted / 8)
-  }
-}
-
 test "a query over any cap forgets about a quarter, whatever the readings" (seed: u32) {
   var rng = random.new(seed)
   cap = rng.between(2, 1 << rng.between(5, 10))
@@ -1112,70 +889,6 @@ test "a query over any cap forgets about a quarter, whatever the readings" (seed
     Stats { boundaries, forgotten, .. } = cracker.stats()
     expect_fair_share_kept(boundaries + forgotten - before.forgotten, boundaries, cap)
   }
-}
-
-test "a small array agrees with the plain version" (seed: u32, size: u8, highest: u8, room: u8) {
-  expect_same_as_plain(Run { seed, size, highest, cap: 2 + Int(room), steps: 60 }, rank => rank)
-}
-
-test "floats and tuples agree too" (seed: u32, size: u8, highest: u8, room: u8) {
-  run = Run { seed, size, highest, cap: 2 + Int(room), steps: 20 }
-
-  // Two of the ranks are 0.0 and -0.0.
-  expect_same_as_plain(run, rank => if rank == 1 { -0.0 } else { F64(rank / 2 * (rank - 5)) })
-  expect_same_as_plain(run, rank => (F64(rank / 4), rank % 4))
-}
-
-test "an array large enough for random splits agrees too" (seed: u32, bits: u8, room: u8) {
-  run = Run { seed, size: 3000, highest: 1 << (bits % 14), cap: 2 + Int(room), steps: 8 }
-  expect_same_as_plain(run, rank => rank)
-}
-
-test "calls by rank agree too, among queries" (seed: u32, size: u8, highest: u8, room: u8) {
-  cap = 2 + Int(room >> (seed % 8))
-  run = Run { seed, size, highest, cap, steps: 20, has_rank_calls: true }
-  expect_same_as_plain(run, rank => rank)
-  expect_same_as_plain(run, rank => if rank == 1 { -0.0 } else { F64(rank / 2 * (rank - 5)) })
-  expect_same_as_plain(run, rank => (F64(rank / 4), rank % 4))
-}
-
-test "calls by rank agree in an array large enough for random splits" (
-  seed: u32,
-  bits: u8,
-  room: u8,
-) {
-  cap = 2 + Int(room >> (seed % 8))
-  run = Run { seed, size: 3000, highest: 1 << (bits % 14), cap, steps: 6, has_rank_calls: true }
-  expect_same_as_plain(run, rank => rank)
-}
-
-test "a long run agrees too, with enough boundaries to fill several blocks of the table" {
-  set_time_limit(120s)
-  run = Run {
-    seed: each(1, 2),
-    size: 500,
-    highest: 1000,
-    cap: 400,
-    steps: 800,
-    has_rank_calls: each(false, true),
-  }
-
-  expect_same_as_plain(run, rank => rank)
-}
-
-test "so does an array that's partitioned in parallel, with thousands of changes waiting" {
-  set_time_limit(120s)
-  run = Run {
-    seed: 1,
-    size: 30_000,
-    highest: 40_000,
-    cap: 64,
-    steps: 12,
-    burst: 8192,
-    has_rank_calls: each(false, true),
-  }
-
-  expect_same_as_plain(run, rank => rank)
 }
 
 test "however many changes are waiting, a query merges only those in its range" {

@@ -2,6 +2,7 @@
 import random
 import /cracking { Cracker }
 import ./support/crackers { TooMany, query_list, range_list }
+import ./support/plans { expect_every_plan_agrees }
 
 test "each kind of bound" {
   var cracker = Cracker<Int>.new([3, 1, 2, 4, 2, 3])
@@ -98,24 +99,7 @@ test "a query gives only readings that were put in since their value last ran ou
 }
 
 test "changes count in the order they were made, whenever they're merged" {
-  for stored in 0..3 {
-    for plan in 0..3.pow(6) {
-      var cracker = Cracker.new(List.filled(stored, 5)), live = stored
-      for step in 0..6 {
-        match plan / 3.pow(step) % 3 {
-          0 => {
-            cracker.insert(5)
-            live += 1
-          }
-          1 => {
-            cracker.delete(5)
-            live -= Int(live > 0)
-          }
-          else => expect range_list(edit cracker, 5, 6).size == live
-        }
-      }
-    }
-  }
+  expect_every_plan_agrees([:insert, :delete, :query], steps: 6)
 }
 
 // Those copies take two tallies, just where the waiting changes are divided into blocks.

@@ -4,6 +4,7 @@ import /test/support/readings { scrambled }
 import ./support/crackers {
   cracker_with_zeros_set_aside, nan, query_list, range_list, share_of_all,
 }
+import ./support/plans { Action, expect_every_plan_agrees }
 
 test "the count starts at 0 if there are no readings" {
   var cracker = Cracker<Int>.new([])
@@ -46,29 +47,7 @@ test "a deletion that's waiting counts only if a copy was live, and goes on wait
 }
 
 test "the count is right however many changes, queries and stats come between two of them" {
-  steps = 5
-  for stored in 0..3 {
-    for plan in 0..5.pow(steps) {
-      var cracker = Cracker.new(List.filled(stored, 5)), live = stored
-      for step in 0..steps {
-        match plan / 5.pow(step) % 5 {
-          0 => {
-            cracker.insert(5)
-            live += 1
-          }
-          1 => {
-            cracker.delete(5)
-            live -= Int(live > 0)
-          }
-          2 => expect range_list(edit cracker, 5, 6).size == live
-          3 => _ = cracker.stats()
-          else => expect cracker.live_count() == live
-        }
-      }
-
-      expect cracker.live_count() == live
-    }
-  }
+  expect_every_plan_agrees(Action.all, steps: 5)
 }
 
 test "the count has the readings that are set aside, unless they're deleted" {

@@ -1,7 +1,8 @@
 // The room that the table has above its cap during a call, and how the call's steps share it.
 //
 // A call starts within the cap, and its steps then add boundaries in this order:
-// 1. Each of its two bounds makes some random splits and then its own, and they leave the fences.
+// 1. Each of its two bounds adds some random splits and then itself, which leaves room for the
+//    fences.
 // 2. Halving stops while there's still room for all of the rank's random splits, and the fences.
 // 3. The rank's random splits stop while there's still room for the fences.
 // 4. The fences go on either side of the rank's reading.

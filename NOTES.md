@@ -14,9 +14,6 @@
 11. `live_count()` is exactly the number of readings that a query of everything would give me at that moment.
 
 ## Other rules
-- Tens of millions of changes may wait at once. With a query after each hundred or each thousand changes, the 32nd million takes at most four times as long as the first.
-- At the default cap, with no warming up, a feed takes seconds and not minutes if I make a call by rank or a narrow query after each change or batch. That holds whether it rises, falls, expires or corrects readings, grows in several places, or arrives where the array is empty.
-- For a million readings or more, at the default cap and seed, a first median partitions the array under 6 times over, and a thousand percentiles in order under 50 times in all. The same percentile after another thousand insertions costs little more than a query of its range, unless they move its rank into a large piece.
 - An empty or reversed range touches nothing. In any other, a call by rank merges the changes even if it then gives nothing, as for a negative rank or a count of 0.
 - A deletion of 0.0 or -0.0 may remove either. If insertions of both are waiting at once, all come back with the sign of the oldest.
 - A deletion cancels an insertion of the same value that's still waiting. `stats()` doesn't count the pair as pending. Its memory is freed no later than the next `stats()`, or the next query that covers it or finds over 400,000 values newly changed. Any other deletion waits, even of an absent value.

@@ -39,6 +39,7 @@ fn query_gives_live_readings<T: Plain + Ordered>(
 }
 
 // Rule 2: after any calls, every boundary has the smaller readings before it and the rest after it.
+// This follows from the claim on the type `Array`, which each of its methods is proved to keep.
 fn boundaries_stay_true<T: Plain + Ordered>(
   readings: [T],
   cap: BoundaryCap,
@@ -153,6 +154,20 @@ fn rank_call_merges_only_its_range<T: Plain + Ordered>(
   claim if succeeds { call.query().is_all_that_merged(cracker, old cracker) }
 
   _ = ask_by_rank(edit cracker, call, found => copy found)
+  prove not call.is_refused()
+  spec range = call.query().cuts()
+  prove every value: T {
+    value != value or call.query().has(value) == range.has(value)
+  }
+
+  prove range.is_empty() or cracker.array.backlog.has_none_in(range)
+  prove every value: T {
+    not range.has(value) or cracker.array.backlog.net(value).is_zero()
+  }
+
+  prove every value: T {
+    range.has(value) or cracker.array.has_left(value, (old cracker).array)
+  }
 }
 
 // Rule 7, that creeping queries stay cheap, is only tested.

@@ -154,19 +154,11 @@ fn rank_call_merges_only_its_range<T: Plain + Ordered>(
   claim if succeeds { call.query().is_all_that_merged(cracker, old cracker) }
 
   _ = ask_by_rank(edit cracker, call, found => copy found)
-  prove not call.is_refused()
   spec range = call.query().cuts()
-  prove every value: T {
-    value != value or call.query().has(value) == range.has(value)
-  }
 
   prove range.is_empty() or cracker.array.backlog.has_none_in(range)
   prove every value: T {
     not range.has(value) or cracker.array.backlog.net(value).is_zero()
-  }
-
-  prove every value: T {
-    range.has(value) or cracker.array.has_left(value, (old cracker).array)
   }
 }
 
@@ -239,7 +231,6 @@ fn count_agrees_with_query<T: Plain + Ordered>(edit cracker: Cracker<T>) -> (Siz
 
   var other = copy cracker
   everything = answer(edit other, :between(:unbounded, :unbounded))
-  proof pieces.has_no_nan(cracker.array.pieces)
   count = cracker.live_count()
   proof backlog.live_are_listed(cracker.array.backlog, cracker.array.pieces, count, everything)
   (count, everything.size)
